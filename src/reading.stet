@@ -1,0 +1,84 @@
+// One row of the van's log, and reading it from CSV.
+import csv
+import time
+import ./geometry { Place }
+
+// Methane in parts per billion. Outdoor air has nearly 2 ppm, so under 1 ppm is a faulty analyzer,
+// which mustn't pass for clean air. The top is pure methane.
+pub type Methane = Int where 1000 <= it <= 1_000_000_000
+
+// What the instruments showed at one time. The methane is that of older air, which has been through
+// the tube. `wind_from` is a bearing in degrees, and `wind_speed` is in m/s.
+pub data Reading { time: Moment, place: Place, wind_from: F64, wind_speed: F64, methane: Methane }
+
+// No wind on record is faster, in m/s. Loggers write values such as 999 for "unknown".
+const max_wind_speed = 120.0
+
+pub table Fault | message: Str {
+  not_csv       | "it isn't a row of CSV with a cell for each column"
+  bad_time      | "the time isn't like 2027-01-08T09:30:00Z"
+  no_fix        | "it has no valid position"
+  bad_wind      | "it has no valid wind"
+  bad_methane   | "the methane isn't from 1 to 1,000,000 ppm"
+  out_of_order  | "its time isn't after the rows before it"
+}
+
+const column_names = ["time", "latitude", "longitude", "wind_from", "wind_speed", "methane"]
+
+pub const header = column_names.join(",")
+
+// The names in a log's first line. They may come in any order, among others.
+pub type Columns { names: List<Text> }
+
+pub data MissingColumn { name: Text }
+
+pub fn Columns.from_header(line: [u8]) -> Columns {
+  cells = split_cells(line) else fail MissingColumn { name: column_names[0] }
+  names = cells.map(cell => cell.trim().lower_ascii())
+  for name in column_names {
+    if not names.has(name) { fail MissingColumn { name } }
+  }
+
+  Columns { names }
+}
+
+pub fn Columns.parse(self, line: [u8]) -> Reading {
+  cells = split_cells(line) else fail Fault.not_csv
+  if cells.size != @names.size { fail Fault.not_csv }
+
+  moment = time.parse(cells[@position("time")].trim()) else fail Fault.bad_time
+  place = @place(cells) else fail Fault.no_fix
+  wind_from = @number(cells, "wind_from") else fail Fault.bad_wind
+  wind_speed = @number(cells, "wind_speed") else fail Fault.bad_wind
+  if not (0.0 <= wind_from <= 360.0 and 0.0 <= wind_speed <= max_wind_speed) { fail Fault.bad_wind }
+
+  methane = @methane(cells) else fail Fault.bad_methane
+  Reading { time: moment, place, wind_from, wind_speed, methane }
+}
+
+fn Columns.place(self, cells: [Text]) -> Place? {
+  latitude = try @number(cells, "latitude")
+  longitude = try @number(cells, "longitude")
+
+  // A GPS with no fix reports zeros.
+  if latitude == 0.0 and longitude == 0.0 { none } else { Place.checked(latitude, longitude) }
+}
+
+fn Columns.methane(self, cells: [Text]) -> Methane? {
+  ppm = try @number(cells, "methane")
+  Methane.of(try (ppm * 1000.0).round().to_int())
+}
+
+fn Columns.number(self, cells: [Text], name: Str) -> F64? {
+  cells[@position(name)].trim().to_float()
+}
+
+fn Columns.position(self, name: Str) -> Int {
+  @names.find_where(each => each == name) else panic("the header was checked for every column")
+}
+
+// Bytes that aren't UTF-8 can only spoil the cell that they're in, which may be an unused one.
+fn split_cells(line: [u8]) -> List<Text>? {
+  rows = csv.rows(line.utf8_lossy(), ',') catch _ { return none }
+  if rows is [cells] { cells } else { none }
+}
