@@ -1,0 +1,101 @@
+// Shifts each methane reading back to where and when its air entered the sampling tube.
+import ./geometry { Point }
+import ./reading { Fault, Methane, Reading }
+import ./wind { Vane, Wind }
+
+// How long air takes from the inlet to the analyzer.
+pub type Delay = Duration where 0s <= it
+
+// The van's path isn't guessed across a longer gap in the log.
+const max_gap = 5s
+
+// A fix that's further from the last one than this speed (m/s) and error (m) allow is a GPS jump.
+const max_speed = 40.0
+const gps_error = 15.0
+
+// The van has moved on once it's this many meters from where it last did. The wander of a parked
+// van's GPS doesn't add up to that, as it would on an odometer.
+pub const stride = 10.0
+
+// `resumed` marks the first sample, and the first after a gap or a jump, when some air was missed.
+pub type Progress = same_spot | moved_on | resumed
+
+// Air at the inlet: where and when it was taken in, the wind then, and the methane it turned out to
+// hold.
+pub data Sample { time: Moment, position: Point, wind: Wind, methane: Methane, progress: Progress }
+
+pub data Fix { time: Moment, position: Point, wind: Wind }
+
+pub type Tube {
+  delay: Delay,
+  vane: Vane = Vane.new(),
+  // The unbroken path, from just before the air that's now at the analyzer went in.
+  path: Deque<Fix> = Deque(),
+  // The time of the last reading that carried on from the one before it. A lone row with a wild
+  // date doesn't move this, so it can't shut out the rest of the log.
+  trusted_time: Moment? = none,
+  last_stride: Point? = none,
+}
+
+pub fn Tube.new(delay: Delay) -> Tube { Tube { delay } }
+
+// Returns where the van is now, which is ahead of the last sample.
+pub fn Tube.van(self) -> Fix? { @path.last() }
+
+// Takes a reading that was logged at `position`. Returns none if its air went in while the van's
+// path is unknown.
+pub fn Tube.add(edit self, reading: Reading, position: Point) -> Sample? {
+  if @is_out_of_order(reading.time) { fail Fault.out_of_order }
+
+  wind = @vane.add(reading.time, reading.wind_from, reading.wind_speed)
+  @extend_path(Fix { time: reading.time, position, wind })
+
+  inlet = try @rewind_to(reading.time - @delay)
+  progress = @track_progress(inlet.position)
+  Sample {
+    time: inlet.time,
+    position: inlet.position,
+    wind: inlet.wind,
+    methane: reading.methane,
+    progress,
+  }
+}
+
+fn Tube.is_out_of_order(self, time: Moment) -> Bool {
+  (@trusted_time is some(trusted) and time <= trusted) or @path.last()?.time == time
+}
+
+fn Tube.extend_path(edit self, fix: Fix) {
+  if @path.last() is some(last) and fix.follows(last) {
+    @trusted_time = fix.time
+  } else {
+    @path.clear()
+    @last_stride = none
+  }
+
+  @path.push_back(fix)
+}
+
+fn Fix.follows(self, last: Fix) -> Bool {
+  elapsed = @time - last.time
+  0s < elapsed <= max_gap
+    and @position.distance_to(last.position) <= gps_error + max_speed * elapsed.float_seconds()
+}
+
+// Returns the van's fix at `time`, and forgets the path before it.
+fn Tube.rewind_to(edit self, time: Moment) -> Fix? {
+  while @path.size > 1 and @path[1].time <= time { @path.pop_front() }
+
+  before = @path[0]
+  if time < before.time { return none }
+  after = @path.get(1) else return before
+  fraction = (time - before.time).float_seconds() / (after.time - before.time).float_seconds()
+  Fix { time, position: before.position.part_way_to(after.position, fraction), wind: before.wind }
+}
+
+fn Tube.track_progress(edit self, position: Point) -> Progress {
+  if @last_stride is some(last) and position.distance_to(last) < stride { return :same_spot }
+  progress: Progress = if @last_stride is none { :resumed } else { :moved_on }
+  @last_stride = position
+  progress
+}
