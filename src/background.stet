@@ -1,0 +1,68 @@
+// The methane that the district's air has anyway, and how a sample compares with it.
+import ./reading { Methane }
+import ./tube { Sample }
+
+// The level is the median of this many samples. They're spaced by distance and not by time, so
+// they cover about 600 m of street, of which a plume is a small part however slowly it's crossed.
+const window_size = 61
+
+// Until it has this many, the level may be that of a plume that the survey started in.
+const settled_size = 9
+
+// A parked van adds a sample of clean air this often, to follow the drift of the day.
+const parked_interval = 30s
+
+// After a break this long, the old level says nothing about the air.
+const max_break = 30m
+
+const peak_percent = 10
+const raised_percent = 5
+
+// Air is `unknown` if it can't be called clean because the level is in doubt.
+pub type Air = peak | raised | clean | unknown
+
+pub type Background {
+  pub readonly level: Methane,
+  window: Deque<Methane>,
+  last_added: Moment,
+  last_seen: Moment,
+}
+
+pub fn Background.new(first: Sample) -> Background {
+  Background {
+    level: first.methane,
+    window: Deque.of([first.methane]),
+    last_added: first.time,
+    last_seen: first.time,
+  }
+}
+
+pub fn Background.judge(self, methane: Methane) -> Air {
+  if methane * 100 >= @level * (100 + peak_percent) { return :peak }
+  if methane * 100 >= @level * (100 + raised_percent) { return :raised }
+  is_far_below = methane * 100 <= @level * (100 - peak_percent)
+  if is_far_below or @window.size < settled_size { :unknown } else { :clean }
+}
+
+pub fn Background.add(edit self, sample: Sample) {
+  // Standing in a plume doesn't move the level.
+  claim if sample.progress is :same_spot and sample.methane * 100 >= old @level * 105 {
+    @level == old @level
+  }
+
+  if sample.progress is :resumed and sample.time - @last_seen > max_break {
+    self = Background.new(sample)
+    return
+  }
+
+  @last_seen = sample.time
+  is_drift = @judge(sample.methane) is :clean and sample.time - @last_added >= parked_interval
+  if sample.progress is not :moved_on and not is_drift { return }
+
+  @last_added = sample.time
+  @window.push_back(sample.methane)
+  if @window.size > window_size { @window.pop_front() }
+
+  // Of two middle values, the lower is less likely to be a plume's.
+  @level = @window.map(methane => methane).sorted()[(@window.size - 1) / 2]
+}

@@ -1,0 +1,58 @@
+import ./samples { sample_at }
+import ./tube { Progress }
+
+// Returns the background after 100 seconds of driving through air with 2 ppm.
+fn settled() -> Background {
+  var background = Background.new(sample_at(0, 2000))
+  for second in 1..100 { background.add(sample_at(second, 2000)) }
+  background
+}
+
+test "air is raised at 5% over the background, and a peak at 10%" {
+  levels: List<Methane> = [1800, 1801, 2099, 2100, 2199, 2200]
+  expect levels.map(methane => settled().judge(methane))
+    == [:unknown, :clean, :clean, :raised, :raised, :peak]
+}
+
+test "driving through a plume doesn't lift the level" {
+  var background = settled()
+  for second in 100..120 { background.add(sample_at(second, 50_000)) }
+  expect background.level == 2000
+}
+
+test "the level follows the van into a district with more methane" {
+  var background = settled()
+  for second in 100..131 { background.add(sample_at(second, 2400)) }
+  expect background.level == 2400 and background.judge(2450) == :clean
+}
+
+test "an hour in a plume doesn't lift the level" {
+  var background = settled()
+  progress = each(Progress.same_spot, Progress.resumed)
+  for second in 100..3700 { background.add(sample_at(second, 2300, progress)) }
+  expect background.level == 2000
+}
+
+test "a parked van follows a slow drift" {
+  var background = settled()
+  for second in 100..7300 {
+    methane = 2000 + second / 20
+    background.add(sample_at(second, methane, :same_spot))
+    expect background.judge(methane) == :clean
+  }
+}
+
+test "a plume that the survey starts in isn't taken for clean air" {
+  var background = Background.new(sample_at(0, 9000))
+  for second in 1..600 { background.add(sample_at(second, 9000, :same_spot)) }
+  expect background.judge(9000) == :unknown
+
+  background.add(sample_at(600, 2000))
+  expect background.level == 2000
+}
+
+test "the next day starts afresh" {
+  var background = settled()
+  background.add(sample_at(86_400, 2500, :resumed))
+  expect background.level == 2500 and background.judge(2500) == :unknown
+}
