@@ -1,0 +1,61 @@
+// Picks out peaks: one for each plume that the van meets, however long it stays there.
+import ./background { Background }
+import ./tube { Sample }
+import ./wind { Wedge }
+
+// A plume is patchy, so it's only over once the van has moved on this many times without a whiff.
+const strides_to_end = 2
+
+// `excess` is the most methane that there was over the background, in ppb.
+pub data Peak { time: Moment, wedge: Wedge, excess: Int }
+
+data Plume { strongest: Sample, clear_strides: Int = 0 }
+
+pub type Detector { plume: Plume? = none }
+
+pub fn Detector.new() -> Detector { Detector {} }
+
+pub fn Detector.is_in_plume(self) -> Bool { @plume is not none }
+
+// Returns a peak when the van has left its plume behind.
+pub fn Detector.add(edit self, sample: Sample, background: Background) -> Peak? {
+  // Only driving on ends a plume, so standing in one can't make a second peak.
+  claim if sample.progress is not :moved_on {
+    result is none and (@is_in_plume() or not (old self).is_in_plume())
+  }
+
+  air = background.judge(sample.methane)
+  edit plume = @plume else {
+    if air is :peak { @plume = Plume { strongest: sample } }
+    return none
+  }
+
+  if air is :peak | :raised {
+    plume.clear_strides = 0
+    if sample.methane > plume.strongest.methane { plume.strongest = sample }
+    return none
+  }
+
+  if sample.progress is not :moved_on { return none }
+  plume.clear_strides += 1
+  if plume.clear_strides < strides_to_end { none } else { @finish(background) }
+}
+
+// Returns the peak of the plume that the van is still in. There's none if the background has since
+// caught up with it, which shows that it was a change in the district's air.
+pub fn Detector.peak_so_far(self, background: Background) -> Peak? {
+  top = (try @plume).strongest
+  if background.judge(top.methane) is not :peak { return none }
+  Peak {
+    time: top.time,
+    wedge: Wedge { apex: top.position, wind: top.wind },
+    excess: top.methane - background.level,
+  }
+}
+
+// Ends the plume where it is, as at the end of the log.
+pub fn Detector.finish(edit self, background: Background) -> Peak? {
+  peak = @peak_so_far(background)
+  @plume = none
+  peak
+}
