@@ -1,0 +1,111 @@
+// A place that gas may be coming from, and what each pass of the van has said about it.
+import ./background { Air }
+import ./footprint { Footprint }
+import ./geometry { Cell }
+import ./peaks { Peak }
+import ./tube { Sample }
+import ./wind { reach }
+
+// A pass lasts until the van is this many meters from all of the area. That's well out of a wedge's
+// reach, so one drive down a street is one pass, wherever it stops and however many peaks it meets.
+pub const clear_distance = 80.0
+
+// A pass is `unclear` if air from the area was raised but made no peak for it, or wasn't measured.
+pub type Outcome = peak | clean | not_downwind | unclear
+
+pub type Status = confirmed | intermittent | suspect | vehicle
+
+pub fn status_after(peak_passes: Int, clean_passes: Int) -> Status {
+  if peak_passes >= 2 {
+    if clean_passes <= peak_passes { :confirmed } else { :intermittent }
+  } else if clean_passes >= 2 {
+    :vehicle
+  } else {
+    :suspect
+  }
+}
+
+// The pass that's under way.
+pub data Visit {
+  has_peak: Bool = false,
+  is_unclear: Bool = false,
+  // The cells that this pass's wedges have voted for.
+  voted: Set<Cell> = Set(),
+  // The cells that the van has been downwind of in clean air.
+  swept: Set<Cell> = Set(),
+}
+
+pub type Area {
+  pub readonly number: Int,
+  pub readonly footprint: Footprint,
+  // The largest excess of any of its peaks, in ppb.
+  pub readonly strongest: Int,
+  pub readonly finished: List<Outcome> = [],
+  pub readonly visit: Visit?,
+}
+
+pub fn Area.new(number: Int, peak: Peak) -> Area {
+  cells = peak.wedge.cells()
+  Area {
+    number,
+    footprint: Footprint.new(cells),
+    strongest: peak.excess,
+    visit: Visit { has_peak: true, voted: Set.of(cells) },
+  }
+}
+
+pub fn Area.has_peaked_on_this_pass(self) -> Bool { @visit is some(visit) and visit.has_peak }
+
+// A peak counts at once. Clean air counts only when its pass is over, since a peak may yet come.
+pub fn Area.peak_passes(self) -> Int {
+  @finished.count(outcome => outcome == :peak) + if @has_peaked_on_this_pass() { 1 } else { 0 }
+}
+
+pub fn Area.clean_passes(self) -> Int { @finished.count(outcome => outcome == :clean) }
+
+pub fn Area.status(self) -> Status { status_after(@peak_passes(), @clean_passes()) }
+
+pub fn Area.add_peak(edit self, peak: Peak) {
+  var visit = @visit.take() else Visit {}
+  new_cells = peak.wedge.cells().filter(cell => not visit.voted.has(cell))
+  visit.voted.extend(new_cells)
+  visit.has_peak = true
+
+  @footprint.add(new_cells)
+  @strongest = max(@strongest, peak.excess)
+  @visit = visit
+}
+
+// Notes what a sample says about the area, if the van is passing it.
+pub fn Area.observe(edit self, sample: Sample, air: Air) {
+  if @visit is none and @footprint.is_within(reach, sample.position) { @visit = Visit {} }
+  edit visit = @visit else return
+
+  // The air that was missed may have held a peak.
+  if sample.progress is :resumed { visit.is_unclear = true }
+
+  downwind_of =
+    @footprint.likely.filter(cell => sample.wind.carries(cell.center(), sample.position))
+  if air is :clean {
+    visit.swept.extend(downwind_of)
+  } else if not downwind_of.is_empty() {
+    visit.is_unclear = true
+  }
+}
+
+// Ends the pass that's under way, if the van has driven clear of the area.
+pub fn Area.end_pass_if_clear(edit self, sample: Sample) {
+  visit = @visit else return
+  if sample.progress is not :moved_on or @footprint.is_within(clear_distance, sample.position) {
+    return
+  }
+
+  @finished.push(visit.outcome(@footprint))
+  @visit = none
+}
+
+fn Visit.outcome(self, footprint: Footprint) -> Outcome {
+  if @has_peak { return :peak }
+  if @is_unclear { return :unclear }
+  if footprint.is_mostly_in(@swept) { :clean } else { :not_downwind }
+}

@@ -1,0 +1,101 @@
+import ./samples { at, sample_at, wind_from }
+import ./tube { Progress }
+import ./wind { Wedge, Wind }
+
+// The van drives east along a street, and the area lies to the north of it.
+fn peak_at(east: Int, bearing: Int = 0) -> Peak {
+  Peak {
+    time: Moment.epoch(),
+    wedge: Wedge { apex: at(east, 0), wind: wind_from(bearing) },
+    excess: 500,
+  }
+}
+
+fn Area.sample(
+  edit self,
+  east: Int,
+  wind: Wind,
+  air: Air = :clean,
+  progress: Progress = :moved_on,
+) {
+  sample = Sample { ..sample_at(0, 2000, progress), position: at(east, 0), wind }
+  @observe(sample, air)
+  @end_pass_if_clear(sample)
+}
+
+fn Area.drive(edit self, first: Int, last: Int, wind: Wind) {
+  for east in first..=last by 10 { @sample(east, wind) }
+}
+
+// Returns an area that peaked once, on a pass that's over.
+fn suspect() -> Area {
+  var area = Area.new(1, peak_at(0))
+  area.drive(0, 200, wind_from(0))
+  area
+}
+
+test "more peaks on the same pass confirm nothing, and don't vote twice" {
+  var area = Area.new(1, peak_at(0))
+  area.drive(0, 80, wind_from(0))
+  area.add_peak(peak_at(10))
+  expect area.status() == :suspect and area.peak_passes() == 1
+  expect area.footprint.votes.all((_, count) => count == 1)
+}
+
+test "a peak on a second pass confirms the area, and narrows it" {
+  var area = suspect()
+  area.add_peak(peak_at(30, 315))
+  expect area.status() == :confirmed and area.footprint.center.distance_to(at(0, 30)) < 10.0
+  expect area.footprint.likely.size < suspect().footprint.likely.size
+}
+
+test "two clean passes downwind put it down to a vehicle, until it peaks again" {
+  var area = suspect()
+  area.drive(-200, 200, wind_from(0))
+  expect area.status() == :suspect
+  area.drive(-200, 200, wind_from(15))
+  expect area.status() == :vehicle and area.finished == [:peak, :clean, :clean]
+
+  area.add_peak(peak_at(0))
+  expect area.status() == :confirmed
+}
+
+test "a clean pass upwind, across the wind or in a calm says nothing" {
+  var area = suspect()
+  area.drive(-200, 200, each(wind_from(180), wind_from(90), wind_from(270), Wind.calm))
+  expect area.finished == [:peak, :not_downwind]
+}
+
+test "a pass that's downwind of only half of it says nothing" {
+  var area = suspect()
+  area.drive(-200, -20, wind_from(0))
+  area.drive(-10, 200, wind_from(180))
+  expect area.finished == [:peak, :not_downwind]
+}
+
+test "a pass with a whiff or a gap in it isn't clean" {
+  (east, air, progress) = each(
+    (0, Air.raised, Progress.moved_on),
+    (0, Air.unknown, Progress.moved_on),
+    (0, Air.clean, Progress.resumed),
+    (150, Air.clean, Progress.resumed),
+  )
+  var area = suspect()
+  area.drive(-200, 0, wind_from(0))
+  area.sample(east, wind_from(0), air, progress)
+  area.drive(east, 200, wind_from(0))
+  expect area.finished == [:peak, :unclear]
+}
+
+test "a GPS jump doesn't end a pass" {
+  var area = Area.new(1, peak_at(0))
+  area.sample(500, wind_from(0), progress: :resumed)
+  area.sample(500, wind_from(0), progress: :same_spot)
+  area.add_peak(peak_at(0))
+  expect area.peak_passes() == 1
+}
+
+test "an area that peaked twice is never put down to a vehicle" {
+  expect [2, 3, 50].map(clean => status_after(2, clean))
+    == [:confirmed, :intermittent, :intermittent]
+}
