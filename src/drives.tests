@@ -1,0 +1,53 @@
+// Drives a van along one street, for tests of the whole survey.
+import ./geometry { Place, Point }
+import ./reading { Methane, Reading }
+import ./samples { at }
+import ./survey { Survey }
+
+pub const origin = Place { latitude: 51.5, longitude: -0.1 }
+
+// The tube takes this many seconds, and there's one reading a second.
+const delay = 3
+
+// The street runs east through the origin. `in_tube` is the air that hasn't been measured yet.
+pub data Van {
+  survey: Survey,
+  east: Int = -600,
+  second: Int = 0,
+  wind_from: Int = 0,
+  in_tube: Deque<Methane>,
+}
+
+pub fn Van.new() -> Van {
+  Van {
+    survey: Survey.new(origin, 1s * delay),
+    in_tube: Deque.of(List<Methane>.filled(delay, 2000)),
+  }
+}
+
+// Spends a second taking in air with this much methane.
+pub fn Van.breathe(edit self, methane: Methane) {
+  @in_tube.push_back(methane)
+  @second += 1
+  @survey.add(Reading {
+    time: Moment.from_seconds(@second),
+    place: at(@east, 0).on_globe(origin),
+    wind_from: F64(@wind_from),
+    wind_speed: 3.0,
+    methane: @in_tube.pop_front() else panic("the tube is full"),
+  })
+}
+
+// Drives at 11 m/s through the plumes of these sources, which spread by 10° each way.
+pub fn Van.drive_to(edit self, east: Int, sources: [Point] = []) {
+  while @east != east {
+    @east += (east - @east).clamp(-11, 11)
+    is_in_plume = sources.any(source => {
+      offset = source.minus(at(@east, 0))
+      off = (offset.bearing() - F64(@wind_from) + 180.0).floor_mod(360.0) - 180.0
+      offset.length() < 55.0 and off.abs() < 10.0
+    })
+
+    @breathe(if is_in_plume { 3000 } else { 2000 })
+  }
+}

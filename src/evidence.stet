@@ -1,0 +1,70 @@
+// Turns samples of air into peaks, and peaks into source areas.
+import ./area { Area }
+import ./background { Background }
+import ./geometry { Bounds, Cell }
+import ./peaks { Detector, Peak }
+import ./tube { Sample }
+import ./wind { reach }
+
+pub type Evidence {
+  pub readonly background: Background? = none,
+  pub readonly detector: Detector = Detector.new(),
+  pub readonly peaks: List<Peak> = [],
+  // In the order that they were found. An area is never removed.
+  pub readonly areas: List<Area> = [],
+}
+
+pub fn Evidence.new() -> Evidence { Evidence {} }
+
+pub fn Evidence.add(edit self, sample: Sample) {
+  var background = @background.take() else Background.new(sample)
+  background.add(sample)
+
+  air = background.judge(sample.methane)
+  for edit area in @areas { area.observe(sample, air) }
+
+  if @detector.add(sample, background) is some(peak) { @add_peak(peak) }
+
+  // A pass stays open until the plume has been credited, or its peak would count as another pass.
+  if not @detector.is_in_plume() {
+    for edit area in @areas { area.end_pass_if_clear(sample) }
+  }
+
+  @background = background
+}
+
+// Returns the peak of the plume that the van is in now, which no area has been given yet.
+pub fn Evidence.peak_so_far(self) -> Peak? { @detector.peak_so_far(try @background) }
+
+// Credits the plume that the van is still in when the survey ends.
+pub fn Evidence.finish(edit self) {
+  background = @background else return
+  if @detector.finish(background) is some(peak) { @add_peak(peak) }
+}
+
+fn Evidence.add_peak(edit self, peak: Peak) {
+  @peaks.push(peak)
+  if best_match(@areas, peak) is some(index) {
+    @areas[index].add_peak(peak)
+  } else {
+    @areas.push(Area.new(@areas.size + 1, peak))
+  }
+}
+
+// Returns the position of the area that best explains a peak. That's the one with the largest share
+// of its likely ground in the wedge, weighted by how often it has peaked, so that a known leak's
+// plume doesn't confirm a vehicle's area beside it.
+fn best_match(areas: [Area], peak: Peak) -> Int? {
+  surroundings = Bounds.around(peak.wedge.apex, reach)
+  var best: Int? = none, best_score = 0.0
+  for index, area in areas {
+    if not area.footprint.bounds.overlaps(surroundings) { continue }
+
+    likely = area.footprint.likely
+    share = F64(likely.count(cell => peak.wedge.covers(cell.center()))) / F64(likely.size)
+    score = share * F64(area.peak_passes())
+    if score > best_score { (best, best_score) = (index, score) }
+  }
+
+  best
+}

@@ -1,0 +1,65 @@
+// All that's known from the readings so far. There are no ports here, so a log and the demo go
+// through the same code.
+import ./evidence { Evidence }
+import ./geometry { Place, Point }
+import ./reading { Methane, Reading }
+import ./tube { Delay, Fix, Tube }
+
+// The chart keeps a bar for each of this many seconds, which is wider than any terminal.
+const max_bars = 1000
+
+// One stride of the van's path. `is_joined` is false after a gap in the log.
+pub data Stride { end: Point, is_joined: Bool }
+
+// The most methane in one second, and the background then.
+pub data Bar { second: Int, methane: Methane, background: Methane? }
+
+pub type Survey {
+  // The zero of the map. Without a street map, it's the first reading's place.
+  pub readonly origin: Place?,
+  tube: Tube,
+  pub readonly evidence: Evidence = Evidence.new(),
+  pub readonly latest: Reading? = none,
+  pub readonly trail: List<Stride> = [],
+  pub readonly bars: Deque<Bar> = Deque(),
+  // How many readings in a row had air that went in while the van's path was unknown.
+  pub readonly unplaced_run: Int = 0,
+}
+
+pub fn Survey.new(origin: Place?, delay: Delay) -> Survey {
+  Survey { origin, tube: Tube.new(delay) }
+}
+
+pub fn Survey.van(self) -> Fix? { @tube.van() }
+
+// Fails, and changes nothing, if the reading is out of order.
+pub fn Survey.add(edit self, reading: Reading) {
+  origin = @origin else reading.place
+  placed = @tube.add(reading, reading.place.on_map(origin))
+  (@origin, @latest) = (origin, reading)
+
+  if placed is some(sample) {
+    @unplaced_run = 0
+    @evidence.add(sample)
+    if sample.progress is not :same_spot {
+      @trail.push(Stride { end: sample.position, is_joined: sample.progress is :moved_on })
+    }
+  } else {
+    @unplaced_run += 1
+  }
+
+  @chart(reading)
+}
+
+pub fn Survey.finish(edit self) { @evidence.finish() }
+
+fn Survey.chart(edit self, reading: Reading) {
+  second = reading.time.seconds()
+  if edit @bars.last() is some(bar) and bar.second == second {
+    bar.methane = max(bar.methane, reading.methane)
+    return
+  }
+
+  @bars.push_back(Bar { second, methane: reading.methane, background: @evidence.background?.level })
+  if @bars.size > max_bars { @bars.pop_front() }
+}

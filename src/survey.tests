@@ -1,0 +1,117 @@
+import ./area { Status }
+import ./drives { Van }
+import ./samples { at }
+
+const leak = at(0, 35)
+
+type Whiff = Int where 2000 <= it <= 4000
+type Step = Int where 0 <= it <= 15
+type Bearing = Int where 0 <= it < 360
+
+// Any wind from the south has the van upwind of all that's north of the street.
+type Southerly = Int where 100 <= it <= 260
+
+fn Van.statuses(self) -> List<Status> { @survey.evidence.areas.map(area => area.status()) }
+
+test "passes in both directions and in different winds close in on a leak" {
+  var van = Van.new()
+  van.drive_to(400, [leak])
+  expect van.statuses() == [:suspect]
+
+  van.wind_from = 320
+  van.drive_to(-400, [leak])
+  expect van.statuses() == [:confirmed]
+  expect van.survey.evidence.areas[0].footprint.center.distance_to(leak) < 12.0
+}
+
+test "a peak is put in the same place whichever way the van was going" {
+  var van = Van.new()
+  van.drive_to(400, [leak])
+  van.drive_to(-400, [leak])
+  expect van.survey.evidence.peaks.map(peak => peak.wedge.apex.east.abs() < 7.0) == [true, true]
+}
+
+test "two leaks on one street are two areas" {
+  var van = Van.new()
+  for end in [400, -400] { van.drive_to(end, [leak, at(70, 35)]) }
+  expect van.statuses() == [:confirmed, :confirmed]
+}
+
+test "a puff that isn't there on two more passes was a vehicle" {
+  var van = Van.new()
+  van.drive_to(400, [leak])
+  van.drive_to(-400)
+  expect van.statuses() == [:suspect]
+  van.drive_to(400)
+  expect van.statuses() == [:vehicle]
+}
+
+test "clean passes on the upwind side weaken nothing" (first: Southerly, second: Southerly) {
+  var van = Van.new()
+  van.drive_to(400, [leak])
+  for (end, bearing) in [(-400, first), (400, second)] {
+    van.wind_from = bearing
+    van.drive_to(end)
+  }
+
+  expect van.survey.evidence.areas[0].finished == [:peak, :not_downwind, :not_downwind]
+}
+
+test "standing in a plume is one observation, however it and the wind shift" (
+  spells: List<(Whiff, Bearing)>,
+) {
+  var van = Van.new()
+  van.drive_to(0)
+  van.breathe(3000)
+  for (methane, bearing) in spells {
+    van.wind_from = bearing
+    for _ in 0..5 { van.breathe(methane) }
+  }
+
+  van.drive_to(400)
+  expect van.survey.evidence.peaks.size == 1 and van.statuses() == [:suspect]
+}
+
+test "one drive down a street confirms nothing, whatever it meets" (
+  stretches: List<(Step, Bool, Bearing)>,
+) {
+  var van = Van.new()
+  van.drive_to(0)
+  for (step, has_gas, bearing) in stretches {
+    van.wind_from = bearing
+    for second in 0..5 {
+      van.east += step
+      van.breathe(if has_gas and second == 0 { 3000 } else { 2000 })
+    }
+  }
+
+  van.survey.finish()
+  expect van.statuses().all(status => status == :suspect)
+}
+
+test "shuffling back and forth through a plume is one pass" {
+  var van = Van.new()
+  for end in [60, -60, 60, -60, 400] { van.drive_to(end, [leak]) }
+  expect van.survey.evidence.peaks.size == 5 and van.statuses() == [:suspect]
+}
+
+test "a plume that trails far down the street doesn't count as a second pass" {
+  var van = Van.new()
+  van.drive_to(0)
+  for methane in [3000, 2000, 2000, 2000, 4000] + List.filled(20, 2300) {
+    van.east += 11
+    van.breathe(methane)
+  }
+
+  van.drive_to(600)
+  expect van.survey.evidence.peaks.size == 2 and not van.statuses().has(:confirmed)
+}
+
+test "a plume that the survey ends in is still reported" {
+  var van = Van.new()
+  van.drive_to(0)
+  for _ in 0..10 { van.breathe(3000) }
+  expect van.statuses().is_empty() and van.survey.evidence.peak_so_far() is not none
+  van.survey.finish()
+  expect van.statuses() == [:suspect]
+}
