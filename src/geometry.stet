@@ -120,3 +120,29 @@ pub fn Bounds.overlaps(self, other: Bounds) -> Bool {
 }
 
 pub fn Bounds.center(self) -> Point { @low.part_way_to(@high, 0.5) }
+
+// Returns the part of a straight line that's inside the rectangle.
+pub fn Bounds.clip(self, start: Point, end: Point) -> (Point, Point)? {
+  (east_in, east_out) = try crossing(start.east, end.east, @low.east, @high.east)
+  (north_in, north_out) = try crossing(start.north, end.north, @low.north, @high.north)
+  (enters, leaves) = (max(east_in, north_in), min(east_out, north_out))
+  if enters > leaves { return none }
+  (start.part_way_to(end, enters), start.part_way_to(end, leaves))
+}
+
+// Returns the fractions of the way from `start` to `end` between which a value is within a range.
+fn crossing(start: F64, end: F64, low: F64, high: F64) -> (F64, F64)? {
+  if start == end {
+    return if low <= start <= high { (0.0, 1.0) } else { none }
+  }
+
+  (at_low, at_high) = ((low - start) / (end - start), (high - start) / (end - start))
+  (max(min(at_low, at_high), 0.0), min(max(at_low, at_high), 1.0))
+}
+
+// Returns points from `start` to `end`, both included, that are at most `spacing` apart.
+pub fn points_along(start: Point, end: Point, spacing: F64) -> List<Point> {
+  steps =
+    (start.distance_to(end) / spacing).floor().to_int() else panic("a line has a finite length")
+  List.filled_by(steps + 2, step => start.part_way_to(end, F64(step) / F64(steps + 1)))
+}

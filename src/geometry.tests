@@ -1,3 +1,5 @@
+import ./samples { at }
+
 type Meters = Int where -30_000 <= it <= 30_000
 
 test "a thousandth of a degree is 111 m to the north, and half of that to the east at 60°" {
@@ -24,3 +26,14 @@ test "a place that isn't on the earth is refused" {
 }
 
 expect Point { east: -7.4, north: 7.6 }.cell().center() == Point { east: -5.0, north: 10.0 }
+
+test "a line is clipped to a rectangle" {
+  square = Bounds.around(at(0, 0), 10.0)
+  expect square.clip(at(-40, 5), at(40, 5)) == (at(-10, 5), at(10, 5))
+  expect square.clip(at(0, 0), at(20, -20)) == (at(0, 0), at(10, -10))
+  expect square.clip(at(3, 3), at(3, 3)) == (at(3, 3), at(3, 3))
+  expect square.clip(at(-40, 11), at(40, 11)) is none and square.clip(at(0, 30), at(30, 0)) is none
+  expect square.clip(at(20, 0), at(30, 0)) is none
+}
+
+expect points_along(at(0, 0), at(0, 8), 5.0) == [at(0, 0), at(0, 4), at(0, 8)]
