@@ -1,6 +1,7 @@
 // The ground that an area's wedges have covered, and the part of it where the source most likely
 // is.
 import ./geometry { Bounds, Cell, Point }
+import ./wind { Wind }
 
 pub type Footprint {
   // On how many passes each cell was inside a wedge.
@@ -51,6 +52,11 @@ pub fn Footprint.is_within(self, meters: F64, point: Point) -> Bool {
 // Returns how far the likely cells go from the center, in meters.
 pub fn Footprint.radius(self) -> F64 {
   @likely.map(cell => cell.center().distance_to(@center)).max() else panic("some cell is likely")
+}
+
+// Returns the likely cells that a van at `position` is downwind of.
+pub fn Footprint.upwind_of(self, position: Point, wind: Wind) -> List<Cell> {
+  @likely.filter(cell => wind.carries(cell.center(), position))
 }
 
 // Says whether these cells take in at least three quarters of the likely ones.
