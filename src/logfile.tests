@@ -1,0 +1,53 @@
+import system { FakeDisk }
+import ./reading { MissingColumn, header }
+
+with Fs, Disk = FakeDisk.new()
+
+type Cut = Int where 0 <= it <= 130
+
+fn row(second: Int, ppm: Str) -> Text { "2027-01-08T09:30:{second.zero_pad(2)}Z,51,1,0,3,{ppm}" }
+
+// Puts this text in the file, and returns the line and the ppb, or else -1, of each new row.
+fn LogFile.read_now(edit self, text: Str) -> List<(Int, Int)> {
+  Fs.files["van.csv"] = copy text.bytes
+  while @read_more("van.csv") {}
+  replace(edit @rows, Deque()).map(each => {
+    (each.line, if each.content is :reading(found) { Int(found.methane) } else { -1 })
+  })
+}
+
+test "the rows are the same wherever the logger pauses" (cut: Cut) {
+  text = "{header}\r\n{row(0, "2.5")}\r\n\n{row(1, "?")}\n{row(2, "21.25")}\n"
+  var log = LogFile.new()
+  expect log.read_now(text.first_bytes(cut)) + log.read_now(text)
+    == [(2, 2500), (4, -1), (5, 21_250)]
+}
+
+test "a log of many pieces is read to its end" {
+  var log = LogFile.new()
+  rows = log.read_now("{header}\n" + "{row(0, "2")}\n".repeat(5000))
+  expect rows == List.filled_by(5000, index => (index + 2, 2000))
+}
+
+test "a last line with no ending waits until the log is known to be complete" {
+  var log = LogFile.new()
+  text = "{header}\n{row(0, "2")}"
+  expect log.read_now(text).is_empty()
+  log.finish()
+  expect log.read_now(text) == [(2, 2000)]
+}
+
+test "a log that starts again is read from its top" {
+  var log = LogFile.new()
+  _ = log.read_now("{header}\n{row(0, "2")}\n{row(1, "2")}\n")
+  expect log.read_now("{header}\n{row(9, "3")}\n") == [(2, 3000)]
+}
+
+test "a wrong header is refused until it's mended" {
+  var log = LogFile.new()
+  for _ in 0..2 {
+    expect log.read_now("time\n{row(0, "2")}\n") fails MissingColumn { name: "latitude" }
+  }
+
+  expect log.read_now("{header}\n{row(0, "2")}\n") == [(2, 2000)]
+}
