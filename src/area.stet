@@ -13,6 +13,7 @@ pub const clear_distance = 80.0
 // A pass is `unclear` if air from the area was raised but made no peak for it, or wasn't measured.
 pub type Outcome = peak | clean | not_downwind | unclear
 
+// The screen lists areas in this order.
 pub type Status = confirmed | intermittent | suspect | vehicle
 
 pub fn status_after(peak_passes: Int, clean_passes: Int) -> Status {

@@ -1,6 +1,7 @@
 // Drives a van along one street, for tests of the whole survey.
+import time
 import ./geometry { Place, Point }
-import ./reading { Methane, Reading }
+import ./reading { Methane, Reading, header }
 import ./samples { at }
 import ./survey { Survey }
 
@@ -16,6 +17,8 @@ pub data Van {
   second: Int = 0,
   wind_from: Int = 0,
   in_tube: Deque<Methane>,
+  // What its logger has written.
+  log: Text = "{header}\n",
 }
 
 pub fn Van.new() -> Van {
@@ -29,13 +32,17 @@ pub fn Van.new() -> Van {
 pub fn Van.breathe(edit self, methane: Methane) {
   @in_tube.push_back(methane)
   @second += 1
-  @survey.add(Reading {
+  logged = Reading {
     time: Moment.from_seconds(@second),
     place: at(@east, 0).on_globe(origin),
     wind_from: F64(@wind_from),
     wind_speed: 3.0,
     methane: @in_tube.pop_front() else panic("the tube is full"),
-  })
+  }
+
+  @survey.add(logged)
+  @log.add("{time.format(logged.time)},{logged.place.latitude},{logged.place.longitude},")
+  @log.add("{logged.wind_from},{logged.wind_speed},{F64(logged.methane) / 1000.0}\n")
 }
 
 // Drives at 11 m/s through the plumes of these sources, which spread by 10° each way.
@@ -50,4 +57,12 @@ pub fn Van.drive_to(edit self, east: Int, sources: [Point] = []) {
 
     @breathe(if is_in_plume { 3000 } else { 2000 })
   }
+}
+
+// Returns a van that has confirmed a leak at 0 m, and has met one peak at 200 m.
+pub fn van_with_two_areas() -> Van {
+  var van = Van.new()
+  van.drive_to(400, [at(0, 35), at(200, 35)])
+  van.drive_to(-200, [at(0, 35)])
+  van
 }

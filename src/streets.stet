@@ -1,6 +1,7 @@
 // The street map, and reading it from GeoJSON.
 import json
-import ./geometry { Bounds, Place, Point }
+import printf
+import ./geometry { Bounds, Place, Point, points_along }
 
 // One stretch of a street. A street that's in several stretches has the same name in each.
 pub data Street { name: Text, points: List<Point>, bounds: Bounds }
@@ -25,6 +26,25 @@ pub fn Street.pieces_in(self, window: Bounds) -> List<(Point, Point)> {
   pieces
 }
 
+// A place isn't named after a street that's further from it than this many meters.
+const naming_distance = 100.0
+
+pub fn nearest_name(streets: [Street], point: Point) -> Text? {
+  window = Bounds.around(point, naming_distance)
+  var name: Text? = none, nearest = naming_distance
+  for street in streets {
+    if street.name.is_empty() { continue }
+    for (start, end) in street.pieces_in(window) {
+      for spot in points_along(start, end, 5.0) {
+        distance = spot.distance_to(point)
+        if distance < nearest { (name, nearest) = (street.name, distance) }
+      }
+    }
+  }
+
+  name
+}
+
 // A map with no streets has no origin.
 pub data StreetMap { origin: Place? = none, streets: List<Street> = [] }
 
@@ -45,7 +65,7 @@ pub fn StreetMap.from_geojson(bytes: [u8]) -> StreetMap {
   var map = StreetMap {}, number = 0
   for feature in document.at("features").items() {
     number += 1
-    name = feature.at("properties").at("name").as_text() else ""
+    name = printf.replace_control_chars(feature.at("properties").at("name").as_text() else "")
     coordinates = feature.at("geometry").at("coordinates")
     lines: List<List<List<F64>>> = match feature.at("geometry").at("type").as_text() else "" {
       "LineString" => [coordinates.decode<List<List<F64>>>()]

@@ -1,3 +1,5 @@
+import ./samples { at }
+
 fn collection(features: [Str]) -> Text {
   `{"type":"FeatureCollection","features":[` + features.join(",") + "]\}"
 }
@@ -30,4 +32,14 @@ test "a map that can't be used is refused" {
     feature("null", "LineString", each("[[1]]", "[[10,91]]")),
   ])) fails MapError.bad_position(1)
   expect StreetMap.from_geojson(each("", "[]", "time,latitude")) fails json.Error { .. }
+}
+
+test "a place is named after the nearest street that has a name" {
+  streets = [
+    Street.new("Far Road", [at(-500, 60), at(500, 60)]),
+    Street.new("Near Road", [at(-500, -30), at(500, -30)]),
+    Street.new("", [at(0, -500), at(0, 500)]),
+  ]
+  expect nearest_name(streets, at(0, 0)) == "Near Road"
+    and nearest_name(streets, at(0, 200)) is none
 }

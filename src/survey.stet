@@ -22,8 +22,8 @@ pub type Survey {
   pub readonly latest: Reading? = none,
   pub readonly trail: List<Stride> = [],
   pub readonly bars: Deque<Bar> = Deque(),
-  // How many readings in a row had air that went in while the van's path was unknown.
-  pub readonly unplaced_run: Int = 0,
+  // Whether the latest reading's air went in while the van's path was unknown.
+  pub readonly is_unplaced: Bool = false,
 }
 
 pub fn Survey.new(origin: Place?, delay: Delay) -> Survey {
@@ -36,16 +36,13 @@ pub fn Survey.van(self) -> Fix? { @tube.van() }
 pub fn Survey.add(edit self, reading: Reading) {
   origin = @origin else reading.place
   placed = @tube.add(reading, reading.place.on_map(origin))
-  (@origin, @latest) = (origin, reading)
+  (@origin, @latest, @is_unplaced) = (origin, reading, placed is none)
 
   if placed is some(sample) {
-    @unplaced_run = 0
     @evidence.add(sample)
     if sample.progress is not :same_spot {
       @trail.push(Stride { end: sample.position, is_joined: sample.progress is :moved_on })
     }
-  } else {
-    @unplaced_run += 1
   }
 
   @chart(reading)

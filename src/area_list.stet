@@ -1,0 +1,51 @@
+// The list of source areas, with the details of the one that's selected.
+import extra/term_ui as ui
+import extra/tui { Frame, Style }
+import ./app { App }
+import ./area { Area }
+import ./palette { muted, status_color, status_mark }
+import ./report { pass_marks, place_of, ppm, spread }
+
+const max_marks = 9
+
+pub fn show(app: App) {
+  ui.panel("Areas", width: :fixed(31), height: :fill, () => {
+    if app.survey.evidence.areas.is_empty() { return ui.text("No peaks yet.", style: muted) }
+
+    ui.canvas((edit frame) => draw_rows(edit frame, app))
+    if app.selected is some(number) {
+      ui.separator()
+      show_details(app, app.area(number))
+    }
+  })
+}
+
+// Draws the page of the list that has the selection. If there are several, the last row says so.
+fn draw_rows(edit frame: Frame, app: App) {
+  numbers = app.ranking()
+  page_size = max(if numbers.size > frame.rows { frame.rows - 1 } else { frame.rows }, 1)
+  position = numbers.find_where(number => number == app.selected) else 0
+  first = position / page_size * page_size
+  page = numbers[first..].first_items(page_size)
+
+  for row, number in page {
+    area = app.area(number)
+    status = area.status()
+    style = Style { color: status_color(status), reverse: number == app.selected }
+    name = "{status_mark(status)}{number}".pad_end(5) + " " + status.name.pad_end(13)
+    frame.put(0, row, name + pass_marks(area).last_items(max_marks).join(""), style)
+  }
+
+  if page.size < numbers.size {
+    frame.put(0, page_size, "{first + 1} to {first + page.size} of {numbers.size}", muted)
+  }
+}
+
+fn show_details(app: App, area: Area) {
+  place = place_of(app, area)
+  street = app.street_near(area.footprint.center)
+  if not street.is_empty() { ui.label("Near {street}", style: Style { bold: true }) }
+  ui.label("{place.latitude.to_fixed(5)}, {place.longitude.to_fixed(5)}")
+  ui.label("+{ppm(area.strongest)} ppm, within {spread(area)}")
+  ui.label("Passes: {area.peak_passes()} peak, {area.clean_passes()} clean")
+}

@@ -1,0 +1,60 @@
+// Puts the results into words, for the screen and for the table that's printed at the end.
+import unicode
+import ./app { App, Skipped }
+import ./area { Area, Outcome }
+import ./geometry { Place, cell_size }
+
+pub fn ppm(ppb: Int) -> Text { (F64(ppb) / 1000.0).to_fixed(2) }
+
+pub table outcome_mark(outcome: Outcome) -> Str {
+  :peak         => "●"
+  :clean        => "○"
+  :not_downwind => "·"
+  :unclear      => "?"
+}
+
+// Returns a mark for each pass, oldest first.
+pub fn pass_marks(area: Area) -> List<Text> {
+  var marks = area.finished.map(outcome => "{outcome_mark(outcome)}")
+  if area.has_peaked_on_this_pass() { marks.push(outcome_mark(:peak)) }
+  marks
+}
+
+pub fn place_of(app: App, area: Area) -> Place {
+  area.footprint.center.on_globe(app.survey.origin else panic("an area comes from a reading"))
+}
+
+// Returns how far the likely ground goes from the area's center, out to the edge of its cells.
+pub fn spread(area: Area) -> Text {
+  "{(area.footprint.radius() + cell_size / 2.0).to_fixed(0)} m"
+}
+
+pub fn skipped_rows(skipped: Skipped) -> Text {
+  "Skipped {skipped.count.with_noun("row", "rows")}. Line {skipped.line}: {skipped.fault.message}."
+}
+
+pub fn summary(app: App) -> Text {
+  var rows: List<List<Text>> = [
+    ["area", "status", "peaks", "clean", "ppm", "latitude", "longitude", "within", "near"],
+  ]
+  for number in app.ranking() {
+    area = app.area(number)
+    place = place_of(app, area)
+    rows.push([
+      "{number}",
+      area.status().name,
+      "{area.peak_passes()}",
+      "{area.clean_passes()}",
+      "+{ppm(area.strongest)}",
+      place.latitude.to_fixed(5),
+      place.longitude.to_fixed(5),
+      spread(area),
+      app.street_near(area.footprint.center),
+    ])
+  }
+
+  var text = if rows.size > 1 { unicode.format_table(rows, []) } else { "No peaks were found.\n" }
+  if app.skipped is some(skipped) { text.add("{skipped_rows(skipped)}\n") }
+  if app.trouble is some(trouble) { text.add("{trouble}\n") }
+  text
+}
