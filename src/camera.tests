@@ -1,0 +1,20 @@
+import ./samples { at }
+
+test "north is up, and the center is in the middle" {
+  viewport = Viewport { center: at(100, 100), zoom: 1, columns: 40, rows: 10 }
+  expect viewport.character(at(100, 100)) == (20, 5) and viewport.character(at(120, 108)) == (30, 3)
+  expect viewport.bounds() == Bounds { low: at(60, 80), high: at(140, 120) }
+}
+
+test "a fitted view is the closest that shows everything" {
+  bounds = Bounds { low: at(0, 0), high: at(100, 390) }
+  expect Viewport.fitting(bounds, 40, 10).meters_per_dot() == 10.0
+  expect Viewport.fitting(bounds, 0, 0).meters_per_dot() == 250.0
+}
+
+test "the zoom stops at its ends, and a pan is in step with it" {
+  var camera = Camera {}
+  for _ in 0..20 { camera.zoom_by(-1) }
+  camera.pan(at(0, 0), at(1, 0))
+  expect camera == Camera { focus: :spot(at(8, 0)), zoom: 0 }
+}
