@@ -1,7 +1,8 @@
 // The state of the screen, and what the navigator can do to it. There are no ports here.
 import ./advice { Advice, advise }
 import ./area { Area }
-import ./geometry { Point }
+import ./camera { Camera, Viewport }
+import ./geometry { Bounds, Point }
 import ./logfile { Row }
 import ./reading { Fault }
 import ./streets { Street, StreetMap, nearest_name }
@@ -15,6 +16,7 @@ pub data App {
   survey: Survey,
   streets: List<Street>,
   advice: Advice? = none,
+  camera: Camera = Camera {},
   // The number of the area that the navigator has chosen.
   selected: Int? = none,
   skipped: Skipped? = none,
@@ -53,13 +55,38 @@ pub fn App.ranking(self) -> List<Int> {
   @survey.evidence.areas.map(area => (Int(area.status()), area.number)).sorted().map(key => key.1)
 }
 
-// Moves the selection down the list, or up for a negative step, and wraps round.
+// Moves the selection down the list, or up for a negative step, and shows that area on the map.
 pub fn App.select_next(edit self, step: Int) {
   numbers = @ranking()
   if numbers.is_empty() { return }
 
   current = numbers.find_where(number => number == @selected) else if step > 0 { -1 } else { 0 }
-  @selected = numbers[(current + step).floor_mod(numbers.size)]
+  number = numbers[(current + step).floor_mod(numbers.size)]
+  @selected = number
+  @camera.focus = :spot(@area(number).footprint.center)
+}
+
+pub fn App.viewport(self, columns: Int, rows: Int) -> Viewport {
+  center = match @camera.focus {
+    :everything => return Viewport.fitting(@surveyed_ground(), columns, rows)
+    :van => @van_position()
+    :spot(point) => point
+  }
+
+  Viewport { center, zoom: @camera.zoom, columns, rows }
+}
+
+// Before the first reading, the map shows its origin.
+fn App.van_position(self) -> Point { @survey.van()?.position else Point { east: 0.0, north: 0.0 } }
+
+fn App.surveyed_ground(self) -> Bounds {
+  var bounds = Bounds.around(@van_position(), 0.0)
+  for stride in @survey.trail {
+    if stride.is_joined { bounds.include(stride.end) }
+  }
+
+  for area in @survey.evidence.areas { bounds.include(area.footprint.center) }
+  bounds
 }
 
 pub fn App.street_near(self, point: Point) -> Text { nearest_name(@streets, point) else "" }

@@ -18,10 +18,14 @@ pub type Focus = van | everything | spot(Point)
 pub data Camera { focus: Focus = :van, zoom: Zoom = 3 }
 
 // Zooms out for a positive step, as far as there are scales.
-pub fn Camera.zoom_by(edit self, step: Int) { @zoom = (@zoom + step).clamp(0, scales.size - 1) }
+pub fn Camera.zoom_by(edit self, shown: Viewport, step: Int) {
+  if @focus is :everything { @focus = :spot(shown.center) }
+  @zoom = (shown.zoom + step).clamp(0, scales.size - 1)
+}
 
-pub fn Camera.pan(edit self, from: Point, direction: Point) {
-  @focus = :spot(from.plus(direction.times(pan_dots * scales[@zoom])))
+pub fn Camera.pan(edit self, shown: Viewport, direction: Point) {
+  @focus = :spot(shown.center.plus(direction.times(pan_dots * shown.meters_per_dot())))
+  @zoom = shown.zoom
 }
 
 // The ground that fits in a frame of this many characters.
@@ -60,6 +64,13 @@ pub fn Viewport.dot(self, point: Point) -> (Int, Int) {
 
 // Any dot that's this far from the center is off the screen.
 const far_dots = 1 << 30
+
+// Returns the ground at the middle of a character.
+pub fn Viewport.ground_at(self, column: Int, row: Int) -> Point {
+  x = column * dots_across + dots_across / 2 - @columns * dots_across / 2
+  y = row * dots_down + dots_down / 2 - @rows * dots_down / 2
+  @center.plus(Point { east: F64(x), north: F64(-y) }.times(@meters_per_dot()))
+}
 
 // Returns the column and the row of a point's character.
 pub fn Viewport.character(self, point: Point) -> (Int, Int) {

@@ -3,6 +3,7 @@ import ./samples { at }
 test "north is up, and the center is in the middle" {
   viewport = Viewport { center: at(100, 100), zoom: 1, columns: 40, rows: 10 }
   expect viewport.character(at(100, 100)) == (20, 5) and viewport.character(at(120, 108)) == (30, 3)
+  expect viewport.ground_at(30, 3) == at(121, 106)
   expect viewport.bounds() == Bounds { low: at(60, 80), high: at(140, 120) }
 }
 
@@ -14,7 +15,9 @@ test "a fitted view is the closest that shows everything" {
 
 test "the zoom stops at its ends, and a pan is in step with it" {
   var camera = Camera {}
-  for _ in 0..20 { camera.zoom_by(-1) }
-  camera.pan(at(0, 0), at(1, 0))
+  closest = Viewport { center: at(0, 0), zoom: 0, columns: 40, rows: 10 }
+  camera.zoom_by(closest, -1)
+  expect camera == Camera { focus: :van, zoom: 0 }
+  camera.pan(closest, at(1, 0))
   expect camera == Camera { focus: :spot(at(8, 0)), zoom: 0 }
 }

@@ -4,8 +4,11 @@ import extra/term_ui as ui
 import extra/tui { Run, Style }
 import ./app { App }
 import ./area_list
+import ./camera { Viewport }
+import ./geometry { Point }
 import ./palette { advised, alarm, muted }
 import ./report { ppm, skipped_rows }
+import ./street_view
 import ./wind { Wind }
 
 // A live log that's quiet for this long has probably stopped.
@@ -14,11 +17,45 @@ const max_silence = 5s
 // This runs again after every key or timer, so change the state only inside a handler.
 pub fn show(edit app: App) {
   show_instruments(app)
-  ui.row(height: :fill, () => area_list.show(app))
+  ui.row(height: :fill, () => {
+    ui.panel(map_title(app), width: :fill, height: :fill, () => ui.with_size((columns, rows) => {
+      viewport = app.viewport(columns, rows)
+      ui.canvas((edit frame) => street_view.draw(edit frame, app, viewport))
+      handle_map_keys(edit app, viewport)
+    }))
+
+    area_list.show(app)
+  })
+
   show_advice(app)
   if warning(app) is some(text) { ui.label(text, style: alarm) }
   handle_keys(edit app)
   ui.key_help()
+}
+
+fn map_title(app: App) -> Text {
+  match app.camera.focus {
+    :van => "Map, following the van"
+    :everything => "Map of the whole survey"
+    :spot(_) => "Map, held (f follows the van)"
+  }
+}
+
+const pan_keys: [(Char, F64); 4] = [('w', 0.0), ('d', 90.0), ('s', 180.0), ('a', 270.0)]
+const zoom_keys: [(Char, Int); 3] = [('+', -1), ('=', -1), ('-', 1)]
+
+// A pan or a zoom starts from what's on the screen, which may have been fitted to the survey.
+fn handle_map_keys(edit app: App, viewport: Viewport) {
+  for (key, bearing) in pan_keys {
+    if ui.is_pressed(:char(key)) { app.camera.pan(viewport, Point.toward(bearing)) }
+  }
+
+  for (key, step) in zoom_keys {
+    if ui.is_pressed(:char(key)) { app.camera.zoom_by(viewport, step) }
+  }
+
+  if ui.is_pressed(:char('f'), help: "follow") { app.camera.focus = :van }
+  if ui.is_pressed(:char('o'), help: "overview") { app.camera.focus = :everything }
 }
 
 fn handle_keys(edit app: App) {

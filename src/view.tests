@@ -59,3 +59,49 @@ test "there's a screen before the first reading" {
   var app = app_for(Van.new())
   expect screen_after(edit app, down).contains("Waiting for the first reading")
 }
+
+// Returns the row and the column at which some text first appears in the map's panel.
+fn find_on_map(screen: Str, text: Str) -> (Int, Int)? {
+  for row, line in screen.lines() {
+    (panel, _) = line.cut_text("││")
+    (before, after) = panel.cut_text(text)
+    if panel.starts_with("│") and after is not none { return (row, before.char_count()) }
+  }
+
+  none
+}
+
+test "in a north wind, the map has the areas above the street, and the van on it" {
+  var app = app_for(van_with_two_areas())
+  screen = screen_after(edit app, "o", (160, 40))
+  expect find_on_map(screen, "!1") is some(leak)
+    and find_on_map(screen, "?2") is some(suspect)
+    and find_on_map(screen, "←") is some(van)
+    and leak.0 < van.0
+    and leak.1 < suspect.1
+  expect find_on_map(screen, "High Street") is not none
+}
+
+test "choosing an area shows it, darker for its second peak, and f goes back to the van" {
+  var app = app_for(van_with_two_areas())
+  expect find_on_map(screen_after(edit app, ""), "!1") is none
+  chosen = screen_after(edit app, down)
+  expect find_on_map(chosen, "[!1]") is not none and find_on_map(chosen, "▓") is not none
+  expect find_on_map(screen_after(edit app, "f"), "!1") is none
+}
+
+test "the map pans and zooms" {
+  var app = app_for(van_with_two_areas())
+  expect find_on_map(screen_after(edit app, "ddddd"), "!1") is not none
+  expect screen_after(edit app, "").contains("┤ 50 m")
+    and screen_after(edit app, "+").contains("┤ 30 m")
+}
+
+type Side = Int where 0 <= it <= 120
+
+test "any keys work on a screen of any size" (choices: List<u8>, columns: Side, rows: Side) {
+  var app = app_for(van_with_two_areas())
+  keys = [up, down, "w", "a", "s", "d", "+", "-", "f", "o"]
+  typed = choices.first_items(12).map(choice => keys[choice % keys.size]).join("")
+  _ = screen_after(edit app, typed, (columns, rows / 2))
+}

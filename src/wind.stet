@@ -87,6 +87,20 @@ pub fn Wedge.covers(self, point: Point) -> Bool {
   }
 }
 
+// Returns the corners of a polygon that follows the wedge's edge.
+pub fn Wedge.outline(self) -> List<Point> {
+  :blowing(breeze) = @wind else return @arc(0.0, 360.0, calm_radius)
+  arc = @arc(breeze.upwind.bearing() - breeze.opening(), 2.0 * breeze.opening(), reach)
+  [@apex] + arc + [@apex]
+}
+
+fn Wedge.arc(self, first_bearing: F64, degrees: F64, radius: F64) -> List<Point> {
+  steps = 16
+  List.filled_by(steps + 1, step => {
+    @apex.plus(Point.toward(first_bearing + degrees * F64(step) / F64(steps)).times(radius))
+  })
+}
+
 pub fn Wedge.cells(self) -> List<Cell> {
   middle = @apex.cell()
   span = (reach / cell_size).ceil().to_int() else panic("the reach is a few cells")
