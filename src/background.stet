@@ -37,8 +37,11 @@ pub fn Background.new(first: Sample) -> Background {
   }
 }
 
+// Returns the least methane that's a peak over this background.
+pub fn peak_level(background: Methane) -> Int { (background * (100 + peak_percent)).ceil_div(100) }
+
 pub fn Background.judge(self, methane: Methane) -> Air {
-  if methane * 100 >= @level * (100 + peak_percent) { return :peak }
+  if methane >= peak_level(@level) { return :peak }
   if methane * 100 >= @level * (100 + raised_percent) { return :raised }
   is_far_below = methane * 100 <= @level * (100 - peak_percent)
   if is_far_below or @window.size < settled_size { :unknown } else { :clean }

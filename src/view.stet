@@ -5,6 +5,7 @@ import extra/tui { Run, Style }
 import ./app { App }
 import ./area_list
 import ./camera { Viewport }
+import ./chart
 import ./geometry { Point }
 import ./palette { advised, alarm, muted }
 import ./report { ppm, skipped_rows }
@@ -27,6 +28,7 @@ pub fn show(edit app: App) {
     area_list.show(app)
   })
 
+  ui.canvas(height: :fixed(3), (edit frame) => chart.draw(edit frame, app.survey.bars))
   show_advice(app)
   if warning(app) is some(text) { ui.label(text, style: alarm) }
   handle_keys(edit app)
