@@ -4,6 +4,7 @@ import ./area { Area }
 import ./camera { Camera, Viewport }
 import ./geometry { Bounds, Point }
 import ./logfile { Row }
+import ./playback { Playback }
 import ./reading { Fault }
 import ./streets { Street, StreetMap, nearest_name }
 import ./survey { Survey }
@@ -15,6 +16,8 @@ pub data Skipped { count: Int, line: Int, fault: Fault }
 pub data App {
   survey: Survey,
   streets: List<Street>,
+  // This is none for a live log.
+  playback: Playback? = none,
   advice: Advice? = none,
   camera: Camera = Camera {},
   // The number of the area that the navigator has chosen.
@@ -36,6 +39,13 @@ pub fn App.add_row(edit self, row: Row) {
     :reading(reading) => @survey.add(reading) catch fault { @skip(row.line, fault) }
     :damaged(fault) => @skip(row.line, fault)
   }
+}
+
+// Returns true if it's time for this row, which the caller then has to add.
+pub fn App.accepts(edit self, row: Row) -> Bool {
+  edit playback = @playback else return true
+  :reading(reading) = row.content else return true
+  playback.play_if_due(reading.time)
 }
 
 fn App.skip(edit self, line: Int, fault: Fault) {

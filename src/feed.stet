@@ -22,17 +22,24 @@ pub fn Feed.open(path: Path) -> Feed {
 
 fn Feed.read_more(edit self) -> Bool {
   @log.read_more(@path) catch e {
-    fail Unreadable {
-      message: match e {
-        io.Error(error) => "can't read the log: {error}"
-        MissingColumn(missing) => "the log has no {missing.name} column. It needs {header}"
-      },
+    match e {
+      io.Error(error) => fail Unreadable { message: "can't read the log: {error}" }
+      MissingColumn(missing) => fail lacking(missing)
     }
   }
 }
 
+fn lacking(missing: MissingColumn) -> Unreadable {
+  Unreadable { message: "the log has no {missing.name} column. It needs {header}" }
+}
+
 // The van doesn't stop for a logger's hiccup, so a failure is shown, and the next tick tries again.
 pub fn Feed.advance(edit self, edit app: App) {
+  if edit app.playback is some(playback) {
+    if playback.has_ended { return }
+    playback.pass_time(tick)
+  }
+
   app.silence += tick
   app.trouble = none
   @catch_up(edit app) catch unreadable { app.trouble = "Stalled: {unreadable.message}" }
@@ -41,7 +48,23 @@ pub fn Feed.advance(edit self, edit app: App) {
 
 fn Feed.catch_up(edit self, edit app: App) {
   for _ in 0..max_pieces_per_tick {
-    while @log.rows.pop_front() is some(row) { app.add_row(row) }
-    if not @read_more() { return }
+    while @log.rows.first() is some(row) {
+      if not app.accepts(row) { return }
+      app.add_row(row)
+      @log.rows.pop_front()
+    }
+
+    if not @read_more() { return @reach_end(edit app) }
   }
+}
+
+// A live log may yet grow, but a replay is over once its last row is in.
+fn Feed.reach_end(edit self, edit app: App) {
+  edit playback = app.playback else return
+  @log.finish() catch missing { fail lacking(missing) }
+  if not @log.rows.is_empty() { return }
+
+  playback.has_ended = true
+  app.survey.finish()
+  app.update_advice()
 }

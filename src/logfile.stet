@@ -39,7 +39,9 @@ pub fn LogFile.read_more(edit self, path: Path) -> Bool {
 }
 
 // Takes a last line that has no line ending, for a log that's known to be complete.
-pub fn LogFile.finish(edit self) { @add_bytes("\n") }
+pub fn LogFile.finish(edit self) {
+  if not @unfinished.is_empty() { @add_bytes("\n") }
+}
 
 fn LogFile.add_bytes(edit self, bytes: [u8]) {
   var start = 0

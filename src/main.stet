@@ -9,6 +9,7 @@ import terminal
 import extra/term_ui as ui
 import ./app { App }
 import ./feed { Feed, Unreadable, tick }
+import ./playback { Playback }
 import ./report
 import ./streets { StreetMap }
 import ./tube { Delay }
@@ -19,6 +20,7 @@ data Options {
   log: cli.File,       // CSV of time,latitude,longitude,wind_from,wind_speed,methane
   streets: cli.File?,  // a street map, as GeoJSON
   delay: Delay = 4s,   // how long air takes to get through the sampling tube
+  replay: Bool,        // play the log from its start, at a speed that you choose
 }
 
 Options is cli.Cli { log as "LOG" }
@@ -34,7 +36,9 @@ fn load_streets(file: cli.File?) -> StreetMap {
 }
 
 fn start(options: Options) -> (App, Feed) {
-  (App.new(load_streets(options.streets), options.delay), Feed.open(options.log.path()))
+  var app = App.new(load_streets(options.streets), options.delay)
+  if options.replay { app.playback = Playback.new() }
+  (app, Feed.open(options.log.path()))
 }
 
 // Takes over the terminal, runs the view until it ends, and then puts the terminal back. Undoing a

@@ -67,6 +67,20 @@ test "a pass that's in the log twice confirms nothing" {
   expect printed()[2] == "Skipped 92 rows. Line 184: its time isn't after the rows before it."
 }
 
+test "a replay keeps its pace, pauses, and takes a last row with no line ending" {
+  run_as_written()
+  write_log(van_with_two_areas().log + "cut sho")
+  Env.arguments = ["van.csv", "--delay", "3s", "--replay"]
+
+  // At five times the speed, the first peak comes after 11 s, and the second after 15 s.
+  (keys, outcome) = each(
+    ([(13s, " "), (60s, "q")], (1, "1 suspect 1 0")),
+    ([(1s, "\x1b[C\x1b[C\x1b[C"), (4s, "q")], (3, "1 confirmed 2 0")),
+  )
+  for (wait, typed) in keys { Stdin.after(wait, typed) }
+  expect main() == 0 and printed().size - 1 == outcome.0 and printed()[1].starts_with(outcome.1)
+}
+
 test "a log or a map that can't be used is refused at the start" {
   run_as_written()
   expect main() == 1 and Log.lines[0].contains("can't read the log")

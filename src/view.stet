@@ -17,7 +17,12 @@ const max_silence = 5s
 
 // This runs again after every key or timer, so change the state only inside a handler.
 pub fn show(edit app: App) {
-  show_instruments(app)
+  ui.row(() => {
+    show_instruments(app)
+    ui.spacer()
+    ui.label(app.playback.map(playback => playback.describe()) else "live", style: advised)
+  })
+
   ui.row(height: :fill, () => {
     ui.panel(map_title(app), width: :fill, height: :fill, () => ui.with_size((columns, rows) => {
       viewport = app.viewport(columns, rows)
@@ -63,6 +68,12 @@ fn handle_map_keys(edit app: App, viewport: Viewport) {
 fn handle_keys(edit app: App) {
   if ui.is_pressed(:down, help: "area") { app.select_next(1) }
   if ui.is_pressed(:up) { app.select_next(-1) }
+  if edit app.playback is some(playback) and not playback.has_ended {
+    if ui.is_pressed(:char(' '), help: "pause") { playback.is_paused = not playback.is_paused }
+    if ui.is_pressed(:right, help: "faster") { playback.shift(1) }
+    if ui.is_pressed(:left) { playback.shift(-1) }
+  }
+
   if ui.is_pressed(:char('q'), help: "quit") { ui.quit() }
 }
 
@@ -107,7 +118,10 @@ fn show_advice(app: App) {
 // Returns the most urgent thing that's wrong with the readings.
 fn warning(app: App) -> Text? {
   if app.trouble is some(trouble) { return trouble }
-  if app.silence >= max_silence { return "No new readings for {app.silence.seconds()} s." }
+  if app.playback is none and app.silence >= max_silence {
+    return "No new readings for {app.silence.seconds()} s."
+  }
+
   if app.survey.is_unplaced {
     return "Readings aren't being placed: waiting for an unbroken GPS track."
   }
