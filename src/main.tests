@@ -34,8 +34,8 @@ test "q puts the terminal back, and prints the areas" {
   Stdin.after(1s, "q")
   expect main() == 0 and Terminal.mode is :normal
   expect printed()[1..] == [
-    "1 confirmed 2 0 +1.00 51.50036 -0.09999 43 m",
-    "2 suspect 1 1 +1.00 51.50031 -0.09710 43 m",
+    "1 confirmed 2 0 +1.00 51.50031 -0.09999 38 m",
+    "2 suspect 1 1 +1.00 51.50027 -0.09710 38 m",
   ]
 }
 

@@ -20,6 +20,10 @@ const min_opening = 15.0
 const near_radius = 8.0
 const calm_radius = 30.0
 
+// A wedge's sides are moved out by this many meters, since the strongest sample is seldom on the
+// plume's very axis. Without that, it would miss sources that are close to the street.
+const edge_margin = 6.0
+
 // The strip that clean air vouches for is narrower than any wedge, since it's worse to write off a
 // leak than to drive a street again. This is half its width at the van, and what that gains a
 // meter.
@@ -81,9 +85,12 @@ pub fn Wedge.covers(self, point: Point) -> Bool {
   distance = offset.length()
   match @wind {
     :calm => distance <= calm_radius
-    :blowing(breeze) => distance <= near_radius
-      or (distance <= reach
-        and offset.dot(breeze.upwind) >= distance * breeze.opening().to_radians().cos())
+    :blowing(breeze) => {
+      along = offset.dot(breeze.upwind)
+      half_width = edge_margin + along * breeze.opening().to_radians().tan()
+      distance <= near_radius
+        or (along > 0.0 and distance <= reach and offset.cross(breeze.upwind).abs() <= half_width)
+    }
   }
 }
 

@@ -72,6 +72,21 @@ test "air is carried only from the side that the wind comes from" (bearing: Bear
   }
 }
 
+test "a wedge takes in a near source that's a little off its axis" {
+  expect Wedge { apex: van, wind: wind_after([0.0]) }.covers(from_van(9, 12))
+}
+
+test "clean air vouches for no ground that a peak wouldn't point to" (bearing: Bearing) {
+  wedge = Wedge { apex: van, wind: wind_after([F64(bearing)]) }
+  for east in -60..=60 by 3 {
+    for north in -60..=60 by 3 {
+      if wedge.wind.carries(from_van(east, north), van) {
+        expect wedge.covers(from_van(east, north))
+      }
+    }
+  }
+}
+
 test "a calm carries nothing" (east: Meters, north: Meters) {
   expect not Wind.calm.carries(from_van(east, north), van)
 }
