@@ -1,11 +1,11 @@
 // The state of the screen, and what the navigator can do to it. There are no ports here.
-import ./advice { Advice, advise }
+import ./advice { Advice, Route, advise }
 import ./area { Area }
 import ./camera { Camera, Viewport }
 import ./geometry { Bounds, Point }
 import ./logfile { Row }
 import ./playback { Playback }
-import ./reading { Fault }
+import ./reading { Fault, Reading }
 import ./streets { Street, StreetMap, nearest_name }
 import ./survey { Survey }
 import ./tube { Delay }
@@ -13,11 +13,19 @@ import ./tube { Delay }
 // How many rows of the log couldn't be used, and what was wrong with the last of them.
 pub data Skipped { count: Int, line: Int, fault: Fault }
 
+// What the navigator can do only in the demo.
+pub data DemoControls {
+  leaks: List<Point>,
+  shows_leaks: Bool = false,
+  is_van_stopped: Bool = false,
+}
+
 pub data App {
   survey: Survey,
   streets: List<Street>,
   // This is none for a live log.
   playback: Playback? = none,
+  demo: DemoControls? = none,
   advice: Advice? = none,
   camera: Camera = Camera {},
   // The number of the area that the navigator has chosen.
@@ -25,7 +33,7 @@ pub data App {
   skipped: Skipped? = none,
   // Why the log can't be read just now.
   trouble: Text? = none,
-  // How long it is since the log last had a new row.
+  // How long it is since the log last had a reading that could be used.
   silence: Duration = 0s,
 }
 
@@ -33,19 +41,22 @@ pub fn App.new(take map: StreetMap, delay: Delay) -> App {
   App { survey: Survey.new(map.origin, delay), streets: map.streets }
 }
 
-pub fn App.add_row(edit self, row: Row) {
-  @silence = 0s
-  match row.content {
-    :reading(reading) => @survey.add(reading) catch fault { @skip(row.line, fault) }
-    :damaged(fault) => @skip(row.line, fault)
-  }
+// Returns true if it's time for a reading, which the caller then has to add.
+pub fn App.is_due(edit self, time: Moment) -> Bool {
+  edit playback = @playback else return true
+  playback.play_if_due(time)
 }
 
-// Returns true if it's time for this row, which the caller then has to add.
-pub fn App.accepts(edit self, row: Row) -> Bool {
-  edit playback = @playback else return true
-  :reading(reading) = row.content else return true
-  playback.play_if_due(reading.time)
+pub fn App.add_reading(edit self, reading: Reading) {
+  @survey.add(reading)
+  @silence = 0s
+}
+
+pub fn App.add_row(edit self, row: Row) {
+  match row.content {
+    :reading(reading) => @add_reading(reading) catch fault { @skip(row.line, fault) }
+    :damaged(fault) => @skip(row.line, fault)
+  }
 }
 
 fn App.skip(edit self, line: Int, fault: Fault) {
@@ -56,6 +67,10 @@ fn App.skip(edit self, line: Int, fault: Fault) {
 pub fn App.update_advice(edit self) {
   van = @survey.van() else return
   @advice = advise(@survey.evidence.areas, @streets, van)
+}
+
+pub fn App.advised_route(self) -> Route? {
+  if @advice?.plan is some(:drive(route)) { route } else { none }
 }
 
 pub fn App.area(self, number: Int) -> read Area { @survey.evidence.areas[number - 1] }

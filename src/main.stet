@@ -1,4 +1,4 @@
-// upwind LOG
+// upwind live LOG | replay LOG | demo
 //
 // Shows a survey van's live map of likely gas leaks, and prints the areas when the navigator quits.
 import cli
@@ -7,23 +7,34 @@ import screen_io { ScreenIo }
 import system
 import terminal
 import extra/term_ui as ui
-import ./app { App }
+import ./app { App, DemoControls }
+import ./demo { Demo, tube_delay }
 import ./feed { Feed, Unreadable, tick }
 import ./playback { Playback }
 import ./report
 import ./streets { StreetMap }
+import ./town
 import ./tube { Delay }
 import ./view
 
-// Maps likely gas leaks from a survey van's log, and follows the log as it grows.
-data Options {
-  log: cli.File,       // CSV of time,latitude,longitude,wind_from,wind_speed,methane
+// Maps likely gas leaks from a survey van's readings.
+type Command =
+  | live(log: cli.File, LogOptions)    // follow a log as the van's logger writes it
+  | replay(log: cli.File, LogOptions)  // play a finished log, at a speed that you choose
+  | demo(DemoOptions)                  // survey a made-up town
+
+data LogOptions {
   streets: cli.File?,  // a street map, as GeoJSON
-  delay: Delay = 4s,   // how long air takes to get through the sampling tube
-  replay: Bool,        // play the log from its start, at a speed that you choose
+  delay: Delay,        // how long air takes to get through the sampling tube, such as 4s
 }
 
-Options is cli.Cli { log as "LOG" }
+data DemoOptions {
+  seed: Int = 1,  // chooses the leaks and the weather
+}
+
+Command is cli.Cli
+LogOptions is cli.Cli
+DemoOptions is cli.Cli
 
 // How long the program has to finish after a signal such as SIGTERM.
 const time_to_stop = 5s
@@ -35,10 +46,24 @@ fn load_streets(file: cli.File?) -> StreetMap {
   }
 }
 
-fn start(options: Options) -> (App, Feed) {
-  var app = App.new(load_streets(options.streets), options.delay)
-  if options.replay { app.playback = Playback.new() }
-  (app, Feed.open(options.log.path()))
+fn start_log(log: cli.File, options: LogOptions, playback: Playback?) -> (App, Feed) {
+  app = App.new(load_streets(options.streets), options.delay)
+  (App { ..app, playback }, Feed.open(log.path()))
+}
+
+fn start_demo(options: DemoOptions) -> (App, Feed) {
+  simulation = Demo.new(options.seed)
+  controls = DemoControls { leaks: simulation.leaks.map(leak => leak.position) }
+  app = App.new(town.street_map(), tube_delay)
+  (App { ..app, playback: Playback.new(), demo: controls }, :demo(simulation))
+}
+
+fn start(command: Command) -> (App, Feed) {
+  match command {
+    :live(log, options) => start_log(log, options, none)
+    :replay(log, options) => start_log(log, options, Playback.new())
+    :demo(options) => start_demo(options)
+  }
 }
 
 // Takes over the terminal, runs the view until it ends, and then puts the terminal back. Undoing a
@@ -60,8 +85,8 @@ fn run_on_screen(edit app: App, edit source: Feed) -> ui.Ending {
 }
 
 fn main() -> u8 {
-  options = cli.read<Options>("upwind") catch e { return cli.report(e) }
-  var (app, source) = start(options) catch unreadable {
+  command = cli.read<Command>("upwind") catch e { return cli.report(e) }
+  var (app, source) = start(command) catch unreadable {
     return io.report(1, "upwind: {system.unquoted_line(unreadable.message)}")
   }
 

@@ -6,7 +6,7 @@ import unix { FakeTerminal }
 import ./drives { Van, van_with_two_areas }
 import ./samples { at }
 
-with Env = FakeEnv { vars: Map(), arguments: ["van.csv", "--delay", "3s"] },
+with Env = FakeEnv { vars: Map(), arguments: ["live", "van.csv", "--delay", "3s"] },
   Fs, Disk = FakeDisk.new(),
   Log = FakeLog.new(),
   Signals = FakeSignals.new(),
@@ -70,7 +70,7 @@ test "a pass that's in the log twice confirms nothing" {
 test "a replay keeps its pace, pauses, and takes a last row with no line ending" {
   run_as_written()
   write_log(van_with_two_areas().log + "cut sho")
-  Env.arguments = ["van.csv", "--delay", "3s", "--replay"]
+  Env.arguments = ["replay", "van.csv", "--delay", "3s"]
 
   // At five times the speed, the first peak comes after 11 s, and the second after 15 s.
   (keys, outcome) = each(
@@ -81,14 +81,24 @@ test "a replay keeps its pace, pauses, and takes a last row with no line ending"
   expect main() == 0 and printed().size - 1 == outcome.0 and printed()[1].starts_with(outcome.1)
 }
 
+test "the demo confirms a leak, unless its van is stopped at the start" {
+  run_as_written()
+  Env.arguments = ["demo"]
+  stop = each("", "x")
+  Stdin.after(50ms, "{stop}t-----" + "\x1b[C".repeat(4))
+  Stdin.after(4s, "q")
+  expect main() == 0 and Stdout.out.contains("✕")
+  expect printed().any(line => line.contains("confirmed")) == stop.is_empty()
+}
+
 test "a log or a map that can't be used is refused at the start" {
   run_as_written()
   expect main() == 1 and Log.lines[0].contains("can't read the log")
   write_log("time,latitude,longitude\n")
   expect main() == 1 and Log.lines[1].contains("the log has no wind_from column")
-  Env.arguments = ["van.csv", "--streets", "van.csv"]
+  Env.arguments = ["live", "van.csv", "--delay=3s", "--streets", "van.csv"]
   expect main() == 1 and Log.lines[2].contains("can't read the street map")
-  Env.arguments = ["van.csv", "--delay=-1s"]
+  Env.arguments = ["live", "van.csv", "--delay=-1s"]
   expect main() == 2
 }
 

@@ -1,7 +1,6 @@
 // Draws the map: streets, the van's trail, wedges, source areas and names, each over the one
 // before.
 import extra/tui { Frame, Style, display_width }
-import ./advice { Route }
 import ./app { App }
 import ./area { Area }
 import ./camera { Viewport, dots_across }
@@ -15,6 +14,7 @@ import ./wind { reach }
 const street_style = Style { color: :numbered(242) }
 const trail_style = Style { color: :green }
 const wedge_style = Style { color: :yellow, bold: true }
+const true_leak_style = Style { color: :white, background: :magenta, bold: true }
 const van_style = Style { bold: true, reverse: true }
 
 // A new peak's wedge is outlined for this long.
@@ -38,15 +38,15 @@ pub fn draw(edit frame: Frame, app: App, viewport: Viewport) {
   lines(app, viewport).paint(edit picture.frame)
   for peak in app.survey.evidence.peaks { picture.mark(peak.wedge.apex, "•", wedge_style) }
   for number in ranking { picture.label(app.area(number), number == app.selected) }
+  if app.demo is some(demo) and demo.shows_leaks {
+    for leak in demo.leaks { picture.mark(leak, "✕", true_leak_style) }
+  }
+
   if app.survey.van() is some(van) { picture.mark(van.position, van_glyph(app), van_style) }
 
   picture.add_scale()
   picture.name_streets(app)
   frame.put_frame(0, 0, picture.frame)
-}
-
-fn advised_route(app: App) -> Route? {
-  if app.advice?.plan is some(:drive(route)) { route } else { none }
 }
 
 fn lines(app: App, viewport: Viewport) -> Sketch {
@@ -64,7 +64,7 @@ fn lines(app: App, viewport: Viewport) -> Sketch {
     }
   }
 
-  if advised_route(app) is some(route) {
+  if app.advised_route() is some(route) {
     window = Bounds.around(route.spot, lit_distance)
     for street in app.streets {
       if street.name != route.street { continue }
@@ -144,7 +144,7 @@ fn Picture.add_scale(edit self) {
 fn Picture.name_streets(edit self, app: App) {
   if @viewport.meters_per_dot() > max_naming_scale { return }
 
-  advised_name = advised_route(app)?.street else ""
+  advised_name = app.advised_route()?.street else ""
   var named = Set<Text>()
   for is_advised in [true, false] {
     for street in app.streets {

@@ -74,6 +74,11 @@ fn handle_keys(edit app: App) {
     if ui.is_pressed(:left) { playback.shift(-1) }
   }
 
+  if edit app.demo is some(demo) {
+    if ui.is_pressed(:char('x')) { demo.is_van_stopped = not demo.is_van_stopped }
+    if ui.is_pressed(:char('t')) { demo.shows_leaks = not demo.shows_leaks }
+  }
+
   if ui.is_pressed(:char('q'), help: "quit") { ui.quit() }
 }
 

@@ -1,0 +1,82 @@
+#!/usr/bin/env python3
+"""Runs the built program on a pseudo-terminal, and feeds it a log as a van's logger would."""
+import fcntl
+import os
+import pty
+import select
+import struct
+import subprocess
+import termios
+import time
+
+HEADER = "time,latitude,longitude,wind_from,wind_speed,methane\n"
+
+
+class Screen:
+    def __init__(self, *arguments):
+        self.terminal, child_end = pty.openpty()
+        fcntl.ioctl(child_end, termios.TIOCSWINSZ, struct.pack("HHHH", 30, 100, 0, 0))
+        self.child = subprocess.Popen(
+            [os.environ["PROGRAM"], *arguments], stdin=child_end, stdout=child_end, stderr=child_end
+        )
+        os.close(child_end)
+        self.output = b""
+
+    def __enter__(self):
+        return self
+
+    def __exit__(self, *_):
+        self.child.kill()
+        self.child.wait()
+
+    def read(self, deadline):
+        """Returns False once the program has closed the terminal."""
+        ready, _, _ = select.select([self.terminal], [], [], max(deadline - time.time(), 0))
+        assert ready and time.time() < deadline, f"timed out after {self.output[-2000:]!r}"
+        try:
+            chunk = os.read(self.terminal, 65536)
+        except OSError:
+            chunk = b""
+        self.output += chunk
+        return bool(chunk)
+
+    def wait_for(self, text, seconds=20):
+        deadline = time.time() + seconds
+        while text.encode() not in self.output:
+            assert self.read(deadline), f"it ended without {text!r}: {self.output[-2000:]!r}"
+
+    def quit(self):
+        """Returns the rows of the table that's printed at the end, as lists of words."""
+        os.write(self.terminal, b"q")
+        deadline = time.time() + 20
+        while self.read(deadline):
+            pass
+        assert self.child.wait() == 0
+        printed = self.output.decode().rsplit("\x1b[?1049l", 1)[1]
+        return [line.split() for line in printed.splitlines()[1:]]
+
+
+def row(seconds, east, north, ppm):
+    """Returns a row for a van that's this many meters from 0° N 10° E, in a north wind."""
+    clock = time.strftime("%Y-%m-%dT%H:%M:%S", time.gmtime(1_799_400_000 + int(seconds)))
+    tenths = round(seconds * 10) % 10
+    return f"{clock}.{tenths}Z,{north / 111195:.7f},{10 + east / 111195:.7f},0,3,{ppm}\n"
+
+
+def follows_a_growing_log():
+    with open("van.csv", "w", buffering=1) as log, Screen("live", "van.csv", "--delay", "2s") as screen:
+        log.write(HEADER)
+        screen.wait_for("Waiting for the first reading")
+
+        # The van passes a leak at 300 m, turns at 600 m and passes it again.
+        log.writelines(row(s, 10 * s, 0, 3.5 if s == 32 else 2) for s in range(60))
+        screen.wait_for("suspect")
+        log.writelines(row(s, 1200 - 10 * s, 0, 3.5 if s == 92 else 2) for s in range(60, 120))
+        screen.wait_for("confirmed")
+
+        [area] = screen.quit()
+        assert area[:5] == ["1", "confirmed", "2", "0", "+1.50"], area
+        assert abs((float(area[6]) - 10) * 111195 - 300) < 3 and float(area[5]) > 0, area
+
+
+follows_a_growing_log()
