@@ -17,13 +17,14 @@ pub type Outcome = peak | clean | not_downwind | unclear
 pub type Status = confirmed | intermittent | suspect | vehicle
 
 pub fn status_after(peak_passes: Int, clean_passes: Int) -> Status {
-  if peak_passes >= 2 {
-    if clean_passes <= peak_passes { :confirmed } else { :intermittent }
-  } else if clean_passes >= 2 {
-    :vehicle
-  } else {
-    :suspect
+  if peak_passes < 2 {
+    return if clean_passes < 2 { :suspect } else { :vehicle }
   }
+
+  if peak_passes > clean_passes { return :confirmed }
+
+  // A tie is worth another pass.
+  if peak_passes == clean_passes { :suspect } else { :intermittent }
 }
 
 // The pass that's under way.

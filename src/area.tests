@@ -57,6 +57,9 @@ test "two clean passes downwind put it down to a vehicle, until it peaks again" 
   expect area.status() == :vehicle and area.finished == [:peak, :clean, :clean]
 
   area.add_peak(peak_at(0))
+  expect area.status() == :suspect
+  area.drive(0, 200, wind_from(0))
+  area.add_peak(peak_at(0))
   expect area.status() == :confirmed
 }
 
@@ -96,6 +99,6 @@ test "a GPS jump doesn't end a pass" {
 }
 
 test "an area that peaked twice is never put down to a vehicle" {
-  expect [2, 3, 50].map(clean => status_after(2, clean))
-    == [:confirmed, :intermittent, :intermittent]
+  expect [1, 2, 3, 50].map(clean => status_after(2, clean))
+    == [:confirmed, :suspect, :intermittent, :intermittent]
 }
