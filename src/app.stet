@@ -28,6 +28,7 @@ pub data App {
   demo: DemoControls? = none,
   advice: Advice? = none,
   camera: Camera = Camera {},
+  shows_help: Bool = false,
   // The number of the area that the navigator has chosen.
   selected: Int? = none,
   skipped: Skipped? = none,

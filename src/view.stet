@@ -7,6 +7,7 @@ import ./area_list
 import ./camera { Viewport }
 import ./chart
 import ./geometry { Point }
+import ./help
 import ./palette { advised, alarm, muted }
 import ./report { ppm, skipped_rows }
 import ./street_view
@@ -37,7 +38,8 @@ pub fn show(edit app: App) {
   show_advice(app)
   if warning(app) is some(text) { ui.label(text, style: alarm) }
   handle_keys(edit app)
-  ui.key_help()
+  help.show_key_line(app)
+  if app.shows_help { help.show_dialog(edit app) }
 }
 
 fn map_title(app: App) -> Text {
@@ -61,16 +63,16 @@ fn handle_map_keys(edit app: App, viewport: Viewport) {
     if ui.is_pressed(:char(key)) { app.camera.zoom_by(viewport, step) }
   }
 
-  if ui.is_pressed(:char('f'), help: "follow") { app.camera.focus = :van }
-  if ui.is_pressed(:char('o'), help: "overview") { app.camera.focus = :everything }
+  if ui.is_pressed(:char('f')) { app.camera.focus = :van }
+  if ui.is_pressed(:char('o')) { app.camera.focus = :everything }
 }
 
 fn handle_keys(edit app: App) {
-  if ui.is_pressed(:down, help: "area") { app.select_next(1) }
+  if ui.is_pressed(:down) { app.select_next(1) }
   if ui.is_pressed(:up) { app.select_next(-1) }
   if edit app.playback is some(playback) and not playback.has_ended {
-    if ui.is_pressed(:char(' '), help: "pause") { playback.is_paused = not playback.is_paused }
-    if ui.is_pressed(:right, help: "faster") { playback.shift(1) }
+    if ui.is_pressed(:char(' ')) { playback.is_paused = not playback.is_paused }
+    if ui.is_pressed(:right) { playback.shift(1) }
     if ui.is_pressed(:left) { playback.shift(-1) }
   }
 
@@ -79,7 +81,8 @@ fn handle_keys(edit app: App) {
     if ui.is_pressed(:char('t')) { demo.shows_leaks = not demo.shows_leaks }
   }
 
-  if ui.is_pressed(:char('q'), help: "quit") { ui.quit() }
+  if ui.is_pressed(:char('?')) { app.shows_help = true }
+  if ui.is_pressed(:char('q')) { ui.quit() }
 }
 
 fn show_instruments(app: App) {

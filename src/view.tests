@@ -97,11 +97,18 @@ test "the map pans and zooms" {
     and screen_after(edit app, "+").contains("┤ 30 m")
 }
 
+test "the help fits a small terminal, and the key that closes it does nothing else" {
+  var app = app_for(van_with_two_areas())
+  screen = screen_after(edit app, "?")
+  expect screen.contains("v vehicle") and screen.contains("o overview") and not screen.contains("…")
+  expect not screen_after(edit app, down).contains("v vehicle") and app.selected is none
+}
+
 type Side = Int where 0 <= it <= 120
 
 test "any keys work on a screen of any size" (choices: List<u8>, columns: Side, rows: Side) {
   var app = app_for(van_with_two_areas())
-  keys = [up, down, "w", "a", "s", "d", "+", "-", "f", "o"]
+  keys = [up, down, "w", "a", "s", "d", "+", "-", "f", "o", "?"]
   typed = choices.first_items(12).map(choice => keys[choice % keys.size]).join("")
   _ = screen_after(edit app, typed, (columns, rows / 2))
 }
