@@ -1,6 +1,7 @@
 #!/usr/bin/env python3
 """Runs the built program on a pseudo-terminal, and feeds it a log as a van's logger would."""
 import fcntl
+import json
 import os
 import pty
 import select
@@ -79,4 +80,41 @@ def follows_a_growing_log():
         assert abs((float(area[6]) - 10) * 111195 - 300) < 3 and float(area[5]) > 0, area
 
 
+def catches_up_on_a_whole_shift():
+    """Eight hours at ten rows a second, on a map of 40,000 blocks, with 2,160 peaks."""
+
+    def block(east, north, east_end, north_end):
+        ends = [[10 + east / 111195, north / 111195], [10 + east_end / 111195, north_end / 111195]]
+        name = f"Street {north // 200}" if north == north_end else f"Avenue {east // 200}"
+        return {"properties": {"name": name}, "geometry": {"type": "LineString", "coordinates": ends}}
+
+    corners = [(east, north) for east in range(0, 20_000, 200) for north in range(0, 40_000, 200)]
+    blocks = [block(e, n, e + 200, n) for e, n in corners] + [block(e, n, e, n + 200) for e, n in corners]
+    with open("city.json", "w") as city:
+        json.dump({"type": "FeatureCollection", "features": blocks}, city)
+
+    # Each of 36 streets is driven for 4 km and back, and the van then jumps to the next. It meets 20
+    # leaks each way, and 20 buses on the way back.
+    with open("shift.csv", "w") as log:
+        log.write(HEADER)
+        for tick in range(288_000):
+            street, step = divmod(tick, 8000)
+            east = min(step, 8000 - step)
+            inlet = min(step - 20, 8020 - step)
+            spot = inlet % 150 if 600 <= inlet < 3600 else None
+            has_gas = spot == 0 or (spot == 75 and step > 4020)
+            log.write(row(tick / 10, east, 200 * street, 3.5 if has_gas else 2))
+        log.write(row(28_800, 0, 7000, 2.17))
+
+    started = time.time()
+    with Screen("live", "shift.csv", "--delay", "2s", "--streets", "city.json") as screen:
+        screen.wait_for("2.17", seconds=55)
+        areas = screen.quit()
+
+    statuses = [area[1] for area in areas]
+    assert statuses == ["confirmed"] * 720 + ["suspect"] * 720, (len(statuses), set(statuses))
+    print(f"a whole shift took {time.time() - started:.1f} s")
+
+
 follows_a_growing_log()
+catches_up_on_a_whole_shift()
