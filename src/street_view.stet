@@ -33,11 +33,10 @@ pub fn draw(edit frame: Frame, app: App, viewport: Viewport) {
   var picture = Picture { frame: Frame.new((viewport.columns, viewport.rows)), viewport }
 
   // The most certain areas come last, to be on top.
-  ranking = app.ranking().reversed()
-  for number in ranking { picture.shade(app.area(number)) }
+  for number in app.ranking().reversed() { picture.shade(app.area(number)) }
   lines(app, viewport).paint(edit picture.frame)
   for peak in app.survey.evidence.peaks { picture.mark(peak.wedge.apex, "•", wedge_style) }
-  for number in ranking { picture.label(app.area(number), number == app.selected) }
+  picture.label_areas(app)
   if app.demo is some(demo) and demo.shows_leaks {
     for leak in demo.leaks { picture.mark(leak, "✕", true_leak_style) }
   }
@@ -116,11 +115,28 @@ fn shade_glyph(strength: Int) -> Str {
   if strength >= 3 { "█" } else if strength == 2 { "▓" } else if strength == 1 { "▒" } else { "░" }
 }
 
-fn Picture.label(edit self, area: Area, is_selected: Bool) {
-  status = area.status()
-  name = "{status_mark(status)}{area.number}"
-  style = Style { color: status_color(status), bold: true, reverse: true }
-  @mark(area.footprint.center, if is_selected { "[{name}]" } else { name }, style)
+// Labels that overlapped would read as one wrong number, so an area with no room shows only its
+// mark. The selected area has the first choice, and then the most certain.
+fn Picture.label_areas(edit self, app: App) {
+  var labeled = Set<(Int, Int)>()
+  for number in app.ranking().sorted_by(each => each != app.selected) {
+    area = app.area(number)
+    if not @viewport.shows(area.footprint.center) { continue }
+
+    mark = status_mark(area.status())
+    label = if number == app.selected { "[{mark}{number}]" } else { "{mark}{number}" }
+    style = Style { color: status_color(area.status()), bold: true, reverse: true }
+    (middle, row) = @viewport.character(area.footprint.center)
+    for text in [label[..], mark] {
+      column = middle - (text.size - 1) / 2
+      spots = List.filled_by(text.size, offset => (column + offset, row))
+      if spots.any(spot => labeled.has(spot)) { continue }
+
+      @put(column, row, text, style)
+      labeled.extend(spots)
+      break
+    }
+  }
 }
 
 fn Picture.mark(edit self, point: Point, text: Str, style: Style) {

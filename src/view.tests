@@ -90,6 +90,13 @@ test "choosing an area shows it, darker for its second peak, and f goes back to 
   expect find_on_map(screen_after(edit app, "f"), "!1") is none
 }
 
+test "on a crowded map, the selected area's label is whole" {
+  var van = Van.new()
+  van.drive_to(4000, List.filled_by(30, index => at(121 * index, 35)))
+  var app = app_for(van)
+  expect find_on_map(screen_after(edit app, down.repeat(15) + "o"), "[?15]") is not none
+}
+
 test "the map pans and zooms" {
   var app = app_for(van_with_two_areas())
   expect find_on_map(screen_after(edit app, "ddddd"), "!1") is not none
