@@ -47,6 +47,9 @@ pub type Area {
 }
 
 pub fn Area.new(number: Int, peak: Peak) -> Area {
+  claim result.finished.is_empty() and result.has_peaked_on_this_pass()
+  claim every cell: Cell { not result.has_swept(cell) }
+
   cells = peak.wedge.cells()
   Area {
     number,
@@ -65,9 +68,25 @@ pub fn Area.peak_passes(self) -> Int {
 
 pub fn Area.clean_passes(self) -> Int { @finished.count(outcome => outcome == :clean) }
 
-pub fn Area.status(self) -> Status { status_after(@peak_passes(), @clean_passes()) }
+pub fn Area.status(self) -> Status {
+  claim (result is :confirmed) == (@peak_passes() >= 2 and @peak_passes() > @clean_passes())
+
+  // No crew is sent to dig on the word of the pass that's under way.
+  claim if result is :confirmed { @finished.has(:peak) }
+
+  // Gas that was met twice is never written off, and nor is gas that nobody has checked twice.
+  claim (result is :vehicle) == (@peak_passes() <= 1 and @clean_passes() >= 2)
+
+  status_after(@peak_passes(), @clean_passes())
+}
+
+spec fn Area.has_swept(self, cell: Cell) -> Bool { @visit is some(visit) and visit.swept.has(cell) }
 
 pub fn Area.add_peak(edit self, peak: Peak) {
+  // However many peaks a pass has, it counts once.
+  claim @finished == old @finished and @has_peaked_on_this_pass()
+  claim every cell: Cell { @has_swept(cell) == (old self).has_swept(cell) }
+
   var visit = @visit.take() else Visit {}
   new_cells = peak.wedge.cells().filter(cell => not visit.voted.has(cell))
   visit.voted.extend(new_cells)
@@ -80,14 +99,23 @@ pub fn Area.add_peak(edit self, peak: Peak) {
 
 // Notes what a sample says about the area, if the van is passing it.
 pub fn Area.observe(edit self, sample: Sample, air: Air) {
+  claim @finished == old @finished
+    and @has_peaked_on_this_pass() == (old self).has_peaked_on_this_pass()
+
+  // Ground is swept only by clean air that the wind brought from it.
+  claim every cell: Cell {
+    if @has_swept(cell) and not (old self).has_swept(cell) {
+      air is :clean and sample.wind.carries(cell.center(), sample.position)
+    }
+  }
+
   if @visit is none and @footprint.is_within(reach, sample.position) { @visit = Visit {} }
   edit visit = @visit else return
 
   // The air that was missed may have held a peak.
   if sample.progress is :resumed { visit.is_unclear = true }
 
-  downwind_of =
-    @footprint.likely.filter(cell => sample.wind.carries(cell.center(), sample.position))
+  downwind_of = @footprint.upwind_of(sample.position, sample.wind)
   if air is :clean {
     visit.swept.extend(downwind_of)
   } else if not downwind_of.is_empty() {
@@ -97,6 +125,23 @@ pub fn Area.observe(edit self, sample: Sample, air: Air) {
 
 // Ends the pass that's under way, if the van has driven clear of the area.
 pub fn Area.end_pass_if_clear(edit self, sample: Sample) {
+  claim if old @visit is not none
+      and sample.progress is :moved_on
+      and not (old @footprint).is_within(80.0, sample.position) {
+    @visit is none and @finished.size == old @finished.size + 1
+  } else {
+    identical(self, old self)
+  }
+
+  claim @peak_passes() == (old self).peak_passes()
+
+  // A pass weakens the area only if it had no peak, and swept three quarters of the likely ground.
+  claim @clean_passes() == (old self).clean_passes()
+    or (@clean_passes() == (old self).clean_passes() + 1
+      and old @visit is some(ended)
+      and not ended.has_peak
+      and 4 * @footprint.likely.count(cell => ended.swept.has(cell)) >= 3 * @footprint.likely.size)
+
   visit = @visit else return
   if sample.progress is not :moved_on or @footprint.is_within(clear_distance, sample.position) {
     return

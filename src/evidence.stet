@@ -1,7 +1,7 @@
 // Turns samples of air into peaks, and peaks into source areas.
 import ./area { Area }
 import ./background { Background }
-import ./geometry { Bounds, Cell }
+import ./geometry { Bounds }
 import ./peaks { Detector, Peak }
 import ./tube { Sample }
 import ./wind { reach }
@@ -16,7 +16,30 @@ pub type Evidence {
 
 pub fn Evidence.new() -> Evidence { Evidence {} }
 
+spec fn has_same_passes(area: Area, before: Area) -> Bool {
+  area.finished == before.finished
+    and area.has_peaked_on_this_pass() == before.has_peaked_on_this_pass()
+}
+
+spec fn follows_from(area: Area, before: Area) -> Bool {
+  area.peak_passes() == before.peak_passes()
+    or (area.peak_passes() == before.peak_passes() + 1 and not before.has_peaked_on_this_pass())
+}
+
 pub fn Evidence.add(edit self, sample: Sample) {
+  // While the van stands still, there's no new peak, area or pass, whatever the air and the wind
+  // do.
+  claim if sample.progress is not :moved_on {
+    @peaks.size == old @peaks.size
+      and @areas.size == old @areas.size
+      and every index in 0..@areas.size { has_same_passes(@areas[index], old @areas[index]) }
+  }
+
+  // No area is lost, and one that has peaked on this pass can't gain from another peak.
+  claim @areas.size >= old @areas.size
+  claim every index, before in old @areas { follows_from(@areas[index], before) }
+  claim every index in old @areas.size..@areas.size { @areas[index].peak_passes() == 1 }
+
   var background = @background.take() else Background.new(sample)
   background.add(sample)
 

@@ -67,6 +67,11 @@ pub fn Vane.add(edit self, time: Moment, from_bearing: F64, speed: F64) -> Wind 
 
 // Says whether gas from `source` would have been carried to a van at `van`.
 pub fn Wind.carries(self, source: Point, van: Point) -> Bool {
+  // Nothing is carried in a calm, or to a van on the upwind side.
+  claim if result {
+    self is :blowing(wind) and source.minus(van).dot(wind.upwind) > 0.0
+  }
+
   :blowing(breeze) = self else return false
   offset = source.minus(van)
   along = offset.dot(breeze.upwind)
