@@ -175,7 +175,7 @@ fn Picture.name_streets(edit self, app: App) {
 fn Picture.name_street(edit self, street: Street, style: Style) -> Bool {
   width = display_width(street.name)
   for (start, end) in street.pieces_in(@viewport.bounds()) {
-    for fraction in [0.5, 0.3, 0.7] {
+    for fraction in [0.5, 0.35, 0.65, 0.2, 0.8] {
       (middle, row) = @viewport.character(start.part_way_to(end, fraction))
       column = middle - width / 2
       if @is_free(column - 1, row, width + 2) {
