@@ -4,8 +4,8 @@
 - **What makes two passes separate?** The spec doesn't say. Here the van has to drive more than 80 m
   clear of the whole area and come back. A U-turn nearer than that is still the same pass.
 - **Can clean passes undo a confirmation?** The spec only speaks of weakening a suspect area. Here an
-  area that peaked on two passes is never put down to a vehicle. If its clean passes outnumber its
-  peaks, it's shown as intermittent, and stays in the results.
+  area that peaked on two passes is never put down to a vehicle. It's a suspect again if its clean
+  passes equal its peaks, and intermittent if they outnumber them, and it stays in the results.
 - **Is the logged wind already corrected for the van's own motion?** It's taken to be.
 - The spec gives no numbers. The thresholds and distances are this program's guesses, and haven't been
   tried against a real survey.
@@ -18,3 +18,30 @@
 5. A peak is placed where the air entered the tube, and its wedge points upwind from there.
 6. The background follows the air of the district, and doesn't swallow a plume that the van stands in.
 7. A damaged or repeated row of the log never counts as evidence, and the crew is told of it.
+
+## Other rules
+- The van has moved on when it's 10 m from where it last did. Anything less is standing still.
+- The background is the median of about the last 600 m. A parked van follows only a slow drift of clean
+  air, and a break of over 30 minutes starts it afresh.
+- A peak is 10% over the background. It ends when the van has moved on twice in air that's under 5%
+  over, and is placed at its strongest sample. A rise that the background catches up with isn't a peak.
+- A plume that the van is still in is outlined on the map, and counts once the van leaves it or the
+  survey ends.
+- A wedge reaches 60 m into the last 20 seconds' wind, is wider when that wind swings, and takes in 8 m
+  all round the van. Under 0.5 m/s, or swinging by over 40°, the wind is calm, and the wedge is a 30 m
+  circle.
+- A peak goes to one area whose likely ground its wedge overlaps, favoring those that have peaked
+  before. If there's none, it starts a new area.
+- "Within" is how far an area's likely ground goes from its stated position. It isn't an error bound.
+- A pass isn't clean if air from the area was 5% over the background, if the background was in doubt
+  (in the first 80 m, or with air 10% under it), or if the log had a gap. Passes from before an area's
+  first peak don't count.
+- After a gap of over 5 s, or a GPS jump faster than 40 m/s, readings aren't placed until the tube holds
+  air from the new track, and the screen says so.
+- A row is skipped and counted if a value is missing or out of range, if its position is 0, 0, if its
+  methane is under 1 ppm, or if its time isn't after the rows before it.
+- A live log's row counts once its line has ended. A log that gets shorter is read again from its top,
+  and one that can't be read is tried again, with a warning.
+- The advice is for the nearest suspect area that a mapped street can settle, or failing that, the
+  nearest that one is partly downwind of, and then the nearest of all.
+- Times are shown in UTC.
