@@ -20,7 +20,9 @@
 7. A damaged or repeated row of the log never counts as evidence, and the crew is told of it.
 
 ## Other rules
-- The van has moved on when it's 10 m from where it last did. Anything less is standing still.
+- A driving van moves on every 10 m. One that has stopped is standing still until it's 40 m from its
+  spot, and has either driven steadily for 8 s or stayed away for 20 s. The map catches up then, and
+  also runs that late after a U-turn or a gap, and up to a minute late at a crawl.
 - The background is the median of about the last 600 m. A parked van follows only a slow drift of clean
   air, and a break of over 30 minutes starts it afresh.
 - A peak is 10% over the background. It ends when the van has moved on twice in air that's under 5%

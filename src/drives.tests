@@ -16,6 +16,7 @@ pub data Van {
   east: Int = -600,
   second: Int = 0,
   wind_from: Int = 0,
+  gps_error: Point = at(0, 0),
   in_tube: Deque<Methane>,
   // What its logger has written.
   log: Text = "{header}\n",
@@ -34,7 +35,7 @@ pub fn Van.breathe(edit self, methane: Methane) {
   @second += 1
   logged = Reading {
     time: Moment.from_seconds(@second),
-    place: at(@east, 0).on_globe(origin),
+    place: at(@east, 0).plus(@gps_error).on_globe(origin),
     wind_from: F64(@wind_from),
     wind_speed: 3.0,
     methane: @in_tube.pop_front() else panic("the tube is full"),

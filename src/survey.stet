@@ -2,8 +2,9 @@
 // through the same code.
 import ./evidence { Evidence }
 import ./geometry { Place, Point }
+import ./motion { Motion }
 import ./reading { Methane, Reading }
-import ./tube { Delay, Fix, Tube }
+import ./tube { Delay, Fix, Sample, Tube }
 
 // The chart keeps a bar for each of this many seconds, which is wider than any terminal.
 const max_bars = 1000
@@ -18,6 +19,7 @@ pub type Survey {
   // The zero of the map. Without a street map, it's the first reading's place.
   pub readonly origin: Place?,
   tube: Tube,
+  motion: Motion? = none,
   pub readonly evidence: Evidence = Evidence.new(),
   pub readonly latest: Reading? = none,
   pub readonly trail: List<Stride> = [],
@@ -39,16 +41,27 @@ pub fn Survey.add(edit self, reading: Reading) {
   (@origin, @latest, @is_unplaced) = (origin, reading, placed is none)
 
   if placed is some(sample) {
-    @evidence.add(sample)
-    if sample.progress is not :same_spot {
-      @trail.push(Stride { end: sample.position, is_joined: sample.progress is :moved_on })
-    }
+    var motion = @motion.take() else Motion.new(sample)
+    @add_samples(motion.add(sample))
+    @motion = motion
   }
 
   @chart(reading)
 }
 
-pub fn Survey.finish(edit self) { @evidence.finish() }
+pub fn Survey.finish(edit self) {
+  if edit @motion is some(motion) { @add_samples(motion.finish()) }
+  @evidence.finish()
+}
+
+fn Survey.add_samples(edit self, samples: [Sample]) {
+  for sample in samples {
+    @evidence.add(sample)
+    if sample.progress is not :same_spot {
+      @trail.push(Stride { end: sample.position, is_joined: sample.progress is :moved_on })
+    }
+  }
+}
 
 fn Survey.chart(edit self, reading: Reading) {
   second = reading.time.seconds()

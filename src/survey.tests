@@ -1,10 +1,13 @@
+import random
 import ./area { Status }
 import ./drives { Van }
+import ./gps { City, Gps }
 import ./samples { at }
 
 const leak = at(0, 35)
 
 type Whiff = Int where 2000 <= it <= 4000
+type Percent = Int where 0 <= it <= 100
 type Step = Int where 0 <= it <= 15
 type Bearing = Int where 0 <= it < 360
 
@@ -113,5 +116,50 @@ test "a plume that the survey ends in is still reported" {
   for _ in 0..10 { van.breathe(3000) }
   expect van.statuses().is_empty() and van.survey.evidence.peak_so_far() is not none
   van.survey.finish()
+  expect van.statuses() == [:suspect]
+}
+
+// Stops in a plume and stands there for half an hour, while the plume comes and goes.
+fn stand_in_plume(city: City, percent_in_plume: Int) -> Van {
+  var van = Van.new(), gps = Gps.new(city), weather = random.stream(city.seed, 1)
+  van.drive_to(0)
+  for spell in 0..180 {
+    van.wind_from = (van.wind_from + weather.between(-15, 15)).floor_mod(360)
+    has_gas = spell == 0 or weather.below(100) < percent_in_plume
+    methane = if has_gas { weather.between(2500, 3500) } else { 2000 }
+    for _ in 0..10 {
+      van.gps_error = gps.next_error()
+      van.breathe(methane)
+    }
+  }
+
+  van
+}
+
+test "half an hour in a plume is one observation, with a city's GPS" (
+  city: City,
+  percent_in_plume: Percent,
+) {
+  var van = stand_in_plume(city, percent_in_plume)
+  expect van.survey.evidence.background?.level == 2000
+
+  van.drive_to(400)
+  expect van.survey.evidence.peaks is [peak] and peak.wedge.apex.length() <= 45.0
+  expect van.survey.evidence.areas is [area] and area.finished == [:peak]
+}
+
+// A wander straight ahead as the van stops looks like more of the drive, which may end that plume.
+test "a stop adds at most one peak to the one that the van met on arriving" (city: City) {
+  var van = Van.new(), gps = Gps.new(city)
+  van.drive_to(0)
+  van.breathe(3000)
+  arrival = Moment.from_seconds(van.second)
+  for second in 0..300 {
+    van.gps_error = gps.next_error()
+    van.breathe(if second % 30 == 29 { 4000 } else { 2000 })
+  }
+
+  van.drive_to(400)
+  expect van.survey.evidence.peaks.count(peak => peak.time > arrival) == 1
   expect van.statuses() == [:suspect]
 }

@@ -13,8 +13,8 @@ const max_gap = 5s
 const max_speed = 40.0
 const gps_error = 15.0
 
-// The van has moved on once it's this many meters from where it last did. The wander of a parked
-// van's GPS doesn't add up to that, as it would on an odometer.
+// The GPS says that the van has moved on once it's this many meters from where it last did. A
+// city's can say so of a parked van, so motion.stet has the last word.
 pub const stride = 10.0
 
 // `resumed` marks the first sample, and the first after a gap or a jump, when some air was missed.

@@ -1,0 +1,114 @@
+// Decides whether the van has really moved on. A city's GPS makes strides of its own, so when the
+// van isn't plainly driving, samples are held back until its track shows which it was.
+import ./gait { Gait, Pace }
+import ./geometry { Point }
+import ./tube { Sample }
+
+// A van is still at its spot while its fixes are within this many meters.
+const leeway = 40.0
+
+// A van that isn't driving steadily has left its spot once it's been logged elsewhere for this
+// long.
+const max_throw = 20s
+
+// `duration` is how much of the log the sample stands for.
+data Step { sample: Sample, pace: Pace, duration: Duration }
+
+// A `slow` van may be crawling, turning or stopping. Once it has `stopped`, no stride counts until
+// it has left its spot.
+type State = driving | slow | stopped
+
+pub type Motion {
+  gait: Gait,
+  last_time: Moment,
+  state: State = :slow,
+  // Where the van last moved on to, averaged with its fixes since, of which there are `fixes`.
+  spot: Point,
+  fixes: Int = 1,
+  // The steps that may be the start of a drive, oldest first.
+  held: List<Step> = [],
+}
+
+pub fn Motion.new(first: Sample) -> Motion {
+  Motion { gait: Gait.new(first), last_time: first.time, spot: first.position }
+}
+
+// Takes a sample with the progress that the GPS gives it. Returns the samples that are now settled,
+// in order, with the progress that the van really made.
+pub fn Motion.add(edit self, sample: Sample) -> List<Sample> {
+  duration = if sample.progress is :resumed { 1s } else { sample.time - @last_time }
+  @last_time = sample.time
+
+  var settled = List<Sample>()
+  @follow(Step { sample, pace: @gait.add(sample), duration }, edit settled)
+  if @time_away() >= max_throw { @leave_spot(edit settled) }
+  settled
+}
+
+// Returns the samples that are still in doubt when the survey ends. Their air counts, but not
+// their strides.
+pub fn Motion.finish(edit self) -> List<Sample> {
+  replace(edit @held, []).map(step => standing(step.sample))
+}
+
+fn Motion.follow(edit self, step: Step, edit settled: List<Sample>) {
+  is_away = @is_away(step)
+  if step.pace is :steady and (@state is :driving or is_away) {
+    @state = :driving
+    @held.push(step)
+    return @settle_as_driven(edit settled)
+  }
+
+  if @state is :driving { @state = :slow }
+  if is_away { return @held.push(step) }
+
+  has_led_nowhere = @time_away() > 0s or (step.pace is :broken and not @held.is_empty())
+  if step.pace is :halted or has_led_nowhere { @state = :stopped }
+  @held.push(step)
+  if @state is :stopped or @held[0].sample.progress is not :moved_on {
+    @settle_as_standing(edit settled)
+  }
+}
+
+fn Motion.is_away(self, step: Step) -> Bool { step.sample.position.distance_to(@spot) > leeway }
+
+fn Motion.time_away(self) -> Duration {
+  var total = 0s
+  for step in @held {
+    if @is_away(step) { total += step.duration }
+  }
+
+  total
+}
+
+// Believes the way out of the spot. The van may have stopped again since, so the steps after that
+// are judged afresh.
+fn Motion.leave_spot(edit self, edit settled: List<Sample>) {
+  first_away = @held.find_where(step => @is_away(step)) else panic("the van has been away")
+  later = @held.split_off(first_away + 1)
+  arrival = @held[first_away].sample.position
+  @settle_as_driven(edit settled)
+  (@state, @spot, @fixes) = (:slow, arrival, 1)
+  for step in later { @follow(step, edit settled) }
+}
+
+fn Motion.settle_as_driven(edit self, edit settled: List<Sample>) {
+  for step in @held {
+    if step.sample.progress is not :same_spot { (@spot, @fixes) = (step.sample.position, 1) }
+    settled.push(step.sample)
+  }
+
+  @held.clear()
+}
+
+fn Motion.settle_as_standing(edit self, edit settled: List<Sample>) {
+  for step in replace(edit @held, []) {
+    @fixes += 1
+    @spot = @spot.part_way_to(step.sample.position, 1.0 / F64(@fixes))
+    settled.push(standing(step.sample))
+  }
+}
+
+fn standing(sample: Sample) -> Sample {
+  if sample.progress is :moved_on { Sample { ..sample, progress: :same_spot } } else { sample }
+}
