@@ -81,6 +81,7 @@ test "a pass with a whiff or a gap in it isn't clean" {
     (0, Air.raised, Progress.moved_on),
     (0, Air.unknown, Progress.moved_on),
     (0, Air.clean, Progress.resumed),
+    (0, Air.clean, Progress.relocated),
     (150, Air.clean, Progress.resumed),
   )
   var area = suspect()
@@ -90,9 +91,9 @@ test "a pass with a whiff or a gap in it isn't clean" {
   expect area.finished == [:peak, :unclear]
 }
 
-test "a GPS jump doesn't end a pass" {
+test "a GPS jump or a gap doesn't end a pass" {
   var area = Area.new(1, peak_at(0))
-  area.sample(500, wind_from(0), progress: :resumed)
+  area.sample(500, wind_from(0), progress: each(Progress.resumed, Progress.relocated))
   area.sample(500, wind_from(0), progress: :same_spot)
   area.add_peak(peak_at(0))
   expect area.peak_passes() == 1

@@ -48,12 +48,15 @@ pub fn Background.judge(self, methane: Methane) -> Air {
 }
 
 pub fn Background.add(edit self, sample: Sample) {
-  // Standing in a plume doesn't move the level.
-  claim if sample.progress is :same_spot and sample.methane * 100 >= old @level * 105 {
+  // Standing in a plume doesn't move the level, even across a break in the log.
+  claim if sample.progress is :same_spot | :resumed and sample.methane * 100 >= old @level * 105 {
     @level == old @level
   }
 
-  if sample.progress is :resumed and sample.time - @last_seen > max_break {
+  is_standing_in_gas = sample.progress.is_standing and @judge(sample.methane) is :peak | :raised
+  if sample.progress.is_after_break
+      and sample.time - @last_seen > max_break
+      and not is_standing_in_gas {
     self = Background.new(sample)
     return
   }

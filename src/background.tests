@@ -53,6 +53,13 @@ test "a plume that the survey starts in isn't taken for clean air" {
 
 test "the next day starts afresh" {
   var background = settled()
-  background.add(sample_at(86_400, 2500, :resumed))
+  background.add(sample_at(86_400, 2500, :relocated))
   expect background.level == 2500 and background.judge(2500) == :unknown
+}
+
+test "the next day at the same spot starts afresh, unless there's gas there" {
+  (methane, level): (Methane, Methane) = each((1700, 1700), (2050, 2050), (2100, 2000))
+  var background = settled()
+  background.add(sample_at(86_400, methane, :resumed))
+  expect background.level == level
 }

@@ -16,6 +16,7 @@ pub data Van {
   east: Int = -600,
   second: Int = 0,
   wind_from: Int = 0,
+  is_logging: Bool = true,
   gps_error: Point = at(0, 0),
   in_tube: Deque<Methane>,
   // What its logger has written.
@@ -41,6 +42,7 @@ pub fn Van.breathe(edit self, methane: Methane) {
     methane: @in_tube.pop_front() else panic("the tube is full"),
   }
 
+  if not @is_logging { return }
   @survey.add(logged)
   @log.add("{time.format(logged.time)},{logged.place.latitude},{logged.place.longitude},")
   @log.add("{logged.wind_from},{logged.wind_speed},{F64(logged.methane) / 1000.0}\n")

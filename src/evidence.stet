@@ -29,7 +29,7 @@ spec fn follows_from(area: Area, before: Area) -> Bool {
 pub fn Evidence.add(edit self, sample: Sample) {
   // While the van stands still, there's no new peak, area or pass, whatever the air and the wind
   // do.
-  claim if sample.progress is not :moved_on {
+  claim if sample.progress is :same_spot | :resumed {
     @peaks.size == old @peaks.size
       and @areas.size == old @areas.size
       and every index in 0..@areas.size { has_same_passes(@areas[index], old @areas[index]) }
@@ -39,6 +39,9 @@ pub fn Evidence.add(edit self, sample: Sample) {
   claim @areas.size >= old @areas.size
   claim every index, before in old @areas { follows_from(@areas[index], before) }
   claim every index in old @areas.size..@areas.size { @areas[index].peak_passes() == 1 }
+
+  // Any gas here is another plume's, and the old one is judged by the background that it was in.
+  if sample.progress is :relocated { @finish() }
 
   var background = @background.take() else Background.new(sample)
   background.add(sample)
@@ -59,7 +62,7 @@ pub fn Evidence.add(edit self, sample: Sample) {
 // Returns the peak of the plume that the van is in now, which no area has been given yet.
 pub fn Evidence.peak_so_far(self) -> Peak? { @detector.peak_so_far(try @background) }
 
-// Credits the plume that the van is still in when the survey ends.
+// Credits the plume that the van is still in when the survey ends or its log breaks off.
 pub fn Evidence.finish(edit self) {
   background = @background else return
   if @detector.finish(background) is some(peak) { @add_peak(peak) }

@@ -20,7 +20,7 @@ type State = driving | slow | stopped
 
 pub type Motion {
   gait: Gait,
-  last_time: Moment,
+  last: Sample,
   state: State = :slow,
   // Where the van last moved on to, averaged with its fixes since, of which there are `fixes`.
   spot: Point,
@@ -30,17 +30,14 @@ pub type Motion {
 }
 
 pub fn Motion.new(first: Sample) -> Motion {
-  Motion { gait: Gait.new(first), last_time: first.time, spot: first.position }
+  Motion { gait: Gait.new(first), last: first, spot: first.position }
 }
 
 // Takes a sample with the progress that the GPS gives it. Returns the samples that are now settled,
 // in order, with the progress that the van really made.
 pub fn Motion.add(edit self, sample: Sample) -> List<Sample> {
-  duration = if sample.progress is :resumed { 1s } else { sample.time - @last_time }
-  @last_time = sample.time
-
   var settled = List<Sample>()
-  @follow(Step { sample, pace: @gait.add(sample), duration }, edit settled)
+  @follow(@next_step(sample), edit settled)
   if @time_away() >= max_throw { @leave_spot(edit settled) }
   settled
 }
@@ -49,6 +46,17 @@ pub fn Motion.add(edit self, sample: Sample) -> List<Sample> {
 // their strides.
 pub fn Motion.finish(edit self) -> List<Sample> {
   replace(edit @held, []).map(step => standing(step.sample))
+}
+
+fn Motion.next_step(edit self, sample: Sample) -> Step {
+  last = replace(edit @last, sample)
+  has_stayed =
+    sample.progress.is_after_break and sample.position.distance_to(last.position) <= leeway
+  Step {
+    sample: if has_stayed { standing(sample) } else { sample },
+    pace: @gait.add(sample),
+    duration: if sample.progress.is_after_break { 1s } else { sample.time - last.time },
+  }
 }
 
 fn Motion.follow(edit self, step: Step, edit settled: List<Sample>) {
@@ -110,5 +118,5 @@ fn Motion.settle_as_standing(edit self, edit settled: List<Sample>) {
 }
 
 fn standing(sample: Sample) -> Sample {
-  if sample.progress is :moved_on { Sample { ..sample, progress: :same_spot } } else { sample }
+  Sample { ..sample, progress: if sample.progress.is_after_break { :resumed } else { :same_spot } }
 }

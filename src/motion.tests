@@ -25,6 +25,8 @@ fn trip(fixes: [Point], interval: Duration = 1s) -> Trip {
     if tube.add(row, fix) is some(sample) { proposed.push(sample) }
   }
 
+  // The van starts where it is.
+  proposed[0].progress = :resumed
   var motion = Motion.new(proposed[0]), settled = List<Sample>()
   for sample in proposed { settled.extend(motion.add(sample)) }
   Trip { proposed, settled }

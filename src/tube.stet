@@ -17,8 +17,15 @@ const gps_error = 15.0
 // city's can say so of a parked van, so motion.stet has the last word.
 pub const stride = 10.0
 
-// `resumed` marks the first sample, and the first after a gap or a jump, when some air was missed.
-pub type Progress = same_spot | moved_on | resumed
+// The track picks up again in one of two ways, and some air was missed in both.
+pub table Progress | is_standing: Bool | is_after_break: Bool {
+  same_spot        | true              | false
+  moved_on         | false             | false
+  // The van may be where it was, as after a jump, which is no way to travel.
+  resumed          | true              | true
+  // The van got here while the log was silent.
+  relocated        | false             | true
+}
 
 // Air at the inlet: where and when it was taken in, the wind then, and the methane it turned out to
 // hold.
@@ -35,6 +42,8 @@ pub type Tube {
   // date doesn't move this, so it can't shut out the rest of the log.
   trusted_time: Moment? = none,
   last_stride: Point? = none,
+  // Whether the log has been silent since the last sample.
+  has_gap: Bool = true,
 }
 
 pub fn Tube.new(delay: Delay) -> Tube { Tube { delay } }
@@ -69,6 +78,7 @@ fn Tube.extend_path(edit self, fix: Fix) {
   if @path.last() is some(last) and fix.follows(last) {
     @trusted_time = fix.time
   } else {
+    if @path.last() is some(last) and fix.is_reachable_from(last) { @has_gap = true }
     @path.clear()
     @last_stride = none
   }
@@ -77,8 +87,12 @@ fn Tube.extend_path(edit self, fix: Fix) {
 }
 
 fn Fix.follows(self, last: Fix) -> Bool {
+  @time - last.time <= max_gap and @is_reachable_from(last)
+}
+
+fn Fix.is_reachable_from(self, last: Fix) -> Bool {
   elapsed = @time - last.time
-  0s < elapsed <= max_gap
+  elapsed > 0s
     and @position.distance_to(last.position) <= gps_error + max_speed * elapsed.float_seconds()
 }
 
@@ -95,7 +109,14 @@ fn Tube.rewind_to(edit self, time: Moment) -> Fix? {
 
 fn Tube.track_progress(edit self, position: Point) -> Progress {
   if @last_stride is some(last) and position.distance_to(last) < stride { return :same_spot }
-  progress: Progress = if @last_stride is none { :resumed } else { :moved_on }
-  @last_stride = position
+  progress: Progress = if @last_stride is not none {
+    :moved_on
+  } else if @has_gap {
+    :relocated
+  } else {
+    :resumed
+  }
+
+  (@last_stride, @has_gap) = (position, false)
   progress
 }

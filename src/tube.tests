@@ -45,13 +45,14 @@ test "a sample has the wind from when its air went in" {
 }
 
 test "nothing is placed across a gap or a jump" {
-  (second, east) = each((8, 30), (3, 500))
+  (second, east, progress) =
+    each((8, 30, Progress.relocated), (3, 500, Progress.resumed), (8, 500, Progress.resumed))
   var tube = Tube.new(2s)
   for early in 0..3 { _ = tube.log(early, 10 * early) }
   expect tube.log(second, east) is none and tube.log(second + 1, east) is none
   expect tube.log(second + 2, east) is some(sample)
     and sample.position.east == F64(east)
-    and sample.progress == :resumed
+    and sample.progress == progress
 }
 
 test "a parked van never moves on, however its GPS wanders" (wanders: List<Wander>) {

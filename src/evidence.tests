@@ -1,0 +1,103 @@
+// Drawn drives down a street of plumes, each of which has to come out as a peak at its own place.
+import ./drives { Van }
+import ./reading { Methane }
+
+type Speed = Int where 2 <= it <= 15
+type HalfWidth = Int where 8 <= it <= 20
+type Excess = Int where 300 <= it <= 5000
+type Offset = Int where -20 <= it <= 20
+type Wait = Int where 0 <= it <= 60
+type Unlogged = Int where 70 <= it <= 170
+
+// Plumes are this many meters apart, so a break may end inside the next one.
+const spacing = 150
+
+// The logger goes off for this many meters, and for this long as well as the time that they take.
+data Break { meters: Unlogged, pause: Pause }
+
+table Pause | seconds: Int {
+  moment    | 6
+  minutes   | 300
+}
+
+// At `offset` from a plume's middle, the van waits, and then its log may break off.
+data Plume { half_width: HalfWidth, excess: Excess, offset: Offset, wait: Wait, cut: Break? }
+
+type Plumes = List<Plume> where it.size <= 8
+
+// One second of the drive.
+data Breath { east: Int, methane: Methane, is_logged: Bool }
+
+fn nearest_plume(east: Int) -> Int { (east + spacing / 2).floor_div(spacing) }
+
+fn methane_at(plumes: [Plume], east: Int) -> Methane {
+  index = nearest_plume(east)
+  plume = plumes.get(index) else return 2000
+  2000 + plume.excess * max(plume.half_width - (east - index * spacing).abs(), 0) / plume.half_width
+}
+
+fn breaths_along(plumes: [Plume], speed: Int) -> List<Breath> {
+  var breaths = List<Breath>(), logs_from = -600, next = 0
+  for step in 0..(1000 + spacing * plumes.size) / speed {
+    east = -600 + speed * step
+    here = Breath { east, methane: methane_at(plumes, east), is_logged: east >= logs_from }
+    breaths.push(here)
+    if plumes.get(next) is some(plume) and east >= spacing * next + plume.offset {
+      next += 1
+      breaths.grow_by(plume.wait, here)
+      if plume.cut is some(cut) {
+        breaths.grow_by(cut.pause.seconds, Breath { ..here, is_logged: false })
+        logs_from = max(logs_from, east + cut.meters)
+      }
+    }
+  }
+
+  breaths
+}
+
+// Returns where each plume was strongest, and by how much. Air can be known only if the logger ran
+// for all of its three seconds in the tube.
+fn plumes_met(breaths: [Breath]) -> List<(Int, Int)> {
+  var known = List<Breath>()
+  for second in 0..breaths.size - 3 {
+    if breaths[second..second + 4].all(breath => breath.is_logged) { known.push(breaths[second]) }
+  }
+
+  known
+    .filter(breath => breath.methane >= 2200)
+    .chunks_by(breath => nearest_plume(breath.east))
+    .filter_map(
+      plume => plume.min_by(breath => -breath.methane).map(top => (top.east, top.methane - 2000))
+    )
+}
+
+fn peaks_found(breaths: [Breath]) -> List<(Int, Int)> {
+  var van = Van.new()
+  for breath in breaths {
+    (van.east, van.is_logging) = (breath.east, breath.is_logged)
+    van.breathe(breath.methane)
+  }
+
+  van.survey.finish()
+  van.survey.evidence.peaks.map(peak => {
+    (peak.wedge.apex.east.round().to_int() else panic("it's on the street"), peak.excess)
+  })
+}
+
+test "each plume that the van met is a peak at its own place" (plumes: Plumes, speed: Speed) {
+  breaths = breaths_along(plumes, speed)
+  expect peaks_found(breaths) == plumes_met(breaths)
+}
+
+test "a log that breaks off in one plume and resumes in another has both" {
+  whole = Plume { half_width: 20, excess: 900, offset: 0, wait: 5, cut: none }
+  cut = Plume { ..whole, excess: 500, cut: Break { meters: 150, pause: :moment } }
+  expect peaks_found(breaths_along([cut, whole], 10)) == [(0, 500), (150, 900)]
+}
+
+test "a log that breaks off and resumes at one spot in a plume has one peak" {
+  standing = List.filled(30, Breath { east: 0, methane: 3000, is_logged: true })
+  off = List.filled(each(6, 300, 3600), Breath { east: 0, methane: 3000, is_logged: false })
+  arrival = breaths_along([], 10).filter(breath => breath.east < 0)
+  expect peaks_found(arrival + standing + off + standing) == [(0, 1000)]
+}
