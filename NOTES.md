@@ -23,10 +23,13 @@
 - A driving van moves on every 10 m. One that has stopped is standing still until it's 40 m from its
   spot, and has either driven steadily for 8 s or stayed away for 20 s. The map catches up then, and
   also runs that late after a U-turn or a gap, and up to a minute late at a crawl.
-- The background is the median of about the last 600 m. A parked van follows only a slow drift of clean
+- The background is the median of about the last 600 m, and is taken from the lower samples until the van has
+  gone that far. A parked van follows only a slow drift of clean
   air, and a break of over 30 minutes starts it afresh, unless the van is still at its spot in raised air.
 - A peak is 10% over the background. It ends when the van has moved on twice in air that's under 5%
   over, and is placed at its strongest sample. A rise that the background catches up with isn't a peak.
+- A plume in a survey's first 80 m is missed if it's over 60 m long, or if
+  the log has no cleaner air to judge it by.
 - A plume that the van is still in is outlined on the map, and counts once the van leaves it, the log
   resumes over 40 m away, or the survey ends.
 - A wedge reaches 60 m into the last 20 seconds' wind, is wider when that wind swings, and takes in 8 m

@@ -23,6 +23,8 @@ pub type Air = peak | raised | clean | unknown
 
 pub type Background {
   pub readonly level: Methane,
+  // Whether the last stride lowered a level that's still in doubt, as on the way out of a plume.
+  pub readonly is_falling: Bool = false,
   window: Deque<Methane>,
   last_added: Moment,
   last_seen: Moment,
@@ -40,11 +42,13 @@ pub fn Background.new(first: Sample) -> Background {
 // Returns the least methane that's a peak over this background.
 pub fn peak_level(background: Methane) -> Int { (background * (100 + peak_percent)).ceil_div(100) }
 
+pub fn Background.is_settled(self) -> Bool { @window.size >= settled_size }
+
 pub fn Background.judge(self, methane: Methane) -> Air {
   if methane >= peak_level(@level) { return :peak }
   if methane * 100 >= @level * (100 + raised_percent) { return :raised }
   is_far_below = methane * 100 <= @level * (100 - peak_percent)
-  if is_far_below or @window.size < settled_size { :unknown } else { :clean }
+  if is_far_below or not @is_settled() { :unknown } else { :clean }
 }
 
 pub fn Background.add(edit self, sample: Sample) {
@@ -66,9 +70,15 @@ pub fn Background.add(edit self, sample: Sample) {
   if sample.progress is not :moved_on and not is_drift { return }
 
   @last_added = sample.time
+  @is_falling = not @is_settled() and sample.methane < @level
   @window.push_back(sample.methane)
   if @window.size > window_size { @window.pop_front() }
 
-  // Of two middle values, the lower is less likely to be a plume's.
-  @level = @window.map(methane => methane).sorted()[(@window.size - 1) / 2]
+  @level = @window.map(methane => methane).sorted()[level_rank(@window.size)]
+}
+
+// Returns how many of a window's samples are under the level. That's half of a full window, but one
+// plume can fill most of a short one.
+fn level_rank(size: Int) -> Int {
+  if size < settled_size { 0 } else { max((size - 1) / 4, size - 1 - window_size / 2) }
 }

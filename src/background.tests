@@ -63,3 +63,15 @@ test "the next day at the same spot starts afresh, unless there's gas there" {
   background.add(sample_at(86_400, methane, :resumed))
   expect background.level == level
 }
+
+test "a plume that the van meets in its first few meters doesn't lift the level" {
+  var background = Background.new(sample_at(0, 2000))
+  for second in 1..4 { background.add(sample_at(second, 3000)) }
+  expect background.level == 2000
+}
+
+test "the level of a full window is its median" {
+  var background = settled()
+  for second in 100..161 { background.add(sample_at(second, 2000 + second * 7 % 61)) }
+  expect background.level == 2030
+}

@@ -17,7 +17,8 @@ data Break { meters: Unlogged, pause: Pause }
 
 table Pause | seconds: Int {
   moment    | 6
-  minutes   | 300
+  minutes   | 120
+  hour      | 3600
 }
 
 // At `offset` from a plume's middle, the van waits, and then its log may break off.
@@ -37,7 +38,7 @@ fn methane_at(plumes: [Plume], east: Int) -> Methane {
 }
 
 fn breaths_along(plumes: [Plume], speed: Int) -> List<Breath> {
-  var breaths = List<Breath>(), logs_from = -600, next = 0
+  var breaths = List<Breath>(), logs_from = -600, next = 0, is_afresh = false
   for step in 0..(1000 + spacing * plumes.size) / speed {
     east = -600 + speed * step
     here = Breath { east, methane: methane_at(plumes, east), is_logged: east >= logs_from }
@@ -45,7 +46,12 @@ fn breaths_along(plumes: [Plume], speed: Int) -> List<Breath> {
     if plumes.get(next) is some(plume) and east >= spacing * next + plume.offset {
       next += 1
       breaths.grow_by(plume.wait, here)
-      if plume.cut is some(cut) {
+
+      // After an hour the background starts afresh, and can't be known from one plume's air alone.
+      if is_afresh {
+        is_afresh = false
+      } else if plume.cut is some(cut) {
+        is_afresh = cut.pause is :hour
         breaths.grow_by(cut.pause.seconds, Breath { ..here, is_logged: false })
         logs_from = max(logs_from, east + cut.meters)
       }
@@ -100,4 +106,28 @@ test "a log that breaks off and resumes at one spot in a plume has one peak" {
   off = List.filled(each(6, 300, 3600), Breath { east: 0, methane: 3000, is_logged: false })
   arrival = breaths_along([], 10).filter(breath => breath.east < 0)
   expect peaks_found(arrival + standing + off + standing) == [(0, 1000)]
+}
+
+test "a plume is found with two strides of background, if the log then breaks off again" {
+  lunch = Plume {
+    half_width: 8,
+    excess: 300,
+    offset: 0,
+    wait: 0,
+    cut: Break { meters: 127, pause: :hour },
+  }
+
+  breaths = breaths_along([lunch, Plume { ..lunch, half_width: 11, cut: none }], 2)
+  cut_again = breaths.map(breath => Breath {
+    ..breath,
+    is_logged: breath.is_logged and not (156 < breath.east < 230),
+  })
+
+  expect peaks_found(cut_again) == [(150, 300)]
+}
+
+test "plumes are kept apart while a crawling van's background settles" {
+  plume = Plume { half_width: 8, excess: 300, offset: 0, wait: 11, cut: none }
+  lunch = Plume { ..plume, wait: 0, cut: Break { meters: 103, pause: :hour } }
+  expect peaks_found(breaths_along([lunch, plume, plume], 2)) == [(150, 300), (300, 300)]
 }

@@ -11,7 +11,11 @@ pub data Peak { time: Moment, wedge: Wedge, excess: Int }
 
 data Plume { strongest: Sample, clear_strides: Int = 0 }
 
-pub type Detector { plume: Plume? = none }
+pub type Detector {
+  plume: Plume? = none,
+  // The strongest sample from before the background settled, which may yet turn out to be a peak.
+  early_top: Sample? = none,
+}
 
 pub fn Detector.new() -> Detector { Detector {} }
 
@@ -24,6 +28,7 @@ pub fn Detector.add(edit self, sample: Sample, background: Background) -> Peak? 
     result is none and (@is_in_plume() or not (old self).is_in_plume())
   }
 
+  @review_early_air(sample, background)
   air = background.judge(sample.methane)
   edit plume = @plume else {
     if air is :peak { @plume = Plume { strongest: sample } }
@@ -36,9 +41,22 @@ pub fn Detector.add(edit self, sample: Sample, background: Background) -> Peak? 
     return none
   }
 
-  if sample.progress is not :moved_on { return none }
+  if sample.progress is not :moved_on or background.is_falling { return none }
   plume.clear_strides += 1
   if plume.clear_strides < strides_to_end { none } else { @finish(background) }
+}
+
+// A survey that starts in a plume takes it for the background, until it has met cleaner air.
+fn Detector.review_early_air(edit self, sample: Sample, background: Background) {
+  if @early_top is some(top) and background.judge(top.methane) is :peak and @plume is none {
+    @plume = Plume { strongest: top }
+  }
+
+  if background.is_settled() {
+    @early_top = none
+  } else if sample.methane > (@early_top?.methane else 0) {
+    @early_top = sample
+  }
 }
 
 // Returns the peak of the plume that the van is still in. There's none if the background has since
@@ -56,6 +74,6 @@ pub fn Detector.peak_so_far(self, background: Background) -> Peak? {
 // Ends the plume where it is, as at the end of the log.
 pub fn Detector.finish(edit self, background: Background) -> Peak? {
   peak = @peak_so_far(background)
-  @plume = none
+  self = Detector.new()
   peak
 }

@@ -2,13 +2,15 @@ import ./reading { Methane }
 import ./samples { at, sample_at }
 import ./tube { Progress }
 
-// Returns the peaks of a drive that has 100 s of clean air, then `steps`, then clean air again.
-fn peaks_in(steps: [(Methane, Progress)]) -> List<Peak> {
+// Returns the peaks of a drive that has clean air for `lead` seconds, then `steps`, then clean air
+// again.
+fn peaks_in(steps: [(Methane, Progress)], lead: Int = 100) -> List<Peak> {
   clean = List<(Methane, Progress)>.filled(100, (2000, :moved_on))
-  var background = Background.new(sample_at(0, 2000))
+  drive = clean[..lead] + steps + clean
+  var background = Background.new(sample_at(0, drive[0].0))
   var detector = Detector.new()
   var found = List<Peak>()
-  for second, (methane, progress) in clean + steps + clean {
+  for second, (methane, progress) in drive {
     sample = sample_at(second, methane, progress)
     background.add(sample)
     if detector.add(sample, background) is some(peak) { found.push(peak) }
@@ -45,4 +47,19 @@ test "standing in a plume that comes and goes is one peak" (levels: List<Methane
     levels.flat_map(methane => [(methane, Progress.same_spot), (2000, Progress.same_spot)])
   arrival: List<(Methane, Progress)> = [(5000, :moved_on)]
   expect peaks_in(arrival + standing).size == 1
+}
+
+test "a plume is found however near the start of the survey it is" {
+  lead = each(0..12)
+  levels: List<Methane> = [3500, 3100, 2800, 2600, 2400, 2300]
+  steps = levels.first_items(each(1..7)).map(methane => (methane, Progress.moved_on))
+  expect peaks_in(steps, lead) is [peak]
+    and peak.wedge.apex == at(10 * lead, 0)
+    and peak.excess == 1500
+}
+
+test "a peak on top of a plume that the survey starts in is measured from that plume" {
+  levels: List<Methane> = [3500, 3000, 3000, 3000]
+  steps = levels.map(methane => (methane, Progress.moved_on))
+  expect peaks_in(steps, 0).map(peak => (peak.wedge.apex, peak.excess)) == [(at(0, 0), 500)]
 }
