@@ -131,3 +131,9 @@ test "plumes are kept apart while a crawling van's background settles" {
   lunch = Plume { ..plume, wait: 0, cut: Break { meters: 103, pause: :hour } }
   expect peaks_found(breaths_along([lunch, plume, plume], 2)) == [(150, 300), (300, 300)]
 }
+
+test "plumes are kept apart on a crawl with halts" {
+  first = Plume { half_width: 8, excess: 300, offset: 13, wait: 11, cut: none }
+  second = Plume { ..first, offset: -8, wait: 16 }
+  expect peaks_found(breaths_along([first, second], 2)) == [(0, 300), (150, 300)]
+}

@@ -111,8 +111,12 @@ fn Motion.settle_as_driven(edit self, edit settled: List<Sample>) {
 
 fn Motion.settle_as_standing(edit self, edit settled: List<Sample>) {
   for step in replace(edit @held, []) {
-    @fixes += 1
-    @spot = @spot.part_way_to(step.sample.position, 1.0 / F64(@fixes))
+    // A van that's creeping away mustn't drag its spot along.
+    if step.pace is :halted | :broken and not @is_away(step) {
+      @fixes += 1
+      @spot = @spot.part_way_to(step.sample.position, 1.0 / F64(@fixes))
+    }
+
     settled.push(standing(step.sample))
   }
 }
