@@ -21,7 +21,7 @@
 
 ## Other rules
 - A driving van moves on every 10 m. One that has stopped is standing still until it's 40 m from its
-  spot, and has either driven steadily for 8 s or stayed away for 20 s. The map catches up then, and
+  spot, and has either driven steadily for 8 s and 80 m or stayed away for 20 s. The map catches up then, and
   also runs that late after a U-turn or a gap, and up to a minute late at a crawl.
 - The background is the median of about the last 600 m, and is taken from the lower samples until the van has
   gone that far. A parked van follows only a slow drift of clean
@@ -42,7 +42,10 @@
   (in the first 80 m, or with air 10% under it), or if the log had a gap. Passes from before an area's
   first peak don't count.
 - After a gap of over 5 s, or a GPS jump faster than 40 m/s, readings aren't placed until the tube holds
-  air from the new track, and the screen says so.
+  air from the new track, and the screen says so. A track that starts with a jump of over 40 m is dropped
+  unless it lasts 20 s.
+- If a parked van's fixes leave its spot and are back within 20 s, their air is placed at the spot, and
+  that pass isn't clean.
 - A row is skipped and counted if a value is missing or out of range, if its position is 0, 0, if its
   methane is under 1 ppm, or if its time isn't after the rows before it.
 - A live log's row counts once its line has ended. A log that gets shorter is read again from its top,

@@ -9,18 +9,30 @@ const max_crawling_wait = 15s
 // A stride that's this many meters longer than the one before it is a lurch.
 const max_gain = 15.0
 
-// A GPS error doesn't roll smoothly one way for this long.
+// A GPS error doesn't roll smoothly one way for this long, and for this many straight strides.
 const time_to_steady = 8s
+const strides_to_steady = 7
+
+// A stride is straight if the cosine of its turn is at least this, which is about 35°.
+const min_straightness = 0.82
 
 // The pace is `broken` by a lurch, a turn back or a break in the track.
 pub type Pace = halted | broken | onward | steady
+
+// Strides that have each rolled on smoothly from the one before, and how many of them were
+// straight.
+data Run { start: Moment, end: Moment, straight: Int = 0 }
+
+fn Run.is_steady(self) -> Bool {
+  @end - @start >= time_to_steady and @straight >= strides_to_steady
+}
 
 pub type Gait {
   stride_end: Point,
   stride_time: Moment,
   // The last stride, unless the van has halted since.
   heading: Point? = none,
-  rolling_since: Moment? = none,
+  run: Run? = none,
 }
 
 pub fn Gait.new(first: Sample) -> Gait {
@@ -30,7 +42,7 @@ pub fn Gait.new(first: Sample) -> Gait {
 pub fn Gait.add(edit self, sample: Sample) -> Pace {
   if sample.progress is :same_spot {
     waited = sample.time - @stride_time
-    if waited > max_rolling_wait { @rolling_since = none }
+    if waited > max_rolling_wait { @run = none }
     if waited > max_crawling_wait {
       @heading = none
       return :halted
@@ -39,11 +51,7 @@ pub fn Gait.add(edit self, sample: Sample) -> Pace {
     return :broken
   }
 
-  if @rolling_since is some(start) and sample.time - start >= time_to_steady {
-    :steady
-  } else {
-    :onward
-  }
+  if @run is some(run) and run.is_steady() { :steady } else { :onward }
 }
 
 // Returns whether the stride carries on smoothly from the one before it.
@@ -53,9 +61,16 @@ fn Gait.add_stride(edit self, sample: Sample) -> Bool {
   is_smooth = is_joined
     and step.length() <= (@heading?.length() else stride) + max_gain
     and (@heading?.dot(step) else 0.0) >= 0.0
+  is_straight =
+    @heading is some(last) and last.dot(step) >= min_straightness * last.length() * step.length()
 
   (@stride_end, @stride_time) = (sample.position, sample.time)
   @heading = if is_joined { step } else { none }
-  if not is_smooth or @rolling_since is none { @rolling_since = sample.time }
+  @run = if is_smooth and @run is some(run) {
+    Run { ..run, end: sample.time, straight: run.straight + if is_straight { 1 } else { 0 } }
+  } else {
+    Run { start: sample.time, end: sample.time }
+  }
+
   is_smooth
 }

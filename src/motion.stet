@@ -12,7 +12,7 @@ const leeway = 40.0
 const max_throw = 20s
 
 // `duration` is how much of the log the sample stands for.
-data Step { sample: Sample, pace: Pace, duration: Duration }
+data Step { sample: Sample, pace: Pace, is_jump: Bool, duration: Duration }
 
 // A `slow` van may be crawling, turning or stopping. Once it has `stopped`, no stride counts until
 // it has left its spot.
@@ -42,9 +42,13 @@ pub fn Motion.add(edit self, sample: Sample) -> List<Sample> {
   settled
 }
 
+// Says whether the GPS has jumped to a place that isn't yet believed.
+pub fn Motion.is_thrown(self) -> Bool { @throw_start() is not none }
+
 // Returns the samples that are still in doubt when the survey ends. Their air counts, but not
 // their strides.
 pub fn Motion.finish(edit self) -> List<Sample> {
+  @drop_throw()
   replace(edit @held, []).map(step => standing(step.sample))
 }
 
@@ -55,30 +59,45 @@ fn Motion.next_step(edit self, sample: Sample) -> Step {
   Step {
     sample: if has_stayed { standing(sample) } else { sample },
     pace: @gait.add(sample),
+    is_jump: sample.progress is :resumed,
     duration: if sample.progress.is_after_break { 1s } else { sample.time - last.time },
   }
 }
 
 fn Motion.follow(edit self, step: Step, edit settled: List<Sample>) {
   is_away = @is_away(step)
-  if step.pace is :steady and (@state is :driving or is_away) {
+  if step.pace is :steady and (@state is :driving or is_away) and not @is_thrown() {
     @state = :driving
     @held.push(step)
     return @settle_as_driven(edit settled)
   }
 
   if @state is :driving { @state = :slow }
-  if is_away { return @held.push(step) }
+  if is_away {
+    if step.sample.progress.is_after_break { @drop_throw() }
+    return @held.push(step)
+  }
 
-  has_led_nowhere = @time_away() > 0s or (step.pace is :broken and not @held.is_empty())
+  has_come_back = @time_away() > 0s
+  has_led_nowhere = has_come_back or (step.pace is :broken and not @held.is_empty())
   if step.pace is :halted or has_led_nowhere { @state = :stopped }
   @held.push(step)
+
+  // The van may have made a quick trip after all, so what it missed at its spot is unknown.
+  if has_come_back { @held[@held.size - 1].sample.progress = :resumed }
   if @state is :stopped or @held[0].sample.progress is not :moved_on {
     @settle_as_standing(edit settled)
   }
 }
 
 fn Motion.is_away(self, step: Step) -> Bool { step.sample.position.distance_to(@spot) > leeway }
+
+fn Motion.throw_start(self) -> Int? { @held.find_where(step => step.is_jump and @is_away(step)) }
+
+// Forgets a track that began with a jump, and ended before it could be believed.
+fn Motion.drop_throw(edit self) {
+  if @throw_start() is some(start) { @held.truncate(start) }
+}
 
 fn Motion.time_away(self) -> Duration {
   var total = 0s
@@ -94,9 +113,14 @@ fn Motion.time_away(self) -> Duration {
 fn Motion.leave_spot(edit self, edit settled: List<Sample>) {
   first_away = @held.find_where(step => @is_away(step)) else panic("the van has been away")
   later = @held.split_off(first_away + 1)
-  arrival = @held[first_away].sample.position
+  edit arrival = @held[first_away]
+
+  // A jump is no way to travel, but a van that's driving has traveled all the same.
+  if arrival.is_jump and later.last()?.pace == :steady { arrival.sample.progress = :relocated }
+  position = arrival.sample.position
+
   @settle_as_driven(edit settled)
-  (@state, @spot, @fixes) = (:slow, arrival, 1)
+  (@state, @spot, @fixes) = (:slow, position, 1)
   for step in later { @follow(step, edit settled) }
 }
 
@@ -111,8 +135,14 @@ fn Motion.settle_as_driven(edit self, edit settled: List<Sample>) {
 
 fn Motion.settle_as_standing(edit self, edit settled: List<Sample>) {
   for step in replace(edit @held, []) {
+    // The air of a fix that was thrown came from the spot.
+    if @is_away(step) {
+      settled.push(Sample { ..standing(step.sample), position: @spot })
+      continue
+    }
+
     // A van that's creeping away mustn't drag its spot along.
-    if step.pace is :halted | :broken and not @is_away(step) {
+    if step.pace is :halted | :broken {
       @fixes += 1
       @spot = @spot.part_way_to(step.sample.position, 1.0 / F64(@fixes))
     }

@@ -25,11 +25,11 @@ fn trip(fixes: [Point], interval: Duration = 1s) -> Trip {
     if tube.add(row, fix) is some(sample) { proposed.push(sample) }
   }
 
-  // The van starts where it is.
-  proposed[0].progress = :resumed
   var motion = Motion.new(proposed[0]), settled = List<Sample>()
   for sample in proposed { settled.extend(motion.add(sample)) }
-  Trip { proposed, settled }
+
+  // The first sample has no track before it to be judged by.
+  Trip { proposed: proposed[1..], settled: settled[1..] }
 }
 
 // Returns the second of each stride that was believed.
@@ -47,8 +47,14 @@ fn driving(start: Int, speed: Int, seconds: Int) -> List<Point> {
 
 test "a van that's parked for half an hour in a city never moves on" (city: City) {
   var gps = Gps.new(city)
-  stop = trip(parked(0, 1800, edit gps))
-  expect stop.strides().is_empty() and stop.settled.size >= 1700
+  stop = trip(parked(0, 1800, edit gps) + [at(0, 0)])
+  expect stop.settled.all(sample => sample.progress.is_standing)
+
+  // Only a fix that was thrown is dropped, and none is left waiting.
+  seconds = Set.of(stop.settled.map(sample => sample.time.seconds()))
+  expect stop.proposed.all(sample => {
+    sample.position.length() > 20.0 or seconds.has(sample.time.seconds())
+  })
 }
 
 test "a drive keeps every stride, at any speed and rate of logging" (speed: Speed, rate: Rate) {
@@ -87,4 +93,15 @@ test "a van that moves up 70 m stands still again there" (city: City) {
   var gps = Gps.new(city)
   move = trip(List.filled(60, at(0, 0)) + driving(0, 14, 5) + parked(70, 600, edit gps))
   expect move.strides().all(second => 62 <= second < 90)
+}
+
+test "wander that runs on into a throw isn't a steady drive" {
+  var gps = Gps.new(
+    each(
+      City { seed: 0, spread: 5, memory: 1, farthest: 37, ramp: 3, stay: 11 },
+      City { seed: 2000, spread: 5, memory: 1, farthest: 66, ramp: 3, stay: 4 },
+      City { seed: 8_000_000, spread: 8, memory: 3, farthest: 81, ramp: 2, stay: 10 },
+    )
+  )
+  expect trip(parked(0, 1800, edit gps)).strides().is_empty()
 }

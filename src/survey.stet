@@ -24,7 +24,7 @@ pub type Survey {
   pub readonly latest: Reading? = none,
   pub readonly trail: List<Stride> = [],
   pub readonly bars: Deque<Bar> = Deque(),
-  // Whether the latest reading's air went in while the van's path was unknown.
+  // Whether the latest reading's air went in while the van's path was unknown, or not believed.
   pub readonly is_unplaced: Bool = false,
 }
 
@@ -43,6 +43,7 @@ pub fn Survey.add(edit self, reading: Reading) {
   if placed is some(sample) {
     var motion = @motion.take() else Motion.new(sample)
     @add_samples(motion.add(sample))
+    @is_unplaced = motion.is_thrown()
     @motion = motion
   }
 

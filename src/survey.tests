@@ -143,6 +143,7 @@ test "half an hour in a plume is one observation, with a city's GPS" (
   var van = stand_in_plume(city, percent_in_plume)
   expect van.survey.evidence.background?.level == 2000
 
+  van.gps_error = at(0, 0)
   van.drive_to(400)
   expect van.survey.evidence.peaks is [peak] and peak.wedge.apex.length() <= 45.0
   expect van.survey.evidence.areas is [area] and area.finished == [:peak]
@@ -159,7 +160,91 @@ test "a stop adds at most one peak to the one that the van met on arriving" (cit
     van.breathe(if second % 30 == 29 { 4000 } else { 2000 })
   }
 
+  van.gps_error = at(0, 0)
   van.drive_to(400)
   expect van.survey.evidence.peaks.count(peak => peak.time > arrival) == 1
   expect van.statuses() == [:suspect]
+}
+
+// Stands for this long in air with this much methane, with the GPS this far off.
+fn Van.stand(edit self, seconds: Int, methane: Methane, gps_error: Point = at(0, 0)) {
+  @gps_error = gps_error
+  for _ in 0..seconds { @breathe(methane) }
+  @gps_error = at(0, 0)
+}
+
+test "a parked van that's thrown onto another area doesn't confirm it" {
+  var van = Van.new()
+  van.drive_to(300, [leak])
+  van.stand(60, 3000)
+  van.stand(each(1, 4, 15), 5000, at(-300, 0))
+  if each(true, false) {
+    van.stand(60, 3000)
+    van.drive_to(700)
+  }
+
+  van.survey.finish()
+  expect van.statuses() == [:suspect, :suspect]
+  expect van.survey.evidence.peaks[1].wedge.apex.distance_to(at(300, 0)) < 1.0
+}
+
+test "a jump that lasts for minutes doesn't split a stop" {
+  var van = Van.new()
+  van.drive_to(0)
+  van.stand(60, 3000)
+  van.stand(300, 2000, at(0, 300))
+  van.stand(60, 3000)
+  van.drive_to(400)
+  expect van.survey.evidence.peaks.size == 1 and van.survey.evidence.areas[0].finished == [:peak]
+}
+
+test "a throw in the middle of a drive doesn't make it two passes" {
+  var van = Van.new()
+  van.drive_to(-25)
+  van.stand(1, 3000)
+  for second in 0..each(1, 5, 12, 18) + 12 {
+    van.east += 3
+    van.stand(1, 2000, if second < 12 { at(0, 0) } else { at(0, -300) })
+  }
+
+  van.wind_from = 300
+  van.stand(30, 3000)
+  van.drive_to(400)
+  expect not van.statuses().has(:confirmed)
+  expect van.survey.trail.all(stride => stride.end.north.abs() < 1.0)
+}
+
+test "plumes on either side of a throw are two peaks" {
+  var van = Van.new()
+  van.drive_to(0)
+  van.stand(4, 3000)
+  van.gps_error = at(0, -300)
+  van.drive_to(150)
+  expect van.survey.is_unplaced
+
+  van.stand(4, 4000)
+  van.drive_to(600)
+  expect van.survey.evidence.peaks.map(peak => peak.excess) == [1000, 2000]
+  expect not van.survey.is_unplaced
+}
+
+test "clean air from a thrown fix doesn't weaken an area" {
+  var van = Van.new()
+  van.drive_to(400, [leak])
+  van.drive_to(50)
+  van.stand(60, 2000)
+  for east in [-45, -55, -65, -50] { van.stand(3, 2000, at(east, 0)) }
+  van.stand(60, 2000)
+  van.drive_to(400)
+  expect van.survey.evidence.areas[0].finished == [:peak, :unclear]
+}
+
+test "a throw just as the van stops doesn't split the stop" {
+  var van = Van.new()
+  van.drive_to(-6)
+  van.stand(each(1..6), 3000)
+  van.stand(15, 2000, each(at(45, 0), at(0, 45), at(-45, 0), at(200, 0)))
+  van.stand(60, 3000)
+  van.drive_to(400)
+  expect van.survey.evidence.peaks.size == 1 and van.statuses() == [:suspect]
 }
