@@ -7,6 +7,10 @@
   area that peaked on two passes is never put down to a vehicle. It's a suspect again if its clean
   passes equal its peaks, and intermittent if they outnumber them, and it stays in the results.
 - **Is the logged wind already corrected for the van's own motion?** It's taken to be.
+- **Can the logger record the van's speed?** The GPS is all there is to go by. A throw that hits a
+  moving van too gently to be a jump looks like a U-turn, so a peak met during it is misplaced, and
+  could confirm an area behind the van. The first seconds of a stop are as uncertain. A wheel speed
+  would settle both.
 - The spec gives no numbers. The thresholds and distances are this program's guesses, and haven't been
   tried against a real survey.
 
@@ -44,6 +48,8 @@
 - After a gap of over 5 s, or a GPS jump faster than 40 m/s, readings aren't placed until the tube holds
   air from the new track, and the screen says so. A track that starts with a jump of over 40 m is dropped
   unless it lasts 20 s.
+- No pass ends within 20 s of a break or a sudden swerve in the track. Otherwise, a moving van's fixes
+  are taken as they come unless they jump.
 - If a parked van's fixes leave its spot and are back within 20 s, their air is placed at the spot, and
   that pass isn't clean.
 - A row is skipped and counted if a value is missing or out of range, if its position is 0, 0, if its

@@ -127,6 +127,7 @@ pub fn Area.observe(edit self, sample: Sample, air: Air) {
 pub fn Area.end_pass_if_clear(edit self, sample: Sample) {
   claim if old @visit is not none
       and sample.progress is :moved_on
+      and not sample.is_shaky
       and not (old @footprint).is_within(80.0, sample.position) {
     @visit is none and @finished.size == old @finished.size + 1
   } else {
@@ -143,9 +144,8 @@ pub fn Area.end_pass_if_clear(edit self, sample: Sample) {
       and 4 * @footprint.likely.count(cell => ended.swept.has(cell)) >= 3 * @footprint.likely.size)
 
   visit = @visit else return
-  if sample.progress is not :moved_on or @footprint.is_within(clear_distance, sample.position) {
-    return
-  }
+  if sample.progress is not :moved_on or sample.is_shaky { return }
+  if @footprint.is_within(clear_distance, sample.position) { return }
 
   @finished.push(visit.outcome(@footprint))
   @visit = none

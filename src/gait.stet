@@ -6,7 +6,8 @@ import ./tube { Sample, stride }
 const max_rolling_wait = 3s
 const max_crawling_wait = 15s
 
-// A stride that's this many meters longer than the one before it is a lurch.
+// A stride that's this many meters longer than the one before it is a lurch, and one that differs
+// by as much in any direction is a swerve.
 const max_gain = 15.0
 
 // A GPS error doesn't roll smoothly one way for this long, and for this many straight strides.
@@ -33,10 +34,12 @@ pub type Gait {
   // The last stride, unless the van has halted since.
   heading: Point? = none,
   run: Run? = none,
+  // The time of the last swerve or break.
+  pub readonly last_swerve: Moment,
 }
 
 pub fn Gait.new(first: Sample) -> Gait {
-  Gait { stride_end: first.position, stride_time: first.time }
+  Gait { stride_end: first.position, stride_time: first.time, last_swerve: first.time }
 }
 
 pub fn Gait.add(edit self, sample: Sample) -> Pace {
@@ -63,6 +66,9 @@ fn Gait.add_stride(edit self, sample: Sample) -> Bool {
     and (@heading?.dot(step) else 0.0) >= 0.0
   is_straight =
     @heading is some(last) and last.dot(step) >= min_straightness * last.length() * step.length()
+
+  is_swerve = @heading is some(last) and step.distance_to(last) > max_gain
+  if is_swerve or not is_smooth { @last_swerve = sample.time }
 
   (@stride_end, @stride_time) = (sample.position, sample.time)
   @heading = if is_joined { step } else { none }

@@ -30,6 +30,7 @@ pub type Gps {
   wander: Point = Point { east: 0.0, north: 0.0 },
   // What reflections will add to the coming fixes.
   throws: Deque<Point> = Deque(),
+  pub readonly is_thrown: Bool = false,
 }
 
 pub fn Gps.new(city: City) -> Gps { Gps { city, rng: random.new(city.seed) } }
@@ -40,7 +41,9 @@ pub fn Gps.next_error(edit self) -> Point {
   fresh = Point { east: @rng.normal(), north: @rng.normal() }
   @wander = @wander.times(kept).plus(fresh.times(F64(@city.spread) * (1.0 - kept * kept).sqrt()))
   if @throws.is_empty() { @plan_throw() }
-  @wander.plus(@throws.pop_front() else panic("a throw was planned"))
+  throw = @throws.pop_front() else panic("a throw was planned")
+  @is_thrown = throw.length() > 0.0
+  @wander.plus(throw)
 }
 
 fn Gps.plan_throw(edit self) {

@@ -56,9 +56,11 @@ fn Motion.next_step(edit self, sample: Sample) -> Step {
   last = replace(edit @last, sample)
   has_stayed =
     sample.progress.is_after_break and sample.position.distance_to(last.position) <= leeway
+  pace = @gait.add(sample)
+  judged = Sample { ..sample, is_shaky: sample.time - @gait.last_swerve < max_throw }
   Step {
-    sample: if has_stayed { standing(sample) } else { sample },
-    pace: @gait.add(sample),
+    sample: if has_stayed { standing(judged) } else { judged },
+    pace,
     is_jump: sample.progress is :resumed,
     duration: if sample.progress.is_after_break { 1s } else { sample.time - last.time },
   }

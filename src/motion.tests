@@ -28,8 +28,11 @@ fn trip(fixes: [Point], interval: Duration = 1s) -> Trip {
   var motion = Motion.new(proposed[0]), settled = List<Sample>()
   for sample in proposed { settled.extend(motion.add(sample)) }
 
-  // The first sample has no track before it to be judged by.
-  Trip { proposed: proposed[1..], settled: settled[1..] }
+  // The first sample has no track before it to be judged by. Shakiness is tested in survey.tests.
+  Trip {
+    proposed: proposed[1..],
+    settled: settled[1..].map(sample => Sample { ..sample, is_shaky: false }),
+  }
 }
 
 // Returns the second of each stride that was believed.

@@ -8,6 +8,7 @@ const leak = at(0, 35)
 
 type Whiff = Int where 2000 <= it <= 4000
 type Percent = Int where 0 <= it <= 100
+type Speed = Int where 1 <= it <= 15
 type Step = Int where 0 <= it <= 15
 type Bearing = Int where 0 <= it < 360
 
@@ -247,4 +248,33 @@ test "a throw just as the van stops doesn't split the stop" {
   van.stand(60, 3000)
   van.drive_to(400)
   expect van.survey.evidence.peaks.size == 1 and van.statuses() == [:suspect]
+}
+
+// A peak that's met during a throw may be put on an area behind the van. NOTES.md has that
+// question.
+test "a city's GPS doesn't split one drive into two passes" (city: City, speed: Speed) {
+  var van = Van.new(), gps = Gps.new(city), weather = random.stream(city.seed, 1)
+  van.drive_to(0)
+  for _ in 0..600 {
+    van.east += speed
+    van.wind_from = (van.wind_from + weather.between(-10, 10)).floor_mod(360)
+    van.gps_error = gps.next_error()
+    van.breathe(if weather.below(100) < speed and not gps.is_thrown { 3000 } else { 2000 })
+  }
+
+  van.survey.finish()
+  expect not van.statuses().has(:confirmed)
+}
+
+test "a throw that's too gentle to be a jump doesn't end a pass" {
+  var van = Van.new()
+  van.drive_to(-11)
+  for second, north in [0, 0, 0, 0, 0, -40, -80, -120, -120, -120, -80, -40, 0, 0] {
+    van.east += 6
+    van.stand(1, if second == 1 { 3000 } else { 2000 }, at(0, north))
+  }
+
+  van.drive_to(-200, [leak])
+  van.drive_to(-600)
+  expect van.survey.evidence.peaks.size == 2 and van.survey.evidence.areas[0].finished == [:peak]
 }

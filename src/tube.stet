@@ -29,7 +29,15 @@ pub table Progress | is_standing: Bool | is_after_break: Bool {
 
 // Air at the inlet: where and when it was taken in, the wind then, and the methane it turned out to
 // hold.
-pub data Sample { time: Moment, position: Point, wind: Wind, methane: Methane, progress: Progress }
+pub data Sample {
+  time: Moment,
+  position: Point,
+  wind: Wind,
+  methane: Methane,
+  progress: Progress,
+  // The track has swerved so lately that this may be a fix that was thrown.
+  is_shaky: Bool = false,
+}
 
 pub data Fix { time: Moment, position: Point, wind: Wind }
 
