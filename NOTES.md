@@ -30,6 +30,7 @@
 - The background is the median of about the last 600 m, and is taken from the lower samples until the van has
   gone that far. A parked van follows only a slow drift of clean
   air, and a break of over 30 minutes starts it afresh, unless the van is still at its spot in raised air.
+- Once a parked van has met a peak, the background stays as it is until the van moves on.
 - A peak is 10% over the background. It ends when the van has moved on twice in air that's under 5%
   over, and is placed at its strongest sample. A rise that the background catches up with isn't a peak.
 - A plume in a survey's first 80 m is missed if it's over 60 m long, or if

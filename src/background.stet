@@ -25,6 +25,8 @@ pub type Background {
   pub readonly level: Methane,
   // Whether the last stride lowered a level that's still in doubt, as on the way out of a plume.
   pub readonly is_falling: Bool = false,
+  // Whether the van has met a peak since it last moved on.
+  pub readonly has_peak_here: Bool = false,
   window: Deque<Methane>,
   last_added: Moment,
   last_seen: Moment,
@@ -57,7 +59,20 @@ pub fn Background.add(edit self, sample: Sample) {
     @level == old @level
   }
 
-  is_standing_in_gas = sample.progress.is_standing and @judge(sample.methane) is :peak | :raised
+  // Nor do its lulls, unless the log was off for half an hour.
+  claim if sample.progress is :same_spot | :resumed
+      and old @has_peak_here
+      and sample.time - old @last_seen <= 30m {
+    @level == old @level and @has_peak_here
+  }
+
+  claim if sample.progress is not :relocated and sample.methane * 100 >= old @level * 110 {
+    @has_peak_here
+  }
+
+  air = @judge(sample.methane)
+  @has_peak_here = air is :peak or (@has_peak_here and sample.progress.is_standing)
+  is_standing_in_gas = sample.progress.is_standing and air is :peak | :raised
   if sample.progress.is_after_break
       and sample.time - @last_seen > max_break
       and not is_standing_in_gas {
@@ -66,7 +81,7 @@ pub fn Background.add(edit self, sample: Sample) {
   }
 
   @last_seen = sample.time
-  is_drift = @judge(sample.methane) is :clean and sample.time - @last_added >= parked_interval
+  is_drift = air is :clean and not @has_peak_here and sample.time - @last_added >= parked_interval
   if sample.progress is not :moved_on and not is_drift { return }
 
   @last_added = sample.time

@@ -1,5 +1,9 @@
+import random
 import ./samples { sample_at }
 import ./tube { Progress }
+
+type Excess = Int where 200 <= it <= 1000
+type Flicker = Int where 0 <= it <= 200
 
 // Returns the background after 100 seconds of driving through air with 2 ppm.
 fn settled() -> Background {
@@ -74,4 +78,27 @@ test "the level of a full window is its median" {
   var background = settled()
   for second in 100..161 { background.add(sample_at(second, 2000 + second * 7 % 61)) }
   expect background.level == 2030
+}
+
+test "the lulls of a plume don't lift the level bit by bit" (
+  seed: u32,
+  excess: Excess,
+  flicker: Flicker,
+) {
+  var background = settled(), rng = random.new(seed)
+  background.add(sample_at(100, 2000 + excess))
+  for second in 101..3 * 3600 {
+    gas = (F64(excess) + F64(flicker) * rng.normal()).to_int_clamped(0, 5000)
+    background.add(sample_at(second, 2000 + gas, :same_spot))
+  }
+
+  expect background.level == 2000
+}
+
+test "a van that has left a plume follows the drift again" {
+  var background = settled()
+  background.add(sample_at(100, 3000))
+  background.add(sample_at(101, 2000))
+  for second in 102..2000 { background.add(sample_at(second, 2050, :same_spot)) }
+  expect background.level == 2050
 }
