@@ -54,7 +54,7 @@
 - If a parked van's fixes leave its spot and are back within 20 s, their air is placed at the spot, and
   that pass isn't clean.
 - A row is skipped and counted if a value is missing or out of range, if its position is 0, 0, if its
-  methane is under 1 ppm, or if its time isn't after the rows before it.
+  methane is under 1 ppm, or if its time isn't after the rows before it. So is one with a gap or a jump on both sides. If the logger's clock jumps ahead for several rows and comes back, all later rows are skipped until the clock catches up.
 - A live log's row counts once its line has ended. A log that gets shorter is read again from its top,
   and one that can't be read is tried again, with a warning.
 - The advice is for the nearest suspect area that a mapped street can settle, or failing that, the

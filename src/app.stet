@@ -6,6 +6,7 @@ import ./geometry { Bounds, Point }
 import ./logfile { Row }
 import ./playback { Playback }
 import ./reading { Fault, Reading }
+import ./sieve { Sieve }
 import ./streets { Street, StreetMap, nearest_name }
 import ./survey { Survey }
 import ./tube { Delay }
@@ -22,6 +23,7 @@ pub data DemoControls {
 
 pub data App {
   survey: Survey,
+  sieve: Sieve = Sieve.new(),
   streets: List<Street>,
   // This is none for a live log.
   playback: Playback? = none,
@@ -54,10 +56,20 @@ pub fn App.add_reading(edit self, reading: Reading) {
 }
 
 pub fn App.add_row(edit self, row: Row) {
+  for settled in @sieve.add(row) { @add_settled(settled) }
+}
+
+fn App.add_settled(edit self, row: Row) {
   match row.content {
     :reading(reading) => @add_reading(reading) catch fault { @skip(row.line, fault) }
     :damaged(fault) => @skip(row.line, fault)
   }
+}
+
+// Settles all that's in doubt, once there are no more rows.
+pub fn App.finish(edit self) {
+  for settled in @sieve.finish() { @add_settled(settled) }
+  @survey.finish()
 }
 
 fn App.skip(edit self, line: Int, fault: Fault) {

@@ -86,6 +86,6 @@ fn LogFeed.reach_end(edit self, edit app: App) {
   if not @log.rows.is_empty() { return }
 
   playback.has_ended = true
-  app.survey.finish()
+  app.finish()
   app.update_advice()
 }

@@ -94,7 +94,7 @@ fn main() -> u8 {
     return io.report(1, "upwind: can't use the terminal: {e}")
   }
 
-  app.survey.finish()
+  app.finish()
   Console.print(report.summary(app).trim_end())
   match ending {
     :quit => 0

@@ -21,6 +21,7 @@ pub table Fault | message: Str {
   bad_wind      | "it has no valid wind"
   bad_methane   | "the methane isn't from 1 to 1,000,000 ppm"
   out_of_order  | "its time isn't after the rows before it"
+  stray         | "its time or place is far from the rows around it"
 }
 
 const column_names = ["time", "latitude", "longitude", "wind_from", "wind_speed", "methane"]

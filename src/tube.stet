@@ -46,9 +46,6 @@ pub type Tube {
   vane: Vane = Vane.new(),
   // The unbroken path, from just before the air that's now at the analyzer went in.
   path: Deque<Fix> = Deque(),
-  // The time of the last reading that carried on from the one before it. A lone row with a wild
-  // date doesn't move this, so it can't shut out the rest of the log.
-  trusted_time: Moment? = none,
   last_stride: Point? = none,
   // Whether the log has been silent since the last sample.
   has_gap: Bool = true,
@@ -62,7 +59,7 @@ pub fn Tube.van(self) -> Fix? { @path.last() }
 // Takes a reading that was logged at `position`. Returns none if its air went in while the van's
 // path is unknown.
 pub fn Tube.add(edit self, reading: Reading, position: Point) -> Sample? {
-  if @is_out_of_order(reading.time) { fail Fault.out_of_order }
+  if @van() is some(last) and reading.time <= last.time { fail Fault.out_of_order }
 
   wind = @vane.add(reading.time, reading.wind_from, reading.wind_speed)
   @extend_path(Fix { time: reading.time, position, wind })
@@ -78,30 +75,26 @@ pub fn Tube.add(edit self, reading: Reading, position: Point) -> Sample? {
   }
 }
 
-fn Tube.is_out_of_order(self, time: Moment) -> Bool {
-  (@trusted_time is some(trusted) and time <= trusted) or @path.last()?.time == time
-}
-
 fn Tube.extend_path(edit self, fix: Fix) {
-  if @path.last() is some(last) and fix.follows(last) {
-    @trusted_time = fix.time
-  } else {
-    if @path.last() is some(last) and fix.is_reachable_from(last) { @has_gap = true }
-    @path.clear()
-    @last_stride = none
+  if @path.last() is some(last) {
+    (elapsed, meters) = (fix.time - last.time, fix.position.distance_to(last.position))
+    if not is_unbroken(elapsed, meters) {
+      if is_reachable(elapsed, meters) { @has_gap = true }
+      @path.clear()
+      @last_stride = none
+    }
   }
 
   @path.push_back(fix)
 }
 
-fn Fix.follows(self, last: Fix) -> Bool {
-  @time - last.time <= max_gap and @is_reachable_from(last)
+// Says whether two fixes that are this far apart, in time and on the ground, are part of one path.
+pub fn is_unbroken(elapsed: Duration, meters: F64) -> Bool {
+  0s < elapsed <= max_gap and is_reachable(elapsed, meters)
 }
 
-fn Fix.is_reachable_from(self, last: Fix) -> Bool {
-  elapsed = @time - last.time
-  elapsed > 0s
-    and @position.distance_to(last.position) <= gps_error + max_speed * elapsed.float_seconds()
+fn is_reachable(elapsed: Duration, meters: F64) -> Bool {
+  meters <= gps_error + max_speed * elapsed.float_seconds()
 }
 
 // Returns the van's fix at `time`, and forgets the path before it.

@@ -74,9 +74,3 @@ test "a repeated or earlier row is refused" {
   _ = tube.log(11, 0)
   expect tube.log(each(3, 10, 11), 0) fails :out_of_order
 }
-
-test "one row from the far future doesn't shut out the rest" {
-  var tube = Tube.new(1s)
-  for second in [0, 1, 9_000_000_000, 3] { _ = tube.log(second, 0) }
-  expect tube.log(4, 0)?.time == Moment.from_seconds(3)
-}

@@ -1,0 +1,127 @@
+// Draws damaged and repeated rows into a log, and compares its survey with the sound log's.
+import system { FakeDisk }
+import time
+import ./area { Outcome }
+import ./drives { Van }
+import ./logfile { LogFile }
+import ./samples { at }
+
+with Fs, Disk = FakeDisk.new()
+
+type Spacing = Int where 2 <= it <= 60
+type Length = Int where 1 <= it <= 120
+type Column = Int where 0 <= it < 6
+type Passes = List<Bool> where it.size <= 3
+
+table Garbage  | text: Str {
+  nothing      | ""
+  word         | "ERR"
+  not_a_number | "nan"
+  negative     | "-999"
+  open_quote   | "\"2"
+}
+
+// A wild row is well formed, but is far in time or place from the rows around it.
+table Wild | seconds: Int  | degrees: F64 {
+  soon     | 10            | 0.0
+  next_day | 86_400        | 0.0
+  far_off  | 9_000_000_000 | 0.0
+  long_ago | -86_400       | 0.0
+  nearby   | 0             | 0.003
+  abroad   | 0             | -46.0
+}
+
+type Damage = cell(Column, Garbage) | cut_before(Column) | wild(Wild) | header
+
+// Returns the rows of a drive that meets gas, and then passes again with gas or without.
+fn sound_rows(passes: [Bool]) -> List<Text> {
+  var van = Van.new()
+  van.drive_to(250, [at(0, 35)])
+  for has_gas in passes {
+    van.drive_to(-van.east, if has_gas { [at(0, 35)] } else { [] })
+  }
+
+  van.log.lines()[1..].map(line => "{line}")
+}
+
+const header = "time,latitude,longitude,wind_from,wind_speed,methane"
+
+// The row's methane is made a peak's, so that it shows if the row is believed.
+fn damaged(row: Str, damage: Damage) -> Text {
+  var cells = row.split(',').map(cell => "{cell}")
+  cells[5] = "9"
+  match damage {
+    :cell(column, garbage) => cells[column] = "{garbage.text}"
+    :cut_before(column) => cells.truncate(max(column, 1))
+    :header => return "{header}"
+    :wild(wild) => {
+      cells[0] = time.format((time.parse(cells[0]) else panic("it's sound")) + 1s * wild.seconds)
+      cells[1] = "{(cells[1].to_float() else panic("it's sound")) + wild.degrees}"
+    }
+  }
+
+  cells.join(",")
+}
+
+// Reads these rows as the program does, from a file. With no delay, a single row can be placed.
+fn survey_of(rows: [Text], delay: Delay) -> App {
+  Fs.files["van.csv"] = copy "{header}\n{rows.join("\n")}\n".bytes
+  var app = App.new(StreetMap {}, delay), log = LogFile.new()
+  while log.read_more("van.csv") {}
+  for row in log.rows { app.add_row(row) }
+  app.finish()
+  app
+}
+
+fn App.skipped_count(self) -> Int { @skipped?.count else 0 }
+
+fn App.passes(self) -> List<List<Outcome>> { @survey.evidence.areas.map(area => area.finished) }
+
+test "repeated stretches of a log change nothing, and are all counted" (
+  passes: Passes,
+  repeats: List<(Spacing, Length)>,
+  has_delay: Bool,
+) {
+  delay = if has_delay { 3s } else { 0s }
+  sound = sound_rows(passes)
+  var rows = List<Text>(), done = 0
+  for (spacing, length) in repeats {
+    rows.extend(sound[done..].first_items(spacing))
+    done = min(done + spacing, sound.size)
+    rows.extend(sound[..done].last_items(length))
+  }
+
+  rows.extend(sound[done..])
+  app = survey_of(rows, delay)
+  expect app.survey == survey_of(sound, delay).survey
+  expect app.skipped_count() == rows.size - sound.size
+}
+
+test "damaged rows among the sound ones add no evidence, and are all counted" (
+  passes: Passes,
+  extras: List<(Spacing, Damage)>,
+  has_delay: Bool,
+) {
+  delay = if has_delay { 3s } else { 0s }
+  sound = sound_rows(passes)
+  var rows = List<Text>(), done = 0
+  for (spacing, damage) in extras {
+    if done + spacing >= sound.size { break }
+    rows.extend(sound[done..done + spacing])
+    done += spacing
+    rows.push(damaged(sound[done], damage))
+  }
+
+  rows.extend(sound[done..])
+  (app, expected) = (survey_of(rows, delay), survey_of(sound, delay))
+  expect app.survey.evidence.peaks == expected.survey.evidence.peaks
+  expect app.survey.trail == expected.survey.trail and app.passes() == expected.passes()
+  expect app.skipped_count() == rows.size - sound.size
+}
+
+test "a wild first or last row is skipped, and doesn't set the map's origin" {
+  sound = sound_rows([true])
+  wild = Damage.wild(each(Wild.all))
+  app = survey_of([damaged(sound[0], wild)] + sound + [damaged(sound[sound.size - 1], wild)], 0s)
+  expect app.survey.evidence == survey_of(sound, 0s).survey.evidence and app.skipped_count() == 2
+}
