@@ -44,7 +44,7 @@
   before. If there's none, it starts a new area.
 - "Within" is how far an area's likely ground goes from its stated position. It isn't an error bound.
 - A pass isn't clean if air from the area was 5% over the background, if the background was in doubt
-  (in the first 80 m, or with air 10% under it), or if the log had a gap. Passes from before an area's
+  (in the first 80 m, or with air 10% under it), or if the log had a gap, or a damaged row with over 10 m between the rows around it. Passes from before an area's
   first peak don't count.
 - After a gap of over 5 s, or a GPS jump faster than 40 m/s, readings aren't placed until the tube holds
   air from the new track, and the screen says so. A track that starts with a jump of over 40 m is dropped

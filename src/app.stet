@@ -73,6 +73,7 @@ pub fn App.finish(edit self) {
 }
 
 fn App.skip(edit self, line: Int, fault: Fault) {
+  @survey.note_skipped_row()
   @skipped = Skipped { count: (@skipped?.count else 0) + 1, line, fault }
 }
 

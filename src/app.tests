@@ -10,6 +10,7 @@ with Fs, Disk = FakeDisk.new()
 
 type Spacing = Int where 2 <= it <= 60
 type Length = Int where 1 <= it <= 120
+type Burst = Int where 1 <= it <= 8
 type Column = Int where 0 <= it < 6
 type Passes = List<Bool> where it.size <= 3
 
@@ -93,7 +94,8 @@ test "repeated stretches of a log change nothing, and are all counted" (
 
   rows.extend(sound[done..])
   app = survey_of(rows, delay)
-  expect app.survey == survey_of(sound, delay).survey
+  expected = survey_of(sound, delay).survey
+  expect app.survey.evidence == expected.evidence and app.survey.trail == expected.trail
   expect app.skipped_count() == rows.size - sound.size
 }
 
@@ -114,9 +116,47 @@ test "damaged rows among the sound ones add no evidence, and are all counted" (
 
   rows.extend(sound[done..])
   (app, expected) = (survey_of(rows, delay), survey_of(sound, delay))
-  expect app.survey.evidence.peaks == expected.survey.evidence.peaks
-  expect app.survey.trail == expected.survey.trail and app.passes() == expected.passes()
+  expect app.survey.evidence == expected.survey.evidence
+    and app.survey.trail == expected.survey.trail
   expect app.skipped_count() == rows.size - sound.size
+}
+
+test "rows that are lost to damage never make a pass clean, or add a pass" (
+  passes: Passes,
+  losses: List<(Spacing, Burst, Damage)>,
+) {
+  sound = sound_rows(passes)
+  var rows = copy sound, next = 0, lost = 0
+  for (spacing, burst, damage) in losses {
+    next += spacing
+    if next + burst + 2 > sound.size { break }
+
+    // Two wild rows that agree would be a track of their own.
+    for _ in 0..if damage is :wild(_) { 1 } else { burst } {
+      rows[next] = damaged(sound[next], damage)
+      (next, lost) = (next + 1, lost + 1)
+    }
+  }
+
+  app = survey_of(rows, 3s)
+  expect app.skipped_count() == lost
+
+  // The first pass has gas as well.
+  expect app.survey.evidence.areas.all(area => {
+    area.clean_passes() <= passes.count(has_gas => not has_gas)
+      and area.peak_passes() <= 1 + passes.count(has_gas => has_gas)
+  })
+}
+
+test "a leak isn't written off because its plume's rows are damaged" {
+  rows = sound_rows([true, true])
+  damage = each(Damage.cell(5, :not_a_number), Damage.wild(:long_ago))
+  first_pass = sound_rows([]).size
+  spoiled = rows[first_pass..].map(row => {
+    if row.ends_with(",3") { damaged(row, damage) } else { "{row}" }
+  })
+
+  expect survey_of(rows[..first_pass] + spoiled, 3s).passes() == [[:peak, :unclear, :unclear]]
 }
 
 test "a wild first or last row is skipped, and doesn't set the map's origin" {
@@ -124,4 +164,14 @@ test "a wild first or last row is skipped, and doesn't set the map's origin" {
   wild = Damage.wild(each(Wild.all))
   app = survey_of([damaged(sound[0], wild)] + sound + [damaged(sound[sound.size - 1], wild)], 0s)
   expect app.survey.evidence == survey_of(sound, 0s).survey.evidence and app.skipped_count() == 2
+}
+
+test "a drive that's logged in scraps isn't taken for a throw when it turns back" {
+  var rows = sound_rows([true, true])
+  for index in 0..95 {
+    if index % 16 >= 7 and index % 16 < 15 { rows[index] = "ERR" }
+  }
+
+  evidence = survey_of(rows, 3s).survey.evidence
+  expect evidence.areas.size == 1 and evidence.areas[0].status() == :confirmed
 }

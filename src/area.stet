@@ -113,7 +113,7 @@ pub fn Area.observe(edit self, sample: Sample, air: Air) {
   edit visit = @visit else return
 
   // The air that was missed may have held a peak.
-  if sample.progress.is_after_break { visit.is_unclear = true }
+  if sample.progress.is_after_break or sample.is_after_hole { visit.is_unclear = true }
 
   downwind_of = @footprint.upwind_of(sample.position, sample.wind)
   if air is :clean {

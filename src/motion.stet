@@ -7,12 +7,10 @@ import ./tube { Sample }
 // A van is still at its spot while its fixes are within this many meters.
 const leeway = 40.0
 
-// A van that isn't driving steadily has left its spot once it's been logged elsewhere for this
-// long.
+// A van that isn't driving steadily has left its spot once it's been away for this long.
 const max_throw = 20s
 
-// `duration` is how much of the log the sample stands for.
-data Step { sample: Sample, pace: Pace, is_jump: Bool, duration: Duration }
+data Step { sample: Sample, pace: Pace, is_jump: Bool }
 
 // A `slow` van may be crawling, turning or stopping. Once it has `stopped`, no stride counts until
 // it has left its spot.
@@ -38,7 +36,10 @@ pub fn Motion.new(first: Sample) -> Motion {
 pub fn Motion.add(edit self, sample: Sample) -> List<Sample> {
   var settled = List<Sample>()
   @follow(@next_step(sample), edit settled)
-  if @time_away() >= max_throw { @leave_spot(edit settled) }
+  while @first_away() is some(first) and sample.time - @held[first].sample.time >= max_throw {
+    @leave_spot(first, edit settled)
+  }
+
   settled
 }
 
@@ -62,7 +63,6 @@ fn Motion.next_step(edit self, sample: Sample) -> Step {
     sample: if has_stayed { standing(judged) } else { judged },
     pace,
     is_jump: sample.progress is :resumed,
-    duration: if sample.progress.is_after_break { 1s } else { sample.time - last.time },
   }
 }
 
@@ -80,7 +80,7 @@ fn Motion.follow(edit self, step: Step, edit settled: List<Sample>) {
     return @held.push(step)
   }
 
-  has_come_back = @time_away() > 0s
+  has_come_back = @first_away() is not none
   has_led_nowhere = has_come_back or (step.pace is :broken and not @held.is_empty())
   if step.pace is :halted or has_led_nowhere { @state = :stopped }
   @held.push(step)
@@ -101,19 +101,11 @@ fn Motion.drop_throw(edit self) {
   if @throw_start() is some(start) { @held.truncate(start) }
 }
 
-fn Motion.time_away(self) -> Duration {
-  var total = 0s
-  for step in @held {
-    if @is_away(step) { total += step.duration }
-  }
-
-  total
-}
+fn Motion.first_away(self) -> Int? { @held.find_where(step => @is_away(step)) }
 
 // Believes the way out of the spot. The van may have stopped again since, so the steps after that
 // are judged afresh.
-fn Motion.leave_spot(edit self, edit settled: List<Sample>) {
-  first_away = @held.find_where(step => @is_away(step)) else panic("the van has been away")
+fn Motion.leave_spot(edit self, first_away: Int, edit settled: List<Sample>) {
   later = @held.split_off(first_away + 1)
   edit arrival = @held[first_away]
 

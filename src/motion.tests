@@ -87,8 +87,8 @@ test "turning back keeps every stride" {
 
 test "a move that's too short to be steady is believed after twenty seconds" {
   fixes = List.filled(60, at(0, 0)) + driving(0, 14, 5)
-  expect trip(fixes + List.filled(16, at(70, 0))).strides().is_empty()
-  expect trip(fixes + List.filled(17, at(70, 0))).strides() == [62]
+  expect trip(fixes + List.filled(17, at(70, 0))).strides().is_empty()
+  expect trip(fixes + List.filled(18, at(70, 0))).strides() == [62]
 }
 
 // The moment of stopping is blurred, since a wander straight ahead looks like more of the drive.

@@ -50,6 +50,8 @@ pub fn Survey.add(edit self, reading: Reading) {
   @chart(reading)
 }
 
+pub fn Survey.note_skipped_row(edit self) { @tube.note_skipped_row() }
+
 pub fn Survey.finish(edit self) {
   if edit @motion is some(motion) { @add_samples(motion.finish()) }
   @evidence.finish()

@@ -37,6 +37,8 @@ pub data Sample {
   progress: Progress,
   // The track has swerved so lately that this may be a fix that was thrown.
   is_shaky: Bool = false,
+  // A row was lost since the last sample, over ground that's wide enough to hide a plume.
+  is_after_hole: Bool = false,
 }
 
 pub data Fix { time: Moment, position: Point, wind: Wind }
@@ -49,12 +51,18 @@ pub type Tube {
   last_stride: Point? = none,
   // Whether the log has been silent since the last sample.
   has_gap: Bool = true,
+  // Whether a row has been skipped since then.
+  has_skipped_row: Bool = false,
+  last_inlet: Fix? = none,
+  shortest_interval: Duration = max_gap,
 }
 
 pub fn Tube.new(delay: Delay) -> Tube { Tube { delay } }
 
 // Returns where the van is now, which is ahead of the last sample.
 pub fn Tube.van(self) -> Fix? { @path.last() }
+
+pub fn Tube.note_skipped_row(edit self) { @has_skipped_row = true }
 
 // Takes a reading that was logged at `position`. Returns none if its air went in while the van's
 // path is unknown.
@@ -72,6 +80,7 @@ pub fn Tube.add(edit self, reading: Reading, position: Point) -> Sample? {
     wind: inlet.wind,
     methane: reading.methane,
     progress,
+    is_after_hole: @track_holes(inlet),
   }
 }
 
@@ -120,4 +129,15 @@ fn Tube.track_progress(edit self, position: Point) -> Progress {
 
   (@last_stride, @has_gap) = (position, false)
   progress
+}
+
+// A skipped row took a reading's place if the next one is late. A repeated row doesn't.
+fn Tube.track_holes(edit self, inlet: Fix) -> Bool {
+  has_skipped_row = replace(edit @has_skipped_row, false)
+  last = replace(edit @last_inlet, inlet) else return false
+  interval = inlet.time - last.time
+  @shortest_interval = min(@shortest_interval, interval)
+  has_skipped_row
+    and interval * 2 > @shortest_interval * 3
+    and inlet.position.distance_to(last.position) > stride
 }
