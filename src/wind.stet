@@ -65,11 +65,36 @@ pub fn Vane.add(edit self, time: Moment, from_bearing: F64, speed: F64) -> Wind 
   :blowing(Breeze { upwind: total.times(1.0 / total.length()), speed: mean_speed, swing })
 }
 
+// The meters that a source is into the wind from the van, and to one side of that line.
+spec fn meters_upwind(breeze: Breeze, source: Point, van: Point) -> F64 {
+  (source.east - van.east) * breeze.upwind.east + (source.north - van.north) * breeze.upwind.north
+}
+
+spec fn meters_aside(breeze: Breeze, source: Point, van: Point) -> F64 {
+  (
+    (source.east - van.east) * breeze.upwind.north - (source.north - van.north) * breeze.upwind.east
+  ).abs()
+}
+
+spec fn meters_apart(source: Point, van: Point) -> F64 {
+  (east, north) = (source.east - van.east, source.north - van.north)
+  (east * east + north * north).sqrt()
+}
+
 // Says whether gas from `source` would have been carried to a van at `van`.
 pub fn Wind.carries(self, source: Point, van: Point) -> Bool {
-  // Nothing is carried in a calm, or to a van on the upwind side.
-  claim if result {
-    self is :blowing(wind) and source.minus(van).dot(wind.upwind) > 0.0
+  // Gas is carried along a narrow strip for 60 m, and never in a calm or against the wind.
+  claim result
+    == (self is :blowing(wind)
+      and meters_upwind(wind, source, van) > 0.0
+      and meters_aside(wind, source, van) <= 4.0 + 0.25 * meters_upwind(wind, source, van)
+      and meters_apart(source, van) <= 60.0)
+
+  // From 20 m out, a van that's 25° off the wind vouches for nothing. 0.46 is under tan 25°.
+  claim if result
+      and self is :blowing(wind)
+      and 20.0 <= meters_upwind(wind, source, van) <= 1000.0 {
+    meters_aside(wind, source, van) <= 0.46 * meters_upwind(wind, source, van)
   }
 
   :blowing(breeze) = self else return false

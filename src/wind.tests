@@ -1,6 +1,9 @@
 type Bearing = Int where 0 <= it < 360
 type Meters = Int where -80 <= it <= 80
 
+type Veer = Int where -30 <= it <= 30
+type Knots = Int where 2 <= it <= 200
+
 const van = Point { east: 12.0, north: -7.0 }
 
 // Returns the wind after one measurement a second from each of these bearings.
@@ -89,4 +92,20 @@ test "clean air vouches for no ground that a peak wouldn't point to" (bearing: B
 
 test "a calm carries nothing" (east: Meters, north: Meters) {
   expect not Wind.calm.carries(from_van(east, north), van)
+}
+
+// The claims of `carries` are in meters only if `upwind` is one meter long.
+test "the wind's direction is a step of one meter, among the bearings that were measured" (
+  bearing: Bearing,
+  first: (Veer, Knots),
+  later: List<(Veer, Knots)>,
+) {
+  var vane = Vane.new(), latest = Wind.calm
+  for second, (veer, knots) in [first] + later {
+    latest = vane.add(Moment.from_seconds(second), F64(bearing + veer), 0.514 * F64(knots))
+  }
+
+  expect latest is :blowing(breeze)
+    and breeze.upwind.east.hypot(breeze.upwind.north).is_near(1.0, 1e-12)
+    and breeze.upwind.distance_to(Point.toward(F64(bearing))) < 0.52
 }
