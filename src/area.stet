@@ -80,7 +80,11 @@ pub fn Area.status(self) -> Status {
   status_after(@peak_passes(), @clean_passes())
 }
 
-spec fn Area.has_swept(self, cell: Cell) -> Bool { @visit is some(visit) and visit.swept.has(cell) }
+pub spec fn Area.has_swept(self, cell: Cell) -> Bool {
+  @visit is some(visit) and visit.swept.has(cell)
+}
+
+pub spec fn Area.is_unclear(self) -> Bool { @visit is some(visit) and visit.is_unclear }
 
 pub fn Area.add_peak(edit self, peak: Peak) {
   // However many peaks a pass has, it counts once.
@@ -109,6 +113,21 @@ pub fn Area.observe(edit self, sample: Sample, air: Air) {
     }
   }
 
+  // Air that was missed, or that came from the area and wasn't clean, spoils the pass for good.
+  claim if (old self).is_unclear() { @is_unclear() }
+  claim if @visit is not none
+      and (sample.progress is :resumed | :relocated or sample.is_after_hole) {
+    @is_unclear()
+  }
+
+  claim if @visit is not none
+      and air is not :clean
+      and @footprint.likely.any(cell => sample.wind.carries(cell.center(), sample.position)) {
+    @is_unclear()
+  }
+
+  claim identical(@footprint, old @footprint)
+
   if @visit is none and @footprint.is_within(reach, sample.position) { @visit = Visit {} }
   edit visit = @visit else return
 
@@ -134,14 +153,16 @@ pub fn Area.end_pass_if_clear(edit self, sample: Sample) {
     identical(self, old self)
   }
 
-  claim @peak_passes() == (old self).peak_passes()
+  claim @peak_passes() == (old self).peak_passes() and identical(@footprint, old @footprint)
 
   // A pass weakens the area only if it had no peak, and swept three quarters of the likely ground.
   claim @clean_passes() == (old self).clean_passes()
     or (@clean_passes() == (old self).clean_passes() + 1
       and old @visit is some(ended)
       and not ended.has_peak
-      and 4 * @footprint.likely.count(cell => ended.swept.has(cell)) >= 3 * @footprint.likely.size)
+      and not ended.is_unclear
+      and 4 * @footprint.likely.count(cell => (old self).has_swept(cell))
+        >= 3 * @footprint.likely.size)
 
   visit = @visit else return
   if sample.progress is not :moved_on or sample.is_shaky { return }

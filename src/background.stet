@@ -47,6 +47,9 @@ pub fn peak_level(background: Methane) -> Int { (background * (100 + peak_percen
 pub fn Background.is_settled(self) -> Bool { @window.size >= settled_size }
 
 pub fn Background.judge(self, methane: Methane) -> Air {
+  claim (result is :peak) == (methane * 100 >= @level * 110)
+  claim (result is :clean) == (@is_settled() and @level * 90 < methane * 100 < @level * 105)
+
   if methane >= peak_level(@level) { return :peak }
   if methane * 100 >= @level * (100 + raised_percent) { return :raised }
   is_far_below = methane * 100 <= @level * (100 - peak_percent)

@@ -1,7 +1,7 @@
 // Turns samples of air into peaks, and peaks into source areas.
 import ./area { Area }
 import ./background { Background }
-import ./geometry { Bounds }
+import ./geometry { Bounds, Cell }
 import ./peaks { Detector, Peak }
 import ./tube { Sample }
 import ./wind { reach }
@@ -26,6 +26,14 @@ spec fn follows_from(area: Area, before: Area) -> Bool {
     or (area.peak_passes() == before.peak_passes() + 1 and not before.has_peaked_on_this_pass())
 }
 
+// The wind brought the sample from the cell, and its methane is near a background that has settled.
+spec fn vouches_for(cell: Cell, sample: Sample, background: Background?) -> Bool {
+  sample.wind.carries(cell.center(), sample.position)
+    and background is some(known)
+    and known.is_settled()
+    and known.level * 90 < sample.methane * 100 < known.level * 105
+}
+
 pub fn Evidence.add(edit self, sample: Sample) {
   // While the van stands still, there's no new peak, area or pass, whatever the air and the wind
   // do.
@@ -40,15 +48,50 @@ pub fn Evidence.add(edit self, sample: Sample) {
   claim every index, before in old @areas { follows_from(@areas[index], before) }
   claim every index in old @areas.size..@areas.size { @areas[index].peak_passes() == 1 }
 
+  // A pass ends only when the van drives on, with a track that can be trusted, 80 m from the area.
+  claim every index, before in old @areas {
+    @areas[index].finished == before.finished
+      or (sample.progress is :moved_on
+        and not sample.is_shaky
+        and not @areas[index].footprint.is_within(80.0, sample.position))
+  }
+
+  // Ground is swept only by a sample of clean air that the wind brought from it, and only until the
+  // pass ends.
+  claim every index, before in old @areas {
+    every cell: Cell {
+      if @areas[index].has_swept(cell) {
+        @areas[index].finished == before.finished
+          and (before.has_swept(cell) or vouches_for(cell, sample, @background))
+      }
+    }
+  }
+
+  // An area is weakened only by an unspoiled pass with no peak, which swept three quarters of its
+  // likely ground.
+  claim every index, before in old @areas {
+    @areas[index].clean_passes() == before.clean_passes()
+      or (@areas[index].clean_passes() == before.clean_passes() + 1
+        and not before.has_peaked_on_this_pass()
+        and not before.is_unclear()
+        and 4 * before.footprint.likely.count(cell => {
+          before.has_swept(cell) or vouches_for(cell, sample, @background)
+        }) >= 3 * before.footprint.likely.size)
+  }
+
+  claim every index in old @areas.size..@areas.size {
+    @areas[index].clean_passes() == 0 and every cell: Cell {
+      not @areas[index].has_swept(cell) or vouches_for(cell, sample, @background)
+    }
+  }
+
   // Any gas here is another plume's, and the old one is judged by the background that it was in.
   if sample.progress is :relocated { @finish() }
 
   var background = @background.take() else Background.new(sample)
   background.add(sample)
 
-  air = background.judge(sample.methane)
-  for edit area in @areas { area.observe(sample, air) }
-
+  observe_all(edit @areas, sample, background)
   if @detector.add(sample, background) is some(peak) { @add_peak(peak) }
 
   // A pass stays open until the plume has been credited, or its peak would count as another pass.
@@ -57,6 +100,23 @@ pub fn Evidence.add(edit self, sample: Sample) {
   }
 
   @background = background
+}
+
+fn observe_all(edit areas: List<Area>, sample: Sample, background: Background) {
+  claim areas.size == old areas.size
+  claim every index, before in old areas { has_observed(areas[index], before, sample, background) }
+
+  air = background.judge(sample.methane)
+  for edit area in areas { area.observe(sample, air) }
+}
+
+spec fn has_observed(area: Area, before: Area, sample: Sample, background: Background) -> Bool {
+  has_same_passes(area, before)
+    and identical(area.footprint, before.footprint)
+    and (area.is_unclear() or not before.is_unclear())
+    and every cell: Cell {
+      not area.has_swept(cell) or before.has_swept(cell) or vouches_for(cell, sample, background)
+    }
 }
 
 // Returns the peak of the plume that the van is in now, which no area has been given yet.
@@ -68,7 +128,27 @@ pub fn Evidence.finish(edit self) {
   if @detector.finish(background) is some(peak) { @add_peak(peak) }
 }
 
+// The area is as it was, or has been given a peak, which counts for the pass that's under way.
+spec fn may_have_peaked(area: Area, before: Area) -> Bool {
+  identical(area, before)
+    or (area.finished == before.finished
+      and area.has_peaked_on_this_pass()
+      and every cell: Cell { area.has_swept(cell) == before.has_swept(cell) })
+}
+
+spec fn is_new(area: Area) -> Bool {
+  area.finished.is_empty()
+    and area.has_peaked_on_this_pass()
+    and every cell: Cell { not area.has_swept(cell) }
+}
+
 fn Evidence.add_peak(edit self, peak: Peak) {
+  claim identical(@peaks, old @peaks + [peak])
+    and @areas.any(area => area.has_peaked_on_this_pass())
+  claim old @areas.size <= @areas.size <= old @areas.size + 1
+  claim every index, before in old @areas { may_have_peaked(@areas[index], before) }
+  claim every index in old @areas.size..@areas.size { is_new(@areas[index]) }
+
   @peaks.push(peak)
   if best_match(@areas, peak) is some(index) {
     @areas[index].add_peak(peak)

@@ -13,6 +13,8 @@ pub type Footprint {
   // The likely cell that's nearest to the middle of them all.
   pub readonly center: Point,
 }
+  // Any pass would sweep three quarters of no ground at all.
+  claim not @likely.is_empty()
 
 pub fn Footprint.new(cells: [Cell]) -> Footprint {
   require not cells.is_empty()
