@@ -43,6 +43,18 @@ pub fn Evidence.add(edit self, sample: Sample) {
       and every index in 0..@areas.size { has_same_passes(@areas[index], old @areas[index]) }
   }
 
+  // Nor does the plume that it stands in lift the background.
+  claim if sample.progress is :same_spot | :resumed
+      and old @background is some(before)
+      and sample.methane * 100 >= before.level * 105 {
+    @background?.level == before.level
+  }
+
+  // A plume that the log broke off in is credited, and isn't merged with the next.
+  claim if sample.progress is :relocated and (old self).peak_so_far() is some(peak) {
+    identical(@peaks, old @peaks + [peak])
+  }
+
   // No area is lost, and one that has peaked on this pass can't gain from another peak.
   claim @areas.size >= old @areas.size
   claim every index, before in old @areas { follows_from(@areas[index], before) }
@@ -124,6 +136,19 @@ pub fn Evidence.peak_so_far(self) -> Peak? { @detector.peak_so_far(try @backgrou
 
 // Credits the plume that the van is still in when the survey ends or its log breaks off.
 pub fn Evidence.finish(edit self) {
+  // The plume is credited once, to some area, and nothing else changes.
+  claim @peak_so_far() is none
+  claim if (old self).peak_so_far() is some(peak) {
+    identical(@peaks, old @peaks + [peak]) and @areas.any(area => area.has_peaked_on_this_pass())
+  } else {
+    identical(@peaks, old @peaks) and identical(@areas, old @areas)
+  }
+
+  // It ends no pass, so it can't weaken an area, or confirm one that has only been passed once.
+  claim old @areas.size <= @areas.size <= old @areas.size + 1
+  claim every index, before in old @areas { may_have_peaked(@areas[index], before) }
+  claim every index in old @areas.size..@areas.size { is_new(@areas[index]) }
+
   background = @background else return
   if @detector.finish(background) is some(peak) { @add_peak(peak) }
 }

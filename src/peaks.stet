@@ -21,11 +21,45 @@ pub fn Detector.new() -> Detector { Detector {} }
 
 pub fn Detector.is_in_plume(self) -> Bool { @plume is not none }
 
+// The strongest sample of the plume that the van is in.
+pub spec fn Detector.top(self) -> Sample? { @plume?.strongest }
+
+// The peak is at the sample's own place and time, with its wind.
+pub spec fn Peak.is_at(self, sample: Sample) -> Bool {
+  @time == sample.time
+    and identical(@wedge.apex, sample.position)
+    and identical(@wedge.wind, sample.wind)
+}
+
 // Returns a peak when the van has left its plume behind.
 pub fn Detector.add(edit self, sample: Sample, background: Background) -> Peak? {
   // Only driving on ends a plume, so standing in one can't make a second peak.
   claim if sample.progress is not :moved_on {
     result is none and (@is_in_plume() or not (old self).is_in_plume())
+  }
+
+  // Air that's 10% over the background is always part of a plume.
+  claim if sample.methane * 100 >= background.level * 110 {
+    @top() is some(top) and top.methane >= sample.methane
+  }
+
+  // A plume keeps its strongest sample until it ends, and then it's a peak at that sample, unless
+  // the background has caught up.
+  claim if (old self).top() is some(before) {
+    if @top() is some(top) {
+      result is none
+        and identical(
+          top,
+          if sample.methane > before.methane
+              and background.judge(sample.methane) is :peak | :raised {
+            sample
+          } else {
+            before
+          },
+        )
+    } else {
+      identical(result, (old self).peak_so_far(background))
+    }
   }
 
   @review_early_air(sample, background)
@@ -62,6 +96,14 @@ fn Detector.review_early_air(edit self, sample: Sample, background: Background) 
 // Returns the peak of the plume that the van is still in. There's none if the background has since
 // caught up with it, which shows that it was a change in the district's air.
 pub fn Detector.peak_so_far(self, background: Background) -> Peak? {
+  claim (result is not none)
+    == (@top() is some(sample) and sample.methane * 100 >= background.level * 110)
+  claim if result is some(peak) {
+    @top() is some(sample)
+      and peak.is_at(sample)
+      and peak.excess == sample.methane - background.level
+  }
+
   top = (try @plume).strongest
   if background.judge(top.methane) is not :peak { return none }
   Peak {
