@@ -55,11 +55,28 @@ pub fn App.add_reading(edit self, reading: Reading) {
   @silence = 0s
 }
 
+spec fn App.rows_skipped(self) -> Int { @skipped?.count else 0 }
+
 pub fn App.add_row(edit self, row: Row) {
+  // A damaged or repeated row adds no evidence, and is counted for the crew.
+  claim if row.content is :damaged(_)
+      or (row.content is :reading(reading) and not (old @sieve).is_new(reading)) {
+    identical(@survey.evidence, old @survey.evidence)
+      and @rows_skipped() == (old self).rows_skipped() + 1
+  }
+
   for settled in @sieve.add(row) { @add_settled(settled) }
 }
 
 fn App.add_settled(edit self, row: Row) {
+  claim if row.content is :damaged(fault) {
+    identical(@survey.evidence, old @survey.evidence)
+      and @rows_skipped() == (old self).rows_skipped() + 1
+      and @skipped is some(last)
+      and last.line == row.line
+      and last.fault == fault
+  }
+
   match row.content {
     :reading(reading) => @add_reading(reading) catch fault { @skip(row.line, fault) }
     :damaged(fault) => @skip(row.line, fault)

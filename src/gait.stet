@@ -42,7 +42,13 @@ pub fn Gait.new(first: Sample) -> Gait {
   Gait { stride_end: first.position, stride_time: first.time, last_swerve: first.time }
 }
 
+pub spec fn Gait.is_steady(self) -> Bool {
+  @run is some(run) and run.end - run.start >= 8s and run.straight >= 7
+}
+
 pub fn Gait.add(edit self, sample: Sample) -> Pace {
+  claim (result is :steady) == @is_steady()
+
   if sample.progress is :same_spot {
     waited = sample.time - @stride_time
     if waited > max_rolling_wait { @run = none }

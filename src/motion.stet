@@ -31,9 +31,36 @@ pub fn Motion.new(first: Sample) -> Motion {
   Motion { gait: Gait.new(first), last: first, spot: first.position }
 }
 
+spec fn is_near(sample: Sample, spot: Point) -> Bool { sample.position.distance_to(spot) <= 40.0 }
+
+spec fn stands(samples: [Sample]) -> Bool {
+  every sample in samples { sample.progress is :same_spot | :resumed }
+}
+
 // Takes a sample with the progress that the GPS gives it. Returns the samples that are now settled,
 // in order, with the progress that the van really made.
 pub fn Motion.add(edit self, sample: Sample) -> List<Sample> {
+  // A van that has stopped stays stopped while its fixes are within 40 m, however they wander.
+  claim if old @state is :stopped and is_near(sample, old @spot) {
+    stands(result) and @state is :stopped and @held.is_empty()
+  }
+
+  // Nor does it move on by being thrown, however far, for under 20 s.
+  claim if old @state is :stopped
+      and not @gait.is_steady()
+      and every step in old @held { sample.time - step.sample.time < 20s } {
+    stands(result) and @state is :stopped
+  }
+
+  // A steady drive is passed on at once, as it is.
+  claim if old @state is :driving and (old @held).is_empty() and @gait.is_steady() {
+    result is [only]
+      and only.progress == sample.progress
+      and only.time == sample.time
+      and only.methane == sample.methane
+      and identical(only.position, sample.position)
+  }
+
   var settled = List<Sample>()
   @follow(@next_step(sample), edit settled)
   while @first_away() is some(first) and sample.time - @held[first].sample.time >= max_throw {
@@ -67,6 +94,22 @@ fn Motion.next_step(edit self, sample: Sample) -> Step {
 }
 
 fn Motion.follow(edit self, step: Step, edit settled: List<Sample>) {
+  claim if old @state is :stopped
+      and stands(old settled)
+      and (step.pace is not :steady or is_near(step.sample, old @spot)) {
+    stands(settled) and @state is :stopped
+  }
+
+  claim if old @state is :stopped and is_near(step.sample, old @spot) { @held.is_empty() }
+  claim every held in @held {
+    held.sample.time == step.sample.time
+      or (old @held).any(kept => kept.sample.time == held.sample.time)
+  }
+
+  claim if old @state is :driving and (old @held).is_empty() and step.pace is :steady {
+    @held.is_empty() and identical(settled, old settled + [step.sample])
+  }
+
   is_away = @is_away(step)
   if step.pace is :steady and (@state is :driving or is_away) and not @is_thrown() {
     @state = :driving
@@ -119,6 +162,8 @@ fn Motion.leave_spot(edit self, first_away: Int, edit settled: List<Sample>) {
 }
 
 fn Motion.settle_as_driven(edit self, edit settled: List<Sample>) {
+  claim identical(settled, old settled + (old @held).map(step => step.sample))
+
   for step in @held {
     if step.sample.progress is not :same_spot { (@spot, @fixes) = (step.sample.position, 1) }
     settled.push(step.sample)
@@ -128,6 +173,8 @@ fn Motion.settle_as_driven(edit self, edit settled: List<Sample>) {
 }
 
 fn Motion.settle_as_standing(edit self, edit settled: List<Sample>) {
+  claim if stands(old settled) { stands(settled) }
+
   for step in replace(edit @held, []) {
     // The air of a fix that was thrown came from the spot.
     if @is_away(step) {

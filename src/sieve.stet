@@ -12,11 +12,47 @@ pub type Sieve {
   // track.
   waiting: Waiting? = none,
 }
+  claim if @waiting is some(row) and @last_passed is some(last) { row.reading.time > last.time }
 
 pub fn Sieve.new() -> Sieve { Sieve {} }
 
+pub spec fn Sieve.is_new(self, reading: Reading) -> Bool {
+  not (@last_passed is some(last) and reading.time <= last.time)
+}
+
+spec fn Sieve.rows_waiting(self) -> Int {
+  if @waiting is none { 0 } else { 1 }
+}
+
 // Returns the rows that are now settled. Those that didn't pass are marked as damaged.
 pub fn Sieve.add(edit self, row: Row) -> List<Row> {
+  // No row vanishes, and a damaged one comes out as it went in.
+  claim result.size + @rows_waiting() == 1 + (old self).rows_waiting()
+  claim if row.content is :damaged(_) { identical(result, [row]) and identical(self, old self) }
+
+  claim if row.content is :reading(repeat) and not (old self).is_new(repeat) {
+    result is [only] and only.content is :damaged(_)
+  }
+
+  // Each reading that passes is later than all that passed before it, so none passes twice.
+  claim every settled in result {
+    if settled.content is :reading(passed) { (old self).is_new(passed) and not @is_new(passed) }
+  }
+
+  claim if result is [a, b] and a.content is :reading(earlier) and b.content is :reading(later) {
+    earlier.time < later.time
+  }
+
+  claim result.size <= 2
+  claim if old @last_passed is some(before) { not @is_new(before) }
+
+  // A reading that carries on from the last one always passes.
+  claim if row.content is :reading(next)
+      and old @last_passed is some(before)
+      and follows(next, before) {
+    identical(result.last(), row)
+  }
+
   :reading(reading) = row.content else return [row]
   if @last_passed is some(last) and reading.time <= last.time {
     return [refused(row.line, :out_of_order)]
