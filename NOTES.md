@@ -11,6 +11,9 @@
   moving van too gently to be a jump looks like a U-turn, so a peak met during it is misplaced, and
   could confirm an area behind the van. The first seconds of a stop are as uncertain. A wheel speed
   would settle both.
+- **What should happen when the logger's clock jumps ahead for several rows and comes back?** The later
+  rows are skipped, with a warning, until the clock catches up. That's so that a repeated stretch of log
+  can never count as a second pass.
 - The spec gives no numbers. The thresholds and distances are this program's guesses, and haven't been
   tried against a real survey.
 
@@ -25,16 +28,16 @@
 
 ## Other rules
 - A driving van moves on every 10 m. One that has stopped is standing still until it's 40 m from its
-  spot, and has either driven steadily for 8 s and 80 m or stayed away for 20 s. The map catches up then, and
-  also runs that late after a U-turn or a gap, and up to a minute late at a crawl.
-- The background is the median of about the last 600 m, and is taken from the lower samples until the van has
-  gone that far. A parked van follows only a slow drift of clean
-  air, and a break of over 30 minutes starts it afresh, unless the van is still at its spot in raised air.
+  spot, and has either driven steadily for 8 s and 80 m or stayed away for 20 s. The map catches up
+  then, and also runs that late after a U-turn or a gap, and up to a minute late at a crawl.
+- The background is the median of about the last 600 m, and is taken from the lower samples until the
+  van has gone that far. A parked van follows only a slow drift of clean air, and a break of over 30
+  minutes starts it afresh, unless the van is still at its spot in raised air.
 - Once a parked van has met a peak, the background stays as it is until the van moves on.
 - A peak is 10% over the background. It ends when the van has moved on twice in air that's under 5%
   over, and is placed at its strongest sample. A rise that the background catches up with isn't a peak.
-- A plume in a survey's first 80 m is missed if it's over 60 m long, or if
-  the log has no cleaner air to judge it by.
+- A plume in a survey's first 80 m is missed if it's over 60 m long, or if the log has no cleaner air to
+  judge it by.
 - A plume that the van is still in is outlined on the map, and counts once the van leaves it, the log
   resumes over 40 m away, or the survey ends.
 - A wedge reaches 60 m into the last 20 seconds' wind, is wider when that wind swings, and takes in 8 m
@@ -43,18 +46,22 @@
 - A peak goes to one area whose likely ground its wedge overlaps, favoring those that have peaked
   before. If there's none, it starts a new area.
 - "Within" is how far an area's likely ground goes from its stated position. It isn't an error bound.
-- A pass isn't clean if air from the area was 5% over the background, if the background was in doubt
-  (in the first 80 m, or with air 10% under it), or if the log had a gap, or a damaged row with over 10 m between the rows around it. Passes from before an area's
-  first peak don't count.
+- A pass isn't clean if air from the area was 5% over the background, if the background was in doubt (in
+  the first 80 m, or with air 10% under it), or if the log had a gap, or a damaged row with over 10 m
+  between the rows around it. Passes from before an area's first peak don't count.
 - After a gap of over 5 s, or a GPS jump faster than 40 m/s, readings aren't placed until the tube holds
-  air from the new track, and the screen says so. A track that starts with a jump of over 40 m is dropped
-  unless it lasts 20 s.
+  air from the new track, and the screen says so. A track that starts with a jump of over 40 m is
+  dropped unless it lasts 20 s.
 - No pass ends within 20 s of a break or a sudden swerve in the track. Otherwise, a moving van's fixes
   are taken as they come unless they jump.
 - If a parked van's fixes leave its spot and are back within 20 s, their air is placed at the spot, and
-  that pass isn't clean.
+  that pass isn't clean. A longer throw is taken for a move, and can split a stop's plume unless it was
+  a jump.
+- If a survey ends before a move has been believed, the plumes met since the van's last spot are one
+  peak.
 - A row is skipped and counted if a value is missing or out of range, if its position is 0, 0, if its
-  methane is under 1 ppm, or if its time isn't after the rows before it. So is one with a gap or a jump on both sides. If the logger's clock jumps ahead for several rows and comes back, all later rows are skipped until the clock catches up.
+  methane is under 1 ppm, or if its time isn't after the rows before it. So is one with a gap or a jump
+  on both sides.
 - A live log's row counts once its line has ended. A log that gets shorter is read again from its top,
   and one that can't be read is tried again, with a warning.
 - The advice is for the nearest suspect area that a mapped street can settle, or failing that, the

@@ -45,24 +45,57 @@ the map has only the van's trail, and the advice says which side of an area to p
 | `?` suspect | two or more | as many |
 | `v` vehicle | one | two or more |
 
-A pass ends when the van is 80 m clear of the area. An area is a place to search on foot: two vehicles
-at one spot can confirm one, and a large leak's plume can raise a second area further downwind.
+A pass ends when the van is 80 m clear of the area. After a stop, the map waits some seconds to be sure
+that the van has left. An area is a place to search on foot: two vehicles at one spot can confirm one,
+and a large leak's plume can raise a second area further downwind.
 
 ## What's proved
 
+Passes and standing still:
 - An area is confirmed only with peaks on two passes. A pass counts once however many peaks it has, and
-  ends only on a sample at which the van has moved on and is clear of the area.
-- Until the van moves on, no sample adds a peak, an area or a pass, and raised air at the same spot
-  doesn't lift the background.
-- A pass weakens an area only if it had no peak there, and clean air was carried to the van from three
-  quarters of the area's likely ground. Nothing counts as carried in a calm, or to a van that's on the
-  upwind side.
-- An area is put down to a vehicle only after two such passes, and never once it has peaked on two.
+  ends only on a sample at which the van has moved on and is 80 m clear of the area.
+- A van that has been judged to have stopped doesn't move on while its fixes are within 40 m of its
+  spot. Nor does it while they're further off for under 20 s, unless they make a steady drive.
+- While the van stands still, no sample adds a peak, an area or a pass, and raised air doesn't lift the
+  background. Once it has met a peak there, nothing moves the background but a half-hour break in the
+  log.
+
+Clean passes:
+- A pass weakens an area only if it had no peak there, and three quarters of the area's likely ground
+  was swept on that pass. Ground is swept only by a sample that's from 10% under to 5% over a settled
+  background, and that the wind brought from there.
+- The wind brings air only from a strip that runs 60 m upwind of the van. It's 4 m to each side at the
+  van, and is within 25° of the wind from 20 m out. Nothing is brought in a calm.
+- A pass can't weaken an area once it has had air from there that wasn't clean, or a sample that's
+  marked as following missed air.
+- An area is put down to a vehicle only after two clean passes, and never once it has peaked on two.
+
+Peaks:
+- Air that's 10% over the background is always part of a plume. When that ends, it's a peak at the place
+  and in the wind of its strongest sample, unless the background has caught up with it.
+- The plume that a survey ends in is credited once, and so is one that the log breaks off in, if the van
+  is judged to be elsewhere when it resumes.
+
+The log:
+- A row that's found to be damaged, or whose time isn't after the last row that was used, adds no
+  evidence and is counted as skipped. No reading is used twice.
 
 ## What's only tested
 
-The proofs start from samples that have already been placed. Reading the log and the map, the tube's
-shift, deciding that the van has moved on or is clear, the wind's direction, telling a peak from the
-background, the wedges, choosing a peak's area, the advice and the screen are only tested. So is
-crediting the plume that a survey ends in. The tests include hour-long simulated surveys with known
-leaks, and an eight-hour log of 288,000 rows through the built program. It hasn't met a real van's data.
+The proofs about passes and peaks start from samples that have already been placed, and are about one
+sample at a time. These are only tested:
+- Judging that the van has stopped, where its spot is, whether its strides are straight, and that a move
+  is believed in the end. The tests draw half-hour stops with a GPS that wanders by 5 to 8 m, and is
+  thrown up to 500 m for up to 17 s.
+- That each plume comes out as its own peak, on drawn drives with halts and breaks in the log.
+- Finding that a row is damaged or wild, and marking the air that was missed. The tests draw damaged and
+  repeated rows into a log, and compare its areas with the sound log's.
+- Reading the log and the map, the tube's shift, the wind's direction, the background's level on the
+  move, measuring the distance to an area, the wedges, choosing a peak's area, the advice and the
+  screen.
+
+The tests also include hour-long simulated surveys with known leaks, and an eight-hour log of 288,000
+rows through the built program. It hasn't met a real van's data.
+
+One case is known to get through. If a moving van's GPS is thrown too gently to count as a jump, a peak
+that it meets just then is misplaced, and can confirm an area behind it.

@@ -144,7 +144,7 @@ pub fn Evidence.finish(edit self) {
     identical(@peaks, old @peaks) and identical(@areas, old @areas)
   }
 
-  // It ends no pass, so it can't weaken an area, or confirm one that has only been passed once.
+  // It ends no pass, so it can't weaken an area, or count one pass twice.
   claim old @areas.size <= @areas.size <= old @areas.size + 1
   claim every index, before in old @areas { may_have_peaked(@areas[index], before) }
   claim every index in old @areas.size..@areas.size { is_new(@areas[index]) }
