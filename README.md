@@ -78,12 +78,13 @@ Peaks:
 
 The log:
 - A row that's found to be damaged, or whose time isn't after the last row that was used, adds no
-  evidence and is counted as skipped. No reading is used twice.
+  evidence and is counted as skipped. No reading gets past that check twice.
 
 ## What's only tested
 
 The proofs about passes and peaks start from samples that have already been placed, and are about one
 sample at a time. These are only tested:
+- Handing rows and samples from each stage to the next.
 - Judging that the van has stopped, where its spot is, whether its strides are straight, and that a move
   is believed in the end. The tests draw half-hour stops with a GPS that wanders by 5 to 8 m, and is
   thrown up to 500 m for up to 17 s.

@@ -63,9 +63,9 @@ pub fn Background.add(edit self, sample: Sample) {
   }
 
   // Nor do its lulls, unless the log was off for half an hour.
-  claim if sample.progress is :same_spot | :resumed
-      and old @has_peak_here
-      and sample.time - old @last_seen <= 30m {
+  claim if old @has_peak_here
+      and (sample.progress is :same_spot
+        or (sample.progress is :resumed and sample.time - old @last_seen <= 30m)) {
     @level == old @level and @has_peak_here
   }
 

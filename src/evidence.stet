@@ -26,12 +26,27 @@ spec fn follows_from(area: Area, before: Area) -> Bool {
     or (area.peak_passes() == before.peak_passes() + 1 and not before.has_peaked_on_this_pass())
 }
 
-// The wind brought the sample from the cell, and its methane is near a background that has settled.
-spec fn vouches_for(cell: Cell, sample: Sample, background: Background?) -> Bool {
-  sample.wind.carries(cell.center(), sample.position)
-    and background is some(known)
+// The sample's methane is near a background that has settled.
+spec fn is_clean(sample: Sample, background: Background?) -> Bool {
+  background is some(known)
     and known.is_settled()
     and known.level * 90 < sample.methane * 100 < known.level * 105
+}
+
+spec fn vouches_for(cell: Cell, sample: Sample, background: Background?) -> Bool {
+  is_clean(sample, background) and sample.wind.carries(cell.center(), sample.position)
+}
+
+// The area's pass has missed some air, or has had air from the area that wasn't clean.
+spec fn is_spoiled(area: Area, sample: Sample, background: Background?) -> Bool {
+  area.is_unclear()
+    or (area.visit is not none
+      and (sample.progress is :resumed | :relocated
+        or sample.is_after_hole
+        or (not is_clean(sample, background)
+          and area.footprint.likely.any(
+            cell => sample.wind.carries(cell.center(), sample.position)
+          ))))
 }
 
 pub fn Evidence.add(edit self, sample: Sample) {
@@ -48,6 +63,26 @@ pub fn Evidence.add(edit self, sample: Sample) {
       and old @background is some(before)
       and sample.methane * 100 >= before.level * 105 {
     @background?.level == before.level
+  }
+
+  claim if sample.progress is :same_spot
+      and old @background is some(before)
+      and before.has_peak_here {
+    @background is some(after) and after.level == before.level and after.has_peak_here
+  }
+
+  // Air that's 10% over the background is in a plume, and a plume that the van drives out of is
+  // credited.
+  claim @background is some(known)
+    and if sample.methane * 100 >= known.level * 110 {
+      @detector.top() is some(top) and top.methane >= sample.methane
+    }
+
+  claim if sample.progress is :moved_on
+      and not @detector.is_in_plume()
+      and @background is some(known)
+      and (old @detector).peak_so_far(known) is some(peak) {
+    identical(@peaks, old @peaks + [peak])
   }
 
   // A plume that the log broke off in is credited, and isn't merged with the next.
@@ -85,7 +120,7 @@ pub fn Evidence.add(edit self, sample: Sample) {
     @areas[index].clean_passes() == before.clean_passes()
       or (@areas[index].clean_passes() == before.clean_passes() + 1
         and not before.has_peaked_on_this_pass()
-        and not before.is_unclear()
+        and not is_spoiled(before, sample, @background)
         and 4 * before.footprint.likely.count(cell => {
           before.has_swept(cell) or vouches_for(cell, sample, @background)
         }) >= 3 * before.footprint.likely.size)
@@ -94,6 +129,13 @@ pub fn Evidence.add(edit self, sample: Sample) {
   claim every index in old @areas.size..@areas.size {
     @areas[index].clean_passes() == 0 and every cell: Cell {
       not @areas[index].has_swept(cell) or vouches_for(cell, sample, @background)
+    }
+  }
+
+  // A pass that's spoiled stays so until it peaks or ends.
+  claim every index, before in old @areas {
+    if is_spoiled(before, sample, @background) and @areas[index].finished == before.finished {
+      @areas[index].is_unclear() or @areas[index].has_peaked_on_this_pass()
     }
   }
 
@@ -125,7 +167,7 @@ fn observe_all(edit areas: List<Area>, sample: Sample, background: Background) {
 spec fn has_observed(area: Area, before: Area, sample: Sample, background: Background) -> Bool {
   has_same_passes(area, before)
     and identical(area.footprint, before.footprint)
-    and (area.is_unclear() or not before.is_unclear())
+    and (area.is_unclear() or not is_spoiled(before, sample, background))
     and every cell: Cell {
       not area.has_swept(cell) or before.has_swept(cell) or vouches_for(cell, sample, background)
     }
