@@ -125,13 +125,14 @@ fn Motion.follow(edit self, step: Step, edit settled: List<Sample>) {
 
   has_come_back = @first_away() is not none
   has_led_nowhere = has_come_back or (step.pace is :broken and not @held.is_empty())
-  if step.pace is :halted or has_led_nowhere { @state = :stopped }
+  is_stopping = @state is :slow and (step.pace is :halted or has_led_nowhere)
+  if is_stopping { @state = :stopped }
   @held.push(step)
 
   // The van may have made a quick trip after all, so what it missed at its spot is unknown.
   if has_come_back { @held[@held.size - 1].sample.progress = :resumed }
   if @state is :stopped or @held[0].sample.progress is not :moved_on {
-    @settle_as_standing(edit settled)
+    @settle_as_standing(is_stopping, edit settled)
   }
 }
 
@@ -172,7 +173,7 @@ fn Motion.settle_as_driven(edit self, edit settled: List<Sample>) {
   @held.clear()
 }
 
-fn Motion.settle_as_standing(edit self, edit settled: List<Sample>) {
+fn Motion.settle_as_standing(edit self, is_stopping: Bool, edit settled: List<Sample>) {
   claim if stands(old settled) { stands(settled) }
 
   for step in replace(edit @held, []) {
@@ -182,8 +183,9 @@ fn Motion.settle_as_standing(edit self, edit settled: List<Sample>) {
       continue
     }
 
-    // A van that's creeping away mustn't drag its spot along.
-    if step.pace is :halted | :broken {
+    // The spot follows the van up to where it stops, but one that creeps away mustn't drag it
+    // along.
+    if is_stopping or step.pace is :halted | :broken {
       @fixes += 1
       @spot = @spot.part_way_to(step.sample.position, 1.0 / F64(@fixes))
     }

@@ -108,3 +108,10 @@ test "wander that runs on into a throw isn't a steady drive" {
   )
   expect trip(parked(0, 1800, edit gps)).strides().is_empty()
 }
+
+test "a van's spot is where it stopped, and not where it left the last one" {
+  var gps =
+    Gps.new(City { seed: 2_190_658_389, spread: 8, memory: 78, farthest: 0, ramp: 1, stay: 0 })
+  move = trip(List.filled(60, at(0, 0)) + driving(0, 14, 5) + parked(70, 600, edit gps))
+  expect move.strides() == [62]
+}
