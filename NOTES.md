@@ -2,7 +2,8 @@
 
 ## Open questions
 - **What makes two passes separate?** The spec doesn't say. Here the van has to drive more than 80 m
-  clear of the whole area and come back. A U-turn nearer than that is still the same pass.
+  clear of the whole area and come back. A U-turn nearer than that is still the same pass. After a peak,
+  it also has to stay clear for 20 s or get 130 m off, in case the GPS has slid.
 - **Can clean passes undo a confirmation?** The spec only speaks of weakening a suspect area. Here an
   area that peaked on two passes is never put down to a vehicle. It's a suspect again if its clean
   passes equal its peaks, and intermittent if they outnumber them, and it stays in the results.

@@ -45,9 +45,9 @@ the map has only the van's trail, and the advice says which side of an area to p
 | `?` suspect | two or more | as many |
 | `v` vehicle | one | two or more |
 
-A pass ends when the van is 80 m clear of the area. After a stop, the map waits some seconds to be sure
-that the van has left. An area is a place to search on foot: two vehicles at one spot can confirm one,
-and a large leak's plume can raise a second area further downwind.
+A pass ends when the van is 80 m clear of the area. After a peak or a stop, the map waits some seconds
+to be sure that the van has left. An area is a place to search on foot: two vehicles at one spot can
+confirm one, and a large leak's plume can raise a second area further downwind.
 
 ## What's proved
 

@@ -10,6 +10,11 @@ import ./wind { reach }
 // reach, so one drive down a street is one pass, wherever it stops and however many peaks it meets.
 pub const clear_distance = 80.0
 
+// A GPS can slide by tens of meters for some seconds without a swerve. So a pass that has peaked,
+// and could be counted twice, lasts until the van has been clear for this long, or is this far off.
+const time_to_be_sure = 20s
+const sure_distance = 130.0
+
 // A pass is `unclear` if air from the area was raised but made no peak for it, or wasn't measured.
 pub type Outcome = peak | clean | not_downwind | unclear
 
@@ -31,6 +36,8 @@ pub fn status_after(peak_passes: Int, clean_passes: Int) -> Status {
 pub data Visit {
   has_peak: Bool = false,
   is_unclear: Bool = false,
+  // When the van was last seen not to be clear of the area.
+  last_near: Moment = Moment.epoch(),
   // The cells that this pass's wedges have voted for.
   voted: Set<Cell> = Set(),
   // The cells that the van has been downwind of in clean air.
@@ -55,7 +62,7 @@ pub fn Area.new(number: Int, peak: Peak) -> Area {
     number,
     footprint: Footprint.new(cells),
     strongest: peak.excess,
-    visit: Visit { has_peak: true, voted: Set.of(cells) },
+    visit: Visit { has_peak: true, last_near: peak.time, voted: Set.of(cells) },
   }
 }
 
@@ -131,6 +138,8 @@ pub fn Area.observe(edit self, sample: Sample, air: Air) {
   if @visit is none and @footprint.is_within(reach, sample.position) { @visit = Visit {} }
   edit visit = @visit else return
 
+  if @footprint.is_within(clear_distance, sample.position) { visit.last_near = sample.time }
+
   // The air that was missed may have held a peak.
   if sample.progress.is_after_break or sample.is_after_hole { visit.is_unclear = true }
 
@@ -144,10 +153,13 @@ pub fn Area.observe(edit self, sample: Sample, air: Air) {
 
 // Ends the pass that's under way, if the van has driven clear of the area.
 pub fn Area.end_pass_if_clear(edit self, sample: Sample) {
-  claim if old @visit is not none
+  claim if old @visit is some(open)
       and sample.progress is :moved_on
       and not sample.is_shaky
-      and not (old @footprint).is_within(80.0, sample.position) {
+      and not (old @footprint).is_within(80.0, sample.position)
+      and not (open.has_peak
+        and sample.time - open.last_near < 20s
+        and (old @footprint).is_within(130.0, sample.position)) {
     @visit is none and @finished.size == old @finished.size + 1
   } else {
     identical(self, old self)
@@ -167,6 +179,9 @@ pub fn Area.end_pass_if_clear(edit self, sample: Sample) {
   visit = @visit else return
   if sample.progress is not :moved_on or sample.is_shaky { return }
   if @footprint.is_within(clear_distance, sample.position) { return }
+  is_unsure = sample.time - visit.last_near < time_to_be_sure
+    and @footprint.is_within(sure_distance, sample.position)
+  if visit.has_peak and is_unsure { return }
 
   @finished.push(visit.outcome(@footprint))
   @visit = none

@@ -103,3 +103,11 @@ test "an area that peaked twice is never put down to a vehicle" {
   expect [1, 2, 3, 50].map(clean => status_after(2, clean))
     == [:confirmed, :suspect, :intermittent, :intermittent]
 }
+
+test "a pass with a peak ends after twenty seconds at 80 m, or at once at 130 m" {
+  (second, north, has_ended) =
+    each((19, -100, false), (20, -100, true), (1, -140, true), (99, -80, false))
+  var area = Area.new(1, peak_at(0))
+  area.end_pass_if_clear(Sample { ..sample_at(second, 2000), position: at(0, north) })
+  expect (area.finished == [:peak]) == has_ended
+}

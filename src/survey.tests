@@ -250,9 +250,9 @@ test "a throw just as the van stops doesn't split the stop" {
   expect van.survey.evidence.peaks.size == 1 and van.statuses() == [:suspect]
 }
 
-// A peak that's met during a throw may be put on an area behind the van. NOTES.md has that
-// question.
-test "a city's GPS doesn't split one drive into two passes" (city: City, speed: Speed) {
+// Says whether one long drive through many plumes confirms an area. A peak that's met during a
+// throw may be put on an area behind the van, so there are none. NOTES.md has that question.
+fn one_drive_confirms(city: City, speed: Int) -> Bool {
   var van = Van.new(), gps = Gps.new(city), weather = random.stream(city.seed, 1)
   van.drive_to(0)
   for _ in 0..600 {
@@ -263,7 +263,18 @@ test "a city's GPS doesn't split one drive into two passes" (city: City, speed: 
   }
 
   van.survey.finish()
-  expect not van.statuses().has(:confirmed)
+  van.statuses().has(:confirmed)
+}
+
+test "a city's GPS doesn't split one drive into two passes" (city: City, speed: Speed) {
+  expect not one_drive_confirms(city, speed)
+}
+
+test "a GPS that slides aside and back doesn't end a pass" {
+  expect not one_drive_confirms(
+    City { seed: 24, spread: 5, memory: 19, farthest: 25, ramp: 3, stay: 0 },
+    4,
+  )
 }
 
 test "a throw that's too gentle to be a jump doesn't end a pass" {
