@@ -1,6 +1,7 @@
 // A Session runs the view with no terminal.
 import ./drives { Van, van_with_two_areas }
 import ./logfile { Row }
+import ./queues { Route, leak_a, leak_b }
 import ./samples { at }
 import ./streets { Street }
 
@@ -30,6 +31,13 @@ test "the screen has the instruments, the areas and the street to drive again" {
   expect screen.contains("CH4 2.00 ppm  background 2.00  wind ↓ from N 3.0 m/s")
   expect screen.contains("!1    confirmed    ●●") and screen.contains("?2    suspect      ●○")
   expect screen.contains("Area 2: drive High Street again.")
+}
+
+test "a leak is listed while the van is still in the queue" {
+  var route = Route {}
+  route.queue(700, 1000)
+  var app = App { survey: route.follow([leak_a, leak_b]), streets: [] }
+  expect screen_after(edit app, "").contains("?1    suspect      ●")
 }
 
 test "the arrows choose an area, and wrap round" {
