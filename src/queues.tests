@@ -1,8 +1,10 @@
 // Drives through stop-and-go traffic. A route is the van's place at each second, in meters along a
 // street that runs east. The wind is from the north, and the tube has no delay.
+import random
 import ./area { Status }
 import ./drives
 import ./geometry { Point }
+import ./gps { City, Gps }
 import ./reading { Methane, Reading }
 import ./survey { Survey }
 
@@ -110,4 +112,140 @@ test "shuffling and waiting inside a plume is one peak" {
   route.queue(790, 790)
   route.go(1800.0)
   expect finds(route, [Leak { ..leak_a, reach: 15.0 }], :suspect, 1)
+}
+
+type Hop = Int where 4 <= it <= 130
+type Wait = Int where 0 <= it <= 120
+type Wander = Int where 0 <= it <= 2
+type Memory = Int where 1 <= it <= 300
+type Reach = Int where 8 <= it <= 25
+type Gap = Int where 80 <= it <= 150
+type Offset = Int where 0 <= it <= 150
+type Percent = Int where 0 <= it <= 100
+
+table Gear | speed: F64 {
+  inching  | 0.2
+  crawling | 0.5
+  walking  | 1.5
+  slow     | 3.0
+  town     | 5.0
+  brisk    | 9.0
+  dash     | 15.0
+}
+
+data Move { meters: Hop, gear: Gear, wait: Wait }
+type Moves = List<Move> where 1 <= it.size <= 4
+
+// The van makes these moves over and over, and its GPS wanders by `wander` meters along each axis.
+data Traffic { moves: Moves, wander: Wander, memory: Memory, seed: u32 }
+
+fn Route.creep(edit self, goal: F64, moves: [Move]) {
+  while @end() != goal {
+    for move in moves {
+      @go(goal.clamp(@end() - F64(move.meters), @end() + F64(move.meters)), move.gear.speed)
+      @wait(move.wait)
+    }
+  }
+}
+
+// Returns what the GPS makes of each place on a route.
+fn Traffic.fixes(self, route: Route) -> List<Point> {
+  var gps = Gps.new(City { seed: @seed, spread: 5, memory: @memory, farthest: 0, ramp: 1, stay: 0 })
+  route.places.map(east => {
+    Point { east, north: 0.0 }.plus(gps.next_error().times(F64(@wander) / 5.0))
+  })
+}
+
+fn Traffic.survey(self, route: Route, air: fn(F64) -> Methane) -> Survey {
+  var survey = Survey.new(drives.origin, 0s)
+  for second, fix in @fixes(route) { survey.breathe(fix, air(route.places[second])) }
+  survey
+}
+
+// Returns a route that has driven up to a queue, which starts `offset` meters before leak A.
+fn approach(offset: Int) -> Route {
+  var route = Route {}
+  route.go(leak_a.east - F64(offset), 10.0)
+  route
+}
+
+test "in any traffic, each plume is a peak, and is listed 30 s after the van is 100 m past it" (
+  traffic: Traffic,
+  offset: Offset,
+  reach: Reach,
+  gap: Gap,
+) {
+  strengths: List<Methane> = [3000, 3500, 2500]
+  leaks = List.filled_by(3, index => Leak {
+    east: leak_a.east + F64(index * (2 * reach + gap)),
+    methane: strengths[index],
+    reach: F64(reach),
+  })
+
+  var route = approach(offset), survey = Survey.new(drives.origin, 0s)
+  route.creep(leaks[2].east + F64(reach) + 100.0, traffic.moves)
+  route.wait(30)
+  for second, fix in traffic.fixes(route) {
+    survey.breathe(fix, methane_at(leaks, route.places[second]))
+    earlier = route.places[max(second - 30, 0)]
+    due = leaks.count(leak => earlier >= leak.east + leak.reach + 100.0)
+    expect survey.evidence.peaks.size >= due
+  }
+
+  survey.finish()
+  expect survey.evidence.peaks.map(peak => peak.excess) == [1000, 1500, 500]
+  expect survey.evidence.areas.all(area => area.peak_passes() == 1)
+}
+
+test "in any traffic, turning round 250 m past a leak makes a second pass" (
+  traffic: Traffic,
+  offset: Offset,
+) {
+  var route = approach(offset)
+  route.creep(leak_a.east + 250.0, traffic.moves)
+  route.wait(20)
+  route.creep(leak_a.east - 100.0, traffic.moves)
+  var survey = traffic.survey(route, east => methane_at([leak_a], east))
+  survey.finish()
+  expect survey.evidence.peaks.size == 2 and survey.evidence.areas[0].finished.has(:peak)
+}
+
+// That takes 31 strides, and a stride may be nearly 20 m long.
+test "in any traffic, the background follows the van into another district" (traffic: Traffic) {
+  var route = approach(0)
+  route.creep(leak_a.east + 700.0, traffic.moves)
+  route.wait(30)
+  survey = traffic.survey(route, east => if east > leak_a.east { 2400 } else { 2000 })
+  expect survey.evidence.background?.level == 2400
+}
+
+// Queues for `offset` meters, and then stands for half an hour in a plume that comes and goes.
+fn queue_and_park(moves: [Move], offset: Int, city: City, percent_in_plume: Int) -> Survey {
+  var route = approach(offset), survey = Survey.new(drives.origin, 0s)
+  var gps = Gps.new(city), weather = random.stream(city.seed, 1)
+  route.creep(leak_a.east, moves)
+  route.wait(30)
+  for east in route.places {
+    survey.breathe(Point { east, north: 0.0 }.plus(gps.next_error()), 2000)
+  }
+
+  for spell in 0..180 {
+    methane: Methane = if spell == 0 or weather.below(100) < percent_in_plume { 3000 } else { 2000 }
+    for _ in 0..10 {
+      survey.breathe(Point { east: leak_a.east, north: 0.0 }.plus(gps.next_error()), methane)
+    }
+  }
+
+  survey.finish()
+  survey
+}
+
+test "half an hour in a plume is one observation, after any traffic and with a city's GPS" (
+  moves: Moves,
+  offset: Offset,
+  city: City,
+  percent_in_plume: Percent,
+) {
+  evidence = queue_and_park(moves, offset, city, percent_in_plume).evidence
+  expect evidence.peaks.size == 1 and evidence.background?.level == 2000
 }
