@@ -7,20 +7,26 @@ import ./tube { Sample }
 // A van is still at its spot while its fixes are within this many meters.
 const leeway = 40.0
 
+// A spot follows the van's fixes for at most this many meters, so that a van which creeps away
+// can't take it along.
+const max_drag = 20.0
+
 // A van that isn't driving steadily has left its spot once it's been away for this long.
 const max_throw = 20s
 
 data Step { sample: Sample, pace: Pace, is_jump: Bool }
 
 // A `slow` van may be crawling, turning or stopping. Once it has `stopped`, no stride counts until
-// it has left its spot.
+// it has left its spot, and then the way out counts as one move.
 type State = driving | slow | stopped
 
 pub type Motion {
   gait: Gait,
   last: Sample,
   state: State = :slow,
-  // Where the van last moved on to, averaged with its fixes since, of which there are `fixes`.
+  // Where the van last moved on to.
+  mark: Point,
+  // The mark, averaged with the fixes since, of which there are `fixes`.
   spot: Point,
   fixes: Int = 1,
   // The steps that may be the start of a drive, oldest first.
@@ -28,7 +34,7 @@ pub type Motion {
 }
 
 pub fn Motion.new(first: Sample) -> Motion {
-  Motion { gait: Gait.new(first), last: first, spot: first.position }
+  Motion { gait: Gait.new(first), last: first, mark: first.position, spot: first.position }
 }
 
 spec fn is_near(sample: Sample, spot: Point) -> Bool { sample.position.distance_to(spot) <= 40.0 }
@@ -112,9 +118,10 @@ fn Motion.follow(edit self, step: Step, edit settled: List<Sample>) {
 
   is_away = @is_away(step)
   if step.pace is :steady and (@state is :driving or is_away) and not @is_thrown() {
-    @state = :driving
     @held.push(step)
-    return @settle_as_driven(edit settled)
+    @settle_as_driven(edit settled)
+    @state = :driving
+    return
   }
 
   if @state is :driving { @state = :slow }
@@ -158,19 +165,23 @@ fn Motion.leave_spot(edit self, first_away: Int, edit settled: List<Sample>) {
   position = arrival.sample.position
 
   @settle_as_driven(edit settled)
-  (@state, @spot, @fixes) = (:slow, position, 1)
+  @state = :slow
+  @start_spot(position)
   for step in later { @follow(step, edit settled) }
 }
 
-fn Motion.settle_as_driven(edit self, edit settled: List<Sample>) {
-  claim identical(settled, old settled + (old @held).map(step => step.sample))
+fn Motion.start_spot(edit self, mark: Point) { (@mark, @spot, @fixes) = (mark, mark, 1) }
 
-  for step in @held {
-    if step.sample.progress is not :same_spot { (@spot, @fixes) = (step.sample.position, 1) }
-    settled.push(step.sample)
+fn Motion.settle_as_driven(edit self, edit settled: List<Sample>) {
+  claim if old @state is not :stopped {
+    identical(settled, old settled + (old @held).map(step => step.sample))
   }
 
-  @held.clear()
+  if @state is :stopped { @held[0].sample = way_out(@held[0].sample) }
+  for step in replace(edit @held, []) {
+    if step.sample.progress is not :same_spot { @start_spot(step.sample.position) }
+    settled.push(step.sample)
+  }
 }
 
 fn Motion.settle_as_standing(edit self, is_stopping: Bool, edit settled: List<Sample>) {
@@ -183,15 +194,22 @@ fn Motion.settle_as_standing(edit self, is_stopping: Bool, edit settled: List<Sa
       continue
     }
 
-    // The spot follows the van up to where it stops, but one that creeps away mustn't drag it
-    // along.
-    if is_stopping or step.pace is :halted | :broken {
-      @fixes += 1
-      @spot = @spot.part_way_to(step.sample.position, 1.0 / F64(@fixes))
-    }
-
+    // The spot follows the van up to where it stops, and not as it pulls away.
+    if is_stopping or step.pace is :halted | :broken { @drag_spot(step.sample.position) }
     settled.push(standing(step.sample))
   }
+}
+
+fn Motion.drag_spot(edit self, fix: Point) {
+  @fixes += 1
+  mean = @spot.part_way_to(fix, 1.0 / F64(@fixes))
+  drag = mean.distance_to(@mark)
+  @spot = if drag > max_drag { @mark.part_way_to(mean, max_drag / drag) } else { mean }
+}
+
+// The first sample beyond a stopped van's spot is a move, wherever the GPS's own strides fell.
+fn way_out(sample: Sample) -> Sample {
+  if sample.progress.is_after_break { sample } else { Sample { ..sample, progress: :moved_on } }
 }
 
 fn standing(sample: Sample) -> Sample {
