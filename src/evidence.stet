@@ -51,11 +51,18 @@ spec fn is_spoiled(area: Area, sample: Sample, background: Background?) -> Bool 
 
 pub fn Evidence.add(edit self, sample: Sample) {
   // While the van stands still, there's no new peak, area or pass, whatever the air and the wind
-  // do.
-  claim if sample.progress is :same_spot | :resumed {
+  // do. Only a plume that it drove out of earlier may turn out to be behind it.
+  claim if sample.progress is :same_spot | :resumed and not (old @detector).is_past_plume(sample) {
     @peaks.size == old @peaks.size
       and @areas.size == old @areas.size
       and every index in 0..@areas.size { has_same_passes(@areas[index], old @areas[index]) }
+  }
+
+  // Once it has had gas where it stands, it's not out of that plume until it moves on.
+  claim if @detector.has_driven_out() {
+    @background is some(known)
+      and sample.methane * 100 < known.level * 105
+      and (sample.progress is :moved_on or (old @detector).has_driven_out())
   }
 
   // Nor does the plume that it stands in lift the background.
@@ -79,14 +86,16 @@ pub fn Evidence.add(edit self, sample: Sample) {
     }
 
   claim if sample.progress is :moved_on
+      and not (old @detector).is_past_plume(sample)
       and not @detector.is_in_plume()
       and @background is some(known)
       and (old @detector).peak_so_far(known) is some(peak) {
     identical(@peaks, old @peaks + [peak])
   }
 
-  // A plume that the log broke off in is credited, and isn't merged with the next.
-  claim if sample.progress is :relocated and (old self).peak_so_far() is some(peak) {
+  // So is one that's far behind, or that the log broke off in, and it isn't merged with the next.
+  claim if (sample.progress is :relocated or (old @detector).is_past_plume(sample))
+      and (old self).peak_so_far() is some(peak) {
     identical(@peaks, old @peaks + [peak])
   }
 
@@ -140,7 +149,7 @@ pub fn Evidence.add(edit self, sample: Sample) {
   }
 
   // Any gas here is another plume's, and the old one is judged by the background that it was in.
-  if sample.progress is :relocated { @finish() }
+  if sample.progress is :relocated or @detector.is_past_plume(sample) { @finish() }
 
   var background = @background.take() else Background.new(sample)
   background.add(sample)
@@ -176,7 +185,7 @@ spec fn has_observed(area: Area, before: Area, sample: Sample, background: Backg
 // Returns the peak of the plume that the van is in now, which no area has been given yet.
 pub fn Evidence.peak_so_far(self) -> Peak? { @detector.peak_so_far(try @background) }
 
-// Credits the plume that the van is still in when the survey ends or its log breaks off.
+// Credits the plume that's still open, as when the survey ends or its log breaks off.
 pub fn Evidence.finish(edit self) {
   // The plume is credited once, to some area, and nothing else changes.
   claim @peak_so_far() is none

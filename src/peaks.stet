@@ -1,15 +1,20 @@
 // Picks out peaks: one for each plume that the van meets, however long it stays there.
 import ./background { Background }
+import ./geometry { Point }
 import ./tube { Sample }
 import ./wind { Wedge }
 
 // A plume is patchy, so it's only over once the van has moved on this many times without a whiff.
 const strides_to_end = 2
 
+// A move in a queue is several strides long, so one is enough when the last whiff is this many
+// meters off. That's further than a GPS wanders, and leaves room to spare in 80 m of clean air.
+const distance_to_end = 65.0
+
 // `excess` is the most methane that there was over the background, in ppb.
 pub data Peak { time: Moment, wedge: Wedge, excess: Int }
 
-data Plume { strongest: Sample, clear_strides: Int = 0 }
+data Plume { strongest: Sample, last_whiff: Point, clear_strides: Int = 0 }
 
 pub type Detector {
   plume: Plume? = none,
@@ -31,11 +36,34 @@ pub spec fn Peak.is_at(self, sample: Sample) -> Bool {
     and identical(@wedge.wind, sample.wind)
 }
 
+// The van has moved on since its last whiff of that plume.
+pub spec fn Detector.has_driven_out(self) -> Bool {
+  @plume is some(plume) and plume.clear_strides > 0
+}
+
+// Says whether the van is too far on for this sample's air to be part of the plume.
+pub fn Detector.is_past_plume(self, sample: Sample) -> Bool {
+  // That's never so of a van that has stood still since it last had gas.
+  claim if result { @has_driven_out() }
+
+  plume = @plume else return false
+
+  // Either of these may be a fix that was thrown.
+  whiffs = [plume.last_whiff, plume.strongest.position]
+  plume.clear_strides > 0
+    and whiffs.all(whiff => sample.position.distance_to(whiff) > distance_to_end)
+}
+
 // Returns a peak when the van has left its plume behind.
 pub fn Detector.add(edit self, sample: Sample, background: Background) -> Peak? {
   // Only driving on ends a plume, so standing in one can't make a second peak.
   claim if sample.progress is not :moved_on {
     result is none and (@is_in_plume() or not (old self).is_in_plume())
+  }
+
+  claim if @has_driven_out() {
+    sample.methane * 100 < background.level * 105
+      and (sample.progress is :moved_on or (old self).has_driven_out())
   }
 
   // Air that's 10% over the background is always part of a plume.
@@ -65,12 +93,15 @@ pub fn Detector.add(edit self, sample: Sample, background: Background) -> Peak? 
   @review_early_air(sample, background)
   air = background.judge(sample.methane)
   edit plume = @plume else {
-    if air is :peak { @plume = Plume { strongest: sample } }
+    if air is :peak {
+      @plume = Plume { strongest: sample, last_whiff: sample.position }
+    }
+
     return none
   }
 
   if air is :peak | :raised {
-    plume.clear_strides = 0
+    (plume.clear_strides, plume.last_whiff) = (0, sample.position)
     if sample.methane > plume.strongest.methane { plume.strongest = sample }
     return none
   }
@@ -83,7 +114,7 @@ pub fn Detector.add(edit self, sample: Sample, background: Background) -> Peak? 
 // A survey that starts in a plume takes it for the background, until it has met cleaner air.
 fn Detector.review_early_air(edit self, sample: Sample, background: Background) {
   if @early_top is some(top) and background.judge(top.methane) is :peak and @plume is none {
-    @plume = Plume { strongest: top }
+    @plume = Plume { strongest: top, last_whiff: top.position }
   }
 
   if background.is_settled() {
