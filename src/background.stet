@@ -88,8 +88,17 @@ pub fn Background.add(edit self, sample: Sample) {
   if sample.progress is not :moved_on and not is_drift { return }
 
   @last_added = sample.time
-  @is_falling = not @is_settled() and sample.methane < @level
-  @window.push_back(sample.methane)
+
+  // The ground within a long move gets the cleaner of its two ends, since a narrow plume at one end
+  // mustn't count for all of it.
+  between = min(sample.methane, @window[@window.size - 1])
+  for _ in 0..sample.extra_strides { @push(between) }
+  @push(sample.methane)
+}
+
+fn Background.push(edit self, latest: Methane) {
+  @is_falling = not @is_settled() and latest < @level
+  @window.push_back(latest)
   if @window.size > window_size { @window.pop_front() }
 
   @level = @window.map(methane => methane).sorted()[level_rank(@window.size)]

@@ -30,6 +30,17 @@ test "the level follows the van into a district with more methane" {
   expect background.level == 2400 and background.judge(2450) == :clean
 }
 
+test "long moves count for all their ground, and a plume at the end of one doesn't" {
+  (every_other, level): (Methane, Methane) = each((2400, 2400), (2000, 2000))
+  var background = settled()
+  for second in 100..each(108, 200) {
+    methane: Methane = if second % 2 == 0 { 2400 } else { every_other }
+    background.add(Sample { ..sample_at(second, methane), extra_strides: 4 })
+  }
+
+  expect background.level == level
+}
+
 test "an hour in a plume doesn't lift the level" {
   var background = settled()
   progress = each(Progress.same_spot, Progress.resumed)

@@ -2,7 +2,7 @@
 // van isn't plainly driving, samples are held back until its track shows which it was.
 import ./gait { Gait, Pace }
 import ./geometry { Point }
-import ./tube { Sample }
+import ./tube { Sample, stride }
 
 // A van is still at its spot while its fixes are within this many meters.
 const leeway = 40.0
@@ -177,7 +177,7 @@ fn Motion.settle_as_driven(edit self, edit settled: List<Sample>) {
     identical(settled, old settled + (old @held).map(step => step.sample))
   }
 
-  if @state is :stopped { @held[0].sample = way_out(@held[0].sample) }
+  if @state is :stopped { @held[0].sample = @way_out(@held[0].sample) }
   for step in replace(edit @held, []) {
     if step.sample.progress is not :same_spot { @start_spot(step.sample.position) }
     settled.push(step.sample)
@@ -207,9 +207,13 @@ fn Motion.drag_spot(edit self, fix: Point) {
   @spot = if drag > max_drag { @mark.part_way_to(mean, max_drag / drag) } else { mean }
 }
 
-// The first sample beyond a stopped van's spot is a move, wherever the GPS's own strides fell.
-fn way_out(sample: Sample) -> Sample {
-  if sample.progress.is_after_break { sample } else { Sample { ..sample, progress: :moved_on } }
+// The first sample beyond a stopped van's spot is a move, wherever the GPS's own strides fell, and
+// stands for all the ground since the last one.
+fn Motion.way_out(self, sample: Sample) -> Sample {
+  if sample.progress.is_after_break { return sample }
+  strides = (sample.position.distance_to(@mark) / stride).round().to_int()
+    else panic("every point of the map is on the earth")
+  Sample { ..sample, progress: :moved_on, extra_strides: strides - 1 }
 }
 
 fn standing(sample: Sample) -> Sample {

@@ -39,6 +39,9 @@ pub data Sample {
   is_shaky: Bool = false,
   // A row was lost since the last sample, over ground that's wide enough to hide a plume.
   is_after_hole: Bool = false,
+  // The strides that this move stands for besides its own, which were made while the van was taken
+  // to be standing.
+  extra_strides: Int = 0,
 }
 
 pub data Fix { time: Moment, position: Point, wind: Wind }
