@@ -114,6 +114,14 @@ test "shuffling and waiting inside a plume is one peak" {
   expect finds(route, [Leak { ..leak_a, reach: 15.0 }], :suspect, 1)
 }
 
+test "a peak is put where the van was, if its fixes wander across the edge of its spot" {
+  var route = Route {}
+  route.queue(700, 700)
+  route.wait(100)
+  for east in [738.0, 742.0, 738.0, 1000.0] { route.go(east) }
+  expect finds(route, [Leak { ..leak_a, east: 749.0 }], :suspect, 1)
+}
+
 type Hop = Int where 4 <= it <= 130
 type Wait = Int where 0 <= it <= 120
 type Wander = Int where 0 <= it <= 2
