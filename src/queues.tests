@@ -203,6 +203,9 @@ test "in any traffic, each plume is a peak, and is listed 30 s after the van is 
   survey.finish()
   expect survey.evidence.peaks.map(peak => peak.excess) == [1000, 1500, 500]
   expect survey.evidence.areas.all(area => area.peak_passes() == 1)
+  for index, peak in survey.evidence.peaks {
+    expect (peak.wedge.apex.east - leaks[index].east).abs() <= F64(reach + 5 * traffic.wander + 1)
+  }
 }
 
 test "in any traffic, turning round 250 m past a leak makes a second pass" (
@@ -215,7 +218,24 @@ test "in any traffic, turning round 250 m past a leak makes a second pass" (
   route.creep(leak_a.east - 100.0, traffic.moves)
   var survey = traffic.survey(route, east => methane_at([leak_a], east))
   survey.finish()
-  expect survey.evidence.peaks.size == 2 and survey.evidence.areas[0].finished.has(:peak)
+  expect survey.evidence.peaks.size == 2
+  expect survey.evidence.areas is [area] and area.status() == :confirmed
+}
+
+test "in any traffic, a pass in clean air misses none of it" (traffic: Traffic) {
+  var route = approach(0)
+  route.go(leak_a.east + 300.0, 10.0)
+  first_pass = route.places.size
+  route.creep(leak_a.east - 250.0, traffic.moves)
+  route.wait(30)
+
+  var survey = Survey.new(drives.origin, 0s)
+  for second, fix in traffic.fixes(route) {
+    survey.breathe(fix, methane_at(if second < first_pass { [leak_a] } else { [] }, fix.east))
+  }
+
+  // A fast van may step over some of the area's ground.
+  expect survey.evidence.areas[0].finished is [:peak, :clean | :not_downwind]
 }
 
 // That takes 31 strides, and a stride may be nearly 20 m long.
