@@ -2,7 +2,7 @@
 // van isn't plainly driving, samples are held back until its track shows which it was.
 import ./gait { Gait, Pace }
 import ./geometry { Point }
-import ./tube { Sample, stride }
+import ./tube { Sample, gps_error, stride }
 
 // A van is still at its spot while its fixes are within this many meters.
 const leeway = 40.0
@@ -29,12 +29,16 @@ pub type Motion {
   // The mark, averaged with the fixes since, of which there are `fixes`.
   spot: Point,
   fixes: Int = 1,
+  // The latest fix at the spot that wasn't a stride to or from a throw. In a queue, it's well ahead
+  // of the spot.
+  last_sure: Point,
   // The steps that may be the start of a drive, oldest first.
   held: List<Step> = [],
 }
 
 pub fn Motion.new(first: Sample) -> Motion {
-  Motion { gait: Gait.new(first), last: first, mark: first.position, spot: first.position }
+  start = first.position
+  Motion { gait: Gait.new(first), last: first, mark: start, spot: start, last_sure: start }
 }
 
 spec fn is_near(sample: Sample, spot: Point) -> Bool { sample.position.distance_to(spot) <= 40.0 }
@@ -134,16 +138,28 @@ fn Motion.follow(edit self, step: Step, edit settled: List<Sample>) {
   has_led_nowhere = has_come_back or (step.pace is :broken and not @held.is_empty())
   is_stopping = @state is :slow and (step.pace is :halted or has_led_nowhere)
   if is_stopping { @state = :stopped }
+  has_been_far = @has_fallen_back(step)
   @held.push(step)
 
   // The van may have made a quick trip after all, so what it missed at its spot is unknown.
-  if has_come_back { @held[@held.size - 1].sample.progress = :resumed }
+  if has_been_far {
+    @held[@held.size - 1].sample.progress = :resumed
+  } else if has_come_back {
+    @last_sure = step.sample.position
+  }
+
   if @state is :stopped or @held[0].sample.progress is not :moved_on {
     @settle_as_standing(is_stopping, edit settled)
   }
 }
 
 fn Motion.is_away(self, step: Step) -> Bool { step.sample.position.distance_to(@spot) > leeway }
+
+// Says whether the track has been out of the spot, and has since come back by more than wander.
+fn Motion.has_fallen_back(self, step: Step) -> Bool {
+  meters = step.sample.position.distance_to(@last_sure) + gps_error
+  @held.any(held => @is_away(held) and held.sample.position.distance_to(@last_sure) > meters)
+}
 
 fn Motion.throw_start(self) -> Int? { @held.find_where(step => step.is_jump and @is_away(step)) }
 
@@ -170,7 +186,9 @@ fn Motion.leave_spot(edit self, first_away: Int, edit settled: List<Sample>) {
   for step in later { @follow(step, edit settled) }
 }
 
-fn Motion.start_spot(edit self, mark: Point) { (@mark, @spot, @fixes) = (mark, mark, 1) }
+fn Motion.start_spot(edit self, mark: Point) {
+  (@mark, @spot, @fixes, @last_sure) = (mark, mark, 1, mark)
+}
 
 fn Motion.settle_as_driven(edit self, edit settled: List<Sample>) {
   claim if old @state is not :stopped {
@@ -188,11 +206,13 @@ fn Motion.settle_as_standing(edit self, is_stopping: Bool, edit settled: List<Sa
   claim if stands(old settled) { stands(settled) }
 
   for step in replace(edit @held, []) {
-    // The air of a fix that was thrown came from the spot.
+    // The air of a fix that was thrown came from where the van was before.
     if @is_away(step) {
-      settled.push(Sample { ..standing(step.sample), position: @spot })
+      settled.push(Sample { ..standing(step.sample), position: @last_sure })
       continue
     }
+
+    if step.sample.progress is :same_spot { @last_sure = step.sample.position }
 
     // The spot follows the van up to where it stops, and not as it pulls away.
     if is_stopping or step.pace is :halted | :broken { @drag_spot(step.sample.position) }

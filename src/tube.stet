@@ -11,7 +11,7 @@ const max_gap = 5s
 
 // A fix that's further from the last one than this speed (m/s) and error (m) allow is a GPS jump.
 const max_speed = 40.0
-const gps_error = 15.0
+pub const gps_error = 15.0
 
 // The GPS says that the van has moved on once it's this many meters from where it last did. A
 // city's can say so of a parked van, so motion.stet has the last word.
