@@ -6,6 +6,7 @@ import ./drives
 import ./geometry { Point }
 import ./gps { City, Gps }
 import ./reading { Methane, Reading }
+import ./samples { at }
 import ./survey { Survey }
 
 // The methane is this high for `reach` meters each way.
@@ -36,9 +37,9 @@ fn methane_at(leaks: [Leak], east: F64) -> Methane {
   leaks.first_where(leak => (east - leak.east).abs() <= leak.reach)?.methane else 2000
 }
 
-fn Survey.breathe(edit self, fix: Point, methane: Methane) {
+fn Survey.breathe(edit self, fix: Point, methane: Methane, after: Duration = 1s) {
   @add(Reading {
-    time: (@latest?.time else Moment.epoch()) + 1s,
+    time: (@latest?.time else Moment.epoch()) + after,
     place: fix.on_globe(drives.origin),
     wind_from: 0.0,
     wind_speed: 3.0,
@@ -120,6 +121,43 @@ test "a peak is put where the van was, if its fixes wander across the edge of it
   route.wait(100)
   for east in [738.0, 742.0, 738.0, 1000.0] { route.go(east) }
   expect finds(route, [Leak { ..leak_a, east: 749.0 }], :suspect, 1)
+}
+
+fn Survey.stand(edit self, fix: Point, seconds: Int, methane: Methane = 2000) {
+  for _ in 0..seconds { @breathe(fix, methane) }
+}
+
+test "a break in the track at the edge of a spot doesn't lose the move" {
+  var route = Route {}
+  route.queue(800, 800)
+  route.wait(100)
+  route.go(835.0)
+  var survey = route.follow([leak_a])
+  if each(true, false) {
+    survey.breathe(at(845, 0), 2000, after: 10s)
+  } else {
+    survey.stand(at(840, 300), 5)
+  }
+
+  for east in [845, 880] { survey.stand(at(east, 0), 120) }
+  survey.stand(at(890, 0), 30, 3000)
+  survey.finish()
+  expect survey.evidence.peaks.map(peak => peak.excess) == [1500, 1000]
+}
+
+test "a throw from the edge of a spot doesn't split a stop" {
+  var route = Route {}
+  route.go(700.0, 14.0)
+  route.queue(700, 735, 35)
+  route.wait(300)
+  route.go(758.0)
+  var survey = route.follow([])
+  survey.stand(at(758, 0), 60, 3000)
+  survey.stand(at(758, 50), 17)
+  survey.stand(at(762, 0), 60)
+  survey.stand(at(762, 0), 60, 3000)
+  survey.finish()
+  expect survey.evidence.peaks.size == 1
 }
 
 type Hop = Int where 4 <= it <= 130
