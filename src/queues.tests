@@ -167,6 +167,7 @@ type Memory = Int where 1 <= it <= 300
 type Reach = Int where 8 <= it <= 25
 type Gap = Int where 80 <= it <= 150
 type Offset = Int where 0 <= it <= 150
+type Period = Int where 9 <= it <= 60
 type Percent = Int where 0 <= it <= 100
 
 table Gear | speed: F64 {
@@ -244,6 +245,32 @@ test "in any traffic, each plume is a peak, and is listed 30 s after the van is 
   for index, peak in survey.evidence.peaks {
     expect (peak.wedge.apex.east - leaks[index].east).abs() <= F64(reach + 5 * traffic.wander + 1)
   }
+}
+
+// A break hides at most 14 m. The air of a longer one can't be counted on to be clean.
+test "in any traffic, plumes are kept apart though the log keeps breaking off between them" (
+  traffic: Traffic,
+  offset: Offset,
+  period: Period,
+) {
+  leaks = [leak_a, Leak { ..leak_b, east: leak_a.east + 110.0 }]
+  var route = approach(offset), survey = Survey.new(drives.origin, 0s), silence = 1s
+  route.creep(leaks[1].east + 150.0, traffic.moves)
+  for second, fix in traffic.fixes(route) {
+    east = route.places[second]
+    is_between = leaks[0].east + 8.0 < east < leaks[1].east - 8.0
+    break_start = second - second % period
+    if is_between
+        and second < break_start + 6
+        and route.places[break_start + 6] - route.places[break_start - 1] <= 14.0 {
+      silence += 1s
+    } else {
+      survey.breathe(fix, methane_at(leaks, east), after: replace(edit silence, 1s))
+    }
+  }
+
+  survey.finish()
+  expect survey.evidence.peaks.map(peak => peak.excess) == [1500, 1000]
 }
 
 test "in any traffic, turning round 250 m past a leak makes a second pass" (
