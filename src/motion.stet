@@ -129,10 +129,7 @@ fn Motion.follow(edit self, step: Step, edit settled: List<Sample>) {
   }
 
   if @state is :driving { @state = :slow }
-  if is_away {
-    if step.sample.progress.is_after_break { @drop_throw() }
-    return @held.push(step)
-  }
+  if is_away { return @hold(step, edit settled) }
 
   has_come_back = @first_away() is not none
   has_led_nowhere = has_come_back or (step.pace is :broken and not @held.is_empty())
@@ -150,6 +147,24 @@ fn Motion.follow(edit self, step: Step, edit settled: List<Sample>) {
 
   if @state is :stopped or @held[0].sample.progress is not :moved_on {
     @settle_as_standing(is_stopping, edit settled)
+  }
+}
+
+// Takes a step that's beyond the spot. A van in a queue may stand at the edge, and a throw or a
+// break that ends there isn't its way out, so that's left to the steps that follow.
+fn Motion.hold(edit self, step: Step, edit settled: List<Sample>) {
+  if step.sample.progress.is_after_break { @drop_throw() }
+
+  meters = step.sample.position.distance_to(@last_sure)
+  if @state is :stopped and meters <= gps_error and @has_fallen_back(step) {
+    @held[@held.size - 1].sample.progress = :resumed
+    @settle_as_standing(false, edit settled)
+  }
+
+  if step.sample.progress is :resumed and meters <= leeway and @held.is_empty() {
+    settled.push(step.sample)
+  } else {
+    @held.push(step)
   }
 }
 
@@ -191,11 +206,13 @@ fn Motion.start_spot(edit self, mark: Point) {
 }
 
 fn Motion.settle_as_driven(edit self, edit settled: List<Sample>) {
-  claim if old @state is not :stopped {
+  claim if old @state is :driving {
     identical(settled, old settled + (old @held).map(step => step.sample))
   }
 
-  if @state is :stopped { @held[0].sample = @way_out(@held[0].sample) }
+  // A slow van's strides count as they are, unless breaks in its track have left it none.
+  has_no_stride = @state is :slow and @held[0].sample.progress is :same_spot and @is_away(@held[0])
+  if @state is :stopped or has_no_stride { @held[0].sample = @way_out(@held[0].sample) }
   for step in replace(edit @held, []) {
     if step.sample.progress is not :same_spot { @start_spot(step.sample.position) }
     settled.push(step.sample)
@@ -227,7 +244,7 @@ fn Motion.drag_spot(edit self, fix: Point) {
   @spot = if drag > max_drag { @mark.part_way_to(mean, max_drag / drag) } else { mean }
 }
 
-// The first sample beyond a stopped van's spot is a move, wherever the GPS's own strides fell, and
+// The first sample beyond the spot is a move, wherever the GPS's own strides fell, and
 // stands for all the ground since the last one.
 fn Motion.way_out(self, sample: Sample) -> Sample {
   if sample.progress.is_after_break { return sample }

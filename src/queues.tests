@@ -291,8 +291,8 @@ test "in any traffic, a pass in clean air misses none of it" (traffic: Traffic) 
   var route = approach(0)
   route.go(leak_a.east + 300.0, 10.0)
   first_pass = route.places.size
-  route.creep(leak_a.east - 250.0, traffic.moves)
-  route.wait(30)
+  route.creep(leak_a.east - 100.0, traffic.moves)
+  route.go(0.0, 11.0)
 
   var survey = Survey.new(drives.origin, 0s)
   for second, fix in traffic.fixes(route) {
