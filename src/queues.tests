@@ -160,6 +160,24 @@ test "a throw from the edge of a spot doesn't split a stop" {
   expect survey.evidence.peaks.size == 1
 }
 
+// Queues past leak A to 1,060 m and back. The GPS strays along the street at the end of each wait.
+fn turn_confirms(hop: Int, stray: Int) -> Bool {
+  var route = Route {}
+  for count in -(360 / hop)..=360 / hop {
+    stop = 1060 - hop * count.abs()
+    route.queue(stop, stop)
+    route.places.extend([F64(stop + stray), F64(stop)])
+    route.wait(2)
+  }
+
+  route.go(0.0)
+  route.follow([leak_a]).evidence.areas.any(area => area.status() == :confirmed)
+}
+
+test "turning round in a queue makes a second pass, though the GPS strays at each stop" {
+  expect turn_confirms(30, each(20, -20))
+}
+
 type Hop = Int where 4 <= it <= 130
 type Wait = Int where 0 <= it <= 120
 type Wander = Int where 0 <= it <= 2
