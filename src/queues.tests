@@ -186,6 +186,8 @@ type Reach = Int where 8 <= it <= 25
 type Gap = Int where 80 <= it <= 150
 type Offset = Int where 0 <= it <= 150
 type Period = Int where 9 <= it <= 60
+type Stray = Int where -20 <= it <= 20
+type ShortHop = Int where 10 <= it <= 50
 type Percent = Int where 0 <= it <= 100
 
 table Gear | speed: F64 {
@@ -303,6 +305,10 @@ test "in any traffic, turning round 250 m past a leak makes a second pass" (
   survey.finish()
   expect survey.evidence.peaks.size == 2
   expect survey.evidence.areas is [area] and area.status() == :confirmed
+}
+
+test "no stray at a queue's stops holds a pass open" (hop: ShortHop, stray: Stray) {
+  expect turn_confirms(hop, stray)
 }
 
 test "in any traffic, a pass in clean air misses none of it" (traffic: Traffic) {
