@@ -250,7 +250,10 @@ fn Motion.way_out(self, sample: Sample) -> Sample {
   if sample.progress.is_after_break { return sample }
   strides = (sample.position.distance_to(@mark) / stride).round().to_int()
     else panic("every point of the map is on the earth")
-  Sample { ..sample, progress: :moved_on, extra_strides: strides - 1 }
+
+  // A standing van's wander makes swerves, but a fix that's next to a sure one wasn't thrown.
+  is_shaky = sample.is_shaky and sample.position.distance_to(@last_sure) > gps_error
+  Sample { ..sample, progress: :moved_on, extra_strides: strides - 1, is_shaky }
 }
 
 fn standing(sample: Sample) -> Sample {
