@@ -178,6 +178,13 @@ test "turning round in a queue makes a second pass, though the GPS strays at eac
   expect turn_confirms(30, each(20, -20))
 }
 
+test "a survey that ends just after a dash from one plume to the next has both" {
+  var route = Route {}
+  route.queue(805, 805)
+  route.go(895.0, 15.0)
+  expect finds(route, [leak_a, Leak { ..leak_b, east: 897.0 }], :suspect, 1)
+}
+
 type Hop = Int where 4 <= it <= 130
 type Wait = Int where 0 <= it <= 120
 type Wander = Int where 0 <= it <= 2
