@@ -274,6 +274,21 @@ test "in any traffic, each plume is a peak, and is listed 30 s after the van is 
   }
 }
 
+test "in any traffic, a survey that ends in a second plume has both" (
+  traffic: Traffic,
+  offset: Offset,
+  gap: Gap,
+) {
+  leaks = [leak_a, Leak { ..leak_b, east: leak_a.east + 16.0 + F64(gap) }]
+  var route = approach(offset)
+  route.creep(leaks[1].east, traffic.moves)
+  first_whiff = route.places.find_where(east => east > leaks[1].east - 8.0) else panic("it's met")
+  route.places.truncate(first_whiff + 1)
+  var survey = traffic.survey(route, east => methane_at(leaks, east))
+  survey.finish()
+  expect survey.evidence.peaks.map(peak => peak.excess) == [1500, 1000]
+}
+
 // A break hides at most 14 m. The air of a longer one can't be counted on to be clean.
 test "in any traffic, plumes are kept apart though the log keeps breaking off between them" (
   traffic: Traffic,
