@@ -14,7 +14,12 @@ const max_drag = 20.0
 // A van that isn't driving steadily has left its spot once it's been away for this long.
 const max_throw = 20s
 
-data Step { sample: Sample, pace: Pace, is_jump: Bool }
+// When the survey ends sooner than that, a move counts if it's this many meters long, and was never
+// faster than this, in m/s.
+const min_last_move = 65.0
+const max_last_speed = 28.0
+
+data Step { sample: Sample, pace: Pace, is_jump: Bool, speed: F64 }
 
 // A `slow` van may be crawling, turning or stopping. Once it has `stopped`, no stride counts until
 // it has left its spot, and then the way out counts as one move.
@@ -84,22 +89,32 @@ pub fn Motion.add(edit self, sample: Sample) -> List<Sample> {
 pub fn Motion.is_thrown(self) -> Bool { @throw_start() is not none }
 
 // Returns the samples that are still in doubt when the survey ends. Their air counts, but not
-// their strides.
+// their strides, unless those have made a long move.
 pub fn Motion.finish(edit self) -> List<Sample> {
   @drop_throw()
-  replace(edit @held, []).map(step => standing(step.sample))
+  is_driven = @held.last() is some(last)
+    and last.sample.position.distance_to(@mark) >= min_last_move
+    and @held.all(step => step.speed <= max_last_speed)
+  if not is_driven {
+    return replace(edit @held, []).map(step => standing(step.sample))
+  }
+
+  var settled = List<Sample>()
+  @settle_as_driven(edit settled)
+  settled
 }
 
 fn Motion.next_step(edit self, sample: Sample) -> Step {
   last = replace(edit @last, sample)
-  has_stayed =
-    sample.progress.is_after_break and sample.position.distance_to(last.position) <= leeway
+  meters = sample.position.distance_to(last.position)
+  has_stayed = sample.progress.is_after_break and meters <= leeway
   pace = @gait.add(sample)
   judged = Sample { ..sample, is_shaky: sample.time - @gait.last_swerve < max_throw }
   Step {
     sample: if has_stayed { standing(judged) } else { judged },
     pace,
     is_jump: sample.progress is :resumed,
+    speed: meters / (sample.time - last.time).float_seconds(),
   }
 }
 
@@ -244,8 +259,8 @@ fn Motion.drag_spot(edit self, fix: Point) {
   @spot = if drag > max_drag { @mark.part_way_to(mean, max_drag / drag) } else { mean }
 }
 
-// The first sample beyond the spot is a move, wherever the GPS's own strides fell, and
-// stands for all the ground since the last one.
+// The first sample beyond the spot is a move, wherever the GPS's own strides fell, and stands for
+// all the ground since the last one.
 fn Motion.way_out(self, sample: Sample) -> Sample {
   if sample.progress.is_after_break { return sample }
   strides = (sample.position.distance_to(@mark) / stride).round().to_int()

@@ -160,6 +160,24 @@ test "a throw from the edge of a spot doesn't split a stop" {
   expect survey.evidence.peaks.size == 1
 }
 
+test "a survey that ends just after a lurch from one plume to the next has both" {
+  var route = Route {}
+  route.go(795.0, 5.0)
+  route.places.extend([804.0, 829.5])
+  route.go(895.0, 15.0)
+  expect finds(route, [leak_a, Leak { ..leak_b, east: 897.0 }], :suspect, 1)
+}
+
+test "a survey that ends in a throw doesn't split the stop" {
+  var route = Route {}
+  route.queue(800, 800)
+  var survey = route.follow([leak_a])
+  for north in [30, 60, 90] { survey.stand(at(800, north), 1) }
+  survey.stand(at(800, 90), 5, 3000)
+  survey.finish()
+  expect survey.evidence.peaks.size == 1
+}
+
 // Queues past leak A to 1,060 m and back. The GPS strays along the street at the end of each wait.
 fn turn_confirms(hop: Int, stray: Int) -> Bool {
   var route = Route {}
