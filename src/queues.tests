@@ -367,10 +367,10 @@ test "in any traffic, a pass in clean air misses none of it" (traffic: Traffic) 
   expect survey.evidence.areas[0].finished is [:peak, :clean | :not_downwind]
 }
 
-// That takes 31 strides, and a stride may be nearly 20 m long.
+// That takes 31 strides, and a van at 15 m/s may make one of nearly 25 m.
 test "in any traffic, the background follows the van into another district" (traffic: Traffic) {
   var route = approach(0)
-  route.creep(leak_a.east + 700.0, traffic.moves)
+  route.creep(leak_a.east + 800.0, traffic.moves)
   route.wait(30)
   survey = traffic.survey(route, east => if east > leak_a.east { 2400 } else { 2000 })
   expect survey.evidence.background?.level == 2400
