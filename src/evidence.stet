@@ -188,7 +188,7 @@ pub fn Evidence.peak_so_far(self) -> Peak? { @detector.peak_so_far(try @backgrou
 // Credits the plume that's still open, as when the survey ends or its log breaks off.
 pub fn Evidence.finish(edit self) {
   // The plume is credited once, to some area, and nothing else changes.
-  claim @peak_so_far() is none
+  claim @peak_so_far() is none and (@background is none or not @detector.is_in_plume())
   claim if (old self).peak_so_far() is some(peak) {
     identical(@peaks, old @peaks + [peak]) and @areas.any(area => area.has_peaked_on_this_pass())
   } else {

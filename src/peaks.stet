@@ -61,6 +61,7 @@ pub fn Detector.add(edit self, sample: Sample, background: Background) -> Peak? 
     result is none and (@is_in_plume() or not (old self).is_in_plume())
   }
 
+  claim result is none or (old self).is_in_plume()
   claim if @has_driven_out() {
     sample.methane * 100 < background.level * 105
       and (sample.progress is :moved_on or (old self).has_driven_out())
