@@ -45,9 +45,37 @@ the map has only the van's trail, and the advice says which side of an area to p
 | `?` suspect | two or more | as many |
 | `v` vehicle | one | two or more |
 
-A pass ends when the van is 80 m clear of the area. After a peak or a stop, the map waits some seconds
-to be sure that the van has left. An area is a place to search on foot: two vehicles at one spot can
-confirm one, and a large leak's plume can raise a second area further downwind.
+An area is a place to search on foot: two vehicles at one spot can confirm one, and a large leak's plume
+can raise a second area further downwind.
+
+## Limits
+
+**Short moves.** A move of under 40 m can't be told from the GPS's wander. So once the van has stopped,
+or is crawling at under about 0.7 m/s, its moves are added up, and count together every 40 to 60 m. In
+a queue, then:
+- Plumes with 80 m of clean air between them, in a straight line, are two peaks. Nearer ones may be one.
+- A plume is listed once the van has been 100 m past it for 30 s, if not before.
+- Go 250 m past a leak before you turn round, to be sure of a second pass.
+
+**Passes.** A pass ends when the van is 80 m clear of the whole area. After a peak, it has to stay clear
+for 20 s or get 130 m off. A U-turn nearer than that is still the same pass. An area that has peaked on
+two passes is never put down to a vehicle, however many clean passes follow.
+
+**The GPS** is all there is to go by, since the log has no wheel speed. The distances above hold for one
+that wanders by up to 2 m.
+- With 5 to 8 m of wander, or with throws, plumes 80 m apart are merged or listed late in up to about 3
+  simulated queues in 100, and a turn at 260 m makes no second pass in up to about 9. Fewer than 1 in
+  1,000 half-hour stops after a queue is split into two peaks.
+- A throw of over 20 s is taken for a move, and can split a stop's plume unless it began with a jump.
+  So can a gentle one that the survey ends in.
+- If a moving van's GPS is thrown too gently to count as a jump, a peak that it meets just then is
+  misplaced, and can confirm an area behind it. The first seconds of a stop are as uncertain.
+
+**The log.** Its wind must already be corrected for the van's motion, or the wedges point the wrong way.
+If its clock jumps ahead for several rows and comes back, the later rows are skipped, with a warning,
+until the clock catches up. That's so that a repeated stretch can never count as a second pass.
+
+**The thresholds** and distances have only been tried in simulation, and not on a real van's data.
 
 ## What's proved
 
@@ -56,9 +84,9 @@ Passes and standing still:
   ends only on a sample at which the van has moved on and is 80 m clear of the area.
 - A van that has been judged to have stopped doesn't move on while its fixes are within 40 m of its
   spot. Nor does it while they're further off for under 20 s, unless they make a steady drive.
-- While the van stands still, no sample adds a peak, an area or a pass, and raised air doesn't lift the
-  background. Once it has met a peak there, nothing moves the background but a half-hour break in the
-  log.
+- While the van stands still, no sample adds a peak, an area or a pass, except to credit a plume that it
+  has moved on from since its last whiff. Raised air doesn't lift the background then. Once it has met
+  a peak there, nothing moves the background but a half-hour break in the log.
 
 Clean passes:
 - A pass weakens an area only if it had no peak there, and three quarters of the area's likely ground
@@ -89,6 +117,8 @@ sample at a time. These are only tested:
   is believed in the end. The tests draw half-hour stops with a GPS that wanders by 5 to 8 m, and is
   thrown up to 500 m for up to 17 s.
 - That each plume comes out as its own peak, on drawn drives with halts and breaks in the log.
+- That ground counts in a queue. The tests draw moves of 4 to 130 m at 0.2 to 15 m/s, with waits of up
+  to two minutes, and check the three limits on short moves and that the background follows.
 - Finding that a row is damaged or wild, and marking the air that was missed. The tests draw damaged and
   repeated rows into a log, and compare its areas with the sound log's.
 - Reading the log and the map, the tube's shift, the wind's direction, the background's level on the
@@ -96,7 +126,4 @@ sample at a time. These are only tested:
   screen.
 
 The tests also include hour-long simulated surveys with known leaks, and an eight-hour log of 288,000
-rows through the built program. It hasn't met a real van's data.
-
-One case is known to get through. If a moving van's GPS is thrown too gently to count as a jump, a peak
-that it meets just then is misplaced, and can confirm an area behind it.
+rows through the built program.

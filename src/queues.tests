@@ -397,6 +397,7 @@ fn queue_and_park(moves: [Move], offset: Int, city: City, percent_in_plume: Int)
   survey
 }
 
+// A long search can find a throw that splits the stop. README.md has that limit.
 test "half an hour in a plume is one observation, after any traffic and with a city's GPS" (
   moves: Moves,
   offset: Offset,

@@ -251,7 +251,7 @@ test "a throw just as the van stops doesn't split the stop" {
 }
 
 // Says whether one long drive through many plumes confirms an area. A peak that's met during a
-// throw may be put on an area behind the van, so there are none. NOTES.md has that question.
+// throw may be put on an area behind the van, so there are none. README.md has that limit.
 fn one_drive_confirms(city: City, speed: Int) -> Bool {
   var van = Van.new(), gps = Gps.new(city), weather = random.stream(city.seed, 1)
   van.drive_to(0)
