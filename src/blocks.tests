@@ -60,3 +60,13 @@ test "going round the block makes a second pass" {
   lap = Lap { width: 150, depth: 150, speed: 13, corner_speed: 6, interval: 10 }
   expect lap.passes([true]) == [[:peak, :peak]]
 }
+
+type Laps = List<Bool> where it.size <= 3
+
+test "each lap of any block is one pass, at any speed and rate of logging" (
+  lap: Lap,
+  has_gas: Laps,
+) {
+  expect lap.passes(has_gas) is [passes]
+    and passes.map(outcome => outcome == :peak) == [true] + has_gas
+}
