@@ -45,9 +45,9 @@ None.
 - After a gap of over 5 s, or a GPS jump faster than 40 m/s, readings aren't placed until the tube holds
   air from the new track, and the screen says so. A track that starts with a jump of over 40 m is
   dropped unless it lasts 20 s.
-- No pass ends within 20 s of a break or a sudden swerve in the track, except as the van leaves a spot
-  within 15 m of where it just was. Otherwise, a moving van's fixes are taken as they come unless they
-  jump.
+- A pass ends within 20 s of a break or a sudden swerve in the track only if the van has been clear of
+  the area for 20 s with no break, or is leaving a spot within 15 m of where it just was. Otherwise, a
+  moving van's fixes are taken as they come unless they jump.
 - If a stopped van's fixes leave its spot and are back within 20 s, their air is placed where it last
   stood. If they came back by over 15 m, that pass isn't clean.
 - If a survey ends before a move has been believed, the move counts only if it's 65 m long and never

@@ -57,9 +57,10 @@ a queue, then:
 - A plume is listed once the van has been 100 m past it for 30 s, if not before.
 - Go 250 m past a leak before you turn round, to be sure of a second pass.
 
-**Passes.** A pass ends when the van is 80 m clear of the whole area. After a peak, it has to stay clear
-for 20 s or get 130 m off. A U-turn nearer than that is still the same pass. An area that has peaked on
-two passes is never put down to a vehicle, however many clean passes follow.
+**Passes.** A pass ends once the van has been 80 m clear of the whole area for 20 s. If it hasn't turned
+sharply in the last 20 s, it's enough to get 80 m off, or 130 m after a peak. Coming back sooner is still
+the same pass. An area that has peaked on two passes is never put down to a vehicle, however many clean
+passes follow.
 
 **The GPS** is all there is to go by, since the log has no wheel speed. The distances above hold for one
 that wanders by up to 2 m.

@@ -10,9 +10,12 @@ import ./wind { reach }
 // reach, so one drive down a street is one pass, wherever it stops and however many peaks it meets.
 pub const clear_distance = 80.0
 
-// A GPS can slide by tens of meters for some seconds without a swerve. So a pass that has peaked,
-// and could be counted twice, lasts until the van has been clear for this long, or is this far off.
+// No throw of the GPS lasts this long, so a van that has stayed clear for it really is, however its
+// track has swerved at corners.
 const time_to_be_sure = 20s
+
+// A GPS can slide by tens of meters for some seconds without a swerve. So a pass that has peaked,
+// and could be counted twice, ends sooner only if the van is this many meters off.
 const sure_distance = 130.0
 
 // A pass is `unclear` if air from the area was raised but made no peak for it, or wasn't measured.
@@ -36,8 +39,8 @@ pub fn status_after(peak_passes: Int, clean_passes: Int) -> Status {
 pub data Visit {
   has_peak: Bool = false,
   is_unclear: Bool = false,
-  // When the van was last seen not to be clear of the area.
-  last_near: Moment = Moment.epoch(),
+  // Since when the van has been clear of the area, with no break in its track.
+  clear_since: Moment? = none,
   // The cells that this pass's wedges have voted for.
   voted: Set<Cell> = Set(),
   // The cells that the van has been downwind of in clean air.
@@ -62,7 +65,7 @@ pub fn Area.new(number: Int, peak: Peak) -> Area {
     number,
     footprint: Footprint.new(cells),
     strongest: peak.excess,
-    visit: Visit { has_peak: true, last_near: peak.time, voted: Set.of(cells) },
+    visit: Visit { has_peak: true, voted: Set.of(cells) },
   }
 }
 
@@ -93,10 +96,15 @@ pub spec fn Area.has_swept(self, cell: Cell) -> Bool {
 
 pub spec fn Area.is_unclear(self) -> Bool { @visit is some(visit) and visit.is_unclear }
 
+pub spec fn Area.clear_since(self) -> Moment? {
+  if @visit is some(visit) { visit.clear_since } else { none }
+}
+
 pub fn Area.add_peak(edit self, peak: Peak) {
   // However many peaks a pass has, it counts once.
   claim @finished == old @finished and @has_peaked_on_this_pass()
   claim every cell: Cell { @has_swept(cell) == (old self).has_swept(cell) }
+  claim @clear_since() == (old self).clear_since()
 
   var visit = @visit.take() else Visit {}
   new_cells = peak.wedge.cells().filter(cell => not visit.voted.has(cell))
@@ -133,12 +141,23 @@ pub fn Area.observe(edit self, sample: Sample, air: Air) {
     @is_unclear()
   }
 
+  // Time that's spent near the area, or in a break, doesn't count toward staying clear of it.
+  claim if @clear_since() is some(since) {
+    not sample.progress.is_after_break
+      and not @footprint.is_within(80.0, sample.position)
+      and (since == sample.time or (old self).clear_since() == since)
+  }
+
   claim identical(@footprint, old @footprint)
 
   if @visit is none and @footprint.is_within(reach, sample.position) { @visit = Visit {} }
   edit visit = @visit else return
 
-  if @footprint.is_within(clear_distance, sample.position) { visit.last_near = sample.time }
+  if sample.progress.is_after_break or @footprint.is_within(clear_distance, sample.position) {
+    visit.clear_since = none
+  } else if visit.clear_since is none {
+    visit.clear_since = sample.time
+  }
 
   // The air that was missed may have held a peak.
   if sample.progress.is_after_break or sample.is_after_hole { visit.is_unclear = true }
@@ -155,11 +174,10 @@ pub fn Area.observe(edit self, sample: Sample, air: Air) {
 pub fn Area.end_pass_if_clear(edit self, sample: Sample) {
   claim if old @visit is some(open)
       and sample.progress is :moved_on
-      and not sample.is_shaky
       and not (old @footprint).is_within(80.0, sample.position)
-      and not (open.has_peak
-        and sample.time - open.last_near < 20s
-        and (old @footprint).is_within(130.0, sample.position)) {
+      and ((open.clear_since is some(since) and sample.time - since >= 20s)
+        or (not sample.is_shaky
+          and not (open.has_peak and (old @footprint).is_within(130.0, sample.position)))) {
     @visit is none and @finished.size == old @finished.size + 1
   } else {
     identical(self, old self)
@@ -177,11 +195,12 @@ pub fn Area.end_pass_if_clear(edit self, sample: Sample) {
         >= 3 * @footprint.likely.size)
 
   visit = @visit else return
-  if sample.progress is not :moved_on or sample.is_shaky { return }
+  if sample.progress is not :moved_on { return }
   if @footprint.is_within(clear_distance, sample.position) { return }
-  is_unsure = sample.time - visit.last_near < time_to_be_sure
-    and @footprint.is_within(sure_distance, sample.position)
-  if visit.has_peak and is_unsure { return }
+  has_stayed_clear = visit.clear_since is some(since) and sample.time - since >= time_to_be_sure
+  is_unsure =
+    sample.is_shaky or (visit.has_peak and @footprint.is_within(sure_distance, sample.position))
+  if is_unsure and not has_stayed_clear { return }
 
   @finished.push(visit.outcome(@footprint))
   @visit = none

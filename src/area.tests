@@ -108,6 +108,29 @@ test "a pass with a peak ends after twenty seconds at 80 m, or at once at 130 m"
   (second, north, has_ended) =
     each((19, -100, false), (20, -100, true), (1, -140, true), (99, -80, false))
   var area = Area.new(1, peak_at(0))
+  area.observe(Sample { ..sample_at(0, 2000), position: at(0, north) }, :clean)
   area.end_pass_if_clear(Sample { ..sample_at(second, 2000), position: at(0, north) })
   expect (area.finished == [:peak]) == has_ended
+}
+
+test "a swerving van has to stay clear for twenty seconds, and a return or a break restarts them" {
+  (north, progress, end) = each(
+    (-200, Progress.moved_on, 120),
+    (-50, Progress.moved_on, 131),
+    (-200, Progress.relocated, 131),
+  )
+  var area = Area.new(1, peak_at(0))
+  for second in 100..=end {
+    expect area.finished.is_empty()
+    sample = Sample {
+      ..sample_at(second, 2000, if second == 110 { progress } else { :moved_on }),
+      position: at(0, if second == 110 { north } else { -200 }),
+      is_shaky: true,
+    }
+
+    area.observe(sample, :clean)
+    area.end_pass_if_clear(sample)
+  }
+
+  expect area.finished == [:peak]
 }

@@ -26,6 +26,10 @@ spec fn follows_from(area: Area, before: Area) -> Bool {
     or (area.peak_passes() == before.peak_passes() + 1 and not before.has_peaked_on_this_pass())
 }
 
+spec fn has_stayed_clear(area: Area, sample: Sample) -> Bool {
+  area.clear_since() is some(since) and sample.time - since >= 20s
+}
+
 // The sample's methane is near a background that has settled.
 spec fn is_clean(sample: Sample, background: Background?) -> Bool {
   background is some(known)
@@ -104,11 +108,12 @@ pub fn Evidence.add(edit self, sample: Sample) {
   claim every index, before in old @areas { follows_from(@areas[index], before) }
   claim every index in old @areas.size..@areas.size { @areas[index].peak_passes() == 1 }
 
-  // A pass ends only when the van drives on, with a track that can be trusted, 80 m from the area.
+  // A pass ends only when the van drives on, 80 m from the area. If its track has just swerved, it
+  // must have been clear for 20 s.
   claim every index, before in old @areas {
     @areas[index].finished == before.finished
       or (sample.progress is :moved_on
-        and not sample.is_shaky
+        and (not sample.is_shaky or has_stayed_clear(before, sample))
         and not @areas[index].footprint.is_within(80.0, sample.position))
   }
 
@@ -176,6 +181,7 @@ fn observe_all(edit areas: List<Area>, sample: Sample, background: Background) {
 spec fn has_observed(area: Area, before: Area, sample: Sample, background: Background) -> Bool {
   has_same_passes(area, before)
     and identical(area.footprint, before.footprint)
+    and (not has_stayed_clear(area, sample) or has_stayed_clear(before, sample))
     and (area.is_unclear() or not is_spoiled(before, sample, background))
     and every cell: Cell {
       not area.has_swept(cell) or before.has_swept(cell) or vouches_for(cell, sample, background)
@@ -209,6 +215,7 @@ spec fn may_have_peaked(area: Area, before: Area) -> Bool {
   identical(area, before)
     or (area.finished == before.finished
       and area.has_peaked_on_this_pass()
+      and area.clear_since() == before.clear_since()
       and every cell: Cell { area.has_swept(cell) == before.has_swept(cell) })
 }
 
