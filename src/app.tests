@@ -3,6 +3,7 @@ import system { FakeDisk }
 import time
 import ./area { Outcome }
 import ./drives { Van }
+import ./geometry { Place }
 import ./logfile { LogFile }
 import ./samples { at }
 
@@ -65,9 +66,9 @@ fn damaged(row: Str, damage: Damage) -> Text {
 }
 
 // Reads these rows as the program does, from a file. With no delay, a single row can be placed.
-fn survey_of(rows: [Text], delay: Delay) -> App {
+fn survey_of(rows: [Text], delay: Delay, map: StreetMap = StreetMap {}) -> App {
   Fs.files["van.csv"] = copy "{header}\n{rows.join("\n")}\n".bytes
-  var app = App.new(StreetMap {}, delay), log = LogFile.new()
+  var app = App.new(map, delay), log = LogFile.new()
   while log.read_more("van.csv") {}
   for row in log.rows { app.add_row(row) }
   app.finish()
@@ -174,4 +175,31 @@ test "a drive that's logged in scraps isn't taken for a throw when it turns back
 
   evidence = survey_of(rows, 3s).survey.evidence
   expect evidence.areas.size == 1 and evidence.areas[0].status() == :confirmed
+}
+
+// Returns a drive that meets a leak, turns round at `turn` meters and meets it again.
+fn rows_with_turn(turn: Int) -> List<Text> {
+  var van = Van.new()
+  for end in [turn, -400] { van.drive_to(end, [at(0, 35)]) }
+  van.log.lines()[1..].map(line => "{line}")
+}
+
+// A GPS that has just been switched on may give the place where it was last used.
+fn cold_start(place: Place, seconds: Int) -> List<Text> {
+  List.filled_by(seconds, count => {
+    "{time.format(Moment.from_seconds(count - seconds))},{place.latitude},{place.longitude},0,3,2"
+  })
+}
+
+// Returns a map of the van's street, which begins with a lane at `first`.
+fn map_from(first: Place) -> StreetMap {
+  ends = [at(-600, 0), at(600, 0)].map(end => end.on_globe(drives.origin))
+  street = Street.new("High Street", ends.map(end => end.on_map(first)))
+  StreetMap { origin: first, streets: [Street.new("Far Lane", [at(0, 0)]), street] }
+}
+
+test "a first fix or a street that's far away doesn't make a quick turn a second pass" {
+  far = Place { latitude: 24.8, longitude: 121.0 }
+  (first_rows, map) = each((cold_start(far, 3), StreetMap {}), (List<Text>(), map_from(far)))
+  expect survey_of(first_rows + rows_with_turn(110), 3s, map).passes() == [[:peak]]
 }
