@@ -5,6 +5,7 @@ import ./area { Outcome }
 import ./drives { Van }
 import ./geometry { Place }
 import ./logfile { LogFile }
+import ./report { place_of }
 import ./samples { at }
 
 with Fs, Disk = FakeDisk.new()
@@ -202,4 +203,27 @@ test "a first fix or a street that's far away doesn't make a quick turn a second
   far = Place { latitude: 24.8, longitude: 121.0 }
   (first_rows, map) = each((cold_start(far, 3), StreetMap {}), (List<Text>(), map_from(far)))
   expect survey_of(first_rows + rows_with_turn(110), 3s, map).passes() == [[:peak]]
+}
+
+type Latitude = Int where -90 <= it <= 90
+type Longitude = Int where -180 <= it <= 180
+
+test "the results are the same wherever the GPS or the street map starts" (
+  latitude: Latitude,
+  longitude: Longitude,
+  cold_seconds: Spacing?,
+  map_latitude: Latitude,
+) {
+  first_rows =
+    cold_start(Place { latitude: F64(latitude), longitude: F64(longitude) }, cold_seconds else 0)
+  map = map_from(Place { latitude: F64(map_latitude), longitude: 0.0 })
+  rows = rows_with_turn(each(110, 250))
+  (app, expected) = (survey_of(first_rows + rows, 3s, map), survey_of(rows, 3s))
+  expect app.passes() == expected.passes()
+
+  // The two grids of cells needn't line up.
+  (area, sound) = (app.area(1), expected.area(1))
+  expect place_of(app, area).on_map(place_of(expected, sound)).length() < 8.0
+  expect (area.footprint.radius() - sound.footprint.radius()).abs() < 8.0
+  expect app.street_near(area.footprint.center) == "High Street"
 }
