@@ -59,4 +59,6 @@ None.
   and one that can't be read is tried again, with a warning.
 - The advice is for the nearest suspect area that a mapped street can settle, or failing that, the
   nearest that one is partly downwind of, and then the nearest of all.
+- Until the van has driven or met gas, a reading that's over 50 km from the map's zero starts the survey
+  afresh there.
 - Times are shown in UTC.

@@ -76,6 +76,9 @@ that wanders by up to 2 m.
 If its clock jumps ahead for several rows and comes back, the later rows are skipped, with a warning,
 until the clock catches up. That's so that a repeated stretch can never count as a second pass.
 
+**The map** is flat, and is true near where the van starts. In Britain, distances are out by about 2% for
+each 100 km north or south of there, so give each region a log of its own.
+
 **The thresholds** and distances have only been tried in simulation, and not on a real van's data.
 
 ## What's proved

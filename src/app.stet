@@ -51,7 +51,12 @@ pub fn App.is_due(edit self, time: Moment) -> Bool {
 }
 
 pub fn App.add_reading(edit self, reading: Reading) {
+  before = @survey.origin
   @survey.add(reading)
+  if before is some(from) and @survey.origin is some(to) and from != to {
+    @streets = @streets.map(street => street.moved(from, to))
+  }
+
   @silence = 0s
 }
 

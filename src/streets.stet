@@ -14,6 +14,12 @@ pub fn Street.new(name: Str, take points: List<Point>) -> Street {
   Street { name, points, bounds }
 }
 
+// Takes a street that's on a map whose zero is at `from`, and returns it on one whose zero is at
+// `to`.
+pub fn Street.moved(self, from: Place, to: Place) -> Street {
+  Street.new(@name, @points.map(point => point.on_globe(from).on_map(to)))
+}
+
 // Returns the parts of the street that are inside `window`, as straight pieces.
 pub fn Street.pieces_in(self, window: Bounds) -> List<(Point, Point)> {
   var pieces = List<(Point, Point)>()

@@ -9,6 +9,10 @@ import ./tube { Delay, Fix, Sample, Tube }
 // The chart keeps a bar for each of this many seconds, which is wider than any terminal.
 const max_bars = 1000
 
+// The map's scale is true only near its zero. Within this many meters, it's out by about 1% at
+// most, except in the far north or south.
+const max_start_distance = 50_000.0
+
 // One stride of the van's path. `is_joined` is false after a gap in the log.
 pub data Stride { end: Point, is_joined: Bool }
 
@@ -16,7 +20,7 @@ pub data Stride { end: Point, is_joined: Bool }
 pub data Bar { second: Int, methane: Methane, background: Methane? }
 
 pub type Survey {
-  // The zero of the map. Without a street map, it's the first reading's place.
+  // The zero of the map. It's the street map's, unless there's none or the van starts far from it.
   pub readonly origin: Place?,
   tube: Tube,
   motion: Motion? = none,
@@ -36,6 +40,8 @@ pub fn Survey.van(self) -> Fix? { @tube.van() }
 
 // Fails, and changes nothing, if the reading is out of order.
 pub fn Survey.add(edit self, reading: Reading) {
+  if @starts_afresh_at(reading) { self = Survey.new(none, @tube.delay) }
+
   origin = @origin else reading.place
   placed = @tube.add(reading, reading.place.on_map(origin))
   (@origin, @latest, @is_unplaced) = (origin, reading, placed is none)
@@ -48,6 +54,17 @@ pub fn Survey.add(edit self, reading: Reading) {
   }
 
   @chart(reading)
+}
+
+// A street map may begin in another region, and a GPS may start where it was last used. So the zero
+// follows the van until it has driven or met gas.
+fn Survey.starts_afresh_at(self, reading: Reading) -> Bool {
+  @origin is some(origin)
+    and reading.place.on_map(origin).length() > max_start_distance
+    and not (@latest is some(last) and reading.time <= last.time)
+    and not @trail.any(stride => stride.is_joined)
+    and @evidence.peaks.is_empty()
+    and not @evidence.detector.is_in_plume()
 }
 
 pub fn Survey.note_skipped_row(edit self) { @tube.note_skipped_row() }

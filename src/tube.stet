@@ -47,7 +47,7 @@ pub data Sample {
 pub data Fix { time: Moment, position: Point, wind: Wind }
 
 pub type Tube {
-  delay: Delay,
+  pub readonly delay: Delay,
   vane: Vane = Vane.new(),
   // The unbroken path, from just before the air that's now at the analyzer went in.
   path: Deque<Fix> = Deque(),
