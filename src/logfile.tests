@@ -51,3 +51,9 @@ test "a wrong header is refused until it's mended" {
 
   expect log.read_now("{header}\n{row(0, "2")}\n") == [(2, 2000)]
 }
+
+test "a log that's replaced by a longer one is read from its top" {
+  var log = LogFile.new()
+  _ = log.read_now("{header}\n{row(0, "2")}\n")
+  expect log.read_now("{header}\n{row(8, "3")}\n{row(9, "4")}\n") == [(2, 3000), (3, 4000)]
+}
