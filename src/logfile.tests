@@ -57,3 +57,16 @@ test "a log that's replaced by a longer one is read from its top" {
   _ = log.read_now("{header}\n{row(0, "2")}\n")
   expect log.read_now("{header}\n{row(8, "3")}\n{row(9, "4")}\n") == [(2, 3000), (3, 4000)]
 }
+
+type RowCount = Int where 0 <= it <= 9
+type Drives = List<RowCount> where it.size <= 6
+
+test "each log that takes the file's name is read whole, whatever its length" (drives: Drives) {
+  var log = LogFile.new(), second = 0
+  for count in drives {
+    rows = List.filled_by(count, index => "{row(second + index, "{2 + index}")}\n")
+    second += count
+    expect log.read_now("{header}\n{rows.join("")}")
+      == List.filled_by(count, index => (2 + index, 1000 * (2 + index)))
+  }
+}
