@@ -55,8 +55,8 @@ None.
 - A row is skipped and counted if a value is missing or out of range, if its position is 0, 0, if its
   methane is under 1 ppm, or if its time isn't after the rows before it. So is one with a gap or a jump
   on both sides.
-- A live log's row counts once its line has ended. A log that gets shorter is read again from its top,
-  and one that can't be read is tried again, with a warning.
+- A live log's row counts once its line has ended. A log that's cut short or replaced is read again from
+  its top, and one that can't be read is tried again, with a warning.
 - The advice is for the nearest suspect area that a mapped street can settle, or failing that, the
   nearest that one is partly downwind of, and then the nearest of all.
 - Until the van has driven or met gas, a reading that's over 50 km from the map's zero starts the survey

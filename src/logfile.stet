@@ -4,12 +4,17 @@ import ./reading { Columns, Fault, Reading }
 
 const chunk_bytes = 64 << 10
 
+// A log is known by this many of the bytes last read from it, which take in a row's time.
+const known_bytes = 4 << 10
+
 pub type Content = reading(Reading) | damaged(Fault)
 
 pub data Row { line: Int, content: Content }
 
 pub type LogFile {
   offset: Int = 0,
+  // The bytes just before the offset.
+  last_read: List<u8> = [],
   lines_read: Int = 0,
   columns: Columns? = none,
   // The logger may be partway through a row, whose last number would then be cut short.
@@ -24,8 +29,10 @@ pub fn LogFile.new() -> LogFile { LogFile {} }
 pub fn LogFile.read_more(edit self, path: Path) -> Bool {
   file = io.open(path)
 
-  // A shorter file is a new log under the same name.
-  if file.size() < @offset { self = LogFile { rows: @rows } }
+  // A file that no longer has what was read is a new log under the same name.
+  if file.read_exact(@offset - @last_read.size, @last_read.size) != @last_read {
+    self = LogFile { rows: @rows }
+  }
 
   var chunk = List.filled(chunk_bytes, u8(0))
   count = file.read_at(@offset, edit chunk)
@@ -35,6 +42,7 @@ pub fn LogFile.read_more(edit self, path: Path) -> Bool {
   }
 
   @offset += count
+  @last_read = copy concat([@last_read, chunk[..count]]).last_items(known_bytes)
   count > 0
 }
 
