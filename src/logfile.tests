@@ -70,3 +70,10 @@ test "each log that takes the file's name is read whole, whatever its length" (d
       == List.filled_by(count, index => (2 + index, 1000 * (2 + index)))
   }
 }
+
+test "rows after a second header are read by its columns" {
+  var log = LogFile.new()
+  swapped = "time,latitude,longitude,wind_from,methane,wind_speed"
+  expect log.read_now("{header}\n{row(0, "2")}\n{swapped}\n2027-01-08T09:30:01Z,51,1,0,9,3\n")
+    == [(2, 2000), (3, -1), (4, 9000)]
+}
