@@ -1,3 +1,4 @@
+import random
 import system { FakeDisk }
 import ./reading { MissingColumn, header }
 
@@ -76,4 +77,27 @@ test "rows after a second header are read by its columns" {
   swapped = "time,latitude,longitude,wind_from,methane,wind_speed"
   expect log.read_now("{header}\n{row(0, "2")}\n{swapped}\n2027-01-08T09:30:01Z,51,1,0,9,3\n")
     == [(2, 2000), (3, -1), (4, 9000)]
+}
+
+type Seeds = List<u32> where it.size <= 4
+
+test "logs that are joined give the same readings, whatever each one's columns" (seeds: Seeds) {
+  var text = "", expected = List<Reading>()
+  for second, seed in seeds {
+    line = row(second, "2.5")
+    expected.push(Columns.from_header(header).parse(line))
+
+    var rng = random.new(seed)
+    names = header.split(',').list()
+    var cells = List.filled_by(names.size, index => (names[index], line.split(',').list()[index]))
+    cells.grow_by(rng.below(3), ("other", "7"))
+    rng.shuffle(edit cells)
+    text.add("{cells.map(cell => cell.0).join(",")}\n{cells.map(cell => cell.1).join(",")}\n")
+  }
+
+  Fs.files["van.csv"] = copy text.bytes
+  var log = LogFile.new()
+  while log.read_more("van.csv") {}
+  expect log.rows.filter_map(each => if each.content is :reading(found) { found } else { none })
+    == expected
 }
