@@ -73,4 +73,9 @@ fn LogFile.add_line(edit self, line: [u8]) {
 
   content = Content.reading(columns.parse(line)) catch fault { Content.damaged(fault) }
   @rows.push_back(Row { line: @lines_read, content })
+
+  // The line may be the header of another log, whose columns needn't be in the same order.
+  if content is :damaged(_) {
+    @columns = Columns.from_header(line) catch _ { return }
+  }
 }
