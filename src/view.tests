@@ -127,3 +127,10 @@ test "any keys work on a screen of any size" (choices: List<u8>, columns: Side, 
   typed = choices.first_items(12).map(choice => keys[choice % keys.size]).join("")
   _ = screen_after(edit app, typed, (columns, rows / 2))
 }
+
+test "rows that are being skipped are pointed out, though they leave the log silent" {
+  var app = app_for(van_with_two_areas())
+  app.add_row(Row { line: 7, content: :damaged(:bad_wind) })
+  app.silence = 6s
+  expect screen_after(edit app, "").contains("Skipped 1 row. Line 7: it has no valid wind.")
+}
