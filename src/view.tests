@@ -134,3 +134,18 @@ test "rows that are being skipped are pointed out, though they leave the log sil
   app.silence = 6s
   expect screen_after(edit app, "").contains("Skipped 1 row. Line 7: it has no valid wind.")
 }
+
+test "no warning hides the skipped rows" (has_trouble: Bool, is_silent: Bool, is_unplaced: Bool) {
+  var van = van_with_two_areas()
+  if is_unplaced { van.gps_error = at(0, 300) }
+  van.breathe(2000)
+
+  var app = app_for(van)
+  app.add_row(Row { line: 7, content: :damaged(:out_of_order) })
+  if has_trouble { app.trouble = "Stalled" }
+  if is_silent { app.silence = 6s }
+  screen = screen_after(edit app, "")
+  expect screen.contains("Skipped 1 row. Line 7: its time isn't after the rows before it.")
+  expect ["Stalled", "No new readings", "aren't being placed"].any(text => screen.contains(text))
+    == (has_trouble or is_silent or is_unplaced)
+}
