@@ -37,6 +37,7 @@ pub fn show(edit app: App) {
   ui.canvas(height: :fixed(3), (edit frame) => chart.draw(edit frame, app.survey.bars))
   show_advice(app)
   if warning(app) is some(text) { ui.label(text, style: alarm) }
+  if app.skipped is some(skipped) { ui.label(skipped_rows(skipped), style: alarm) }
   handle_keys(edit app)
   help.show_key_line(app)
   if app.shows_help { help.show_dialog(edit app) }
@@ -123,7 +124,7 @@ fn show_advice(app: App) {
   }
 }
 
-// Returns the most urgent thing that's wrong with the readings.
+// Returns the most urgent thing that's wrong with the readings just now.
 fn warning(app: App) -> Text? {
   if app.trouble is some(trouble) { return trouble }
   if app.playback is none and app.silence >= max_silence {
@@ -134,5 +135,5 @@ fn warning(app: App) -> Text? {
     return "Readings aren't being placed: waiting for an unbroken GPS track."
   }
 
-  app.skipped.map(skipped => skipped_rows(skipped))
+  none
 }
