@@ -123,3 +123,21 @@ test "it says so if there's no terminal" {
   Terminal.attached = false
   expect main() == 1 and Log.lines.any(line => line.contains("can't use the terminal"))
 }
+
+test "gas that's met just after a gap isn't passed over in silence" {
+  run_as_written()
+  var van = Van.new()
+  van.drive_to(-100)
+  van.is_logging = false
+  van.drive_to(0)
+  van.breathe(30_000)
+  van.is_logging = true
+  van.drive_to(400)
+  write_log(van.log)
+  Stdin.after(1s, "q")
+  expect main() == 0
+    and printed() == [
+      "No peaks were found.",
+      "Couldn't place 1 reading with gas. The most was 30.00 ppm, at 00:01:00Z.",
+    ]
+}
