@@ -39,6 +39,8 @@ pub type Motion {
   last_sure: Point,
   // The steps that may be the start of a drive, oldest first.
   held: List<Step> = [],
+  // The samples of throws that ended before they could be believed.
+  dropped: List<Sample> = [],
 }
 
 pub fn Motion.new(first: Sample) -> Motion {
@@ -87,6 +89,9 @@ pub fn Motion.add(edit self, sample: Sample) -> List<Sample> {
 
 // Says whether the GPS has jumped to a place that isn't yet believed.
 pub fn Motion.is_thrown(self) -> Bool { @throw_start() is not none }
+
+// Returns the samples that have turned out to have no place, since the last call.
+pub fn Motion.take_dropped(edit self) -> List<Sample> { replace(edit @dropped, []) }
 
 // Returns the samples that are still in doubt when the survey ends. Their air counts, but not
 // their strides, unless those have made a long move.
@@ -195,7 +200,8 @@ fn Motion.throw_start(self) -> Int? { @held.find_where(step => step.is_jump and 
 
 // Forgets a track that began with a jump, and ended before it could be believed.
 fn Motion.drop_throw(edit self) {
-  if @throw_start() is some(start) { @held.truncate(start) }
+  start = @throw_start() else return
+  for step in @held.split_off(start) { @dropped.push(step.sample) }
 }
 
 fn Motion.first_away(self) -> Int? { @held.find_where(step => @is_away(step)) }

@@ -1,10 +1,17 @@
 // Puts the results into words, for the screen and for the table that's printed at the end.
+import time
 import unicode
 import ./app { App, Skipped }
 import ./area { Area, Outcome }
 import ./geometry { Place, cell_size }
+import ./survey { UnplacedGas }
 
 pub fn ppm(ppb: Int) -> Text { (F64(ppb) / 1000.0).to_fixed(2) }
+
+pub fn clock_time(moment: Moment) -> Text {
+  now = time.time_of_day(moment)
+  "{now.hour.zero_pad(2)}:{now.minute.zero_pad(2)}:{now.second.zero_pad(2)}Z"
+}
 
 pub table outcome_mark(outcome: Outcome) -> Str {
   :peak         => "●"
@@ -29,8 +36,21 @@ pub fn spread(area: Area) -> Text {
   "{(area.footprint.radius() + cell_size / 2.0).to_fixed(0)} m"
 }
 
-pub fn skipped_rows(skipped: Skipped) -> Text {
+fn skipped_rows(skipped: Skipped) -> Text {
   "Skipped {skipped.count.with_noun("row", "rows")}. Line {skipped.line}: {skipped.fault.message}."
+}
+
+fn unplaced_readings(gas: UnplacedGas) -> Text {
+  "Couldn't place {gas.count.with_noun("reading", "readings")} with gas. "
+    + "The most was {ppm(gas.highest)} ppm, at {clock_time(gas.time)}."
+}
+
+// Returns a line for each way in which the areas leave out some of the log.
+pub fn omissions(app: App) -> List<Text> {
+  var lines = List<Text>()
+  if app.skipped is some(skipped) { lines.push(skipped_rows(skipped)) }
+  if app.survey.unplaced_gas is some(gas) { lines.push(unplaced_readings(gas)) }
+  lines
 }
 
 pub fn summary(app: App) -> Text {
@@ -54,7 +74,7 @@ pub fn summary(app: App) -> Text {
   }
 
   var text = if rows.size > 1 { unicode.format_table(rows, []) } else { "No peaks were found.\n" }
-  if app.skipped is some(skipped) { text.add("{skipped_rows(skipped)}\n") }
+  for line in omissions(app) { text.add("{line}\n") }
   if app.trouble is some(trouble) { text.add("{trouble}\n") }
   text
 }

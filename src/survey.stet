@@ -1,5 +1,6 @@
 // All that's known from the readings so far. There are no ports here, so a log and the demo go
 // through the same code.
+import ./background { peak_level }
 import ./evidence { Evidence }
 import ./geometry { Place, Point }
 import ./motion { Motion }
@@ -19,6 +20,10 @@ pub data Stride { end: Point, is_joined: Bool }
 // The most methane in one second, and the background then.
 pub data Bar { second: Int, methane: Methane, background: Methane? }
 
+// The readings that were high enough for a peak, but whose air has no place on the map. `time` is
+// when the highest was logged.
+pub data UnplacedGas { count: Int, highest: Methane, time: Moment }
+
 pub type Survey {
   // The zero of the map. It's the street map's, unless there's none or the van starts far from it.
   pub readonly origin: Place?,
@@ -30,6 +35,7 @@ pub type Survey {
   pub readonly bars: Deque<Bar> = Deque(),
   // Whether the latest reading's air went in while the van's path was unknown, or not believed.
   pub readonly is_unplaced: Bool = false,
+  pub readonly unplaced_gas: UnplacedGas? = none,
 }
 
 pub fn Survey.new(origin: Place?, delay: Delay) -> Survey {
@@ -51,6 +57,9 @@ pub fn Survey.add(edit self, reading: Reading) {
     @add_samples(motion.add(sample))
     @is_unplaced = motion.is_thrown()
     @motion = motion
+    @note_dropped()
+  } else {
+    @note_unplaced(reading.time, reading.methane)
   }
 
   @chart(reading)
@@ -64,6 +73,7 @@ fn Survey.starts_afresh_at(self, reading: Reading) -> Bool {
     and not (@latest is some(last) and reading.time <= last.time)
     and not @trail.any(stride => stride.is_joined)
     and @evidence.peaks.is_empty()
+    and @unplaced_gas is none
     and not @evidence.detector.is_in_plume()
 }
 
@@ -71,7 +81,24 @@ pub fn Survey.note_skipped_row(edit self) { @tube.note_skipped_row() }
 
 pub fn Survey.finish(edit self) {
   if edit @motion is some(motion) { @add_samples(motion.finish()) }
+  @note_dropped()
   @evidence.finish()
+}
+
+fn Survey.note_dropped(edit self) {
+  edit motion = @motion else return
+  for sample in motion.take_dropped() { @note_unplaced(sample.time + @tube.delay, sample.methane) }
+}
+
+fn Survey.note_unplaced(edit self, time: Moment, methane: Methane) {
+  // If no air has been placed, the cleanest on the chart stands in for the background.
+  level = @evidence.background?.level else @bars.map(bar => bar.methane).min() else return
+  if methane < peak_level(level) { return }
+
+  var gas = @unplaced_gas else UnplacedGas { count: 0, highest: methane, time }
+  gas.count += 1
+  if methane > gas.highest { (gas.highest, gas.time) = (methane, time) }
+  @unplaced_gas = gas
 }
 
 fn Survey.add_samples(edit self, samples: [Sample]) {

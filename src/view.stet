@@ -1,5 +1,4 @@
 // What the screen shows, and what each key does.
-import time
 import extra/term_ui as ui
 import extra/tui { Run, Style }
 import ./app { App }
@@ -9,7 +8,7 @@ import ./chart
 import ./geometry { Point }
 import ./help
 import ./palette { advised, alarm, muted }
-import ./report { ppm, skipped_rows }
+import ./report { clock_time, omissions, ppm }
 import ./street_view
 import ./wind { Wind }
 
@@ -37,7 +36,7 @@ pub fn show(edit app: App) {
   ui.canvas(height: :fixed(3), (edit frame) => chart.draw(edit frame, app.survey.bars))
   show_advice(app)
   if warning(app) is some(text) { ui.label(text, style: alarm) }
-  if app.skipped is some(skipped) { ui.label(skipped_rows(skipped), style: alarm) }
+  for line in omissions(app) { ui.label(line, style: alarm) }
   handle_keys(edit app)
   help.show_key_line(app)
   if app.shows_help { help.show_dialog(edit app) }
@@ -89,10 +88,9 @@ fn handle_keys(edit app: App) {
 fn show_instruments(app: App) {
   latest = app.survey.latest else return ui.label("Waiting for the first reading", style: muted)
   evidence = app.survey.evidence
-  now = time.time_of_day(latest.time)
 
   var runs: List<Run> = [
-    Run { text: "{now.hour.zero_pad(2)}:{now.minute.zero_pad(2)}:{now.second.zero_pad(2)}Z  " },
+    Run { text: "{clock_time(latest.time)}  " },
     Run {
       text: "CH4 {ppm(latest.methane)} ppm",
       style: if evidence.detector.is_in_plume() {
