@@ -141,3 +141,12 @@ test "gas that's met just after a gap isn't passed over in silence" {
       "Couldn't place 1 reading with gas. The most was 30.00 ppm, at 00:01:00Z.",
     ]
 }
+
+test "a replay of a file with no line feeds isn't a survey with no peaks" {
+  run_as_written()
+  write_log(one_pass().log.replace("\n", "\r"))
+  Env.arguments = ["replay", "van.csv", "--delay", "3s"]
+  Stdin.after(1s, "q")
+  expect main() == 0 and printed()[0] == "No readings were used."
+  expect printed()[1].starts_with("Stalled: the log has no time column.")
+}
