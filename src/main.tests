@@ -150,3 +150,11 @@ test "a replay of a file with no line feeds isn't a survey with no peaks" {
   expect main() == 0 and printed()[0] == "No readings were used."
   expect printed()[1].starts_with("Stalled: the log has no time column.")
 }
+
+test "no file without a reading is reported as free of peaks" (has_header: Bool, rest: List<u8>) {
+  run_as_written()
+  Fs.files["van.csv"] = concat([if has_header { Van.new().log } else { "" }, rest])
+  Env.arguments = [each("live", "replay"), "van.csv", "--delay", "3s"]
+  Stdin.after(1s, "q")
+  expect main() == 1 or printed()[0] == "No readings were used."
+}
