@@ -82,7 +82,11 @@ fn LogFeed.catch_up(edit self, edit app: App) {
 // A live log may yet grow, but a replay is over once its last row is in.
 fn LogFeed.reach_end(edit self, edit app: App) {
   edit playback = app.playback else return
-  @log.finish() catch missing { fail lacking(missing) }
+  @log.finish() catch missing {
+    playback.has_ended = true
+    fail lacking(missing)
+  }
+
   if not @log.rows.is_empty() { return }
 
   playback.has_ended = true

@@ -106,7 +106,7 @@ test "Ctrl-C isn't a success" {
   run_as_written()
   write_log("")
   Stdin.after(1s, "\x03")
-  expect main() == 130 and Stdout.out.contains("No peaks were found.")
+  expect main() == 130 and Stdout.out.contains("No readings were used.")
 }
 
 test "the terminal is put back after SIGTERM" {

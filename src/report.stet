@@ -73,7 +73,14 @@ pub fn summary(app: App) -> Text {
     ])
   }
 
-  var text = if rows.size > 1 { unicode.format_table(rows, []) } else { "No peaks were found.\n" }
+  var text = if rows.size > 1 {
+    unicode.format_table(rows, [])
+  } else if app.survey.latest is none {
+    "No readings were used.\n"
+  } else {
+    "No peaks were found.\n"
+  }
+
   for line in omissions(app) { text.add("{line}\n") }
   if app.trouble is some(trouble) { text.add("{trouble}\n") }
   text
