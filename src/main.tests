@@ -158,3 +158,15 @@ test "no file without a reading is reported as free of peaks" (has_header: Bool,
   Stdin.after(1s, "q")
   expect main() == 1 or printed()[0] == "No readings were used."
 }
+
+// Returns the log of a confirmed leak, with so much padding that it takes some ticks to read.
+fn long_log() -> Text {
+  van_with_two_areas().log.replace("\n", " ".repeat(20_000) + "\n")
+}
+
+test "the report says so if a live log hadn't been caught up on" {
+  run_as_written()
+  write_log(long_log())
+  Stdin.after(150ms, "q")
+  expect main() == 0 and printed().last() == "Still catching up on the log."
+}
