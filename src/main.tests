@@ -170,3 +170,13 @@ test "the report says so if a live log hadn't been caught up on" {
   Stdin.after(150ms, "q")
   expect main() == 0 and printed().last() == "Still catching up on the log."
 }
+
+test "whenever the crew quits a live log, the report is whole or says that it isn't" {
+  run_as_written()
+  write_log(long_log())
+  Stdin.after(50ms + 100ms * each(0..8), "q")
+  expect main() == 0
+  is_whole = printed().last() == "2 suspect 1 1 +1.00 51.50027 -0.09710 38 m"
+  expect is_whole
+    or printed().last() is some("Still catching up on the log." | "No readings were used.")
+}
