@@ -57,6 +57,7 @@ None.
 - A row is skipped and counted if a value is missing or out of range, if its position is 0, 0, if its
   methane is under 1 ppm, or if its time isn't after the rows before it. So is one with a gap or a jump
   on both sides.
+- While a live log is still being caught up on, the screen and the report say so.
 - A second header counts as a skipped row, and the rows after it are read by its columns.
 - A live log's row counts once its line has ended. A log that's cut short or replaced is read again from
   its top, and one that can't be read is tried again, with a warning.

@@ -34,7 +34,7 @@ pub data App {
   // The number of the area that the navigator has chosen.
   selected: Int? = none,
   skipped: Skipped? = none,
-  // Why the log can't be read just now.
+  // Why the survey is behind its log just now.
   trouble: Text? = none,
   // How long it is since the log last had a reading that could be used.
   silence: Duration = 0s,

@@ -77,6 +77,8 @@ fn LogFeed.catch_up(edit self, edit app: App) {
 
     if not @read_more() { return @reach_end(edit app) }
   }
+
+  if app.playback is none { app.trouble = "Still catching up on the log." }
 }
 
 // A live log may yet grow, but a replay is over once its last row is in.
