@@ -108,6 +108,14 @@ pub fn Evidence.add(edit self, sample: Sample) {
   claim every index, before in old @areas { follows_from(@areas[index], before) }
   claim every index in old @areas.size..@areas.size { @areas[index].peak_passes() == 1 }
 
+  // It takes a new peak to make an area or to strengthen one, and it takes a plume to make a peak.
+  claim if @peaks.size == old @peaks.size {
+    @areas.size == old @areas.size
+      and every index, before in old @areas { @areas[index].peak_passes() == before.peak_passes() }
+  } else {
+    @peaks.size == old @peaks.size + 1 and (old @detector).is_in_plume()
+  }
+
   // A pass ends only when the van drives on, 80 m from the area. If its track has just swerved, it
   // must have been clear for 20 s.
   claim every index, before in old @areas {
