@@ -1,7 +1,31 @@
 # Notes
 
 ## Open questions
-None.
+1. **Should very high methane always be reported?** A peak is judged only against the background, which
+   can be any level. So 10 ppm for 600 m, or for a survey's first 200 m, or 40 ppm all through a parked
+   log, is reported as no peaks. A ceiling on the background, such as 3 ppm, would catch these, but it
+   would make peaks of a district that really is that high.
+2. **Should the survey recover when the log's clock jumps ahead and comes back?** Two rows with next
+   year's date make every later row skipped, with a warning, until they're deleted from the log and the
+   program is restarted. It could instead take rows whose times no earlier stretch covered, but a copy
+   of a stretch with its times shifted back would then count as a second pass.
+3. **How far apart may the readings of a clean pass be?** Rows that are just absent spoil a pass only
+   after 5 s, though a damaged one does after 10 m. With a row every 2 s at 11 m/s, a leak whose plume
+   was 12 m wide was put down to a vehicle in 19 of 200 simulated surveys of three passes. A limit, such
+   as 15 m, would stop that, but such a logger could then rule out no vehicle.
+4. **May a peak confirm an area just after the track has swerved?** It does, so a GPS that slides 240 m
+   back over 5 s can confirm an area on one drive. Refusing would also refuse real peaks that come within
+   20 s of a corner or a U-turn. Likewise, a parked van's GPS that slides 100 m off for 25 s makes two
+   peaks of one stop. A column for the wheel speed would settle both, and the limits on short moves.
+5. **Should a clear dip between two peaks part them?** Air has to fall to under 5% over the background.
+   In the first 300 m of a district that's 6% higher, two leaks 200 m apart are one peak, and only the
+   stronger is listed on that pass. Parting them at a dip would also split a wide, patchy plume.
+6. **How well must two peaks agree to confirm an area?** Any overlap of their wedges will do, so two
+   vehicles 40 m apart on different passes confirm one. Asking for more would leave some real leaks as
+   two suspects.
+7. **Should a strong peak's wedge reach further than 60 m?** It doesn't, so a large leak whose plume is
+   also met on a street 120 m downwind is listed as two confirmed areas. Longer wedges would join them,
+   but would also join leaks that are really apart.
 
 ## Rules that must always hold
 1. An area is confirmed only by peaks on at least two separate passes.
@@ -29,8 +53,8 @@ None.
 - A peak is 10% over the background, and is placed at its strongest sample. It ends when the van has
   moved on twice in air that's under 5% over, or has done so once and is 65 m from both that sample and
   its last whiff. A rise that the background catches up with isn't a peak.
-- A plume in a survey's first 80 m is missed if it's over 60 m long, or if the log has no cleaner air to
-  judge it by.
+- A plume in a survey's first 80 m may be missed if it's over 60 m long, and is if the log has no cleaner
+  air to judge it by.
 - A plume that the van is still in is outlined on the map, and counts once the van leaves it, the log
   resumes over 40 m away, or the survey ends.
 - A wedge reaches 60 m into the last 20 seconds' wind, is wider when that wind swings, and takes in 8 m

@@ -26,7 +26,7 @@ rows. Nothing is saved, since the log has it all, and the areas are printed when
 | x, t | In the demo, stop or start the van, and show the true leaks |
 | ?, q | Show the legend, and quit |
 
-The log is CSV with these columns, in any order and among any others:
+The log is CSV with these columns, in any order and among any others, and lines that end in LF or CR LF:
 
     time,latitude,longitude,wind_from,wind_speed,methane
     2027-01-08T09:30:00Z,51.450000,-2.580000,340,3.4,2.025
@@ -74,7 +74,12 @@ that wanders by up to 2 m.
 
 **The log.** Its wind must already be corrected for the van's motion, or the wedges point the wrong way.
 If its clock jumps ahead for several rows and comes back, the later rows are skipped, with a warning,
-until the clock catches up. That's so that a repeated stretch can never count as a second pass.
+until the clock catches up. That's so that a repeated stretch can never count as a second pass. If the
+van covers more ground between rows than a plume is wide, a pass can miss the plume and count as clean.
+Each row needs a fresh position: if a logger repeats each fix for a second, nothing is placed at 20 m/s.
+
+**Long plumes.** Air that stays at one level for some 500 m is taken for the background, however high it
+is. So is air that a survey starts in and doesn't leave within some 150 m.
 
 **The map** is flat, and is true near where the van starts. In Britain, distances are out by about 2% for
 each 100 km north or south of there, so give each region a log of its own.
@@ -84,8 +89,9 @@ each 100 km north or south of there, so give each region a log of its own.
 ## What's proved
 
 Passes and standing still:
-- An area is confirmed only with peaks on two passes. A pass counts once however many peaks it has, and
-  ends only on a sample at which the van has moved on and is 80 m clear of the area.
+- An area is confirmed only with peaks on two passes, and only a new peak makes or strengthens one. A pass
+  counts once however many peaks it has, and ends only on a sample at which the van has moved on and is
+  80 m clear of the area.
 - A van that has been judged to have stopped doesn't move on while its fixes are within 40 m of its
   spot. Nor does it while they're further off for under 20 s, unless they make a steady drive.
 - While the van stands still, no sample adds a peak, an area or a pass, except to credit a plume that it
@@ -123,11 +129,13 @@ sample at a time. These are only tested:
 - That each plume comes out as its own peak, on drawn drives with halts and breaks in the log.
 - That ground counts in a queue. The tests draw moves of 4 to 130 m at 0.2 to 15 m/s, with waits of up
   to two minutes, and check the three limits on short moves and that the background follows.
+- That each lap of a block is a pass, on drawn blocks at 5 to 14 m/s.
+- That gas which can't be placed is reported, with drawn gaps and throws.
 - Finding that a row is damaged or wild, and marking the air that was missed. The tests draw damaged and
   repeated rows into a log, and compare its areas with the sound log's.
-- Reading the log and the map, the tube's shift, the wind's direction, the background's level on the
-  move, measuring the distance to an area, the wedges, choosing a peak's area, the advice and the
-  screen.
+- Reading the log and the map, choosing the map's zero, the tube's shift, the wind's direction, the
+  background's level on the move, measuring the distance to an area, the wedges, choosing a peak's area,
+  the advice and the screen.
 
 The tests also include hour-long simulated surveys with known leaks, and an eight-hour log of 288,000
 rows through the built program.
