@@ -1,6 +1,8 @@
 import ./drives { Van }
+import ./reading { Methane, Reading }
 import ./samples { at }
 import ./survey { Survey }
+import ./trips { Trip, parked_log, report_of }
 
 type Second = Int where 0 <= it <= 60
 type Meters = Int where 0 <= it <= 500
@@ -31,4 +33,48 @@ test "all the gas in a log is in the report, as a peak or else as a warning" (
   report = summary(app)
   told = ["+28.00", "30.00 ppm"].count(text => report.contains(text))
   expect told == if van.log.contains(",30\n") { 1 } else { 0 }
+}
+
+// Returns the line for a background that got to this level at the row's time and place.
+fn high_line(level: Methane, row: Reading) -> Text {
+  "High background: {ppm(level)} ppm at {clock_time(row.time)}, "
+    + "{row.place.latitude.to_fixed(5)}, {row.place.longitude.to_fixed(5)}. It may be a leak."
+}
+
+test "long plumes that are taken for the background are reported, each within its own 600 m" {
+  log = Trip { length: 5000 }.log((_, east) => match east {
+    1000..=1600 => 10_000
+    3000..=3600 => 6000
+    else => 2000
+  })
+
+  lines = report_of(log)
+  expect lines.size == 3 and lines[0] == "No peaks were found."
+  expect log[100..161].any(row => lines[1] == high_line(10_000, row))
+  expect log[300..361].any(row => lines[2] == high_line(6000, row))
+}
+
+test "gas that a survey starts in is reported, whether the van stays or drives off" {
+  (log, level) = each(
+    (parked_log(600, 40_000), "40.00"),
+    (Trip { length: 3000 }.log((_, east) => if east <= 200 { 10_000 } else { 2000 }), "10.00"),
+  )
+  expect report_of(log) == [
+    "No peaks were found.",
+    "High background: {level} ppm at 00:00:00Z, 51.50000, -0.10000. It may be a leak.",
+  ]
+}
+
+test "a district is high from 3 ppm, and its leaks are still found" {
+  air: Methane = each(2990, 3000, 4500)
+  leak: Methane = air + 2000
+  log = Trip { length: 3000, passes: 2 }.log((_, east) => if east is 1000 | 2000 {
+    leak
+  } else {
+    air
+  })
+
+  areas: List<Text> = ["1 confirmed 2 0 +2.00", "2 confirmed 2 0 +2.00"]
+  high = "High background: {ppm(air)} ppm at 00:00:00Z, 51.50000, -0.10000. It may be a leak."
+  expect report_of(log) == if air == 2990 { areas } else { areas + [high] }
 }
