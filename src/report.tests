@@ -2,7 +2,7 @@ import ./drives { Van }
 import ./reading { Methane, Reading }
 import ./samples { at }
 import ./survey { Survey }
-import ./trips { Trip, parked_log, report_of }
+import ./trips { Trip, parked_log, reading_at, report_of }
 
 type Second = Int where 0 <= it <= 60
 type Meters = Int where 0 <= it <= 500
@@ -77,4 +77,56 @@ test "a district is high from 3 ppm, and its leaks are still found" {
   areas: List<Text> = ["1 confirmed 2 0 +2.00", "2 confirmed 2 0 +2.00"]
   high = "High background: {ppm(air)} ppm at 00:00:00Z, 51.50000, -0.10000. It may be a leak."
   expect report_of(log) == if air == 2990 { areas } else { areas + [high] }
+}
+
+// These are on either side of each threshold.
+table Level  | methane: Methane {
+  clean      | 2000
+  under_end  | 2799
+  at_end     | 2800
+  under_high | 2999
+  high       | 3000
+  under_gas  | 3299
+  gas        | 3300
+  rich       | 40_000
+}
+
+// What happens to the track before a leg of a log.
+table Join | wait: Duration | meters: Int {
+  unbroken | 0s             | 0
+  gap      | 6s             | 0
+  night    | 10h            | 500
+  throw    | 0s             | 300
+  back     | 0s             | -300
+  far_away | 0s             | 60_000
+}
+
+type Rows = Int where 2 <= it <= 70
+
+data Leg { join: Join, rows: Rows, speed: Speed, level: Level }
+
+type Legs = List<Leg> where it.size <= 3
+
+fn log_of(legs: [Leg]) -> List<Reading> {
+  var log = List<Reading>(), elapsed = 0s, east = 0
+  for leg in legs {
+    (elapsed, east) = (elapsed + leg.join.wait, east + leg.join.meters)
+    for _ in 0..leg.rows {
+      log.push(reading_at(elapsed, east, leg.level.methane))
+      (elapsed, east) = (elapsed + 1s, east + leg.speed)
+    }
+  }
+
+  log
+}
+
+test "no survey that used a reading of 3.3 ppm reads as an all-clear" (
+  before: Legs,
+  leg: Leg,
+  after: Legs,
+) {
+  log = log_of(before + [Leg { ..leg, level: each(Level.gas, Level.rich) }] + after)
+  expect report_of(log, each(0s, 3s, 10m)).any(line => {
+    line[0].is_digit() or line.starts_with("High background") or line.starts_with("Couldn't place")
+  })
 }
