@@ -1,10 +1,6 @@
 # Notes
 
 ## Open questions
-1. **Should very high methane always be reported?** A peak is judged only against the background, which
-   can be any level. So 10 ppm for 600 m, or for a survey's first 200 m, or 40 ppm all through a parked
-   log, is reported as no peaks. A ceiling on the background, such as 3 ppm, would catch these, but it
-   would make peaks of a district that really is that high.
 2. **Should the survey recover when the log's clock jumps ahead and comes back?** Two rows with next
    year's date make every later row skipped, with a warning, until they're deleted from the log and the
    program is restarted. It could instead take rows whose times no earlier stretch covered, but a copy
@@ -50,6 +46,9 @@
   van has gone that far. A parked van follows only a slow drift of clean air, and a break of over 30
   minutes starts it afresh, unless the van is still at its spot in raised air.
 - Once a parked van has met a peak, the background stays as it is until the van moves on.
+- A high stretch begins when the background, settled or not, is 3 ppm or more, and ends when it's under
+  2.8 ppm. The report gives each, oldest first, with its highest background, and when and where the air
+  that first brought it there was taken in. The screen shows the latest, even after it has ended.
 - A peak is 10% over the background, and is placed at its strongest sample. It ends when the van has
   moved on twice in air that's under 5% over, or has done so once and is 65 m from both that sample and
   its last whiff. A rise that the background catches up with isn't a peak.

@@ -4,6 +4,7 @@ import unicode
 import ./app { App, Skipped }
 import ./area { Area, Outcome }
 import ./geometry { Place, cell_size }
+import ./stretches { Mark }
 import ./survey { UnplacedGas }
 
 pub fn ppm(ppb: Int) -> Text { (F64(ppb) / 1000.0).to_fixed(2) }
@@ -45,6 +46,11 @@ fn unplaced_readings(gas: UnplacedGas) -> Text {
     + "The most was {ppm(gas.highest)} ppm, at {clock_time(gas.time)}."
 }
 
+pub fn high_stretch(top: Mark) -> Text {
+  "High background: {ppm(top.level)} ppm at {clock_time(top.time)}, "
+    + "{top.place.latitude.to_fixed(5)}, {top.place.longitude.to_fixed(5)}. It may be a leak."
+}
+
 // Returns a line for each way in which the areas leave out some of the log.
 pub fn omissions(app: App) -> List<Text> {
   var lines = List<Text>()
@@ -81,6 +87,7 @@ pub fn summary(app: App) -> Text {
     "No peaks were found.\n"
   }
 
+  for top in app.survey.stretches.tops { text.add("{high_stretch(top)}\n") }
   for line in omissions(app) { text.add("{line}\n") }
   if app.trouble is some(trouble) { text.add("{trouble}\n") }
   text

@@ -130,3 +130,18 @@ test "no survey that used a reading of 3.3 ppm reads as an all-clear" (
     line[0].is_digit() or line.starts_with("High background") or line.starts_with("Couldn't place")
   })
 }
+
+test "a high stretch ends only under 2.8 ppm, and is placed where its highest air was taken in" {
+  dip: Methane = each(2799, 2800)
+  log = Trip { length: 3300, step: 11 }.log((_, east) => match east {
+    0..=1099 => 3000
+    1100..=2199 => dip
+    else => 3050
+  })
+
+  // Row 230 is the 31st with 3.05 ppm, so it tips the median of 61.
+  delay = each(0, 3)
+  last = high_line(3050, log[230 - delay])
+  expected: List<Text> = if dip == 2799 { [high_line(3000, log[0]), last] } else { [last] }
+  expect report_of(log, 1s * delay)[1..] == expected
+}

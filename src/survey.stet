@@ -5,6 +5,7 @@ import ./evidence { Evidence }
 import ./geometry { Place, Point }
 import ./motion { Motion }
 import ./reading { Methane, Reading }
+import ./stretches { Mark, Stretches }
 import ./tube { Delay, Fix, Sample, Tube }
 
 // The chart keeps a bar for each of this many seconds, which is wider than any terminal.
@@ -30,6 +31,7 @@ pub type Survey {
   tube: Tube,
   motion: Motion? = none,
   pub readonly evidence: Evidence = Evidence.new(),
+  pub readonly stretches: Stretches = Stretches.new(),
   pub readonly latest: Reading? = none,
   pub readonly trail: List<Stride> = [],
   pub readonly bars: Deque<Bar> = Deque(),
@@ -104,10 +106,17 @@ fn Survey.note_unplaced(edit self, time: Moment, methane: Methane) {
 fn Survey.add_samples(edit self, samples: [Sample]) {
   for sample in samples {
     @evidence.add(sample)
+    @note_background(sample)
     if sample.progress is not :same_spot {
       @trail.push(Stride { end: sample.position, is_joined: sample.progress is :moved_on })
     }
   }
+}
+
+fn Survey.note_background(edit self, sample: Sample) {
+  level = @evidence.background?.level else panic("any sample starts a background")
+  place = sample.position.on_globe(@origin else panic("a sample comes from a reading"))
+  @stretches.add(Mark { level, time: sample.time, place })
 }
 
 fn Survey.chart(edit self, reading: Reading) {

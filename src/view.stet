@@ -8,7 +8,7 @@ import ./chart
 import ./geometry { Point }
 import ./help
 import ./palette { advised, alarm, muted }
-import ./report { clock_time, omissions, ppm }
+import ./report { clock_time, high_stretch, omissions, ppm }
 import ./street_view
 import ./wind { Wind }
 
@@ -35,6 +35,7 @@ pub fn show(edit app: App) {
 
   ui.canvas(height: :fixed(3), (edit frame) => chart.draw(edit frame, app.survey.bars))
   show_advice(app)
+  if app.survey.stretches.tops.last() is some(top) { ui.label(high_stretch(top), style: alarm) }
   if warning(app) is some(text) { ui.label(text, style: alarm) }
   for line in omissions(app) { ui.label(line, style: alarm) }
   handle_keys(edit app)

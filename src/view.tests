@@ -4,6 +4,7 @@ import ./logfile { Row }
 import ./queues { Route, leak_a, leak_b }
 import ./samples { at }
 import ./streets { Street }
+import ./trips { Trip, app_after, parked_log }
 
 const up = "\x1b[A"
 const down = "\x1b[B"
@@ -148,4 +149,34 @@ test "no warning hides the skipped rows" (has_trouble: Bool, is_silent: Bool, is
   expect screen.contains("Skipped 1 row. Line 7: its time isn't after the rows before it.")
   expect ["Stalled", "No new readings", "aren't being placed"].any(text => screen.contains(text))
     == (has_trouble or is_silent or is_unplaced)
+}
+
+test "a van that's parked in gas is told so, beside the other warnings" {
+  var app = app_after(parked_log(each(2, 600), 40_000))
+  app.add_row(Row { line: 7, content: :damaged(:no_fix) })
+  app.silence = 6s
+  screen = screen_after(edit app, "")
+  expect screen.contains(
+    "High background: 40.00 ppm at 00:00:00Z, 51.50000, -0.10000. It may be a leak."
+  )
+  expect screen.contains("Skipped 1 row.") and screen.contains("No new readings for 6 s.")
+}
+
+test "the screen has the latest high stretch, from the moment that it begins" {
+  log = Trip { length: 4500, step: 30 }.log((_, east) => match east {
+    0..=100 => 10_000
+    2000..=3200 => 6000
+    else => 2000
+  })
+
+  var app = app_after([]), latest = 0
+  for reading in log {
+    app.add_reading(reading)
+    if app.survey.evidence.background?.level is some(level) and level >= 3000 { latest = level }
+    screen = screen_after(edit app, "")
+    expect screen.count("High background") == 1
+      and screen.contains("High background: {ppm(latest)} ppm")
+  }
+
+  expect latest == 6000 and app.survey.evidence.background?.level == 2000
 }
