@@ -69,7 +69,8 @@
   air from the new track, and the screen says so. A track that starts with a jump of over 40 m is
   dropped unless it lasts 20 s.
 - Readings that can't be placed, and are 10% over the background, make no peak. They're counted on the
-  screen and in the report, with the highest and its time.
+  screen and in the report, with the highest and its time. Until there's a background, one of 3.3 ppm
+  or more always counts.
 - A pass ends within 20 s of a break or a sudden swerve in the track only if the van has been clear of
   the area for 20 s with no break, or is leaving a spot within 15 m of where it just was. Otherwise, a
   moving van's fixes are taken as they come unless they jump.

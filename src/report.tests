@@ -145,3 +145,11 @@ test "a high stretch ends only under 2.8 ppm, and is placed where its highest ai
   expected: List<Text> = if dip == 2799 { [high_line(3000, log[0]), last] } else { [last] }
   expect report_of(log, 1s * delay)[1..] == expected
 }
+
+test "with no background, every unplaced reading of 3.3 ppm is gas" {
+  expect report_of(parked_log(5, 3299), 10m) == ["No peaks were found."]
+  expect report_of(parked_log(5, 3300), 10m) == [
+    "No peaks were found.",
+    "Couldn't place 5 readings with gas. The most was 3.30 ppm, at 00:00:00Z.",
+  ]
+}

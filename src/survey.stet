@@ -5,7 +5,7 @@ import ./evidence { Evidence }
 import ./geometry { Place, Point }
 import ./motion { Motion }
 import ./reading { Methane, Reading }
-import ./stretches { Mark, Stretches }
+import ./stretches { Mark, Stretches, high_level }
 import ./tube { Delay, Fix, Sample, Tube }
 
 // The chart keeps a bar for each of this many seconds, which is wider than any terminal.
@@ -93,14 +93,20 @@ fn Survey.note_dropped(edit self) {
 }
 
 fn Survey.note_unplaced(edit self, time: Moment, methane: Methane) {
-  // If no air has been placed, the cleanest on the chart stands in for the background.
-  level = @evidence.background?.level else @bars.map(bar => bar.methane).min() else return
+  level = @evidence.background?.level else @stand_in_level()
   if methane < peak_level(level) { return }
 
   var gas = @unplaced_gas else UnplacedGas { count: 0, highest: methane, time }
   gas.count += 1
   if methane > gas.highest { (gas.highest, gas.time) = (methane, time) }
   @unplaced_gas = gas
+}
+
+// If no air has been placed, the cleanest on the chart stands in for the background. No high
+// stretch tells the crew of that level, so it's never taken to be above where one would begin.
+fn Survey.stand_in_level(self) -> Methane {
+  cleanest = @bars.map(bar => bar.methane).min() else return high_level
+  min(cleanest, high_level)
 }
 
 fn Survey.add_samples(edit self, samples: [Sample]) {
