@@ -34,6 +34,8 @@
 8. Two plumes with 80 m of clean air between them are two peaks, however the van stops and starts.
 9. Ground that the van really covers counts, however slowly or haltingly: for ending a plume, ending a
    pass and following the background. A plume is listed once the van has been 100 m past it for 30 s.
+10. A survey that used a reading of 3.3 ppm or more never reads as an all-clear: it reports an area, a
+    high stretch, or gas that couldn't be placed.
 
 ## Other rules
 - A driving van moves on every 10 m. One that has stopped is standing still until it's 40 m from its
@@ -87,6 +89,7 @@
   its top, and one that can't be read is tried again, with a warning.
 - The advice is for the nearest suspect area that a mapped street can settle, or failing that, the
   nearest that one is partly downwind of, and then the nearest of all.
-- Until the van has driven or met gas, a reading that's over 50 km from the map's zero starts the survey
-  afresh there.
+- Until the van has driven or met a plume, a reading that's over 50 km from the map's zero starts the
+  survey afresh there. High stretches and unplaced gas are kept, and readings that were still in doubt
+  count as unplaced. Neither this nor a break in the log ends a high stretch.
 - Times are shown in UTC.

@@ -205,6 +205,12 @@ test "a first fix or a street that's far away doesn't make a quick turn a second
   expect survey_of(first_rows + rows_with_turn(110), 3s, map).passes() == [[:peak]]
 }
 
+test "nor does a first fix that's far away in high air" {
+  rows = cold_start(Place { latitude: 24.8, longitude: 121.0 }, each(2, 10)) + rows_with_turn(110)
+  ten_times_as_much = rows.map(row => "{row}0")
+  expect survey_of(ten_times_as_much, 3s).passes() == [[:peak]]
+}
+
 type Latitude = Int where -90 <= it <= 90
 type Longitude = Int where -180 <= it <= 180
 

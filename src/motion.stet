@@ -93,6 +93,11 @@ pub fn Motion.is_thrown(self) -> Bool { @throw_start() is not none }
 // Returns the samples that have turned out to have no place, since the last call.
 pub fn Motion.take_dropped(edit self) -> List<Sample> { replace(edit @dropped, []) }
 
+// Gives up on placing the samples that are still in doubt.
+pub fn Motion.drop_held(edit self) {
+  for step in replace(edit @held, []) { @dropped.push(step.sample) }
+}
+
 // Returns the samples that are still in doubt when the survey ends. Their air counts, but not
 // their strides, unless those have made a long move.
 pub fn Motion.finish(edit self) -> List<Sample> {

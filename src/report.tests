@@ -153,3 +153,16 @@ test "with no background, every unplaced reading of 3.3 ppm is gas" {
     "Couldn't place 5 readings with gas. The most was 3.30 ppm, at 00:00:00Z.",
   ]
 }
+
+test "a survey that starts afresh far away keeps the gas that it had met" {
+  parked = Leg { join: :unbroken, rows: 2, speed: 0, level: :clean }
+  far_away = Leg { ..parked, join: :far_away }
+  unplaced = "Couldn't place 2 readings with gas. The most was 40.00 ppm"
+
+  log = log_of([Leg { ..parked, level: :rich }, far_away])
+  expect report_of(log)[1..] == [high_line(40_000, log[0])]
+  expect report_of(log, 3s)[1..] == ["{unplaced}, at 00:00:00Z."]
+
+  in_doubt = log_of([parked, Leg { ..parked, join: :throw, level: :rich }, far_away])
+  expect report_of(in_doubt)[1..] == ["{unplaced}, at 00:00:02Z."]
+}

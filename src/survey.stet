@@ -48,7 +48,7 @@ pub fn Survey.van(self) -> Fix? { @tube.van() }
 
 // Fails, and changes nothing, if the reading is out of order.
 pub fn Survey.add(edit self, reading: Reading) {
-  if @starts_afresh_at(reading) { self = Survey.new(none, @tube.delay) }
+  if @starts_afresh_at(reading) { @start_afresh() }
 
   origin = @origin else reading.place
   placed = @tube.add(reading, reading.place.on_map(origin))
@@ -68,15 +68,25 @@ pub fn Survey.add(edit self, reading: Reading) {
 }
 
 // A street map may begin in another region, and a GPS may start where it was last used. So the zero
-// follows the van until it has driven or met gas.
+// follows the van until it has driven or met a plume.
 fn Survey.starts_afresh_at(self, reading: Reading) -> Bool {
   @origin is some(origin)
     and reading.place.on_map(origin).length() > max_start_distance
     and not (@latest is some(last) and reading.time <= last.time)
     and not @trail.any(stride => stride.is_joined)
     and @evidence.peaks.is_empty()
-    and @unplaced_gas is none
     and not @evidence.detector.is_in_plume()
+}
+
+// Forgets the map, but not the gas that the crew has to be told of.
+fn Survey.start_afresh(edit self) {
+  if edit @motion is some(motion) { motion.drop_held() }
+  @note_dropped()
+  self = Survey {
+    ..Survey.new(none, @tube.delay),
+    stretches: @stretches,
+    unplaced_gas: @unplaced_gas,
+  }
 }
 
 pub fn Survey.note_skipped_row(edit self) { @tube.note_skipped_row() }
