@@ -1,6 +1,7 @@
 // Passes whose readings are too far apart to show that there was no plume between them.
 import ./reading { Methane, Reading }
-import ./trips { Trip, report_of }
+import ./samples { at, wind_from }
+import ./trips { Trip, app_after, reading_at, report_of }
 
 const spoiled: List<Text> = [
   "1 suspect 1 0 +1.50",
@@ -32,4 +33,74 @@ test "peaks count however far apart the rows are" {
 test "an absent row spoils a pass only where it's downwind of the area" {
   (absent, expected) = each((660, spoiled), (990, written_off))
   expect report_of(Trip { passes: 3, step: 11 }.log_without([absent])) == expected
+}
+
+// Whether a step of just 15 m is over the limit depends on how its ends are rounded.
+type Step = Int where 5 <= it <= 30 and it != 15
+type Street = Int where 580 <= it <= 740
+type Absences = List<Street> where it.size <= 3
+type Width = Int where 16 <= it <= 30
+type Slant = Int where -60 <= it <= 60
+type Seconds = Int where 0 <= it <= 4
+
+// A pass lacks the first row from each of these places on.
+data Pass { step: Step, absent: Absences }
+
+// Returns the meters east of its rows, on the way back from 1,320 m.
+fn Pass.rows(self) -> List<Int> {
+  List
+    .filled_by(1320 / @step, count => 1320 - @step * count)
+    .filter(east => { not @absent.any(place => place <= east < place + @step) })
+}
+
+// Drives out through a puff at 660 m, and makes this pass on the way back.
+fn Pass.log(self, bearing: Int, delay: Int, air: fn(Int) -> Methane) -> List<Reading> {
+  out = List.filled_by(120, count => 11 * count)
+  in_tube = List<Methane>.filled(delay, 2000)
+  logged = in_tube + out.map(east => Trip {}.air(1, east)) + @rows().map(east => air(east))
+  var log = List<Reading>()
+  for second, east in out + @rows() {
+    log.push(Reading { ..reading_at(1s * second, east, logged[second]), wind_from: F64(bearing) })
+  }
+
+  log
+}
+
+test "no pass weakens a leak whose plume is over 15 m wide" (
+  pass: Pass,
+  width: Width,
+  delay: Seconds,
+) {
+  west = 660 - width / 2
+  log = pass.log(0, delay, east => if west <= east <= west + width { 3500 } else { 2000 })
+  expect app_after(log, 1s * delay).area(1).clean_passes() == 0
+}
+
+test "a pass in clean air is spoiled just when a step of over 15 m has an end downwind" (
+  pass: Pass,
+  slant: Slant,
+  delay: Seconds,
+) {
+  bearing = slant.floor_mod(360)
+  log = pass.log(bearing, delay, _ => 2000)
+  footprint = app_after(log, 1s * delay).area(1).footprint
+
+  rows = pass.rows()
+  upwind = rows.map(east => footprint.upwind_of(at(east, 0), wind_from(bearing)))
+  has_long_step = List.filled_by(rows.size - 1, index => index).any(index => {
+    rows[index] - rows[index + 1] > 15 and not (upwind[index] + upwind[index + 1]).is_empty()
+  })
+
+  expected: List<Text> = if not footprint.is_mostly_in(Set.of(upwind.flat_map(cells => cells))) {
+    ["1 suspect 1 0 +1.50"]
+  } else if has_long_step {
+    [
+      "1 suspect 1 0 +1.50",
+      "Readings over 15 m apart spoiled 1 pass. Drive slower, or log more often.",
+    ]
+  } else {
+    ["1 suspect 1 1 +1.50"]
+  }
+
+  expect report_of(log, 1s * delay) == expected
 }
