@@ -5,10 +5,6 @@
    year's date make every later row skipped, with a warning, until they're deleted from the log and the
    program is restarted. It could instead take rows whose times no earlier stretch covered, but a copy
    of a stretch with its times shifted back would then count as a second pass.
-3. **How far apart may the readings of a clean pass be?** Rows that are just absent spoil a pass only
-   after 5 s, though a damaged one does after 10 m. With a row every 2 s at 11 m/s, a leak whose plume
-   was 12 m wide was put down to a vehicle in 19 of 200 simulated surveys of three passes. A limit, such
-   as 15 m, would stop that, but such a logger could then rule out no vehicle.
 4. **May a peak confirm an area just after the track has swerved?** It does, so a GPS that slides 240 m
    back over 5 s can confirm an area on one drive. Refusing would also refuse real peaks that come within
    20 s of a corner or a U-turn. Likewise, a parked van's GPS that slides 100 m off for 25 s makes two
@@ -36,6 +32,7 @@
    pass and following the background. A plume is listed once the van has been 100 m past it for 30 s.
 10. A survey that used a reading of 3.3 ppm or more never reads as an all-clear: it reports an area, a
     high stretch, or gas that couldn't be placed.
+11. A pass never weakens an area if its readings downwind of it were over 15 m apart.
 
 ## Other rules
 - A driving van moves on every 10 m. One that has stopped is standing still until it's 40 m from its
@@ -67,6 +64,9 @@
 - A pass isn't clean if air from the area was 5% over the background, if the background was in doubt (in
   the first 80 m, or with air 10% under it), or if the log had a gap, or a damaged row with over 10 m
   between the rows around it. Passes from before an area's first peak don't count.
+- Nor is a pass clean if two successive readings were taken in over 15 m apart, and either was downwind
+  of any of the area's likely ground. Its peaks count all the same. If it would otherwise have been
+  clean, it's marked `?`, and counted on the screen and in the report, once for each area.
 - After a gap of over 5 s, or a GPS jump faster than 40 m/s, readings aren't placed until the tube holds
   air from the new track, and the screen says so. A track that starts with a jump of over 40 m is
   dropped unless it lasts 20 s.

@@ -19,7 +19,8 @@ const time_to_be_sure = 20s
 const sure_distance = 130.0
 
 // A pass is `unclear` if air from the area was raised but made no peak for it, or wasn't measured.
-pub type Outcome = peak | clean | not_downwind | unclear
+// It's `sparse` if it would have been clean, had its samples been closer together.
+pub type Outcome = peak | clean | not_downwind | unclear | sparse
 
 // The screen lists areas in this order.
 pub type Status = confirmed | intermittent | suspect | vehicle
@@ -39,6 +40,7 @@ pub fn status_after(peak_passes: Int, clean_passes: Int) -> Status {
 pub data Visit {
   has_peak: Bool = false,
   is_unclear: Bool = false,
+  is_sparse: Bool = false,
   // Since when the van has been clear of the area, with no break in its track.
   clear_since: Moment? = none,
   // The cells that this pass's wedges have voted for.
@@ -77,6 +79,8 @@ pub fn Area.peak_passes(self) -> Int {
 }
 
 pub fn Area.clean_passes(self) -> Int { @finished.count(outcome => outcome == :clean) }
+
+pub fn Area.sparse_passes(self) -> Int { @finished.count(outcome => outcome == :sparse) }
 
 pub fn Area.status(self) -> Status {
   claim (result is :confirmed) == (@peak_passes() >= 2 and @peak_passes() > @clean_passes())
@@ -168,6 +172,10 @@ pub fn Area.observe(edit self, sample: Sample, air: Air) {
   } else if not downwind_of.is_empty() {
     visit.is_unclear = true
   }
+
+  if sample.leap is some(leap) and @footprint.is_upwind_of_either_end(leap) {
+    visit.is_sparse = true
+  }
 }
 
 // Ends the pass that's under way, if the van has driven clear of the area.
@@ -209,5 +217,6 @@ pub fn Area.end_pass_if_clear(edit self, sample: Sample) {
 fn Visit.outcome(self, footprint: Footprint) -> Outcome {
   if @has_peak { return :peak }
   if @is_unclear { return :unclear }
-  if footprint.is_mostly_in(@swept) { :clean } else { :not_downwind }
+  if not footprint.is_mostly_in(@swept) { return :not_downwind }
+  if @is_sparse { :sparse } else { :clean }
 }

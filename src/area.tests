@@ -1,5 +1,5 @@
 import ./samples { at, sample_at, wind_from }
-import ./tube { Progress }
+import ./tube { Fix, Leap, Progress }
 import ./wind { Wedge, Wind }
 
 // The van drives east along a street, and the area lies to the north of it.
@@ -133,4 +133,23 @@ test "a swerving van has to stay clear for twenty seconds, and a return or a bre
   }
 
   expect area.finished == [:peak]
+}
+
+test "a leap spoils a pass that's otherwise clean, if either end was downwind in its own wind" {
+  (before, after, air, outcome) = each(
+    (wind_from(0), Wind.calm, Air.clean, Outcome.sparse),
+    (Wind.calm, wind_from(0), Air.clean, Outcome.sparse),
+    (Wind.calm, Wind.calm, Air.clean, Outcome.clean),
+    (Wind.calm, wind_from(0), Air.raised, Outcome.unclear),
+  )
+  sample = Sample { ..sample_at(2, 2000), wind: after }
+  leap = Leap {
+    from: Fix { time: Moment.epoch(), position: at(0, 0), wind: before },
+    to: Fix { time: sample.time, position: sample.position, wind: after },
+  }
+
+  var area = suspect()
+  area.observe(Sample { ..sample, leap }, air)
+  area.drive(-50, 200, wind_from(0))
+  expect area.finished == [:peak, outcome]
 }

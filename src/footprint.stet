@@ -1,6 +1,7 @@
 // The ground that an area's wedges have covered, and the part of it where the source most likely
 // is.
 import ./geometry { Bounds, Cell, Point }
+import ./tube { Leap }
 import ./wind { Wind }
 
 pub type Footprint {
@@ -59,6 +60,10 @@ pub fn Footprint.radius(self) -> F64 {
 // Returns the likely cells that a van at `position` is downwind of.
 pub fn Footprint.upwind_of(self, position: Point, wind: Wind) -> List<Cell> {
   @likely.filter(cell => wind.carries(cell.center(), position))
+}
+
+pub fn Footprint.is_upwind_of_either_end(self, leap: Leap) -> Bool {
+  [leap.from, leap.to].any(end => not @upwind_of(end.position, end.wind).is_empty())
 }
 
 // Says whether these cells take in at least three quarters of the likely ones.

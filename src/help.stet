@@ -31,6 +31,7 @@ table outcome_meaning(outcome: Outcome) -> Str {
   :clean        => "a clean pass downwind, which weakens the area"
   :not_downwind => "a pass that wasn't downwind, which says nothing"
   :unclear      => "a pass with a whiff or a gap, which says nothing"
+  :sparse       => "a pass with readings too far apart, which says nothing"
 }
 
 fn show_keys(keys: [(Str, Str)]) {

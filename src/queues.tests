@@ -6,7 +6,7 @@ import ./drives
 import ./geometry { Point }
 import ./gps { City, Gps }
 import ./reading { Methane, Reading }
-import ./samples { at }
+import ./samples { at, wind_from }
 import ./survey { Survey }
 
 // The methane is this high for `reach` meters each way.
@@ -351,20 +351,40 @@ test "no stray at a queue's stops holds a pass open" (hop: ShortHop, stray: Stra
   expect turn_confirms(hop, stray)
 }
 
-test "in any traffic, a pass in clean air misses none of it" (traffic: Traffic) {
+// Says whether a pass in clean air counts, unless it has a step of over 15 m downwind of the area.
+fn judges_clean_air(traffic: Traffic) -> Bool {
   var route = approach(0)
   route.go(leak_a.east + 300.0, 10.0)
   first_pass = route.places.size
   route.creep(leak_a.east - 100.0, traffic.moves)
   route.go(0.0, 11.0)
 
-  var survey = Survey.new(drives.origin, 0s)
+  var survey = Survey.new(drives.origin, 0s), track = List<Point>()
   for second, fix in traffic.fixes(route) {
     survey.breathe(fix, methane_at(if second < first_pass { [leak_a] } else { [] }, fix.east))
+    track.push(survey.van()?.position else panic("it has had a reading"))
+  }
+
+  area = survey.evidence.areas[0]
+  is_downwind = track.map(fix => not area.footprint.upwind_of(fix, wind_from(0)).is_empty())
+  has_long_step = any second in first_pass..track.size {
+    track[second].distance_to(track[second - 1]) > 15.0
+      and (is_downwind[second] or is_downwind[second - 1])
   }
 
   // A fast van may step over some of the area's ground.
-  expect survey.evidence.areas[0].finished is [:peak, :clean | :not_downwind]
+  area.finished == [:peak, if has_long_step { :sparse } else { :clean }]
+    or area.finished == [:peak, :not_downwind]
+}
+
+test "in any traffic, a pass in clean air misses none of it" (traffic: Traffic) {
+  expect judges_clean_air(traffic)
+}
+
+test "a long step spoils a pass, though it ends at a spot's edge and its air is placed further back" {
+  dash = Move { meters: 16, gear: :dash, wait: 16 }
+  moves: Moves = [dash, dash, Move { meters: 15, gear: :slow, wait: 7 }]
+  expect judges_clean_air(Traffic { moves, wander: 2, memory: 5, seed: 5 })
 }
 
 // That takes 31 strides, and a van at 15 m/s may make one of nearly 25 m.

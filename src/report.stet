@@ -6,6 +6,7 @@ import ./area { Area, Outcome }
 import ./geometry { Place, cell_size }
 import ./stretches { Mark }
 import ./survey { UnplacedGas }
+import ./tube { max_spacing }
 
 pub fn ppm(ppb: Int) -> Text { (F64(ppb) / 1000.0).to_fixed(2) }
 
@@ -19,6 +20,7 @@ pub table outcome_mark(outcome: Outcome) -> Str {
   :clean        => "○"
   :not_downwind => "·"
   :unclear      => "?"
+  :sparse       => "?"
 }
 
 // Returns a mark for each pass, oldest first.
@@ -46,6 +48,11 @@ fn unplaced_readings(gas: UnplacedGas) -> Text {
     + "The most was {ppm(gas.highest)} ppm, at {clock_time(gas.time)}."
 }
 
+fn spoiled_passes(count: Int) -> Text {
+  "Readings over {max_spacing} m apart spoiled {count.with_noun("pass", "passes")}. "
+    + "Drive slower, or log more often."
+}
+
 pub fn high_stretch(top: Mark) -> Text {
   "High background: {ppm(top.level)} ppm at {clock_time(top.time)}, "
     + "{top.place.latitude.to_fixed(5)}, {top.place.longitude.to_fixed(5)}. It may be a leak."
@@ -56,6 +63,9 @@ pub fn omissions(app: App) -> List<Text> {
   var lines = List<Text>()
   if app.skipped is some(skipped) { lines.push(skipped_rows(skipped)) }
   if app.survey.unplaced_gas is some(gas) { lines.push(unplaced_readings(gas)) }
+
+  sparse = app.survey.evidence.areas.sum(area => area.sparse_passes())
+  if sparse > 0 { lines.push(spoiled_passes(sparse)) }
   lines
 }
 

@@ -1,4 +1,6 @@
 // Passes whose readings are too far apart to show that there was no plume between them.
+import ./drives { origin }
+import ./geometry { Point }
 import ./reading { Methane, Reading }
 import ./samples { at, wind_from }
 import ./trips { Trip, app_after, reading_at, report_of }
@@ -35,32 +37,43 @@ test "an absent row spoils a pass only where it's downwind of the area" {
   expect report_of(Trip { passes: 3, step: 11 }.log_without([absent])) == expected
 }
 
-// Whether a step of just 15 m is over the limit depends on how its ends are rounded.
-type Step = Int where 5 <= it <= 30 and it != 15
+// The drawn street's meters are a hair short, so that rounding can't take 15 of them over 15 m.
+fn spot(east: Int) -> Point { at(east, 0).times(0.99999) }
+
+type Step = Int where 5 <= it <= 30
 type Street = Int where 580 <= it <= 740
 type Absences = List<Street> where it.size <= 3
 type Width = Int where 16 <= it <= 30
 type Slant = Int where -60 <= it <= 60
 type Seconds = Int where 0 <= it <= 4
 
-// A pass lacks the first row from each of these places on.
+// A pass lacks the row for the first air from each of these places on.
 data Pass { step: Step, absent: Absences }
 
-// Returns the meters east of its rows, on the way back from 1,320 m.
-fn Pass.rows(self) -> List<Int> {
-  List
-    .filled_by(1320 / @step, count => 1320 - @step * count)
-    .filter(east => { not @absent.any(place => place <= east < place + @step) })
+// Returns the van's meters east at each second, on the way back from 1,320 m. It goes on until it
+// has been clear of the area for 20 s, so that the pass is sure to end.
+fn Pass.track(self) -> List<Int> { List.filled_by(1800 / @step, count => 1320 - @step * count) }
+
+fn Pass.has_row_for(self, east: Int) -> Bool {
+  not @absent.any(place => place <= east < place + @step)
 }
 
 // Drives out through a puff at 660 m, and makes this pass on the way back.
 fn Pass.log(self, bearing: Int, delay: Int, air: fn(Int) -> Methane) -> List<Reading> {
   out = List.filled_by(120, count => 11 * count)
-  in_tube = List<Methane>.filled(delay, 2000)
-  logged = in_tube + out.map(east => Trip {}.air(1, east)) + @rows().map(east => air(east))
-  var log = List<Reading>()
-  for second, east in out + @rows() {
-    log.push(Reading { ..reading_at(1s * second, east, logged[second]), wind_from: F64(bearing) })
+  var logged = List<Methane?>.filled(delay, 2000), log = List<Reading>()
+  for east in out { logged.push(Trip {}.air(1, east)) }
+  for east in @track() {
+    logged.push(if @has_row_for(east) { air(east) } else { none })
+  }
+
+  for second, east in out + @track() {
+    methane = logged[second] else continue
+    log.push(Reading {
+      ..reading_at(1s * second, east, methane),
+      place: spot(east).on_globe(origin),
+      wind_from: F64(bearing),
+    })
   }
 
   log
@@ -85,11 +98,11 @@ test "a pass in clean air is spoiled just when a step of over 15 m has an end do
   log = pass.log(bearing, delay, _ => 2000)
   footprint = app_after(log, 1s * delay).area(1).footprint
 
-  rows = pass.rows()
-  upwind = rows.map(east => footprint.upwind_of(at(east, 0), wind_from(bearing)))
-  has_long_step = List.filled_by(rows.size - 1, index => index).any(index => {
+  rows = pass.track().filter(east => pass.has_row_for(east))
+  upwind = rows.map(east => footprint.upwind_of(spot(east), wind_from(bearing)))
+  has_long_step = any index in 0..rows.size - 1 {
     rows[index] - rows[index + 1] > 15 and not (upwind[index] + upwind[index + 1]).is_empty()
-  })
+  }
 
   expected: List<Text> = if not footprint.is_mostly_in(Set.of(upwind.flat_map(cells => cells))) {
     ["1 suspect 1 0 +1.50"]

@@ -17,6 +17,9 @@ pub const gps_error = 15.0
 // city's can say so of a parked van, so motion.stet has the last word.
 pub const stride = 10.0
 
+// A plume could lie unseen between readings that were taken in more than this many meters apart.
+pub const max_spacing = 15.0
+
 // The track picks up again in one of two ways, and some air was missed in both.
 pub table Progress | is_standing: Bool | is_after_break: Bool {
   same_spot        | true              | false
@@ -39,12 +42,17 @@ pub data Sample {
   is_shaky: Bool = false,
   // A row was lost since the last sample, over ground that's wide enough to hide a plume.
   is_after_hole: Bool = false,
+  // The leap that led here, as the log has it. It stays so if the sample's position is corrected.
+  leap: Leap? = none,
   // The strides that this move stands for besides its own, which were made while the van was taken
   // to be standing.
   extra_strides: Int = 0,
 }
 
 pub data Fix { time: Moment, position: Point, wind: Wind }
+
+// Where two successive readings were taken in, if that was too far apart.
+pub data Leap { from: Fix, to: Fix }
 
 pub type Tube {
   pub readonly delay: Delay,
@@ -77,6 +85,7 @@ pub fn Tube.add(edit self, reading: Reading, position: Point) -> Sample? {
 
   inlet = try @rewind_to(reading.time - @delay)
   progress = @track_progress(inlet.position)
+  leap = @leap_to(inlet)
   Sample {
     time: inlet.time,
     position: inlet.position,
@@ -84,6 +93,7 @@ pub fn Tube.add(edit self, reading: Reading, position: Point) -> Sample? {
     methane: reading.methane,
     progress,
     is_after_hole: @track_holes(inlet),
+    leap,
   }
 }
 
@@ -132,6 +142,15 @@ fn Tube.track_progress(edit self, position: Point) -> Progress {
 
   (@last_stride, @has_gap) = (position, false)
   progress
+}
+
+fn Tube.leap_to(self, inlet: Fix) -> Leap? {
+  last = try @last_inlet
+  if inlet.position.distance_to(last.position) > max_spacing {
+    Leap { from: last, to: inlet }
+  } else {
+    none
+  }
 }
 
 // A skipped row took a reading's place if the next one is late. A repeated row doesn't.

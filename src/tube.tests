@@ -83,3 +83,14 @@ test "a skipped row leaves a hole only if the van drove over ten meters without 
   expect tube.log(second, east)?.is_after_hole == is_hole
   expect tube.log(second + 2, east + 22)?.is_after_hole == false
 }
+
+test "a leap is over 15 m at the inlet, however the van has moved since" {
+  var tube = Tube.new(2s), leaps = List<(F64, F64)>()
+  for second, east in [0, 15, 31, 31, 31, 60] {
+    if tube.log(second, east)?.leap is some(leap) {
+      leaps.push((leap.from.position.east, leap.to.position.east))
+    }
+  }
+
+  expect leaps == [(15.0, 31.0)]
+}

@@ -180,3 +180,14 @@ test "the screen has the latest high stretch, from the moment that it begins" {
 
   expect latest == 6000 and app.survey.evidence.background?.level == 2000
 }
+
+test "the passes that were spoiled by their spacing are counted, for each area" {
+  trip = Trip { passes: 3, step: 22, interval: 2s }
+  var app =
+    app_after(trip.log((pass, east) => if pass == 1 and east is 440 | 880 { 3500 } else { 2000 }))
+  screen = screen_after(edit app, "")
+  expect screen.contains("?1    suspect      ●??") and screen.contains("?2    suspect      ●??")
+  expect screen.contains(
+    "Readings over 15 m apart spoiled 4 passes. Drive slower, or log more often."
+  )
+}
