@@ -1,10 +1,6 @@
 # Notes
 
 ## Open questions
-2. **Should the survey recover when the log's clock jumps ahead and comes back?** Two rows with next
-   year's date make every later row skipped, with a warning, until they're deleted from the log and the
-   program is restarted. It could instead take rows whose times no earlier stretch covered, but a copy
-   of a stretch with its times shifted back would then count as a second pass.
 4. **May a peak confirm an area just after the track has swerved?** It does, so a GPS that slides 240 m
    back over 5 s can confirm an area on one drive. Refusing would also refuse real peaks that come within
    20 s of a corner or a U-turn. Likewise, a parked van's GPS that slides 100 m off for 25 s makes two
@@ -83,6 +79,9 @@
 - A row is skipped and counted if a value is missing or out of range, if its position is 0, 0, if its
   methane is under 1 ppm, or if its time isn't after the rows before it. So is one with a gap or a jump
   on both sides.
+- If a row is skipped because its time isn't after the rows before it, and that time is strictly inside a
+  gap of over a minute between two rows that were used, the screen and the report name the later one's
+  line. Of several such jumps, only the earliest in the log is named.
 - While a live log is still being caught up on, the screen and the report say so.
 - A second header counts as a skipped row, and the rows after it are read by its columns.
 - A live log's row counts once its line has ended. A log that's cut short or replaced is read again from

@@ -43,6 +43,10 @@ fn skipped_rows(skipped: Skipped) -> Text {
   "Skipped {skipped.count.with_noun("row", "rows")}. Line {skipped.line}: {skipped.fault.message}."
 }
 
+fn clock_jump(line: Int) -> Text {
+  "The clock jumped ahead at line {line}. Mend the log there, and start again."
+}
+
 fn unplaced_readings(gas: UnplacedGas) -> Text {
   "Couldn't place {gas.count.with_noun("reading", "readings")} with gas. "
     + "The most was {ppm(gas.highest)} ppm, at {clock_time(gas.time)}."
@@ -62,6 +66,7 @@ pub fn high_stretch(top: Mark) -> Text {
 pub fn omissions(app: App) -> List<Text> {
   var lines = List<Text>()
   if app.skipped is some(skipped) { lines.push(skipped_rows(skipped)) }
+  if app.sieve.jump_line() is some(line) { lines.push(clock_jump(line)) }
   if app.survey.unplaced_gas is some(gas) { lines.push(unplaced_readings(gas)) }
 
   sparse = app.survey.evidence.areas.sum(area => area.sparse_passes())

@@ -4,17 +4,29 @@ import ./logfile { Row }
 import ./reading { Fault, Reading }
 import ./tube { is_unbroken }
 
+// A longer gap between rows is a jump of the clock, if a later row's time is inside it.
+const max_pause = 1m
+
 data Waiting { line: Int, reading: Reading }
+
+// The times of two successive rows that passed, and the line of the later one.
+data Gap { start: Moment, end: Moment, line: Int }
 
 pub type Sieve {
   last_passed: Reading? = none,
   // A row that doesn't carry on from that one. The next reading shows whether it starts a new
   // track.
   waiting: Waiting? = none,
+  // Oldest first.
+  long_gaps: List<Gap> = [],
+  first_jump: Gap? = none,
 }
   claim if @waiting is some(row) and @last_passed is some(last) { row.reading.time > last.time }
 
 pub fn Sieve.new() -> Sieve { Sieve {} }
+
+// Returns the first line at which the clock is known to have jumped ahead.
+pub fn Sieve.jump_line(self) -> Int? { @first_jump?.line }
 
 pub spec fn Sieve.is_new(self, reading: Reading) -> Bool {
   not (@last_passed is some(last) and reading.time <= last.time)
@@ -55,10 +67,15 @@ pub fn Sieve.add(edit self, row: Row) -> List<Row> {
 
   :reading(reading) = row.content else return [row]
   if @last_passed is some(last) and reading.time <= last.time {
+    @note_late(reading.time)
     return [refused(row.line, :out_of_order)]
   }
 
   if @waiting is some(first) and follows(reading, first.reading) {
+    if @last_passed is some(last) and first.reading.time - last.time > max_pause {
+      @long_gaps.push(Gap { start: last.time, end: first.reading.time, line: first.line })
+    }
+
     (@last_passed, @waiting) = (reading, none)
     return [Row { line: first.line, content: :reading(first.reading) }, row]
   }
@@ -72,6 +89,13 @@ pub fn Sieve.add(edit self, row: Row) -> List<Row> {
   }
 
   settled
+}
+
+// Notes the jump that a row which was skipped for its time has shown up, if there is one.
+fn Sieve.note_late(edit self, time: Moment) {
+  gap = @long_gaps.get(@long_gaps.partition_point(gap => gap.end <= time)) else return
+  is_first = not (@first_jump is some(known) and known.end <= gap.end)
+  if gap.start < time and is_first { @first_jump = gap }
 }
 
 // Gives up on the row that's waiting, if there is one.

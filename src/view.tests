@@ -4,7 +4,7 @@ import ./logfile { Row }
 import ./queues { Route, leak_a, leak_b }
 import ./samples { at }
 import ./streets { Street }
-import ./trips { Trip, app_after, parked_log }
+import ./trips { Trip, app_after, parked_log, reading_at }
 
 const up = "\x1b[A"
 const down = "\x1b[B"
@@ -189,5 +189,28 @@ test "the passes that were spoiled by their spacing are counted, for each area" 
   expect screen.contains("?1    suspect      ●??") and screen.contains("?2    suspect      ●??")
   expect screen.contains(
     "Readings over 15 m apart spoiled 4 passes. Drive slower, or log more often."
+  )
+}
+
+test "a small screen has room for every warning at once, and for the areas" {
+  var log = Trip { passes: 3, step: 22, interval: 2s }.log((pass, east) => {
+    if pass == 1 and east == 660 { 6000 } else { 4000 }
+  })
+
+  for elapsed in [24h, 24h + 2s, 1h] { log.push(reading_at(elapsed, 1320, 4000)) }
+  var app = app_after(log, 2s)
+  app.silence = 6s
+  screen = screen_after(edit app, "")
+  expect screen.contains(
+    each(
+      "?1    suspect",
+      "High background: 4.00 ppm",
+      "No new readings for 6 s.",
+      "Skipped 1 row. Line 184:",
+      "The clock jumped ahead at line 182. Mend the log there, and start again.",
+      "Couldn't place 1 reading with gas.",
+      "spoiled 2 passes.",
+      "q quit",
+    )
   )
 }
