@@ -54,8 +54,8 @@
 - A wedge reaches 60 m into the last 20 seconds' wind, is wider when that wind swings, and takes in 8 m
   all round the van. Under 0.5 m/s, or swinging by over 40°, the wind is calm, and the wedge is a 30 m
   circle.
-- A peak goes to one area whose likely ground its wedge overlaps, favoring those that have peaked
-  before. If there's none, it starts a new area.
+- A peak goes to the area with the largest share of its likely ground in the wedge, times its passes with
+  a peak. The older wins a tie. If no area has any there, the peak starts a new one.
 - "Within" is how far an area's likely ground goes from its stated position. It isn't an error bound.
 - A pass isn't clean if air from the area was 5% over the background, if the background was in doubt (in
   the first 80 m, or with air 10% under it), or if the log had a gap, or a damaged row with over 10 m

@@ -1,6 +1,8 @@
-// Drawn drives down a street of plumes, each of which has to come out as a peak at its own place.
+// Drives down a street of plumes, each of which has to come out as a peak at its own place, and go
+// to the right area.
 import ./drives { Van }
 import ./reading { Methane }
+import ./trips { Trip, report_of }
 
 type Speed = Int where 2 <= it <= 15
 type HalfWidth = Int where 8 <= it <= 20
@@ -136,4 +138,19 @@ test "plumes are kept apart on a crawl with halts" {
   first = Plume { half_width: 8, excess: 300, offset: 13, wait: 11, cut: none }
   second = Plume { ..first, offset: -8, wait: 16 }
   expect peaks_found(breaths_along([first, second], 2)) == [(0, 300), (150, 300)]
+}
+
+// Returns the report of passes with two rows a second, each with puffs at these places.
+fn report_of_puffs(passes: [List<Int>]) -> List<Text> {
+  trip = Trip { passes: passes.size, step: 5, interval: 500ms }
+  report_of(trip.log((pass, east) => if passes[pass - 1].has(east) { 3500 } else { 2000 }))
+}
+
+test "a peak between two areas confirms the one with more of its ground in the wedge" {
+  expect report_of_puffs([[500, 550], [530]]) == ["2 confirmed 2 0 +1.50", "1 suspect 1 0 +1.50"]
+}
+
+test "a known leak's plume doesn't keep a vehicle's area suspect" {
+  expect report_of_puffs([[500, 555], [500], [500], [530]])
+    == ["1 confirmed 4 0 +1.50", "2 vehicle 1 2 +1.50"]
 }
