@@ -2,7 +2,9 @@
 // to the right area.
 import ./drives { Van }
 import ./reading { Methane }
+import ./samples { at, sample_at, wind_from }
 import ./trips { Trip, report_of }
+import ./wind { Wedge }
 
 type Speed = Int where 2 <= it <= 15
 type HalfWidth = Int where 8 <= it <= 20
@@ -153,4 +155,23 @@ test "a peak between two areas confirms the one with more of its ground in the w
 test "a known leak's plume doesn't keep a vehicle's area suspect" {
   expect report_of_puffs([[500, 555], [500], [500], [530]])
     == ["1 confirmed 4 0 +1.50", "2 vehicle 1 2 +1.50"]
+}
+
+fn peak_at(east: Int) -> Peak {
+  Peak { time: Moment.epoch(), wedge: Wedge { apex: at(east, 0), wind: wind_from(0) }, excess: 500 }
+}
+
+fn area_at(east: Int, peak_passes: Int) -> Area {
+  var area = Area.new(1, peak_at(east))
+  for _ in 1..peak_passes {
+    area.end_pass_if_clear(sample_at(100, 2000))
+    area.add_peak(peak_at(east))
+  }
+
+  area
+}
+
+// The wedge has 12 of the older area's 80 cells, and 4 of the other's 80.
+test "the older area wins a tie" {
+  expect best_match([area_at(-32, 1), area_at(40, 3)], peak_at(0)) == 0
 }
