@@ -175,3 +175,20 @@ fn area_at(east: Int, peak_passes: Int) -> Area {
 test "the older area wins a tie" {
   expect best_match([area_at(-32, 1), area_at(40, 3)], peak_at(0)) == 0
 }
+
+test "a peak goes to the larger share times passes, by exact arithmetic, or else to the older" {
+  peak = peak_at(0)
+  areas = List.filled_by(75, count => area_at(4 * (count / 5), 1 + count % 5))
+  weights = areas.map(area => {
+    area.peak_passes() * area.footprint.likely.count(cell => peak.wedge.covers(cell.center()))
+  })
+
+  for first, older in areas {
+    for second, newer in areas {
+      lead =
+        weights[first] * newer.footprint.likely.size - weights[second] * older.footprint.likely.size
+      expected: Int? = if lead < 0 { 1 } else if weights[first] > 0 { 0 } else { none }
+      expect best_match([older, newer], peak) == expected
+    }
+  }
+}
