@@ -258,8 +258,10 @@ fn best_match(areas: [Area], peak: Peak) -> Int? {
     if not area.footprint.bounds.overlaps(surroundings) { continue }
 
     likely = area.footprint.likely
-    share = F64(likely.count(cell => peak.wedge.covers(cell.center()))) / F64(likely.size)
-    score = share * F64(area.peak_passes())
+    covered = likely.count(cell => peak.wedge.covers(cell.center()))
+
+    // Dividing last keeps rounding from taking a tie away from the older area.
+    score = F64(covered * area.peak_passes()) / F64(likely.size)
     if score > best_score { (best, best_score) = (index, score) }
   }
 
