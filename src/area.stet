@@ -100,6 +100,16 @@ pub spec fn Area.has_swept(self, cell: Cell) -> Bool {
 
 pub spec fn Area.is_unclear(self) -> Bool { @visit is some(visit) and visit.is_unclear }
 
+pub spec fn Area.is_sparse(self) -> Bool { @visit is some(visit) and visit.is_sparse }
+
+// The sample came after a leap that began or ended downwind of some of the area's likely ground.
+pub spec fn Area.is_leaped_by(self, sample: Sample) -> Bool {
+  sample.leap is some(leap) and @footprint.likely.any(cell => {
+    leap.from.wind.carries(cell.center(), leap.from.position)
+      or leap.to.wind.carries(cell.center(), leap.to.position)
+  })
+}
+
 pub spec fn Area.clear_since(self) -> Moment? {
   if @visit is some(visit) { visit.clear_since } else { none }
 }
@@ -144,6 +154,9 @@ pub fn Area.observe(edit self, sample: Sample, air: Air) {
       and @footprint.likely.any(cell => sample.wind.carries(cell.center(), sample.position)) {
     @is_unclear()
   }
+
+  // So does a leap downwind of it.
+  claim @is_sparse() == ((old self).is_sparse() or (@visit is not none and @is_leaped_by(sample)))
 
   // Time that's spent near the area, or in a break, doesn't count toward staying clear of it.
   claim if @clear_since() is some(since) {
@@ -199,6 +212,7 @@ pub fn Area.end_pass_if_clear(edit self, sample: Sample) {
       and old @visit is some(ended)
       and not ended.has_peak
       and not ended.is_unclear
+      and not ended.is_sparse
       and 4 * @footprint.likely.count(cell => (old self).has_swept(cell))
         >= 3 * @footprint.likely.size)
 

@@ -53,6 +53,11 @@ spec fn is_spoiled(area: Area, sample: Sample, background: Background?) -> Bool 
           ))))
 }
 
+// The area's pass has had readings downwind of it that were too far apart.
+spec fn has_leaped(area: Area, sample: Sample) -> Bool {
+  area.is_sparse() or area.is_leaped_by(sample)
+}
+
 pub fn Evidence.add(edit self, sample: Sample) {
   // While the van stands still, there's no new peak, area or pass, whatever the air and the wind
   // do. Only a plume that it drove out of earlier may turn out to be behind it.
@@ -143,6 +148,7 @@ pub fn Evidence.add(edit self, sample: Sample) {
       or (@areas[index].clean_passes() == before.clean_passes() + 1
         and not before.has_peaked_on_this_pass()
         and not is_spoiled(before, sample, @background)
+        and not has_leaped(before, sample)
         and 4 * before.footprint.likely.count(cell => {
           before.has_swept(cell) or vouches_for(cell, sample, @background)
         }) >= 3 * before.footprint.likely.size)
@@ -158,6 +164,12 @@ pub fn Evidence.add(edit self, sample: Sample) {
   claim every index, before in old @areas {
     if is_spoiled(before, sample, @background) and @areas[index].finished == before.finished {
       @areas[index].is_unclear() or @areas[index].has_peaked_on_this_pass()
+    }
+  }
+
+  claim every index, before in old @areas {
+    if has_leaped(before, sample) and @areas[index].visit is not none {
+      @areas[index].is_sparse() or @areas[index].has_peaked_on_this_pass()
     }
   }
 
@@ -191,6 +203,7 @@ spec fn has_observed(area: Area, before: Area, sample: Sample, background: Backg
     and identical(area.footprint, before.footprint)
     and (not has_stayed_clear(area, sample) or has_stayed_clear(before, sample))
     and (area.is_unclear() or not is_spoiled(before, sample, background))
+    and (area.is_sparse() or area.visit is none or not has_leaped(before, sample))
     and every cell: Cell {
       not area.has_swept(cell) or before.has_swept(cell) or vouches_for(cell, sample, background)
     }

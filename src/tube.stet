@@ -51,6 +51,10 @@ pub data Sample {
 
 pub data Fix { time: Moment, position: Point, wind: Wind }
 
+spec fn Fix.is_at(self, sample: Sample) -> Bool {
+  identical(@position, sample.position) and identical(@wind, sample.wind)
+}
+
 // Where two successive readings were taken in, if that was too far apart.
 pub data Leap { from: Fix, to: Fix }
 
@@ -78,6 +82,21 @@ pub fn Tube.note_skipped_row(edit self) { @has_skipped_row = true }
 // Takes a reading that was logged at `position`. Returns none if its air went in while the van's
 // path is unknown.
 pub fn Tube.add(edit self, reading: Reading, position: Point) -> Sample? {
+  // A sample has a leap just when it was taken in over 15 m from the one before.
+  claim if succeeds and result is some(sample) and old @last_inlet is some(last) {
+    if sample.position.distance_to(last.position) > 15.0 {
+      sample.leap is some(leap) and identical(leap.from, last) and leap.to.is_at(sample)
+    } else {
+      sample.leap is none
+    }
+  }
+
+  claim if succeeds and result is some(sample) {
+    @last_inlet is some(inlet) and inlet.is_at(sample)
+  } else {
+    identical(@last_inlet, old @last_inlet)
+  }
+
   if @van() is some(last) and reading.time <= last.time { fail Fault.out_of_order }
 
   wind = @vane.add(reading.time, reading.wind_from, reading.wind_speed)
