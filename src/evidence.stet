@@ -58,6 +58,13 @@ spec fn has_leaped(area: Area, sample: Sample) -> Bool {
   area.is_sparse() or area.is_leaped_by(sample)
 }
 
+// There's an area, or the van is in a plume that has had 3.3 ppm.
+spec fn Evidence.holds_gas(self) -> Bool {
+  not @areas.is_empty() or (@detector.top() is some(top) and top.methane >= 3300)
+}
+
+pub spec fn Evidence.is_high(self) -> Bool { @background is some(known) and known.level >= 3000 }
+
 pub fn Evidence.add(edit self, sample: Sample) {
   // While the van stands still, there's no new peak, area or pass, whatever the air and the wind
   // do. Only a plume that it drove out of earlier may turn out to be behind it.
@@ -106,6 +113,11 @@ pub fn Evidence.add(edit self, sample: Sample) {
   claim if (sample.progress is :relocated or (old @detector).is_past_plume(sample))
       and (old self).peak_so_far() is some(peak) {
     identical(@peaks, old @peaks + [peak])
+  }
+
+  // Only a high background can hide 3.3 ppm, and the crew is told of that.
+  claim if sample.methane >= 3300 or ((old self).holds_gas() and old @background is not none) {
+    @holds_gas() or @is_high() or (old self).is_high()
   }
 
   // No area is lost, and one that has peaked on this pass can't gain from another peak.
@@ -220,6 +232,10 @@ pub fn Evidence.finish(edit self) {
     identical(@peaks, old @peaks + [peak]) and @areas.any(area => area.has_peaked_on_this_pass())
   } else {
     identical(@peaks, old @peaks) and identical(@areas, old @areas)
+  }
+
+  claim if (old self).holds_gas() and @background is not none {
+    not @areas.is_empty() or @is_high()
   }
 
   // It ends no pass, so it can't weaken an area, or count one pass twice.

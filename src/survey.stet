@@ -103,6 +103,8 @@ fn Survey.note_dropped(edit self) {
 }
 
 fn Survey.note_unplaced(edit self, time: Moment, methane: Methane) {
+  claim if methane >= 3300 { @unplaced_gas is not none or @evidence.is_high() }
+
   level = @evidence.background?.level else @stand_in_level()
   if methane < peak_level(level) { return }
 
@@ -130,6 +132,8 @@ fn Survey.add_samples(edit self, samples: [Sample]) {
 }
 
 fn Survey.note_background(edit self, sample: Sample) {
+  claim if @evidence.is_high() { not @stretches.tops.is_empty() }
+
   level = @evidence.background?.level else panic("any sample starts a background")
   place = sample.position.on_globe(@origin else panic("a sample comes from a reading"))
   @stretches.add(Mark { level, time: sample.time, place })
