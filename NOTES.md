@@ -1,19 +1,7 @@
 # Notes
 
 ## Open questions
-4. **May a peak confirm an area just after the track has swerved?** It does, so a GPS that slides 240 m
-   back over 5 s can confirm an area on one drive. Refusing would also refuse real peaks that come within
-   20 s of a corner or a U-turn. Likewise, a parked van's GPS that slides 100 m off for 25 s makes two
-   peaks of one stop. A column for the wheel speed would settle both, and the limits on short moves.
-5. **Should a clear dip between two peaks part them?** Air has to fall to under 5% over the background.
-   In the first 300 m of a district that's 6% higher, two leaks 200 m apart are one peak, and only the
-   stronger is listed on that pass. Parting them at a dip would also split a wide, patchy plume.
-6. **How well must two peaks agree to confirm an area?** Any overlap of their wedges will do, so two
-   vehicles 40 m apart on different passes confirm one. Asking for more would leave some real leaks as
-   two suspects.
-7. **Should a strong peak's wedge reach further than 60 m?** It doesn't, so a large leak whose plume is
-   also met on a street 120 m downwind is listed as two confirmed areas. Longer wedges would join them,
-   but would also join leaks that are really apart.
+There are none.
 
 ## Rules that must always hold
 1. An area is confirmed only by peaks on at least two separate passes.

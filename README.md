@@ -45,8 +45,16 @@ the map has only the van's trail, and the advice says which side of an area to p
 | `?` suspect | two or more | as many |
 | `v` vehicle | one | two or more |
 
-An area is a place to search on foot: two vehicles at one spot can confirm one, and a large leak's plume
-can raise a second area further downwind.
+An area is a place to search on foot. These warnings, on the screen and in the report, say what the
+areas leave out:
+
+| Warning | What it means |
+|-|-|
+| High background | The background got to 3 ppm, so a leak may have made no peak. The report has each such stretch, and the screen the latest |
+| Couldn't place | There was gas while the van's track was unknown |
+| Readings over 15 m apart | A plume could have been missed between two rows, so those passes didn't count as clean |
+| Skipped | Those rows were damaged, repeated or out of order |
+| The clock jumped ahead | The times from that line on are later than those of a row further down, which was skipped |
 
 ## Limits
 
@@ -62,24 +70,38 @@ sharply in the last 20 s, it's enough to get 80 m off, or 130 m after a peak. Co
 the same pass. An area that has peaked on two passes is never put down to a vehicle, however many clean
 passes follow.
 
+**Areas.** Any overlap of two wedges will do, so two vehicles 40 m apart on different passes can confirm
+one area. A wedge reaches 60 m however strong its peak is, so a large leak whose plume is also met on a
+street 120 m downwind is listed as two confirmed areas.
+
 **The GPS** is all there is to go by, since the log has no wheel speed. The distances above hold for one
 that wanders by up to 2 m.
 - With 5 to 8 m of wander, or with throws, plumes 80 m apart are merged or listed late in up to about 3
   simulated queues in 100, and a turn at 260 m makes no second pass in up to about 9. Fewer than 1 in
   1,000 half-hour stops after a queue is split into two peaks.
 - A throw of over 20 s is taken for a move, and can split a stop's plume unless it began with a jump.
-  So can a gentle one that the survey ends in.
+  So a parked van's GPS that slides 100 m off for 25 s makes two peaks of one stop. A gentle throw that
+  the survey ends in can do the same.
 - If a moving van's GPS is thrown too gently to count as a jump, a peak that it meets just then is
   misplaced, and can confirm an area behind it. The first seconds of a stop are as uncertain.
+- A peak counts even just after the track has swerved, as real ones do after a corner or a U-turn. So a
+  GPS that slides 240 m back over 5 s can confirm an area on one drive.
 
 **The log.** Its wind must already be corrected for the van's motion, or the wedges point the wrong way.
-If its clock jumps ahead for several rows and comes back, the later rows are skipped, with a warning,
-until the clock catches up. That's so that a repeated stretch can never count as a second pass. If the
-van covers more ground between rows than a plume is wide, a pass can miss the plume and count as clean.
+If its clock jumps ahead for several rows and comes back, the later rows are skipped until the clock
+catches up. That's so that a repeated stretch can never count as a second pass. A warning names the line
+of the first such jump of over a minute, unless the log begins with the wrong time.
+A clean pass needs rows within 15 m, so with a row each second, keep under 15 m/s (54 km/h). A plume
+that's narrower than the ground between two such rows can still be missed, and the pass count as clean.
 Each row needs a fresh position: if a logger repeats each fix for a second, nothing is placed at 20 m/s.
 
 **Long plumes.** Air that stays at one level for some 500 m is taken for the background, however high it
-is. So is air that a survey starts in and doesn't leave within some 150 m.
+is. So is air that a survey starts in and doesn't leave within some 150 m. Neither makes a peak or an
+area. From 3 ppm it's reported as a high background, and under that it isn't reported.
+
+**Plumes that run together.** A dip parts two peaks only if the air falls to under 5% over the
+background. So in the first 300 m of a district that's 6% higher, two leaks 200 m apart are one peak, and
+only the stronger is listed on that pass.
 
 **The map** is flat, and is true near where the van starts. In Britain, distances are out by about 2% for
 each 100 km north or south of there, so give each region a log of its own.
@@ -106,6 +128,8 @@ Clean passes:
   van, and is within 25° of the wind from 20 m out. Nothing is brought in a calm.
 - A pass can't weaken an area once it has had air from there that wasn't clean, or a sample that's
   marked as following missed air.
+- A sample is marked as a leap just when it was taken in over 15 m from the one before. A pass can't
+  weaken an area once it has had a leap with either end downwind of any of the likely ground.
 - An area is put down to a vehicle only after two clean passes, and never once it has peaked on two.
 
 Peaks:
@@ -113,6 +137,12 @@ Peaks:
   and in the wind of its strongest sample, unless the background has caught up with it.
 - The plume that a survey ends in is credited once, and so is one that the log breaks off in, if the van
   is judged to be elsewhere when it resumes.
+
+High methane:
+- A sample of 3.3 ppm or more leaves an area, or a plume that becomes one, unless the background gets to
+  3 ppm. If it's handed on as unplaced, it's counted as gas, unless the background is that high.
+- A high stretch begins just when the background it's given is 3 ppm or more, and ends just when that's
+  under 2.8 ppm. It never understates a high background, and no later one removes or lowers it.
 
 The log:
 - A row that's found to be damaged, or whose time isn't after the last row that was used, adds no
@@ -131,6 +161,11 @@ sample at a time. These are only tested:
   to two minutes, and check the three limits on short moves and that the background follows.
 - That each lap of a block is a pass, on drawn blocks at 5 to 14 m/s.
 - That gas which can't be placed is reported, with drawn gaps and throws.
+- That the report of a survey that used 3.3 ppm is never an all-clear, on drawn logs with gaps, throws
+  and far-off fixes. Where and when a high stretch is placed is tested on examples.
+- Counting the passes that their spacing spoiled, and that a leak whose plume is over 15 m wide is never
+  weakened, with drawn spacings, absent rows and delays.
+- Naming the line at which the clock jumped, against a plain model on drawn shifts of the clock.
 - Finding that a row is damaged or wild, and marking the air that was missed. The tests draw damaged and
   repeated rows into a log, and compare its areas with the sound log's.
 - Reading the log and the map, choosing the map's zero, the tube's shift, the wind's direction, the
