@@ -17,6 +17,10 @@ There are none.
 10. A survey that used a reading of 3.3 ppm or more never reads as an all-clear: it reports an area, a
     high stretch, or gas that couldn't be placed.
 11. A pass never weakens an area if its readings downwind of it were over 15 m apart.
+12. A side of a street is clear only if the van was downwind of it in clean air, and has met no gas
+    downwind of it since.
+13. No side is clear where a leak is suspected, intermittent or confirmed.
+14. The sides change no area.
 
 ## Other rules
 - A driving van moves on every 10 m. One that has stopped is standing still until it's 40 m from its
@@ -77,6 +81,26 @@ There are none.
 - The advice is for the nearest suspect area that a mapped street can settle, or failing that, the
   nearest that one is partly downwind of, and then the nearest of all.
 - Until the van has driven or met a plume, a reading that's over 50 km from the map's zero starts the
-  survey afresh there. High stretches and unplaced gas are kept, and readings that were still in doubt
-  count as unplaced. Neither this nor a break in the log ends a high stretch.
+  survey afresh there, with every side open. High stretches and unplaced gas are kept, and readings that
+  were still in doubt count as unplaced. Neither this nor a break in the log ends a high stretch.
+- Each straight part of the street map, from one point of a line to the next, is cut into the fewest
+  equal pieces of at most 10 m. A piece's two sides are the points 15 m left and right of its middle,
+  and each counts for its length. A line with no length has no sides, and isn't counted as a street.
+- A side starts open. A placed reading that's downwind of it, by a clean pass's strip, makes it gas if
+  the air is 5% over the background or in a high stretch. Otherwise it makes it clear, if the air is
+  clean and was taken in within 15 m of the last reading that had a place. The latest change stands, but
+  a side is gas while it's on the likely ground of an area that isn't a vehicle.
+- "Next" is the side nearest the van in a run of 50 m or more that's open and faces the wind, which is
+  to say that the last 20 seconds' wind is from within 60° of that side. A run keeps to one hand of one
+  line, goes round its corners, and stops at its ends even if they meet. The earlier line wins a tie.
+- The share that's clear is rounded down, and lengths to the nearest meter. Before the first reading,
+  the screen gives just the share.
+- The report has a row for each street with any clear or gas, by its whole meters of open, most first,
+  and then by name. With no such street, the table has no heading either. Lines with one name are one
+  street, and those without are "(unnamed)", on the screen and in the file too.
+- The sides are hidden on the map until `c` is pressed. A character with sides in several states shows
+  gas if any is gas, and otherwise that they're partly clear.
+- `--out` never replaces a file, and makes none until the report is printed. If it can't be written then,
+  the exit code is 1 however the survey was ended. The file's numbers are rounded as the report's are,
+  and a high stretch's `time` has its date too.
 - Times are shown in UTC.
