@@ -6,6 +6,7 @@ import ./geometry { Bounds, Point }
 import ./logfile { Row }
 import ./playback { Playback }
 import ./reading { Fault, Reading }
+import ./sides { Sides, State }
 import ./sieve { Sieve }
 import ./streets { Street, StreetMap, nearest_name }
 import ./survey { Survey }
@@ -25,6 +26,7 @@ pub data App {
   survey: Survey,
   sieve: Sieve = Sieve.new(),
   streets: List<Street>,
+  sides: Sides = Sides.new([]),
   // This is none for a live log.
   playback: Playback? = none,
   demo: DemoControls? = none,
@@ -41,7 +43,7 @@ pub data App {
 }
 
 pub fn App.new(take map: StreetMap, delay: Delay) -> App {
-  App { survey: Survey.new(map.origin, delay), streets: map.streets }
+  App { survey: Survey.new(map.origin, delay), sides: Sides.new(map.streets), streets: map.streets }
 }
 
 // Returns true if it's time for a reading, which the caller then has to add.
@@ -55,9 +57,15 @@ pub fn App.add_reading(edit self, reading: Reading) {
   @survey.add(reading)
   if before is some(from) and @survey.origin is some(to) and from != to {
     @streets = @streets.map(street => street.moved(from, to))
+    @sides = Sides.new(@streets)
   }
 
+  @mark_sides()
   @silence = 0s
+}
+
+fn App.mark_sides(edit self) {
+  for finding in @survey.take_findings() { @sides.add(finding) }
 }
 
 spec fn App.rows_skipped(self) -> Int { @skipped?.count else 0 }
@@ -92,6 +100,7 @@ fn App.add_settled(edit self, row: Row) {
 pub fn App.finish(edit self) {
   for settled in @sieve.finish() { @add_settled(settled) }
   @survey.finish()
+  @mark_sides()
 }
 
 fn App.skip(edit self, line: Int, fault: Fault) {
@@ -108,6 +117,8 @@ pub fn App.update_advice(edit self) {
 pub fn App.advised_route(self) -> Route? {
   if @advice?.plan is some(:drive(route)) { route } else { none }
 }
+
+pub fn App.side_states(self) -> List<State> { @sides.states(@survey.evidence.areas) }
 
 pub fn App.area(self, number: Int) -> read Area { @survey.evidence.areas[number - 1] }
 

@@ -15,7 +15,7 @@ pub type Stretches {
   // Where each stretch first got to its highest, oldest first.
   pub readonly tops: List<Mark> = [],
   // Whether the last of them is still going on.
-  is_open: Bool = false,
+  pub readonly is_open: Bool = false,
 }
   claim if @is_open { not @tops.is_empty() }
   claim every top in @tops { top.level >= 3000 }

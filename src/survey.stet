@@ -5,6 +5,7 @@ import ./evidence { Evidence }
 import ./geometry { Place, Point }
 import ./motion { Motion }
 import ./reading { Methane, Reading }
+import ./sides { Finding, finding_of }
 import ./stretches { Mark, Stretches, high_level }
 import ./tube { Delay, Fix, Sample, Tube }
 
@@ -38,6 +39,8 @@ pub type Survey {
   // Whether the latest reading's air went in while the van's path was unknown, or not believed.
   pub readonly is_unplaced: Bool = false,
   pub readonly unplaced_gas: UnplacedGas? = none,
+  // These are handed on, and the sides are kept elsewhere, so that they can't change an area.
+  findings: List<Finding> = [],
 }
 
 pub fn Survey.new(origin: Place?, delay: Delay) -> Survey {
@@ -45,6 +48,9 @@ pub fn Survey.new(origin: Place?, delay: Delay) -> Survey {
 }
 
 pub fn Survey.van(self) -> Fix? { @tube.van() }
+
+// Returns the findings since the last call, oldest first.
+pub fn Survey.take_findings(edit self) -> List<Finding> { replace(edit @findings, []) }
 
 // Fails, and changes nothing, if the reading is out of order.
 pub fn Survey.add(edit self, reading: Reading) {
@@ -125,6 +131,7 @@ fn Survey.add_samples(edit self, samples: [Sample]) {
   for sample in samples {
     @evidence.add(sample)
     @note_background(sample)
+    @note_finding(sample)
     if sample.progress is not :same_spot {
       @trail.push(Stride { end: sample.position, is_joined: sample.progress is :moved_on })
     }
@@ -137,6 +144,11 @@ fn Survey.note_background(edit self, sample: Sample) {
   level = @evidence.background?.level else panic("any sample starts a background")
   place = sample.position.on_globe(@origin else panic("a sample comes from a reading"))
   @stretches.add(Mark { level, time: sample.time, place })
+}
+
+fn Survey.note_finding(edit self, sample: Sample) {
+  background = @evidence.background else panic("any sample starts a background")
+  if finding_of(sample, background, @stretches.is_open) is some(finding) { @findings.push(finding) }
 }
 
 fn Survey.chart(edit self, reading: Reading) {

@@ -42,8 +42,8 @@ pub fn parked_log(seconds: Int, methane: Methane) -> List<Reading> {
 }
 
 // Returns the state after these rows of a live log, whose header is line 1.
-pub fn app_after(log: [Reading], delay: Delay = 0s) -> App {
-  var app = App.new(StreetMap {}, delay)
+pub fn app_after(log: [Reading], delay: Delay = 0s, map: StreetMap = StreetMap {}) -> App {
+  var app = App.new(map, delay)
   for index, reading in log {
     app.add_row(Row { line: index + 2, content: :reading(reading) })
   }

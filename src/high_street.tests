@@ -1,0 +1,63 @@
+// Passes along High Street, which has Back Lane 200 m to its north, for tests of the sides.
+import ./app { App }
+import ./drives { origin }
+import ./reading { Methane, Reading }
+import ./samples { at }
+import ./streets { Street, StreetMap }
+import ./trips { Trip, app_after }
+import ./tube { Delay }
+
+pub fn two_streets() -> StreetMap {
+  StreetMap {
+    origin,
+    streets: [
+      Street.new("High Street", [at(0, 0), at(995, 0)]),
+      Street.new("Back Lane", [at(0, 200), at(495, 200)]),
+    ],
+  }
+}
+
+// Returns passes between 300 m west and 1,300 m east, in a north wind. `air` is as for a Trip.
+pub fn passes(
+  count: Int,
+  air: fn(Int, Int) -> Methane?,
+  step: Int = 5,
+  interval: Duration = 500ms,
+) -> List<Reading> {
+  log = Trip { length: 1600, passes: count, step, interval }.log(
+    (pass, east) => air(pass, east - 300)
+  )
+  log.map(row => Reading {
+    ..row,
+    place: row.place.on_map(origin).plus(at(-300, 0)).on_globe(origin),
+  })
+}
+
+pub fn clean_passes(count: Int) -> List<Reading> { passes(count, (_, _) => 2000) }
+
+// The first pass has one reading of 3.5 ppm, at 500 m.
+pub fn passes_after_a_puff(count: Int) -> List<Reading> {
+  passes(count, (pass, east) => if pass == 1 and east == 500 { 3500 } else { 2000 })
+}
+
+pub fn pass_with_a_gap() -> List<Reading> {
+  passes(1, (_, east) => if 400 < east < 600 { none } else { 2000 })
+}
+
+pub fn pass_in_a_calm() -> List<Reading> {
+  clean_passes(1).map(row => Reading { ..row, wind_speed: 0.1 })
+}
+
+// The wind is from the south from the turn on.
+pub fn passes_in_both_winds() -> List<Reading> {
+  log = clean_passes(2)
+  log[..320] + log[320..].map(row => Reading { ..row, wind_from: 180.0 })
+}
+
+// Returns the state at the end of a replay of this log.
+pub fn surveyed(log: [Reading], delay: Delay = 0s, map: StreetMap = two_streets()) -> App {
+  var app = app_after(log, delay, map)
+  app.finish()
+  app.update_advice()
+  app
+}
