@@ -3,6 +3,7 @@ import time
 import unicode
 import ./app { App, Skipped }
 import ./area { Area, Outcome }
+import ./coverage { Tally, by_street, whole_meters }
 import ./geometry { Place, cell_size }
 import ./stretches { Mark }
 import ./survey { UnplacedGas }
@@ -105,5 +106,29 @@ pub fn summary(app: App) -> Text {
   for top in app.survey.stretches.tops { text.add("{high_stretch(top)}\n") }
   for line in omissions(app) { text.add("{line}\n") }
   if app.trouble is some(trouble) { text.add("{trouble}\n") }
+  if not app.sides.is_empty() { text.add(street_table(app)) }
   text
+}
+
+fn street_table(app: App) -> Text {
+  (verges, states) = (app.sides.verges.all, app.side_states())
+  var rows: List<List<Text>> = [["street", "clear", "gas", "open"]], unreached = List<Tally>()
+  for (name, tally) in by_street(app.streets, verges, states) {
+    if tally.is_reached() {
+      rows.push(
+        [name] + [tally.clear, tally.gas, tally.open].map(length => "{whole_meters(length)}")
+      )
+    } else {
+      unreached.push(tally)
+    }
+  }
+
+  var text = if rows.size > 1 { unicode.format_table(rows, []) } else { "" }
+  if not unreached.is_empty() {
+    meters = whole_meters(unreached.sum(tally => tally.open))
+    text.add("Not reached: {unreached.size.with_noun("street", "streets")}, {meters} m.\n")
+  }
+
+  all = Tally.of(verges, states)
+  text + "Clear: {all.percent_clear()}% of {whole_meters(all.total())} m.\n"
 }

@@ -14,6 +14,10 @@ pub fn Street.new(name: Str, take points: List<Point>) -> Street {
   Street { name, points, bounds }
 }
 
+pub fn Street.label(self) -> Str {
+  if @name.is_empty() { "(unnamed)" } else { @name }
+}
+
 // Takes a street that's on a map whose zero is at `from`, and returns it on one whose zero is at
 // `to`.
 pub fn Street.moved(self, from: Place, to: Place) -> Street {

@@ -109,10 +109,15 @@ def catches_up_on_a_whole_shift():
     started = time.time()
     with Screen("live", "shift.csv", "--delay", "2s", "--streets", "city.json") as screen:
         screen.wait_for("2.17", seconds=55)
-        areas = screen.quit()
+        lines = screen.quit()
 
-    statuses = [area[1] for area in areas]
+    statuses = [line[1] for line in lines if line[0].isdigit()]
     assert statuses == ["confirmed"] * 720 + ["suspect"] * 720, (len(statuses), set(statuses))
+    assert lines[1440] == ["street", "clear", "gas", "open"], lines[1440]
+    assert sum(line[0] == "Street" for line in lines) == 36
+
+    # That's 144 km of streets, less the gas, and the 60 m of each avenue that's upwind of a crossing.
+    assert lines[-1] == "Clear: 1% of 15999990 m.".split(), lines[-1]
     print(f"a whole shift took {time.time() - started:.1f} s")
 
 
