@@ -2,6 +2,7 @@
 import ./advice { Advice, Route, advise }
 import ./area { Area }
 import ./camera { Camera, Viewport }
+import ./coverage { Coverage }
 import ./geometry { Bounds, Point }
 import ./logfile { Row }
 import ./playback { Playback }
@@ -31,6 +32,8 @@ pub data App {
   playback: Playback? = none,
   demo: DemoControls? = none,
   advice: Advice? = none,
+  // This is none without a street map. Like the advice, it's brought up to date after each batch.
+  coverage: Coverage? = none,
   camera: Camera = Camera {},
   shows_help: Bool = false,
   // The number of the area that the navigator has chosen.
@@ -43,7 +46,18 @@ pub data App {
 }
 
 pub fn App.new(take map: StreetMap, delay: Delay) -> App {
-  App { survey: Survey.new(map.origin, delay), sides: Sides.new(map.streets), streets: map.streets }
+  var app = App { survey: Survey.new(map.origin, delay), streets: map.streets }
+  app.lay_out_sides()
+  app
+}
+
+fn App.lay_out_sides(edit self) {
+  @sides = Sides.new(@streets)
+  @update_coverage()
+}
+
+fn App.update_coverage(edit self) {
+  @coverage = Coverage.of(@sides.verges.all, @side_states(), @survey.van())
 }
 
 // Returns true if it's time for a reading, which the caller then has to add.
@@ -57,7 +71,7 @@ pub fn App.add_reading(edit self, reading: Reading) {
   @survey.add(reading)
   if before is some(from) and @survey.origin is some(to) and from != to {
     @streets = @streets.map(street => street.moved(from, to))
-    @sides = Sides.new(@streets)
+    @lay_out_sides()
   }
 
   @mark_sides()
@@ -112,6 +126,7 @@ fn App.skip(edit self, line: Int, fault: Fault) {
 pub fn App.update_advice(edit self) {
   van = @survey.van() else return
   @advice = advise(@survey.evidence.areas, @streets, van)
+  @update_coverage()
 }
 
 pub fn App.advised_route(self) -> Route? {

@@ -1,7 +1,20 @@
 // Adds up the sides' states: for the whole map, and for each street.
+import ./next_side { NextSide, next_side }
 import ./sides { State }
 import ./streets { Street }
+import ./tube { Fix }
 import ./verges { Micrometers, Verge, meter }
+
+// What the screen shows of the sides. `states` has each side's, by its number.
+pub data Coverage { states: List<State>, percent_clear: Int, next: NextSide? }
+
+// Returns none if there are no sides.
+pub fn Coverage.of(verges: [Verge], take states: List<State>, van: Fix?) -> Coverage? {
+  if verges.is_empty() { return none }
+
+  next = if van is some(fix) { next_side(verges, states, fix) } else { none }
+  Coverage { percent_clear: Tally.of(verges, states).percent_clear(), next, states }
+}
 
 // The lengths of some sides, by their state.
 pub data Tally { clear: Micrometers = 0, gas: Micrometers = 0, open: Micrometers = 0 }

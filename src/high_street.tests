@@ -4,7 +4,7 @@ import ./drives { origin }
 import ./reading { Methane, Reading }
 import ./samples { at }
 import ./streets { Street, StreetMap }
-import ./trips { Trip, app_after }
+import ./trips { app_after, reading_at }
 import ./tube { Delay }
 
 pub fn two_streets() -> StreetMap {
@@ -17,20 +17,24 @@ pub fn two_streets() -> StreetMap {
   }
 }
 
-// Returns passes between 300 m west and 1,300 m east, in a north wind. `air` is as for a Trip.
+// Returns passes between 300 m west and 1,300 m east, in a north wind. `air` takes the pass,
+// from 1, and the meters east. It returns none to leave that row out.
 pub fn passes(
   count: Int,
   air: fn(Int, Int) -> Methane?,
   step: Int = 5,
   interval: Duration = 500ms,
 ) -> List<Reading> {
-  log = Trip { length: 1600, passes: count, step, interval }.log(
-    (pass, east) => air(pass, east - 300)
-  )
-  log.map(row => Reading {
-    ..row,
-    place: row.place.on_map(origin).plus(at(-300, 0)).on_globe(origin),
-  })
+  steps = 1600 / step
+  var log = List<Reading>()
+  for row in 0..=steps * count {
+    pass = max(row.ceil_div(steps), 1)
+    along = row - (pass - 1) * steps
+    east = -300 + step * if pass % 2 == 1 { along } else { steps - along }
+    if air(pass, east) is some(methane) { log.push(reading_at(interval * row, east, methane)) }
+  }
+
+  log
 }
 
 pub fn clean_passes(count: Int) -> List<Reading> { passes(count, (_, _) => 2000) }

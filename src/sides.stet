@@ -4,7 +4,7 @@ import ./background { Background }
 import ./geometry { Point, cell_size }
 import ./streets { Street }
 import ./tube { Sample }
-import ./verges { Verges }
+import ./verges { Micrometers, Verge, Verges }
 import ./wind { Wind, reach }
 
 pub type State = clear | gas | open
@@ -58,4 +58,19 @@ pub fn Sides.states(self, areas: [Area]) -> List<State> {
   }
 
   states
+}
+
+// Some pieces of a verge in a row, from `from` up to `to`, whose sides are in one state.
+pub data Span { from: Int, to: Int, length: Micrometers, state: State }
+
+// Visits the longest spans that a verge can be cut into, in order.
+pub fn each_span(verge: Verge, states: [State], visit: fn(Span)) {
+  own = states[verge.first..verge.first + verge.count]
+  var from = 0
+  while from < own.size {
+    state = own[from]
+    count = own[from..].find_where(other => other != state) else own.size - from
+    visit(Span { from, to: from + count, length: count * verge.piece_length, state })
+    from += count
+  }
 }

@@ -35,6 +35,7 @@ pub fn show(edit app: App) {
 
   ui.canvas(height: :fixed(3), (edit frame) => chart.draw(edit frame, app.survey.bars))
   show_advice(app)
+  show_coverage(app)
   if app.survey.stretches.tops.last() is some(top) { ui.label(high_stretch(top), style: alarm) }
   if warning(app) is some(text) { ui.label(text, style: alarm) }
   for line in omissions(app) { ui.label(line, style: alarm) }
@@ -120,6 +121,18 @@ fn show_advice(app: App) {
     ui.text(advice.sentence(), style: advised)
   } else {
     ui.label("No suspect areas. Carry on with the survey.", style: muted)
+  }
+}
+
+fn show_coverage(app: App) {
+  coverage = app.coverage else return
+  share = "Clear {coverage.percent_clear}%."
+  if coverage.next is some(next) {
+    ui.text("{share} {next.sentence(app.streets)}", style: advised)
+  } else if app.survey.van() is none {
+    ui.label(share, style: muted)
+  } else {
+    ui.label("{share} Nothing more to clear in this wind.", style: muted)
   }
 }
 

@@ -1,9 +1,13 @@
 // A Session runs the view with no terminal.
 import ./drives { Van, van_with_two_areas }
+import ./high_street {
+  clean_passes, pass_in_a_calm, pass_with_a_gap, passes_in_both_winds, surveyed, two_streets,
+}
 import ./logfile { Row }
 import ./queues { Route, leak_a, leak_b }
+import ./reading { Reading }
 import ./samples { at }
-import ./streets { Street }
+import ./streets { Street, StreetMap }
 import ./trips { Trip, app_after, parked_log, reading_at }
 
 const up = "\x1b[A"
@@ -198,12 +202,13 @@ test "a small screen has room for every warning at once, and for the areas" {
   })
 
   for elapsed in [24h, 24h + 2s, 1h] { log.push(reading_at(elapsed, 1320, 4000)) }
-  var app = app_after(log, 2s)
+  var app = app_after(log, 2s, two_streets())
   app.silence = 6s
   screen = screen_after(edit app, "")
   expect screen.contains(
     each(
       "?1    suspect",
+      "Clear 0%.",
       "High background: 4.00 ppm",
       "No new readings for 6 s.",
       "Skipped 1 row. Line 184:",
@@ -213,4 +218,22 @@ test "a small screen has room for every warning at once, and for the areas" {
       "q quit",
     )
   )
+}
+
+test "the line under the advice has the share that's clear, and the side to clear next" {
+  (log, line) = each(
+    (clean_passes(1), "Clear 33%. Next: Back Lane, N side, 840 m W."),
+    (passes_in_both_winds(), "Clear 66%. Next: Back Lane, S side, 360 m NE."),
+    (pass_in_a_calm(), "Clear 0%. Nothing more to clear in this wind."),
+    (pass_with_a_gap(), "Clear 27%. Next: High Street, N side, 710 m W."),
+    (List<Reading>(), "Clear 0%."),
+  )
+  var app = surveyed(log)
+  lines = screen_after(edit app, "").lines().map(row => "{row.trim()}")
+  expect lines[21..23] == ["No suspect areas. Carry on with the survey.", line]
+}
+
+test "without a street map, the screen says nothing of sides" {
+  var app = surveyed(clean_passes(1), map: StreetMap {})
+  expect not screen_after(edit app, "").contains("Clear")
 }
