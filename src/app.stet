@@ -36,6 +36,7 @@ pub data App {
   coverage: Coverage? = none,
   camera: Camera = Camera {},
   shows_help: Bool = false,
+  shows_sides: Bool = false,
   // The number of the area that the navigator has chosen.
   selected: Int? = none,
   skipped: Skipped? = none,

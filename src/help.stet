@@ -3,8 +3,9 @@ import extra/term_ui as ui
 import extra/tui { Run, Style }
 import ./app { App }
 import ./area { Outcome, Status }
-import ./palette { muted, status_color, status_mark }
+import ./palette { advised, muted, status_color, status_mark }
 import ./report { outcome_mark }
+import ./side_marks { Look, next_mark }
 
 const key_style = Style { bold: true }
 
@@ -16,6 +17,7 @@ const map_keys: [(Str, Str); 5] = [
   ("o", "overview"),
 ]
 
+const side_keys: [(Str, Str); 1] = [("c", "sides")]
 const playback_keys: [(Str, Str); 2] = [("space", "pause"), ("←→", "speed")]
 const demo_keys: [(Str, Str); 2] = [("x", "stop or start the van"), ("t", "show the true leaks")]
 
@@ -47,9 +49,23 @@ fn show_keys(keys: [(Str, Str)]) {
 // Shows as many of the keys as fit on one row of a small terminal.
 pub fn show_key_line(app: App) {
   var keys: List<(Str, Str)> = [("?", "help"), ("q", "quit")]
+  if not app.sides.is_empty() { keys.extend(side_keys) }
   if app.playback is not none { keys.extend(playback_keys) }
   keys.extend(map_keys)
   show_keys(keys)
+}
+
+fn explain_sides() {
+  ui.separator()
+  ui.label("c shows or hides the streets' sides, as last smelled downwind:")
+  runs = Look.all.flat_map(look => [
+    Run { text: look.mark, style: look.style },
+    Run { text: " {look.meaning}  " },
+  ])
+  ui.styled_text(
+    runs + [Run { text: next_mark, style: advised }, Run { text: " next" }],
+    wraps: false,
+  )
 }
 
 pub fn show_dialog(edit app: App) {
@@ -68,6 +84,7 @@ pub fn show_dialog(edit app: App) {
     ui.label("• a peak, where its air entered the tube")
     ui.label("░▒▓█ ground upwind of peaks, darker for each pass that agrees")
     ui.label("Green streets have been driven. Cyan is the one to drive again.")
+    if not app.sides.is_empty() { explain_sides() }
 
     ui.separator()
     show_keys(map_keys)

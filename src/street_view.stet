@@ -1,4 +1,4 @@
-// Draws the map: streets, the van's trail, wedges, source areas and names, each over the one
+// Draws the map: streets, the van's trail, wedges, sides, source areas and names, each over the one
 // before.
 import extra/tui { Frame, Style, display_width }
 import ./app { App }
@@ -7,6 +7,7 @@ import ./camera { Viewport, dots_across }
 import ./geometry { Bounds, Point }
 import ./palette { advised, muted, status_color, status_mark }
 import ./peaks { Peak }
+import ./side_marks { looks_in, next_mark, nudge }
 import ./sketch { Sketch }
 import ./streets { Street }
 import ./wind { reach }
@@ -35,6 +36,7 @@ pub fn draw(edit frame: Frame, app: App, viewport: Viewport) {
   // The most certain areas come last, to be on top.
   for number in app.ranking().reversed() { picture.shade(app.area(number)) }
   lines(app, viewport).paint(edit picture.frame)
+  if app.shows_sides { picture.mark_sides(app) }
   for peak in app.survey.evidence.peaks { picture.mark(peak.wedge.apex, "•", wedge_style) }
   picture.label_areas(app)
   if app.demo is some(demo) and demo.shows_leaks {
@@ -113,6 +115,19 @@ fn Picture.shade(edit self, area: Area) {
 
 fn shade_glyph(strength: Int) -> Str {
   if strength >= 3 { "█" } else if strength == 2 { "▓" } else if strength == 1 { "▒" } else { "░" }
+}
+
+fn Picture.mark_sides(edit self, app: App) {
+  coverage = app.coverage else return
+  for index, shown in looks_in(@viewport, app.sides.verges.all, coverage.states) {
+    look = shown else continue
+    @put(index % @viewport.columns, index / @viewport.columns, look.mark, look.style)
+  }
+
+  if coverage.next is some(next) {
+    style = Style { ..advised, reverse: true }
+    @mark(next.point.plus(nudge(next.verge, @viewport)), next_mark, style)
+  }
 }
 
 // Labels that overlapped would read as one wrong number, so an area with no room shows only its

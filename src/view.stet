@@ -83,6 +83,7 @@ fn handle_keys(edit app: App) {
     if ui.is_pressed(:char('t')) { demo.shows_leaks = not demo.shows_leaks }
   }
 
+  if ui.is_pressed(:char('c')) { app.shows_sides = not app.shows_sides }
   if ui.is_pressed(:char('?')) { app.shows_help = true }
   if ui.is_pressed(:char('q')) { ui.quit() }
 }

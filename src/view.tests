@@ -1,9 +1,12 @@
 // A Session runs the view with no terminal.
-import ./drives { Van, van_with_two_areas }
+import ./app { DemoControls }
+import ./drives { Van, origin, van_with_two_areas }
 import ./high_street {
-  clean_passes, pass_in_a_calm, pass_with_a_gap, passes_in_both_winds, surveyed, two_streets,
+  clean_passes, pass_in_a_calm, pass_with_a_gap, passes, passes_in_both_winds, surveyed,
+  two_streets,
 }
 import ./logfile { Row }
+import ./playback { Playback }
 import ./queues { Route, leak_a, leak_b }
 import ./reading { Reading }
 import ./samples { at }
@@ -14,11 +17,8 @@ const up = "\x1b[A"
 const down = "\x1b[B"
 
 fn app_for(van: Van) -> App {
-  var app = App {
-    survey: van.survey,
-    streets: [Street.new("High Street", [at(-600, 0), at(600, 0)])],
-  }
-
+  map = StreetMap { origin, streets: [Street.new("High Street", [at(-600, 0), at(600, 0)])] }
+  var app = App { ..App.new(map, 0s), survey: van.survey }
   app.update_advice()
   app
 }
@@ -128,7 +128,7 @@ type Side = Int where 0 <= it <= 120
 
 test "any keys work on a screen of any size" (choices: List<u8>, columns: Side, rows: Side) {
   var app = app_for(van_with_two_areas())
-  keys = [up, down, "w", "a", "s", "d", "+", "-", "f", "o", "?"]
+  keys = [up, down, "w", "a", "s", "d", "+", "-", "f", "o", "c", "?"]
   typed = choices.first_items(12).map(choice => keys[choice % keys.size]).join("")
   _ = screen_after(edit app, typed, (columns, rows / 2))
 }
@@ -235,5 +235,33 @@ test "the line under the advice has the share that's clear, and the side to clea
 
 test "without a street map, the screen says nothing of sides" {
   var app = surveyed(clean_passes(1), map: StreetMap {})
-  expect not screen_after(edit app, "").contains("Clear")
+  screen = screen_after(edit app, "o")
+  expect not screen.contains("Clear") and not screen.contains("sides")
+  expect screen_after(edit app, "c") == screen and not screen_after(edit app, "?").contains("sides")
+}
+
+test "c shows and hides the sides, and the small overview has each state and the next side" {
+  var app =
+    surveyed(passes(2, (pass, east) => if pass == 2 and 400 <= east <= 500 { 2140 } else { 2000 }))
+  hidden = screen_after(edit app, "o")
+  expect hidden.contains("c sides") and find_on_map(hidden, "+") is none
+
+  rows = screen_after(edit app, "c").lines()[7..11].map(row => "{row.cut_text("││").0.trim()}")
+  expect rows == [
+    "│            (@)ooooooooo",
+    "│             ooooooooooo",
+    "│       ←⠤⠤⠤⠤⠤++++++++###++++++++++⠤⠤⠤⠤⠤⠤",
+    "│             ooooooooooooooooooooo",
+  ]
+  expect screen_after(edit app, "c") == hidden
+}
+
+test "the help explains the sides, and fits a small terminal even in the demo" {
+  var app = App { ..surveyed([]), playback: Playback.new(), demo: DemoControls { leaks: [] } }
+  lines = screen_after(edit app, "?").lines().map(line => "{line}")
+  expect lines.any(
+    line => line.contains("+ clear  # gas  o open, still to do  % partly clear  (@) next")
+  )
+  expect lines[1].contains("! confirmed") and lines[21].contains("t show the true leaks")
+  expect not lines[..23].any(line => line.contains("…"))
 }
