@@ -46,6 +46,6 @@ fn show_details(app: App, area: Area) {
   street = app.street_near(area.footprint.center)
   if not street.is_empty() { ui.label("Near {street}", style: Style { bold: true }) }
   ui.label("{place.latitude.to_fixed(5)}, {place.longitude.to_fixed(5)}")
-  ui.label("+{ppm(area.strongest)} ppm, within {spread(area)}")
+  ui.label("+{ppm(area.strongest)} ppm, within {spread(area)} m")
   ui.label("Passes: {area.peak_passes()} peak, {area.clean_passes()} clean")
 }

@@ -35,10 +35,8 @@ pub fn place_of(app: App, area: Area) -> Place {
   area.footprint.center.on_globe(app.survey.origin else panic("an area comes from a reading"))
 }
 
-// Returns how far the likely ground goes from the area's center, out to the edge of its cells.
-pub fn spread(area: Area) -> Text {
-  "{(area.footprint.radius() + cell_size / 2.0).to_fixed(0)} m"
-}
+// Returns the meters that the likely ground goes from the area's center, to the edge of its cells.
+pub fn spread(area: Area) -> Text { (area.footprint.radius() + cell_size / 2.0).to_fixed(0) }
 
 fn skipped_rows(skipped: Skipped) -> Text {
   "Skipped {skipped.count.with_noun("row", "rows")}. Line {skipped.line}: {skipped.fault.message}."
@@ -90,7 +88,7 @@ pub fn summary(app: App) -> Text {
       "+{ppm(area.strongest)}",
       place.latitude.to_fixed(5),
       place.longitude.to_fixed(5),
-      spread(area),
+      "{spread(area)} m",
       app.street_near(area.footprint.center),
     ])
   }
