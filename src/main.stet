@@ -6,10 +6,12 @@ import io
 import screen_io { ScreenIo }
 import system
 import terminal
+import unix { SignalKind }
 import extra/term_ui as ui
 import ./app { App, DemoControls }
 import ./demo { Demo, tube_delay }
 import ./feed { Feed, Unreadable, tick }
+import ./geojson
 import ./playback { Playback }
 import ./report
 import ./streets { StreetMap }
@@ -26,10 +28,12 @@ type Command =
 data LogOptions {
   streets: cli.File?,  // a street map, as GeoJSON
   delay: Delay,        // how long air takes to get through the sampling tube, such as 4s
+  out: cli.File?,      // a new file for the results, as GeoJSON
 }
 
 data DemoOptions {
-  seed: Int = 1,  // chooses the leaks and the weather
+  seed: Int = 1,   // chooses the leaks and the weather
+  out: cli.File?,  // a new file for the results, as GeoJSON
 }
 
 Command is cli.Cli
@@ -66,10 +70,32 @@ fn start(command: Command) -> (App, Feed) {
   }
 }
 
+fn Command.out_path(self) -> Path? {
+  match self {
+    :live(_, options) | :replay(_, options) => options.out?.path()
+    :demo(options) => options.out?.path()
+  }
+}
+
+// Fails if the results couldn't be saved under this name now. It leaves no file, since a survey
+// that's cut off by a power failure would then have an empty one in its way.
+fn try_out(out: Path?) {
+  path = out else return
+  io.save_new(path, "")
+  io.remove(path)
+}
+
+// Returns what went wrong, if the results should have been saved and weren't.
+fn save_results(app: App, out: Path?) -> io.Error? {
+  path = try out
+  io.save_new(path, geojson.feature_collection(app)) catch e { return e }
+  none
+}
+
 // Takes over the terminal, runs the view until it ends, and then puts the terminal back. Undoing a
 // panic would copy the whole survey at every tick, and a restart rebuilds it from the log anyway.
-fn run_on_screen(edit app: App, edit source: Feed) -> ui.Ending {
-  (ending, received) = terminal.full_screen(time_to_stop, screen => with ScreenIo = screen.io() {
+fn run_on_screen(edit app: App, edit source: Feed) -> (ui.Ending, SignalKind?) {
+  terminal.full_screen(time_to_stop, screen => with ScreenIo = screen.io() {
     ui.run_without_undo(
       ui.Options { uses_mouse: false },
       (edit provider) => with ui.View = edit provider {
@@ -78,10 +104,6 @@ fn run_on_screen(edit app: App, edit source: Feed) -> ui.Ending {
       },
     )
   })
-
-  // If a signal stopped the program, it exits by that signal once main has returned.
-  if received is some(signal) { Signals.exit_with_signal(signal) }
-  ending
 }
 
 fn main() -> u8 {
@@ -90,12 +112,27 @@ fn main() -> u8 {
     return io.report(1, "upwind: {system.unquoted_line(unreadable.message)}")
   }
 
-  ending = run_on_screen(edit app, edit source) catch e {
+  out = command.out_path()
+  try_out(out) catch e {
+    return io.report(1, "upwind: can't create the file for --out: {e}")
+  }
+
+  (ending, received) = run_on_screen(edit app, edit source) catch e {
     return io.report(1, "upwind: can't use the terminal: {e}")
   }
 
   app.finish()
+
+  // The file comes first, since the terminal may have been closed.
+  failure = save_results(app, out)
+
+  // If a signal stopped the program, it exits by that signal once main has returned.
+  if received is some(signal) and failure is none { Signals.exit_with_signal(signal) }
   Console.print(report.summary(app).trim_end())
+  if failure is some(e) {
+    return io.report(1, "upwind: can't write the file for --out: {e}")
+  }
+
   match ending {
     :quit => 0
     :interrupted => 130  // as a shell reports Ctrl-C

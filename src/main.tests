@@ -1,4 +1,5 @@
 // These tests run the real main on a fake terminal. Time is simulated, so waiting takes no time.
+import json
 import sockets { FakeSignals }
 import system { FakeDisk, FakeEnv, FakeLog, FakeStdin, FakeStdout }
 import tasks
@@ -7,7 +8,7 @@ import ./drives { Van, van_with_two_areas }
 import ./samples { at }
 
 with Env = FakeEnv { vars: Map(), arguments: ["live", "van.csv", "--delay", "3s"] },
-  Fs, Disk = FakeDisk.new(),
+  Fs, Disk, FileInfo, FileControl = FakeDisk.new(),
   Log = FakeLog.new(),
   Signals = FakeSignals.new(),
   Stdin = FakeStdin { input: [], stays_open: true },
@@ -179,4 +180,67 @@ test "whenever the crew quits a live log, the report is whole or says that it is
   is_whole = printed().last() == "2 suspect 1 1 +1.00 51.50027 -0.09710 38 m"
   expect is_whole
     or printed().last() is some("Still catching up on the log." | "No readings were used.")
+}
+
+// Returns the kind of each feature in out.json.
+fn kinds_saved() -> List<Text> {
+  json.parse(Fs.files["out.json"])
+    .at("features")
+    .list(each => each.at("properties").at("kind").text())
+}
+
+test "--out saves the results of a log, however it's ended, and the report is as before" {
+  run_as_written()
+  write_log(one_pass().log)
+  Env.arguments = [each("live", "replay"), "van.csv", "--delay", "3s", "--out", "out.json"]
+  key = each("q", "\x03", "")
+  if key.is_empty() { Signals.after(30s, :term) } else { Stdin.after(30s, key) }
+  code = main()
+  expect if key.is_empty() {
+    Signals.exit_signal == :term
+  } else {
+    code == if key == "q" { 0 } else { 130 }
+  }
+
+  expect kinds_saved() == ["area"] and Fs.files.size == 2
+  expect printed().size == 2 and printed()[1].starts_with("1 suspect 1 0")
+}
+
+test "the demo has sides, and saves them" {
+  run_as_written()
+  Env.arguments = ["demo", "--out", "out.json"]
+  Stdin.after(10s, "q")
+  expect main() == 0 and kinds_saved().has("side")
+  expect printed().has("street clear gas open")
+    and printed().last()?.ends_with("% of 9860 m.") == true
+}
+
+test "an --out that exists or can't be created is refused before the screen is taken" {
+  run_as_written()
+  write_log(one_pass().log)
+  Fs.denied = ["denied.json"]
+  (out, reason) =
+    each(("van.csv", "exists"), ("missing/out.json", "no such"), ("denied.json", "denied"))
+  Env.arguments = ["live", "van.csv", "--delay", "3s", "--out", out]
+  before = copy Fs.files
+  expect main() == 1 and Stdout.out.is_empty() and Fs.files == before
+  expect Log.lines is [line] and line.contains("can't create") and line.contains(reason)
+}
+
+test "if the file can't be written in the end, there's a report, no part of a file, and exit 1" {
+  run_as_written()
+  write_log(one_pass().log)
+  Env.arguments = ["live", "van.csv", "--delay", "3s", "--out", "out.json"]
+  (is_taken, is_signaled) = (each(false, true), each(false, true))
+  if is_signaled { Signals.after(2s, :term) } else { Stdin.after(2s, "q") }
+  (code, before) = tasks.all(
+    () => main(),
+    () => {
+      _ = tasks.sleep(1s)
+      if is_taken { Fs.files["out.json"] = copy "theirs".bytes } else { Fs.free_bytes = 100 }
+      copy Fs.files
+    },
+  )
+  expect code == 1 and Signals.exit_signal is none and Fs.files == before
+  expect printed()[1].starts_with("1 suspect 1 0") and Log.lines[0].contains("can't write")
 }

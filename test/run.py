@@ -46,13 +46,13 @@ class Screen:
         while text.encode() not in self.output:
             assert self.read(deadline), f"it ended without {text!r}: {self.output[-2000:]!r}"
 
-    def quit(self):
+    def quit(self, code=0):
         """Returns the rows of the table that's printed at the end, as lists of words."""
         os.write(self.terminal, b"q")
         deadline = time.time() + 20
         while self.read(deadline):
             pass
-        assert self.child.wait() == 0
+        assert self.child.wait() == code
         printed = self.output.decode().rsplit("\x1b[?1049l", 1)[1]
         return [line.split() for line in printed.splitlines()[1:]]
 
@@ -78,6 +78,30 @@ def follows_a_growing_log():
         [area] = screen.quit()
         assert area[:5] == ["1", "confirmed", "2", "0", "+1.50"], area
         assert abs((float(area[6]) - 10) * 111195 - 300) < 3 and float(area[5]) > 0, area
+
+
+def never_replaces_a_file():
+    with open("short.csv", "w") as log:
+        log.write(HEADER + "".join(row(s, 10 * s, 0, 3.5 if s == 30 else 2) for s in range(60)))
+    os.symlink("nowhere", "link.json")
+
+    def files():
+        return {name: os.lstat(name)[:7] for name in os.listdir(".")}
+
+    before = files()
+    for out in ["short.csv", "missing/out.json", "link.json", "."]:
+        with Screen("live", "short.csv", "--delay", "0s", "--out", out) as screen:
+            screen.wait_for("can't create the file")
+            assert screen.child.wait() == 1 and b"\x1b[?1049h" not in screen.output, out
+        assert files() == before, out
+
+    os.mkdir("gone")
+    with Screen("live", "short.csv", "--delay", "0s", "--out", "gone/out.json") as screen:
+        screen.wait_for("Area 1:")
+        os.rmdir("gone")
+        [area, message] = screen.quit(code=1)
+        assert area[:2] == ["1", "suspect"] and message[1:3] == ["can't", "write"], (area, message)
+    assert files() == before
 
 
 def catches_up_on_a_whole_shift():
@@ -107,7 +131,7 @@ def catches_up_on_a_whole_shift():
         log.write(row(28_800, 0, 7000, 2.17))
 
     started = time.time()
-    with Screen("live", "shift.csv", "--delay", "2s", "--streets", "city.json") as screen:
+    with Screen("live", "shift.csv", "--delay", "2s", "--streets", "city.json", "--out", "out.json") as screen:
         screen.wait_for("2.17", seconds=55)
         lines = screen.quit()
 
@@ -118,8 +142,15 @@ def catches_up_on_a_whole_shift():
 
     # That's 144 km of streets, less the gas, and the 60 m of each avenue that's upwind of a crossing.
     assert lines[-1] == "Clear: 1% of 15999990 m.".split(), lines[-1]
+
+    with open("out.json") as out:
+        features = [feature["properties"] for feature in json.load(out)["features"]]
+    assert [each["status"] for each in features if each["kind"] == "area"] == statuses
+    meters = sum(each["meters"] for each in features if each["kind"] == "side")
+    assert meters == 16_000_000, meters
     print(f"a whole shift took {time.time() - started:.1f} s")
 
 
 follows_a_growing_log()
+never_replaces_a_file()
 catches_up_on_a_whole_shift()
