@@ -39,20 +39,30 @@ pub fn looks_in(viewport: Viewport, verges: [Verge], states: [State]) -> List<Lo
   window = viewport.bounds()
   for verge in verges {
     step = nudge(verge, viewport)
-    if window.clip(verge.start.plus(step), verge.end.plus(step)) is none { continue }
+
+    // A city's overview has hundreds of thousands of verges that are shorter than a dot.
+    if verge.start.distance_to(verge.end) < viewport.meters_per_dot() {
+      edit look = looks[index_of(verge.start.plus(step), viewport) else continue]
+      each_span(verge, states, span => { look = with_side(look, span.state) })
+      continue
+    }
 
     each_span(verge, states, span => {
       (start, end) = (verge.point_at(F64(span.from)), verge.point_at(F64(span.to)))
       (first, last) = window.clip(start.plus(step), end.plus(step)) else return
       for point in points_along(first, last, viewport.meters_per_dot()) {
-        (column, row) = viewport.character(point)
-        if not (0 <= column < viewport.columns and 0 <= row < viewport.rows) { continue }
-
-        edit look = looks[row * viewport.columns + column]
+        edit look = looks[index_of(point, viewport) else continue]
         look = with_side(look, span.state)
       }
     })
   }
 
   looks
+}
+
+// Returns none for a point that's off the screen.
+fn index_of(point: Point, viewport: Viewport) -> Int? {
+  (column, row) = viewport.character(point)
+  if not (0 <= column < viewport.columns and 0 <= row < viewport.rows) { return none }
+  row * viewport.columns + column
 }

@@ -133,6 +133,14 @@ def catches_up_on_a_whole_shift():
     started = time.time()
     with Screen("live", "shift.csv", "--delay", "2s", "--streets", "city.json", "--out", "out.json") as screen:
         screen.wait_for("2.17", seconds=55)
+
+        # Keys stay quick in the overview, with the sides shown.
+        os.write(screen.terminal, b"oc")
+        screen.wait_for("oooo")
+        pressed = time.time()
+        os.write(screen.terminal, b"?z" * 20 + b"d")
+        screen.wait_for("held", seconds=10)
+        print(f"a key took {(time.time() - pressed) / 41 * 1000:.0f} ms")
         lines = screen.quit()
 
     statuses = [line[1] for line in lines if line[0].isdigit()]
