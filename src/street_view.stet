@@ -36,8 +36,8 @@ pub fn draw(edit frame: Frame, app: App, viewport: Viewport) {
   // The most certain areas come last, to be on top.
   for number in app.ranking().reversed() { picture.shade(app.area(number)) }
   lines(app, viewport).paint(edit picture.frame)
-  if app.shows_sides { picture.mark_sides(app) }
   for peak in app.survey.evidence.peaks { picture.mark(peak.wedge.apex, "•", wedge_style) }
+  if app.shows_sides { picture.mark_sides(app) }
   picture.label_areas(app)
   if app.demo is some(demo) and demo.shows_leaks {
     for leak in demo.leaks { picture.mark(leak, "✕", true_leak_style) }

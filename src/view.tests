@@ -2,8 +2,8 @@
 import ./app { DemoControls }
 import ./drives { Van, origin, van_with_two_areas }
 import ./high_street {
-  clean_passes, pass_in_a_calm, pass_with_a_gap, passes, passes_in_both_winds, surveyed,
-  two_streets,
+  clean_passes, pass_in_a_calm, pass_with_a_gap, passes_after_a_puff, passes, passes_in_both_winds,
+  surveyed, two_streets,
 }
 import ./logfile { Row }
 import ./playback { Playback }
@@ -264,4 +264,11 @@ test "the help explains the sides, and fits a small terminal even in the demo" {
   )
   expect lines[1].contains("! confirmed") and lines[21].contains("t show the true leaks")
   expect not lines[..23].any(line => line.contains("…"))
+}
+
+test "a peak's dot hides no side" {
+  // This zoom has the dot in a row of sides, and the area's label in the next.
+  var app = surveyed(passes_after_a_puff(3))
+  expect find_on_map(screen_after(edit app, down + "---"), "•") is not none
+  expect find_on_map(screen_after(edit app, "c"), "•") is none
 }
