@@ -80,6 +80,9 @@ pub fn App.add_reading(edit self, reading: Reading) {
 }
 
 fn App.mark_sides(edit self) {
+  // The sides change no area.
+  claim identical(@survey.evidence, old @survey.evidence)
+
   for finding in @survey.take_findings() { @sides.add(finding) }
 }
 
@@ -90,6 +93,7 @@ pub fn App.add_row(edit self, row: Row) {
   claim if row.content is :damaged(_)
       or (row.content is :reading(reading) and not (old @sieve).is_new(reading)) {
     identical(@survey.evidence, old @survey.evidence)
+      and identical(@sides, old @sides)
       and @rows_skipped() == (old self).rows_skipped() + 1
   }
 
@@ -99,6 +103,7 @@ pub fn App.add_row(edit self, row: Row) {
 fn App.add_settled(edit self, row: Row) {
   claim if row.content is :damaged(fault) {
     identical(@survey.evidence, old @survey.evidence)
+      and identical(@sides, old @sides)
       and @rows_skipped() == (old self).rows_skipped() + 1
       and @skipped is some(last)
       and last.line == row.line

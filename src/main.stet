@@ -107,6 +107,10 @@ fn run_on_screen(edit app: App, edit source: Feed) -> (ui.Ending, SignalKind?) {
 }
 
 fn main() -> u8 {
+  // It never replaces a file, and removes only one that it has just created.
+  claim never uses files except [files.read, io.save_new, io.remove]
+  claim before io.remove(removed, _) { last io.save_new(path: removed) returned _ }
+
   command = cli.read<Command>("upwind") catch e { return cli.report(e) }
   var (app, source) = start(command) catch unreadable {
     return io.report(1, "upwind: {system.unquoted_line(unreadable.message)}")
