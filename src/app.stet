@@ -58,7 +58,11 @@ fn App.lay_out_sides(edit self) {
 }
 
 fn App.update_coverage(edit self) {
-  @coverage = Coverage.of(@sides.verges.all, @side_states(), @survey.van())
+  @coverage = if @sides.is_empty() {
+    none
+  } else {
+    Coverage.of(@sides.verges.all, @side_states(), @survey.van())
+  }
 }
 
 // Returns true if it's time for a reading, which the caller then has to add.

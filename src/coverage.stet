@@ -8,9 +8,8 @@ import ./verges { Micrometers, Verge, meter }
 // What the screen shows of the sides. `states` has each side's, by its number.
 pub data Coverage { states: List<State>, percent_clear: Int, next: NextSide? }
 
-// Returns none if there are no sides.
-pub fn Coverage.of(verges: [Verge], take states: List<State>, van: Fix?) -> Coverage? {
-  if verges.is_empty() { return none }
+pub fn Coverage.of(verges: [Verge], take states: List<State>, van: Fix?) -> Coverage {
+  require not verges.is_empty()
 
   next = if van is some(fix) { next_side(verges, states, fix) } else { none }
   Coverage { percent_clear: Tally.of(verges, states).percent_clear(), next, states }
