@@ -3,7 +3,8 @@
 A survey van's live street map, in the terminal. It tracks the methane background, picks out peaks,
 shifts them back to where the air entered the sampling tube, and casts a wedge upwind from each.
 Wedges from repeated passes build up source areas. The navigator sees which are confirmed, which were
-probably passing vehicles, and which street to drive again in the wind that's blowing now.
+probably passing vehicles, and which street to drive again in the wind that's blowing now. With a street
+map, it also shows which sides of the streets are clear, and which to clear next.
 
 ## Running it
 
@@ -11,17 +12,18 @@ Build it with `stet build`, which writes tmp/main. Then:
 
     tmp/main demo
     tmp/main replay examples/van.csv --delay 3s --streets examples/streets.geojson
-    tmp/main live examples/van.csv --delay 3s
+    tmp/main live examples/van.csv --delay 3s --out results.geojson
 
 `demo` surveys a made-up town with hidden leaks and gas-powered buses, and its driver follows the
 advice. `replay` plays a finished log. `live` catches up on a log and follows it as the logger adds
-rows. Nothing is saved, since the log has it all, and the areas are printed when you quit.
+rows. The report is printed when you quit. Nothing is saved without `--out`, since the log has it all.
 
 | Key | |
 |-|-|
 | ↑ ↓ | Choose an area, and show it on the map |
 | w a s d, + - | Pan and zoom |
 | f, o | Follow the van, or show the whole survey |
+| c | Show or hide the streets' sides |
 | Space, ← → | Pause a replay or the demo, and change its speed |
 | x, t | In the demo, stop or start the van, and show the true leaks |
 | ?, q | Show the legend, and quit |
@@ -33,7 +35,7 @@ The log is CSV with these columns, in any order and among any others, and lines 
 
 The wind is the true wind, in degrees from north and m/s, and methane is in ppm. `--delay` is how long
 air takes to get through the tube. `--streets` takes GeoJSON lines with a `name` property. Without it,
-the map has only the van's trail, and the advice says which side of an area to pass.
+the map has only the van's trail, there are no sides, and the advice says which side of an area to pass.
 
 ## Reading the results
 
@@ -55,6 +57,45 @@ areas leave out:
 | Readings over 15 m apart | A plume could have been missed between two rows, so those passes didn't count as clean |
 | Skipped | Those rows were damaged, repeated or out of order |
 | The clock jumped ahead | The times from that line on are later than those of a row further down, which was skipped |
+
+### The sides of the streets
+
+The van smells only what's upwind of it, so a street that's been driven may be only half surveyed. Every
+10 m or less, each street has two *sides*, which are points 15 m to its left and right.
+
+| On the map | The side is |
+|-|-|
+| `o` open | Still to do |
+| `+` clear | The van was downwind of it in clean air, with rows within 15 m, and has placed no gas from it since |
+| `#` gas | Its latest air was 5% over the background or in a high stretch, or it's on the likely ground of an area that isn't a vehicle |
+| `%` partly clear | This character has both clear and open sides. Zoom in to see which |
+| `(@)` next | The nearest in a run of 50 m or more that's open, and that the wind is blowing from |
+
+**A small leak can hide by a clear side.** Clear means only that the air from there was under 5% over the
+background when the van last went by.
+
+The screen gives the share that's clear and the way to the next side, and the report ends with each
+street's meters of sides, counting both:
+
+    Clear 33%. Next: Back Lane, N side, 840 m W.
+
+    street       clear  gas  open
+    High Street  995    0    995
+    Not reached: 1 street, 990 m.
+    Clear: 33% of 2980 m.
+
+### The file
+
+With `--out FILE`, any command also saves a GeoJSON FeatureCollection when it prints the report.
+
+| `kind` | Geometry | Other properties |
+|-|-|-|
+| `area` | Point | The report's columns, from `area` to `near`. `ppm` is over the background, and `within` is in meters |
+| `high` | Point | `ppm` and `time`, for each high stretch |
+| `side` | LineString, 15 m off the street | `street`, `state` and `meters`, for each run in one state along one line |
+
+It never replaces a file. If FILE exists or can't be created, it says so and exits with 1 at the start.
+If writing fails in the end, it still prints the report, leaves no part of a file, and exits with 1.
 
 ## Limits
 
@@ -103,6 +144,11 @@ area. From 3 ppm it's reported as a high background, and under that it isn't rep
 background. So in the first 300 m of a district that's 6% higher, two leaks 200 m apart are one peak, and
 only the stronger is listed on that pass.
 
+**Sides** go by placed readings alone, so they run as late as the map does, and gas that couldn't be
+placed leaves a clear side clear. Air that's taken for a background of under 3 ppm isn't gas, and can
+clear a side. Gas that a lull or a later pass doesn't find again is forgotten, unless it made an area.
+On a wide map, the sides are drawn further from their street than they are, so that both can be seen.
+
 **The map** is flat, and is true near where the van starts. In Britain, distances are out by about 2% for
 each 100 km north or south of there, so give each region a log of its own.
 
@@ -144,9 +190,20 @@ High methane:
 - A high stretch begins just when the background it's given is 3 ppm or more, and ends just when that's
   under 2.8 ppm. It never understates a high background, and no later one removes or lowers it.
 
-The log:
+The sides (finding those near a sample or an area is only tested):
+- A sample counts as gas just when it's 5% over the background or is given as in a high stretch.
+  Otherwise it counts as clear just when it's clean and has no leap before it.
+- A side starts open, and changes only for a sample that was downwind of it. Each side that's found, and
+  that the sample was downwind of, takes its state, so none stays clear after gas.
+- Each side that's found on the likely ground of an area that isn't a vehicle is gas, and the areas make
+  no other change than to gas.
+- Marking the sides changes no area.
+
+The log and the file:
 - A row that's found to be damaged, or whose time isn't after the last row that was used, adds no
-  evidence and is counted as skipped. No reading gets past that check twice.
+  evidence, changes no side and is counted as skipped. No reading gets past that check twice.
+- The program writes only by a call that refuses a name that's taken, and removes only a name that it
+  has just created that way.
 
 ## What's only tested
 
@@ -168,9 +225,12 @@ sample at a time. These are only tested:
 - Naming the line at which the clock jumped, against a plain model on drawn shifts of the clock.
 - Finding that a row is damaged or wild, and marking the air that was missed. The tests draw damaged and
   repeated rows into a log, and compare its areas with the sound log's.
+- Where the sides are, finding those near a point, the share that's clear and how far the next side is,
+  against a plain model on drawn maps and drives, which also have the same areas without their maps.
+  The table of streets, the file and failures to write it are tested on examples.
 - Reading the log and the map, choosing the map's zero, the tube's shift, the wind's direction, the
   background's level on the move, measuring the distance to an area, the wedges, choosing a peak's area,
   the advice and the screen.
 
 The tests also include hour-long simulated surveys with known leaks, and an eight-hour log of 288,000
-rows through the built program.
+rows through the built program, on a map of 8,000 km of streets.
