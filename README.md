@@ -146,8 +146,9 @@ only the stronger is listed on that pass.
 
 **Sides** go by placed readings alone, so they run as late as the map does, and gas that couldn't be
 placed leaves a clear side clear. Air that's taken for a background of under 3 ppm isn't gas, and can
-clear a side. Gas that a lull or a later pass doesn't find again is forgotten, unless it made an area.
-On a wide map, the sides are drawn further from their street than they are, so that both can be seen.
+clear a side. Clean air clears a side that was gas, even in a plume's lull, unless it's on an area's
+likely ground. On a wide map, the sides are drawn further from their street than they are, so that both
+can be seen.
 
 **The map** is flat, and is true near where the van starts. In Britain, distances are out by about 2% for
 each 100 km north or south of there, so give each region a log of its own.
@@ -202,8 +203,8 @@ The sides (finding those near a sample or an area is only tested):
 The log and the file:
 - A row that's found to be damaged, or whose time isn't after the last row that was used, adds no
   evidence, changes no side and is counted as skipped. No reading gets past that check twice.
-- The program writes only by a call that refuses a name that's taken, and removes only a name that it
-  has just created that way.
+- The program saves files only by a call that refuses a name that's taken, and removes only a name that
+  it has just created that way.
 
 ## What's only tested
 
