@@ -1,7 +1,10 @@
 # Notes
 
 ## Open questions
-There are none.
+- **May the crew's mark write off an area that peaked on two passes?** The ticket for `v` says that a
+  marked area is a vehicle, with no exception, but it doesn't lift rule 4. So rule 4 stands: such an area
+  can't be marked, and a mark lapses when its area peaks on a second pass. The cost is that two buses at
+  one spot still send someone out on foot.
 
 ## Rules that must always hold
 1. An area is confirmed only by peaks on at least two separate passes.
@@ -21,6 +24,9 @@ There are none.
     downwind of it since.
 13. No side is clear where a leak is suspected, intermittent or confirmed.
 14. The sides change no area.
+15. For the same readings, the crew's mark changes no area's passes, position or ppm, and taking it off
+    leaves no trace.
+16. The report and the file always tell the crew's word from what the van measured.
 
 ## Other rules
 - A driving van moves on every 10 m. One that has stopped is standing still until it's 40 m from its
@@ -48,6 +54,10 @@ There are none.
   circle.
 - A peak goes to the area with the largest share of its likely ground in the wedge, times its passes with
   a peak. The older wins a tie. If no area has any there, the peak starts a new one.
+- A marked area stays marked through clean passes, and through more peaks on the pass that found it. One
+  that its passes have already made a vehicle can be marked too.
+- A mark that's refused or has lapsed is in neither the report nor the file. The area's details say
+  "Can't mark: it peaked again" until `v` is pressed again.
 - "Within" is how far an area's likely ground goes from its stated position. It isn't an error bound.
 - A pass isn't clean if air from the area was 5% over the background, if the background was in doubt (in
   the first 80 m, or with air 10% under it), or if the log had a gap, or a damaged row with over 10 m
