@@ -163,6 +163,13 @@ pub fn App.select_next(edit self, step: Int) {
   @camera.focus = :spot(@area(number).footprint.center)
 }
 
+// Marks the chosen area as a vehicle, or takes its mark off.
+pub fn App.toggle_mark(edit self) {
+  number = @selected else return
+  @survey.toggle_mark(number)
+  @update_advice()
+}
+
 pub fn App.viewport(self, columns: Int, rows: Int) -> Viewport {
   center = match @camera.focus {
     :everything => return Viewport.fitting(@surveyed_ground(), columns, rows)

@@ -56,6 +56,8 @@ pub type Area {
   pub readonly strongest: Int,
   pub readonly finished: List<Outcome> = [],
   pub readonly visit: Visit?,
+  // The crew says that a vehicle made it. `is_marked` says whether their word stands.
+  pub readonly is_called_vehicle: Bool = false,
 }
 
 pub fn Area.new(number: Int, peak: Peak) -> Area {
@@ -82,16 +84,22 @@ pub fn Area.clean_passes(self) -> Int { @finished.count(outcome => outcome == :c
 
 pub fn Area.sparse_passes(self) -> Int { @finished.count(outcome => outcome == :sparse) }
 
+// A bus doesn't explain gas on two passes, so a second one overrules the crew.
+pub fn Area.is_marked(self) -> Bool { @is_called_vehicle and @peak_passes() < 2 }
+
+pub fn Area.toggle_mark(edit self) { @is_called_vehicle = not @is_called_vehicle }
+
 pub fn Area.status(self) -> Status {
   claim (result is :confirmed) == (@peak_passes() >= 2 and @peak_passes() > @clean_passes())
 
   // No crew is sent to dig on the word of the pass that's under way.
   claim if result is :confirmed { @finished.has(:peak) }
 
-  // Gas that was met twice is never written off, and nor is gas that nobody has checked twice.
-  claim (result is :vehicle) == (@peak_passes() <= 1 and @clean_passes() >= 2)
+  // Gas that was met twice is never written off. Other gas takes two checks, or the crew's word.
+  claim (result is :vehicle)
+    == (@peak_passes() <= 1 and (@clean_passes() >= 2 or @is_called_vehicle))
 
-  status_after(@peak_passes(), @clean_passes())
+  if @is_marked() { :vehicle } else { status_after(@peak_passes(), @clean_passes()) }
 }
 
 pub spec fn Area.has_swept(self, cell: Cell) -> Bool {

@@ -153,3 +153,32 @@ test "a leap spoils a pass that's otherwise clean, if either end was downwind in
   area.drive(-50, 200, wind_from(0))
   expect area.finished == [:peak, outcome]
 }
+
+test "a mark makes a vehicle at once, and passes are still counted" {
+  var area = suspect()
+  area.toggle_mark()
+  expect area.status() == :vehicle and area.is_marked()
+
+  for _ in 0..2 { area.drive(-200, 200, wind_from(0)) }
+  expect area.is_marked() and area.finished == [:peak, :clean, :clean]
+  area.toggle_mark()
+  expect area.status() == :vehicle and not area.is_marked()
+}
+
+test "a mark outlasts another peak on its own pass" {
+  var area = Area.new(1, peak_at(0))
+  area.toggle_mark()
+  area.add_peak(peak_at(10))
+  expect area.status() == :vehicle and area.is_marked()
+}
+
+test "no mark writes off an area that peaks on two passes, whichever came first" {
+  (clean, status) = each((0, Status.confirmed), (2, Status.suspect), (3, Status.intermittent))
+  is_mark_first = each(true, false)
+  var area = suspect()
+  if is_mark_first { area.toggle_mark() }
+  for _ in 0..clean { area.drive(-200, 200, wind_from(0)) }
+  area.add_peak(peak_at(0))
+  if not is_mark_first { area.toggle_mark() }
+  expect area.status() == status and not area.is_marked()
+}

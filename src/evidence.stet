@@ -221,6 +221,8 @@ spec fn has_observed(area: Area, before: Area, sample: Sample, background: Backg
     }
 }
 
+pub fn Evidence.toggle_mark(edit self, number: Int) { @areas[number - 1].toggle_mark() }
+
 // Returns the peak of the plume that the van is in now, which no area has been given yet.
 pub fn Evidence.peak_so_far(self) -> Peak? { @detector.peak_so_far(try @background) }
 

@@ -62,6 +62,19 @@ test "an area's likely ground is gas, whatever air has come from it, until it's 
   expect north_sides(app, :clear).size == 100 - gas.size
 }
 
+test "a marked area leaves as gas only the side that its gas came from" {
+  var app = surveyed(passes_after_a_puff(1))
+  app.select_next(1)
+  app.toggle_mark()
+
+  // The puff came from pieces 49 and 50, and the next reading cleared the second.
+  expect north_sides(app, :gas) == [49] and north_sides(app, :clear).size == 99
+  expect app.coverage?.states == app.side_states() and app.advice is none
+
+  app.toggle_mark()
+  expect north_sides(app, :gas) == [49, 50, 51] and app.advice?.area == 1
+}
+
 test "a leak that has gone quiet stays gas" {
   app = surveyed(passes(5, (pass, east) => if pass <= 2 and east == 500 { 3500 } else { 2000 }))
   expect app.area(1).status() == :intermittent and north_sides(app, :gas) == [49, 50, 51]

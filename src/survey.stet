@@ -97,6 +97,8 @@ fn Survey.start_afresh(edit self) {
 
 pub fn Survey.note_skipped_row(edit self) { @tube.note_skipped_row() }
 
+pub fn Survey.toggle_mark(edit self, number: Int) { @evidence.toggle_mark(number) }
+
 pub fn Survey.finish(edit self) {
   if edit @motion is some(motion) { @add_samples(motion.finish()) }
   @note_dropped()
