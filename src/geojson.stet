@@ -22,7 +22,7 @@ pub fn feature_collection(app: App) -> Text {
 
 fn area_feature(app: App, area: Area) -> Text {
   place = place_of(app, area)
-  properties = json.object()
+  var properties = json.object()
     .text("kind", "area")
     .int("area", area.number)
     .text("status", area.status().name)
@@ -33,6 +33,7 @@ fn area_feature(app: App, area: Area) -> Text {
     .raw("longitude", place.longitude.to_fixed(5))
     .raw("within", spread(area))
     .text("near", app.street_near(area.footprint.center))
+  if area.is_marked() { properties = properties.bool("marked", true) }
   feature("Point", position(place, 5), properties)
 }
 

@@ -77,6 +77,19 @@ test "an area has the table's columns, with numbers as numbers" {
   expect sides_of(app).has("High Street gas 30: 488,15 517,15") == (status == "suspect")
 }
 
+test "only a marked area has the property, even if its passes would make it a vehicle" {
+  var app = surveyed(passes_after_a_puff(each(1, 3)))
+  app.select_next(1)
+  before = feature_collection(app)
+  app.toggle_mark()
+  expect features_of(app, "area") is [(_, properties)]
+    and properties.contains(`"status":"vehicle"`)
+    and properties.ends_with(`"near":"High Street","marked":true}`)
+
+  app.toggle_mark()
+  expect feature_collection(app) == before and not before.contains("marked")
+}
+
 test "a high stretch has its level and its time" {
   expect features_of(surveyed(passes(1, (_, _) => 4500)), "high") == [
     (

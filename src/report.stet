@@ -73,6 +73,15 @@ pub fn omissions(app: App) -> List<Text> {
   lines
 }
 
+// Returns the line that says which vehicles rest on the crew's word.
+fn crew_marks(areas: [Area]) -> Text? {
+  numbers = areas.filter_map(area => if area.is_marked() { "{area.number}" } else { none })
+  if numbers.is_empty() { return none }
+
+  noun = if numbers.size == 1 { "area" } else { "areas" }
+  "Marked by the crew: {noun} {numbers.join(", ")}."
+}
+
 pub fn summary(app: App) -> Text {
   var rows: List<List<Text>> = [
     ["area", "status", "peaks", "clean", "ppm", "latitude", "longitude", "within", "near"],
@@ -101,6 +110,7 @@ pub fn summary(app: App) -> Text {
     "No peaks were found.\n"
   }
 
+  if crew_marks(app.survey.evidence.areas) is some(line) { text.add("{line}\n") }
   for top in app.survey.stretches.tops { text.add("{high_stretch(top)}\n") }
   for line in omissions(app) { text.add("{line}\n") }
   if app.trouble is some(trouble) { text.add("{trouble}\n") }

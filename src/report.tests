@@ -2,7 +2,7 @@ import ./drives { Van }
 import ./reading { Methane, Reading }
 import ./samples { at }
 import ./survey { Survey }
-import ./trips { Trip, parked_log, reading_at, report_of }
+import ./trips { Trip, app_after, parked_log, reading_at, report_of }
 
 type Second = Int where 0 <= it <= 60
 type Meters = Int where 0 <= it <= 500
@@ -165,4 +165,24 @@ test "a survey that starts afresh far away keeps the gas that it had met" {
 
   in_doubt = log_of([parked, Leg { ..parked, join: :throw, level: :rich }, far_away])
   expect report_of(in_doubt)[1..] == ["{unplaced}, at 00:00:02Z."]
+}
+
+test "the marked areas are named straight after the table, in order of number" {
+  (chosen, line) = each(
+    (List.filled(1, 3), "Marked by the crew: area 3."),
+    ([10, 1, 4], "Marked by the crew: areas 1, 4, 10."),
+  )
+  var app = app_after(Trip { length: 3300 }.log((_, east) => {
+    if east > 0 and east % 300 == 0 { 6000 } else { 4000 }
+  }))
+
+  expect not summary(app).contains("Marked")
+  for number in chosen {
+    app.selected = number
+    app.toggle_mark()
+  }
+
+  expect summary(app).lines()[11..] is [marks, high]
+    and marks == line
+    and high.starts_with("High background")
 }
