@@ -3,7 +3,7 @@ import extra/term_ui as ui
 import extra/tui { Frame, Style }
 import ./app { App }
 import ./area { Area }
-import ./palette { muted, status_color, status_mark }
+import ./palette { alarm, muted, status_color, status_mark }
 import ./report { pass_marks, place_of, ppm, spread }
 
 const max_marks = 9
@@ -48,4 +48,9 @@ fn show_details(app: App, area: Area) {
   ui.label("{place.latitude.to_fixed(5)}, {place.longitude.to_fixed(5)}")
   ui.label("+{ppm(area.strongest)} ppm, within {spread(area)} m")
   ui.label("Passes: {area.peak_passes()} peak, {area.clean_passes()} clean")
+  if area.is_marked() {
+    ui.label("Marked by the crew")
+  } else if area.is_called_vehicle {
+    ui.label("Can't mark: it peaked again", style: alarm)
+  }
 }

@@ -17,6 +17,10 @@ const map_keys: [(Str, Str); 5] = [
   ("o", "overview"),
 ]
 
+const mark_keys: [(Str, Str); 1] = [
+  ("v", "mark the chosen area as a vehicle, or take the mark off"),
+]
+
 const side_keys: [(Str, Str); 1] = [("c", "sides")]
 const playback_keys: [(Str, Str); 2] = [("space", "pause"), ("←→", "speed")]
 const demo_keys: [(Str, Str); 2] = [("x", "stop or start the van"), ("t", "show the true leaks")]
@@ -25,7 +29,7 @@ table status_meaning(status: Status) -> Str {
   :confirmed    => "peaks on two or more passes, and fewer clean"
   :intermittent => "peaks on two or more passes, but more clean"
   :suspect      => "needs another pass"
-  :vehicle      => "one peak, then two clean passes downwind"
+  :vehicle      => "one peak, then two clean passes or a mark"
 }
 
 table outcome_meaning(outcome: Outcome) -> Str {
@@ -88,6 +92,7 @@ pub fn show_dialog(edit app: App) {
 
     ui.separator()
     show_keys(map_keys)
+    show_keys(mark_keys)
     if app.playback is not none { show_keys(playback_keys) }
     if app.demo is not none { show_keys(demo_keys) }
 

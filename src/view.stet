@@ -72,6 +72,7 @@ fn handle_map_keys(edit app: App, viewport: Viewport) {
 fn handle_keys(edit app: App) {
   if ui.is_pressed(:down) { app.select_next(1) }
   if ui.is_pressed(:up) { app.select_next(-1) }
+  if ui.is_pressed(:char('v')) { app.toggle_mark() }
   if edit app.playback is some(playback) and not playback.has_ended {
     if ui.is_pressed(:char(' ')) { playback.is_paused = not playback.is_paused }
     if ui.is_pressed(:right) { playback.shift(1) }

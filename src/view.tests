@@ -1,6 +1,8 @@
 // A Session runs the view with no terminal.
+import json
 import ./app { DemoControls }
 import ./drives { Van, origin, van_with_two_areas }
+import ./geojson { feature_collection }
 import ./high_street {
   clean_passes, pass_in_a_calm, pass_with_a_gap, passes_after_a_puff, passes, passes_in_both_winds,
   surveyed, two_streets,
@@ -9,6 +11,7 @@ import ./logfile { Row }
 import ./playback { Playback }
 import ./queues { Route, leak_a, leak_b }
 import ./reading { Reading }
+import ./report { summary }
 import ./samples { at }
 import ./streets { Street, StreetMap }
 import ./trips { Trip, app_after, parked_log, reading_at }
@@ -128,7 +131,7 @@ type Side = Int where 0 <= it <= 120
 
 test "any keys work on a screen of any size" (choices: List<u8>, columns: Side, rows: Side) {
   var app = app_for(van_with_two_areas())
-  keys = [up, down, "w", "a", "s", "d", "+", "-", "f", "o", "c", "?"]
+  keys = [up, down, "w", "a", "s", "d", "+", "-", "f", "o", "c", "v", "?"]
   typed = choices.first_items(12).map(choice => keys[choice % keys.size]).join("")
   _ = screen_after(edit app, typed, (columns, rows / 2))
 }
@@ -196,7 +199,7 @@ test "the passes that were spoiled by their spacing are counted, for each area" 
   )
 }
 
-test "a small screen has room for every warning at once, and for the areas" {
+fn app_with_every_warning() -> App {
   var log = Trip { passes: 3, step: 22, interval: 2s }.log((pass, east) => {
     if pass == 1 and east == 660 { 6000 } else { 4000 }
   })
@@ -204,6 +207,11 @@ test "a small screen has room for every warning at once, and for the areas" {
   for elapsed in [24h, 24h + 2s, 1h] { log.push(reading_at(elapsed, 1320, 4000)) }
   var app = app_after(log, 2s, two_streets())
   app.silence = 6s
+  app
+}
+
+test "a small screen has room for every warning at once, and for the areas" {
+  var app = app_with_every_warning()
   screen = screen_after(edit app, "")
   expect screen.contains(
     each(
@@ -256,13 +264,14 @@ test "c shows and hides the sides, and the small overview has each state and the
   expect screen_after(edit app, "c") == hidden
 }
 
-test "the help explains the sides, and fits a small terminal even in the demo" {
+test "the help explains the sides and v, and fits a small terminal even in the demo" {
   var app = App { ..surveyed([]), playback: Playback.new(), demo: DemoControls { leaks: [] } }
   lines = screen_after(edit app, "?").lines().map(line => "{line}")
   expect lines.any(
     line => line.contains("+ clear  # gas  o open, still to do  % partly clear  (@) next")
   )
-  expect lines[1].contains("! confirmed") and lines[21].contains("t show the true leaks")
+  expect lines[1].contains("! confirmed") and lines[22].contains("t show the true leaks")
+  expect lines[20].contains("v mark the chosen area as a vehicle") and lines[23].contains("╰───")
   expect not lines[..23].any(line => line.contains("…"))
 }
 
@@ -271,4 +280,98 @@ test "a peak's dot hides no side" {
   var app = surveyed(passes_after_a_puff(3))
   expect find_on_map(screen_after(edit app, down + "---"), "•") is not none
   expect find_on_map(screen_after(edit app, "c"), "•") is none
+}
+
+// Returns the report's lines, with single spaces.
+fn report_lines(app: App) -> List<Text> {
+  summary(app).lines().map(line => line.words().list().join(" "))
+}
+
+// Returns each area in the file, with its status and any `marked`.
+fn areas_saved(app: App) -> List<Text> {
+  var areas = List<Text>()
+  for feature in json.parse(feature_collection(app)).at("features").items() {
+    values = feature.at("properties")
+    if values.at("kind").text() != "area" { continue }
+
+    marked = if values.json().contains("marked") { " {values.at("marked").json()}" } else { "" }
+    areas.push("{values.at("area").int()} {values.at("status").text()}{marked}")
+  }
+
+  areas
+}
+
+test "v makes the chosen area a vehicle at once, on the screen, in the report and in the file" {
+  var app = surveyed(passes_after_a_puff(1))
+  expect screen_after(edit app, down).contains("Area 1: drive High Street again.")
+  screen = screen_after(edit app, "v")
+  expect screen.contains(
+    each(
+      "No suspect areas. Carry on with the survey.",
+      "Marked by the crew",
+      "v1    vehicle",
+      "[v1]",
+    )
+  )
+  expect report_lines(app)[1..5] == [
+    "1 vehicle 1 0 +1.50 51.50027 -0.09278 38 m High Street",
+    "Marked by the crew: area 1.",
+    "street clear gas open",
+    "High Street 985 10 995",
+  ]
+  expect areas_saved(app) == ["1 vehicle true"]
+}
+
+test "a second v leaves no trace, and one with no area chosen or in the help does nothing" {
+  (before, keys) = each((down, "vv"), ("", "v"), (down, "?v"))
+  var app = surveyed(passes_after_a_puff(1))
+  (report, file) = (summary(app), feature_collection(app))
+  screen = screen_after(edit app, before)
+  expect screen_after(edit app, keys) == screen
+    and screen.contains("Area 1: drive High Street again.")
+  expect summary(app) == report and feature_collection(app) == file
+  expect report_lines(app).has("High Street 965 30 995") and areas_saved(app) == ["1 suspect"]
+}
+
+fn app_with_two_puffs() -> App {
+  surveyed(passes(1, (_, east) => if east is 300 | 700 { 3500 } else { 2000 }))
+}
+
+test "a marked area stays chosen, and the advice moves on to the next suspect" {
+  var app = app_with_two_puffs()
+  expect screen_after(edit app, up).contains("Area 2: drive High Street again.")
+  screen = screen_after(edit app, "v")
+  expect screen.contains("[v2]") and screen.contains("Area 1: drive High Street again.")
+
+  _ = screen_after(edit app, down + "v")
+  expect report_lines(app)[1..4] is [first, second, "Marked by the crew: areas 1, 2."]
+    and first.starts_with("1 vehicle")
+    and second.starts_with("2 vehicle")
+}
+
+test "a marked area is listed with the vehicles, under the suspects" {
+  var app = app_with_two_puffs()
+  rows = screen_after(edit app, down + "v").lines().map(row => "{row}")
+  expect rows[2].contains("?2    suspect") and rows[3].contains("v1    vehicle")
+  expect report_lines(app)[1..4] is [first, second, "Marked by the crew: area 1."]
+    and first.starts_with("2 suspect")
+    and second.starts_with("1 vehicle")
+  expect areas_saved(app) == ["2 suspect", "1 vehicle true"]
+}
+
+test "v can't write off a confirmed leak, and the details say why" {
+  var app = app_for(van_with_two_areas())
+  (report, file) = (summary(app), feature_collection(app))
+  before = screen_after(edit app, down)
+  screen = screen_after(edit app, "v")
+  expect screen.contains("!1    confirmed") and not screen.contains("Marked")
+  expect screen.contains("Can't mark: it peaked again")
+  expect summary(app) == report and feature_collection(app) == file
+  expect screen_after(edit app, "v") == before
+}
+
+test "a mark is shown on a small screen that has every warning" {
+  var app = app_with_every_warning()
+  screen = screen_after(edit app, down + "v")
+  expect screen.contains("v1    vehicle") and screen.contains("Marked by the crew")
 }
