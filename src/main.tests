@@ -3,8 +3,11 @@ import json
 import sockets { FakeSignals }
 import system { FakeDisk, FakeEnv, FakeLog, FakeStdin, FakeStdout }
 import tasks
+import time
 import unix { FakeTerminal }
 import ./drives { Van, van_with_two_areas }
+import ./high_street { passes, passes_after_a_puff }
+import ./reading { Reading, header }
 import ./samples { at }
 
 with Env = FakeEnv { vars: Map(), arguments: ["live", "van.csv", "--delay", "3s"] },
@@ -243,4 +246,73 @@ test "if the file can't be written in the end, there's a report, no part of a fi
   )
   expect code == 1 and Signals.exit_signal is none and Fs.files == before
   expect printed()[1].starts_with("1 suspect 1 0") and Log.lines[0].contains("can't write")
+}
+
+const down = "\x1b[B"
+
+fn csv_of(log: [Reading]) -> Text {
+  "{header}\n"
+    + log
+      .map(row => {
+        "{time.format(row.time)},{row.place.latitude},{row.place.longitude},"
+          + "{row.wind_from},{row.wind_speed},{F64(row.methane) / 1000.0}\n"
+      })
+      .join("")
+}
+
+// Marks area 1 of a live log of one pass. The file then has each of `later`, a second apart.
+fn mark_in_live_log(later: [Text], last_keys: Str = "") {
+  write_log(csv_of(passes_after_a_puff(1)))
+  Env.arguments = ["live", "van.csv", "--delay", "0s", "--out", "out.json"]
+  Stdin.after(500ms, down + "v")
+  Stdin.after(4s, last_keys + "q")
+  (code, _) = tasks.all(
+    () => main(),
+    () => for text in later {
+      _ = tasks.sleep(1s)
+      write_log(text)
+    },
+  )
+  expect code == 0 and Stdout.out.contains("[v1]")
+}
+
+fn has_saved_a_mark() -> Bool { Fs.files["out.json"].contains(`"marked":true`) }
+
+test "a marked area's passes are still counted, and can make it a vehicle without the mark" {
+  run_as_written()
+  is_kept = each(true, false)
+  mark_in_live_log([csv_of(passes_after_a_puff(3))], if is_kept { "" } else { "v" })
+  expect printed()[1].starts_with("1 vehicle 1 2") and has_saved_a_mark() == is_kept
+  expect printed()[2..].join("\n") == if is_kept { "Marked by the crew: area 1." } else { "" }
+}
+
+test "a mark outlasts a log that's emptied and written again" {
+  run_as_written()
+  mark_in_live_log(["", csv_of(passes_after_a_puff(1))])
+  expect printed() is [_, area, "Marked by the crew: area 1.", skipped]
+    and area.starts_with("1 vehicle 1 0")
+    and skipped.starts_with("Skipped 321 rows.")
+  expect has_saved_a_mark()
+}
+
+test "a mark lapses at a second pass's peak, even one that the survey ends in" {
+  run_as_written()
+  log = passes(2, (_, east) => if east == 500 { 3500 } else { 2000 })
+
+  // Row 480 is the second puff.
+  mark_in_live_log([csv_of(log.first_items(each(481, log.size)))])
+  expect printed() is [_, area] and area.starts_with("1 confirmed 2 0") and not has_saved_a_mark()
+}
+
+test "v works in a replay and in the demo, paused or not" {
+  run_as_written()
+  write_log(csv_of(passes_after_a_puff(1)))
+  Env.arguments = each("replay van.csv --delay 0s", "demo").words().map(word => "{word}")
+  is_paused = each(true, false)
+  if is_paused { Stdin.after(25s, " ") }
+  Stdin.after(26s, down + "v")
+  Stdin.after(27s, "q")
+  expect main() == 0 and Stdout.out.contains("paused") == is_paused
+  expect printed().has("Marked by the crew: area 1.")
+  expect printed().any(line => line.starts_with("1 vehicle 1 0"))
 }
