@@ -47,7 +47,7 @@ fn placed(log: [Reading], delay: Delay) -> List<Sample> {
   samples.flat_map(sample => motion.add(sample)) + motion.finish()
 }
 
-fn mark_all(edit sides: List<PlainSide>, samples: [Sample], app: App) {
+fn mark_all(edit sides: List<PlainSide>, samples: [Sample], app: App, marks: [Bool]) {
   var background = Background.new(samples.first() else return), is_high = false
   for sample in samples {
     background.add(sample)
@@ -66,10 +66,10 @@ fn mark_all(edit sides: List<PlainSide>, samples: [Sample], app: App) {
   }
 
   for edit side in sides {
-    for area in app.survey.evidence.areas {
-      if area.status() != :vehicle and area.footprint.likely.has(side.point.cell()) {
-        side.state = :gas
-      }
+    for index, area in app.survey.evidence.areas {
+      is_vehicle =
+        area.peak_passes() == 1 and (area.clean_passes() >= 2 or marks.get(index) == true)
+      if not is_vehicle and area.footprint.likely.has(side.point.cell()) { side.state = :gas }
     }
   }
 }
@@ -157,14 +157,21 @@ test "every side, the share and the next side are as in a plain model, and no ar
   first: Leg,
   legs: Legs,
   has_delay: Bool,
+  marks: List<Bool>,
 ) {
   ring: Corners = [(-120, 0), (120, 10), (0, 90), (-10, -120)]
   (map, log) = (map_of(lines + [ring]), log_of([first] + legs, each(2000, 3100)))
   delay = if has_delay { 3s } else { 0s }
-  app = surveyed(log, delay, map)
+  var app = surveyed(log, delay, map)
+  expect app.survey.evidence == surveyed(log, delay, StreetMap { origin }).survey.evidence
+
+  for index, is_marked in marks.first_items(app.survey.evidence.areas.size) {
+    app.selected = index + 1
+    if is_marked { app.toggle_mark() }
+  }
 
   var sides = plain_sides(map.streets)
-  mark_all(edit sides, placed(log, delay), app)
+  mark_all(edit sides, placed(log, delay), app, marks)
   coverage = app.coverage else panic("the map has sides")
   expect coverage.states == sides.map(side => side.state)
 
@@ -177,6 +184,4 @@ test "every side, the share and the next side are as in a plain model, and no ar
   } else {
     expect coverage.next is none
   }
-
-  expect app.survey.evidence == surveyed(log, delay, StreetMap { origin }).survey.evidence
 }
