@@ -141,11 +141,20 @@ def catches_up_on_a_whole_shift():
         os.write(screen.terminal, b"?z" * 20 + b"d")
         screen.wait_for("held", seconds=10)
         print(f"a key took {(time.time() - pressed) / 41 * 1000:.0f} ms")
+
+        # So does marking. Up goes to the last suspect, and from a vehicle to the suspect above it.
+        pressed = time.time()
+        os.write(screen.terminal, b"\x1b[Av" * 20 + b"o")
+        screen.output = b""
+        screen.wait_for("whole", seconds=20)
+        print(f"choosing and marking took {(time.time() - pressed) / 20 * 1000:.0f} ms")
         lines = screen.quit()
 
     statuses = [line[1] for line in lines if line[0].isdigit()]
-    assert statuses == ["confirmed"] * 720 + ["suspect"] * 720, (len(statuses), set(statuses))
-    assert lines[1440] == ["street", "clear", "gas", "open"], lines[1440]
+    assert statuses == ["confirmed"] * 720 + ["suspect"] * 700 + ["vehicle"] * 20, set(statuses)
+    marked = [int(line[0]) for line in lines[1420:1440]]
+    assert " ".join(lines[1440]) == f"Marked by the crew: areas {', '.join(map(str, marked))}.", lines[1440]
+    assert lines[1441] == ["street", "clear", "gas", "open"], lines[1441]
     assert sum(line[0] == "Street" for line in lines) == 36
 
     # That's 144 km of streets, less the gas, and the 60 m of each avenue that's upwind of a crossing.
@@ -154,6 +163,7 @@ def catches_up_on_a_whole_shift():
     with open("out.json") as out:
         features = [feature["properties"] for feature in json.load(out)["features"]]
     assert [each["status"] for each in features if each["kind"] == "area"] == statuses
+    assert [each["area"] for each in features if "marked" in each] == marked
     meters = sum(each["meters"] for each in features if each["kind"] == "side")
     assert meters == 16_000_000, meters
     print(f"a whole shift took {time.time() - started:.1f} s")
