@@ -165,6 +165,19 @@ pub fn App.select_next(edit self, step: Int) {
 
 // Marks the chosen area as a vehicle, or takes its mark off.
 pub fn App.toggle_mark(edit self) {
+  // It changes nothing that the van measured, so doing it twice leaves the areas as they were.
+  claim @survey.evidence.areas.size == old @survey.evidence.areas.size
+  claim every index, before in old @survey.evidence.areas {
+    if @selected == index + 1 {
+      @survey.evidence.areas[index].is_toggled_from(before)
+    } else {
+      identical(@survey.evidence.areas[index], before)
+    }
+  }
+
+  claim @selected == old @selected and identical(@sides, old @sides)
+  claim if @selected is none { identical(self, old self) }
+
   number = @selected else return
   @survey.toggle_mark(number)
   @update_advice()

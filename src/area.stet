@@ -62,6 +62,7 @@ pub type Area {
 
 pub fn Area.new(number: Int, peak: Peak) -> Area {
   claim result.finished.is_empty() and result.has_peaked_on_this_pass()
+  claim not result.is_called_vehicle
   claim every cell: Cell { not result.has_swept(cell) }
 
   cells = peak.wedge.cells()
@@ -89,6 +90,11 @@ pub fn Area.is_marked(self) -> Bool { @is_called_vehicle and @peak_passes() < 2 
 
 pub fn Area.toggle_mark(edit self) { @is_called_vehicle = not @is_called_vehicle }
 
+// The area is as it was in every way, except that the crew's word is reversed.
+pub spec fn Area.is_toggled_from(self, before: Area) -> Bool {
+  identical(self, Area { ..before, is_called_vehicle: not before.is_called_vehicle })
+}
+
 pub fn Area.status(self) -> Status {
   claim (result is :confirmed) == (@peak_passes() >= 2 and @peak_passes() > @clean_passes())
 
@@ -98,6 +104,18 @@ pub fn Area.status(self) -> Status {
   // Gas that was met twice is never written off. Other gas takes two checks, or the crew's word.
   claim (result is :vehicle)
     == (@peak_passes() <= 1 and (@clean_passes() >= 2 or @is_called_vehicle))
+
+  // The crew's word makes only vehicles, and any status that it doesn't show in is the van's own.
+  claim if @is_marked() {
+    result is :vehicle
+  } else {
+    result == status_after(@peak_passes(), @clean_passes())
+  }
+
+  // Nobody is told that a leak was a bus unless two passes say so, or they're told who said it.
+  claim if result is :vehicle and not @is_marked() {
+    @finished.count(outcome => outcome == :clean) >= 2
+  }
 
   if @is_marked() { :vehicle } else { status_after(@peak_passes(), @clean_passes()) }
 }
@@ -126,7 +144,7 @@ pub fn Area.add_peak(edit self, peak: Peak) {
   // However many peaks a pass has, it counts once.
   claim @finished == old @finished and @has_peaked_on_this_pass()
   claim every cell: Cell { @has_swept(cell) == (old self).has_swept(cell) }
-  claim @clear_since() == (old self).clear_since()
+  claim @clear_since() == (old self).clear_since() and @is_called_vehicle == old @is_called_vehicle
 
   var visit = @visit.take() else Visit {}
   new_cells = peak.wedge.cells().filter(cell => not visit.voted.has(cell))

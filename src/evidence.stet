@@ -125,6 +125,13 @@ pub fn Evidence.add(edit self, sample: Sample) {
   claim every index, before in old @areas { follows_from(@areas[index], before) }
   claim every index in old @areas.size..@areas.size { @areas[index].peak_passes() == 1 }
 
+  // No sample speaks for the crew, or takes back what they said.
+  claim every index, before in old @areas {
+    @areas[index].is_called_vehicle == before.is_called_vehicle
+  }
+
+  claim every index in old @areas.size..@areas.size { not @areas[index].is_called_vehicle }
+
   // It takes a new peak to make an area or to strengthen one, and it takes a plume to make a peak.
   claim if @peaks.size == old @peaks.size {
     @areas.size == old @areas.size
@@ -213,6 +220,7 @@ fn observe_all(edit areas: List<Area>, sample: Sample, background: Background) {
 spec fn has_observed(area: Area, before: Area, sample: Sample, background: Background) -> Bool {
   has_same_passes(area, before)
     and identical(area.footprint, before.footprint)
+    and area.is_called_vehicle == before.is_called_vehicle
     and (not has_stayed_clear(area, sample) or has_stayed_clear(before, sample))
     and (area.is_unclear() or not is_spoiled(before, sample, background))
     and (area.is_sparse() or area.visit is none or not has_leaped(before, sample))
@@ -255,11 +263,13 @@ spec fn may_have_peaked(area: Area, before: Area) -> Bool {
     or (area.finished == before.finished
       and area.has_peaked_on_this_pass()
       and area.clear_since() == before.clear_since()
+      and area.is_called_vehicle == before.is_called_vehicle
       and every cell: Cell { area.has_swept(cell) == before.has_swept(cell) })
 }
 
 spec fn is_new(area: Area) -> Bool {
   area.finished.is_empty()
+    and not area.is_called_vehicle
     and area.has_peaked_on_this_pass()
     and every cell: Cell { not area.has_swept(cell) }
 }
