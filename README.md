@@ -16,11 +16,13 @@ Build it with `stet build`, which writes tmp/main. Then:
 
 `demo` surveys a made-up town with hidden leaks and gas-powered buses, and its driver follows the
 advice. `replay` plays a finished log. `live` catches up on a log and follows it as the logger adds
-rows. The report is printed when you quit. Nothing is saved without `--out`, since the log has it all.
+rows. The report is printed when you quit. Nothing is saved without `--out`, since the log has it all
+but the crew's marks.
 
 | Key | |
 |-|-|
 | ↑ ↓ | Choose an area, and show it on the map |
+| v | Mark the chosen area as a vehicle, or take the mark off |
 | w a s d, + - | Pan and zoom |
 | f, o | Follow the van, or show the whole survey |
 | c | Show or hide the streets' sides |
@@ -45,7 +47,7 @@ the map has only the van's trail, there are no sides, and the advice says which 
 | `~` intermittent | two or more | more than that |
 | `?` suspect | one | none or one |
 | `?` suspect | two or more | as many |
-| `v` vehicle | one | two or more |
+| `v` vehicle | one | two or more, or any number if the crew has marked it |
 
 An area is a place to search on foot. These warnings, on the screen and in the report, say what the
 areas leave out:
@@ -57,6 +59,21 @@ areas leave out:
 | Readings over 15 m apart | A plume could have been missed between two rows, so those passes didn't count as clean |
 | Skipped | Those rows were damaged, repeated or out of order |
 | The clock jumped ahead | The times from that line on are later than those of a row further down, which was skipped |
+
+### Marking a bus
+
+If you saw the vehicle that made a peak, choose its area and press `v`. It's a vehicle at once, so it gets
+no advice, and its likely ground no longer makes sides gas. Its passes are still counted. Its details say
+"Marked by the crew", and the report names the marked areas straight after its table:
+
+    Marked by the crew: areas 1, 4, 7.
+
+**Gas on two passes overrules the crew.** An area that has peaked on two passes can't be marked, and a
+mark lapses if its area peaks on a second pass. Its status is then what its passes make it, its details
+say "Can't mark: it peaked again", and the report and the file don't call it marked.
+
+**Marks aren't kept for the next run.** They're not in the log, so after a restart, or in a later replay,
+they have to be made again.
 
 ### The sides of the streets
 
@@ -90,7 +107,7 @@ With `--out FILE`, any command also saves a GeoJSON FeatureCollection when it pr
 
 | `kind` | Geometry | Other properties |
 |-|-|-|
-| `area` | Point | The report's columns, from `area` to `near`. `ppm` is over the background, and `within` is in meters |
+| `area` | Point | The report's columns, from `area` to `near`. `ppm` is over the background, and `within` is in meters. Only a marked area has `marked`, which is `true` |
 | `high` | Point | `ppm` and `time`, for each high stretch |
 | `side` | LineString, 15 m off the street | `street`, `state` and `meters`, for each run in one state along one line |
 
@@ -177,7 +194,15 @@ Clean passes:
   marked as following missed air.
 - A sample is marked as a leap just when it was taken in over 15 m from the one before. A pass can't
   weaken an area once it has had a leap with either end downwind of any of the likely ground.
-- An area is put down to a vehicle only after two clean passes, and never once it has peaked on two.
+- An area is put down to a vehicle only after two clean passes or on the crew's word, and never once it
+  has peaked on two.
+
+The crew's marks (putting them on the screen, and in the report and the file, is only tested):
+- Marking, or taking a mark off, changes the crew's word on the chosen area and nothing else about any
+  area. With no area chosen, it changes nothing at all.
+- An area that the crew calls a vehicle is one, unless it has peaked on two passes. An area that isn't
+  marked has the status that its passes give it.
+- No sample gives the crew's word for them, or takes it back.
 
 Peaks:
 - Air that's 10% over the background is always part of a plume. When that ends, it's a peak at the place
@@ -229,6 +254,9 @@ sample at a time. These are only tested:
 - Where the sides are, finding those near a point, the share that's clear and how far the next side is,
   against a plain model on drawn maps and drives, which also have the same areas without their maps.
   The table of streets, the file and failures to write it are tested on examples.
+- That later readings give a marked area the same passes, position and ppm, that the report and the file
+  name just the marked areas, and that a mark leaves no trace once it's off. The tests draw puffs and
+  presses of `v` into a survey, and compare it with the same readings' without the presses.
 - Reading the log and the map, choosing the map's zero, the tube's shift, the wind's direction, the
   background's level on the move, measuring the distance to an area, the wedges, choosing a peak's area,
   the advice and the screen.
