@@ -56,8 +56,7 @@
   a peak. The older wins a tie. If no area has any there, the peak starts a new one.
 - A marked area stays marked through clean passes, and through more peaks on the pass that found it. One
   that its passes have already made a vehicle can be marked too.
-- A mark that's refused or has lapsed is in neither the report nor the file. The area's details say
-  "Can't mark: it peaked again" until `v` is pressed again.
+- An area's details tell of a mark that was refused or has lapsed until `v` is pressed on it again.
 - "Within" is how far an area's likely ground goes from its stated position. It isn't an error bound.
 - A pass isn't clean if air from the area was 5% over the background, if the background was in doubt (in
   the first 80 m, or with air 10% under it), or if the log had a gap, or a damaged row with over 10 m

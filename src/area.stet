@@ -105,7 +105,7 @@ pub fn Area.status(self) -> Status {
   claim (result is :vehicle)
     == (@peak_passes() <= 1 and (@clean_passes() >= 2 or @is_called_vehicle))
 
-  // The crew's word makes only vehicles, and any status that it doesn't show in is the van's own.
+  // A marked area is a vehicle, and any other's status rests on its passes alone.
   claim if @is_marked() {
     result is :vehicle
   } else {
