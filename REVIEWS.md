@@ -1,0 +1,80 @@
+# Reviews
+
+## 2027-01-09, of d580ab1
+
+The logs here are like the ticket's cases. A *pass* goes along High Street from 300 m west to 1,300 m
+east, and further ones go back and forth, at 10 m/s with two rows a second. The wind is from the north at
+3 m/s, the air is 2 ppm and the delay is 0 s. A *puff* is one reading of 3.5 ppm.
+
+I ran the built program on a terminal, and found nothing wrong in:
+- the ticket's seven cases, a mark that lapses, and the screen at 80 by 24 with every warning, or resized
+- logs with a BOM, CR LF or times from the year 1 to 9999, and logs that were repeated, emptied, deleted,
+  half written, linked or piped (a pipe stalls, and says so)
+- maps with odd names, no length, a far-off first street or a cut-off end
+- `--out` after five signals and a closed terminal, and eight-hour logs of one stop and of 288 passes
+- 600 random logs with wild fixes, times and keys (no panic), and 300 one-way drives past leaks with stops
+  and breaks (none was confirmed, written off or reported as having no peaks)
+
+### Bugs
+
+**1. A 50 ppm peak drops off the list without being checked, and its ppm is given to another place.**
+- Input: the wind is from the east throughout. One pass has puffs at 300, 360, 420, 480 and 540 m, as
+  behind a bus, and a reading of 50 ppm at 600 m. The van then goes 300 m north, back west, and south
+  across High Street at 300 m, where it meets a puff. It never goes near 600 m again.
+- Right: the ground upwind of 600 m is still listed, to be searched or driven again. It had a peak and no
+  clean pass, and only a clean pass downwind may weaken it (SPEC.md, rule 3). Without the four puffs from
+  360 to 540 m, it's listed as a suspect of +48.00 ppm.
+- Got: one area, `1 confirmed 2 0 +48.00`, at 330 m and "within 38 m", with no suspect and no warning.
+  The file is the same. The crew is sent to a spot that never had over 3.5 ppm, 270 m from the gas.
+  Three peaks, at 500, 560 and 620 m with the crossing at 500 m, lose the last in the same way.
+
+**2. A spot that peaked on two passes is written off as a vehicle.**
+- Input: the first pass has puffs at 500, 540, 580 and 620 m, and the second at 620 and 500 m. Then
+  there are two clean passes.
+- Right: the gas at 500 m was met on two passes, in the same place and wind, so it's never a vehicle
+  (rule 4). Without the puffs at 540 and 580 m, both spots are `suspect 2 2`.
+- Got: `2 vehicle 1 2` at 500 m. After just the first two passes, ↑ and `v` mark it too: the report has
+  `2 vehicle 1 0` and "Marked by the crew: area 2.", though gas on two passes overrules the crew.
+
+**3. If a second header is on the same line as the row before it, a leak can become a vehicle.**
+- Input: three passes in a wind of 2 m/s, each with a puff at 500 m. The first is in one log, which has no
+  line ending after its last row. The others are in a second, whose header and rows have `methane` before
+  `wind_speed`. The two are joined by `cat`, and given to `live` or `replay`.
+- Right: `1 confirmed 3 0`, as it is with the line ending, since the rows after a second header are read
+  by its columns (NOTES.md). At the least, they shouldn't count as clean air.
+- Got: `1 vehicle 1 2`, with all of High Street's north side clear. The wind's speed was read as methane,
+  and the only warning was "Skipped 1 row."
+
+**4. One torn row before a second header loses all the rest of the log.**
+- Input: three passes, each with a puff at 500 m. Row 101 is cut off after its second comma, as by a power
+  failure, and the logger starts again with its usual header, so that the line is
+  `2027-01-08T09:30:50.000Z,0.0000000,time,latitude,longitude,wind_from,wind_speed,methane`. The 859 rows
+  after it are sound.
+- Right: `1 confirmed 3 0` and one skipped row, as it is if the row is cut in the middle of a number.
+- Got: "No peaks were found. Skipped 860 rows. Line 961: it isn't a row of CSV with a cell for each
+  column.", in `live` and `replay`. Line 961 is sound, and the torn line isn't named. The same happens if
+  two logs that both begin with an `id` column are joined, and the first has no last line ending.
+
+### For the owner to decide
+
+I saw each of these. They're documented or could be meant, but could hurt a user.
+1. **A mark covers gas that the crew never saw.** Mark a peak of 2.4 ppm at 500 m, and then meet 50 ppm
+   at 540 m on that pass. The result is `vehicle +48.00`, "Marked by the crew", with no warning. Behind a
+   bus in an east wind, with a peak every 50 m, a mark made at 100 m covered 50 ppm at 650 m. Should a
+   later or stronger peak end a mark?
+2. **Passes through high gas count as clean.** A puff, and then two passes with 6 ppm all the way, give
+   `vehicle 1 2`, though the sides there are gas. The report does warn of a high background.
+3. **The file has none of the warnings** but the high stretches. After a clean pass, and one on which
+   50 ppm couldn't be placed, it has no area, and shows that side of High Street as all clear.
+4. **A replay that's quit early doesn't say so.** The report can be "No peaks were found." for a log with
+   a leak further on. A live log that's behind gets a warning.
+5. **A break can join two days into one pass.** A log stops 100 m past a marked peak, and resumes the next
+   day 150 m before it. A second peak there leaves it `vehicle 1 0`, and marked.
+6. **Two buses can't be marked** (the question in NOTES.md). Puffs 40 m apart on two passes make a
+   confirmed area "within 3 m", and `v` doesn't make it a vehicle. So does one puff met twice by a GPS
+   that slides back on a single drive.
+7. **Long or joined plumes go unlisted.** A survey that starts in 900 m of 2.9 ppm has no peak, gas or
+   warning, and clears 607 m of sides. In a district that's 6% higher, two leaks 200 m apart are one area.
+8. **Two rows an hour ahead at the top of a log** make all the rest be skipped. That's reported, but the
+   line that's named is the last, and not the one to mend.
+9. **A street that's in the map twice**, once in each direction, has all its meters counted twice.
