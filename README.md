@@ -174,60 +174,70 @@ each 100 km north or south of there, so give each region a log of its own.
 
 ## What's proved
 
+A *sample* is a reading that has been placed where its air was taken in. An area's *likely ground* is
+where most of its wedges cross. Air is *clean* from 10% under to 5% over the background, once that has
+settled, even if the background is high.
+
+**These rules are about an area's own count of passes, and not about a place.** Which area a peak goes
+to, and where an area lies, are only tested. Peaks in a row can join into one long area, which shrinks
+to the part that peaks next. The rest then drops off the list with no clean pass, and a later peak there
+counts as its first. See bugs 1 and 2 in REVIEWS.md.
+
 Passes and standing still:
-- An area is confirmed only with peaks on two passes, and only a new peak makes or strengthens one. A pass
-  counts once however many peaks it has, and ends only on a sample at which the van has moved on and is
-  80 m clear of the area.
-- A van that has been judged to have stopped doesn't move on while its fixes are within 40 m of its
-  spot. Nor does it while they're further off for under 20 s, unless they make a steady drive.
-- While the van stands still, no sample adds a peak, an area or a pass, except to credit a plume that it
-  has moved on from since its last whiff. Raised air doesn't lift the background then. Once it has met
-  a peak there, nothing moves the background but a half-hour break in the log.
+- An area is confirmed only with peaks on two passes, and only a new peak makes or strengthens one.
+- A pass counts once however many peaks it has, and ends only when the van is moving and is 80 m clear of
+  the likely ground.
+- Once the van is judged to have stopped, it counts as standing while its fixes are within 40 m. Fixes
+  that are further off for under 20 s don't change that, unless they make a steady drive.
+- While the van stands, there's no new peak, area or pass, except for a plume that it had already driven
+  out of.
+- Standing in gas doesn't lift the background. After a peak there, only a half-hour break in the log
+  moves the background before the van does.
 
 Clean passes:
-- A pass weakens an area only if it had no peak there, and three quarters of the area's likely ground
-  was swept on that pass. Ground is swept only by a sample that's from 10% under to 5% over a settled
-  background, and that the wind brought from there.
-- The wind brings air only from a strip that runs 60 m upwind of the van. It's 4 m to each side at the
-  van, and is within 25° of the wind from 20 m out. Nothing is brought in a calm.
-- A pass can't weaken an area once it has had air from there that wasn't clean, or a sample that's
-  marked as following missed air.
-- A sample is marked as a leap just when it was taken in over 15 m from the one before. A pass can't
-  weaken an area once it has had a leap with either end downwind of any of the likely ground.
+- A pass weakens an area only if it gave the area no peak, and the van was downwind of three quarters of
+  the likely ground in clean air.
+- The van is downwind only of a strip that runs 60 m into the wind. That's 4 m to each side at the van,
+  and within 25° of the wind from 20 m out. In a calm, it's downwind of nothing.
+- A pass can't weaken an area if any air from the likely ground wasn't clean, or if some of the pass's air
+  is known to have been missed.
+- Nor can it if two samples in a row were over 15 m apart, and either was downwind of the likely ground.
 - An area is put down to a vehicle only after two clean passes or on the crew's word, and never once it
-  has peaked on two.
+  has been given peaks on two passes.
 
 The crew's marks (putting them on the screen, and in the report and the file, is only tested):
-- Marking, or taking a mark off, changes the crew's word on the chosen area and nothing else about any
-  area. With no area chosen, it changes nothing at all.
-- An area that the crew calls a vehicle is one, unless it has peaked on two passes. An area that isn't
-  marked has the status that its passes give it.
-- No sample gives the crew's word for them, or takes it back.
+- Marking, or taking a mark off, changes the chosen area's mark and nothing else about any area. With no
+  area chosen, it changes nothing at all.
+- A marked area is a vehicle, until a peak on a second pass overrules the mark. More peaks on the same
+  pass don't, however strong they are. Any other area has the status that its passes give it.
+- Apart from that, no sample marks an area or takes a mark off.
 
 Peaks:
 - Air that's 10% over the background is always part of a plume. When that ends, it's a peak at the place
   and in the wind of its strongest sample, unless the background has caught up with it.
-- The plume that a survey ends in is credited once, and so is one that the log breaks off in, if the van
-  is judged to be elsewhere when it resumes.
+- The plume that a survey ends in counts once. So does one that the log breaks off in, if the van is
+  judged to be elsewhere when it resumes.
 
 High methane:
-- A sample of 3.3 ppm or more leaves an area, or a plume that becomes one, unless the background gets to
-  3 ppm. If it's handed on as unplaced, it's counted as gas, unless the background is that high.
-- A high stretch begins just when the background it's given is 3 ppm or more, and ends just when that's
-  under 2.8 ppm. It never understates a high background, and no later one removes or lowers it.
+- After a sample of 3.3 ppm or more, the survey has at least one area once that plume ends, unless the
+  background gets to 3 ppm. It may be an area that was there already, and it may be a vehicle.
+- After a reading of 3.3 ppm or more is found to have no place, the survey has gas that it couldn't place,
+  unless the background is 3 ppm or more. How many such readings there were is only tested.
+- A high stretch begins when the background gets to 3 ppm, and ends when it's under 2.8 ppm, and at no
+  other time. It never understates the background, and no later stretch removes or lowers it.
 
 The sides (finding those near a sample or an area is only tested):
-- A sample counts as gas just when it's 5% over the background or is given as in a high stretch.
-  Otherwise it counts as clear just when it's clean and has no leap before it.
-- A side starts open, and changes only for a sample that was downwind of it. Each side that's found, and
-  that the sample was downwind of, takes its state, so none stays clear after gas.
-- Each side that's found on the likely ground of an area that isn't a vehicle is gas, and the areas make
-  no other change than to gas.
-- Marking the sides changes no area.
+- A side starts open, and a sample changes it only if the van was downwind of it.
+- A sample makes those sides gas if it's 5% over the background or in a high stretch. Otherwise it makes
+  them clear if it's clean and within 15 m of the sample before. Any other sample changes none.
+- A side is gas while it's on the likely ground of an area that isn't a vehicle. Areas change the sides in
+  no other way.
+- Updating the sides changes no area.
 
 The log and the file:
 - A row that's found to be damaged, or whose time isn't after the last row that was used, adds no
-  evidence, changes no side and is counted as skipped. No reading gets past that check twice.
+  evidence, changes no side and is counted as skipped. No reading gets past that check twice. Reading a
+  row by the right columns is only tested: see bugs 3 and 4 in REVIEWS.md.
 - The program saves files only by a call that refuses a name that's taken, and removes only a name that
   it has just created that way.
 
