@@ -11,7 +11,7 @@ I ran the built program on a terminal, and found nothing wrong in:
 - logs with a BOM, CR LF or times from the year 1 to 9999, and logs that were repeated, emptied, deleted,
   half written, linked or piped (a pipe stalls, and says so)
 - maps with odd names, no length, a far-off first street or a cut-off end
-- `--out` after five signals and a closed terminal, and eight-hour logs of one stop and of 288 passes
+- `--out` after four signals, Ctrl-C and a closed terminal, and eight-hour logs of a stop and of 288 passes
 - 600 random logs with wild fixes, times and keys (no panic), and 300 one-way drives past leaks with stops
   and breaks (none was confirmed, written off or reported as having no peaks)
 
