@@ -78,3 +78,82 @@ I saw each of these. They're documented or could be meant, but could hurt a user
 8. **Two rows an hour ahead at the top of a log** make all the rest be skipped. That's reported, but the
    line that's named is the last, and not the one to mend.
 9. **A street that's in the map twice**, once in each direction, has all its meters counted twice.
+
+## 2027-01-09, a second review, of da0c92a
+
+The code is as it was at d580ab1, so the bugs above are still open. The logs are as described there, unless
+a case says otherwise. I looked at what that review didn't, and found nothing wrong in:
+- the tube's delay: 600 random drives round a grid past up to three leaks, with delays of 1 to 20 s, 1 to
+  10 rows a second, 1.4 to 14 m/s, stops, turning winds and up to 2 m of wander. Each gave the same report
+  as its air did with no delay, and 60 that were replayed gave the same as `live`. No leak was lost or
+  written off, and no area was made up. One steady leak was `intermittent 2 3`, beside a confirmed area.
+- odd values of `--delay` and `--seed`, `-` for a file, and a second header with a BOM or quotes
+- terminals from 0 by 0 to 1,500 by 500, Ctrl-Z, and leaving the help open while the demo runs
+- an hour at 50 rows a second, and 532 suspects on a map of 80,000 lines after the wind has turned. The
+  slowest was one area 5 km long on that map, where a key took 0.75 s.
+
+### Bugs
+
+**1. Two passes count as one if the van turns round in another plume, and the leak can be written off.**
+- Input: the van goes from 300 m west to 750 m east, turns round and comes back, with a puff at 500 m each
+  way. From 590 m on, the air is 2.4 ppm, and it's 3 ppm at the turn, as from a leak at a dead end.
+- Right: `confirmed 2 0` at 500 m, as it is without the second plume. The van went 250 m past, and was
+  80 m clear of the area for about 30 s, so the pass had ended (README.md, "Passes"). The area can then
+  never be a vehicle (rule 4).
+- Got: `suspect 1 0`. ↓ and `v` make it `vehicle 1 0`, "Marked by the crew". Two clean passes make it
+  `vehicle 1 2` with its sides clear, where it should be `suspect 2 2`. There's no warning.
+
+**2. If a second header lacks a column, its rows are read by the first header, and a leak becomes a vehicle.**
+- Input: three passes in a wind of 2 m/s, each with a puff at 500 m. After the first, on a line of its own,
+  comes the header `time,latitude,longitude,wind_from,ch4,wind_speed`, and the rows follow that order.
+  Unlike in the first review's bug 3, every line has its ending.
+- Right: the rows after a second header are read by its columns (NOTES.md). These have no `methane`, so
+  they can't be evidence, and the crew should be told. By itself, the second log is refused with "the log
+  has no methane column".
+- Got: `1 vehicle 1 2`, with all of High Street's north side clear, in `live` and `replay`. The wind's speed
+  was taken for clean air. The only warning was "Skipped 1 row. Line 322: the time isn't like …".
+
+**3. The plume that a survey starts in is lost if the log has a short gap as the van pulls away.**
+- Input: the van stands at 500 m for a minute, and then drives east to 1,300 m. The air is 2.9 ppm up to
+  510 m, and 2 ppm after that. The rows between 510 and 570 m are absent, which is a gap of 6 s.
+- Right: `1 suspect 1 0 +0.90` at 500 m, as it is with no gap, or at least a warning of gas. Standing in a
+  plume is one observation (rule 2). NOTES.md lets a first plume be missed only if it's over 60 m long, or
+  the log has no cleaner air. This one is 10 m long, and 730 m of clean air follow.
+- Got: "No peaks were found.", with no side gas and no warning. It's the same with the gap from 530 to 590 m.
+
+**4. A plume of 310 to 450 m is taken for the background, though README.md says that takes some 500 m.**
+- Input: one pass at 11 m/s, with 2.9 ppm from 300 to 650 m.
+- Right: `1 suspect 1 0 +0.90`, as it is if the log stops at 550 m. The air is 45% over the background, for
+  well under the length that README.md gives in "Long plumes".
+- Got: "No peaks were found.", and no warning, though with a map 328 m of sides are gas. At 8.5 m/s with ten
+  rows a second, 310 m is lost too. Of five speeds and rates that I tried, none kept a plume of 450 m.
+
+### For the owner to decide
+
+I saw each of these. They're documented or could be meant, but could hurt a user.
+1. **A main can be written off from the next street.** After a puff on High Street, the wind turns to the
+   south, and the van makes two clean passes 70 m further north. That gives `vehicle 1 2`, though neither
+   pass could smell High Street. The quarter of the ground that may be left out is the part by the main.
+2. **Gas in a skipped row isn't mentioned.** 50 ppm in a row with a wind speed of 999 gives "No peaks were
+   found. Skipped 1 row.", with that side all clear. At 8 m/s, such a row doesn't spoil a pass: 50 ppm on
+   three passes, with no wind in the last two of those rows, is `vehicle 1 2`.
+3. **A GPS that holds its last fix misplaces gas.** With the fix stuck at 100 m until the van is at 700 m,
+   50 ppm met at 650 m is listed at 100 m, "within 38 m", with no warning.
+4. **A leak is missed for some 300 m after the background falls.** If the air drops from 2.5 to 2 ppm at
+   300 m, then 2.6 ppm at 500 m makes no peak and no gas. It's the same if the van gets to 300 m from 20 km
+   away, in a break of 25 minutes.
+5. **Parking can lose a peak, or make one.** The van stops in a plume of 2.5 ppm, the log is off overnight,
+   and the district has 2.3 ppm in the morning: "No peaks were found." And a survey that starts with two
+   hours parked, while the air sinks from 2.3 to 2 ppm, has a suspect at the depot.
+6. **Waiting doesn't end a pass.** The van stops 130 m past a puff for a minute, and comes back through
+   another. That's `suspect 1 0`. README.md's "Passes" says that 80 m for 20 s is enough, though its "Short
+   moves" asks for 250 m in a queue.
+7. **A log that's replaced during a replay loses its rest, with no warning.** I renamed a log with a leak
+   on its last two passes, and put a bare header in its place, as a logger might. The replay said "ended",
+   and the report "No peaks were found."
+8. **A peak in a calm isn't cleared from its own street.** After eight clean passes, in winds from all eight
+   points, it was still `suspect 1 0`.
+9. **The demo confirms more areas than it has leaks.** It has four. After about an hour, five of the seeds 1
+   to 8 had five or six confirmed areas.
+10. **The report can't be sent to a file.** With `> report.txt`, the program says that it has no terminal,
+    and exits with 1.
