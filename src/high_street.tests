@@ -2,6 +2,7 @@
 import ./app { App }
 import ./drives { origin }
 import ./reading { Methane, Reading }
+import ./report { ppm }
 import ./samples { at }
 import ./streets { Street, StreetMap }
 import ./trips { app_after, reading_at }
@@ -64,4 +65,30 @@ pub fn surveyed(log: [Reading], delay: Delay = 0s, map: StreetMap = two_streets(
   app.finish()
   app.update_advice()
   app
+}
+
+// Returns a drive at 10 m/s between these corners, each due north, south, east or west of the last.
+// `air` takes the leg, from 1, and the meters east.
+pub fn drive(corners: [(Int, Int)], air: fn(Int, Int) -> Methane) -> List<Reading> {
+  var log = List<Reading>(), (east, north) = corners[0]
+  for leg in 1..corners.size {
+    (to_east, to_north) = corners[leg]
+    while (east, north) != (to_east, to_north) {
+      row = reading_at(500ms * log.size, east, air(leg, east))
+      log.push(Reading { ..row, place: at(east, north).on_globe(origin) })
+      east += (to_east - east).clamp(-5, 5)
+      north += (to_north - north).clamp(-5, 5)
+    }
+  }
+
+  log
+}
+
+// Returns the status, peaks, clean passes and ppm of each area that has a spot among its likely
+// ground.
+pub fn areas_over(app: App, east: Int, north: Int) -> List<Text> {
+  areas = app.survey.evidence.areas
+  areas.filter(area => area.footprint.likely.has(at(east, north).cell())).map(area => {
+    "{area.status().name} {area.peak_passes()} {area.clean_passes()} +{ppm(area.strongest)}"
+  })
 }
