@@ -1,8 +1,15 @@
 // Narrows areas that were made of a row of peaks, and looks for the peaks that they leave out.
 import ./app { App }
+import ./area { Area }
+import ./evidence { Evidence }
 import ./high_street { areas_over, drive, passes, surveyed }
-import ./reading { Reading }
+import ./peaks { Peak }
+import ./reading { Methane, Reading }
 import ./report { summary }
+import ./samples { at, sample_at }
+import ./tube { Sample }
+import ./wind { Breeze }
+import ./geometry { Point }
 
 test "the far end of a row stays on the list when the near end peaks again" {
   log = drive([(-300, 0), (1300, 0), (1300, 300), (300, 300), (300, -300)], (leg, east) => {
@@ -43,4 +50,67 @@ test "both ends of a row are confirmed if both peak again, and neither can be wr
   expect areas_over(app, east, 30) == ["confirmed 2 0 +1.50"]
   expect not summary(app).contains("Marked")
   expect areas_over(after_a_row([[620, 500], [], []]), east, 30) == ["suspect 2 2 +1.50"]
+}
+
+type Start = Int where 0 <= it <= 20
+type Gap = Int where 3 <= it <= 12
+type Eighths = Int where 0 <= it < 8
+type Swing = Int where 0 <= it <= 40
+type Puffs = List<(Gap, Methane)> where it.size <= 7
+
+// One pass along a street, in its own wind. Its start and the gaps between its puffs are in tens of
+// meters.
+data Drive { wind_from: Eighths, swing: Swing, start: Start, puffs: Puffs }
+
+type Drives = List<Drive> where it.size <= 7
+
+// A drive goes back or forth between 700 m west and 1,400 m east, so it's one pass of any area.
+const seconds_per_drive = 210
+
+fn Drive.samples(self, index: Int) -> List<Sample> {
+  var puffs = Map<Int, Methane>(), spot = 10 * @start
+  for (gap, methane) in @puffs {
+    spot += 10 * gap
+    puffs[spot] = max(methane, 2500)
+  }
+
+  breeze = Breeze { upwind: Point.toward(45.0 * F64(@wind_from)), speed: 3.0, swing: F64(@swing) }
+  List.filled_by(seconds_per_drive, second => {
+    east = if index % 2 == 0 { 10 * second - 700 } else { 1400 - 10 * second }
+    Sample {
+      ..sample_at(index * seconds_per_drive + second, puffs.get(east) else 2000),
+      position: at(east, 0),
+      wind: :blowing(breeze),
+    }
+  })
+}
+
+fn drives_of(peaks: [Peak]) -> Set<Int> {
+  Set.of(peaks.map(peak => peak.time.seconds() / seconds_per_drive))
+}
+
+fn points_at(peak: Peak, area: Area) -> Bool {
+  area.footprint.likely.any(cell => peak.wedge.covers(cell.center()))
+}
+
+fn check_areas(evidence: Evidence) {
+  // No peak is off the list, or listed as less than it was.
+  for peak in evidence.peaks {
+    expect evidence.areas.any(area => points_at(peak, area) and area.strongest >= peak.excess)
+  }
+
+  // No area has another place's ppm or passes, so one pass confirms nothing.
+  for area in evidence.areas {
+    near = evidence.peaks.filter(peak => points_at(peak, area))
+    expect near.any(peak => peak.excess == area.strongest)
+    expect area.peak_passes() <= drives_of(near).size
+  }
+}
+
+test "each peak counts toward ground in its own wedge, however the areas narrow" (drives: Drives) {
+  var evidence = Evidence.new()
+  for index, each in drives {
+    for sample in each.samples(index) { evidence.add(sample) }
+    check_areas(evidence)
+  }
 }
