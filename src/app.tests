@@ -78,7 +78,7 @@ fn survey_of(rows: [Text], delay: Delay, map: StreetMap = StreetMap {}) -> App {
 
 fn App.skipped_count(self) -> Int { @skipped?.count else 0 }
 
-fn App.passes(self) -> List<List<Outcome>> { @survey.evidence.areas.map(area => area.finished) }
+fn App.passes(self) -> List<List<Outcome>> { @survey.evidence.areas.map(area => area.outcomes()) }
 
 test "repeated stretches of a log change nothing, and are all counted" (
   passes: Passes,

@@ -36,25 +36,29 @@ pub fn status_after(peak_passes: Int, clean_passes: Int) -> Status {
   if peak_passes == clean_passes { :suspect } else { :intermittent }
 }
 
+// A pass that's over: when the van came near the area, and when it had driven clear.
+pub data Pass { start: Moment, end: Moment, outcome: Outcome, peaks: List<Peak> }
+
 // The pass that's under way.
 pub data Visit {
-  has_peak: Bool = false,
+  start: Moment,
+  peaks: List<Peak> = [],
   is_unclear: Bool = false,
   is_sparse: Bool = false,
   // Since when the van has been clear of the area, with no break in its track.
   clear_since: Moment? = none,
-  // The cells that this pass's wedges have voted for.
-  voted: Set<Cell> = Set(),
   // The cells that the van has been downwind of in clean air.
   swept: Set<Cell> = Set(),
 }
+
+pub fn Visit.has_peak(self) -> Bool { not @peaks.is_empty() }
 
 pub type Area {
   pub readonly number: Int,
   pub readonly footprint: Footprint,
   // The largest excess of any of its peaks, in ppb.
   pub readonly strongest: Int,
-  pub readonly finished: List<Outcome> = [],
+  pub readonly finished: List<Pass> = [],
   pub readonly visit: Visit?,
   // The crew says that a vehicle made it. `is_marked` says whether their word stands.
   pub readonly is_called_vehicle: Bool = false,
@@ -65,25 +69,26 @@ pub fn Area.new(number: Int, peak: Peak) -> Area {
   claim not result.is_called_vehicle
   claim every cell: Cell { not result.has_swept(cell) }
 
-  cells = peak.wedge.cells()
   Area {
     number,
-    footprint: Footprint.new(cells),
+    footprint: Footprint.new(peak.wedge.cells()),
     strongest: peak.excess,
-    visit: Visit { has_peak: true, voted: Set.of(cells) },
+    visit: Visit { start: peak.time, peaks: [peak] },
   }
 }
 
-pub fn Area.has_peaked_on_this_pass(self) -> Bool { @visit is some(visit) and visit.has_peak }
+pub fn Area.has_peaked_on_this_pass(self) -> Bool { @visit is some(visit) and visit.has_peak() }
+
+pub fn Area.outcomes(self) -> List<Outcome> { @finished.map(pass => pass.outcome) }
 
 // A peak counts at once. Clean air counts only when its pass is over, since a peak may yet come.
 pub fn Area.peak_passes(self) -> Int {
-  @finished.count(outcome => outcome == :peak) + if @has_peaked_on_this_pass() { 1 } else { 0 }
+  @finished.count(pass => pass.outcome == :peak) + if @has_peaked_on_this_pass() { 1 } else { 0 }
 }
 
-pub fn Area.clean_passes(self) -> Int { @finished.count(outcome => outcome == :clean) }
+pub fn Area.clean_passes(self) -> Int { @finished.count(pass => pass.outcome == :clean) }
 
-pub fn Area.sparse_passes(self) -> Int { @finished.count(outcome => outcome == :sparse) }
+pub fn Area.sparse_passes(self) -> Int { @finished.count(pass => pass.outcome == :sparse) }
 
 // A bus doesn't explain gas on two passes, so a second one overrules the crew.
 pub fn Area.is_marked(self) -> Bool { @is_called_vehicle and @peak_passes() < 2 }
@@ -99,7 +104,7 @@ pub fn Area.status(self) -> Status {
   claim (result is :confirmed) == (@peak_passes() >= 2 and @peak_passes() > @clean_passes())
 
   // No crew is sent to dig on the word of the pass that's under way.
-  claim if result is :confirmed { @finished.has(:peak) }
+  claim if result is :confirmed { @finished.any(pass => pass.outcome == :peak) }
 
   // Gas that was met twice is never written off. Other gas takes two checks, or the crew's word.
   claim (result is :vehicle)
@@ -114,7 +119,7 @@ pub fn Area.status(self) -> Status {
 
   // Nobody is told that a leak was a bus unless two passes say so, or they're told who said it.
   claim if result is :vehicle and not @is_marked() {
-    @finished.count(outcome => outcome == :clean) >= 2
+    @finished.count(pass => pass.outcome == :clean) >= 2
   }
 
   if @is_marked() { :vehicle } else { status_after(@peak_passes(), @clean_passes()) }
@@ -142,23 +147,25 @@ pub spec fn Area.clear_since(self) -> Moment? {
 
 pub fn Area.add_peak(edit self, peak: Peak) {
   // However many peaks a pass has, it counts once.
-  claim @finished == old @finished and @has_peaked_on_this_pass()
+  claim identical(@finished, old @finished) and @has_peaked_on_this_pass()
   claim every cell: Cell { @has_swept(cell) == (old self).has_swept(cell) }
   claim @clear_since() == (old self).clear_since() and @is_called_vehicle == old @is_called_vehicle
 
-  var visit = @visit.take() else Visit {}
-  new_cells = peak.wedge.cells().filter(cell => not visit.voted.has(cell))
-  visit.voted.extend(new_cells)
-  visit.has_peak = true
-
-  @footprint.add(new_cells)
+  var visit = @visit.take() else Visit { start: peak.time }
+  @footprint.add(new_votes(peak, visit.peaks))
+  visit.peaks.push(peak)
   @strongest = max(@strongest, peak.excess)
   @visit = visit
 }
 
+// A pass votes once for each cell, so this leaves out those that its other peaks have voted for.
+fn new_votes(peak: Peak, others: [Peak]) -> List<Cell> {
+  peak.wedge.cells().filter(cell => not others.any(other => other.wedge.covers(cell.center())))
+}
+
 // Notes what a sample says about the area, if the van is passing it.
 pub fn Area.observe(edit self, sample: Sample, air: Air) {
-  claim @finished == old @finished
+  claim identical(@finished, old @finished)
     and @has_peaked_on_this_pass() == (old self).has_peaked_on_this_pass()
 
   // Ground is swept only by clean air that the wind brought from it.
@@ -193,7 +200,10 @@ pub fn Area.observe(edit self, sample: Sample, air: Air) {
 
   claim identical(@footprint, old @footprint)
 
-  if @visit is none and @footprint.is_within(reach, sample.position) { @visit = Visit {} }
+  if @visit is none and @footprint.is_within(reach, sample.position) {
+    @visit = Visit { start: sample.time }
+  }
+
   edit visit = @visit else return
 
   if sample.progress.is_after_break or @footprint.is_within(clear_distance, sample.position) {
@@ -224,7 +234,7 @@ pub fn Area.end_pass_if_clear(edit self, sample: Sample) {
       and not (old @footprint).is_within(80.0, sample.position)
       and ((open.clear_since is some(since) and sample.time - since >= 20s)
         or (not sample.is_shaky
-          and not (open.has_peak and (old @footprint).is_within(130.0, sample.position)))) {
+          and not (open.has_peak() and (old @footprint).is_within(130.0, sample.position)))) {
     @visit is none and @finished.size == old @finished.size + 1
   } else {
     identical(self, old self)
@@ -236,7 +246,7 @@ pub fn Area.end_pass_if_clear(edit self, sample: Sample) {
   claim @clean_passes() == (old self).clean_passes()
     or (@clean_passes() == (old self).clean_passes() + 1
       and old @visit is some(ended)
-      and not ended.has_peak
+      and not ended.has_peak()
       and not ended.is_unclear
       and not ended.is_sparse
       and 4 * @footprint.likely.count(cell => (old self).has_swept(cell))
@@ -247,15 +257,16 @@ pub fn Area.end_pass_if_clear(edit self, sample: Sample) {
   if @footprint.is_within(clear_distance, sample.position) { return }
   has_stayed_clear = visit.clear_since is some(since) and sample.time - since >= time_to_be_sure
   is_unsure =
-    sample.is_shaky or (visit.has_peak and @footprint.is_within(sure_distance, sample.position))
+    sample.is_shaky or (visit.has_peak() and @footprint.is_within(sure_distance, sample.position))
   if is_unsure and not has_stayed_clear { return }
 
-  @finished.push(visit.outcome(@footprint))
+  outcome = visit.outcome(@footprint)
+  @finished.push(Pass { start: visit.start, end: sample.time, outcome, peaks: visit.peaks })
   @visit = none
 }
 
 fn Visit.outcome(self, footprint: Footprint) -> Outcome {
-  if @has_peak { return :peak }
+  if @has_peak() { return :peak }
   if @is_unclear { return :unclear }
   if not footprint.is_mostly_in(@swept) { return :not_downwind }
   if @is_sparse { :sparse } else { :clean }

@@ -54,7 +54,7 @@ test "two clean passes downwind put it down to a vehicle, until it peaks again" 
   area.drive(-200, 200, wind_from(0))
   expect area.status() == :suspect
   area.drive(-200, 200, wind_from(15))
-  expect area.status() == :vehicle and area.finished == [:peak, :clean, :clean]
+  expect area.status() == :vehicle and area.outcomes() == [:peak, :clean, :clean]
 
   area.add_peak(peak_at(0))
   expect area.status() == :suspect
@@ -66,14 +66,14 @@ test "two clean passes downwind put it down to a vehicle, until it peaks again" 
 test "a clean pass upwind, across the wind or in a calm says nothing" {
   var area = suspect()
   area.drive(-200, 200, each(wind_from(180), wind_from(90), wind_from(270), Wind.calm))
-  expect area.finished == [:peak, :not_downwind]
+  expect area.outcomes() == [:peak, :not_downwind]
 }
 
 test "a pass that's downwind of only half of it says nothing" {
   var area = suspect()
   area.drive(-200, -20, wind_from(0))
   area.drive(-10, 200, wind_from(180))
-  expect area.finished == [:peak, :not_downwind]
+  expect area.outcomes() == [:peak, :not_downwind]
 }
 
 test "a pass with a whiff or a gap in it isn't clean" {
@@ -88,7 +88,7 @@ test "a pass with a whiff or a gap in it isn't clean" {
   area.drive(-200, 0, wind_from(0))
   area.sample(east, wind_from(0), air, progress)
   area.drive(east, 200, wind_from(0))
-  expect area.finished == [:peak, :unclear]
+  expect area.outcomes() == [:peak, :unclear]
 }
 
 test "a GPS jump or a gap doesn't end a pass" {
@@ -110,7 +110,7 @@ test "a pass with a peak ends after twenty seconds at 80 m, or at once at 130 m"
   var area = Area.new(1, peak_at(0))
   area.observe(Sample { ..sample_at(0, 2000), position: at(0, north) }, :clean)
   area.end_pass_if_clear(Sample { ..sample_at(second, 2000), position: at(0, north) })
-  expect (area.finished == [:peak]) == has_ended
+  expect (area.outcomes() == [:peak]) == has_ended
 }
 
 test "a swerving van has to stay clear for twenty seconds, and a return or a break restarts them" {
@@ -132,7 +132,7 @@ test "a swerving van has to stay clear for twenty seconds, and a return or a bre
     area.end_pass_if_clear(sample)
   }
 
-  expect area.finished == [:peak]
+  expect area.outcomes() == [:peak]
 }
 
 test "a leap spoils a pass that's otherwise clean, if either end was downwind in its own wind" {
@@ -151,7 +151,7 @@ test "a leap spoils a pass that's otherwise clean, if either end was downwind in
   var area = suspect()
   area.observe(Sample { ..sample, leap }, air)
   area.drive(-50, 200, wind_from(0))
-  expect area.finished == [:peak, outcome]
+  expect area.outcomes() == [:peak, outcome]
 }
 
 test "a mark makes a vehicle at once, and passes are still counted" {
@@ -160,7 +160,7 @@ test "a mark makes a vehicle at once, and passes are still counted" {
   expect area.status() == :vehicle and area.is_marked()
 
   for _ in 0..2 { area.drive(-200, 200, wind_from(0)) }
-  expect area.is_marked() and area.finished == [:peak, :clean, :clean]
+  expect area.is_marked() and area.outcomes() == [:peak, :clean, :clean]
   area.toggle_mark()
   expect area.status() == :vehicle and not area.is_marked()
 }

@@ -53,7 +53,7 @@ fn Lap.passes(self, has_gas: [Bool]) -> List<List<Outcome>> {
     })
   }
 
-  survey.evidence.areas.map(area => area.finished)
+  survey.evidence.areas.map(area => area.outcomes())
 }
 
 test "going round the block makes a second pass" {

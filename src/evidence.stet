@@ -17,7 +17,7 @@ pub type Evidence {
 pub fn Evidence.new() -> Evidence { Evidence {} }
 
 spec fn has_same_passes(area: Area, before: Area) -> Bool {
-  area.finished == before.finished
+  identical(area.finished, before.finished)
     and area.has_peaked_on_this_pass() == before.has_peaked_on_this_pass()
 }
 
@@ -143,7 +143,7 @@ pub fn Evidence.add(edit self, sample: Sample) {
   // A pass ends only when the van drives on, 80 m from the area. If its track has just swerved, it
   // must have been clear for 20 s.
   claim every index, before in old @areas {
-    @areas[index].finished == before.finished
+    identical(@areas[index].finished, before.finished)
       or (sample.progress is :moved_on
         and (not sample.is_shaky or has_stayed_clear(before, sample))
         and not @areas[index].footprint.is_within(80.0, sample.position))
@@ -154,7 +154,7 @@ pub fn Evidence.add(edit self, sample: Sample) {
   claim every index, before in old @areas {
     every cell: Cell {
       if @areas[index].has_swept(cell) {
-        @areas[index].finished == before.finished
+        identical(@areas[index].finished, before.finished)
           and (before.has_swept(cell) or vouches_for(cell, sample, @background))
       }
     }
@@ -181,7 +181,8 @@ pub fn Evidence.add(edit self, sample: Sample) {
 
   // A pass that's spoiled stays so until it peaks or ends.
   claim every index, before in old @areas {
-    if is_spoiled(before, sample, @background) and @areas[index].finished == before.finished {
+    if is_spoiled(before, sample, @background)
+        and identical(@areas[index].finished, before.finished) {
       @areas[index].is_unclear() or @areas[index].has_peaked_on_this_pass()
     }
   }
@@ -260,7 +261,7 @@ pub fn Evidence.finish(edit self) {
 // The area is as it was, or has been given a peak, which counts for the pass that's under way.
 spec fn may_have_peaked(area: Area, before: Area) -> Bool {
   identical(area, before)
-    or (area.finished == before.finished
+    or (identical(area.finished, before.finished)
       and area.has_peaked_on_this_pass()
       and area.clear_since() == before.clear_since()
       and area.is_called_vehicle == before.is_called_vehicle

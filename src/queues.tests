@@ -373,8 +373,8 @@ fn judges_clean_air(traffic: Traffic) -> Bool {
   }
 
   // A fast van may step over some of the area's ground.
-  area.finished == [:peak, if has_long_step { :sparse } else { :clean }]
-    or area.finished == [:peak, :not_downwind]
+  area.outcomes() == [:peak, if has_long_step { :sparse } else { :clean }]
+    or area.outcomes() == [:peak, :not_downwind]
 }
 
 test "in any traffic, a pass in clean air misses none of it" (traffic: Traffic) {

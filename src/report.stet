@@ -26,7 +26,7 @@ pub table outcome_mark(outcome: Outcome) -> Str {
 
 // Returns a mark for each pass, oldest first.
 pub fn pass_marks(area: Area) -> List<Text> {
-  var marks = area.finished.map(outcome => "{outcome_mark(outcome)}")
+  var marks = area.outcomes().map(outcome => "{outcome_mark(outcome)}")
   if area.has_peaked_on_this_pass() { marks.push(outcome_mark(:peak)) }
   marks
 }

@@ -58,7 +58,7 @@ test "clean passes on the upwind side weaken nothing" (first: Southerly, second:
     van.drive_to(end)
   }
 
-  expect van.survey.evidence.areas[0].finished == [:peak, :not_downwind, :not_downwind]
+  expect van.survey.evidence.areas[0].outcomes() == [:peak, :not_downwind, :not_downwind]
 }
 
 test "standing in a plume is one observation, however it and the wind shift" (
@@ -147,7 +147,7 @@ test "half an hour in a plume is one observation, with a city's GPS" (
   van.gps_error = at(0, 0)
   van.drive_to(400)
   expect van.survey.evidence.peaks is [peak] and peak.wedge.apex.length() <= 45.0
-  expect van.survey.evidence.areas is [area] and area.finished == [:peak]
+  expect van.survey.evidence.areas is [area] and area.outcomes() == [:peak]
 }
 
 // A wander straight ahead as the van stops looks like more of the drive, which may end that plume.
@@ -196,7 +196,7 @@ test "a jump that lasts for minutes doesn't split a stop" {
   van.stand(300, 2000, at(0, 300))
   van.stand(60, 3000)
   van.drive_to(400)
-  expect van.survey.evidence.peaks.size == 1 and van.survey.evidence.areas[0].finished == [:peak]
+  expect van.survey.evidence.peaks.size == 1 and van.survey.evidence.areas[0].outcomes() == [:peak]
 }
 
 test "a throw in the middle of a drive doesn't make it two passes" {
@@ -237,7 +237,7 @@ test "clean air from a thrown fix doesn't weaken an area" {
   for east in [-45, -55, -65, -50] { van.stand(3, 2000, at(east, 0)) }
   van.stand(60, 2000)
   van.drive_to(400)
-  expect van.survey.evidence.areas[0].finished == [:peak, :unclear]
+  expect van.survey.evidence.areas[0].outcomes() == [:peak, :unclear]
 }
 
 test "a throw just as the van stops doesn't split the stop" {
@@ -287,5 +287,5 @@ test "a throw that's too gentle to be a jump doesn't end a pass" {
 
   van.drive_to(-200, [leak])
   van.drive_to(-600)
-  expect van.survey.evidence.peaks.size == 2 and van.survey.evidence.areas[0].finished == [:peak]
+  expect van.survey.evidence.peaks.size == 2 and van.survey.evidence.areas[0].outcomes() == [:peak]
 }
