@@ -27,6 +27,8 @@
 15. For the same readings, the crew's mark changes no area's passes, position or ppm, and taking it off
     leaves no trace.
 16. The report and the file always tell the crew's word from what the van measured.
+17. Each peak counts toward an area with likely ground in its wedge. It never drops off the list or loses
+    its pass, however its area narrows, and an area's ppm comes only from the peaks that it keeps.
 
 ## Other rules
 - A driving van moves on every 10 m. One that has stopped is standing still until it's 40 m from its
@@ -54,6 +56,14 @@
   circle.
 - A peak goes to the area with the largest share of its likely ground in the wedge, times its passes with
   a peak. The older wins a tie. If no area has any there, the peak starts a new one.
+- When an area narrows away from some peaks, they each go to an area by that rule again, oldest first, with
+  no clean passes or mark. A pass that's left with no peak is marked `?`.
+- A peak that moves counts for its new area's pass that was under way when it was met. Failing that, its
+  own pass is another only if the van was 80 m clear of the new area between that and each of the others.
+- When a peak moves, its new area's pass that's under way isn't clean. One that begins afterwards can be,
+  unless the old area's pass had already missed air, or had a leap or a whiff from the peak's wedge. If
+  the new area still has just one pass with a peak, it keeps only the clean passes that were downwind of
+  three quarters of its likely ground as that now is.
 - A marked area stays marked through clean passes, and through more peaks on the pass that found it. One
   that its passes have already made a vehicle can be marked too.
 - An area's details tell of a mark that was refused or has lapsed until `v` is pressed on it again.

@@ -1,10 +1,13 @@
 // A place that gas may be coming from, and what each pass of the van has said about it.
+part strays
+
 import ./background { Air }
 import ./footprint { Footprint }
 import ./geometry { Cell }
 import ./peaks { Peak }
+import ./track { Period, Track }
 import ./tube { Sample }
-import ./wind { reach }
+import ./wind { Wedge, reach }
 
 // A pass lasts until the van is this many meters from all of the area. That's well out of a wedge's
 // reach, so one drive down a street is one pass, wherever it stops and however many peaks it meets.
@@ -37,13 +40,21 @@ pub fn status_after(peak_passes: Int, clean_passes: Int) -> Status {
 }
 
 // A pass that's over: when the van came near the area, and when it had driven clear.
-pub data Pass { start: Moment, end: Moment, outcome: Outcome, peaks: List<Peak> }
+pub data Pass {
+  start: Moment,
+  end: Moment,
+  outcome: Outcome,
+  peaks: List<Peak> = [],
+  swept: Set<Cell> = Set(),
+}
 
 // The pass that's under way.
 pub data Visit {
   start: Moment,
   peaks: List<Peak> = [],
-  is_unclear: Bool = false,
+  has_missed_air: Bool = false,
+  // The cells that the van has been downwind of in air that wasn't clean.
+  fouled: Set<Cell> = Set(),
   is_sparse: Bool = false,
   // Since when the van has been clear of the area, with no break in its track.
   clear_since: Moment? = none,
@@ -52,6 +63,8 @@ pub data Visit {
 }
 
 pub fn Visit.has_peak(self) -> Bool { not @peaks.is_empty() }
+
+fn Visit.is_unclear(self) -> Bool { @has_missed_air or not @fouled.is_empty() }
 
 pub type Area {
   pub readonly number: Int,
@@ -129,7 +142,7 @@ pub spec fn Area.has_swept(self, cell: Cell) -> Bool {
   @visit is some(visit) and visit.swept.has(cell)
 }
 
-pub spec fn Area.is_unclear(self) -> Bool { @visit is some(visit) and visit.is_unclear }
+pub spec fn Area.is_unclear(self) -> Bool { @visit is some(visit) and visit.is_unclear() }
 
 pub spec fn Area.is_sparse(self) -> Bool { @visit is some(visit) and visit.is_sparse }
 
@@ -143,6 +156,10 @@ pub spec fn Area.is_leaped_by(self, sample: Sample) -> Bool {
 
 pub spec fn Area.clear_since(self) -> Moment? {
   if @visit is some(visit) { visit.clear_since } else { none }
+}
+
+pub spec fn Area.has_peaked_before(self) -> Bool {
+  @finished.count(pass => pass.outcome == :peak) > 0
 }
 
 pub fn Area.add_peak(edit self, peak: Peak) {
@@ -200,27 +217,27 @@ pub fn Area.observe(edit self, sample: Sample, air: Air) {
 
   claim identical(@footprint, old @footprint)
 
-  if @visit is none and @footprint.is_within(reach, sample.position) {
+  // A pass can't end at the sample that it begins with.
+  claim if old @visit is none and @visit is not none { @footprint.is_within(80.0, sample.position) }
+
+  is_near = @footprint.is_within(clear_distance, sample.position)
+  if is_near and @visit is none and @footprint.is_within(reach, sample.position) {
     @visit = Visit { start: sample.time }
   }
 
   edit visit = @visit else return
 
-  if sample.progress.is_after_break or @footprint.is_within(clear_distance, sample.position) {
+  if sample.progress.is_after_break or is_near {
     visit.clear_since = none
   } else if visit.clear_since is none {
     visit.clear_since = sample.time
   }
 
   // The air that was missed may have held a peak.
-  if sample.progress.is_after_break or sample.is_after_hole { visit.is_unclear = true }
+  if sample.progress.is_after_break or sample.is_after_hole { visit.has_missed_air = true }
 
   downwind_of = @footprint.upwind_of(sample.position, sample.wind)
-  if air is :clean {
-    visit.swept.extend(downwind_of)
-  } else if not downwind_of.is_empty() {
-    visit.is_unclear = true
-  }
+  if air is :clean { visit.swept.extend(downwind_of) } else { visit.fouled.extend(downwind_of) }
 
   if sample.leap is some(leap) and @footprint.is_upwind_of_either_end(leap) {
     visit.is_sparse = true
@@ -247,7 +264,7 @@ pub fn Area.end_pass_if_clear(edit self, sample: Sample) {
     or (@clean_passes() == (old self).clean_passes() + 1
       and old @visit is some(ended)
       and not ended.has_peak()
-      and not ended.is_unclear
+      and not ended.is_unclear()
       and not ended.is_sparse
       and 4 * @footprint.likely.count(cell => (old self).has_swept(cell))
         >= 3 * @footprint.likely.size)
@@ -260,14 +277,20 @@ pub fn Area.end_pass_if_clear(edit self, sample: Sample) {
     sample.is_shaky or (visit.has_peak() and @footprint.is_within(sure_distance, sample.position))
   if is_unsure and not has_stayed_clear { return }
 
-  outcome = visit.outcome(@footprint)
-  @finished.push(Pass { start: visit.start, end: sample.time, outcome, peaks: visit.peaks })
+  @finished.push(Pass {
+    start: visit.start,
+    end: sample.time,
+    outcome: visit.outcome(@footprint),
+    peaks: visit.peaks,
+    swept: visit.swept,
+  })
+
   @visit = none
 }
 
 fn Visit.outcome(self, footprint: Footprint) -> Outcome {
   if @has_peak() { return :peak }
-  if @is_unclear { return :unclear }
+  if @is_unclear() { return :unclear }
   if not footprint.is_mostly_in(@swept) { return :not_downwind }
   if @is_sparse { :sparse } else { :clean }
 }

@@ -182,3 +182,17 @@ test "no mark writes off an area that peaks on two passes, whichever came first"
   if not is_mark_first { area.toggle_mark() }
   expect area.status() == status and not area.is_marked()
 }
+
+// The stray's own area may have lain to one side, so that its pass ended with the van still here.
+test "a stray from another area's pass is a second pass only if the van was clear between" {
+  (south, passes) = each((0, 1), (80, 1), (100, 2))
+  var track = Track.new()
+  for second, place in [at(-30, 0), at(0, -south), at(0, 0)] {
+    track.add(Sample { ..sample_at(second, 2000), position: place })
+  }
+
+  var area = Area.new(1, Peak { ..peak_at(0), time: Moment.from_seconds(2) })
+  period = Period { start: Moment.epoch(), end: Moment.from_seconds(1) }
+  area.take_in(Stray { peak: peak_at(-30), period, is_in_doubt: false }, track)
+  expect area.peaks().size == 2 and area.peak_passes() == passes
+}

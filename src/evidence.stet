@@ -3,6 +3,7 @@ import ./area { Area }
 import ./background { Background }
 import ./geometry { Bounds, Cell }
 import ./peaks { Detector, Peak }
+import ./track { Track }
 import ./tube { Sample }
 import ./wind { reach }
 
@@ -12,6 +13,9 @@ pub type Evidence {
   pub readonly peaks: List<Peak> = [],
   // In the order that they were found. An area is never removed.
   pub readonly areas: List<Area> = [],
+  track: Track = Track.new(),
+  // How many of the peaks narrowed their areas away from older ones, which then had to move.
+  narrowings: Int = 0,
 }
 
 pub fn Evidence.new() -> Evidence { Evidence {} }
@@ -64,6 +68,10 @@ spec fn Evidence.holds_gas(self) -> Bool {
 }
 
 pub spec fn Evidence.is_high(self) -> Bool { @background is some(known) and known.level >= 3000 }
+
+spec fn Evidence.has_moved_peaks(self, earlier: Evidence) -> Bool {
+  @narrowings != earlier.narrowings
+}
 
 pub fn Evidence.add(edit self, sample: Sample) {
   // While the van stands still, there's no new peak, area or pass, whatever the air and the wind
@@ -120,10 +128,19 @@ pub fn Evidence.add(edit self, sample: Sample) {
     @holds_gas() or @is_high() or (old self).is_high()
   }
 
-  // No area is lost, and one that has peaked on this pass can't gain from another peak.
+  // No area is lost, and one that has peaked on this pass can't gain from another peak, unless
+  // older peaks move and take their passes with them.
   claim @areas.size >= old @areas.size
-  claim every index, before in old @areas { follows_from(@areas[index], before) }
-  claim every index in old @areas.size..@areas.size { @areas[index].peak_passes() == 1 }
+  claim @has_moved_peaks(old self)
+    or every index, before in old @areas { follows_from(@areas[index], before) }
+  claim @has_moved_peaks(old self)
+    or every index in old @areas.size..@areas.size { @areas[index].peak_passes() == 1 }
+
+  // They move only when a new peak goes to an area that has had a pass with a peak before. So one
+  // pass confirms nothing that way either.
+  claim if @has_moved_peaks(old self) {
+    @peaks.size > old @peaks.size and (old @areas).any(area => area.has_peaked_before())
+  }
 
   // No sample speaks for the crew, or takes back what they said.
   claim every index, before in old @areas {
@@ -142,7 +159,7 @@ pub fn Evidence.add(edit self, sample: Sample) {
 
   // A pass ends only when the van drives on, 80 m from the area. If its track has just swerved, it
   // must have been clear for 20 s.
-  claim every index, before in old @areas {
+  claim @has_moved_peaks(old self) or every index, before in old @areas {
     identical(@areas[index].finished, before.finished)
       or (sample.progress is :moved_on
         and (not sample.is_shaky or has_stayed_clear(before, sample))
@@ -154,7 +171,7 @@ pub fn Evidence.add(edit self, sample: Sample) {
   claim every index, before in old @areas {
     every cell: Cell {
       if @areas[index].has_swept(cell) {
-        identical(@areas[index].finished, before.finished)
+        (@has_moved_peaks(old self) or identical(@areas[index].finished, before.finished))
           and (before.has_swept(cell) or vouches_for(cell, sample, @background))
       }
     }
@@ -164,6 +181,7 @@ pub fn Evidence.add(edit self, sample: Sample) {
   // likely ground.
   claim every index, before in old @areas {
     @areas[index].clean_passes() == before.clean_passes()
+      or (@has_moved_peaks(old self) and @areas[index].clean_passes() < before.clean_passes())
       or (@areas[index].clean_passes() == before.clean_passes() + 1
         and not before.has_peaked_on_this_pass()
         and not is_spoiled(before, sample, @background)
@@ -181,15 +199,16 @@ pub fn Evidence.add(edit self, sample: Sample) {
 
   // A pass that's spoiled stays so until it peaks or ends.
   claim every index, before in old @areas {
-    if is_spoiled(before, sample, @background)
-        and identical(@areas[index].finished, before.finished) {
+    if is_spoiled(before, sample, @background) and @areas[index].visit is not none {
       @areas[index].is_unclear() or @areas[index].has_peaked_on_this_pass()
     }
   }
 
   claim every index, before in old @areas {
     if has_leaped(before, sample) and @areas[index].visit is not none {
-      @areas[index].is_sparse() or @areas[index].has_peaked_on_this_pass()
+      @areas[index].is_sparse()
+        or @areas[index].has_peaked_on_this_pass()
+        or (@has_moved_peaks(old self) and (@areas[index].is_unclear() or before.visit is none))
     }
   }
 
@@ -199,6 +218,7 @@ pub fn Evidence.add(edit self, sample: Sample) {
   var background = @background.take() else Background.new(sample)
   background.add(sample)
 
+  @track.add(sample)
   observe_all(edit @areas, sample, background)
   if @detector.add(sample, background) is some(peak) { @add_peak(peak) }
 
@@ -222,6 +242,9 @@ spec fn has_observed(area: Area, before: Area, sample: Sample, background: Backg
   has_same_passes(area, before)
     and identical(area.footprint, before.footprint)
     and area.is_called_vehicle == before.is_called_vehicle
+    and (before.visit is not none
+      or area.visit is none
+      or area.footprint.is_within(80.0, sample.position))
     and (not has_stayed_clear(area, sample) or has_stayed_clear(before, sample))
     and (area.is_unclear() or not is_spoiled(before, sample, background))
     and (area.is_sparse() or area.visit is none or not has_leaped(before, sample))
@@ -240,22 +263,42 @@ pub fn Evidence.finish(edit self) {
   // The plume is credited once, to some area, and nothing else changes.
   claim @peak_so_far() is none and (@background is none or not @detector.is_in_plume())
   claim if (old self).peak_so_far() is some(peak) {
-    identical(@peaks, old @peaks + [peak]) and @areas.any(area => area.has_peaked_on_this_pass())
+    identical(@peaks, old @peaks + [peak]) and @has_credited(old self)
   } else {
-    identical(@peaks, old @peaks) and identical(@areas, old @areas)
+    identical(@peaks, old @peaks)
+      and identical(@areas, old @areas)
+      and @narrowings == old @narrowings
   }
 
   claim if (old self).holds_gas() and @background is not none {
     not @areas.is_empty() or @is_high()
   }
 
-  // It ends no pass, so it can't weaken an area, or count one pass twice.
-  claim old @areas.size <= @areas.size <= old @areas.size + 1
-  claim every index, before in old @areas { may_have_peaked(@areas[index], before) }
-  claim every index in old @areas.size..@areas.size { is_new(@areas[index]) }
-
   background = @background else return
   if @detector.finish(background) is some(peak) { @add_peak(peak) }
+}
+
+// A peak has gone to some area. That ends no pass, so it can't weaken an area, or count one pass
+// twice. Nor does it weaken any if older peaks have had to move.
+spec fn Evidence.has_credited(self, earlier: Evidence) -> Bool {
+  if @narrowings == earlier.narrowings {
+    @areas.any(area => area.has_peaked_on_this_pass())
+      and earlier.areas.size <= @areas.size <= earlier.areas.size + 1
+      and every index, before in earlier.areas { may_have_peaked(@areas[index], before) }
+      and every index in earlier.areas.size..@areas.size { is_new(@areas[index]) }
+  } else {
+    @narrowings > earlier.narrowings
+      and earlier.areas.any(area => area.has_peaked_before())
+      and may_have_swapped_peaks(@areas, earlier.areas)
+  }
+}
+
+spec fn may_have_swapped_peaks(areas: [Area], earlier: [Area]) -> Bool {
+  areas.size >= earlier.size
+    and every index, before in earlier {
+      identical(areas[index], before) or areas[index].is_no_weaker_than(before)
+    }
+    and every index in earlier.size..areas.size { areas[index].is_unweakened() }
 }
 
 // The area is as it was, or has been given a peak, which counts for the pass that's under way.
@@ -276,17 +319,35 @@ spec fn is_new(area: Area) -> Bool {
 }
 
 fn Evidence.add_peak(edit self, peak: Peak) {
-  claim identical(@peaks, old @peaks + [peak])
-    and @areas.any(area => area.has_peaked_on_this_pass())
-  claim old @areas.size <= @areas.size <= old @areas.size + 1
-  claim every index, before in old @areas { may_have_peaked(@areas[index], before) }
-  claim every index in old @areas.size..@areas.size { is_new(@areas[index]) }
+  claim identical(@peaks, old @peaks + [peak]) and @has_credited(old self)
 
   @peaks.push(peak)
   if best_match(@areas, peak) is some(index) {
     @areas[index].add_peak(peak)
+    if @areas[index].has_strays() {
+      @narrowings += 1
+      move_strays(edit @areas, index, @track)
+    }
   } else {
     @areas.push(Area.new(@areas.size + 1, peak))
+  }
+}
+
+// Finds other areas for the peaks that one has narrowed away from. Those may narrow in their turn.
+// That has an end, since an area narrows only as its best cell gains a vote, and that never falls.
+fn move_strays(edit areas: List<Area>, narrowed: Int, track: Track) {
+  claim may_have_swapped_peaks(areas, old areas)
+
+  var strays = Deque.of(areas[narrowed].shed_strays())
+  while strays.pop_front() is some(stray) {
+    invariant may_have_swapped_peaks(areas, old areas)
+
+    if best_match(areas, stray.peak) is some(index) {
+      areas[index].take_in(stray, track)
+      for next in areas[index].shed_strays() { strays.push_back(next) }
+    } else {
+      areas.push(Area.for_stray(areas.size + 1, stray, track))
+    }
   }
 }
 

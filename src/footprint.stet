@@ -2,7 +2,7 @@
 // is.
 import ./geometry { Bounds, Cell, Point }
 import ./tube { Leap }
-import ./wind { Wind }
+import ./wind { Wedge, Wind }
 
 pub type Footprint {
   // On how many passes each cell was inside a wedge.
@@ -21,6 +21,16 @@ pub fn Footprint.new(cells: [Cell]) -> Footprint {
   require not cells.is_empty()
 
   from_votes(Map.of(cells, cell => (cell, 1)))
+}
+
+// Takes the cells that each pass voted for.
+pub fn Footprint.of_passes(passes: [Set<Cell>]) -> Footprint {
+  var votes = Map<Cell, Int>()
+  for cells in passes {
+    for cell in cells { votes.increment(cell) }
+  }
+
+  from_votes(votes)
 }
 
 // Gives each of these cells one more vote.
@@ -50,6 +60,11 @@ fn from_votes(take votes: Map<Cell, Int>) -> Footprint {
 pub fn Footprint.is_within(self, meters: F64, point: Point) -> Bool {
   @bounds.overlaps(Bounds.around(point, meters))
     and @likely.any(cell => cell.center().distance_to(point) <= meters)
+}
+
+// Says whether any likely cell is in a wedge.
+pub fn Footprint.meets(self, wedge: Wedge) -> Bool {
+  @likely.any(cell => wedge.covers(cell.center()))
 }
 
 // Returns how far the likely cells go from the center, in meters.

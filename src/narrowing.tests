@@ -1,12 +1,14 @@
 // Narrows areas that were made of a row of peaks, and looks for the peaks that they leave out.
+import random
 import ./app { App }
 import ./area { Area }
 import ./evidence { Evidence }
-import ./high_street { areas_over, drive, passes, surveyed }
+import ./high_street { areas_over, drive, passes, surveyed, two_streets }
 import ./peaks { Peak }
 import ./reading { Methane, Reading }
 import ./report { summary }
-import ./samples { at, sample_at }
+import ./samples { at, sample_at, wind_from }
+import ./trips { app_after }
 import ./tube { Sample }
 import ./wind { Breeze }
 import ./geometry { Point }
@@ -50,6 +52,66 @@ test "both ends of a row are confirmed if both peak again, and neither can be wr
   expect areas_over(app, east, 30) == ["confirmed 2 0 +1.50"]
   expect not summary(app).contains("Marked")
   expect areas_over(after_a_row([[620, 500], [], []]), east, 30) == ["suspect 2 2 +1.50"]
+}
+
+test "a peak that moves takes no clean pass or mark with it" {
+  log = passes(4, (pass, east) => match (pass, east) {
+    (1, 500 | 540 | 580) | (4, 500) => 3500
+    (1, 620) => 50_000
+    else => 2000
+  })
+
+  var app = app_after(log[..960], map: two_streets())
+  app.selected = 1
+  app.toggle_mark()
+  expect areas_over(app, 620, 30) == ["vehicle 1 2 +48.00"]
+
+  for reading in log[960..] { app.add_reading(reading) }
+  expect areas_over(app, 500, 30) == ["suspect 2 2 +1.50"]
+  expect areas_over(app, 620, 30) == ["suspect 1 0 +48.00"]
+}
+
+test "an area no longer counts a pass whose only peak has left it" {
+  app = surveyed(passes(7, (pass, east) => match (pass, east) {
+    (1, 560) => 9000
+    (2 | 3, 530) | (4..=7, 500) => 3500
+    else => 2000
+  }))
+
+  expect app.area(1).outcomes()[..2] == [:unclear, :peak]
+  expect areas_over(app, 500, 30) == ["confirmed 6 0 +1.50"]
+  expect areas_over(app, 560, 30) == ["suspect 1 1 +7.00"]
+}
+
+test "peaks that move together confirm nothing if they were one pass, wherever the van turned" {
+  // The van turns round at the end of the row, so it's back at 500 m on the same pass.
+  log = drive([(-300, 0), (720, 0), (-300, 0), (1300, 0)], (leg, east) => match (leg, east) {
+    (1, 500 | 540 | 580 | 620 | 660 | 700) | (2, 500) | (3, 700) => 3500
+    else => 2000
+  })
+
+  app = surveyed(log)
+  expect areas_over(app, 700, 30) == ["confirmed 2 0 +1.50"]
+  expect areas_over(app, 500, 30) == ["suspect 1 0 +1.50"]
+}
+
+test "the pass that moves a peak is a clean one of its ground only if it had no whiff from there" {
+  whiff: Methane = each(2000, 2150)
+  log = drive([(1300, 0), (-300, 0), (640, 0), (-300, 0)], (leg, east) => match (leg, east) {
+    (1, 500 | 540 | 580 | 620) | (2, 620) => 3500
+    (2, 500) => whiff
+    else => 2000
+  })
+
+  expect areas_over(surveyed(log), 500, 30)
+    == ["suspect 1 {if whiff == 2000 { 1 } else { 0 }} +1.50"]
+}
+
+test "a vehicle's clean passes don't write off the ground of a peak that joins it" {
+  // The peak at 500 m leaves the row on the second pass, and that at 540 m on the sixth.
+  later: List<List<Int>> = [[580], [580], [620], [620], [620]]
+  expect areas_over(after_a_row(later[..4]), 500, 30) == ["vehicle 1 4 +1.50"]
+  expect areas_over(after_a_row(later), 540, 30) == ["suspect 1 1 +1.50"]
 }
 
 type Start = Int where 0 <= it <= 20
@@ -105,6 +167,20 @@ fn check_areas(evidence: Evidence) {
     expect near.any(peak => peak.excess == area.strongest)
     expect area.peak_passes() <= drives_of(near).size
   }
+
+  // An area counts each drive that its peaks were met on, once.
+  for area in evidence.areas { expect area.peak_passes() == drives_of(area.peaks()).size }
+  check_peaks_are_kept(evidence)
+}
+
+// Each peak is kept by just one area, which has ground in its wedge and counts its ppm.
+fn check_peaks_are_kept(evidence: Evidence) {
+  kept = evidence.areas.flat_map(area => area.peaks())
+  expect kept.sorted_by(peak => peak.time) == evidence.peaks
+  for area in evidence.areas {
+    expect area.peaks().all(peak => points_at(peak, area))
+    expect area.peaks().map(peak => peak.excess).max() == area.strongest
+  }
 }
 
 test "each peak counts toward ground in its own wedge, however the areas narrow" (drives: Drives) {
@@ -112,5 +188,27 @@ test "each peak counts toward ground in its own wedge, however the areas narrow"
   for index, each in drives {
     for sample in each.samples(index) { evidence.add(sample) }
     check_areas(evidence)
+  }
+}
+
+type Ends = List<Start> where it.size <= 12
+
+test "no peak is lost or kept twice, wherever the van turns" (ends: Ends, seed: u32, odds: Gap) {
+  var rng = random.new(seed), evidence = Evidence.new(), east = -700, second = 0
+  for end in ends.map(end => 30 * end) + [1400] {
+    wind = wind_from(rng.below(360))
+    while east != end {
+      has_puff = 0 <= east <= 600 and rng.below(odds) == 0
+      methane = if has_puff { rng.between(2500, 9000) } else { 2000 }
+      evidence.add(Sample { ..sample_at(second, methane), position: at(east, 0), wind })
+      (east, second) = (east + (end - east).clamp(-10, 10), second + 1)
+    }
+  }
+
+  check_peaks_are_kept(evidence)
+  for area in evidence.areas {
+    expect area.peak_passes() <= ends.size + 1
+    expect area.finished.all(pass => (pass.outcome is :peak) == (pass.peaks.size > 0))
+    expect area.finished.flat_map(pass => [pass.start, pass.end]).is_sorted()
   }
 }
