@@ -42,3 +42,39 @@ test "one unbroken plume is one peak, though the van gets clear in it" {
   app = surveyed(log)
   expect areas_over(app, 500, 30) == ["suspect 1 0 +1.50"] and app.survey.evidence.peaks.size == 1
 }
+
+// These are in tens of meters east. The leak's wedge takes in those of plumes up to 540 m.
+type Edge = Int where 54 <= it <= 62
+type Top = Int where 56 <= it <= 80
+type Turn = Int where 62 <= it <= 80
+
+// The van enters the plume on its way out and leaves it on its way back, and is in it between.
+data Plume { enters: Edge, leaves: Edge, top: Top, is_top_on_way_back: Bool }
+
+fn Plume.air(self, leg: Int, east: Int, turn: Int) -> Methane {
+  edge = 10 * if leg == 2 { @enters } else { @leaves }
+  if leg == 1 or east < edge { return 2000 }
+
+  is_top = (leg == 3) == @is_top_on_way_back and east == (10 * @top).clamp(edge, turn - 10)
+  if is_top { 4000 } else { 2400 }
+}
+
+test "a plume whose peak goes elsewhere changes neither an area's passes nor when they end" (
+  plume: Plume,
+  turn: Turn,
+  has_gas: (Bool, Bool),
+) {
+  // The first leg finds the leak, and the other two go out to the turn and back.
+  corners = [(1300, 0), (-300, 0), (10 * turn + 10, 0), (-300, 0)]
+  is_puff = [true, has_gas.0, has_gas.1]
+  [with_plume, without] = [true, false].map(has_plume => {
+    app = surveyed(drive(corners, (leg, east) => {
+      if east == 500 and is_puff[leg - 1] { return 3500 }
+      if has_plume { plume.air(leg, east, 10 * turn + 10) } else { 2000 }
+    }))
+
+    app.area(1).finished.map(pass => (pass.outcome is :peak, pass.end))
+  }) else panic("there are two")
+
+  expect with_plume == without
+}
