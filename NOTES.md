@@ -80,6 +80,9 @@
 - Readings that can't be placed, and are 10% over the background, make no peak. They're counted on the
   screen and in the report, with the highest and its time. Until there's a background, one of 3.3 ppm
   or more always counts.
+- A plume keeps open only the pass of the area that its strongest air so far would go to. If stronger air
+  then points elsewhere, that pass ends as of when the van got clear. If the van is back within 80 m by
+  then, the next pass isn't clean.
 - A pass ends within 20 s of a break or a sudden swerve in the track only if the van has been clear of
   the area for 20 s with no break, or is leaving a spot within 15 m of where it just was. Otherwise, a
   moving van's fixes are taken as they come unless they jump.

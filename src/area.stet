@@ -58,6 +58,8 @@ pub data Visit {
   is_sparse: Bool = false,
   // Since when the van has been clear of the area, with no break in its track.
   clear_since: Moment? = none,
+  // When the pass would have ended, if it's waiting for a plume that may give it a peak.
+  left_at: Moment? = none,
   // The cells that the van has been downwind of in clean air.
   swept: Set<Cell> = Set(),
 }
@@ -144,6 +146,8 @@ pub spec fn Area.has_swept(self, cell: Cell) -> Bool {
 
 pub spec fn Area.is_unclear(self) -> Bool { @visit is some(visit) and visit.is_unclear() }
 
+pub spec fn Area.has_left(self) -> Bool { @visit?.left_at is not none }
+
 pub spec fn Area.is_sparse(self) -> Bool { @visit is some(visit) and visit.is_sparse }
 
 // The sample came after a leap that began or ended downwind of some of the area's likely ground.
@@ -171,6 +175,9 @@ pub fn Area.add_peak(edit self, peak: Peak) {
   var visit = @visit.take() else Visit { start: peak.time }
   @footprint.add(new_votes(peak, visit.peaks))
   visit.peaks.push(peak)
+
+  // The plume was this area's own, so the pass has gone on through it.
+  visit.left_at = none
   @strongest = max(@strongest, peak.excess)
   @visit = visit
 }
@@ -244,15 +251,24 @@ pub fn Area.observe(edit self, sample: Sample, air: Air) {
   }
 }
 
-// Ends the pass that's under way, if the van has driven clear of the area.
-pub fn Area.end_pass_if_clear(edit self, sample: Sample) {
+// Ends the pass that's under way, if the van has driven clear of the area. If the area
+// `awaits_peak`, that's put off, or the peak would count as another pass.
+pub fn Area.end_pass_if_clear(edit self, sample: Sample, awaits_peak: Bool = false) {
   claim if old @visit is some(open)
       and sample.progress is :moved_on
-      and not (old @footprint).is_within(80.0, sample.position)
-      and ((open.clear_since is some(since) and sample.time - since >= 20s)
-        or (not sample.is_shaky
-          and not (open.has_peak() and (old @footprint).is_within(130.0, sample.position)))) {
-    @visit is none and @finished.size == old @finished.size + 1
+      and (open.left_at is not none
+        or (not (old @footprint).is_within(80.0, sample.position)
+          and ((open.clear_since is some(since) and sample.time - since >= 20s)
+            or (not sample.is_shaky
+              and not (open.has_peak() and (old @footprint).is_within(130.0, sample.position)))))) {
+    if awaits_peak {
+      @has_left()
+        and identical(self, Area { ..old self, visit: Visit { ..open, left_at: @visit?.left_at } })
+    } else {
+      @finished.size == old @finished.size + 1
+        and (@visit is none
+          or identical(@visit, Visit { start: sample.time, has_missed_air: true }))
+    }
   } else {
     identical(self, old self)
   }
@@ -269,23 +285,29 @@ pub fn Area.end_pass_if_clear(edit self, sample: Sample) {
       and 4 * @footprint.likely.count(cell => (old self).has_swept(cell))
         >= 3 * @footprint.likely.size)
 
-  visit = @visit else return
+  edit visit = @visit else return
   if sample.progress is not :moved_on { return }
-  if @footprint.is_within(clear_distance, sample.position) { return }
-  has_stayed_clear = visit.clear_since is some(since) and sample.time - since >= time_to_be_sure
+  if visit.left_at is none and visit.is_clear_of(@footprint, sample) { visit.left_at = sample.time }
+  end = visit.left_at else return
+  if awaits_peak { return }
+
+  outcome = visit.outcome(@footprint)
+  @finished.push(Pass { start: visit.start, end, outcome, peaks: visit.peaks, swept: visit.swept })
+
+  // If the van came back while that pass waited, the start of the next went unwatched.
+  @visit = if @footprint.is_within(clear_distance, sample.position) {
+    Visit { start: sample.time, has_missed_air: true }
+  } else {
+    none
+  }
+}
+
+fn Visit.is_clear_of(self, footprint: Footprint, sample: Sample) -> Bool {
+  if footprint.is_within(clear_distance, sample.position) { return false }
+  has_stayed_clear = @clear_since is some(since) and sample.time - since >= time_to_be_sure
   is_unsure =
-    sample.is_shaky or (visit.has_peak() and @footprint.is_within(sure_distance, sample.position))
-  if is_unsure and not has_stayed_clear { return }
-
-  @finished.push(Pass {
-    start: visit.start,
-    end: sample.time,
-    outcome: visit.outcome(@footprint),
-    peaks: visit.peaks,
-    swept: visit.swept,
-  })
-
-  @visit = none
+    sample.is_shaky or (@has_peak() and footprint.is_within(sure_distance, sample.position))
+  has_stayed_clear or not is_unsure
 }
 
 fn Visit.outcome(self, footprint: Footprint) -> Outcome {

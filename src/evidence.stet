@@ -5,7 +5,7 @@ import ./geometry { Bounds, Cell }
 import ./peaks { Detector, Peak }
 import ./track { Track }
 import ./tube { Sample }
-import ./wind { reach }
+import ./wind { Wedge, reach }
 
 pub type Evidence {
   pub readonly background: Background? = none,
@@ -32,6 +32,11 @@ spec fn follows_from(area: Area, before: Area) -> Bool {
 
 spec fn has_stayed_clear(area: Area, sample: Sample) -> Bool {
   area.clear_since() is some(since) and sample.time - since >= 20s
+}
+
+spec fn drives_clear(area: Area, before: Area, sample: Sample) -> Bool {
+  (not sample.is_shaky or has_stayed_clear(before, sample))
+    and not area.footprint.is_within(80.0, sample.position)
 }
 
 // The sample's methane is near a background that has settled.
@@ -158,12 +163,22 @@ pub fn Evidence.add(edit self, sample: Sample) {
   }
 
   // A pass ends only when the van drives on, 80 m from the area. If its track has just swerved, it
-  // must have been clear for 20 s.
+  // must have been clear for 20 s. A pass that had to wait for a plume has been so at an earlier
+  // sample.
   claim @has_moved_peaks(old self) or every index, before in old @areas {
     identical(@areas[index].finished, before.finished)
       or (sample.progress is :moved_on
-        and (not sample.is_shaky or has_stayed_clear(before, sample))
-        and not @areas[index].footprint.is_within(80.0, sample.position))
+        and (before.has_left() or drives_clear(@areas[index], before, sample)))
+  }
+
+  claim every index, before in old @areas {
+    if @areas[index].has_left() and not before.has_left() and not @has_moved_peaks(old self) {
+      sample.progress is :moved_on and drives_clear(@areas[index], before, sample)
+    }
+  }
+
+  claim every index in old @areas.size..@areas.size {
+    not @areas[index].has_left() or not @areas[index].footprint.is_within(80.0, sample.position)
   }
 
   // Ground is swept only by a sample of clean air that the wind brought from it, and only until the
@@ -208,6 +223,7 @@ pub fn Evidence.add(edit self, sample: Sample) {
     if has_leaped(before, sample) and @areas[index].visit is not none {
       @areas[index].is_sparse()
         or @areas[index].has_peaked_on_this_pass()
+        or (before.has_left() and @areas[index].is_unclear())
         or (@has_moved_peaks(old self) and (@areas[index].is_unclear() or before.visit is none))
     }
   }
@@ -222,10 +238,8 @@ pub fn Evidence.add(edit self, sample: Sample) {
   observe_all(edit @areas, sample, background)
   if @detector.add(sample, background) is some(peak) { @add_peak(peak) }
 
-  // A pass stays open until the plume has been credited, or its peak would count as another pass.
-  if not @detector.is_in_plume() {
-    for edit area in @areas { area.end_pass_if_clear(sample) }
-  }
+  awaiting = if @detector.wedge_so_far() is some(wedge) { best_match(@areas, wedge) } else { none }
+  for index, edit area in @areas { area.end_pass_if_clear(sample, index == awaiting) }
 
   @background = background
 }
@@ -242,6 +256,7 @@ spec fn has_observed(area: Area, before: Area, sample: Sample, background: Backg
   has_same_passes(area, before)
     and identical(area.footprint, before.footprint)
     and area.is_called_vehicle == before.is_called_vehicle
+    and area.has_left() == before.has_left()
     and (before.visit is not none
       or area.visit is none
       or area.footprint.is_within(80.0, sample.position))
@@ -307,12 +322,14 @@ spec fn may_have_peaked(area: Area, before: Area) -> Bool {
     or (identical(area.finished, before.finished)
       and area.has_peaked_on_this_pass()
       and area.clear_since() == before.clear_since()
+      and not area.has_left()
       and area.is_called_vehicle == before.is_called_vehicle
       and every cell: Cell { area.has_swept(cell) == before.has_swept(cell) })
 }
 
 spec fn is_new(area: Area) -> Bool {
   area.finished.is_empty()
+    and not area.has_left()
     and not area.is_called_vehicle
     and area.has_peaked_on_this_pass()
     and every cell: Cell { not area.has_swept(cell) }
@@ -322,7 +339,7 @@ fn Evidence.add_peak(edit self, peak: Peak) {
   claim identical(@peaks, old @peaks + [peak]) and @has_credited(old self)
 
   @peaks.push(peak)
-  if best_match(@areas, peak) is some(index) {
+  if best_match(@areas, peak.wedge) is some(index) {
     @areas[index].add_peak(peak)
     if @areas[index].has_strays() {
       @narrowings += 1
@@ -342,7 +359,7 @@ fn move_strays(edit areas: List<Area>, narrowed: Int, track: Track) {
   while strays.pop_front() is some(stray) {
     invariant may_have_swapped_peaks(areas, old areas)
 
-    if best_match(areas, stray.peak) is some(index) {
+    if best_match(areas, stray.peak.wedge) is some(index) {
       areas[index].take_in(stray, track)
       for next in areas[index].shed_strays() { strays.push_back(next) }
     } else {
@@ -351,17 +368,17 @@ fn move_strays(edit areas: List<Area>, narrowed: Int, track: Track) {
   }
 }
 
-// Returns the position of the area that best explains a peak. That's the one with the largest share
-// of its likely ground in the wedge, weighted by how often it has peaked, so that a known leak's
-// plume doesn't confirm a vehicle's area beside it.
-fn best_match(areas: [Area], peak: Peak) -> Int? {
-  surroundings = Bounds.around(peak.wedge.apex, reach)
+// Returns the position of the area that best explains a wedge. That's the one with the largest
+// share of its likely ground in the wedge, weighted by how often it has peaked, so that a known
+// leak's plume doesn't confirm a vehicle's area beside it.
+fn best_match(areas: [Area], wedge: Wedge) -> Int? {
+  surroundings = Bounds.around(wedge.apex, reach)
   var best: Int? = none, best_score = 0.0
   for index, area in areas {
     if not area.footprint.bounds.overlaps(surroundings) { continue }
 
     likely = area.footprint.likely
-    covered = likely.count(cell => peak.wedge.covers(cell.center()))
+    covered = likely.count(cell => wedge.covers(cell.center()))
 
     // Dividing last keeps rounding from taking a tie away from the older area.
     score = F64(covered * area.peak_passes()) / F64(likely.size)

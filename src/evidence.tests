@@ -173,7 +173,7 @@ fn area_at(east: Int, peak_passes: Int) -> Area {
 
 // The wedge has 12 of the older area's 80 cells, and 4 of the other's 80.
 test "the older area wins a tie" {
-  expect best_match([area_at(-32, 1), area_at(40, 3)], peak_at(0)) == 0
+  expect best_match([area_at(-32, 1), area_at(40, 3)], peak_at(0).wedge) == 0
 }
 
 test "a peak goes to the larger share times passes, by exact arithmetic, or else to the older" {
@@ -188,7 +188,7 @@ test "a peak goes to the larger share times passes, by exact arithmetic, or else
       lead =
         weights[first] * newer.footprint.likely.size - weights[second] * older.footprint.likely.size
       expected: Int? = if lead < 0 { 1 } else if weights[first] > 0 { 0 } else { none }
-      expect best_match([older, newer], peak) == expected
+      expect best_match([older, newer], peak.wedge) == expected
     }
   }
 }

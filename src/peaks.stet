@@ -26,6 +26,11 @@ pub fn Detector.new() -> Detector { Detector {} }
 
 pub fn Detector.is_in_plume(self) -> Bool { @plume is not none }
 
+// Returns the wedge that the plume's peak will have, unless the van meets stronger air in it.
+pub fn Detector.wedge_so_far(self) -> Wedge? { wedge_of((try @plume).strongest) }
+
+fn wedge_of(sample: Sample) -> Wedge { Wedge { apex: sample.position, wind: sample.wind } }
+
 // The strongest sample of the plume that the van is in.
 pub spec fn Detector.top(self) -> Sample? { @plume?.strongest }
 
@@ -138,11 +143,7 @@ pub fn Detector.peak_so_far(self, background: Background) -> Peak? {
 
   top = (try @plume).strongest
   if background.judge(top.methane) is not :peak { return none }
-  Peak {
-    time: top.time,
-    wedge: Wedge { apex: top.position, wind: top.wind },
-    excess: top.methane - background.level,
-  }
+  Peak { time: top.time, wedge: wedge_of(top), excess: top.methane - background.level }
 }
 
 // Ends the plume where it is, as at the end of the log.

@@ -9,6 +9,7 @@ pub data Stray { peak: Peak, period: Period, is_in_doubt: Bool }
 pub spec fn Area.is_no_weaker_than(self, before: Area) -> Bool {
   @clean_passes() <= before.clean_passes()
     and @is_called_vehicle == before.is_called_vehicle
+    and (before.has_left() or not @has_left())
     and (if @visit is none {
       before.visit is none
     } else {
@@ -20,6 +21,7 @@ pub spec fn Area.is_no_weaker_than(self, before: Area) -> Bool {
 pub spec fn Area.is_unweakened(self) -> Bool {
   @clean_passes() == 0
     and not @is_called_vehicle
+    and not @has_left()
     and (@visit is none or @is_unclear() or @has_peaked_on_this_pass())
     and every cell: Cell { not @has_swept(cell) }
 }
