@@ -10,7 +10,7 @@ import ./high_street {
 import ./logfile { Row }
 import ./playback { Playback }
 import ./queues { Route, leak_a, leak_b }
-import ./reading { Reading }
+import ./reading { Methane, Reading }
 import ./report { summary }
 import ./samples { at }
 import ./streets { Street, StreetMap }
@@ -374,4 +374,49 @@ test "a mark is shown on a small screen that has every warning" {
   var app = app_with_every_warning()
   screen = screen_after(edit app, down + "v")
   expect screen.contains("v1    vehicle") and screen.contains("Marked by the crew")
+}
+
+// Marks a whiff at 500 m while the log waits at 530 m, and then drives the rest of these passes.
+fn app_after_a_marked_whiff(at_540: Methane, later: [Methane] = []) -> App {
+  log = passes(1 + later.size, (pass, east) => match (pass, east) {
+    (1, 500) => 2400
+    (1, 540) => at_540
+    (_, 520) if pass > 1 => later[pass - 2]
+    else => 2000
+  })
+
+  var app = app_after(log[..167], map: two_streets())
+  expect screen_after(edit app, down + "v").contains("Marked by the crew")
+  for reading in log[167..] { app.add_reading(reading) }
+  app.update_advice()
+  app
+}
+
+test "a mark on a whiff lapses at stronger gas, until v is pressed again" {
+  var app = app_after_a_marked_whiff(50_000)
+  screen = screen_after(edit app, "")
+  expect report_lines(app)[1].starts_with("1 suspect 1 0 +48.00")
+  expect screen.contains("Mark lapsed: stronger gas") and not screen.contains("Marked")
+  expect screen.contains("Area 1: drive High Street again.")
+  expect not summary(app).contains("Marked") and areas_saved(app) == ["1 suspect"]
+
+  marked = screen_after(edit app, "v")
+  expect marked.contains("Marked by the crew") and not marked.contains("lapsed")
+  expect areas_saved(app) == ["1 vehicle true"]
+}
+
+test "a mark outlasts an equal or a weaker peak on its pass" {
+  var app = app_after_a_marked_whiff(each(2400, 2300))
+  expect app.survey.evidence.peaks.size == 2 and areas_saved(app) == ["1 vehicle true"]
+  expect screen_after(edit app, "").contains("Marked by the crew")
+}
+
+test "the message about a second pass comes before that about stronger gas, and v clears both" {
+  var app = app_after_a_marked_whiff(each(2400, 50_000), [each(2300, 60_000)])
+  screen = screen_after(edit app, "")
+  expect screen.contains("Can't mark: it peaked again") and not screen.contains("lapsed")
+
+  cleared = screen_after(edit app, "v")
+  expect not cleared.contains("Can't mark") and not cleared.contains("lapsed")
+  expect areas_saved(app) == ["1 confirmed"]
 }
