@@ -30,6 +30,10 @@ spec fn follows_from(area: Area, before: Area) -> Bool {
     or (area.peak_passes() == before.peak_passes() + 1 and not before.has_peaked_on_this_pass())
 }
 
+spec fn covers_no_more(area: Area, before: Area) -> Bool {
+  not area.is_called_vehicle or area.strongest <= before.strongest
+}
+
 spec fn has_stayed_clear(area: Area, sample: Sample) -> Bool {
   area.clear_since() is some(since) and sample.time - since >= 20s
 }
@@ -153,6 +157,10 @@ pub fn Evidence.add(edit self, sample: Sample) {
   }
 
   claim every index in old @areas.size..@areas.size { not @areas[index].is_called_vehicle }
+
+  // While the crew's word stands, their area's ppm never rises, so a mark covers no stronger gas
+  // than they saw.
+  claim every index, before in old @areas { covers_no_more(@areas[index], before) }
 
   // It takes a new peak to make an area or to strengthen one, and it takes a plume to make a peak.
   claim if @peaks.size == old @peaks.size {
@@ -285,6 +293,7 @@ pub fn Evidence.finish(edit self) {
       and @narrowings == old @narrowings
   }
 
+  claim every index, before in old @areas { covers_no_more(@areas[index], before) }
   claim if (old self).holds_gas() and @background is not none {
     not @areas.is_empty() or @is_high()
   }
