@@ -1,10 +1,7 @@
 # Notes
 
 ## Open questions
-- **May the crew's mark write off an area that peaked on two passes?** The ticket for `v` says that a
-  marked area is a vehicle, with no exception, but it doesn't lift rule 4. So rule 4 stands: such an area
-  can't be marked, and a mark lapses when its area peaks on a second pass. The cost is that two buses at
-  one spot still send someone out on foot.
+There are none.
 
 ## Rules that must always hold
 1. An area is confirmed only by peaks on at least two separate passes.
@@ -29,6 +26,7 @@
 16. The report and the file always tell the crew's word from what the van measured.
 17. Each peak counts toward an area with likely ground in its wedge. It never drops off the list or loses
     its pass, however its area narrows, and an area's ppm comes only from the peaks that it keeps.
+18. A mark never covers stronger gas than its area had when it was marked.
 
 ## Other rules
 - A driving van moves on every 10 m. One that has stopped is standing still until it's 40 m from its
@@ -64,9 +62,11 @@
   unless the old area's pass had already missed air, or had a leap or a whiff from the peak's wedge. If
   the new area still has just one pass with a peak, it keeps only the clean passes that were downwind of
   three quarters of its likely ground as that now is.
-- A marked area stays marked through clean passes, and through more peaks on the pass that found it. One
-  that its passes have already made a vehicle can be marked too.
-- An area's details tell of a mark that was refused or has lapsed until `v` is pressed on it again.
+- A marked area stays marked through clean passes. Any rise in its ppm ends the mark, however small, even
+  by a peak that has moved from another area. One that its passes have already made a vehicle can be
+  marked too.
+- An area's details tell of a mark that was refused or has lapsed until `v` is pressed on it again. If it
+  has peaked on two passes, they say only that, and `v` just clears the message.
 - "Within" is how far an area's likely ground goes from its stated position. It isn't an error bound.
 - A pass isn't clean if air from the area was 5% over the background, if the background was in doubt (in
   the first 80 m, or with air 10% under it), or if the log had a gap, or a damaged row with over 10 m

@@ -165,7 +165,7 @@ pub fn App.select_next(edit self, step: Int) {
 
 // Marks the chosen area as a vehicle, or takes its mark off.
 pub fn App.toggle_mark(edit self) {
-  // It changes nothing that the van measured, so doing it twice leaves the areas as they were.
+  // It changes nothing that the van measured.
   claim @survey.evidence.areas.size == old @survey.evidence.areas.size
   claim every index, before in old @survey.evidence.areas {
     if @selected == index + 1 {

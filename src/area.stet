@@ -68,6 +68,10 @@ pub fn Visit.has_peak(self) -> Bool { not @peaks.is_empty() }
 
 fn Visit.is_unclear(self) -> Bool { @has_missed_air or not @fouled.is_empty() }
 
+// Whether the crew says that a vehicle made an area. Their word has `lapsed` if it has since had
+// stronger gas than they spoke of.
+pub type CrewWord = nothing | vehicle | lapsed
+
 pub type Area {
   pub readonly number: Int,
   pub readonly footprint: Footprint,
@@ -75,13 +79,13 @@ pub type Area {
   pub readonly strongest: Int,
   pub readonly finished: List<Pass> = [],
   pub readonly visit: Visit?,
-  // The crew says that a vehicle made it. `is_marked` says whether their word stands.
-  pub readonly is_called_vehicle: Bool = false,
+  // `is_marked` says whether it stands.
+  pub readonly crew_word: CrewWord = :nothing,
 }
 
 pub fn Area.new(number: Int, peak: Peak) -> Area {
   claim result.finished.is_empty() and result.has_peaked_on_this_pass()
-  claim not result.is_called_vehicle
+  claim result.crew_word is :nothing
   claim every cell: Cell { not result.has_swept(cell) }
 
   Area {
@@ -106,13 +110,39 @@ pub fn Area.clean_passes(self) -> Int { @finished.count(pass => pass.outcome == 
 pub fn Area.sparse_passes(self) -> Int { @finished.count(pass => pass.outcome == :sparse) }
 
 // A bus doesn't explain gas on two passes, so a second one overrules the crew.
-pub fn Area.is_marked(self) -> Bool { @is_called_vehicle and @peak_passes() < 2 }
+pub fn Area.is_overruled(self) -> Bool { @crew_word is not :nothing and @peak_passes() >= 2 }
 
-pub fn Area.toggle_mark(edit self) { @is_called_vehicle = not @is_called_vehicle }
+pub fn Area.is_marked(self) -> Bool { @crew_word is :vehicle and not @is_overruled() }
 
-// The area is as it was in every way, except that the crew's word is reversed.
+pub fn Area.toggle_mark(edit self) {
+  @crew_word = if @is_marked() or @is_overruled() { :nothing } else { :vehicle }
+}
+
+// The area is as it was in every way, except that the crew's word is reversed. One that lapsed is
+// given again, unless gas on two passes has overruled it too.
 pub spec fn Area.is_toggled_from(self, before: Area) -> Bool {
-  identical(self, Area { ..before, is_called_vehicle: not before.is_called_vehicle })
+  identical(self, Area { ..before, crew_word: @crew_word })
+    and @crew_word == match before.crew_word {
+      :nothing => :vehicle
+      :vehicle => :nothing
+      :lapsed => if before.peak_passes() < 2 { :vehicle } else { :nothing }
+    }
+}
+
+// The crew's word is as it was, unless it was a mark and the area's ppm has risen.
+pub spec fn Area.keeps_word_of(self, before: Area) -> Bool {
+  @crew_word
+    == if before.crew_word is :vehicle and @strongest > before.strongest {
+      :lapsed
+    } else {
+      before.crew_word
+    }
+}
+
+// Every change to the ppm goes through here, so that no mark covers gas that the crew hasn't seen.
+fn Area.set_strongest(edit self, excess: Int) {
+  if excess > @strongest and @crew_word is :vehicle { @crew_word = :lapsed }
+  @strongest = excess
 }
 
 pub fn Area.status(self) -> Status {
@@ -123,7 +153,7 @@ pub fn Area.status(self) -> Status {
 
   // Gas that was met twice is never written off. Other gas takes two checks, or the crew's word.
   claim (result is :vehicle)
-    == (@peak_passes() <= 1 and (@clean_passes() >= 2 or @is_called_vehicle))
+    == (@peak_passes() <= 1 and (@clean_passes() >= 2 or @crew_word is :vehicle))
 
   // A marked area is a vehicle, and any other's status rests on its passes alone.
   claim if @is_marked() {
@@ -170,7 +200,7 @@ pub fn Area.add_peak(edit self, peak: Peak) {
   // However many peaks a pass has, it counts once.
   claim identical(@finished, old @finished) and @has_peaked_on_this_pass()
   claim every cell: Cell { @has_swept(cell) == (old self).has_swept(cell) }
-  claim @clear_since() == (old self).clear_since() and @is_called_vehicle == old @is_called_vehicle
+  claim @clear_since() == (old self).clear_since() and @keeps_word_of(old self)
 
   var visit = @visit.take() else Visit { start: peak.time }
   @footprint.add(new_votes(peak, visit.peaks))
@@ -178,7 +208,7 @@ pub fn Area.add_peak(edit self, peak: Peak) {
 
   // The plume was this area's own, so the pass has gone on through it.
   visit.left_at = none
-  @strongest = max(@strongest, peak.excess)
+  @set_strongest(max(@strongest, peak.excess))
   @visit = visit
 }
 

@@ -196,3 +196,13 @@ test "a stray from another area's pass is a second pass only if the van was clea
   area.take_in(Stray { peak: peak_at(-30), period, is_in_doubt: false }, track)
   expect area.peaks().size == 2 and area.peak_passes() == passes
 }
+
+test "a stronger peak that moves to a marked area ends the mark, and an equal one doesn't" {
+  (excess, word) = each((500, CrewWord.vehicle), (501, CrewWord.lapsed))
+  var area = Area.new(1, peak_at(0))
+  area.toggle_mark()
+  peak = Peak { ..peak_at(30), excess }
+  period = Period { start: peak.time, end: none }
+  area.take_in(Stray { peak, period, is_in_doubt: false }, Track.new())
+  expect area.peak_passes() == 1 and area.crew_word == word
+}

@@ -50,7 +50,9 @@ fn show_details(app: App, area: Area) {
   ui.label("Passes: {area.peak_passes()} peak, {area.clean_passes()} clean")
   if area.is_marked() {
     ui.label("Marked by the crew")
-  } else if area.is_called_vehicle {
+  } else if area.is_overruled() {
     ui.label("Can't mark: it peaked again", style: alarm)
+  } else if area.crew_word is :lapsed {
+    ui.label("Mark lapsed: stronger gas", style: alarm)
   }
 }

@@ -31,7 +31,7 @@ spec fn follows_from(area: Area, before: Area) -> Bool {
 }
 
 spec fn covers_no_more(area: Area, before: Area) -> Bool {
-  not area.is_called_vehicle or area.strongest <= before.strongest
+  area.crew_word is not :vehicle or area.strongest <= before.strongest
 }
 
 spec fn has_stayed_clear(area: Area, sample: Sample) -> Bool {
@@ -151,12 +151,16 @@ pub fn Evidence.add(edit self, sample: Sample) {
     @peaks.size > old @peaks.size and (old @areas).any(area => area.has_peaked_before())
   }
 
-  // No sample speaks for the crew, or takes back what they said.
+  // No sample speaks for the crew, or takes back what they said, except that a mark lapses when its
+  // area's ppm rises.
   claim every index, before in old @areas {
-    @areas[index].is_called_vehicle == before.is_called_vehicle
+    @areas[index].keeps_word_of(before)
+      or (@has_moved_peaks(old self)
+        and before.crew_word is :vehicle
+        and @areas[index].crew_word is :lapsed)
   }
 
-  claim every index in old @areas.size..@areas.size { not @areas[index].is_called_vehicle }
+  claim every index in old @areas.size..@areas.size { @areas[index].crew_word is :nothing }
 
   // While the crew's word stands, their area's ppm never rises, so a mark covers no stronger gas
   // than they saw.
@@ -263,7 +267,8 @@ fn observe_all(edit areas: List<Area>, sample: Sample, background: Background) {
 spec fn has_observed(area: Area, before: Area, sample: Sample, background: Background) -> Bool {
   has_same_passes(area, before)
     and identical(area.footprint, before.footprint)
-    and area.is_called_vehicle == before.is_called_vehicle
+    and area.crew_word == before.crew_word
+    and area.strongest == before.strongest
     and area.has_left() == before.has_left()
     and (before.visit is not none
       or area.visit is none
@@ -332,14 +337,14 @@ spec fn may_have_peaked(area: Area, before: Area) -> Bool {
       and area.has_peaked_on_this_pass()
       and area.clear_since() == before.clear_since()
       and not area.has_left()
-      and area.is_called_vehicle == before.is_called_vehicle
+      and area.keeps_word_of(before)
       and every cell: Cell { area.has_swept(cell) == before.has_swept(cell) })
 }
 
 spec fn is_new(area: Area) -> Bool {
   area.finished.is_empty()
     and not area.has_left()
-    and not area.is_called_vehicle
+    and area.crew_word is :nothing
     and area.has_peaked_on_this_pass()
     and every cell: Cell { not area.has_swept(cell) }
 }

@@ -8,7 +8,8 @@ pub data Stray { peak: Peak, period: Period, is_in_doubt: Bool }
 // The area has gained no clean pass or mark, and if a pass is under way, that won't be clean.
 pub spec fn Area.is_no_weaker_than(self, before: Area) -> Bool {
   @clean_passes() <= before.clean_passes()
-    and @is_called_vehicle == before.is_called_vehicle
+    and (@crew_word == before.crew_word or (before.crew_word is :vehicle and @crew_word is :lapsed))
+    and (@crew_word is not :vehicle or @strongest <= before.strongest)
     and (before.has_left() or not @has_left())
     and (if @visit is none {
       before.visit is none
@@ -20,7 +21,7 @@ pub spec fn Area.is_no_weaker_than(self, before: Area) -> Bool {
 
 pub spec fn Area.is_unweakened(self) -> Bool {
   @clean_passes() == 0
-    and not @is_called_vehicle
+    and @crew_word is :nothing
     and not @has_left()
     and (@visit is none or @is_unclear() or @has_peaked_on_this_pass())
     and every cell: Cell { not @has_swept(cell) }
@@ -80,7 +81,7 @@ pub fn Area.take_in(edit self, stray: Stray, track: Track) {
 
   index = @find_pass(stray, track) else @insert_pass(stray.period, track)
   @footprint.add(new_votes(stray.peak, @peaks_by_pass()[index]))
-  @strongest = max(@strongest, stray.peak.excess)
+  @set_strongest(max(@strongest, stray.peak.excess))
   @keep(stray, index, track.now)
   if @peak_passes() < 2 { @review_clean_passes() }
 }
@@ -142,7 +143,7 @@ fn Area.recount(edit self) {
   @footprint = Footprint.of_passes(@peaks_by_pass()
     .map(peaks => { Set.of(peaks.flat_map(peak => peak.wedge.cells())) }))
 
-  @strongest = @peaks().map(peak => peak.excess).max() else panic("likely ground has a peak")
+  @set_strongest(@peaks().map(peak => peak.excess).max() else panic("likely ground has a peak"))
 }
 
 pub fn Area.peaks(self) -> List<Peak> { @peaks_by_pass().flat_map(peaks => peaks) }
