@@ -3,12 +3,12 @@ import json
 import sockets { FakeSignals }
 import system { FakeDisk, FakeEnv, FakeLog, FakeStdin, FakeStdout }
 import tasks
-import time
 import unix { FakeTerminal }
 import ./drives { Van, van_with_two_areas }
 import ./high_street { passes, passes_after_a_puff }
 import ./reading { Reading, header }
 import ./samples { at }
+import ./trips { csv_row }
 
 with Env = FakeEnv { vars: Map(), arguments: ["live", "van.csv", "--delay", "3s"] },
   Fs, Disk, FileInfo, FileControl = FakeDisk.new(),
@@ -250,15 +250,7 @@ test "if the file can't be written in the end, there's a report, no part of a fi
 
 const down = "\x1b[B"
 
-fn csv_of(log: [Reading]) -> Text {
-  "{header}\n"
-    + log
-      .map(row => {
-        "{time.format(row.time)},{row.place.latitude},{row.place.longitude},"
-          + "{row.wind_from},{row.wind_speed},{F64(row.methane) / 1000.0}\n"
-      })
-      .join("")
-}
+fn csv_of(log: [Reading]) -> Text { "{header}\n" + log.map(row => "{csv_row(row)}\n").join("") }
 
 // Marks area 1 of a live log of one pass. The file then has each of `later`, a second apart.
 fn mark_in_live_log(later: [Text], last_keys: Str = "") {

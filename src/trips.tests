@@ -1,4 +1,5 @@
 // Logs of trips back and forth along one street, at any speed and rate of logging.
+import time
 import ./app { App }
 import ./drives { origin }
 import ./logfile { Row }
@@ -20,6 +21,12 @@ pub fn reading_at(elapsed: Duration, east: Int, methane: Methane) -> Reading {
     wind_speed: 3.0,
     methane,
   }
+}
+
+// Returns a reading as the logger writes it, with the usual columns.
+pub fn csv_row(row: Reading) -> Text {
+  "{time.format(row.time)},{row.place.latitude},{row.place.longitude},"
+    + "{row.wind_from},{row.wind_speed},{F64(row.methane) / 1000.0}"
 }
 
 // `air` takes the pass, from 1, and the meters east. It returns none to leave that row out.
@@ -53,7 +60,10 @@ pub fn app_after(log: [Reading], delay: Delay = 0s, map: StreetMap = StreetMap {
 
 // Returns the report's lines, with no heading, and with each area only as far as its ppm.
 pub fn report_of(log: [Reading], delay: Delay = 0s) -> List<Text> {
-  var app = app_after(log, delay)
+  final_report(app_after(log, delay))
+}
+
+pub fn final_report(take app: App) -> List<Text> {
   app.finish()
   summary(app).lines().filter(line => not line.starts_with("area")).map(line => {
     if line[0].is_digit() { line.words().list().first_items(5).join(" ") } else { "{line}" }
