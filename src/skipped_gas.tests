@@ -24,12 +24,26 @@ fn report_of(rows: [Text]) -> List<Text> {
   copy lines[..lines.find_where(line => line.starts_with("street")) else lines.size]
 }
 
-type Damage = no_wind | no_fix
+// Those that `are_counted` have a valid time, and no valid wind or position.
+table Damage    | are_counted: Bool {
+  no_wind       | true
+  no_bearing    | true
+  no_fix        | true
+  off_the_globe | true
+  wild_fix      | false
+  old_time      | false
+  no_time       | false
+}
 
 fn damaged(row: Reading, damage: Damage) -> Text {
   csv_row(match damage {
     :no_wind => Reading { ..row, wind_speed: 999.0 }
     :no_fix => Reading { ..row, place: Place { latitude: 0.0, longitude: 0.0 } }
+    :no_bearing => Reading { ..row, wind_from: -1.0 }
+    :off_the_globe => Reading { ..row, place: Place { ..row.place, latitude: 91.0 } }
+    :wild_fix => Reading { ..row, place: Place { ..row.place, latitude: 52.0 } }
+    :old_time => Reading { ..row, time: row.time - 1h }
+    :no_time => return "?{csv_row(row)}"
   })
 }
 
@@ -69,4 +83,41 @@ test "gas in a skipped row makes no peak, and is counted once however often the 
 
   // No row is used between the two.
   expect report_of(rows[..161] + rows[..161]).last() == unplaced
+}
+
+table Pace | step: Int {
+  slow     | 2
+  usual    | 4
+  quick    | 5
+}
+
+type Seconds = Int where 0 <= it <= 2
+type Offset = Int where -6 <= it <= 6
+type Gas = Int where 2200 <= it <= 60_000
+
+// A pass has gas this many rows after the one at 500 m, and that row is damaged.
+data Miss { offset: Offset, gas: Gas, damage: Damage }
+
+test "gas in a skipped row never passes for clean air, and makes no peak or side" (
+  pace: Pace,
+  misses: (Miss, Miss),
+  delay: Seconds,
+) {
+  log = passes_with([50_000, 2000, 2000], pace.step)
+  var with_gas = log.map(row => csv_row(row)), without = copy with_gas
+  for count, miss in [misses.0, misses.1] {
+    index = (2400 + 1600 * count) / pace.step + miss.offset
+    with_gas[index] = damaged(Reading { ..log[index], methane: miss.gas }, miss.damage)
+    without[index] = damaged(log[index], miss.damage)
+  }
+
+  (app, plain) = (app_of(with_gas, 1s * delay), app_of(without, 1s * delay))
+  expect app.area(1).outcomes() == [:peak, :unclear, :unclear]
+  expect app.survey.evidence.peaks == plain.survey.evidence.peaks and app.sides == plain.sides
+  expect app.skipped == plain.skipped and app.skipped?.count == 2
+
+  counted = [misses.0, misses.1].filter(miss => miss.damage.are_counted).map(miss => miss.gas)
+  expect (app.survey.unplaced_gas?.count else 0) == counted.size
+  expect app.survey.unplaced_gas.map(gas => Int(gas.highest)) == counted.max().map(gas => Int(gas))
+  expect plain.survey.unplaced_gas is none
 }
