@@ -1,7 +1,10 @@
 # Notes
 
 ## Open questions
-There are none.
+- **Should gas in a row that's skipped for a wild fix or a bad time be counted in "Couldn't place"?** The
+  ticket counts only rows with no valid wind or position, but says that gas in any skipped row never passes
+  for clean air. So such gas spoils a pass, if its row took a reading's place, and isn't counted. Then 50 ppm
+  in one row whose fix is 300 m off gets no more mention than "Skipped 1 row."
 
 ## Rules that must always hold
 1. An area is confirmed only by peaks on at least two separate passes.
@@ -27,6 +30,7 @@ There are none.
 17. Each peak counts toward an area with likely ground in its wedge. It never drops off the list or loses
     its pass, however its area narrows, and an area's ppm comes only from the peaks that it keeps.
 18. A mark never covers stronger gas than its area had when it was marked.
+19. Gas in a skipped row never passes for clean air.
 
 ## Other rules
 - A driving van moves on every 10 m. One that has stopped is standing still until it's 40 m from its
@@ -80,6 +84,11 @@ There are none.
 - Readings that can't be placed, and are 10% over the background, make no peak. They're counted on the
   screen and in the report, with the highest and its time. Until there's a background, one of 3.3 ppm
   or more always counts.
+- So it is with a row that has no valid wind or position, if its methane is valid and its time is after
+  that of the last row that was used. It's counted once, however often it comes. No pass is clean that
+  was under way when its air was taken in.
+- Gas in any other skipped row spoils those passes too, if its methane can be read and the next reading
+  is late. It isn't counted.
 - A plume keeps open only the pass of the area that its strongest air so far would go to. If stronger air
   then points elsewhere, that pass ends as of when the van got clear. If the van is back within 80 m by
   then, the next pass isn't clean.

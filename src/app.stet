@@ -101,6 +101,15 @@ pub fn App.add_row(edit self, row: Row) {
       and @rows_skipped() == (old self).rows_skipped() + 1
   }
 
+  // Nor is gas passed over in silence because its row has no wind or no position.
+  claim if row.content is :damaged(:no_fix | :bad_wind)
+      and row.scrap is some(scrap)
+      and scrap.time is some(time)
+      and (old @sieve).is_later(time)
+      and scrap.methane >= 3300 {
+    @survey.unplaced_gas is not none or @survey.evidence.is_high()
+  }
+
   for settled in @sieve.add(row) { @add_settled(settled) }
 }
 
@@ -115,8 +124,8 @@ fn App.add_settled(edit self, row: Row) {
   }
 
   match row.content {
-    :reading(reading) => @add_reading(reading) catch fault { @skip(row.line, fault) }
-    :damaged(fault) => @skip(row.line, fault)
+    :reading(reading) => @add_reading(reading) catch fault { @skip(row, fault) }
+    :damaged(fault) => @skip(row, fault)
   }
 }
 
@@ -127,9 +136,17 @@ pub fn App.finish(edit self) {
   @mark_sides()
 }
 
-fn App.skip(edit self, line: Int, fault: Fault) {
-  @survey.note_skipped_row()
-  @skipped = Skipped { count: (@skipped?.count else 0) + 1, line, fault }
+fn App.skip(edit self, row: Row, fault: Fault) {
+  if fault is :no_fix | :bad_wind
+      and row.scrap is some(scrap)
+      and scrap.time is some(time)
+      and @sieve.is_later(time) {
+    @survey.note_unplaceable_row(time, scrap.methane)
+  } else {
+    @survey.note_skipped_row(row.scrap?.methane)
+  }
+
+  @skipped = Skipped { count: (@skipped?.count else 0) + 1, line: row.line, fault }
 }
 
 // This searches the streets, so it's done once for a batch of readings.

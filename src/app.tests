@@ -50,9 +50,9 @@ fn sound_rows(passes: [Bool]) -> List<Text> {
 const header = "time,latitude,longitude,wind_from,wind_speed,methane"
 
 // The row's methane is made a peak's, so that it shows if the row is believed.
-fn damaged(row: Str, damage: Damage) -> Text {
+fn damaged(row: Str, damage: Damage, ppm: Str = "9") -> Text {
   var cells = row.split(',').map(cell => "{cell}")
-  cells[5] = "9"
+  cells[5] = "{ppm}"
   match damage {
     :cell(column, garbage) => cells[column] = "{garbage.text}"
     :cut_before(column) => cells.truncate(max(column, 1))
@@ -108,18 +108,29 @@ test "damaged rows among the sound ones add no evidence, and are all counted" (
 ) {
   delay = if has_delay { 3s } else { 0s }
   sound = sound_rows(passes)
+
+  // Gas in a row with no position or no wind spoils a pass, but a whiff there doesn't.
+  (ppm, may_spoil) = each(("2.19", false), ("9", true))
   var rows = List<Text>(), done = 0
   for (spacing, damage) in extras {
     if done + spacing >= sound.size { break }
     rows.extend(sound[done..done + spacing])
     done += spacing
-    rows.push(damaged(sound[done], damage))
+    rows.push(damaged(sound[done], damage, if damage is :cell(1..=4, _) { ppm } else { "9" }))
   }
 
   rows.extend(sound[done..])
   (app, expected) = (survey_of(rows, delay), survey_of(sound, delay))
-  expect app.survey.evidence == expected.survey.evidence
-    and app.survey.trail == expected.survey.trail
+  (evidence, sound_evidence) = (app.survey.evidence, expected.survey.evidence)
+  expect may_spoil or evidence == sound_evidence
+  expect evidence.peaks == sound_evidence.peaks and app.survey.trail == expected.survey.trail
+  expect app.passes().map(area => area.size) == expected.passes().map(area => area.size)
+  sound_outcomes = expected.passes().flat_map(area => area)
+  for index, outcome in app.passes().flat_map(area => area) {
+    expect outcome == sound_outcomes[index]
+      or (outcome, sound_outcomes[index]) == (:unclear, :clean)
+  }
+
   expect app.skipped_count() == rows.size - sound.size
 }
 

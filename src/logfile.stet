@@ -1,6 +1,6 @@
 // Reads the van's log a piece at a time, while the logger may still be writing it.
 import io
-import ./reading { Columns, Fault, Reading }
+import ./reading { Columns, Fault, Reading, Scrap }
 
 const chunk_bytes = 64 << 10
 
@@ -9,7 +9,8 @@ const known_bytes = 4 << 10
 
 pub type Content = reading(Reading) | damaged(Fault)
 
-pub data Row { line: Int, content: Content }
+// Only a damaged row has a `scrap`.
+pub data Row { line: Int, content: Content, scrap: Scrap? = none }
 
 pub type LogFile {
   offset: Int = 0,
@@ -72,7 +73,8 @@ fn LogFile.add_line(edit self, line: [u8]) {
   }
 
   content = Content.reading(columns.parse(line)) catch fault { Content.damaged(fault) }
-  @rows.push_back(Row { line: @lines_read, content })
+  scrap = if content is :damaged(_) { columns.salvage(line) } else { none }
+  @rows.push_back(Row { line: @lines_read, content, scrap })
 
   // The line may be the header of another log, whose columns needn't be in the same order.
   if content is :damaged(_) {

@@ -11,6 +11,9 @@ pub type Methane = Int where 1000 <= it <= 1_000_000_000
 // the tube. `wind_from` is a bearing in degrees, and `wind_speed` is in m/s.
 pub data Reading { time: Moment, place: Place, wind_from: F64, wind_speed: F64, methane: Methane }
 
+// What can still be read of a row that's skipped.
+pub data Scrap { time: Moment?, methane: Methane }
+
 // No wind on record is faster, in m/s. Loggers write values such as 999 for "unknown".
 const max_wind_speed = 120.0
 
@@ -44,10 +47,8 @@ pub fn Columns.from_header(line: [u8]) -> Columns {
 }
 
 pub fn Columns.parse(self, line: [u8]) -> Reading {
-  cells = split_cells(line) else fail Fault.not_csv
-  if cells.size != @names.size { fail Fault.not_csv }
-
-  moment = time.parse(cells[@position("time")].trim()) else fail Fault.bad_time
+  cells = @cells(line) else fail Fault.not_csv
+  moment = @moment(cells) else fail Fault.bad_time
   place = @place(cells) else fail Fault.no_fix
   wind_from = @number(cells, "wind_from") else fail Fault.bad_wind
   wind_speed = @number(cells, "wind_speed") else fail Fault.bad_wind
@@ -56,6 +57,18 @@ pub fn Columns.parse(self, line: [u8]) -> Reading {
   methane = @methane(cells) else fail Fault.bad_methane
   Reading { time: moment, place, wind_from, wind_speed, methane }
 }
+
+pub fn Columns.salvage(self, line: [u8]) -> Scrap? {
+  cells = try @cells(line)
+  Scrap { time: @moment(cells), methane: try @methane(cells) }
+}
+
+fn Columns.cells(self, line: [u8]) -> List<Text>? {
+  cells = try split_cells(line)
+  if cells.size == @names.size { cells } else { none }
+}
+
+fn Columns.moment(self, cells: [Text]) -> Moment? { time.parse(cells[@position("time")].trim()) }
 
 fn Columns.place(self, cells: [Text]) -> Place? {
   latitude = try @number(cells, "latitude")

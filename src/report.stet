@@ -47,7 +47,7 @@ fn clock_jump(line: Int) -> Text {
 }
 
 fn unplaced_readings(gas: UnplacedGas) -> Text {
-  "Couldn't place {gas.count.with_noun("reading", "readings")} with gas. "
+  "Couldn't place {gas.readings.size.with_noun("reading", "readings")} with gas. "
     + "The most was {ppm(gas.highest)} ppm, at {clock_time(gas.time)}."
 }
 

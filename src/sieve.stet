@@ -1,7 +1,7 @@
 // Catches rows that are well formed but can't be right: repeats, and those with a wild time or
 // place.
 import ./logfile { Row }
-import ./reading { Fault, Reading }
+import ./reading { Fault, Reading, Scrap }
 import ./tube { is_unbroken }
 
 // A longer gap between rows is a jump of the clock, if a later row's time is inside it.
@@ -30,6 +30,11 @@ pub fn Sieve.jump_line(self) -> Int? { @first_jump?.line }
 
 pub spec fn Sieve.is_new(self, reading: Reading) -> Bool {
   not (@last_passed is some(last) and reading.time <= last.time)
+}
+
+// Says whether a time is after that of the last row that passed.
+pub fn Sieve.is_later(self, time: Moment) -> Bool {
+  not (@last_passed is some(last) and time <= last.time)
 }
 
 spec fn Sieve.rows_waiting(self) -> Int {
@@ -66,9 +71,9 @@ pub fn Sieve.add(edit self, row: Row) -> List<Row> {
   }
 
   :reading(reading) = row.content else return [row]
-  if @last_passed is some(last) and reading.time <= last.time {
+  if not @is_later(reading.time) {
     @note_late(reading.time)
-    return [refused(row.line, :out_of_order)]
+    return [refused(row.line, reading, :out_of_order)]
   }
 
   if @waiting is some(first) and follows(reading, first.reading) {
@@ -101,10 +106,16 @@ fn Sieve.note_late(edit self, time: Moment) {
 // Gives up on the row that's waiting, if there is one.
 pub fn Sieve.finish(edit self) -> List<Row> {
   lone = @waiting.take() else return []
-  [refused(lone.line, :stray)]
+  [refused(lone.line, lone.reading, :stray)]
 }
 
-fn refused(line: Int, fault: Fault) -> Row { Row { line, content: :damaged(fault) } }
+fn refused(line: Int, reading: Reading, fault: Fault) -> Row {
+  Row {
+    line,
+    content: :damaged(fault),
+    scrap: Scrap { time: reading.time, methane: reading.methane },
+  }
+}
 
 fn follows(reading: Reading, before: Reading) -> Bool {
   is_unbroken(reading.time - before.time, reading.place.on_map(before.place).length())

@@ -117,7 +117,17 @@ test "gas in a skipped row never passes for clean air, and makes no peak or side
   expect app.skipped == plain.skipped and app.skipped?.count == 2
 
   counted = [misses.0, misses.1].filter(miss => miss.damage.are_counted).map(miss => miss.gas)
-  expect (app.survey.unplaced_gas?.count else 0) == counted.size
+  expect (app.survey.unplaced_gas?.readings.size else 0) == counted.size
   expect app.survey.unplaced_gas.map(gas => Int(gas.highest)) == counted.max().map(gas => Int(gas))
   expect plain.survey.unplaced_gas is none
+}
+
+test "gas that's skipped just after the first row from a gap spoils the pass that follows" {
+  // The log resumes at 585 m on the second pass, out of reach, and then loses its rows down to 555
+  // m.
+  log = passes_with([50_000, 2000], 5)
+  lost = log[464..470].map(row => damaged(Reading { ..row, methane: 9000 }, :no_wind))
+  rows = log.map(row => csv_row(row))
+  expect app_of(rows[..400] + rows[463..464] + lost + rows[470..]).area(1).outcomes()
+    == [:peak, :unclear]
 }

@@ -23,8 +23,8 @@ pub data Stride { end: Point, is_joined: Bool }
 pub data Bar { second: Int, methane: Methane, background: Methane? }
 
 // The readings that were high enough for a peak, but whose air has no place on the map. `time` is
-// when the highest was logged.
-pub data UnplacedGas { count: Int, highest: Methane, time: Moment }
+// when the highest was logged. They're a set, since a row that's skipped may come twice.
+pub data UnplacedGas { readings: Set<(Moment, Methane)>, highest: Methane, time: Moment }
 
 pub type Survey {
   // The zero of the map. It's the street map's, unless there's none or the van starts far from it.
@@ -95,7 +95,16 @@ fn Survey.start_afresh(edit self) {
   }
 }
 
-pub fn Survey.note_skipped_row(edit self) { @tube.note_skipped_row() }
+// Takes the row's methane, if that can be read.
+pub fn Survey.note_skipped_row(edit self, methane: Methane?) {
+  @tube.note_skipped_row(if methane is some(known) and @is_gas(known) { :gas } else { :row })
+}
+
+// Takes what's left of a new reading that has no wind or no position.
+pub fn Survey.note_unplaceable_row(edit self, time: Moment, methane: Methane) {
+  @tube.note_skipped_row(if @is_gas(methane) { :new_gas } else { :row })
+  @note_unplaced(time, methane)
+}
 
 pub fn Survey.toggle_mark(edit self, number: Int) { @evidence.toggle_mark(number) }
 
@@ -113,13 +122,16 @@ fn Survey.note_dropped(edit self) {
 fn Survey.note_unplaced(edit self, time: Moment, methane: Methane) {
   claim if methane >= 3300 { @unplaced_gas is not none or @evidence.is_high() }
 
-  level = @evidence.background?.level else @stand_in_level()
-  if methane < peak_level(level) { return }
+  if not @is_gas(methane) { return }
 
-  var gas = @unplaced_gas else UnplacedGas { count: 0, highest: methane, time }
-  gas.count += 1
+  var gas = @unplaced_gas.take() else UnplacedGas { readings: Set(), highest: methane, time }
+  gas.readings.add((time, methane))
   if methane > gas.highest { (gas.highest, gas.time) = (methane, time) }
   @unplaced_gas = gas
+}
+
+fn Survey.is_gas(self, methane: Methane) -> Bool {
+  methane >= peak_level(@evidence.background?.level else @stand_in_level())
 }
 
 // If no air has been placed, the cleanest on the chart stands in for the background. No high

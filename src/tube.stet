@@ -40,7 +40,7 @@ pub data Sample {
   progress: Progress,
   // The track has swerved so lately that this may be a fix that was thrown.
   is_shaky: Bool = false,
-  // A row was lost since the last sample, over ground that's wide enough to hide a plume.
+  // A row was lost since the last sample, with gas in it or over ground that could hide a plume.
   is_after_hole: Bool = false,
   // The leap that led here, as the log has it. It stays so if the sample's position is corrected.
   leap: Leap? = none,
@@ -58,6 +58,10 @@ spec fn Fix.is_at(self, sample: Sample) -> Bool {
 // Where two successive readings were taken in, if that was too far apart.
 pub data Leap { from: Fix, to: Fix }
 
+// What a skipped row may have held, from least to most. It may be a repeat or a logger's stutter,
+// unless it's known to be `new_gas`.
+pub type Loss = nothing | row | gas | new_gas
+
 pub type Tube {
   pub readonly delay: Delay,
   vane: Vane = Vane.new(),
@@ -66,8 +70,8 @@ pub type Tube {
   last_stride: Point? = none,
   // Whether the log has been silent since the last sample.
   has_gap: Bool = true,
-  // Whether a row has been skipped since then.
-  has_skipped_row: Bool = false,
+  // The most that a row has held which was skipped since then.
+  loss: Loss = :nothing,
   last_inlet: Fix? = none,
   shortest_interval: Duration = max_gap,
 }
@@ -77,7 +81,9 @@ pub fn Tube.new(delay: Delay) -> Tube { Tube { delay } }
 // Returns where the van is now, which is ahead of the last sample.
 pub fn Tube.van(self) -> Fix? { @path.last() }
 
-pub fn Tube.note_skipped_row(edit self) { @has_skipped_row = true }
+pub fn Tube.note_skipped_row(edit self, loss: Loss) {
+  if Int(loss) > Int(@loss) { @loss = loss }
+}
 
 // Takes a reading that was logged at `position`. Returns none if its air went in while the van's
 // path is unknown.
@@ -111,7 +117,7 @@ pub fn Tube.add(edit self, reading: Reading, position: Point) -> Sample? {
     wind: inlet.wind,
     methane: reading.methane,
     progress,
-    is_after_hole: @track_holes(inlet),
+    is_after_hole: @track_holes(inlet, progress),
     leap,
   }
 }
@@ -173,12 +179,21 @@ fn Tube.leap_to(self, inlet: Fix) -> Leap? {
 }
 
 // A skipped row took a reading's place if the next one is late. A repeated row doesn't.
-fn Tube.track_holes(edit self, inlet: Fix) -> Bool {
-  has_skipped_row = replace(edit @has_skipped_row, false)
+fn Tube.track_holes(edit self, inlet: Fix, progress: Progress) -> Bool {
+  loss = @loss
+
+  // The first row after a break waits in the sieve, so gas that's skipped just after it overtakes
+  // it.
+  if not (loss is :new_gas and progress.is_after_break) { @loss = :nothing }
+
   last = replace(edit @last_inlet, inlet) else return false
   interval = inlet.time - last.time
   @shortest_interval = min(@shortest_interval, interval)
-  has_skipped_row
-    and interval * 2 > @shortest_interval * 3
-    and inlet.position.distance_to(last.position) > stride
+  is_late = interval * 2 > @shortest_interval * 3
+  match loss {
+    :nothing => false
+    :row => is_late and inlet.position.distance_to(last.position) > stride
+    :gas => is_late
+    :new_gas => true
+  }
 }
