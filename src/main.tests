@@ -308,3 +308,56 @@ test "v works in a replay and in the demo, paused or not" {
   expect printed().has("Marked by the crew: area 1.")
   expect printed().any(line => line.starts_with("1 vehicle 1 0"))
 }
+
+// Returns three passes in a wind of 2 m/s, each with a puff. The last two are in a second log with
+// the last two columns swapped, and `joint` comes between the first log's last row and its rows.
+fn joined_logs(joint: Str) -> Text {
+  log = passes(3, (_, east) => if east == 500 { 3500 } else { 2000 })
+    .map(row => Reading { ..row, wind_speed: 2.0 })
+  swapped = log[320..960].map(row => {
+    cells = csv_row(row).split(',').map(cell => "{cell}")
+    "{cells[..4].join(",")},{cells[5]},{cells[4]}\n"
+  })
+
+  "{csv_of(log[..320]).trim_end()}{joint}\n{swapped.join("")}"
+}
+
+// Returns the report of a whole log, without its heading.
+fn report_of_log(command: Str, text: Str) -> List<Text> {
+  write_log(text)
+  Env.arguments = [command, "van.csv", "--delay", "0s"]
+  Stdin.after(100s, "q")
+  expect main() == 0
+  printed().filter(line => not line.starts_with("area"))
+}
+
+test "rows after a header that lacks a column are skipped, and its line is named" {
+  run_as_written()
+  (joint, line) = each(
+    ("time,latitude,longitude,wind_from,methane,wind_speed", 321),
+    ("\ntime,latitude,longitude,wind_from,ch4,wind_speed", 322),
+  )
+  warning = "Can't read the header at line {line}. Mend the log there, and start again."
+  report = report_of_log(each("live", "replay"), joined_logs(joint))
+  expect report[0].starts_with("1 suspect 1 0") and report[1].starts_with("Skipped 641 rows.")
+  expect report[2..] == [warning]
+}
+
+test "a sound second header costs only its own line" {
+  run_as_written()
+  text = joined_logs("\ntime,latitude,longitude,wind_from,methane,wind_speed")
+  expect report_of_log(each("live", "replay"), text) is [area, skipped]
+    and area.starts_with("1 confirmed 3 0")
+    and skipped.starts_with("Skipped 1 row. Line 322:")
+}
+
+test "so does a torn row that the header in use follows" {
+  run_as_written()
+  log = passes(3, (_, east) => if east == 500 { 3500 } else { 2000 })
+
+  // That cuts it in its time, after its first comma and in its latitude.
+  torn = csv_row(log[100]).first_bytes(each(10, 25, 27))
+  expect report_of_log("live", csv_of(log[..100]) + torn + csv_of(log[101..])) is [area, skipped]
+    and area.starts_with("1 confirmed 3 0")
+    and skipped.starts_with("Skipped 1 row. Line 102:")
+}
