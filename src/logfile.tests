@@ -101,3 +101,55 @@ test "logs that are joined give the same readings, whatever each one's columns" 
   expect log.rows.filter_map(each => if each.content is :reading(found) { found } else { none })
     == expected
 }
+
+// A log's columns are shuffled by `seed`, or are those of the log before. Its header may call one
+// by another name, and may follow a row of that log which is torn after so many bytes.
+data Part { seed: u32?, misnamed: Misnamed?, tear: Tear? }
+
+type Misnamed = Int where 0 <= it < 6
+type Tear = Int where 1 <= it <= 50
+type Parts = List<Part> where it.size <= 4
+
+// Any of these numbers would be valid in another's column.
+const values: Map<Text, Text> = Map.of_pairs([
+  ("time", "2027-01-08T09:30:00Z"),
+  ("latitude", "51"),
+  ("longitude", "1.5"),
+  ("wind_from", "7"),
+  ("wind_speed", "3"),
+  ("methane", "2.5"),
+  ("van", "north"),
+])
+
+fn row_under(names: [Text]) -> Text { names.map(name => values[name]).join(",") }
+
+fn names_of(seed: u32) -> List<Text> {
+  var rng = random.new(seed), names = values.keys()
+  names.truncate(6 + rng.below(2))
+  rng.shuffle(edit names)
+  names
+}
+
+test "a row is read by its own header's columns or not at all, however logs are joined" (
+  first: u32,
+  parts: Parts,
+) {
+  var names = names_of(first), is_read = true, log = LogFile.new()
+  right = Content.reading(Columns.from_header(names.join(",")).parse(row_under(names)))
+  log.add_bytes("{names.join(",")}\n")
+  for part in parts {
+    before = copy names
+    if part.seed is some(seed) { names = names_of(seed) }
+    wrong = part.misnamed.map(index => values.keys()[index])
+    line = names.map(name => if name == wrong { "{name}_2" } else { "{name}" }).join(",")
+    torn = row_under(before).first_bytes(part.tear else 0)
+    log.add_bytes("{torn}{line}\n{row_under(names)}\n")
+
+    must_be_read = wrong is none and (part.tear is none or (is_read and names == before))
+    content = log.rows.last()?.content else panic("a row was added")
+    is_read = content is :reading(_)
+    expect if is_read { content == right and wrong is none } else { not must_be_read }
+  }
+
+  expect log.rows.size == 2 * parts.size
+}
