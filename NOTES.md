@@ -31,6 +31,7 @@
     its pass, however its area narrows, and an area's ppm comes only from the peaks that it keeps.
 18. A mark never covers stronger gas than its area had when it was marked.
 19. Gas in a skipped row never passes for clean air.
+20. No row is read by another header's columns.
 
 ## Other rules
 - A driving van moves on every 10 m. One that has stopped is standing still until it's 40 m from its
@@ -107,6 +108,9 @@
   line. Of several such jumps, only the earliest in the log is named.
 - While a live log is still being caught up on, the screen and the report say so.
 - A second header counts as a skipped row, and the rows after it are read by its columns.
+- A header that begins with a row's time or numbers can't be read, even if it has every column, unless it's
+  the one in use. If a line could be either that or a header with more columns in front, the number of
+  cells in the next row decides. After a header that can't be read, none is in use.
 - A live log's row counts once its line has ended. A log that's cut short or replaced is read again from
   its top, and one that can't be read is tried again, with a warning.
 - The advice is for the nearest suspect area that a mapped street can settle, or failing that, the

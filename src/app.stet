@@ -40,6 +40,8 @@ pub data App {
   // The number of the area that the navigator has chosen.
   selected: Int? = none,
   skipped: Skipped? = none,
+  // The first line that had a header which couldn't be read.
+  bad_header_line: Int? = none,
   // Why the survey is behind its log just now.
   trouble: Text? = none,
   // How long it is since the log last had a reading that could be used.
@@ -146,6 +148,7 @@ fn App.skip(edit self, row: Row, fault: Fault) {
     @survey.note_skipped_row(row.scrap?.methane)
   }
 
+  if fault is :bad_header and @bad_header_line is none { @bad_header_line = row.line }
   @skipped = Skipped { count: (@skipped?.count else 0) + 1, line: row.line, fault }
 }
 

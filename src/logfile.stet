@@ -1,6 +1,6 @@
 // Reads the van's log a piece at a time, while the logger may still be writing it.
 import io
-import ./reading { Columns, Fault, Reading, Scrap }
+import ./reading { Columns, Fault, Reading, Scrap, is_header }
 
 const chunk_bytes = 64 << 10
 
@@ -12,12 +12,18 @@ pub type Content = reading(Reading) | damaged(Fault)
 // Only a damaged row has a `scrap`.
 pub data Row { line: Int, content: Content, scrap: Scrap? = none }
 
+// The columns are `unknown` after a later header that can't be read, until there's one that can.
+type Layout = awaited | known(Columns) | unknown
+
 pub type LogFile {
   offset: Int = 0,
   // The bytes just before the offset.
   last_read: List<u8> = [],
   lines_read: Int = 0,
-  columns: Columns? = none,
+  layout: Layout = :awaited,
+  // A line was a torn row and the header in use, or else a header with these columns, which has
+  // more in front. The width of the next row says which.
+  rival: Columns? = none,
   // The logger may be partway through a row, whose last number would then be cut short.
   unfinished: List<u8> = [],
   pub rows: Deque<Row> = Deque(),
@@ -67,17 +73,42 @@ fn LogFile.add_line(edit self, line: [u8]) {
   @lines_read += 1
   if line.is_empty() { return }
 
-  columns = @columns else {
-    @columns = Columns.from_header(line)
-    return
+  if @rival is some(wider) and wider.fits(line) { (@layout, @rival) = (:known(wider), none) }
+
+  var row = match @layout {
+    :awaited => {
+      @layout = :known(Columns.from_header(line))
+      return
+    }
+    :known(columns) => read_row(columns, line, @lines_read)
+    :unknown => Row { line: @lines_read, content: :damaged(:no_header) }
   }
 
-  content = Content.reading(columns.parse(line)) catch fault { Content.damaged(fault) }
-  scrap = if content is :damaged(_) { columns.salvage(line) } else { none }
-  @rows.push_back(Row { line: @lines_read, content, scrap })
+  if row.content is :reading(_) {
+    @rival = none
+  } else if is_header(line) {
+    @follow_header(line)
+    if @layout is :unknown { row.content = :damaged(:bad_header) }
+  }
 
-  // The line may be the header of another log, whose columns needn't be in the same order.
-  if content is :damaged(_) {
-    @columns = Columns.from_header(line) catch _ { return }
+  @rows.push_back(row)
+}
+
+fn read_row(columns: Columns, line: [u8], number: Int) -> Row {
+  reading = columns.parse(line) catch fault {
+    return Row { line: number, content: :damaged(fault), scrap: columns.salvage(line) }
+  }
+
+  Row { line: number, content: :reading(reading) }
+}
+
+// Takes the header of another log, whose columns needn't be the same.
+fn LogFile.follow_header(edit self, line: [u8]) {
+  @rival = none
+  found = Columns.from_later_header(line)
+  if @layout is :known(in_use) and in_use.is_repeated_in(line) {
+    if found is some(columns) and columns.width() > in_use.width() { @rival = columns }
+  } else {
+    @layout = if found is some(columns) { :known(columns) } else { :unknown }
   }
 }

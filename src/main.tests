@@ -361,3 +361,14 @@ test "so does a torn row that the header in use follows" {
     and area.starts_with("1 confirmed 3 0")
     and skipped.starts_with("Skipped 1 row. Line 102:")
 }
+
+test "rows count again after a sound header, and only the first unreadable one is named" {
+  run_as_written()
+  log = passes(3, (_, east) => if east == 500 { 3500 } else { 2000 })
+  text = [log[..320], log[320..480], log[480..640], log[640..]].map(part => csv_of(part))
+  misnamed = text[1..3].map(part => part.replace("methane", "ch4"))
+  expect report_of_log("live", text[0] + misnamed.join("") + text[3]) is [area, skipped, warning]
+    and area.starts_with("1 confirmed 2 0")
+    and skipped.starts_with("Skipped 323 rows.")
+    and warning.starts_with("Can't read the header at line 322.")
+}

@@ -42,6 +42,10 @@ fn skipped_rows(skipped: Skipped) -> Text {
   "Skipped {skipped.count.with_noun("row", "rows")}. Line {skipped.line}: {skipped.fault.message}."
 }
 
+fn bad_header(line: Int) -> Text {
+  "Can't read the header at line {line}. Mend the log there, and start again."
+}
+
 fn clock_jump(line: Int) -> Text {
   "The clock jumped ahead at line {line}. Mend the log there, and start again."
 }
@@ -65,6 +69,7 @@ pub fn high_stretch(top: Mark) -> Text {
 pub fn omissions(app: App) -> List<Text> {
   var lines = List<Text>()
   if app.skipped is some(skipped) { lines.push(skipped_rows(skipped)) }
+  if app.bad_header_line is some(line) { lines.push(bad_header(line)) }
   if app.sieve.jump_line() is some(line) { lines.push(clock_jump(line)) }
   if app.survey.unplaced_gas is some(gas) { lines.push(unplaced_readings(gas)) }
 

@@ -206,6 +206,7 @@ fn app_with_every_warning() -> App {
 
   for elapsed in [24h, 24h + 2s, 1h] { log.push(reading_at(elapsed, 1320, 4000)) }
   var app = app_after(log, 2s, two_streets())
+  app.add_row(Row { line: 185, content: :damaged(:bad_header) })
   app.silence = 6s
   app
 }
@@ -219,7 +220,8 @@ test "a small screen has room for every warning at once, and for the areas" {
       "Clear 0%.",
       "High background: 4.00 ppm",
       "No new readings for 6 s.",
-      "Skipped 1 row. Line 184:",
+      "Skipped 2 rows. Line 185:",
+      "Can't read the header at line 185. Mend the log there, and start again.",
       "The clock jumped ahead at line 182. Mend the log there, and start again.",
       "Couldn't place 1 reading with gas.",
       "spoiled 2 passes.",
