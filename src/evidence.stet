@@ -14,7 +14,8 @@ pub type Evidence {
   // In the order that they were found. An area is never removed.
   pub readonly areas: List<Area> = [],
   track: Track = Track.new(),
-  // How many of the peaks narrowed their areas away from older ones, which then had to move.
+  // How many of the peaks narrowed their areas away from older ones, which then had to move. It's
+  // for the claims, and isn't ProofOnly because the tests compare whole surveys.
   narrowings: Int = 0,
 }
 

@@ -186,7 +186,9 @@ fn check_peaks_are_kept(evidence: Evidence) {
 test "each peak counts toward ground in its own wedge, however the areas narrow" (drives: Drives) {
   var evidence = Evidence.new()
   for index, each in drives {
+    peaked_twice = evidence.areas.filter(area => area.peak_passes() >= 2).map(area => area.number)
     for sample in each.samples(index) { evidence.add(sample) }
+    expect peaked_twice.all(number => evidence.areas[number - 1].peak_passes() >= 2)
     check_areas(evidence)
   }
 }

@@ -186,3 +186,16 @@ test "the marked areas are named straight after the table, in order of number" {
     and marks == line
     and high.starts_with("High background")
 }
+
+// README.md gives these two as limits.
+test "an analyzer that's stuck reads as clean air, and rows over 5 s apart are all skipped" {
+  stuck =
+    Trip { passes: 3 }.log((pass, east) => if pass == 1 and east == 500 { 3500 } else { 2000 })
+  expect report_of(stuck) == ["1 vehicle 1 2 +1.50"]
+
+  expect report_of(Trip { interval: 5s }.log((_, _) => 2000)) == ["No peaks were found."]
+  expect report_of(Trip { interval: 5001ms }.log((_, _) => 2000)) == [
+    "No readings were used.",
+    "Skipped 132 rows. Line 133: its time or place is far from the rows around it.",
+  ]
+}

@@ -104,6 +104,40 @@ def never_replaces_a_file():
     assert files() == before
 
 
+def takes_a_shift_of_skipped_rows():
+    """Eight hours at ten rows a second: half with gas and no wind, and half after a bad header."""
+    with open("skipped.csv", "w") as log:
+        log.write(HEADER)
+        log.writelines(row(tick / 10, 0, 0, 5).replace(",0,3,", ",0,999,") for tick in range(144_000))
+        log.write(HEADER.replace("methane", "ch4"))
+        log.writelines(row(tick / 10, 0, 0, 2) for tick in range(144_000, 288_000))
+        log.write(HEADER + row(28_800, 0, 0, 2) + row(28_801, 0, 0, 2.07))
+
+    with Screen("live", "skipped.csv", "--delay", "0s") as screen:
+        screen.wait_for("2.07")
+        [skipped, header, unplaced] = [" ".join(line) for line in screen.quit()]
+    assert skipped.startswith("Skipped 288,002 rows."), skipped
+    assert header.startswith("Can't read the header at line 144002."), header
+    assert unplaced.startswith("Couldn't place 144,000 readings"), unplaced
+
+
+def breaks_up_a_long_row_of_peaks():
+    """A puff every 40 m for 5 km, each way, so that the rest of the row moves at each one."""
+    route = [*range(-300, 5300, 5), *range(5300, -300, -5)]
+    with open("row.csv", "w") as log:
+        log.write(HEADER)
+        for tick, east in enumerate(route):
+            log.write(row(tick / 2, east, 0, 3.5 if 0 <= east <= 5000 and east % 40 == 0 else 2))
+        log.write(row(len(route) / 2, -300, 0, 2.07))
+
+    with Screen("live", "row.csv", "--delay", "0s") as screen:
+        screen.wait_for("2.07")
+        areas = screen.quit()
+    assert all(area[1:4] == ["confirmed", "2", "0"] for area in areas), areas
+    spans = [((float(area[6]) - 10) * 111195, int(area[7])) for area in areas]
+    assert all(any(abs(east - middle) <= within for middle, within in spans) for east in range(0, 5001, 40))
+
+
 def catches_up_on_a_whole_shift():
     """Eight hours at ten rows a second, on a map of 40,000 blocks, with 2,160 peaks."""
 
@@ -171,4 +205,6 @@ def catches_up_on_a_whole_shift():
 
 follows_a_growing_log()
 never_replaces_a_file()
+takes_a_shift_of_skipped_rows()
+breaks_up_a_long_row_of_peaks()
 catches_up_on_a_whole_shift()
