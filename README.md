@@ -39,6 +39,11 @@ The wind is the true wind, in degrees from north and m/s, and methane is in ppm.
 air takes to get through the tube. `--streets` takes GeoJSON lines with a `name` property. Without it,
 the map has only the van's trail, there are no sides, and the advice says which side of an area to pass.
 
+Logs can be joined, and the rows after each header are read by its columns. Any skipped line with two or
+more of the columns' names as cells is a header, even if it begins with a row. If it lacks a column, the
+rows after it are skipped until a sound header. A torn row that's followed by the header already in use
+costs only that line.
+
 ## Reading the results
 
 | Area | Passes with a peak (●) | Clean passes downwind (○) |
@@ -49,15 +54,20 @@ the map has only the van's trail, there are no sides, and the advice says which 
 | `?` suspect | two or more | as many |
 | `v` vehicle | one | two or more, or any number if the crew has marked it |
 
-An area is a place to search on foot. These warnings, on the screen and in the report, say what the
+An area is a place to search on foot. Each peak counts toward an area with likely ground in its wedge. When
+an area narrows away from a peak, the peak takes its pass and its ppm to another area, which is new if need
+be, and takes no clean passes or mark.
+
+These warnings, on the screen and in the report, say what the
 areas leave out:
 
 | Warning | What it means |
 |-|-|
 | High background | The background got to 3 ppm, so a leak may have made no peak. The report has each such stretch, and the screen the latest |
-| Couldn't place | There was gas while the van's track was unknown |
+| Couldn't place | There was gas while the van's track was unknown, or in a row with no valid wind or position. No pass that was under way then is clean |
 | Readings over 15 m apart | A plume could have been missed between two rows, so those passes didn't count as clean |
 | Skipped | Those rows were damaged, repeated or out of order |
+| Can't read the header | The rows from that line to the next sound header were skipped. Only the first such line is named |
 | The clock jumped ahead | The times from that line on are later than those of a row further down, which was skipped |
 
 ### Marking a bus
@@ -71,6 +81,9 @@ no advice, and its likely ground no longer makes sides gas. Its passes are still
 **Gas on two passes overrules the crew.** An area that has peaked on two passes can't be marked, and a
 mark lapses if its area peaks on a second pass. Its status is then what its passes make it, its details
 say "Can't mark: it peaked again", and the report and the file don't call it marked.
+
+**Stronger gas ends a mark.** If a later peak raises the area's ppm, its details say "Mark lapsed: stronger
+gas", and it's unmarked until you press `v` again. An equal or weaker peak on the same pass leaves the mark.
 
 **Marks aren't kept for the next run.** They're not in the log, so after a restart, or in a later replay,
 they have to be made again.
@@ -125,12 +138,14 @@ a queue, then:
 
 **Passes.** A pass ends once the van has been 80 m clear of the whole area for 20 s. If it hasn't turned
 sharply in the last 20 s, it's enough to get 80 m off, or 130 m after a peak. Coming back sooner is still
-the same pass. An area that has peaked on two passes is never put down to a vehicle, however many clean
+the same pass, and so is turning round in a plume whose peak goes to that same area. Any other plume makes
+no difference. An area that has peaked on two passes is never put down to a vehicle, however many clean
 passes follow.
 
 **Areas.** Any overlap of two wedges will do, so two vehicles 40 m apart on different passes can confirm
 one area. A wedge reaches 60 m however strong its peak is, so a large leak whose plume is also met on a
-street 120 m downwind is listed as two confirmed areas.
+street 120 m downwind is listed as two confirmed areas. A row of peaks on one pass is one long area, and
+if it peaks all along again, it breaks up into several confirmed ones.
 
 **The GPS** is all there is to go by, since the log has no wheel speed. The distances above hold for one
 that wanders by up to 2 m.
@@ -152,8 +167,14 @@ of the first such jump of over a minute, unless the log begins with the wrong ti
 A clean pass needs rows within 15 m, so with a row each second, keep under 15 m/s (54 km/h). A plume
 that's narrower than the ground between two such rows can still be missed, and the pass count as clean.
 Each row needs a fresh position: if a logger repeats each fix for a second, nothing is placed at 20 m/s.
+A log with rows over 5 s apart has every row skipped. A later header with fewer than two of the columns'
+names is taken for a damaged row, and its rows are read by the header before. Gas in a row that's skipped
+for a wild fix or a bad time spoils a pass, but isn't counted in "Couldn't place". A row whose methane can't
+be read spoils one only if the rows around it are over 10 m apart.
 
-**Long plumes.** Air that stays at one level for some 500 m is taken for the background, however high it
+**The analyzer.** One that's stuck at one value reads as clean air, and can write off a leak.
+
+**Long plumes.** Air that stays at one level for 300 to 500 m or more is taken for the background, however high it
 is. So is air that a survey starts in and doesn't leave within some 150 m. Neither makes a peak or an
 area. From 3 ppm it's reported as a high background, and under that it isn't reported.
 
@@ -179,14 +200,15 @@ where most of its wedges cross. Air is *clean* from 10% under to 5% over the bac
 settled, even if the background is high.
 
 **These rules are about an area's own count of passes, and not about a place.** Which area a peak goes
-to, and where an area lies, are only tested. Peaks in a row can join into one long area, which shrinks
-to the part that peaks next. The rest then drops off the list with no clean pass, and a later peak there
-counts as its first. See bugs 1 and 2 in REVIEWS.md.
+to, and where an area lies, are only tested. So is that a peak keeps its ground, its pass and its ppm when
+its area narrows, and that the pass which it takes to another area isn't counted twice there.
 
 Passes and standing still:
 - An area is confirmed only with peaks on two passes, and only a new peak makes or strengthens one.
-- A pass counts once however many peaks it has, and ends only when the van is moving and is 80 m clear of
-  the likely ground.
+- A pass counts once however many new peaks it has, and ends only when the van is moving and has been 80 m
+  clear of the likely ground. That leaves out the sample at which older peaks move.
+- Older peaks move only at a new peak, and only once some area has finished a pass with a peak. Their
+  moving gives no area a clean pass or a mark.
 - Once the van is judged to have stopped, it counts as standing while its fixes are within 40 m. Fixes
   that are further off for under 20 s don't change that, unless they make a steady drive.
 - While the van stands, there's no new peak, area or pass, except for a plume that it had already driven
@@ -202,15 +224,17 @@ Clean passes:
 - A pass can't weaken an area if any air from the likely ground wasn't clean, or if some of the pass's air
   is known to have been missed.
 - Nor can it if two samples in a row were over 15 m apart, and either was downwind of the likely ground.
-- An area is put down to a vehicle only after two clean passes or on the crew's word, and never once it
-  has been given peaks on two passes.
+- An area is put down to a vehicle only after two clean passes or on the crew's word, and never while it
+  has peaks on two passes. That narrowing leaves it two is only tested.
 
 The crew's marks (putting them on the screen, and in the report and the file, is only tested):
 - Marking, or taking a mark off, changes the chosen area's mark and nothing else about any area. With no
   area chosen, it changes nothing at all.
-- A marked area is a vehicle, until a peak on a second pass overrules the mark. More peaks on the same
-  pass don't, however strong they are. Any other area has the status that its passes give it.
-- Apart from that, no sample marks an area or takes a mark off.
+- A marked area is a vehicle, until a peak on a second pass overrules the mark, or the mark lapses. Any
+  other area has the status that its passes give it.
+- An area's ppm never rises without its mark lapsing.
+- No sample marks an area. Nor does one end a mark in any other way, though that's only tested for the
+  sample at which older peaks move.
 
 Peaks:
 - Air that's 10% over the background is always part of a plume. When that ends, it's a peak at the place
@@ -237,7 +261,9 @@ The sides (finding those near a sample or an area is only tested):
 The log and the file:
 - A row that's found to be damaged, or whose time isn't after the last row that was used, adds no
   evidence, changes no side and is counted as skipped. No reading gets past that check twice. Reading a
-  row by the right columns is only tested: see bugs 3 and 4 in REVIEWS.md.
+  row by the right columns is only tested.
+- After 3.3 ppm or more is found in a row with a new time and no valid wind or position, the survey has gas
+  that it couldn't place, unless the background is 3 ppm or more. That it spoils passes is only tested.
 - The program saves files only by a call that refuses a name that's taken, and removes only a name that
   it has just created that way.
 
@@ -252,6 +278,11 @@ sample at a time. These are only tested:
 - That each plume comes out as its own peak, on drawn drives with halts and breaks in the log.
 - That ground counts in a queue. The tests draw moves of 4 to 130 m at 0.2 to 15 m/s, with waits of up
   to two minutes, and check the three limits on short moves and that the background follows.
+- That each peak is kept by one area with likely ground in its wedge, which has just its own peaks' ppm
+  and passes, on drawn rows of peaks in any winds, and with drawn turns.
+- That a plume whose peak goes elsewhere doesn't change when an area's passes end, on drawn turns.
+- That gas in a skipped row spoils its pass and changes no peak or side, with drawn damage and delays.
+- That each row is read by its own header or not at all, on drawn joins, tears and misnamed columns.
 - That each lap of a block is a pass, on drawn blocks at 5 to 14 m/s.
 - That gas which can't be placed is reported, with drawn gaps and throws.
 - That the report of a survey that used 3.3 ppm is never an all-clear, on drawn logs with gaps, throws

@@ -1,5 +1,8 @@
 # Reviews
 
+These describe the program as it was. Since then, the first review's four bugs and the second's bugs 1 and 2
+have been fixed, and so have the first's question 1 and the second's question 2.
+
 ## 2027-01-09, of d580ab1
 
 The logs here are like the ticket's cases. A *pass* goes along High Street from 300 m west to 1,300 m
