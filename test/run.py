@@ -135,7 +135,10 @@ def breaks_up_a_long_row_of_peaks():
         areas = screen.quit()
     assert all(area[1:4] == ["confirmed", "2", "0"] for area in areas), areas
     spans = [((float(area[6]) - 10) * 111195, int(area[7])) for area in areas]
-    assert all(any(abs(east - middle) <= within for middle, within in spans) for east in range(0, 5001, 40))
+
+    # An area need only reach a puff's wedge, which goes 22 m to each side.
+    for east in range(0, 5001, 40):
+        assert any(abs(east - middle) <= within + 22 for middle, within in spans), east
 
 
 def catches_up_on_a_whole_shift():
