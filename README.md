@@ -174,9 +174,9 @@ be read spoils one only if the rows around it are over 10 m apart.
 
 **The analyzer.** One that's stuck at one value reads as clean air, and can write off a leak.
 
-**Long plumes.** Air that stays at one level for 300 to 500 m or more is taken for the background, however high it
-is. So is air that a survey starts in and doesn't leave within some 150 m. Neither makes a peak or an
-area. From 3 ppm it's reported as a high background, and under that it isn't reported.
+**Long plumes.** Air that stays at one level for some 300 to 500 m is taken for the background, however
+high it is. So is air that a survey starts in and doesn't leave within some 150 m. Neither makes a peak
+or an area. From 3 ppm it's reported as a high background, and under that it isn't reported.
 
 **Plumes that run together.** A dip parts two peaks only if the air falls to under 5% over the
 background. So in the first 300 m of a district that's 6% higher, two leaks 200 m apart are one peak, and

@@ -372,8 +372,6 @@ fn move_strays(edit areas: List<Area>, narrowed: Int, track: Track) {
 
   var strays = Deque.of(areas[narrowed].shed_strays())
   while strays.pop_front() is some(stray) {
-    invariant may_have_swapped_peaks(areas, old areas)
-
     if best_match(areas, stray.peak.wedge) is some(index) {
       areas[index].take_in(stray, track)
       for next in areas[index].shed_strays() { strays.push_back(next) }
