@@ -1,11 +1,5 @@
 # Notes
 
-## Open questions
-- **Should gas in a row that's skipped for a wild fix or a bad time be counted in "Couldn't place"?** The
-  ticket counts only rows with no valid wind or position, but says that gas in any skipped row never passes
-  for clean air. So such gas spoils a pass, if its row took a reading's place, and isn't counted. Then 50 ppm
-  in one row whose fix is 300 m off gets no more mention than "Skipped 1 row."
-
 ## Rules that must always hold
 1. An area is confirmed only by peaks on at least two separate passes.
 2. Standing still in a plume counts as one observation, however long it lasts.
