@@ -1,5 +1,5 @@
-import ./drives { Van }
-import ./samples { at, wind_from }
+import ./helpers/samples { at, wind_from }
+import ./helpers/van { Van }
 
 // Returns a van that has met one peak from the north on High Street, and has driven on to 400 m.
 fn after_one_pass(sources: [Point] = [at(0, 35)]) -> Van {

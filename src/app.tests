@@ -2,11 +2,11 @@
 import system { FakeDisk }
 import time
 import ./area { Outcome }
-import ./drives { Van }
 import ./geometry { Place }
 import ./logfile { LogFile }
 import ./report { place_of }
-import ./samples { at }
+import ./helpers/samples { at, origin }
+import ./helpers/van { Van }
 
 with Fs, Disk = FakeDisk.new()
 
@@ -205,7 +205,7 @@ fn cold_start(place: Place, seconds: Int) -> List<Text> {
 
 // Returns a map of the van's street, which begins with a lane at `first`.
 fn map_from(first: Place) -> StreetMap {
-  ends = [at(-600, 0), at(600, 0)].map(end => end.on_globe(drives.origin))
+  ends = [at(-600, 0), at(600, 0)].map(end => end.on_globe(origin))
   street = Street.new("High Street", ends.map(end => end.on_map(first)))
   StreetMap { origin: first, streets: [Street.new("Far Lane", [at(0, 0)]), street] }
 }

@@ -1,6 +1,6 @@
-import ./samples { at, sample_at, wind_from }
 import ./tube { Fix, Leap, Progress }
 import ./wind { Wedge, Wind }
+import ./helpers/samples { at, sample_at, wind_from }
 
 // The van drives east along a street, and the area lies to the north of it.
 fn peak_at(east: Int, bearing: Int = 0) -> Peak {

@@ -1,6 +1,6 @@
 import random
-import ./samples { sample_at }
 import ./tube { Progress }
+import ./helpers/samples { sample_at }
 
 type Excess = Int where 200 <= it <= 1000
 type Flicker = Int where 0 <= it <= 200

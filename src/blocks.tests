@@ -1,11 +1,10 @@
 // Drives round a block, past a leak in the middle of its north side. The wind is from the north,
 // and the tube has no delay.
 import ./area { Outcome }
-import ./drives
 import ./geometry { Point }
 import ./reading { Reading }
-import ./samples { at }
 import ./survey { Survey }
+import ./helpers/samples { at, origin }
 
 type Width = Int where 150 <= it <= 300
 type Depth = Int where 120 <= it <= 300
@@ -40,13 +39,13 @@ fn Lap.passes(self, has_gas: [Bool]) -> List<List<Outcome>> {
   track = @track([at(-600, 0)] + has_gas.flat_map(_ => round) + [at(600, 0)])
   leaking = [true] + has_gas
 
-  var survey = Survey.new(drives.origin, 0s), lap = 0
+  var survey = Survey.new(origin, 0s), lap = 0
   for tenth, place in track {
     if place == at(-east, south) { lap += 1 }
     if tenth % @interval != 0 { continue }
     survey.add(Reading {
       time: Moment.from_ms(100 * tenth),
-      place: place.on_globe(drives.origin),
+      place: place.on_globe(origin),
       wind_from: 0.0,
       wind_speed: 3.0,
       methane: if leaking[lap] and place.length() <= 15.0 { 3500 } else { 2000 },

@@ -1,4 +1,4 @@
-import ./samples { at }
+import ./helpers/samples { at }
 
 test "north is up, and the center is in the middle" {
   viewport = Viewport { center: at(100, 100), zoom: 1, columns: 40, rows: 10 }

@@ -1,13 +1,12 @@
 // The report's table of streets.
 import ./app { App }
-import ./drives { origin }
-import ./high_street {
+import ./report { summary }
+import ./streets { StreetMap }
+import ./helpers/high_street {
   clean_passes, pass_in_a_calm, pass_with_a_gap, passes, passes_after_a_puff, passes_in_both_winds,
   surveyed,
 }
-import ./report { summary }
-import ./samples { at }
-import ./streets { StreetMap }
+import ./helpers/samples { at, origin }
 
 // Returns the report from the table of streets on, with single spaces.
 fn table_of(app: App) -> List<Text> {

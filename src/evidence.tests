@@ -1,10 +1,10 @@
 // Drives down a street of plumes, each of which has to come out as a peak at its own place, and go
 // to the right area.
-import ./drives { Van }
 import ./reading { Methane }
-import ./samples { at, sample_at, wind_from }
-import ./trips { Trip, report_of }
 import ./wind { Wedge }
+import ./helpers/logs { Trip, report_of }
+import ./helpers/samples { at, sample_at, wind_from }
+import ./helpers/van { Van }
 
 type Speed = Int where 2 <= it <= 15
 type HalfWidth = Int where 8 <= it <= 20

@@ -1,4 +1,4 @@
-import ./samples { at }
+import ./helpers/samples { at }
 
 type Index = Int where -6 <= it <= 6
 type Meters = Int where -120 <= it <= 120

@@ -1,8 +1,7 @@
-import ./drives { origin }
-import ./high_street { clean_passes, passes, passes_after_a_puff, surveyed }
 import ./report { summary }
-import ./samples { at }
 import ./streets { Street, StreetMap }
+import ./helpers/high_street { clean_passes, passes, passes_after_a_puff, surveyed }
+import ./helpers/samples { at, origin }
 
 // Returns the geometry and the properties of each feature of this kind, as JSON.
 fn features_of(app: App, kind: Str) -> List<(Text, Text)> {

@@ -1,4 +1,4 @@
-import ./samples { at }
+import ./helpers/samples { at }
 
 type Meters = Int where -30_000 <= it <= 30_000
 

@@ -1,6 +1,6 @@
 // Logs whose clock jumps ahead and comes back.
 import ./reading { Reading }
-import ./trips { Trip, reading_at, report_of }
+import ./helpers/logs { Trip, reading_at, report_of }
 
 fn sound_log() -> List<Reading> {
   Trip {}.log((_, east) => if east == 660 { 3500 } else { 2000 })

@@ -4,11 +4,11 @@ import sockets { FakeSignals }
 import system { FakeDisk, FakeEnv, FakeLog, FakeStdin, FakeStdout }
 import tasks
 import unix { FakeTerminal }
-import ./drives { Van, van_with_two_areas }
-import ./high_street { passes, passes_after_a_puff }
 import ./reading { Reading, header }
-import ./samples { at }
-import ./trips { csv_row }
+import ./helpers/high_street { passes, passes_after_a_puff }
+import ./helpers/logs { csv_row }
+import ./helpers/samples { at }
+import ./helpers/van { Van, van_with_two_areas }
 
 with Env = FakeEnv { vars: Map(), arguments: ["live", "van.csv", "--delay", "3s"] },
   Fs, Disk, FileInfo, FileControl = FakeDisk.new(),

@@ -3,9 +3,9 @@ import json
 import ./app { App }
 import ./area { Area, Status }
 import ./geojson { feature_collection }
-import ./high_street { passes, surveyed, two_streets }
 import ./logfile { Row }
 import ./report { summary }
+import ./helpers/high_street { passes, surveyed, two_streets }
 
 type Pass = Int where 1 <= it <= 4
 

@@ -1,8 +1,8 @@
 import ./geometry { Place }
-import ./gps { City, Gps }
 import ./reading { Reading }
-import ./samples { at }
 import ./tube { Tube }
+import ./helpers/gps { City, Gps }
+import ./helpers/samples { at }
 
 type Speed = Int where 1 <= it <= 35
 type Rate = Int where 1 <= it <= 10

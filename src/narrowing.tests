@@ -3,15 +3,15 @@ import random
 import ./app { App }
 import ./area { Area }
 import ./evidence { Evidence }
-import ./high_street { areas_over, drive, passes, surveyed, two_streets }
+import ./geometry { Point }
 import ./peaks { Peak }
 import ./reading { Methane, Reading }
 import ./report { summary }
-import ./samples { at, sample_at, wind_from }
-import ./trips { app_after }
 import ./tube { Sample }
 import ./wind { Breeze }
-import ./geometry { Point }
+import ./helpers/high_street { areas_over, drive, passes, surveyed, two_streets }
+import ./helpers/logs { app_after }
+import ./helpers/samples { at, sample_at, wind_from }
 
 test "the far end of a row stays on the list when the near end peaks again" {
   log = drive([(-300, 0), (1300, 0), (1300, 300), (300, 300), (300, -300)], (leg, east) => {

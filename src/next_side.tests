@@ -1,6 +1,6 @@
-import ./samples { at, wind_from }
 import ./verges { Verges }
 import ./wind { Wind }
+import ./helpers/samples { at, wind_from }
 
 // Returns the sentence for a van at the origin, when all but these sides are open.
 fn next_among(streets: [Street], wind: Wind = wind_from(0), clear: [Int] = []) -> Text? {

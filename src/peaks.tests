@@ -1,6 +1,6 @@
 import ./reading { Methane }
-import ./samples { at, sample_at }
 import ./tube { Progress }
+import ./helpers/samples { at, sample_at }
 
 // Returns the peaks of a drive that has clean air for `lead` seconds, then `steps`, then clean air
 // again.

@@ -2,12 +2,11 @@
 // street that runs east. The wind is from the north, and the tube has no delay.
 import random
 import ./area { Status }
-import ./drives
 import ./geometry { Point }
-import ./gps { City, Gps }
 import ./reading { Methane, Reading }
-import ./samples { at, wind_from }
 import ./survey { Survey }
+import ./helpers/gps { City, Gps }
+import ./helpers/samples { at, origin, wind_from }
 
 // The methane is this high for `reach` meters each way.
 pub data Leak { east: F64, methane: Methane, reach: F64 = 8.0 }
@@ -40,7 +39,7 @@ fn methane_at(leaks: [Leak], east: F64) -> Methane {
 fn Survey.breathe(edit self, fix: Point, methane: Methane, after: Duration = 1s) {
   @add(Reading {
     time: (@latest?.time else Moment.epoch()) + after,
-    place: fix.on_globe(drives.origin),
+    place: fix.on_globe(samples.origin),
     wind_from: 0.0,
     wind_speed: 3.0,
     methane,
@@ -49,7 +48,7 @@ fn Survey.breathe(edit self, fix: Point, methane: Methane, after: Duration = 1s)
 
 // Returns the survey as it stands at the end of the route, with an exact GPS.
 pub fn Route.follow(self, leaks: [Leak]) -> Survey {
-  var survey = Survey.new(drives.origin, 0s)
+  var survey = Survey.new(origin, 0s)
   for east in @places {
     survey.breathe(Point { east, north: 0.0 }, methane_at(leaks, east))
   }
@@ -249,7 +248,7 @@ fn Traffic.fixes(self, route: Route) -> List<Point> {
 }
 
 fn Traffic.survey(self, route: Route, air: fn(F64) -> Methane) -> Survey {
-  var survey = Survey.new(drives.origin, 0s)
+  var survey = Survey.new(origin, 0s)
   for second, fix in @fixes(route) { survey.breathe(fix, air(route.places[second])) }
   survey
 }
@@ -274,7 +273,7 @@ test "in any traffic, each plume is a peak, and is listed 30 s after the van is 
     reach: F64(reach),
   })
 
-  var route = approach(offset), survey = Survey.new(drives.origin, 0s)
+  var route = approach(offset), survey = Survey.new(origin, 0s)
   route.creep(leaks[2].east + F64(reach) + 100.0, traffic.moves)
   route.wait(30)
   for second, fix in traffic.fixes(route) {
@@ -314,7 +313,7 @@ test "in any traffic, plumes are kept apart though the log keeps breaking off be
   period: Period,
 ) {
   leaks = [leak_a, Leak { ..leak_b, east: leak_a.east + 110.0 }]
-  var route = approach(offset), survey = Survey.new(drives.origin, 0s), silence = 1s
+  var route = approach(offset), survey = Survey.new(origin, 0s), silence = 1s
   route.creep(leaks[1].east + 150.0, traffic.moves)
   for second, fix in traffic.fixes(route) {
     east = route.places[second]
@@ -359,7 +358,7 @@ fn judges_clean_air(traffic: Traffic) -> Bool {
   route.creep(leak_a.east - 100.0, traffic.moves)
   route.go(0.0, 11.0)
 
-  var survey = Survey.new(drives.origin, 0s), track = List<Point>()
+  var survey = Survey.new(origin, 0s), track = List<Point>()
   for second, fix in traffic.fixes(route) {
     survey.breathe(fix, methane_at(if second < first_pass { [leak_a] } else { [] }, fix.east))
     track.push(survey.van()?.position else panic("it has had a reading"))
@@ -398,7 +397,7 @@ test "in any traffic, the background follows the van into another district" (tra
 
 // Queues for `offset` meters, and then stands for half an hour in a plume that comes and goes.
 fn queue_and_park(moves: [Move], offset: Int, city: City, percent_in_plume: Int) -> Survey {
-  var route = approach(offset), survey = Survey.new(drives.origin, 0s)
+  var route = approach(offset), survey = Survey.new(origin, 0s)
   var gps = Gps.new(city), weather = random.stream(city.seed, 1)
   route.creep(leak_a.east, moves)
   route.wait(30)

@@ -1,8 +1,8 @@
-import ./drives { Van }
 import ./reading { Methane, Reading }
-import ./samples { at }
 import ./survey { Survey }
-import ./trips { Trip, app_after, parked_log, reading_at, report_of }
+import ./helpers/logs { Trip, app_after, parked_log, reading_at, report_of }
+import ./helpers/samples { at }
+import ./helpers/van { Van }
 
 type Second = Int where 0 <= it <= 60
 type Meters = Int where 0 <= it <= 500

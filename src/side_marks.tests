@@ -1,7 +1,7 @@
 import ./camera { Zoom }
-import ./samples { at }
 import ./streets { Street }
 import ./verges { Verges }
+import ./helpers/samples { at }
 
 type Meters = Int where -200 <= it <= 200
 

@@ -1,16 +1,15 @@
 // Compares the sides with a slow, plain model, on drawn maps and drives.
 import ./app { App }
 import ./background { Background }
-import ./drives { origin }
 import ./geometry { Point }
-import ./high_street { surveyed }
 import ./motion { Motion }
 import ./reading { Methane, Reading }
-import ./samples { at }
 import ./sides { State }
 import ./streets { Street, StreetMap }
 import ./tube { Delay, Sample, Tube }
 import ./wind { Breeze }
+import ./helpers/high_street { surveyed }
+import ./helpers/samples { at, origin }
 
 // `hand` numbers the left and the right of each line.
 data PlainSide { hand: Int, point: Point, bearing: F64, meters: F64, state: State = :open }

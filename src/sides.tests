@@ -1,11 +1,11 @@
 import ./app { App }
 import ./area { Status }
-import ./drives { origin }
 import ./geometry { Place }
-import ./high_street { clean_passes, passes, passes_after_a_puff, surveyed, two_streets }
 import ./reading { Methane, Reading }
 import ./streets { StreetMap }
-import ./trips { Trip, app_after, parked_log }
+import ./helpers/high_street { clean_passes, passes, passes_after_a_puff, surveyed, two_streets }
+import ./helpers/logs { Trip, app_after, parked_log }
+import ./helpers/samples { origin }
 
 // Returns the pieces of High Street whose north side has this state. Piece 50 is at 502 m.
 fn north_sides(app: App, state: State) -> List<Int> {

@@ -1,4 +1,4 @@
-import ./samples { at }
+import ./helpers/samples { at }
 
 test "lines are drawn in dots, and clipped to the frame" {
   var sketch = Sketch.new(Viewport { center: at(0, 0), zoom: 1, columns: 4, rows: 2 })

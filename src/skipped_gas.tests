@@ -2,11 +2,11 @@
 import system { FakeDisk }
 import ./app { App }
 import ./geometry { Place }
-import ./high_street { passes, two_streets }
 import ./logfile { LogFile }
 import ./reading { Methane, Reading, header }
-import ./trips { csv_row, final_report }
 import ./tube { Delay }
+import ./helpers/high_street { passes, two_streets }
+import ./helpers/logs { csv_row, final_report }
 
 with Fs, Disk = FakeDisk.new()
 

@@ -1,9 +1,8 @@
 // Passes whose readings are too far apart to show that there was no plume between them.
-import ./drives { origin }
 import ./geometry { Point }
 import ./reading { Methane, Reading }
-import ./samples { at, wind_from }
-import ./trips { Trip, app_after, reading_at, report_of }
+import ./helpers/logs { Trip, app_after, reading_at, report_of }
+import ./helpers/samples { at, origin, wind_from }
 
 const spoiled: List<Text> = [
   "1 suspect 1 0 +1.50",

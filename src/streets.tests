@@ -1,4 +1,4 @@
-import ./samples { at }
+import ./helpers/samples { at }
 
 fn collection(features: [Str]) -> Text {
   `{"type":"FeatureCollection","features":[` + features.join(",") + "]\}"

@@ -1,8 +1,8 @@
 import random
 import ./area { Status }
-import ./drives { Van }
-import ./gps { City, Gps }
-import ./samples { at }
+import ./helpers/gps { City, Gps }
+import ./helpers/samples { at }
+import ./helpers/van { Van }
 
 const leak = at(0, 35)
 

@@ -1,4 +1,4 @@
-import ./samples { at }
+import ./helpers/samples { at }
 
 test "left alone, the driver covers every block, and never jumps" {
   var driver = Driver.new()

@@ -1,4 +1,4 @@
-import ./samples { at }
+import ./helpers/samples { at }
 
 fn sides_of(verges: Verges) -> List<Side> {
   verges.all.flat_map(verge => List.filled_by(verge.count, piece => verge.side(piece)))

@@ -1,20 +1,20 @@
 // A Session runs the view with no terminal.
 import json
 import ./app { DemoControls }
-import ./drives { Van, origin, van_with_two_areas }
 import ./geojson { feature_collection }
-import ./high_street {
-  clean_passes, pass_in_a_calm, pass_with_a_gap, passes_after_a_puff, passes, passes_in_both_winds,
-  surveyed, two_streets,
-}
 import ./logfile { Row }
 import ./playback { Playback }
 import ./queues { Route, leak_a, leak_b }
 import ./reading { Methane, Reading }
 import ./report { summary }
-import ./samples { at }
 import ./streets { Street, StreetMap }
-import ./trips { Trip, app_after, parked_log, reading_at }
+import ./helpers/high_street {
+  clean_passes, pass_in_a_calm, pass_with_a_gap, passes, passes_after_a_puff, passes_in_both_winds,
+  surveyed, two_streets,
+}
+import ./helpers/logs { Trip, app_after, parked_log, reading_at }
+import ./helpers/samples { at, origin }
+import ./helpers/van { Van, van_with_two_areas }
 
 const up = "\x1b[A"
 const down = "\x1b[B"

@@ -1,6 +1,6 @@
 // A city's GPS, for tests: it wanders, and now and then a reflection throws it far off.
 import random { Rng }
-import ./geometry { Point }
+import ../geometry { Point }
 
 // The wander's standard deviation along each axis, in meters, so it often goes twice as far.
 type Spread = Int where 5 <= it <= 8

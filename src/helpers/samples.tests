@@ -1,8 +1,11 @@
-// Samples for the tests of the modules after the tube.
-import ./geometry { Point }
-import ./reading { Methane }
-import ./tube { Progress, Sample }
-import ./wind { Breeze, Wind }
+// Points on the map, and samples for the tests of the modules after the tube.
+import ../geometry { Place, Point }
+import ../reading { Methane }
+import ../tube { Progress, Sample }
+import ../wind { Breeze, Wind }
+
+// The zero of the tests' maps.
+pub const origin = Place { latitude: 51.5, longitude: -0.1 }
 
 pub fn at(east: Int, north: Int) -> Point { Point { east: F64(east), north: F64(north) } }
 

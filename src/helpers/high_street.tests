@@ -1,12 +1,11 @@
 // Passes along High Street, which has Back Lane 200 m to its north, for tests of the sides.
-import ./app { App }
-import ./drives { origin }
-import ./reading { Methane, Reading }
-import ./report { ppm }
-import ./samples { at }
-import ./streets { Street, StreetMap }
-import ./trips { app_after, reading_at }
-import ./tube { Delay }
+import ../app { App }
+import ../reading { Methane, Reading }
+import ../report { ppm }
+import ../streets { Street, StreetMap }
+import ../tube { Delay }
+import ./logs { app_after, reading_at }
+import ./samples { at, origin }
 
 pub fn two_streets() -> StreetMap {
   StreetMap {

@@ -1,13 +1,12 @@
 // Logs of trips back and forth along one street, at any speed and rate of logging.
 import time
-import ./app { App }
-import ./drives { origin }
-import ./logfile { Row }
-import ./reading { Methane, Reading }
-import ./report { summary }
-import ./samples { at }
-import ./streets { StreetMap }
-import ./tube { Delay }
+import ../app { App }
+import ../logfile { Row }
+import ../reading { Methane, Reading }
+import ../report { summary }
+import ../streets { StreetMap }
+import ../tube { Delay }
+import ./samples { at, origin }
 
 // The street runs east from 0 m, and there's a row every `step` meters and every `interval`.
 pub data Trip { length: Int = 1320, passes: Int = 1, step: Int = 10, interval: Duration = 1s }

@@ -1,11 +1,9 @@
-// Drives a van along one street, for tests of the whole survey.
+// A van with a sampling tube, which a test steers a second at a time while it watches the survey.
 import time
-import ./geometry { Place, Point }
-import ./reading { Methane, Reading, header }
-import ./samples { at }
-import ./survey { Survey }
-
-pub const origin = Place { latitude: 51.5, longitude: -0.1 }
+import ../geometry { Point }
+import ../reading { Methane, Reading, header }
+import ../survey { Survey }
+import ./samples { at, origin }
 
 // The tube takes this many seconds, and there's one reading a second.
 const delay = 3
