@@ -2,7 +2,7 @@
 // to the right area.
 import ./reading { Methane }
 import ./wind { Wedge }
-import ./helpers/logs { Trip, report_of }
+import ./helpers/logs { passes, report_of }
 import ./helpers/samples { at, sample_at, wind_from }
 import ./helpers/van { Van }
 
@@ -142,10 +142,9 @@ test "plumes are kept apart on a crawl with halts" {
   expect peaks_found(breaths_along([first, second], 2)) == [(0, 300), (150, 300)]
 }
 
-// Returns the report of passes with two rows a second, each with puffs at these places.
-fn report_of_puffs(passes: [List<Int>]) -> List<Text> {
-  trip = Trip { passes: passes.size, step: 5, interval: 500ms }
-  report_of(trip.log((pass, east) => if passes[pass - 1].has(east) { 3500 } else { 2000 }))
+// Returns the report of passes that each have puffs at these places.
+fn report_of_puffs(puffs: [List<Int>]) -> List<Text> {
+  report_of(passes(puffs.size, (pass, east) => if puffs[pass - 1].has(east) { 3500 } else { 2000 }))
 }
 
 test "a peak between two areas confirms the one with more of its ground in the wedge" {

@@ -1,9 +1,9 @@
 // Logs whose clock jumps ahead and comes back.
 import ./reading { Reading }
-import ./helpers/logs { Trip, reading_at, report_of }
+import ./helpers/logs { east_to, reading_at, report_of }
 
 fn sound_log() -> List<Reading> {
-  Trip {}.log((_, east) => if east == 660 { 3500 } else { 2000 })
+  east_to(1320, east => if east == 660 { 3500 } else { 2000 })
 }
 
 fn later(rows: [Reading], shift: Duration) -> List<Reading> {

@@ -5,7 +5,7 @@ import system { FakeDisk, FakeEnv, FakeLog, FakeStdin, FakeStdout }
 import tasks
 import unix { FakeTerminal }
 import ./reading { Reading, header }
-import ./helpers/high_street { passes, passes_after_a_puff }
+import ./helpers/high_street { passes_after_a_puff, passes_with_puffs }
 import ./helpers/logs { csv_row }
 import ./helpers/samples { at }
 import ./helpers/van { Van, van_with_two_areas }
@@ -289,7 +289,7 @@ test "a mark outlasts a log that's emptied and written again" {
 
 test "a mark lapses at a second pass's peak, even one that the survey ends in" {
   run_as_written()
-  log = passes(2, (_, east) => if east == 500 { 3500 } else { 2000 })
+  log = passes_with_puffs(2)
 
   // Row 480 is the second puff.
   mark_in_live_log([csv_of(log.first_items(each(481, log.size)))])
@@ -312,8 +312,7 @@ test "v works in a replay and in the demo, paused or not" {
 // Returns three passes in a wind of 2 m/s, each with a puff. The last two are in a second log with
 // the last two columns swapped, and `joint` comes between the first log's last row and its rows.
 fn joined_logs(joint: Str) -> Text {
-  log = passes(3, (_, east) => if east == 500 { 3500 } else { 2000 })
-    .map(row => Reading { ..row, wind_speed: 2.0 })
+  log = passes_with_puffs(3).map(row => Reading { ..row, wind_speed: 2.0 })
   swapped = log[320..960].map(row => {
     cells = csv_row(row).split(',').map(cell => "{cell}")
     "{cells[..4].join(",")},{cells[5]},{cells[4]}\n"
@@ -353,7 +352,7 @@ test "a sound second header costs only its own line" {
 
 test "so does a torn row that the header in use follows" {
   run_as_written()
-  log = passes(3, (_, east) => if east == 500 { 3500 } else { 2000 })
+  log = passes_with_puffs(3)
 
   // That cuts it in its time, after its first comma and in its latitude.
   torn = csv_row(log[100]).first_bytes(each(10, 25, 27))
@@ -364,7 +363,7 @@ test "so does a torn row that the header in use follows" {
 
 test "rows count again after a sound header, and only the first unreadable one is named" {
   run_as_written()
-  log = passes(3, (_, east) => if east == 500 { 3500 } else { 2000 })
+  log = passes_with_puffs(3)
   text = [log[..320], log[320..480], log[480..640], log[640..]].map(part => csv_of(part))
   misnamed = text[1..3].map(part => part.replace("methane", "ch4"))
   expect report_of_log("live", text[0] + misnamed.join("") + text[3]) is [area, skipped, warning]

@@ -5,7 +5,8 @@ import ./area { Area, Status }
 import ./geojson { feature_collection }
 import ./logfile { Row }
 import ./report { summary }
-import ./helpers/high_street { passes, surveyed, two_streets }
+import ./helpers/high_street { surveyed, two_streets }
+import ./helpers/logs { passes }
 
 type Pass = Int where 1 <= it <= 4
 

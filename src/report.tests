@@ -1,6 +1,7 @@
 import ./reading { Methane, Reading }
 import ./survey { Survey }
-import ./helpers/logs { Trip, app_after, parked_log, reading_at, report_of }
+import ./helpers/high_street { passes_after_a_puff }
+import ./helpers/logs { app_after, east_to, parked_log, passes, reading_at, report_of }
 import ./helpers/samples { at }
 import ./helpers/van { Van }
 
@@ -42,7 +43,7 @@ fn high_line(level: Methane, row: Reading) -> Text {
 }
 
 test "long plumes that are taken for the background are reported, each within its own 600 m" {
-  log = Trip { length: 5000 }.log((_, east) => match east {
+  log = east_to(5000, east => match east {
     1000..=1600 => 10_000
     3000..=3600 => 6000
     else => 2000
@@ -57,7 +58,7 @@ test "long plumes that are taken for the background are reported, each within it
 test "gas that a survey starts in is reported, whether the van stays or drives off" {
   (log, level) = each(
     (parked_log(600, 40_000), "40.00"),
-    (Trip { length: 3000 }.log((_, east) => if east <= 200 { 10_000 } else { 2000 }), "10.00"),
+    (east_to(3000, east => if east <= 200 { 10_000 } else { 2000 }), "10.00"),
   )
   expect report_of(log) == [
     "No peaks were found.",
@@ -68,11 +69,7 @@ test "gas that a survey starts in is reported, whether the van stays or drives o
 test "a district is high from 3 ppm, and its leaks are still found" {
   air: Methane = each(2990, 3000, 4500)
   leak: Methane = air + 2000
-  log = Trip { length: 3000, passes: 2 }.log((_, east) => if east is 1000 | 2000 {
-    leak
-  } else {
-    air
-  })
+  log = passes(2, (_, east) => if east is 1000 | 2000 { leak } else { air }, 10, 1s, (0, 3000))
 
   areas: List<Text> = ["1 confirmed 2 0 +2.00", "2 confirmed 2 0 +2.00"]
   high = "High background: {ppm(air)} ppm at 00:00:00Z, 51.50000, -0.10000. It may be a leak."
@@ -133,7 +130,7 @@ test "no survey that used a reading of 3.3 ppm reads as an all-clear" (
 
 test "a high stretch ends only under 2.8 ppm, and is placed where its highest air was taken in" {
   dip: Methane = each(2799, 2800)
-  log = Trip { length: 3300, step: 11 }.log((_, east) => match east {
+  log = east_to(3300, step: 11, air: east => match east {
     0..=1099 => 3000
     1100..=2199 => dip
     else => 3050
@@ -172,7 +169,7 @@ test "the marked areas are named straight after the table, in order of number" {
     (List.filled(1, 3), "Marked by the crew: area 3."),
     ([10, 1, 4], "Marked by the crew: areas 1, 4, 10."),
   )
-  var app = app_after(Trip { length: 3300 }.log((_, east) => {
+  var app = app_after(east_to(3300, east => {
     if east > 0 and east % 300 == 0 { 6000 } else { 4000 }
   }))
 
@@ -189,12 +186,10 @@ test "the marked areas are named straight after the table, in order of number" {
 
 // README.md gives these two as limits.
 test "an analyzer that's stuck reads as clean air, and rows over 5 s apart are all skipped" {
-  stuck =
-    Trip { passes: 3 }.log((pass, east) => if pass == 1 and east == 500 { 3500 } else { 2000 })
-  expect report_of(stuck) == ["1 vehicle 1 2 +1.50"]
+  expect report_of(passes_after_a_puff(3)) == ["1 vehicle 1 2 +1.50"]
 
-  expect report_of(Trip { interval: 5s }.log((_, _) => 2000)) == ["No peaks were found."]
-  expect report_of(Trip { interval: 5001ms }.log((_, _) => 2000)) == [
+  expect report_of(east_to(1320, _ => 2000, interval: 5s)) == ["No peaks were found."]
+  expect report_of(east_to(1320, _ => 2000, interval: 5001ms)) == [
     "No readings were used.",
     "Skipped 132 rows. Line 133: its time or place is far from the rows around it.",
   ]

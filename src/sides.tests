@@ -3,8 +3,8 @@ import ./area { Status }
 import ./geometry { Place }
 import ./reading { Methane, Reading }
 import ./streets { StreetMap }
-import ./helpers/high_street { clean_passes, passes, passes_after_a_puff, surveyed, two_streets }
-import ./helpers/logs { Trip, app_after, parked_log }
+import ./helpers/high_street { clean_passes, passes_after_a_puff, surveyed, two_streets }
+import ./helpers/logs { app_after, east_to, parked_log, passes }
 import ./helpers/samples { origin }
 
 // Returns the pieces of High Street whose north side has this state. Piece 50 is at 502 m.
@@ -44,7 +44,7 @@ test "a reading clears sides only within 15 m of the one before, but gas counts 
 
 test "nothing is cleared until the background has settled" {
   // It settles at the ninth row, at 88 m.
-  states = surveyed(Trip { length: 330, step: 11 }.log((_, _) => 2000)).side_states()
+  states = surveyed(east_to(330, _ => 2000, step: 11)).side_states()
   expect states[..8].all(state => state == :open) and states[8..29].all(state => state == :clear)
 }
 

@@ -5,8 +5,8 @@ import ./geometry { Place }
 import ./logfile { LogFile }
 import ./reading { Methane, Reading, header }
 import ./tube { Delay }
-import ./helpers/high_street { passes, two_streets }
-import ./helpers/logs { csv_row, final_report }
+import ./helpers/high_street { two_streets }
+import ./helpers/logs { csv_row, final_report, passes }
 
 with Fs, Disk = FakeDisk.new()
 

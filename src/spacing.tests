@@ -1,7 +1,7 @@
 // Passes whose readings are too far apart to show that there was no plume between them.
 import ./geometry { Point }
 import ./reading { Methane, Reading }
-import ./helpers/logs { Trip, app_after, reading_at, report_of }
+import ./helpers/logs { app_after, passes, reading_at, report_of }
 import ./helpers/samples { at, origin, wind_from }
 
 const spoiled: List<Text> = [
@@ -11,29 +11,33 @@ const spoiled: List<Text> = [
 
 const written_off: List<Text> = ["1 vehicle 1 2 +1.50"]
 
-// The first pass has a puff in its first row from 660 m on.
-fn Trip.air(self, pass: Int, east: Int) -> Methane {
-  if pass == 1 and 660 <= east < 660 + @step { 3500 } else { 2000 }
+const ends = (0, 1320)
+
+// There's a puff in the first row from 660 m on.
+fn air_with_puff(east: Int, step: Int) -> Methane {
+  if 660 <= east < 660 + step { 3500 } else { 2000 }
 }
 
-// Returns a log whose later passes have no rows at these places.
-fn Trip.log_without(self, absent: [Int]) -> List<Reading> {
-  @log((pass, east) => if pass > 1 and absent.has(east) { none } else { @air(pass, east) })
+// Returns a pass with that puff, and two clean ones that have no row at `absent`.
+fn three_passes(step: Int, interval: Duration, absent: Int? = none) -> List<Reading> {
+  passes(3, step: step, interval: interval, ends: ends, air: (pass, east) => {
+    if pass == 1 { air_with_puff(east, step) } else if east == absent { none } else { 2000 }
+  })
 }
 
 test "a puff is put down to a vehicle only by rows that are within 15 m" {
   (step, interval, expected) = each((22, 2s, spoiled), (16, 1s, spoiled), (14, 1s, written_off))
-  expect report_of(Trip { passes: 3, step, interval }.log_without([])) == expected
+  expect report_of(three_passes(step, interval)) == expected
 }
 
 test "peaks count however far apart the rows are" {
-  trip = Trip { passes: 2, step: 22, interval: 2s }
-  expect report_of(trip.log((_, east) => trip.air(1, east))) == ["1 confirmed 2 0 +1.50"]
+  log = passes(2, (_, east) => air_with_puff(east, 22), 22, 2s, ends)
+  expect report_of(log) == ["1 confirmed 2 0 +1.50"]
 }
 
 test "an absent row spoils a pass only where it's downwind of the area" {
   (absent, expected) = each((660, spoiled), (990, written_off))
-  expect report_of(Trip { passes: 3, step: 11 }.log_without([absent])) == expected
+  expect report_of(three_passes(11, 1s, absent)) == expected
 }
 
 // The drawn street's meters are a hair short, so that rounding can't take 15 of them over 15 m.
@@ -61,7 +65,7 @@ fn Pass.has_row_for(self, east: Int) -> Bool {
 fn Pass.log(self, bearing: Int, delay: Int, air: fn(Int) -> Methane) -> List<Reading> {
   out = List.filled_by(120, count => 11 * count)
   var logged = List<Methane?>.filled(delay, 2000), log = List<Reading>()
-  for east in out { logged.push(Trip {}.air(1, east)) }
+  for east in out { logged.push(air_with_puff(east, 11)) }
   for east in @track() {
     logged.push(if @has_row_for(east) { air(east) } else { none })
   }

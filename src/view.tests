@@ -9,10 +9,10 @@ import ./reading { Methane, Reading }
 import ./report { summary }
 import ./streets { Street, StreetMap }
 import ./helpers/high_street {
-  clean_passes, pass_in_a_calm, pass_with_a_gap, passes, passes_after_a_puff, passes_in_both_winds,
+  clean_passes, pass_in_a_calm, pass_with_a_gap, passes_after_a_puff, passes_in_both_winds,
   surveyed, two_streets,
 }
-import ./helpers/logs { Trip, app_after, parked_log, reading_at }
+import ./helpers/logs { app_after, east_to, parked_log, passes, reading_at }
 import ./helpers/samples { at, origin }
 import ./helpers/van { Van, van_with_two_areas }
 
@@ -170,7 +170,7 @@ test "a van that's parked in gas is told so, beside the other warnings" {
 }
 
 test "the screen has the latest high stretch, from the moment that it begins" {
-  log = Trip { length: 4500, step: 30 }.log((_, east) => match east {
+  log = east_to(4500, step: 30, air: east => match east {
     0..=100 => 10_000
     2000..=3200 => 6000
     else => 2000
@@ -188,10 +188,15 @@ test "the screen has the latest high stretch, from the moment that it begins" {
   expect latest == 6000 and app.survey.evidence.background?.level == 2000
 }
 
+fn sparse_passes(air: fn(Int, Int) -> Methane?) -> List<Reading> {
+  passes(3, air, step: 22, interval: 2s, ends: (0, 1320))
+}
+
 test "the passes that were spoiled by their spacing are counted, for each area" {
-  trip = Trip { passes: 3, step: 22, interval: 2s }
-  var app =
-    app_after(trip.log((pass, east) => if pass == 1 and east is 440 | 880 { 3500 } else { 2000 }))
+  var app = app_after(sparse_passes((pass, east) => {
+    if pass == 1 and east is 440 | 880 { 3500 } else { 2000 }
+  }))
+
   screen = screen_after(edit app, "")
   expect screen.contains("?1    suspect      ●??") and screen.contains("?2    suspect      ●??")
   expect screen.contains(
@@ -200,13 +205,10 @@ test "the passes that were spoiled by their spacing are counted, for each area" 
 }
 
 fn app_with_every_warning() -> App {
-  var log = Trip { passes: 3, step: 22, interval: 2s }.log((pass, east) => {
-    if pass == 1 and east == 660 { 6000 } else { 4000 }
-  })
-
+  var log = sparse_passes((pass, east) => if pass == 1 and east == 660 { 6000 } else { 4000 })
   for elapsed in [24h, 24h + 2s, 1h] { log.push(reading_at(elapsed, 1320, 4000)) }
   var app = app_after(log, 2s, two_streets())
-  app.add_row(Row { line: 185, content: :damaged(:bad_header) })
+  app.add_row(Row { line: 186, content: :damaged(:bad_header) })
   app.silence = 6s
   app
 }
@@ -220,9 +222,9 @@ test "a small screen has room for every warning at once, and for the areas" {
       "Clear 0%.",
       "High background: 4.00 ppm",
       "No new readings for 6 s.",
-      "Skipped 2 rows. Line 185:",
-      "Can't read the header at line 185. Mend the log there, and start again.",
-      "The clock jumped ahead at line 182. Mend the log there, and start again.",
+      "Skipped 2 rows. Line 186:",
+      "Can't read the header at line 186. Mend the log there, and start again.",
+      "The clock jumped ahead at line 183. Mend the log there, and start again.",
       "Couldn't place 1 reading with gas.",
       "spoiled 2 passes.",
       "q quit",

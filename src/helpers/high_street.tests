@@ -1,10 +1,10 @@
-// Passes along High Street, which has Back Lane 200 m to its north, for tests of the sides.
+// The map of High Street, with Back Lane 200 m to its north, and the usual passes along it.
 import ../app { App }
 import ../reading { Methane, Reading }
 import ../report { ppm }
 import ../streets { Street, StreetMap }
 import ../tube { Delay }
-import ./logs { app_after, reading_at }
+import ./logs { app_after, passes }
 import ./samples { at, origin }
 
 pub fn two_streets() -> StreetMap {
@@ -17,29 +17,14 @@ pub fn two_streets() -> StreetMap {
   }
 }
 
-// Returns passes between 300 m west and 1,300 m east, in a north wind. `air` takes the pass,
-// from 1, and the meters east. It returns none to leave that row out.
-pub fn passes(
-  count: Int,
-  air: fn(Int, Int) -> Methane?,
-  step: Int = 5,
-  interval: Duration = 500ms,
-) -> List<Reading> {
-  steps = 1600 / step
-  var log = List<Reading>()
-  for row in 0..=steps * count {
-    pass = max(row.ceil_div(steps), 1)
-    along = row - (pass - 1) * steps
-    east = -300 + step * if pass % 2 == 1 { along } else { steps - along }
-    if air(pass, east) is some(methane) { log.push(reading_at(interval * row, east, methane)) }
-  }
-
-  log
-}
-
 pub fn clean_passes(count: Int) -> List<Reading> { passes(count, (_, _) => 2000) }
 
-// The first pass has one reading of 3.5 ppm, at 500 m.
+// Each pass has one reading of 3.5 ppm, at 500 m.
+pub fn passes_with_puffs(count: Int) -> List<Reading> {
+  passes(count, (_, east) => if east == 500 { 3500 } else { 2000 })
+}
+
+// Only the first pass has that puff.
 pub fn passes_after_a_puff(count: Int) -> List<Reading> {
   passes(count, (pass, east) => if pass == 1 and east == 500 { 3500 } else { 2000 })
 }
@@ -64,23 +49,6 @@ pub fn surveyed(log: [Reading], delay: Delay = 0s, map: StreetMap = two_streets(
   app.finish()
   app.update_advice()
   app
-}
-
-// Returns a drive at 10 m/s between these corners, each due north, south, east or west of the last.
-// `air` takes the leg, from 1, and the meters east.
-pub fn drive(corners: [(Int, Int)], air: fn(Int, Int) -> Methane) -> List<Reading> {
-  var log = List<Reading>(), (east, north) = corners[0]
-  for leg in 1..corners.size {
-    (to_east, to_north) = corners[leg]
-    while (east, north) != (to_east, to_north) {
-      row = reading_at(500ms * log.size, east, air(leg, east))
-      log.push(Reading { ..row, place: at(east, north).on_globe(origin) })
-      east += (to_east - east).clamp(-5, 5)
-      north += (to_north - north).clamp(-5, 5)
-    }
-  }
-
-  log
 }
 
 // Returns the status, peaks, clean passes and ppm of each area that has a spot among its likely

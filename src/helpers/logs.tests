@@ -1,4 +1,4 @@
-// Logs of trips back and forth along one street, at any speed and rate of logging.
+// Makes whole logs, as lists of readings. They start at midnight, and the wind is from the north.
 import time
 import ../app { App }
 import ../logfile { Row }
@@ -8,10 +8,6 @@ import ../streets { StreetMap }
 import ../tube { Delay }
 import ./samples { at, origin }
 
-// The street runs east from 0 m, and there's a row every `step` meters and every `interval`.
-pub data Trip { length: Int = 1320, passes: Int = 1, step: Int = 10, interval: Duration = 1s }
-
-// Returns a reading from this long after midnight, in a north wind.
 pub fn reading_at(elapsed: Duration, east: Int, methane: Methane) -> Reading {
   Reading {
     time: Moment.epoch() + elapsed,
@@ -28,19 +24,58 @@ pub fn csv_row(row: Reading) -> Text {
     + "{row.wind_from},{row.wind_speed},{F64(row.methane) / 1000.0}"
 }
 
-// `air` takes the pass, from 1, and the meters east. It returns none to leave that row out.
-pub fn Trip.log(self, air: fn(Int, Int) -> Methane?) -> List<Reading> {
-  steps = @length / @step
-  var readings = List<Reading>()
-  for count in 0..steps * @passes {
-    pass = count / steps + 1
-    east = @step * if pass % 2 == 1 { count % steps } else { steps - count % steps }
-    if air(pass, east) is some(methane) {
-      readings.push(reading_at(@interval * count, east, methane))
+// Returns a drive between these corners, each due north, south, east or west of the last. There's a
+// row every `step` meters and every `interval`, and a corner's row is in the leg that ends there.
+// `air` takes the leg, from 1, and the meters east. It returns none to leave that row out.
+pub fn drive(
+  corners: [(Int, Int)],
+  air: fn(Int, Int) -> Methane?,
+  step: Int = 5,
+  interval: Duration = 500ms,
+) -> List<Reading> {
+  var (east, north) = corners[0], stops = List.filled(1, (1, east, north))
+  for leg in 1..corners.size {
+    (to_east, to_north) = corners[leg]
+    while (east, north) != (to_east, to_north) {
+      east += (to_east - east).clamp(-step, step)
+      north += (to_north - north).clamp(-step, step)
+      stops.push((leg, east, north))
     }
   }
 
-  readings
+  var log = List<Reading>()
+  for count, (leg, stop_east, stop_north) in stops {
+    methane = air(leg, stop_east) else continue
+    row = reading_at(interval * count, stop_east, methane)
+    log.push(Reading { ..row, place: at(stop_east, stop_north).on_globe(origin) })
+  }
+
+  log
+}
+
+// Returns a `drive` back and forth between two `ends`, in meters east, with a leg for each pass.
+// The van turns at its last whole step.
+pub fn passes(
+  count: Int,
+  air: fn(Int, Int) -> Methane?,
+  step: Int = 5,
+  interval: Duration = 500ms,
+  ends: (Int, Int) = (-300, 1300),
+) -> List<Reading> {
+  (start, end) = ends
+  turn = end - (end - start) % step
+  corners = List.filled_by(count + 1, index => (if index % 2 == 0 { start } else { turn }, 0))
+  drive(corners, air, step, interval)
+}
+
+// Returns a `drive` straight from 0 m, whose last row is a step short of `end`.
+pub fn east_to(
+  end: Int,
+  air: fn(Int) -> Methane,
+  step: Int = 10,
+  interval: Duration = 1s,
+) -> List<Reading> {
+  drive([(0, 0), (end - step, 0)], (_, east) => air(east), step, interval)
 }
 
 pub fn parked_log(seconds: Int, methane: Methane) -> List<Reading> {
