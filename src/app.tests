@@ -1,14 +1,12 @@
 // Draws damaged and repeated rows into a log, and compares its survey with the sound log's.
-import system { FakeDisk }
 import time
 import ./area { Outcome }
 import ./geometry { Place }
-import ./logfile { LogFile }
+import ./reading { header }
 import ./report { place_of }
+import ./helpers/replays { surveyed_csv }
 import ./helpers/samples { at, origin }
 import ./helpers/van { Van }
-
-with Fs, Disk = FakeDisk.new()
 
 type Spacing = Int where 2 <= it <= 60
 type Length = Int where 1 <= it <= 120
@@ -47,8 +45,6 @@ fn sound_rows(passes: [Bool]) -> List<Text> {
   van.log.lines()[1..].map(line => "{line}")
 }
 
-const header = "time,latitude,longitude,wind_from,wind_speed,methane"
-
 // The row's methane is made a peak's, so that it shows if the row is believed.
 fn damaged(row: Str, damage: Damage, ppm: Str = "9") -> Text {
   var cells = row.split(',').map(cell => "{cell}")
@@ -66,16 +62,6 @@ fn damaged(row: Str, damage: Damage, ppm: Str = "9") -> Text {
   cells.join(",")
 }
 
-// Reads these rows as the program does, from a file. With no delay, a single row can be placed.
-fn survey_of(rows: [Text], delay: Delay, map: StreetMap = StreetMap {}) -> App {
-  Fs.files["van.csv"] = copy "{header}\n{rows.join("\n")}\n".bytes
-  var app = App.new(map, delay), log = LogFile.new()
-  while log.read_more("van.csv") {}
-  for row in log.rows { app.add_row(row) }
-  app.finish()
-  app
-}
-
 fn App.skipped_count(self) -> Int { @skipped?.count else 0 }
 
 fn App.passes(self) -> List<List<Outcome>> { @survey.evidence.areas.map(area => area.outcomes()) }
@@ -85,6 +71,7 @@ test "repeated stretches of a log change nothing, and are all counted" (
   repeats: List<(Spacing, Length)>,
   has_delay: Bool,
 ) {
+  // With no delay, a single row can be placed.
   delay = if has_delay { 3s } else { 0s }
   sound = sound_rows(passes)
   var rows = List<Text>(), done = 0
@@ -95,8 +82,8 @@ test "repeated stretches of a log change nothing, and are all counted" (
   }
 
   rows.extend(sound[done..])
-  app = survey_of(rows, delay)
-  expected = survey_of(sound, delay).survey
+  app = surveyed_csv(rows, delay)
+  expected = surveyed_csv(sound, delay).survey
   expect app.survey.evidence == expected.evidence and app.survey.trail == expected.trail
   expect app.skipped_count() == rows.size - sound.size
 }
@@ -120,7 +107,7 @@ test "damaged rows among the sound ones add no evidence, and are all counted" (
   }
 
   rows.extend(sound[done..])
-  (app, expected) = (survey_of(rows, delay), survey_of(sound, delay))
+  (app, expected) = (surveyed_csv(rows, delay), surveyed_csv(sound, delay))
   (evidence, sound_evidence) = (app.survey.evidence, expected.survey.evidence)
   expect may_spoil or evidence == sound_evidence
   expect evidence.peaks == sound_evidence.peaks and app.survey.trail == expected.survey.trail
@@ -151,7 +138,7 @@ test "rows that are lost to damage never make a pass clean, or add a pass" (
     }
   }
 
-  app = survey_of(rows, 3s)
+  app = surveyed_csv(rows, 3s)
   expect app.skipped_count() == lost
 
   // The first pass has gas as well.
@@ -169,14 +156,14 @@ test "a leak isn't written off because its plume's rows are damaged" {
     if row.ends_with(",3") { damaged(row, damage) } else { "{row}" }
   })
 
-  expect survey_of(rows[..first_pass] + spoiled, 3s).passes() == [[:peak, :unclear, :unclear]]
+  expect surveyed_csv(rows[..first_pass] + spoiled, 3s).passes() == [[:peak, :unclear, :unclear]]
 }
 
 test "a wild first or last row is skipped, and doesn't set the map's origin" {
   sound = sound_rows([true])
   wild = Damage.wild(each(Wild.all))
-  app = survey_of([damaged(sound[0], wild)] + sound + [damaged(sound[sound.size - 1], wild)], 0s)
-  expect app.survey.evidence == survey_of(sound, 0s).survey.evidence and app.skipped_count() == 2
+  app = surveyed_csv([damaged(sound[0], wild)] + sound + [damaged(sound[sound.size - 1], wild)], 0s)
+  expect app.survey.evidence == surveyed_csv(sound, 0s).survey.evidence and app.skipped_count() == 2
 }
 
 test "a drive that's logged in scraps isn't taken for a throw when it turns back" {
@@ -185,7 +172,7 @@ test "a drive that's logged in scraps isn't taken for a throw when it turns back
     if index % 16 >= 7 and index % 16 < 15 { rows[index] = "ERR" }
   }
 
-  evidence = survey_of(rows, 3s).survey.evidence
+  evidence = surveyed_csv(rows, 3s).survey.evidence
   expect evidence.areas.size == 1 and evidence.areas[0].status() == :confirmed
 }
 
@@ -213,13 +200,13 @@ fn map_from(first: Place) -> StreetMap {
 test "a first fix or a street that's far away doesn't make a quick turn a second pass" {
   far = Place { latitude: 24.8, longitude: 121.0 }
   (first_rows, map) = each((cold_start(far, 3), StreetMap {}), (List<Text>(), map_from(far)))
-  expect survey_of(first_rows + rows_with_turn(110), 3s, map).passes() == [[:peak]]
+  expect surveyed_csv(first_rows + rows_with_turn(110), 3s, map).passes() == [[:peak]]
 }
 
 test "nor does a first fix that's far away in high air" {
   rows = cold_start(Place { latitude: 24.8, longitude: 121.0 }, each(2, 10)) + rows_with_turn(110)
   ten_times_as_much = rows.map(row => "{row}0")
-  expect survey_of(ten_times_as_much, 3s).passes() == [[:peak]]
+  expect surveyed_csv(ten_times_as_much, 3s).passes() == [[:peak]]
 }
 
 type Latitude = Int where -90 <= it <= 90
@@ -235,7 +222,7 @@ test "the results are the same wherever the GPS or the street map starts" (
     cold_start(Place { latitude: F64(latitude), longitude: F64(longitude) }, cold_seconds else 0)
   map = map_from(Place { latitude: F64(map_latitude), longitude: 0.0 })
   rows = rows_with_turn(each(110, 250))
-  (app, expected) = (survey_of(first_rows + rows, 3s, map), survey_of(rows, 3s))
+  (app, expected) = (surveyed_csv(first_rows + rows, 3s, map), surveyed_csv(rows, 3s))
   expect app.passes() == expected.passes()
 
   // The two grids of cells needn't line up.

@@ -4,9 +4,9 @@ import ./report { summary }
 import ./streets { StreetMap }
 import ./helpers/high_street {
   clean_passes, pass_in_a_calm, pass_with_a_gap, passes_after_a_puff, passes_in_both_winds,
-  surveyed,
 }
 import ./helpers/logs { passes }
+import ./helpers/replays { surveyed }
 import ./helpers/samples { at, origin }
 
 // Returns the report from the table of streets on, with single spaces.

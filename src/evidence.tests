@@ -2,7 +2,8 @@
 // to the right area.
 import ./reading { Methane }
 import ./wind { Wedge }
-import ./helpers/logs { passes, report_of }
+import ./helpers/logs { passes }
+import ./helpers/replays { report_of }
 import ./helpers/samples { at, sample_at, wind_from }
 import ./helpers/van { Van }
 

@@ -1,7 +1,8 @@
 import ./report { summary }
 import ./streets { Street, StreetMap }
-import ./helpers/high_street { clean_passes, passes_after_a_puff, surveyed }
+import ./helpers/high_street { clean_passes, passes_after_a_puff }
 import ./helpers/logs { passes }
+import ./helpers/replays { surveyed }
 import ./helpers/samples { at, origin }
 
 // Returns the geometry and the properties of each feature of this kind, as JSON.

@@ -1,13 +1,10 @@
 // Logs whose clock jumps ahead and comes back.
 import ./reading { Reading }
-import ./helpers/logs { east_to, reading_at, report_of }
+import ./helpers/logs { east_to, later, reading_at }
+import ./helpers/replays { report_of }
 
 fn sound_log() -> List<Reading> {
   east_to(1320, east => if east == 660 { 3500 } else { 2000 })
-}
-
-fn later(rows: [Reading], shift: Duration) -> List<Reading> {
-  rows.map(row => Reading { ..row, time: row.time + shift })
 }
 
 test "the line where the clock jumped ahead is named" {

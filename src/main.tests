@@ -4,9 +4,9 @@ import sockets { FakeSignals }
 import system { FakeDisk, FakeEnv, FakeLog, FakeStdin, FakeStdout }
 import tasks
 import unix { FakeTerminal }
-import ./reading { Reading, header }
+import ./reading { Reading }
 import ./helpers/high_street { passes_after_a_puff, passes_with_puffs }
-import ./helpers/logs { csv_row }
+import ./helpers/logs { csv_of, csv_row }
 import ./helpers/samples { at }
 import ./helpers/van { Van, van_with_two_areas }
 
@@ -249,8 +249,6 @@ test "if the file can't be written in the end, there's a report, no part of a fi
 }
 
 const down = "\x1b[B"
-
-fn csv_of(log: [Reading]) -> Text { "{header}\n" + log.map(row => "{csv_row(row)}\n").join("") }
 
 // Marks area 1 of a live log of one pass. The file then has each of `later`, a second apart.
 fn mark_in_live_log(later: [Text], last_keys: Str = "") {

@@ -5,8 +5,9 @@ import ./area { Area, Status }
 import ./geojson { feature_collection }
 import ./logfile { Row }
 import ./report { summary }
-import ./helpers/high_street { surveyed, two_streets }
+import ./helpers/high_street { two_streets }
 import ./helpers/logs { passes }
+import ./helpers/replays { surveyed }
 
 type Pass = Int where 1 <= it <= 4
 

@@ -9,8 +9,9 @@ import ./reading { Methane, Reading }
 import ./report { summary }
 import ./tube { Sample }
 import ./wind { Breeze }
-import ./helpers/high_street { areas_over, surveyed, two_streets }
-import ./helpers/logs { app_after, drive, passes }
+import ./helpers/high_street { two_streets }
+import ./helpers/logs { drive, passes }
+import ./helpers/replays { app_after, areas_over, surveyed }
 import ./helpers/samples { at, sample_at, wind_from }
 
 test "the far end of a row stays on the list when the near end peaks again" {

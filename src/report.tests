@@ -1,7 +1,8 @@
 import ./reading { Methane, Reading }
 import ./survey { Survey }
 import ./helpers/high_street { passes_after_a_puff }
-import ./helpers/logs { app_after, east_to, parked_log, passes, reading_at, report_of }
+import ./helpers/logs { east_to, parked_log, passes, reading_at }
+import ./helpers/replays { app_after, report_of }
 import ./helpers/samples { at }
 import ./helpers/van { Van }
 

@@ -8,7 +8,7 @@ import ./sides { State }
 import ./streets { Street, StreetMap }
 import ./tube { Delay, Sample, Tube }
 import ./wind { Breeze }
-import ./helpers/high_street { surveyed }
+import ./helpers/replays { surveyed }
 import ./helpers/samples { at, origin }
 
 // `hand` numbers the left and the right of each line.

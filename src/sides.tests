@@ -3,8 +3,9 @@ import ./area { Status }
 import ./geometry { Place }
 import ./reading { Methane, Reading }
 import ./streets { StreetMap }
-import ./helpers/high_street { clean_passes, passes_after_a_puff, surveyed, two_streets }
-import ./helpers/logs { app_after, east_to, parked_log, passes }
+import ./helpers/high_street { clean_passes, passes_after_a_puff, two_streets }
+import ./helpers/logs { east_to, parked_log, passes }
+import ./helpers/replays { app_after, surveyed }
 import ./helpers/samples { origin }
 
 // Returns the pieces of High Street whose north side has this state. Piece 50 is at 502 m.

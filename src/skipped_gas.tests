@@ -1,26 +1,13 @@
 // Damages the rows that have a leak's gas in them, and leaves their methane readable.
-import system { FakeDisk }
-import ./app { App }
 import ./geometry { Place }
-import ./logfile { LogFile }
-import ./reading { Methane, Reading, header }
-import ./tube { Delay }
+import ./reading { Methane, Reading }
 import ./helpers/high_street { two_streets }
-import ./helpers/logs { csv_row, final_report, passes }
-
-with Fs, Disk = FakeDisk.new()
-
-fn app_of(rows: [Text], delay: Delay = 0s) -> App {
-  Fs.files["van.csv"] = copy "{header}\n{rows.join("\n")}\n".bytes
-  var app = App.new(two_streets(), delay), log = LogFile.new()
-  while log.read_more("van.csv") {}
-  for row in log.rows { app.add_row(row) }
-  app
-}
+import ./helpers/logs { csv_row, later, passes }
+import ./helpers/replays { final_report, surveyed_csv }
 
 // Returns the report's lines before those about the streets.
 fn report_of(rows: [Text]) -> List<Text> {
-  lines = final_report(app_of(rows))
+  lines = final_report(surveyed_csv(rows, map: two_streets()))
   copy lines[..lines.find_where(line => line.starts_with("street")) else lines.size]
 }
 
@@ -49,8 +36,12 @@ fn damaged(row: Reading, damage: Damage) -> Text {
 
 // Returns passes from 09:30, each with one of these readings at 500 m.
 fn passes_with(readings: [Methane], step: Int) -> List<Reading> {
-  passes(readings.size, (pass, east) => if east == 500 { readings[pass - 1] } else { 2000 }, step)
-    .map(row => Reading { ..row, time: row.time + 9h + 30m })
+  log = passes(
+    readings.size,
+    (pass, east) => if east == 500 { readings[pass - 1] } else { 2000 },
+    step,
+  )
+  later(log, 9h + 30m)
 }
 
 // The van does 8 m/s, and the rows at 500 m on the last two passes are damaged.
@@ -111,7 +102,8 @@ test "gas in a skipped row never passes for clean air, and makes no peak or side
     without[index] = damaged(log[index], miss.damage)
   }
 
-  (app, plain) = (app_of(with_gas, 1s * delay), app_of(without, 1s * delay))
+  app = surveyed_csv(with_gas, 1s * delay, two_streets())
+  plain = surveyed_csv(without, 1s * delay, two_streets())
   expect app.area(1).outcomes() == [:peak, :unclear, :unclear]
   expect app.survey.evidence.peaks == plain.survey.evidence.peaks and app.sides == plain.sides
   expect app.skipped == plain.skipped and app.skipped?.count == 2
@@ -128,6 +120,6 @@ test "gas that's skipped just after the first row from a gap spoils the pass tha
   log = passes_with([50_000, 2000], 5)
   lost = log[464..470].map(row => damaged(Reading { ..row, methane: 9000 }, :no_wind))
   rows = log.map(row => csv_row(row))
-  expect app_of(rows[..400] + rows[463..464] + lost + rows[470..]).area(1).outcomes()
+  expect surveyed_csv(rows[..400] + rows[463..464] + lost + rows[470..]).area(1).outcomes()
     == [:peak, :unclear]
 }

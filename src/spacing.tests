@@ -1,7 +1,8 @@
 // Passes whose readings are too far apart to show that there was no plume between them.
 import ./geometry { Point }
 import ./reading { Methane, Reading }
-import ./helpers/logs { app_after, passes, reading_at, report_of }
+import ./helpers/logs { passes, reading_at }
+import ./helpers/replays { app_after, report_of }
 import ./helpers/samples { at, origin, wind_from }
 
 const spoiled: List<Text> = [

@@ -1,8 +1,8 @@
 // Turns the van round in a plume, past a leak that peaks on the way out and on the way back.
 import ./app { App }
 import ./reading { Methane }
-import ./helpers/high_street { areas_over, surveyed }
 import ./helpers/logs { drive }
+import ./helpers/replays { areas_over, surveyed }
 
 // The van turns at 750 m, and then makes some clean passes. `plume` is the air of the first two
 // legs, where it isn't clean.

@@ -10,9 +10,10 @@ import ./report { summary }
 import ./streets { Street, StreetMap }
 import ./helpers/high_street {
   clean_passes, pass_in_a_calm, pass_with_a_gap, passes_after_a_puff, passes_in_both_winds,
-  surveyed, two_streets,
+  two_streets,
 }
-import ./helpers/logs { app_after, east_to, parked_log, passes, reading_at }
+import ./helpers/logs { east_to, parked_log, passes, reading_at }
+import ./helpers/replays { app_after, surveyed }
 import ./helpers/samples { at, origin }
 import ./helpers/van { Van, van_with_two_areas }
 

@@ -1,10 +1,7 @@
 // The map of High Street, with Back Lane 200 m to its north, and the usual passes along it.
-import ../app { App }
-import ../reading { Methane, Reading }
-import ../report { ppm }
+import ../reading { Reading }
 import ../streets { Street, StreetMap }
-import ../tube { Delay }
-import ./logs { app_after, passes }
+import ./logs { passes }
 import ./samples { at, origin }
 
 pub fn two_streets() -> StreetMap {
@@ -41,21 +38,4 @@ pub fn pass_in_a_calm() -> List<Reading> {
 pub fn passes_in_both_winds() -> List<Reading> {
   log = clean_passes(2)
   log[..320] + log[320..].map(row => Reading { ..row, wind_from: 180.0 })
-}
-
-// Returns the state at the end of a replay of this log.
-pub fn surveyed(log: [Reading], delay: Delay = 0s, map: StreetMap = two_streets()) -> App {
-  var app = app_after(log, delay, map)
-  app.finish()
-  app.update_advice()
-  app
-}
-
-// Returns the status, peaks, clean passes and ppm of each area that has a spot among its likely
-// ground.
-pub fn areas_over(app: App, east: Int, north: Int) -> List<Text> {
-  areas = app.survey.evidence.areas
-  areas.filter(area => area.footprint.likely.has(at(east, north).cell())).map(area => {
-    "{area.status().name} {area.peak_passes()} {area.clean_passes()} +{ppm(area.strongest)}"
-  })
 }

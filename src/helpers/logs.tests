@@ -1,11 +1,6 @@
 // Makes whole logs, as lists of readings. They start at midnight, and the wind is from the north.
 import time
-import ../app { App }
-import ../logfile { Row }
-import ../reading { Methane, Reading }
-import ../report { summary }
-import ../streets { StreetMap }
-import ../tube { Delay }
+import ../reading { Methane, Reading, header }
 import ./samples { at, origin }
 
 pub fn reading_at(elapsed: Duration, east: Int, methane: Methane) -> Reading {
@@ -16,12 +11,6 @@ pub fn reading_at(elapsed: Duration, east: Int, methane: Methane) -> Reading {
     wind_speed: 3.0,
     methane,
   }
-}
-
-// Returns a reading as the logger writes it, with the usual columns.
-pub fn csv_row(row: Reading) -> Text {
-  "{time.format(row.time)},{row.place.latitude},{row.place.longitude},"
-    + "{row.wind_from},{row.wind_speed},{F64(row.methane) / 1000.0}"
 }
 
 // Returns a drive between these corners, each due north, south, east or west of the last. There's a
@@ -82,24 +71,15 @@ pub fn parked_log(seconds: Int, methane: Methane) -> List<Reading> {
   List.filled_by(seconds, second => reading_at(1s * second, 0, methane))
 }
 
-// Returns the state after these rows of a live log, whose header is line 1.
-pub fn app_after(log: [Reading], delay: Delay = 0s, map: StreetMap = StreetMap {}) -> App {
-  var app = App.new(map, delay)
-  for index, reading in log {
-    app.add_row(Row { line: index + 2, content: :reading(reading) })
-  }
-
-  app
+pub fn later(rows: [Reading], shift: Duration) -> List<Reading> {
+  rows.map(row => Reading { ..row, time: row.time + shift })
 }
 
-// Returns the report's lines, with no heading, and with each area only as far as its ppm.
-pub fn report_of(log: [Reading], delay: Delay = 0s) -> List<Text> {
-  final_report(app_after(log, delay))
+// Returns a reading as the logger writes it, with the usual columns.
+pub fn csv_row(row: Reading) -> Text {
+  "{time.format(row.time)},{row.place.latitude},{row.place.longitude},"
+    + "{row.wind_from},{row.wind_speed},{F64(row.methane) / 1000.0}"
 }
 
-pub fn final_report(take app: App) -> List<Text> {
-  app.finish()
-  summary(app).lines().filter(line => not line.starts_with("area")).map(line => {
-    if line[0].is_digit() { line.words().list().first_items(5).join(" ") } else { "{line}" }
-  })
-}
+// Returns a log's file, with its header.
+pub fn csv_of(log: [Reading]) -> Text { "{header}\n" + log.map(row => "{csv_row(row)}\n").join("") }

@@ -1,8 +1,8 @@
 // A van with a sampling tube, which a test steers a second at a time while it watches the survey.
-import time
 import ../geometry { Point }
 import ../reading { Methane, Reading, header }
 import ../survey { Survey }
+import ./logs { csv_row }
 import ./samples { at, origin }
 
 // The tube takes this many seconds, and there's one reading a second.
@@ -42,8 +42,7 @@ pub fn Van.breathe(edit self, methane: Methane) {
 
   if not @is_logging { return }
   @survey.add(logged)
-  @log.add("{time.format(logged.time)},{logged.place.latitude},{logged.place.longitude},")
-  @log.add("{logged.wind_from},{logged.wind_speed},{F64(logged.methane) / 1000.0}\n")
+  @log.add("{csv_row(logged)}\n")
 }
 
 // Drives at 11 m/s through the plumes of these sources, which spread by 10° each way.
