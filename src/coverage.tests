@@ -1,5 +1,4 @@
 // The report's table of streets.
-import ./app { App }
 import ./report { summary }
 import ./streets { StreetMap }
 import ./helpers/high_street {
@@ -7,14 +6,8 @@ import ./helpers/high_street {
 }
 import ./helpers/logs { passes }
 import ./helpers/replays { surveyed }
+import ./helpers/reports { Report }
 import ./helpers/samples { at, origin }
-
-// Returns the report from the table of streets on, with single spaces.
-fn table_of(app: App) -> List<Text> {
-  lines = summary(app).lines().map(line => line.words().list().join(" "))
-  heading = lines.find_where(line => line == "street clear gas open") else panic("no table")
-  copy lines[heading + 1..]
-}
 
 test "one pass clears one side of one street" {
   expect summary(surveyed(clean_passes(1))).lines() == [
@@ -27,7 +20,7 @@ test "one pass clears one side of one street" {
 }
 
 test "a second pass in the opposite wind clears the other, and the share is rounded down" {
-  expect table_of(surveyed(passes_in_both_winds()))
+  expect Report.of(surveyed(passes_in_both_winds())).streets()
     == ["High Street 1990 0 0", "Not reached: 1 street, 990 m.", "Clear: 66% of 2980 m."]
 }
 
@@ -39,11 +32,11 @@ test "a pass in a calm, or with rows 22 m apart, reaches no street" {
 
 test "a puff leaves gas until it's put down to a vehicle" {
   (count, lengths) = each((1, "965 30 995"), (2, "965 30 995"), (3, "995 0 995"))
-  expect table_of(surveyed(passes_after_a_puff(count)))[0] == "High Street {lengths}"
+  expect Report.of(surveyed(passes_after_a_puff(count))).streets()[0] == "High Street {lengths}"
 }
 
 test "a pass in a high stretch is all gas" {
-  expect table_of(surveyed(passes(1, (_, _) => 4500)))[0] == "High Street 0 995 995"
+  expect Report.of(surveyed(passes(1, (_, _) => 4500))).streets()[0] == "High Street 0 995 995"
 }
 
 test "air that's raised but makes no peak is gas, until a later pass finds it clean" {
@@ -54,12 +47,13 @@ test "air that's raised but makes no peak is gas, until a later pass finds it cl
     2000
   }))
 
-  expect app.survey.evidence.areas.is_empty() and table_of(app)[0] == "High Street {lengths}"
+  expect app.survey.evidence.areas.is_empty()
+    and Report.of(app).streets()[0] == "High Street {lengths}"
 }
 
 test "a gap in the log leaves its sides open, and those whose air was in the tube" {
   (delay, lengths) = each((0s, "806 0 1184"), (4s, "766 0 1224"))
-  expect table_of(surveyed(pass_with_a_gap(), delay))[0] == "High Street {lengths}"
+  expect Report.of(surveyed(pass_with_a_gap(), delay)).streets()[0] == "High Street {lengths}"
 }
 
 fn map_of(lines: [(Str, Int, Int, Int)]) -> StreetMap {
@@ -78,7 +72,7 @@ test "lines with one name are one street, and the most open come first, and then
     ("Mill Lane", 0, 50, 500),
     ("Nowhere", 7, 7, 0),
   ])
-  expect table_of(surveyed(clean_passes(1), map: map)) == [
+  expect Report.of(surveyed(clean_passes(1), map: map)).streets() == [
     "Mill Lane 10 0 110",
     "Kiln Road 100 0 100",
     "Well Road 100 0 100",
@@ -92,7 +86,8 @@ type Meters = Int where 1 <= it <= 999
 test "one side of any street is 50%, and both are 100%" (length: Meters) {
   map = map_of([("A", 0, length, 0)])
   for (log, share) in [(clean_passes(1), 50), (passes_in_both_winds(), 100)] {
-    expect table_of(surveyed(log, map: map))[1..] == ["Clear: {share}% of {2 * length} m."]
+    expect Report.of(surveyed(log, map: map)).streets()[1..]
+      == ["Clear: {share}% of {2 * length} m."]
   }
 }
 

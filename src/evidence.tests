@@ -3,7 +3,7 @@
 import ./reading { Methane }
 import ./wind { Wedge }
 import ./helpers/logs { passes }
-import ./helpers/replays { report_of }
+import ./helpers/reports { findings_of }
 import ./helpers/samples { at, sample_at, wind_from }
 import ./helpers/van { Van }
 
@@ -143,17 +143,21 @@ test "plumes are kept apart on a crawl with halts" {
   expect peaks_found(breaths_along([first, second], 2)) == [(0, 300), (150, 300)]
 }
 
-// Returns the report of passes that each have puffs at these places.
-fn report_of_puffs(puffs: [List<Int>]) -> List<Text> {
-  report_of(passes(puffs.size, (pass, east) => if puffs[pass - 1].has(east) { 3500 } else { 2000 }))
+// Returns the findings of passes that each have puffs at these places.
+fn findings_of_puffs(puffs: [List<Int>]) -> List<Text> {
+  findings_of(passes(puffs.size, (pass, east) => if puffs[pass - 1].has(east) {
+    3500
+  } else {
+    2000
+  }))
 }
 
 test "a peak between two areas confirms the one with more of its ground in the wedge" {
-  expect report_of_puffs([[500, 550], [530]]) == ["2 confirmed 2 0 +1.50", "1 suspect 1 0 +1.50"]
+  expect findings_of_puffs([[500, 550], [530]]) == ["2 confirmed 2 0 +1.50", "1 suspect 1 0 +1.50"]
 }
 
 test "a known leak's plume doesn't keep a vehicle's area suspect" {
-  expect report_of_puffs([[500, 555], [500], [500], [530]])
+  expect findings_of_puffs([[500, 555], [500], [500], [530]])
     == ["1 confirmed 4 0 +1.50", "2 vehicle 1 2 +1.50"]
 }
 

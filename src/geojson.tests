@@ -1,8 +1,8 @@
-import ./report { summary }
 import ./streets { Street, StreetMap }
 import ./helpers/high_street { clean_passes, passes_after_a_puff }
 import ./helpers/logs { passes }
 import ./helpers/replays { surveyed }
+import ./helpers/reports { Report }
 import ./helpers/samples { at, origin }
 
 // Returns the geometry and the properties of each feature of this kind, as JSON.
@@ -66,7 +66,7 @@ test "a run goes on round a corner, and ends with its state or its line" {
 test "an area has the table's columns, with numbers as numbers" {
   (count, status) = each((1, "suspect"), (2, "suspect"), (3, "vehicle"))
   app = surveyed(passes_after_a_puff(count))
-  expect summary(app).lines()[1].words().list().join(" ")
+  expect Report.of(app).lines[1]
     == "1 {status} 1 {count - 1} +1.50 51.50027 -0.09278 38 m High Street"
 
   [(geometry, properties)] = features_of(app, "area") else panic("there's one area")

@@ -1,7 +1,7 @@
 // Logs whose clock jumps ahead and comes back.
 import ./reading { Reading }
 import ./helpers/logs { east_to, later, reading_at }
-import ./helpers/replays { report_of }
+import ./helpers/reports { findings_of }
 
 fn sound_log() -> List<Reading> {
   east_to(1320, east => if east == 660 { 3500 } else { 2000 })
@@ -9,7 +9,7 @@ fn sound_log() -> List<Reading> {
 
 test "the line where the clock jumped ahead is named" {
   log = sound_log()
-  expect report_of(log[..20] + later(log[20..22], 24h * 365) + log[22..]) == [
+  expect findings_of(log[..20] + later(log[20..22], 24h * 365) + log[22..]) == [
     "No peaks were found.",
     "Skipped 110 rows. Line 133: its time isn't after the rows before it.",
     "The clock jumped ahead at line 22. Mend the log there, and start again.",
@@ -18,8 +18,8 @@ test "the line where the clock jumped ahead is named" {
 
 test "a night's break or a copy of the log isn't a jump of the clock" {
   log = sound_log()[..20] + later(sound_log()[20..], each(0s, 14h))
-  expect report_of(log) == ["1 suspect 1 0 +1.50"]
-  expect report_of(log + log) == [
+  expect findings_of(log) == ["1 suspect 1 0 +1.50"]
+  expect findings_of(log + log) == [
     "1 suspect 1 0 +1.50",
     "Skipped 132 rows. Line 265: its time isn't after the rows before it.",
   ]
@@ -47,7 +47,7 @@ fn first_jump(seconds: [Int]) -> Int? {
 }
 
 fn jump_warnings(seconds: [Int]) -> List<Text> {
-  report_of(seconds.map(second => reading_at(1s * second, 0, 2000)))
+  findings_of(seconds.map(second => reading_at(1s * second, 0, 2000)))
     .filter(line => line.contains("clock"))
 }
 

@@ -7,6 +7,7 @@ import unix { FakeTerminal }
 import ./reading { Reading }
 import ./helpers/high_street { passes_after_a_puff, passes_with_puffs }
 import ./helpers/logs { csv_of, csv_row }
+import ./helpers/reports { Report }
 import ./helpers/samples { at }
 import ./helpers/van { Van, van_with_two_areas }
 
@@ -20,10 +21,9 @@ with Env = FakeEnv { vars: Map(), arguments: ["live", "van.csv", "--delay", "3s"
 
 fn write_log(text: Str) { Fs.files["van.csv"] = copy text.bytes }
 
-// Returns the lines that were printed after the screen was put back, with single spaces.
-fn printed() -> List<Text> {
-  (_, after) = Stdout.out.utf8_lossy().cut_text("\x1b[?1049l")
-  (after else "").lines().map(line => line.words().list().join(" "))
+// Returns what was printed after the screen was put back.
+fn printed() -> Report {
+  Report.read(Stdout.out.utf8_lossy().cut_text("\x1b[?1049l").1 else "")
 }
 
 fn one_pass() -> Van {
@@ -37,7 +37,7 @@ test "q puts the terminal back, and prints the areas" {
   write_log(van_with_two_areas().log)
   Stdin.after(1s, "q")
   expect main() == 0 and Terminal.mode is :normal
-  expect printed()[1..] == [
+  expect printed().lines[1..] == [
     "1 confirmed 2 0 +1.00 51.50031 -0.09999 38 m",
     "2 suspect 1 1 +1.00 51.50027 -0.09710 38 m",
   ]
@@ -59,7 +59,7 @@ test "it follows the logger, and carries on after the file has been away" {
     },
   )
   expect code == 0 and Stdout.out.contains("Stalled: can't read the log")
-  expect printed().size == 2 and printed()[1].starts_with("1 confirmed 2 0")
+  expect printed().lines.size == 2 and printed().lines[1].starts_with("1 confirmed 2 0")
 }
 
 test "a pass that's in the log twice confirms nothing" {
@@ -67,8 +67,8 @@ test "a pass that's in the log twice confirms nothing" {
   van = one_pass()
   write_log(van.log + van.log)
   Stdin.after(1s, "q")
-  expect main() == 0 and printed()[1].starts_with("1 suspect 1 0")
-  expect printed()[2] == "Skipped 92 rows. Line 184: its time isn't after the rows before it."
+  expect main() == 0 and printed().lines[1].starts_with("1 suspect 1 0")
+  expect printed().lines[2] == "Skipped 92 rows. Line 184: its time isn't after the rows before it."
 }
 
 test "a replay keeps its pace, pauses, and takes a last row with no line ending" {
@@ -82,7 +82,9 @@ test "a replay keeps its pace, pauses, and takes a last row with no line ending"
     ([(1s, "\x1b[C\x1b[C\x1b[C"), (4s, "q")], (3, "1 confirmed 2 0")),
   )
   for (wait, typed) in keys { Stdin.after(wait, typed) }
-  expect main() == 0 and printed().size - 1 == outcome.0 and printed()[1].starts_with(outcome.1)
+  expect main() == 0
+    and printed().lines.size - 1 == outcome.0
+    and printed().lines[1].starts_with(outcome.1)
 }
 
 test "the demo confirms a leak, unless its van is stopped at the start" {
@@ -92,7 +94,7 @@ test "the demo confirms a leak, unless its van is stopped at the start" {
   Stdin.after(50ms, "{stop}t-----" + "\x1b[C".repeat(4))
   Stdin.after(4s, "q")
   expect main() == 0 and Stdout.out.contains("✕")
-  expect printed().any(line => line.contains("confirmed")) == stop.is_empty()
+  expect printed().lines.any(line => line.contains("confirmed")) == stop.is_empty()
 }
 
 test "a log or a map that can't be used is refused at the start" {
@@ -140,7 +142,7 @@ test "gas that's met just after a gap isn't passed over in silence" {
   write_log(van.log)
   Stdin.after(1s, "q")
   expect main() == 0
-    and printed() == [
+    and printed().lines == [
       "No peaks were found.",
       "Couldn't place 1 reading with gas. The most was 30.00 ppm, at 00:01:00Z.",
     ]
@@ -151,8 +153,8 @@ test "a replay of a file with no line feeds isn't a survey with no peaks" {
   write_log(one_pass().log.replace("\n", "\r"))
   Env.arguments = ["replay", "van.csv", "--delay", "3s"]
   Stdin.after(1s, "q")
-  expect main() == 0 and printed()[0] == "No readings were used."
-  expect printed()[1].starts_with("Stalled: the log has no time column.")
+  expect main() == 0 and printed().lines[0] == "No readings were used."
+  expect printed().lines[1].starts_with("Stalled: the log has no time column.")
 }
 
 test "no file without a reading is reported as free of peaks" (has_header: Bool, rest: List<u8>) {
@@ -160,7 +162,7 @@ test "no file without a reading is reported as free of peaks" (has_header: Bool,
   Fs.files["van.csv"] = concat([if has_header { Van.new().log } else { "" }, rest])
   Env.arguments = [each("live", "replay"), "van.csv", "--delay", "3s"]
   Stdin.after(1s, "q")
-  expect main() == 1 or printed()[0] == "No readings were used."
+  expect main() == 1 or printed().lines[0] == "No readings were used."
 }
 
 // Returns the log of a confirmed leak, with so much padding that it takes some ticks to read.
@@ -172,7 +174,7 @@ test "the report says so if a live log hadn't been caught up on" {
   run_as_written()
   write_log(long_log())
   Stdin.after(150ms, "q")
-  expect main() == 0 and printed().last() == "Still catching up on the log."
+  expect main() == 0 and printed().lines.last() == "Still catching up on the log."
 }
 
 test "whenever the crew quits a live log, the report is whole or says that it isn't" {
@@ -180,9 +182,9 @@ test "whenever the crew quits a live log, the report is whole or says that it is
   write_log(long_log())
   Stdin.after(50ms + 100ms * each(0..8), "q")
   expect main() == 0
-  is_whole = printed().last() == "2 suspect 1 1 +1.00 51.50027 -0.09710 38 m"
+  is_whole = printed().lines.last() == "2 suspect 1 1 +1.00 51.50027 -0.09710 38 m"
   expect is_whole
-    or printed().last() is some("Still catching up on the log." | "No readings were used.")
+    or printed().lines.last() is some("Still catching up on the log." | "No readings were used.")
 }
 
 // Returns the kind of each feature in out.json.
@@ -206,7 +208,7 @@ test "--out saves the results of a log, however it's ended, and the report is as
   }
 
   expect kinds_saved() == ["area"] and Fs.files.size == 2
-  expect printed().size == 2 and printed()[1].starts_with("1 suspect 1 0")
+  expect printed().lines.size == 2 and printed().lines[1].starts_with("1 suspect 1 0")
 }
 
 test "the demo has sides, and saves them" {
@@ -214,8 +216,8 @@ test "the demo has sides, and saves them" {
   Env.arguments = ["demo", "--out", "out.json"]
   Stdin.after(10s, "q")
   expect main() == 0 and kinds_saved().has("side")
-  expect printed().has("street clear gas open")
-    and printed().last()?.ends_with("% of 9860 m.") == true
+  expect printed().lines.has("street clear gas open")
+    and printed().lines.last()?.ends_with("% of 9860 m.") == true
 }
 
 test "an --out that exists or can't be created is refused before the screen is taken" {
@@ -245,7 +247,7 @@ test "if the file can't be written in the end, there's a report, no part of a fi
     },
   )
   expect code == 1 and Signals.exit_signal is none and Fs.files == before
-  expect printed()[1].starts_with("1 suspect 1 0") and Log.lines[0].contains("can't write")
+  expect printed().lines[1].starts_with("1 suspect 1 0") and Log.lines[0].contains("can't write")
 }
 
 const down = "\x1b[B"
@@ -272,14 +274,14 @@ test "a marked area's passes are still counted, and can make it a vehicle withou
   run_as_written()
   is_kept = each(true, false)
   mark_in_live_log([csv_of(passes_after_a_puff(3))], if is_kept { "" } else { "v" })
-  expect printed()[1].starts_with("1 vehicle 1 2") and has_saved_a_mark() == is_kept
-  expect printed()[2..].join("\n") == if is_kept { "Marked by the crew: area 1." } else { "" }
+  expect printed().lines[1].starts_with("1 vehicle 1 2") and has_saved_a_mark() == is_kept
+  expect printed().lines[2..].join("\n") == if is_kept { "Marked by the crew: area 1." } else { "" }
 }
 
 test "a mark outlasts a log that's emptied and written again" {
   run_as_written()
   mark_in_live_log(["", csv_of(passes_after_a_puff(1))])
-  expect printed() is [_, area, "Marked by the crew: area 1.", skipped]
+  expect printed().lines is [_, area, "Marked by the crew: area 1.", skipped]
     and area.starts_with("1 vehicle 1 0")
     and skipped.starts_with("Skipped 321 rows.")
   expect has_saved_a_mark()
@@ -291,7 +293,9 @@ test "a mark lapses at a second pass's peak, even one that the survey ends in" {
 
   // Row 480 is the second puff.
   mark_in_live_log([csv_of(log.first_items(each(481, log.size)))])
-  expect printed() is [_, area] and area.starts_with("1 confirmed 2 0") and not has_saved_a_mark()
+  expect printed().lines is [_, area]
+    and area.starts_with("1 confirmed 2 0")
+    and not has_saved_a_mark()
 }
 
 test "v works in a replay and in the demo, paused or not" {
@@ -303,8 +307,8 @@ test "v works in a replay and in the demo, paused or not" {
   Stdin.after(26s, down + "v")
   Stdin.after(27s, "q")
   expect main() == 0 and Stdout.out.contains("paused") == is_paused
-  expect printed().has("Marked by the crew: area 1.")
-  expect printed().any(line => line.starts_with("1 vehicle 1 0"))
+  expect printed().lines.has("Marked by the crew: area 1.")
+  expect printed().lines.any(line => line.starts_with("1 vehicle 1 0"))
 }
 
 // Returns three passes in a wind of 2 m/s, each with a puff. The last two are in a second log with
@@ -319,13 +323,13 @@ fn joined_logs(joint: Str) -> Text {
   "{csv_of(log[..320]).trim_end()}{joint}\n{swapped.join("")}"
 }
 
-// Returns the report of a whole log, without its heading.
-fn report_of_log(command: Str, text: Str) -> List<Text> {
+// Runs a command on a whole log.
+fn findings_of_file(command: Str, text: Str) -> List<Text> {
   write_log(text)
   Env.arguments = [command, "van.csv", "--delay", "0s"]
   Stdin.after(100s, "q")
   expect main() == 0
-  printed().filter(line => not line.starts_with("area"))
+  printed().findings()
 }
 
 test "rows after a header that lacks a column are skipped, and its line is named" {
@@ -335,7 +339,7 @@ test "rows after a header that lacks a column are skipped, and its line is named
     ("\ntime,latitude,longitude,wind_from,ch4,wind_speed", 322),
   )
   warning = "Can't read the header at line {line}. Mend the log there, and start again."
-  report = report_of_log(each("live", "replay"), joined_logs(joint))
+  report = findings_of_file(each("live", "replay"), joined_logs(joint))
   expect report[0].starts_with("1 suspect 1 0") and report[1].starts_with("Skipped 641 rows.")
   expect report[2..] == [warning]
 }
@@ -343,7 +347,7 @@ test "rows after a header that lacks a column are skipped, and its line is named
 test "a sound second header costs only its own line" {
   run_as_written()
   text = joined_logs("\ntime,latitude,longitude,wind_from,methane,wind_speed")
-  expect report_of_log(each("live", "replay"), text) is [area, skipped]
+  expect findings_of_file(each("live", "replay"), text) is [area, skipped]
     and area.starts_with("1 confirmed 3 0")
     and skipped.starts_with("Skipped 1 row. Line 322:")
 }
@@ -354,7 +358,7 @@ test "so does a torn row that the header in use follows" {
 
   // That cuts it in its time, after its first comma and in its latitude.
   torn = csv_row(log[100]).first_bytes(each(10, 25, 27))
-  expect report_of_log("live", csv_of(log[..100]) + torn + csv_of(log[101..])) is [area, skipped]
+  expect findings_of_file("live", csv_of(log[..100]) + torn + csv_of(log[101..])) is [area, skipped]
     and area.starts_with("1 confirmed 3 0")
     and skipped.starts_with("Skipped 1 row. Line 102:")
 }
@@ -364,7 +368,7 @@ test "rows count again after a sound header, and only the first unreadable one i
   log = passes_with_puffs(3)
   text = [log[..320], log[320..480], log[480..640], log[640..]].map(part => csv_of(part))
   misnamed = text[1..3].map(part => part.replace("methane", "ch4"))
-  expect report_of_log("live", text[0] + misnamed.join("") + text[3]) is [area, skipped, warning]
+  expect findings_of_file("live", text[0] + misnamed.join("") + text[3]) is [area, skipped, warning]
     and area.starts_with("1 confirmed 2 0")
     and skipped.starts_with("Skipped 323 rows.")
     and warning.starts_with("Can't read the header at line 322.")

@@ -4,10 +4,10 @@ import ./app { App }
 import ./area { Area, Status }
 import ./geojson { feature_collection }
 import ./logfile { Row }
-import ./report { summary }
 import ./helpers/high_street { two_streets }
 import ./helpers/logs { passes }
 import ./helpers/replays { surveyed }
+import ./helpers/reports { Report }
 
 type Pass = Int where 1 <= it <= 4
 
@@ -33,28 +33,22 @@ fn is_marked(measured: Area, called: Set<Int>) -> Bool {
   called.has(measured.number) and measured.peak_passes() == 1
 }
 
-// Returns the report's row for an area, without its status.
-fn measures(app: App, number: Int) -> List<Text> {
-  row = summary(app).lines().first_where(line => line.starts_with("{number} ")) else return []
-  row.words().map(word => "{word}")[2..]
-}
-
 fn check_outputs(app: App, unmarked: App, called: Set<Int>) {
   areas = unmarked.survey.evidence.areas
   marked = areas.filter(area => is_marked(area, called)).map(area => area.number)
-  lines = summary(app).lines().map(line => line.words().list().join(" "))
+  report = Report.of(app)
   features =
     json.parse(feature_collection(app)).at("features").list(each => each.at("properties").json())
   for area in areas {
     status = if marked.has(area.number) { Status.vehicle } else { area.status() }
-    expect lines.any(line => line.starts_with("{area.number} {status.name} "))
-    expect measures(app, area.number) == measures(unmarked, area.number)
+    row = report.area_row(area.number)
+    expect row[1] == status.name and row[2..] == Report.of(unmarked).area_row(area.number)[2..]
     expect features.first_where(each => each.contains("\"area\":{area.number},")) is some(saved)
       and saved.contains("\"status\":\"{status.name}\"")
       and saved.contains("marked") == marked.has(area.number)
   }
 
-  named = lines.filter(line => line.starts_with("Marked by the crew")).flat_map(line => {
+  named = report.lines.filter(line => line.starts_with("Marked by the crew")).flat_map(line => {
     line.words().filter_map(word => word.trim_chars(ascii_set(",.")).to_int())
   })
 

@@ -2,7 +2,8 @@ import ./reading { Methane, Reading }
 import ./survey { Survey }
 import ./helpers/high_street { passes_after_a_puff }
 import ./helpers/logs { east_to, parked_log, passes, reading_at }
-import ./helpers/replays { app_after, report_of }
+import ./helpers/replays { app_after }
+import ./helpers/reports { findings_of }
 import ./helpers/samples { at }
 import ./helpers/van { Van }
 
@@ -50,7 +51,7 @@ test "long plumes that are taken for the background are reported, each within it
     else => 2000
   })
 
-  lines = report_of(log)
+  lines = findings_of(log)
   expect lines.size == 3 and lines[0] == "No peaks were found."
   expect log[100..161].any(row => lines[1] == high_line(10_000, row))
   expect log[300..361].any(row => lines[2] == high_line(6000, row))
@@ -61,7 +62,7 @@ test "gas that a survey starts in is reported, whether the van stays or drives o
     (parked_log(600, 40_000), "40.00"),
     (east_to(3000, east => if east <= 200 { 10_000 } else { 2000 }), "10.00"),
   )
-  expect report_of(log) == [
+  expect findings_of(log) == [
     "No peaks were found.",
     "High background: {level} ppm at 00:00:00Z, 51.50000, -0.10000. It may be a leak.",
   ]
@@ -74,7 +75,7 @@ test "a district is high from 3 ppm, and its leaks are still found" {
 
   areas: List<Text> = ["1 confirmed 2 0 +2.00", "2 confirmed 2 0 +2.00"]
   high = "High background: {ppm(air)} ppm at 00:00:00Z, 51.50000, -0.10000. It may be a leak."
-  expect report_of(log) == if air == 2990 { areas } else { areas + [high] }
+  expect findings_of(log) == if air == 2990 { areas } else { areas + [high] }
 }
 
 // These are on either side of each threshold.
@@ -124,7 +125,7 @@ test "no survey that used a reading of 3.3 ppm reads as an all-clear" (
   after: Legs,
 ) {
   log = log_of(before + [Leg { ..leg, level: each(Level.gas, Level.rich) }] + after)
-  expect report_of(log, each(0s, 3s, 10m)).any(line => {
+  expect findings_of(log, each(0s, 3s, 10m)).any(line => {
     line[0].is_digit() or line.starts_with("High background") or line.starts_with("Couldn't place")
   })
 }
@@ -141,12 +142,12 @@ test "a high stretch ends only under 2.8 ppm, and is placed where its highest ai
   delay = each(0, 3)
   last = high_line(3050, log[230 - delay])
   expected: List<Text> = if dip == 2799 { [high_line(3000, log[0]), last] } else { [last] }
-  expect report_of(log, 1s * delay)[1..] == expected
+  expect findings_of(log, 1s * delay)[1..] == expected
 }
 
 test "with no background, every unplaced reading of 3.3 ppm is gas" {
-  expect report_of(parked_log(5, 3299), 10m) == ["No peaks were found."]
-  expect report_of(parked_log(5, 3300), 10m) == [
+  expect findings_of(parked_log(5, 3299), 10m) == ["No peaks were found."]
+  expect findings_of(parked_log(5, 3300), 10m) == [
     "No peaks were found.",
     "Couldn't place 5 readings with gas. The most was 3.30 ppm, at 00:00:00Z.",
   ]
@@ -158,11 +159,11 @@ test "a survey that starts afresh far away keeps the gas that it had met" {
   unplaced = "Couldn't place 2 readings with gas. The most was 40.00 ppm"
 
   log = log_of([Leg { ..parked, level: :rich }, far_away])
-  expect report_of(log)[1..] == [high_line(40_000, log[0])]
-  expect report_of(log, 3s)[1..] == ["{unplaced}, at 00:00:00Z."]
+  expect findings_of(log)[1..] == [high_line(40_000, log[0])]
+  expect findings_of(log, 3s)[1..] == ["{unplaced}, at 00:00:00Z."]
 
   in_doubt = log_of([parked, Leg { ..parked, join: :throw, level: :rich }, far_away])
-  expect report_of(in_doubt)[1..] == ["{unplaced}, at 00:00:02Z."]
+  expect findings_of(in_doubt)[1..] == ["{unplaced}, at 00:00:02Z."]
 }
 
 test "the marked areas are named straight after the table, in order of number" {
@@ -187,10 +188,10 @@ test "the marked areas are named straight after the table, in order of number" {
 
 // README.md gives these two as limits.
 test "an analyzer that's stuck reads as clean air, and rows over 5 s apart are all skipped" {
-  expect report_of(passes_after_a_puff(3)) == ["1 vehicle 1 2 +1.50"]
+  expect findings_of(passes_after_a_puff(3)) == ["1 vehicle 1 2 +1.50"]
 
-  expect report_of(east_to(1320, _ => 2000, interval: 5s)) == ["No peaks were found."]
-  expect report_of(east_to(1320, _ => 2000, interval: 5001ms)) == [
+  expect findings_of(east_to(1320, _ => 2000, interval: 5s)) == ["No peaks were found."]
+  expect findings_of(east_to(1320, _ => 2000, interval: 5001ms)) == [
     "No readings were used.",
     "Skipped 132 rows. Line 133: its time or place is far from the rows around it.",
   ]

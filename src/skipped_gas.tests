@@ -3,12 +3,11 @@ import ./geometry { Place }
 import ./reading { Methane, Reading }
 import ./helpers/high_street { two_streets }
 import ./helpers/logs { csv_row, later, passes }
-import ./helpers/replays { final_report, surveyed_csv }
+import ./helpers/replays { surveyed_csv }
+import ./helpers/reports { Report }
 
-// Returns the report's lines before those about the streets.
-fn report_of(rows: [Text]) -> List<Text> {
-  lines = final_report(surveyed_csv(rows, map: two_streets()))
-  copy lines[..lines.find_where(line => line.starts_with("street")) else lines.size]
+fn findings_of_csv(rows: [Text]) -> List<Text> {
+  Report.of(surveyed_csv(rows, map: two_streets())).findings()
 }
 
 // Those that `are_counted` have a valid time, and no valid wind or position.
@@ -55,12 +54,13 @@ fn three_passes(readings: [Methane], damage: Damage) -> List<Text> {
 test "a leak isn't written off because its rows have no wind or no position" {
   (damage, reason) = each((Damage.no_wind, "wind"), (Damage.no_fix, "position"))
   skipped = "Skipped 2 rows. Line 1002: it has no valid {reason}."
-  expect report_of(three_passes([50_000, 40_000, 30_000], damage)) == [
+  expect findings_of_csv(three_passes([50_000, 40_000, 30_000], damage)) == [
     "1 suspect 1 0 +48.00",
     skipped,
     "Couldn't place 2 readings with gas. The most was 40.00 ppm, at 09:35:00Z.",
   ]
-  expect report_of(three_passes([50_000, 2000, 2000], damage)) == ["1 vehicle 1 2 +48.00", skipped]
+  expect findings_of_csv(three_passes([50_000, 2000, 2000], damage))
+    == ["1 vehicle 1 2 +48.00", skipped]
 }
 
 test "gas in a skipped row makes no peak, and is counted once however often the log repeats" {
@@ -68,12 +68,12 @@ test "gas in a skipped row makes no peak, and is counted once however often the 
   var rows = log.map(row => csv_row(row))
   rows[160] = damaged(log[160], :no_wind)
   unplaced = "Couldn't place 1 reading with gas. The most was 50.00 ppm, at 09:31:20Z."
-  expect report_of(rows)
+  expect findings_of_csv(rows)
     == ["No peaks were found.", "Skipped 1 row. Line 162: it has no valid wind.", unplaced]
-  expect report_of(rows + rows).last() == unplaced
+  expect findings_of_csv(rows + rows).last() == unplaced
 
   // No row is used between the two.
-  expect report_of(rows[..161] + rows[..161]).last() == unplaced
+  expect findings_of_csv(rows[..161] + rows[..161]).last() == unplaced
 }
 
 table Pace | step: Int {

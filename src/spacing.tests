@@ -2,7 +2,8 @@
 import ./geometry { Point }
 import ./reading { Methane, Reading }
 import ./helpers/logs { passes, reading_at }
-import ./helpers/replays { app_after, report_of }
+import ./helpers/replays { app_after }
+import ./helpers/reports { findings_of }
 import ./helpers/samples { at, origin, wind_from }
 
 const spoiled: List<Text> = [
@@ -28,17 +29,17 @@ fn three_passes(step: Int, interval: Duration, absent: Int? = none) -> List<Read
 
 test "a puff is put down to a vehicle only by rows that are within 15 m" {
   (step, interval, expected) = each((22, 2s, spoiled), (16, 1s, spoiled), (14, 1s, written_off))
-  expect report_of(three_passes(step, interval)) == expected
+  expect findings_of(three_passes(step, interval)) == expected
 }
 
 test "peaks count however far apart the rows are" {
   log = passes(2, (_, east) => air_with_puff(east, 22), 22, 2s, ends)
-  expect report_of(log) == ["1 confirmed 2 0 +1.50"]
+  expect findings_of(log) == ["1 confirmed 2 0 +1.50"]
 }
 
 test "an absent row spoils a pass only where it's downwind of the area" {
   (absent, expected) = each((660, spoiled), (990, written_off))
-  expect report_of(three_passes(11, 1s, absent)) == expected
+  expect findings_of(three_passes(11, 1s, absent)) == expected
 }
 
 // The drawn street's meters are a hair short, so that rounding can't take 15 of them over 15 m.
@@ -119,5 +120,5 @@ test "a pass in clean air is spoiled just when a step of over 15 m has an end do
     ["1 suspect 1 1 +1.50"]
   }
 
-  expect report_of(log, 1s * delay) == expected
+  expect findings_of(log, 1s * delay) == expected
 }

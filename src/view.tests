@@ -14,6 +14,7 @@ import ./helpers/high_street {
 }
 import ./helpers/logs { east_to, parked_log, passes, reading_at }
 import ./helpers/replays { app_after, surveyed }
+import ./helpers/reports { Report }
 import ./helpers/samples { at, origin }
 import ./helpers/van { Van, van_with_two_areas }
 
@@ -287,11 +288,6 @@ test "a peak's dot hides no side" {
   expect find_on_map(screen_after(edit app, "c"), "•") is none
 }
 
-// Returns the report's lines, with single spaces.
-fn report_lines(app: App) -> List<Text> {
-  summary(app).lines().map(line => line.words().list().join(" "))
-}
-
 // Returns each area in the file, with its status and any `marked`.
 fn areas_saved(app: App) -> List<Text> {
   var areas = List<Text>()
@@ -318,7 +314,7 @@ test "v makes the chosen area a vehicle at once, on the screen, in the report an
       "[v1]",
     )
   )
-  expect report_lines(app)[1..5] == [
+  expect Report.of(app).lines[1..5] == [
     "1 vehicle 1 0 +1.50 51.50027 -0.09278 38 m High Street",
     "Marked by the crew: area 1.",
     "street clear gas open",
@@ -335,7 +331,7 @@ test "a second v leaves no trace, and one with no area chosen or in the help doe
   expect screen_after(edit app, keys) == screen
     and screen.contains("Area 1: drive High Street again.")
   expect summary(app) == report and feature_collection(app) == file
-  expect report_lines(app).has("High Street 965 30 995") and areas_saved(app) == ["1 suspect"]
+  expect Report.of(app).lines.has("High Street 965 30 995") and areas_saved(app) == ["1 suspect"]
 }
 
 fn app_with_two_puffs() -> App {
@@ -349,7 +345,7 @@ test "a marked area stays chosen, and the advice moves on to the next suspect" {
   expect screen.contains("[v2]") and screen.contains("Area 1: drive High Street again.")
 
   _ = screen_after(edit app, down + "v")
-  expect report_lines(app)[1..4] is [first, second, "Marked by the crew: areas 1, 2."]
+  expect Report.of(app).lines[1..4] is [first, second, "Marked by the crew: areas 1, 2."]
     and first.starts_with("1 vehicle")
     and second.starts_with("2 vehicle")
 }
@@ -358,7 +354,7 @@ test "a marked area is listed with the vehicles, under the suspects" {
   var app = app_with_two_puffs()
   rows = screen_after(edit app, down + "v").lines().map(row => "{row}")
   expect rows[2].contains("?2    suspect") and rows[3].contains("v1    vehicle")
-  expect report_lines(app)[1..4] is [first, second, "Marked by the crew: area 1."]
+  expect Report.of(app).lines[1..4] is [first, second, "Marked by the crew: area 1."]
     and first.starts_with("2 suspect")
     and second.starts_with("1 vehicle")
   expect areas_saved(app) == ["2 suspect", "1 vehicle true"]
@@ -400,7 +396,7 @@ fn app_after_a_marked_whiff(at_540: Methane, later: [Methane] = []) -> App {
 test "a mark on a whiff lapses at stronger gas, until v is pressed again" {
   var app = app_after_a_marked_whiff(50_000)
   screen = screen_after(edit app, "")
-  expect report_lines(app)[1].starts_with("1 suspect 1 0 +48.00")
+  expect Report.of(app).lines[1].starts_with("1 suspect 1 0 +48.00")
   expect screen.contains("Mark lapsed: stronger gas") and not screen.contains("Marked")
   expect screen.contains("Area 1: drive High Street again.")
   expect not summary(app).contains("Marked") and areas_saved(app) == ["1 suspect"]

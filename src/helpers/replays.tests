@@ -3,7 +3,7 @@ import system { FakeDisk }
 import ../app { App }
 import ../logfile { LogFile, Row }
 import ../reading { Reading, header }
-import ../report { ppm, summary }
+import ../report { ppm }
 import ../streets { StreetMap }
 import ../tube { Delay }
 import ./high_street { two_streets }
@@ -49,17 +49,5 @@ pub fn areas_over(app: App, east: Int, north: Int) -> List<Text> {
   areas = app.survey.evidence.areas
   areas.filter(area => area.footprint.likely.has(at(east, north).cell())).map(area => {
     "{area.status().name} {area.peak_passes()} {area.clean_passes()} +{ppm(area.strongest)}"
-  })
-}
-
-// Returns the report's lines, with no heading, and with each area only as far as its ppm.
-pub fn report_of(log: [Reading], delay: Delay = 0s) -> List<Text> {
-  final_report(app_after(log, delay))
-}
-
-pub fn final_report(take app: App) -> List<Text> {
-  app.finish()
-  summary(app).lines().filter(line => not line.starts_with("area")).map(line => {
-    if line[0].is_digit() { line.words().list().first_items(5).join(" ") } else { "{line}" }
   })
 }
