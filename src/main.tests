@@ -373,3 +373,20 @@ test "rows count again after a sound header, and only the first unreadable one i
     and skipped.starts_with("Skipped 323 rows.")
     and warning.starts_with("Can't read the header at line 322.")
 }
+
+const example_log: [u8] = embed "../examples/van.csv"
+const example_map: [u8] = embed "../examples/streets.geojson"
+
+test "the example has a leak, a suspect and a vehicle" {
+  run_as_written()
+  Fs.files["van.csv"] = copy example_log
+  Fs.files["streets.geojson"] = copy example_map
+  Env.arguments = ["replay", "van.csv", "--delay", "3s", "--streets", "streets.geojson"]
+  Stdin.after(1m, "q")
+  expect main() == 0
+  report = printed()
+  expect report.findings()
+    == ["2 confirmed 2 0 +2.02", "3 suspect 1 0 +0.81", "1 vehicle 1 2 +0.90"]
+  expect report.lines[1].ends_with("High Street") and report.lines[2].ends_with("Back Lane")
+  expect report.lines.last() == "Clear: 32% of 3160 m."
+}

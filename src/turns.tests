@@ -79,3 +79,19 @@ test "a plume whose peak goes elsewhere changes neither an area's passes nor whe
 
   expect with_plume == without
 }
+
+test "a pass that waited for a plume whose peak went elsewhere spoils the next, if the van is back" {
+  (edge, leak) = each((540, "suspect 1 1 +1.50"), (560, "vehicle 1 2 +1.50"))
+  app = surveyed(drive([(1300, 0), (-300, 0), (680, 0), (-300, 0)], (leg, east) => {
+    match (leg, east) {
+      (1, 500) => 3500
+      (2, _) if east >= edge => 2400
+      (3, 585..=680) => 2400
+      (3, 580) => 4000
+      else => 2000
+    }
+  }))
+
+  expect areas_over(app, 500, 30) == [leak]
+  expect areas_over(app, 580, 30) == ["suspect 1 0 +2.00"]
+}
