@@ -1,9 +1,10 @@
 // Pins the answers that README.md gives as limits, so that a change to one of them is noticed.
+import ./geojson { feature_collection }
 import ./reading { Methane, Reading }
 import ./streets { Street }
-import ./helpers/high_street { clean_passes, passes_after_a_puff, two_streets }
-import ./helpers/logs { drive, later, passes, reading_at }
-import ./helpers/replays { surveyed }
+import ./helpers/high_street { clean_passes, passes_after_a_puff, passes_with_puffs, two_streets }
+import ./helpers/logs { csv_row, drive, east_to, later, passes, reading_at }
+import ./helpers/replays { areas_over, surveyed, surveyed_csv }
 import ./helpers/reports { Report, findings_of }
 import ./helpers/samples { at, origin }
 
@@ -59,4 +60,50 @@ test "a street that's in the map twice is counted twice" {
   map.streets.push(Street.new("High Street", [at(995, 0), at(0, 0)]))
   expect Report.of(surveyed(clean_passes(1), map: map)).streets()
     == ["High Street 1990 0 1990", "Not reached: 1 street, 990 m.", "Clear: 40% of 4970 m."]
+}
+
+test "the file has no warning of gas that couldn't be placed" {
+  var rows = clean_passes(2).map(row => csv_row(row))
+  rows[480] = csv_row(Reading { ..reading_at(240s, 500, 50_000), wind_speed: 999.0 })
+  app = surveyed_csv(rows, map: two_streets())
+  expect app.survey.unplaced_gas?.highest == 50_000
+  expect feature_collection(app) == feature_collection(surveyed(clean_passes(2)))
+}
+
+test "a break in the log can join two days into one pass" {
+  log = passes_with_puffs(1)
+  expect findings_of(log[..181] + later(log[130..], 24h)) == ["1 suspect 1 0 +1.50"]
+}
+
+test "the plume that a survey starts in is lost if the log has a gap as the van pulls away" {
+  (has_gap, finding) = each((false, "1 suspect 1 0 +0.90"), (true, "No peaks were found."))
+  parked = List.filled_by(120, count => reading_at(500ms * count, 500, 2900))
+  away = drive([(500, 0), (1300, 0)], (_, east) => {
+    if east <= 510 { 2900 } else if has_gap and east < 570 { none } else { 2000 }
+  })
+
+  expect findings_of(parked + later(away, 1m)) == [finding]
+}
+
+test "a GPS that holds its last fix misplaces gas" {
+  var log = passes(1, (_, east) => if east == 650 { 50_000 } else { 2000 })
+  for edit row in log[80..200] { row.place = at(100, 0).on_globe(origin) }
+  expect areas_over(surveyed(log), 100, 30) == ["suspect 1 0 +48.00"]
+}
+
+test "a leak is missed just after the background falls" {
+  log = passes(1, (_, east) => if east < 300 { 2500 } else if east == 500 { 2600 } else { 2000 })
+  expect findings_of(log) == ["No peaks were found."]
+}
+
+test "parking in a plume overnight can lose its peak" {
+  evening = drive([(-300, 0), (500, 0)], (_, east) => if east >= 495 { 2500 } else { 2000 })
+  morning = drive([(500, 0), (1300, 0)], (_, _) => 2300)
+  expect findings_of(evening + later(morning, 14h)) == ["No peaks were found."]
+}
+
+test "parking while the air gets cleaner can make a peak" {
+  parked = List.filled_by(7200, second => reading_at(1s * second, 0, 2300 - second / 24))
+  expect findings_of(parked + later(east_to(1000, _ => 2000), 2h)) is [area]
+    and area.starts_with("1 suspect 1 0")
 }

@@ -6,7 +6,7 @@ import tasks
 import unix { FakeTerminal }
 import ./reading { Reading }
 import ./helpers/high_street { passes_after_a_puff, passes_with_puffs }
-import ./helpers/logs { csv_of, csv_row }
+import ./helpers/logs { csv_of, csv_row, passes }
 import ./helpers/reports { Report }
 import ./helpers/samples { at }
 import ./helpers/van { Van, van_with_two_areas }
@@ -389,4 +389,21 @@ test "the example has a leak, a suspect and a vehicle" {
     == ["2 confirmed 2 0 +2.02", "3 suspect 1 0 +0.81", "1 vehicle 1 2 +0.90"]
   expect report.lines[1].ends_with("High Street") and report.lines[2].ends_with("Back Lane")
   expect report.lines.last() == "Clear: 32% of 3160 m."
+}
+
+// README.md gives these two as limits.
+test "a replay that's quit early, or whose log is replaced, doesn't say so" {
+  run_as_written()
+  is_replaced = each(false, true)
+  write_log(csv_of(passes(5, (pass, east) => if pass == 5 and east == 500 { 3500 } else { 2000 })))
+  Env.arguments = ["replay", "van.csv", "--delay", "0s"]
+  Stdin.after(if is_replaced { 3m } else { 2s }, "q")
+  (code, _) = tasks.all(
+    () => main(),
+    () => {
+      _ = tasks.sleep(1s)
+      if is_replaced { write_log(csv_of([])) }
+    },
+  )
+  expect code == 0 and printed().lines == ["No peaks were found."]
 }
