@@ -81,11 +81,11 @@ pub fn App.add_reading(edit self, reading: Reading) {
     @lay_out_sides()
   }
 
-  @mark_sides()
+  @apply_findings()
   @silence = 0s
 }
 
-fn App.mark_sides(edit self) {
+fn App.apply_findings(edit self) {
   // The sides change no area.
   claim identical(@survey.evidence, old @survey.evidence)
 
@@ -135,7 +135,7 @@ fn App.add_settled(edit self, row: Row) {
 pub fn App.finish(edit self) {
   for settled in @sieve.finish() { @add_settled(settled) }
   @survey.finish()
-  @mark_sides()
+  @apply_findings()
 }
 
 fn App.skip(edit self, row: Row, fault: Fault) {
@@ -152,8 +152,8 @@ fn App.skip(edit self, row: Row, fault: Fault) {
   @skipped = Skipped { count: (@skipped?.count else 0) + 1, line: row.line, fault }
 }
 
-// This searches the streets, so it's done once for a batch of readings.
-pub fn App.update_advice(edit self) {
+// These search the streets, so this is done once for a batch of readings.
+pub fn App.update_advice_and_coverage(edit self) {
   van = @survey.van() else return
   @advice = advise(@survey.evidence.areas, @streets, van)
   @update_coverage()
@@ -200,7 +200,7 @@ pub fn App.toggle_mark(edit self) {
 
   number = @selected else return
   @survey.toggle_mark(number)
-  @update_advice()
+  @update_advice_and_coverage()
 }
 
 pub fn App.viewport(self, columns: Int, rows: Int) -> Viewport {

@@ -3,10 +3,10 @@ import extra/term_ui as ui
 import extra/tui { Frame, Style }
 import ./app { App }
 import ./area { Area }
-import ./palette { alarm, muted, status_color, status_mark }
-import ./report { pass_marks, place_of, ppm, spread }
+import ./palette { alarm, muted, status_color, status_glyph }
+import ./report { pass_glyphs, place_of, ppm, spread }
 
-const max_marks = 9
+const max_glyphs = 9
 
 pub fn show(app: App) {
   ui.panel("Areas", width: :fixed(31), height: :fill, () => {
@@ -32,8 +32,8 @@ fn draw_rows(edit frame: Frame, app: App) {
     area = app.area(number)
     status = area.status()
     style = Style { color: status_color(status), reverse: number == app.selected }
-    name = "{status_mark(status)}{number}".pad_end(5) + " " + status.name.pad_end(13)
-    frame.put(0, row, name + pass_marks(area).last_items(max_marks).join(""), style)
+    name = "{status_glyph(status)}{number}".pad_end(5) + " " + status.name.pad_end(13)
+    frame.put(0, row, name + pass_glyphs(area).last_items(max_glyphs).join(""), style)
   }
 
   if page.size < numbers.size {

@@ -8,7 +8,7 @@ fn survey_for(edit demo: Demo, duration: Duration) -> App {
   var app = App.new(street_map(), tube_delay)
   for count in 0..duration / step {
     app.survey.add(demo.next_reading(app.advised_route()?.spot, false))
-    if count % 10 == 0 { app.update_advice() }
+    if count % 10 == 0 { app.update_advice_and_coverage() }
   }
 
   app

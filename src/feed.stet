@@ -41,7 +41,7 @@ pub fn Feed.advance(edit self, edit app: App) {
     }
   }
 
-  if app.silence == 0s { app.update_advice() }
+  if app.silence == 0s { app.update_advice_and_coverage() }
 }
 
 fn play_demo(edit demo: Demo, edit app: App) {
@@ -93,5 +93,5 @@ fn LogFeed.reach_end(edit self, edit app: App) {
 
   playback.has_ended = true
   app.finish()
-  app.update_advice()
+  app.update_advice_and_coverage()
 }

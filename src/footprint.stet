@@ -8,7 +8,7 @@ pub type Footprint {
   // On how many passes each cell was inside a wedge.
   pub readonly votes: Map<Cell, Int>,
   // The cells with more than half as many votes as the best. That's where the wedges cross, but one
-  // stray wedge among several doesn't rule a cell out.
+  // odd wedge among several doesn't rule a cell out.
   pub readonly likely: List<Cell>,
   pub readonly bounds: Bounds,
   // The likely cell that's nearest to the middle of them all.

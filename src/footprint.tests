@@ -16,7 +16,7 @@ test "a second wedge narrows the likely ground to where they cross" {
   expect footprint.likely == columns(8, 10) and footprint.center == at(45, 0)
 }
 
-test "one stray wedge of three doesn't rule ground out" {
+test "one odd wedge of three doesn't rule ground out" {
   var footprint = Footprint.new(columns(0, 10))
   footprint.add(columns(4, 10))
   footprint.add(columns(10, 20))

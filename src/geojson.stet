@@ -7,7 +7,7 @@ import ./coverage { whole_meters }
 import ./geometry { Place, Point }
 import ./report { place_of, ppm, spread }
 import ./sides { State, each_span }
-import ./stretches { Mark }
+import ./stretches { BackgroundLevel }
 import ./verges { Micrometers, Verge }
 
 pub fn feature_collection(app: App) -> Text {
@@ -37,7 +37,7 @@ fn area_feature(app: App, area: Area) -> Text {
   feature("Point", position(place, 5), properties)
 }
 
-fn high_feature(top: Mark) -> Text {
+fn high_feature(top: BackgroundLevel) -> Text {
   properties = json.object()
     .text("kind", "high")
     .raw("ppm", ppm(top.level))

@@ -3,9 +3,9 @@ import extra/term_ui as ui
 import extra/tui { Run, Style }
 import ./app { App }
 import ./area { Outcome, Status }
-import ./palette { advised, muted, status_color, status_mark }
-import ./report { outcome_mark }
-import ./side_marks { Look, next_mark }
+import ./palette { advised, muted, status_color, status_glyph }
+import ./report { outcome_glyph }
+import ./side_glyphs { Look, next_glyph }
 
 const key_style = Style { bold: true }
 
@@ -63,11 +63,11 @@ fn explain_sides() {
   ui.separator()
   ui.label("c shows or hides the streets' sides, as last smelled downwind:")
   runs = Look.all.flat_map(look => [
-    Run { text: look.mark, style: look.style },
+    Run { text: look.glyph, style: look.style },
     Run { text: " {look.meaning}  " },
   ])
   ui.styled_text(
-    runs + [Run { text: next_mark, style: advised }, Run { text: " next" }],
+    runs + [Run { text: next_glyph, style: advised }, Run { text: " next" }],
     wraps: false,
   )
 }
@@ -75,13 +75,13 @@ fn explain_sides() {
 pub fn show_dialog(edit app: App) {
   ui.dialog("help", "Help (any key closes it)", width: :fixed(68), () => {
     for status in Status.all {
-      name = "{status_mark(status)} {status.name}".pad_end(16)
+      name = "{status_glyph(status)} {status.name}".pad_end(16)
       ui.label(name + status_meaning(status), style: Style { color: status_color(status) })
     }
 
     ui.separator()
     for outcome in Outcome.all {
-      ui.label("{outcome_mark(outcome)} {outcome_meaning(outcome)}")
+      ui.label("{outcome_glyph(outcome)} {outcome_meaning(outcome)}")
     }
 
     ui.separator()

@@ -82,7 +82,7 @@ test "marks change only statuses, are always named, and leave no trace once they
   }
 
   app.finish()
-  app.update_advice()
+  app.update_advice_and_coverage()
   unmarked = surveyed(log)
   check_outputs(app, unmarked, called)
 

@@ -30,8 +30,8 @@ pub type Motion {
   last: Sample,
   state: State = :slow,
   // Where the van last moved on to.
-  mark: Point,
-  // The mark, averaged with the fixes since, of which there are `fixes`.
+  anchor: Point,
+  // The anchor, averaged with the fixes since, of which there are `fixes`.
   spot: Point,
   fixes: Int = 1,
   // The latest fix at the spot that wasn't a stride to or from a throw. In a queue, it's well ahead
@@ -45,7 +45,7 @@ pub type Motion {
 
 pub fn Motion.new(first: Sample) -> Motion {
   start = first.position
-  Motion { gait: Gait.new(first), last: first, mark: start, spot: start, last_sure: start }
+  Motion { gait: Gait.new(first), last: first, anchor: start, spot: start, last_sure: start }
 }
 
 spec fn is_near(sample: Sample, spot: Point) -> Bool { sample.position.distance_to(spot) <= 40.0 }
@@ -103,7 +103,7 @@ pub fn Motion.drop_held(edit self) {
 pub fn Motion.finish(edit self) -> List<Sample> {
   @drop_throw()
   is_driven = @held.last() is some(last)
-    and last.sample.position.distance_to(@mark) >= min_last_move
+    and last.sample.position.distance_to(@anchor) >= min_last_move
     and @held.all(step => step.speed <= max_last_speed)
   if not is_driven {
     return replace(edit @held, []).map(step => standing(step.sample))
@@ -227,8 +227,8 @@ fn Motion.leave_spot(edit self, first_away: Int, edit settled: List<Sample>) {
   for step in later { @follow(step, edit settled) }
 }
 
-fn Motion.start_spot(edit self, mark: Point) {
-  (@mark, @spot, @fixes, @last_sure) = (mark, mark, 1, mark)
+fn Motion.start_spot(edit self, anchor: Point) {
+  (@anchor, @spot, @fixes, @last_sure) = (anchor, anchor, 1, anchor)
 }
 
 fn Motion.settle_as_driven(edit self, edit settled: List<Sample>) {
@@ -266,15 +266,15 @@ fn Motion.settle_as_standing(edit self, is_stopping: Bool, edit settled: List<Sa
 fn Motion.drag_spot(edit self, fix: Point) {
   @fixes += 1
   mean = @spot.part_way_to(fix, 1.0 / F64(@fixes))
-  drag = mean.distance_to(@mark)
-  @spot = if drag > max_drag { @mark.part_way_to(mean, max_drag / drag) } else { mean }
+  drag = mean.distance_to(@anchor)
+  @spot = if drag > max_drag { @anchor.part_way_to(mean, max_drag / drag) } else { mean }
 }
 
 // The first sample beyond the spot is a move, wherever the GPS's own strides fell, and stands for
 // all the ground since the last one.
 fn Motion.way_out(self, sample: Sample) -> Sample {
   if sample.progress.is_after_break { return sample }
-  strides = (sample.position.distance_to(@mark) / stride).round().to_int()
+  strides = (sample.position.distance_to(@anchor) / stride).round().to_int()
     else panic("every point of the map is on the earth")
 
   // A standing van's wander makes swerves, but a fix that's next to a sure one wasn't thrown.

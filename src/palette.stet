@@ -1,4 +1,4 @@
-// The colors that the map and the lists share. Every status has a mark too, for a screen without
+// The colors that the map and the lists share. Every status has a glyph too, for a screen without
 // color.
 import extra/tui { Color, Style }
 import ./area { Status }
@@ -14,7 +14,7 @@ pub table status_color(status: Status) -> Color {
   :vehicle      => :blue
 }
 
-pub table status_mark(status: Status) -> Str {
+pub table status_glyph(status: Status) -> Str {
   :confirmed    => "!"
   :intermittent => "~"
   :suspect      => "?"

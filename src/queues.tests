@@ -177,13 +177,13 @@ test "a survey that ends in a throw doesn't split the stop" {
   expect survey.evidence.peaks.size == 1
 }
 
-// Queues past leak A to 1,060 m and back. The GPS strays along the street at the end of each wait.
-fn turn_confirms(hop: Int, stray: Int) -> Bool {
+// Queues past leak A to 1,060 m and back. The GPS slips along the street at the end of each wait.
+fn turn_confirms(hop: Int, slip: Int) -> Bool {
   var route = Route {}
   for count in -(360 / hop)..=360 / hop {
     stop = 1060 - hop * count.abs()
     route.queue(stop, stop)
-    route.places.extend([F64(stop + stray), F64(stop)])
+    route.places.extend([F64(stop + slip), F64(stop)])
     route.wait(2)
   }
 
@@ -191,7 +191,7 @@ fn turn_confirms(hop: Int, stray: Int) -> Bool {
   route.follow([leak_a]).evidence.areas.any(area => area.status() == :confirmed)
 }
 
-test "turning round in a queue makes a second pass, though the GPS strays at each stop" {
+test "turning round in a queue makes a second pass, though the GPS slips at each stop" {
   expect turn_confirms(30, each(20, -20))
 }
 
@@ -210,7 +210,7 @@ type Reach = Int where 8 <= it <= 25
 type Gap = Int where 80 <= it <= 150
 type Offset = Int where 0 <= it <= 150
 type Period = Int where 9 <= it <= 60
-type Stray = Int where -20 <= it <= 20
+type Slip = Int where -20 <= it <= 20
 type ShortHop = Int where 10 <= it <= 50
 type Percent = Int where 0 <= it <= 100
 
@@ -346,8 +346,8 @@ test "in any traffic, turning round 250 m past a leak makes a second pass" (
   expect survey.evidence.areas is [area] and area.status() == :confirmed
 }
 
-test "no stray at a queue's stops holds a pass open" (hop: ShortHop, stray: Stray) {
-  expect turn_confirms(hop, stray)
+test "no slip at a queue's stops holds a pass open" (hop: ShortHop, slip: Slip) {
+  expect turn_confirms(hop, slip)
 }
 
 // Says whether a pass in clean air counts, unless it has a step of over 15 m downwind of the area.

@@ -24,7 +24,7 @@ pub table Fault | message: Str {
   bad_wind      | "it has no valid wind"
   bad_methane   | "the methane isn't from 1 to 1,000,000 ppm"
   out_of_order  | "its time isn't after the rows before it"
-  stray         | "its time or place is far from the rows around it"
+  wild          | "its time or place is far from the rows around it"
   bad_header    | "it's a header that can't be read"
   no_header     | "the header before it can't be read"
 }

@@ -5,7 +5,7 @@ import ./app { App, Skipped }
 import ./area { Area, Outcome }
 import ./coverage { Tally, by_street, whole_meters }
 import ./geometry { Place, cell_size }
-import ./stretches { Mark }
+import ./stretches { BackgroundLevel }
 import ./survey { UnplacedGas }
 import ./tube { max_spacing }
 
@@ -16,7 +16,7 @@ pub fn clock_time(moment: Moment) -> Text {
   "{now.hour.zero_pad(2)}:{now.minute.zero_pad(2)}:{now.second.zero_pad(2)}Z"
 }
 
-pub table outcome_mark(outcome: Outcome) -> Str {
+pub table outcome_glyph(outcome: Outcome) -> Str {
   :peak         => "●"
   :clean        => "○"
   :not_downwind => "·"
@@ -24,11 +24,11 @@ pub table outcome_mark(outcome: Outcome) -> Str {
   :sparse       => "?"
 }
 
-// Returns a mark for each pass, oldest first.
-pub fn pass_marks(area: Area) -> List<Text> {
-  var marks = area.outcomes().map(outcome => "{outcome_mark(outcome)}")
-  if area.has_peaked_on_this_pass() { marks.push(outcome_mark(:peak)) }
-  marks
+// Returns a glyph for each pass, oldest first.
+pub fn pass_glyphs(area: Area) -> List<Text> {
+  var glyphs = area.outcomes().map(outcome => "{outcome_glyph(outcome)}")
+  if area.has_peaked_on_this_pass() { glyphs.push(outcome_glyph(:peak)) }
+  glyphs
 }
 
 pub fn place_of(app: App, area: Area) -> Place {
@@ -60,7 +60,7 @@ fn spoiled_passes(count: Int) -> Text {
     + "Drive slower, or log more often."
 }
 
-pub fn high_stretch(top: Mark) -> Text {
+pub fn high_stretch(top: BackgroundLevel) -> Text {
   "High background: {ppm(top.level)} ppm at {clock_time(top.time)}, "
     + "{top.place.latitude.to_fixed(5)}, {top.place.longitude.to_fixed(5)}. It may be a leak."
 }

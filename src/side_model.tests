@@ -46,7 +46,7 @@ fn placed(log: [Reading], delay: Delay) -> List<Sample> {
   samples.flat_map(sample => motion.add(sample)) + motion.finish()
 }
 
-fn mark_all(edit sides: List<PlainSide>, samples: [Sample], app: App, marks: [Bool]) {
+fn judge_all(edit sides: List<PlainSide>, samples: [Sample], app: App, marks: [Bool]) {
   var background = Background.new(samples.first() else return), is_high = false
   for sample in samples {
     background.add(sample)
@@ -170,7 +170,7 @@ test "every side, the share and the next side are as in a plain model, and no ar
   }
 
   var sides = plain_sides(map.streets)
-  mark_all(edit sides, placed(log, delay), app, marks)
+  judge_all(edit sides, placed(log, delay), app, marks)
   coverage = app.coverage else panic("the map has sides")
   expect coverage.states == sides.map(side => side.state)
 

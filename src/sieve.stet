@@ -41,7 +41,7 @@ spec fn Sieve.rows_waiting(self) -> Int {
   if @waiting is none { 0 } else { 1 }
 }
 
-// Returns the rows that are now settled. Those that didn't pass are marked as damaged.
+// Returns the rows that are now settled. Those that didn't pass come out as damaged.
 pub fn Sieve.add(edit self, row: Row) -> List<Row> {
   // No row vanishes, and a damaged one comes out as it went in.
   claim result.size + @rows_waiting() == 1 + (old self).rows_waiting()
@@ -106,7 +106,7 @@ fn Sieve.note_late(edit self, time: Moment) {
 // Gives up on the row that's waiting, if there is one.
 pub fn Sieve.finish(edit self) -> List<Row> {
   lone = @waiting.take() else return []
-  [refused(lone.line, lone.reading, :stray)]
+  [refused(lone.line, lone.reading, :wild)]
 }
 
 fn refused(line: Int, reading: Reading, fault: Fault) -> Row {

@@ -5,9 +5,9 @@ import ./app { App }
 import ./area { Area }
 import ./camera { Viewport, dots_across }
 import ./geometry { Bounds, Point }
-import ./palette { advised, muted, status_color, status_mark }
+import ./palette { advised, muted, status_color, status_glyph }
 import ./peaks { Peak }
-import ./side_marks { looks_in, next_mark, nudge }
+import ./side_glyphs { looks_in, next_glyph, nudge }
 import ./sketch { Sketch }
 import ./streets { Street }
 import ./wind { reach }
@@ -36,14 +36,14 @@ pub fn draw(edit frame: Frame, app: App, viewport: Viewport) {
   // The most certain areas come last, to be on top.
   for number in app.ranking().reversed() { picture.shade(app.area(number)) }
   lines(app, viewport).paint(edit picture.frame)
-  for peak in app.survey.evidence.peaks { picture.mark(peak.wedge.apex, "•", wedge_style) }
-  if app.shows_sides { picture.mark_sides(app) }
+  for peak in app.survey.evidence.peaks { picture.put_at(peak.wedge.apex, "•", wedge_style) }
+  if app.shows_sides { picture.draw_sides(app) }
   picture.label_areas(app)
   if app.demo is some(demo) and demo.shows_leaks {
-    for leak in demo.leaks { picture.mark(leak, "✕", true_leak_style) }
+    for leak in demo.leaks { picture.put_at(leak, "✕", true_leak_style) }
   }
 
-  if app.survey.van() is some(van) { picture.mark(van.position, van_glyph(app), van_style) }
+  if app.survey.van() is some(van) { picture.put_at(van.position, van_glyph(app), van_style) }
 
   picture.add_scale()
   picture.name_streets(app)
@@ -117,32 +117,32 @@ fn shade_glyph(strength: Int) -> Str {
   if strength >= 3 { "█" } else if strength == 2 { "▓" } else if strength == 1 { "▒" } else { "░" }
 }
 
-fn Picture.mark_sides(edit self, app: App) {
+fn Picture.draw_sides(edit self, app: App) {
   coverage = app.coverage else return
   for index, shown in looks_in(@viewport, app.sides.verges.all, coverage.states) {
     look = shown else continue
-    @put(index % @viewport.columns, index / @viewport.columns, look.mark, look.style)
+    @put(index % @viewport.columns, index / @viewport.columns, look.glyph, look.style)
   }
 
   if coverage.next is some(next) {
     style = Style { ..advised, reverse: true }
-    @mark(next.point.plus(nudge(next.verge, @viewport)), next_mark, style)
+    @put_at(next.point.plus(nudge(next.verge, @viewport)), next_glyph, style)
   }
 }
 
 // Labels that overlapped would read as one wrong number, so an area with no room shows only its
-// mark. The selected area has the first choice, and then the most certain.
+// glyph. The selected area has the first choice, and then the most certain.
 fn Picture.label_areas(edit self, app: App) {
   var labeled = Set<(Int, Int)>()
   for number in app.ranking().sorted_by(each => each != app.selected) {
     area = app.area(number)
     if not @viewport.shows(area.footprint.center) { continue }
 
-    mark = status_mark(area.status())
-    label = if number == app.selected { "[{mark}{number}]" } else { "{mark}{number}" }
+    glyph = status_glyph(area.status())
+    label = if number == app.selected { "[{glyph}{number}]" } else { "{glyph}{number}" }
     style = Style { color: status_color(area.status()), bold: true, reverse: true }
     (middle, row) = @viewport.character(area.footprint.center)
-    for text in [label[..], mark] {
+    for text in [label[..], glyph] {
       column = middle - (text.size - 1) / 2
       spots = List.filled_by(text.size, offset => (column + offset, row))
       if spots.any(spot => labeled.has(spot)) { continue }
@@ -154,7 +154,7 @@ fn Picture.label_areas(edit self, app: App) {
   }
 }
 
-fn Picture.mark(edit self, point: Point, text: Str, style: Style) {
+fn Picture.put_at(edit self, point: Point, text: Str, style: Style) {
   if not @viewport.shows(point) { return }
   (column, row) = @viewport.character(point)
   @put(column - (display_width(text) - 1) / 2, row, text, style)

@@ -6,7 +6,7 @@ import ./geometry { Place, Point }
 import ./motion { Motion }
 import ./reading { Methane, Reading }
 import ./sides { Finding, finding_of }
-import ./stretches { Mark, Stretches, high_level }
+import ./stretches { BackgroundLevel, Stretches, high_level }
 import ./tube { Delay, Fix, Sample, Tube }
 
 // The chart keeps a bar for each of this many seconds, which is wider than any terminal.
@@ -157,7 +157,7 @@ fn Survey.note_background(edit self, sample: Sample) {
 
   level = @evidence.background?.level else panic("any sample starts a background")
   place = sample.position.on_globe(@origin else panic("a sample comes from a reading"))
-  @stretches.add(Mark { level, time: sample.time, place })
+  @stretches.add(BackgroundLevel { level, time: sample.time, place })
 }
 
 fn Survey.note_finding(edit self, sample: Sample) {

@@ -24,7 +24,7 @@ const down = "\x1b[B"
 fn app_for(van: Van) -> App {
   map = StreetMap { origin, streets: [Street.new("High Street", [at(-600, 0), at(600, 0)])] }
   var app = App { ..App.new(map, 0s), survey: van.survey }
-  app.update_advice()
+  app.update_advice_and_coverage()
   app
 }
 
@@ -389,7 +389,7 @@ fn app_after_a_marked_whiff(at_540: Methane, later: [Methane] = []) -> App {
   var app = app_after(log[..167], map: two_streets())
   expect screen_after(edit app, down + "v").contains("Marked by the crew")
   for reading in log[167..] { app.add_reading(reading) }
-  app.update_advice()
+  app.update_advice_and_coverage()
   app
 }
 

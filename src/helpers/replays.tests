@@ -39,7 +39,7 @@ pub fn surveyed_csv(rows: [Text], delay: Delay = 0s, map: StreetMap = StreetMap 
 
 fn finished(take app: App) -> App {
   app.finish()
-  app.update_advice()
+  app.update_advice_and_coverage()
   app
 }
 

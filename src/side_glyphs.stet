@@ -1,4 +1,4 @@
-// How the sides look on the map. Each look has a mark of its own, for a screen without color.
+// How the sides look on the map. Each look has a glyph of its own, for a screen without color.
 import extra/tui { Style }
 import ./camera { Viewport, dots_across, dots_down }
 import ./geometry { Point, points_along }
@@ -6,15 +6,15 @@ import ./palette { alarm }
 import ./sides { State, each_span }
 import ./verges { Verge, setback }
 
-pub table Look | mark: Str | style: Style                        | meaning: Str {
-  clear        | "+"       | Style { color: :green, bold: true } | "clear"
-  gas          | "#"       | alarm                               | "gas"
-  open         | "o"       | Style {}                            | "open, still to do"
-  mixed        | "%"       | Style { color: :yellow }            | "partly clear"
+pub table Look | glyph: Str | style: Style                        | meaning: Str {
+  clear        | "+"        | Style { color: :green, bold: true } | "clear"
+  gas          | "#"        | alarm                               | "gas"
+  open         | "o"        | Style {}                            | "open, still to do"
+  mixed        | "%"        | Style { color: :yellow }            | "partly clear"
 }
 
 // The van's arrow or an area's label may cover some of this.
-pub const next_mark = "(@)"
+pub const next_glyph = "(@)"
 
 // Returns a character's look once it has another side in it. Gas is never hidden, and a character
 // is clear only if all of its sides are.
