@@ -1,5 +1,5 @@
 // A place that gas may be coming from, and what each pass of the van has said about it.
-part strays
+part moving_peaks
 
 import ./background { Air }
 import ./footprint { Footprint }

@@ -183,8 +183,9 @@ test "no mark writes off an area that peaks on two passes, whichever came first"
   expect area.status() == status and not area.is_marked()
 }
 
-// The stray's own area may have lain to one side, so that its pass ended with the van still here.
-test "a stray from another area's pass is a second pass only if the van was clear between" {
+// The moving peak's own area may have lain to one side, so that its pass ended with the van still
+// here.
+test "a moving peak from another area's pass is a second pass only if the van was clear between" {
   (south, passes) = each((0, 1), (80, 1), (100, 2))
   var track = Track.new()
   for second, place in [at(-30, 0), at(0, -south), at(0, 0)] {
@@ -193,7 +194,7 @@ test "a stray from another area's pass is a second pass only if the van was clea
 
   var area = Area.new(1, Peak { ..peak_at(0), time: Moment.from_seconds(2) })
   period = Period { start: Moment.epoch(), end: Moment.from_seconds(1) }
-  area.take_in(Stray { peak: peak_at(-30), period, is_in_doubt: false }, track)
+  area.take_in(MovingPeak { peak: peak_at(-30), period, is_in_doubt: false }, track)
   expect area.peaks().size == 2 and area.peak_passes() == passes
 }
 
@@ -203,6 +204,6 @@ test "a stronger peak that moves to a marked area ends the mark, and an equal on
   area.toggle_mark()
   peak = Peak { ..peak_at(30), excess }
   period = Period { start: peak.time, end: none }
-  area.take_in(Stray { peak, period, is_in_doubt: false }, Track.new())
+  area.take_in(MovingPeak { peak, period, is_in_doubt: false }, Track.new())
   expect area.peak_passes() == 1 and area.crew_word == word
 }

@@ -14,9 +14,9 @@ pub type Evidence {
   // In the order that they were found. An area is never removed.
   pub readonly areas: List<Area> = [],
   track: Track = Track.new(),
-  // How many of the peaks narrowed their areas away from older ones, which then had to move. It's
+  // How often a new peak has made older ones move, by narrowing their area away from them. It's
   // for the claims, and isn't ProofOnly because the tests compare whole surveys.
-  narrowings: Int = 0,
+  peak_moves: Int = 0,
 }
 
 pub fn Evidence.new() -> Evidence { Evidence {} }
@@ -80,7 +80,7 @@ spec fn Evidence.holds_gas(self) -> Bool {
 pub spec fn Evidence.is_high(self) -> Bool { @background is some(known) and known.level >= 3000 }
 
 spec fn Evidence.has_moved_peaks(self, earlier: Evidence) -> Bool {
-  @narrowings != earlier.narrowings
+  @peak_moves != earlier.peak_moves
 }
 
 pub fn Evidence.add(edit self, sample: Sample) {
@@ -296,7 +296,7 @@ pub fn Evidence.finish(edit self) {
   } else {
     identical(@peaks, old @peaks)
       and identical(@areas, old @areas)
-      and @narrowings == old @narrowings
+      and @peak_moves == old @peak_moves
   }
 
   claim every index, before in old @areas { covers_no_more(@areas[index], before) }
@@ -311,19 +311,19 @@ pub fn Evidence.finish(edit self) {
 // A peak has gone to some area. That ends no pass, so it can't weaken an area, or count one pass
 // twice. Nor does it weaken any if older peaks have had to move.
 spec fn Evidence.has_credited(self, earlier: Evidence) -> Bool {
-  if @narrowings == earlier.narrowings {
+  if @peak_moves == earlier.peak_moves {
     @areas.any(area => area.has_peaked_on_this_pass())
       and earlier.areas.size <= @areas.size <= earlier.areas.size + 1
       and every index, before in earlier.areas { may_have_peaked(@areas[index], before) }
       and every index in earlier.areas.size..@areas.size { is_new(@areas[index]) }
   } else {
-    @narrowings > earlier.narrowings
+    @peak_moves > earlier.peak_moves
       and earlier.areas.any(area => area.has_peaked_before())
-      and may_have_swapped_peaks(@areas, earlier.areas)
+      and may_have_moved_peaks(@areas, earlier.areas)
   }
 }
 
-spec fn may_have_swapped_peaks(areas: [Area], earlier: [Area]) -> Bool {
+spec fn may_have_moved_peaks(areas: [Area], earlier: [Area]) -> Bool {
   areas.size >= earlier.size
     and every index, before in earlier {
       identical(areas[index], before) or areas[index].is_no_weaker_than(before)
@@ -356,9 +356,9 @@ fn Evidence.add_peak(edit self, peak: Peak) {
   @peaks.push(peak)
   if best_match(@areas, peak.wedge) is some(index) {
     @areas[index].add_peak(peak)
-    if @areas[index].has_strays() {
-      @narrowings += 1
-      move_strays(edit @areas, index, @track)
+    if @areas[index].has_peaks_to_move() {
+      @peak_moves += 1
+      move_peaks(edit @areas, index, @track)
     }
   } else {
     @areas.push(Area.new(@areas.size + 1, peak))
@@ -367,16 +367,16 @@ fn Evidence.add_peak(edit self, peak: Peak) {
 
 // Finds other areas for the peaks that one has narrowed away from. Those may narrow in their turn.
 // That has an end, since an area narrows only as its best cell gains a vote, and that never falls.
-fn move_strays(edit areas: List<Area>, narrowed: Int, track: Track) {
-  claim may_have_swapped_peaks(areas, old areas)
+fn move_peaks(edit areas: List<Area>, narrowed: Int, track: Track) {
+  claim may_have_moved_peaks(areas, old areas)
 
-  var strays = Deque.of(areas[narrowed].shed_strays())
-  while strays.pop_front() is some(stray) {
-    if best_match(areas, stray.peak.wedge) is some(index) {
-      areas[index].take_in(stray, track)
-      for next in areas[index].shed_strays() { strays.push_back(next) }
+  var leaving = Deque.of(areas[narrowed].give_up_peaks())
+  while leaving.pop_front() is some(moving) {
+    if best_match(areas, moving.peak.wedge) is some(index) {
+      areas[index].take_in(moving, track)
+      for next in areas[index].give_up_peaks() { leaving.push_back(next) }
     } else {
-      areas.push(Area.for_stray(areas.size + 1, stray, track))
+      areas.push(Area.for_moving_peak(areas.size + 1, moving, track))
     }
   }
 }

@@ -3,7 +3,7 @@ part of area
 
 // A peak that has left its area, and the pass that it was met on. It `is_in_doubt` if the pass
 // that's now under way can no longer be a clean one of its ground.
-pub data Stray { peak: Peak, period: Period, is_in_doubt: Bool }
+pub data MovingPeak { peak: Peak, period: Period, is_in_doubt: Bool }
 
 // The area has gained no clean pass or mark, and if a pass is under way, that won't be clean.
 pub spec fn Area.is_no_weaker_than(self, before: Area) -> Bool {
@@ -28,23 +28,23 @@ pub spec fn Area.is_unweakened(self) -> Bool {
 }
 
 // It takes a second pass to narrow an area.
-pub fn Area.has_strays(self) -> Bool {
+pub fn Area.has_peaks_to_move(self) -> Bool {
   @peak_passes() >= 2 and @peaks().any(peak => not @footprint.meets(peak.wedge))
 }
 
 // Gives up the peaks that have none of the likely ground in their wedges, with their ppm and any
 // pass that has no other peak. They had no vote in the likely ground, so that stays as it is.
-pub fn Area.shed_strays(edit self) -> List<Stray> {
+pub fn Area.give_up_peaks(edit self) -> List<MovingPeak> {
   claim identical(self, old self) or @is_no_weaker_than(old self)
 
-  var strays = List<Stray>()
-  if not @has_strays() { return strays }
+  var leaving = List<MovingPeak>()
+  if not @has_peaks_to_move() { return leaving }
 
   periods = @periods()
   for index, peaks in @peaks_by_pass() {
     for peak in peaks.filter(peak => not @footprint.meets(peak.wedge)) {
       is_in_doubt = @visit is some(visit) and visit.doubts(peak.wedge)
-      strays.push(Stray { peak, period: periods[index], is_in_doubt })
+      leaving.push(MovingPeak { peak, period: periods[index], is_in_doubt })
     }
   }
 
@@ -59,36 +59,36 @@ pub fn Area.shed_strays(edit self) -> List<Stray> {
   }
 
   @recount()
-  strays
+  leaving
 }
 
 fn Visit.doubts(self, wedge: Wedge) -> Bool {
   @has_missed_air or @is_sparse or @fouled.any(cell => wedge.covers(cell.center()))
 }
 
-pub fn Area.for_stray(number: Int, stray: Stray, track: Track) -> Area {
+pub fn Area.for_moving_peak(number: Int, moving: MovingPeak, track: Track) -> Area {
   // A peak takes no clean pass or mark with it.
   claim result.is_unweakened()
 
-  var area = Area { ..Area.new(number, stray.peak), visit: none }
-  area.keep(stray, area.insert_pass(stray.period, track), track.now)
+  var area = Area { ..Area.new(number, moving.peak), visit: none }
+  area.keep(moving, area.insert_pass(moving.period, track), track.now)
   area
 }
 
-// Counts a stray for the pass that it was met on, which this area may have counted already.
-pub fn Area.take_in(edit self, stray: Stray, track: Track) {
+// Counts a moving peak for the pass that it was met on, which this area may have counted already.
+pub fn Area.take_in(edit self, moving: MovingPeak, track: Track) {
   claim @is_no_weaker_than(old self)
 
-  index = @find_pass(stray, track) else @insert_pass(stray.period, track)
-  @footprint.add(new_votes(stray.peak, @peaks_by_pass()[index]))
-  @set_strongest(max(@strongest, stray.peak.excess))
-  @keep(stray, index, track.now)
+  index = @find_pass(moving, track) else @insert_pass(moving.period, track)
+  @footprint.add(new_votes(moving.peak, @peaks_by_pass()[index]))
+  @set_strongest(max(@strongest, moving.peak.excess))
+  @keep(moving, index, track.now)
   if @peak_passes() < 2 { @review_clean_passes() }
 }
 
-// Puts a stray with the peaks of the pass that's at this position.
-fn Area.keep(edit self, stray: Stray, index: Int, now: Moment) {
-  peak = stray.peak
+// Puts a moving peak with the peaks of the pass that's at this position.
+fn Area.keep(edit self, moving: MovingPeak, index: Int, now: Moment) {
+  peak = moving.peak
   if edit @finished.get(index) is some(pass) {
     (pass.start, pass.end) = (min(pass.start, peak.time), max(pass.end, peak.time))
     pass.outcome = :peak
@@ -99,8 +99,8 @@ fn Area.keep(edit self, stray: Stray, index: Int, now: Moment) {
     visit.peaks.push(peak)
   }
 
-  // A pass that's under way hasn't been watching the ground that the stray brings.
-  if @visit is none and stray.is_in_doubt { @visit = Visit { start: now } }
+  // A pass that's under way hasn't been watching the ground that the moving peak brings.
+  if @visit is none and moving.is_in_doubt { @visit = Visit { start: now } }
   if edit @visit is some(visit) { visit.has_missed_air = true }
 }
 
@@ -115,14 +115,14 @@ fn Area.review_clean_passes(edit self) {
   }
 }
 
-// Returns the position of the pass that a stray was met on. One pass of a long area can take in
-// several of a short one, so that's the nearest in time.
-fn Area.find_pass(self, stray: Stray, track: Track) -> Int? {
+// Returns the position of the pass that a moving peak was met on. One pass of a long area can take
+// in several of a short one, so that's the nearest in time.
+fn Area.find_pass(self, moving: MovingPeak, track: Track) -> Int? {
   periods = @periods()
   List
     .filled_by(periods.size, index => index)
-    .filter(index => not track.separates(@footprint, periods[index], stray.period))
-    .min_by(index => periods[index].time_to(stray.peak.time))
+    .filter(index => not track.separates(@footprint, periods[index], moving.period))
+    .min_by(index => periods[index].time_to(moving.peak.time))
 }
 
 // Adds a pass that's none of those that the area has, and returns its position. It's still under
