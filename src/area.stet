@@ -281,24 +281,30 @@ pub fn Area.observe(edit self, sample: Sample, air: Air) {
   }
 }
 
-// Ends the pass that's under way, if the van has driven clear of the area. If the area
-// `awaits_peak`, that's put off, or the peak would count as another pass.
-pub fn Area.end_pass_if_clear(edit self, sample: Sample, awaits_peak: Bool = false) {
+// Notes when the van has driven clear of the area, which is when the pass under way is to end.
+pub fn Area.note_leaving(edit self, sample: Sample) {
   claim if old @visit is some(open)
       and sample.progress is :moved_on
-      and (open.left_at is not none
-        or (not (old @footprint).is_within(80.0, sample.position)
-          and ((open.clear_since is some(since) and sample.time - since >= 20s)
-            or (not sample.is_shaky
-              and not (open.has_peak() and (old @footprint).is_within(130.0, sample.position)))))) {
-    if awaits_peak {
-      @has_left()
-        and identical(self, Area { ..old self, visit: Visit { ..open, left_at: @visit?.left_at } })
-    } else {
-      @finished.size == old @finished.size + 1
-        and (@visit is none
-          or identical(@visit, Visit { start: sample.time, has_missed_air: true }))
-    }
+      and open.left_at is none
+      and not (old @footprint).is_within(80.0, sample.position)
+      and ((open.clear_since is some(since) and sample.time - since >= 20s)
+        or (not sample.is_shaky
+          and not (open.has_peak() and (old @footprint).is_within(130.0, sample.position)))) {
+    identical(self, Area { ..old self, visit: Visit { ..open, left_at: sample.time } })
+  } else {
+    identical(self, old self)
+  }
+
+  edit visit = @visit else return
+  if sample.progress is not :moved_on { return }
+  if visit.left_at is none and visit.is_clear_of(@footprint, sample) { visit.left_at = sample.time }
+}
+
+// Ends the pass that's under way, if the van has left it.
+pub fn Area.end_pass_if_left(edit self, sample: Sample) {
+  claim if (old self).has_left() and sample.progress is :moved_on {
+    @finished.size == old @finished.size + 1
+      and (@visit is none or identical(@visit, Visit { start: sample.time, has_missed_air: true }))
   } else {
     identical(self, old self)
   }
@@ -317,9 +323,7 @@ pub fn Area.end_pass_if_clear(edit self, sample: Sample, awaits_peak: Bool = fal
 
   edit visit = @visit else return
   if sample.progress is not :moved_on { return }
-  if visit.left_at is none and visit.is_clear_of(@footprint, sample) { visit.left_at = sample.time }
   end = visit.left_at else return
-  if awaits_peak { return }
 
   outcome = visit.outcome(@footprint)
   @finished.push(Pass { start: visit.start, end, outcome, peaks: visit.peaks, swept: visit.swept })

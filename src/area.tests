@@ -11,6 +11,11 @@ fn peak_at(east: Int, bearing: Int = 0) -> Peak {
   }
 }
 
+fn Area.end_pass_if_clear(edit self, sample: Sample) {
+  @note_leaving(sample)
+  @end_pass_if_left(sample)
+}
+
 fn Area.sample(
   edit self,
   east: Int,

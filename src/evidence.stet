@@ -250,11 +250,18 @@ pub fn Evidence.add(edit self, sample: Sample) {
   @track.add(sample)
   observe_all(edit @areas, sample, background)
   if @detector.add(sample, background) is some(peak) { @add_peak(peak) }
-
-  awaiting = if @detector.wedge_so_far() is some(wedge) { best_match(@areas, wedge) } else { none }
-  for index, edit area in @areas { area.end_pass_if_clear(sample, index == awaiting) }
-
+  @end_passes(sample)
   @background = background
+}
+
+// Ends the passes that the van has left. If it's in a plume, the area that the peak would go to has
+// to wait, or that peak would count as another pass.
+fn Evidence.end_passes(edit self, sample: Sample) {
+  waiting = if @detector.wedge_so_far() is some(wedge) { best_match(@areas, wedge) } else { none }
+  for index, edit area in @areas {
+    area.note_leaving(sample)
+    if index != waiting { area.end_pass_if_left(sample) }
+  }
 }
 
 fn observe_all(edit areas: List<Area>, sample: Sample, background: Background) {

@@ -168,7 +168,8 @@ fn peak_at(east: Int) -> Peak {
 fn area_at(east: Int, peak_passes: Int) -> Area {
   var area = Area.new(1, peak_at(east))
   for _ in 1..peak_passes {
-    area.end_pass_if_clear(sample_at(100, 2000))
+    area.note_leaving(sample_at(100, 2000))
+    area.end_pass_if_left(sample_at(100, 2000))
     area.add_peak(peak_at(east))
   }
 
