@@ -1,29 +1,13 @@
 // A place that gas may be coming from, and what each pass of the van has said about it.
-part moving_peaks
+part pass, moving_peaks
 
 import ./background { Air }
 import ./footprint { Footprint }
 import ./geometry { Cell }
 import ./peaks { Peak }
-import ./track { Period, Track }
+import ./track { Track }
 import ./tube { Sample }
 import ./wind { Wedge, reach }
-
-// A pass lasts until the van is this many meters from all of the area. That's well out of a wedge's
-// reach, so one drive down a street is one pass, wherever it stops and however many peaks it meets.
-pub const clear_distance = 80.0
-
-// No throw of the GPS lasts this long, so a van that has stayed clear for it really is, however its
-// track has swerved at corners.
-const time_to_be_sure = 20s
-
-// A GPS can slide by tens of meters for some seconds without a swerve. So a pass that has peaked,
-// and could be counted twice, ends sooner only if the van is this many meters off.
-const sure_distance = 130.0
-
-// A pass is `unclear` if air from the area was raised but made no peak for it, or wasn't measured.
-// It's `sparse` if it would have been clean, had its samples been closer together.
-pub type Outcome = peak | clean | not_downwind | unclear | sparse
 
 // The screen lists areas in this order.
 pub type Status = confirmed | intermittent | suspect | vehicle
@@ -39,35 +23,6 @@ pub fn status_after(peak_passes: Int, clean_passes: Int) -> Status {
   if peak_passes == clean_passes { :suspect } else { :intermittent }
 }
 
-// A pass that's over: when the van came near the area, and when it had driven clear.
-pub data Pass {
-  start: Moment,
-  end: Moment,
-  outcome: Outcome,
-  peaks: List<Peak> = [],
-  swept: Set<Cell> = Set(),
-}
-
-// The pass that's under way.
-pub data Visit {
-  start: Moment,
-  peaks: List<Peak> = [],
-  has_missed_air: Bool = false,
-  // The cells that the van has been downwind of in air that wasn't clean.
-  fouled: Set<Cell> = Set(),
-  is_sparse: Bool = false,
-  // Since when the van has been clear of the area, with no break in its track.
-  clear_since: Moment? = none,
-  // When the pass would have ended, if it's waiting for a plume that may give it a peak.
-  left_at: Moment? = none,
-  // The cells that the van has been downwind of in clean air.
-  swept: Set<Cell> = Set(),
-}
-
-pub fn Visit.has_peak(self) -> Bool { not @peaks.is_empty() }
-
-fn Visit.is_unclear(self) -> Bool { @has_missed_air or not @fouled.is_empty() }
-
 // Whether the crew says that a vehicle made an area. Their word has `lapsed` if it has since had
 // stronger gas than they spoke of.
 pub type CrewWord = nothing | vehicle | lapsed
@@ -77,14 +32,14 @@ pub type Area {
   pub readonly footprint: Footprint,
   // The largest excess of any of its peaks, in ppb.
   pub readonly strongest: Int,
-  pub readonly finished: List<Pass> = [],
-  pub readonly visit: Visit?,
+  // Oldest first. Only the last can be under way.
+  pub readonly passes: List<Pass>,
   // `is_marked` says whether it stands.
   pub readonly crew_word: CrewWord = :nothing,
 }
 
 pub fn Area.new(number: Int, peak: Peak) -> Area {
-  claim result.finished.is_empty() and result.has_peaked_on_this_pass()
+  claim result.finished().is_empty() and result.has_peaked_on_this_pass()
   claim result.crew_word is :nothing
   claim every cell: Cell { not result.has_swept(cell) }
 
@@ -92,22 +47,30 @@ pub fn Area.new(number: Int, peak: Peak) -> Area {
     number,
     footprint: Footprint.new(peak.wedge.cells()),
     strongest: peak.excess,
-    visit: Visit { start: peak.time, peaks: [peak] },
+    passes: [Pass { start: peak.time, peaks: [peak] }],
   }
 }
 
-pub fn Area.has_peaked_on_this_pass(self) -> Bool { @visit is some(visit) and visit.has_peak() }
-
-pub fn Area.outcomes(self) -> List<Outcome> { @finished.map(pass => pass.outcome) }
-
-// A peak counts at once. Clean air counts only when its pass is over, since a peak may yet come.
-pub fn Area.peak_passes(self) -> Int {
-  @finished.count(pass => pass.outcome == :peak) + if @has_peaked_on_this_pass() { 1 } else { 0 }
+fn Area.under_way(self) -> edit Pass? {
+  if @passes.last() is some(last) and last.end is none { @passes[@passes.size - 1] } else { none }
 }
 
-pub fn Area.clean_passes(self) -> Int { @finished.count(pass => pass.outcome == :clean) }
+pub fn Area.finished(self) -> [Pass] {
+  if @under_way() is none { @passes[..] } else { @passes[..@passes.size - 1] }
+}
 
-pub fn Area.sparse_passes(self) -> Int { @finished.count(pass => pass.outcome == :sparse) }
+pub fn Area.has_peaked_on_this_pass(self) -> Bool { @under_way() is some(pass) and pass.has_peak() }
+
+// Returns what each finished pass came to.
+pub fn Area.outcomes(self) -> List<Outcome> { @finished().filter_map(pass => pass.outcome()) }
+
+pub fn Area.peak_passes(self) -> Int { @passes.count(pass => pass.has_peak()) }
+
+pub fn Area.clean_passes(self) -> Int { @passes.count(pass => pass.outcome() == :clean) }
+
+pub fn Area.sparse_passes(self) -> Int { @passes.count(pass => pass.outcome() == :sparse) }
+
+pub fn Area.peaks(self) -> List<Peak> { @passes.flat_map(pass => pass.peaks) }
 
 // A bus doesn't explain gas on two passes, so a second one overrules the crew.
 pub fn Area.is_overruled(self) -> Bool { @crew_word is not :nothing and @peak_passes() >= 2 }
@@ -149,7 +112,7 @@ pub fn Area.status(self) -> Status {
   claim (result is :confirmed) == (@peak_passes() >= 2 and @peak_passes() > @clean_passes())
 
   // No crew is sent to dig on the word of the pass that's under way.
-  claim if result is :confirmed { @finished.any(pass => pass.outcome == :peak) }
+  claim if result is :confirmed { @finished().any(pass => pass.has_peak()) }
 
   // Gas that was met twice is never written off. Other gas takes two checks, or the crew's word.
   claim (result is :vehicle)
@@ -164,21 +127,23 @@ pub fn Area.status(self) -> Status {
 
   // Nobody is told that a leak was a bus unless two passes say so, or they're told who said it.
   claim if result is :vehicle and not @is_marked() {
-    @finished.count(pass => pass.outcome == :clean) >= 2
+    @finished().count(pass => pass.outcome() == :clean) >= 2
   }
 
   if @is_marked() { :vehicle } else { status_after(@peak_passes(), @clean_passes()) }
 }
 
+pub spec fn Area.is_being_passed(self) -> Bool { @under_way() is not none }
+
 pub spec fn Area.has_swept(self, cell: Cell) -> Bool {
-  @visit is some(visit) and visit.swept.has(cell)
+  @under_way() is some(pass) and pass.swept.has(cell)
 }
 
-pub spec fn Area.is_unclear(self) -> Bool { @visit is some(visit) and visit.is_unclear() }
+pub spec fn Area.is_unclear(self) -> Bool { @under_way() is some(pass) and pass.is_unclear() }
 
-pub spec fn Area.has_left(self) -> Bool { @visit?.left_at is not none }
+pub spec fn Area.has_left(self) -> Bool { @under_way()?.left_at is not none }
 
-pub spec fn Area.is_sparse(self) -> Bool { @visit is some(visit) and visit.is_sparse }
+pub spec fn Area.is_sparse(self) -> Bool { @under_way() is some(pass) and pass.is_sparse }
 
 // The sample came after a leap that began or ended downwind of some of the area's likely ground.
 pub spec fn Area.is_leaped_by(self, sample: Sample) -> Bool {
@@ -189,27 +154,25 @@ pub spec fn Area.is_leaped_by(self, sample: Sample) -> Bool {
 }
 
 pub spec fn Area.clear_since(self) -> Moment? {
-  if @visit is some(visit) { visit.clear_since } else { none }
+  if @under_way() is some(pass) { pass.clear_since } else { none }
 }
 
-pub spec fn Area.has_peaked_before(self) -> Bool {
-  @finished.count(pass => pass.outcome == :peak) > 0
-}
+pub spec fn Area.has_peaked_before(self) -> Bool { @finished().count(pass => pass.has_peak()) > 0 }
 
 pub fn Area.add_peak(edit self, peak: Peak) {
   // However many peaks a pass has, it counts once.
-  claim identical(@finished, old @finished) and @has_peaked_on_this_pass()
+  claim identical(@finished(), (old self).finished()) and @has_peaked_on_this_pass()
   claim every cell: Cell { @has_swept(cell) == (old self).has_swept(cell) }
   claim @clear_since() == (old self).clear_since() and @keeps_word_of(old self)
 
-  var visit = @visit.take() else Visit { start: peak.time }
-  @footprint.add(new_votes(peak, visit.peaks))
-  visit.peaks.push(peak)
+  if @under_way() is none { @passes.push(Pass { start: peak.time }) }
+  edit pass = @passes[@passes.size - 1]
+  @footprint.add(new_votes(peak, pass.peaks))
+  pass.peaks.push(peak)
 
   // The plume was this area's own, so the pass has gone on through it.
-  visit.left_at = none
+  pass.left_at = none
   @set_strongest(max(@strongest, peak.excess))
-  @visit = visit
 }
 
 // A pass votes once for each cell, so this leaves out those that its other peaks have voted for.
@@ -219,7 +182,7 @@ fn new_votes(peak: Peak, others: [Peak]) -> List<Cell> {
 
 // Notes what a sample says about the area, if the van is passing it.
 pub fn Area.observe(edit self, sample: Sample, air: Air) {
-  claim identical(@finished, old @finished)
+  claim identical(@finished(), (old self).finished())
     and @has_peaked_on_this_pass() == (old self).has_peaked_on_this_pass()
 
   // Ground is swept only by clean air that the wind brought from it.
@@ -231,19 +194,20 @@ pub fn Area.observe(edit self, sample: Sample, air: Air) {
 
   // Air that was missed, or that came from the area and wasn't clean, spoils the pass for good.
   claim if (old self).is_unclear() { @is_unclear() }
-  claim if @visit is not none
+  claim if @under_way() is not none
       and (sample.progress is :resumed | :relocated or sample.is_after_hole) {
     @is_unclear()
   }
 
-  claim if @visit is not none
+  claim if @under_way() is not none
       and air is not :clean
       and @footprint.likely.any(cell => sample.wind.carries(cell.center(), sample.position)) {
     @is_unclear()
   }
 
   // So does a leap downwind of it.
-  claim @is_sparse() == ((old self).is_sparse() or (@visit is not none and @is_leaped_by(sample)))
+  claim @is_sparse()
+    == ((old self).is_sparse() or (@under_way() is not none and @is_leaped_by(sample)))
 
   // Time that's spent near the area, or in a break, doesn't count toward staying clear of it.
   claim if @clear_since() is some(since) {
@@ -255,56 +219,62 @@ pub fn Area.observe(edit self, sample: Sample, air: Air) {
   claim identical(@footprint, old @footprint)
 
   // A pass can't end at the sample that it begins with.
-  claim if old @visit is none and @visit is not none { @footprint.is_within(80.0, sample.position) }
-
-  is_near = @footprint.is_within(clear_distance, sample.position)
-  if is_near and @visit is none and @footprint.is_within(reach, sample.position) {
-    @visit = Visit { start: sample.time }
+  claim if (old self).under_way() is none and @under_way() is not none {
+    @footprint.is_within(80.0, sample.position)
   }
 
-  edit visit = @visit else return
+  is_near = @footprint.is_within(clear_distance, sample.position)
+  if is_near and @under_way() is none and @footprint.is_within(reach, sample.position) {
+    @passes.push(Pass { start: sample.time })
+  }
+
+  edit pass = @under_way() else return
 
   if sample.progress.is_after_break or is_near {
-    visit.clear_since = none
-  } else if visit.clear_since is none {
-    visit.clear_since = sample.time
+    pass.clear_since = none
+  } else if pass.clear_since is none {
+    pass.clear_since = sample.time
   }
 
   // The air that was missed may have held a peak.
-  if sample.progress.is_after_break or sample.is_after_hole { visit.has_missed_air = true }
+  if sample.progress.is_after_break or sample.is_after_hole { pass.is_spoiled = true }
 
   downwind_of = @footprint.upwind_of(sample.position, sample.wind)
-  if air is :clean { visit.swept.extend(downwind_of) } else { visit.fouled.extend(downwind_of) }
+  if air is :clean { pass.swept.extend(downwind_of) } else { pass.fouled.extend(downwind_of) }
 
   if sample.leap is some(leap) and @footprint.is_upwind_of_either_end(leap) {
-    visit.is_sparse = true
+    pass.is_sparse = true
   }
 }
 
 // Notes when the van has driven clear of the area, which is when the pass under way is to end.
 pub fn Area.note_leaving(edit self, sample: Sample) {
-  claim if old @visit is some(open)
+  claim if (old self).under_way() is some(open)
       and sample.progress is :moved_on
       and open.left_at is none
       and not (old @footprint).is_within(80.0, sample.position)
       and ((open.clear_since is some(since) and sample.time - since >= 20s)
         or (not sample.is_shaky
           and not (open.has_peak() and (old @footprint).is_within(130.0, sample.position)))) {
-    identical(self, Area { ..old self, visit: Visit { ..open, left_at: sample.time } })
+    identical(self, Area {
+      ..old self,
+      passes: (old self).finished() + [Pass { ..open, left_at: sample.time }],
+    })
   } else {
     identical(self, old self)
   }
 
-  edit visit = @visit else return
+  edit pass = @under_way() else return
   if sample.progress is not :moved_on { return }
-  if visit.left_at is none and visit.is_clear_of(@footprint, sample) { visit.left_at = sample.time }
+  if pass.left_at is none and pass.is_clear_of(@footprint, sample) { pass.left_at = sample.time }
 }
 
 // Ends the pass that's under way, if the van has left it.
 pub fn Area.end_pass_if_left(edit self, sample: Sample) {
   claim if (old self).has_left() and sample.progress is :moved_on {
-    @finished.size == old @finished.size + 1
-      and (@visit is none or identical(@visit, Visit { start: sample.time, has_missed_air: true }))
+    @finished().size == (old self).finished().size + 1
+      and (@under_way() is none
+        or identical(@under_way(), Pass { start: sample.time, is_spoiled: true }))
   } else {
     identical(self, old self)
   }
@@ -314,39 +284,22 @@ pub fn Area.end_pass_if_left(edit self, sample: Sample) {
   // A pass weakens the area only if it had no peak, and swept three quarters of the likely ground.
   claim @clean_passes() == (old self).clean_passes()
     or (@clean_passes() == (old self).clean_passes() + 1
-      and old @visit is some(ended)
+      and (old self).under_way() is some(ended)
       and not ended.has_peak()
       and not ended.is_unclear()
       and not ended.is_sparse
       and 4 * @footprint.likely.count(cell => (old self).has_swept(cell))
         >= 3 * @footprint.likely.size)
 
-  edit visit = @visit else return
+  edit pass = @under_way() else return
   if sample.progress is not :moved_on { return }
-  end = visit.left_at else return
+  if pass.left_at is none { return }
 
-  outcome = visit.outcome(@footprint)
-  @finished.push(Pass { start: visit.start, end, outcome, peaks: visit.peaks, swept: visit.swept })
+  pass.end = pass.left_at
+  pass.has_swept_enough = @footprint.is_mostly_in(pass.swept)
 
   // If the van came back while that pass waited, the start of the next went unwatched.
-  @visit = if @footprint.is_within(clear_distance, sample.position) {
-    Visit { start: sample.time, has_missed_air: true }
-  } else {
-    none
+  if @footprint.is_within(clear_distance, sample.position) {
+    @passes.push(Pass { start: sample.time, is_spoiled: true })
   }
-}
-
-fn Visit.is_clear_of(self, footprint: Footprint, sample: Sample) -> Bool {
-  if footprint.is_within(clear_distance, sample.position) { return false }
-  has_stayed_clear = @clear_since is some(since) and sample.time - since >= time_to_be_sure
-  is_unsure =
-    sample.is_shaky or (@has_peak() and footprint.is_within(sure_distance, sample.position))
-  has_stayed_clear or not is_unsure
-}
-
-fn Visit.outcome(self, footprint: Footprint) -> Outcome {
-  if @has_peak() { return :peak }
-  if @is_unclear() { return :unclear }
-  if not footprint.is_mostly_in(@swept) { return :not_downwind }
-  if @is_sparse { :sparse } else { :clean }
 }

@@ -126,7 +126,7 @@ test "a swerving van has to stay clear for twenty seconds, and a return or a bre
   )
   var area = Area.new(1, peak_at(0))
   for second in 100..=end {
-    expect area.finished.is_empty()
+    expect area.finished().is_empty()
     sample = Sample {
       ..sample_at(second, 2000, if second == 110 { progress } else { :moved_on }),
       position: at(0, if second == 110 { north } else { -200 }),
@@ -198,8 +198,8 @@ test "a moving peak from another area's pass is a second pass only if the van wa
   }
 
   var area = Area.new(1, Peak { ..peak_at(0), time: Moment.from_seconds(2) })
-  period = Period { start: Moment.epoch(), end: Moment.from_seconds(1) }
-  area.take_in(MovingPeak { peak: peak_at(-30), period, is_in_doubt: false }, track)
+  pass = Pass { start: Moment.epoch(), end: Moment.from_seconds(1) }
+  area.take_in(MovingPeak { peak: peak_at(-30), pass, is_in_doubt: false }, track)
   expect area.peaks().size == 2 and area.peak_passes() == passes
 }
 
@@ -208,7 +208,7 @@ test "a stronger peak that moves to a marked area ends the mark, and an equal on
   var area = Area.new(1, peak_at(0))
   area.toggle_mark()
   peak = Peak { ..peak_at(30), excess }
-  period = Period { start: peak.time, end: none }
-  area.take_in(MovingPeak { peak, period, is_in_doubt: false }, Track.new())
+  pass = Pass { start: peak.time, end: none }
+  area.take_in(MovingPeak { peak, pass, is_in_doubt: false }, Track.new())
   expect area.peak_passes() == 1 and area.crew_word == word
 }

@@ -22,7 +22,7 @@ pub type Evidence {
 pub fn Evidence.new() -> Evidence { Evidence {} }
 
 spec fn has_same_passes(area: Area, before: Area) -> Bool {
-  identical(area.finished, before.finished)
+  identical(area.finished(), before.finished())
     and area.has_peaked_on_this_pass() == before.has_peaked_on_this_pass()
 }
 
@@ -58,7 +58,7 @@ spec fn vouches_for(cell: Cell, sample: Sample, background: Background?) -> Bool
 // The area's pass has missed some air, or has had air from the area that wasn't clean.
 spec fn is_spoiled(area: Area, sample: Sample, background: Background?) -> Bool {
   area.is_unclear()
-    or (area.visit is not none
+    or (area.is_being_passed()
       and (sample.progress is :resumed | :relocated
         or sample.is_after_hole
         or (not is_clean(sample, background)
@@ -179,7 +179,7 @@ pub fn Evidence.add(edit self, sample: Sample) {
   // must have been clear for 20 s. A pass that had to wait for a plume has been so at an earlier
   // sample.
   claim @has_moved_peaks(old self) or every index, before in old @areas {
-    identical(@areas[index].finished, before.finished)
+    identical(@areas[index].finished(), before.finished())
       or (sample.progress is :moved_on
         and (before.has_left() or drives_clear(@areas[index], before, sample)))
   }
@@ -199,7 +199,7 @@ pub fn Evidence.add(edit self, sample: Sample) {
   claim every index, before in old @areas {
     every cell: Cell {
       if @areas[index].has_swept(cell) {
-        (@has_moved_peaks(old self) or identical(@areas[index].finished, before.finished))
+        (@has_moved_peaks(old self) or identical(@areas[index].finished(), before.finished()))
           and (before.has_swept(cell) or vouches_for(cell, sample, @background))
       }
     }
@@ -227,17 +227,18 @@ pub fn Evidence.add(edit self, sample: Sample) {
 
   // A pass that's spoiled stays so until it peaks or ends.
   claim every index, before in old @areas {
-    if is_spoiled(before, sample, @background) and @areas[index].visit is not none {
+    if is_spoiled(before, sample, @background) and @areas[index].is_being_passed() {
       @areas[index].is_unclear() or @areas[index].has_peaked_on_this_pass()
     }
   }
 
   claim every index, before in old @areas {
-    if has_leaped(before, sample) and @areas[index].visit is not none {
+    if has_leaped(before, sample) and @areas[index].is_being_passed() {
       @areas[index].is_sparse()
         or @areas[index].has_peaked_on_this_pass()
         or (before.has_left() and @areas[index].is_unclear())
-        or (@has_moved_peaks(old self) and (@areas[index].is_unclear() or before.visit is none))
+        or (@has_moved_peaks(old self)
+          and (@areas[index].is_unclear() or not before.is_being_passed()))
     }
   }
 
@@ -278,12 +279,12 @@ spec fn has_observed(area: Area, before: Area, sample: Sample, background: Backg
     and area.crew_word == before.crew_word
     and area.strongest == before.strongest
     and area.has_left() == before.has_left()
-    and (before.visit is not none
-      or area.visit is none
+    and (before.is_being_passed()
+      or not area.is_being_passed()
       or area.footprint.is_within(80.0, sample.position))
     and (not has_stayed_clear(area, sample) or has_stayed_clear(before, sample))
     and (area.is_unclear() or not is_spoiled(before, sample, background))
-    and (area.is_sparse() or area.visit is none or not has_leaped(before, sample))
+    and (area.is_sparse() or not area.is_being_passed() or not has_leaped(before, sample))
     and every cell: Cell {
       not area.has_swept(cell) or before.has_swept(cell) or vouches_for(cell, sample, background)
     }
@@ -341,7 +342,7 @@ spec fn may_have_moved_peaks(areas: [Area], earlier: [Area]) -> Bool {
 // The area is as it was, or has been given a peak, which counts for the pass that's under way.
 spec fn may_have_peaked(area: Area, before: Area) -> Bool {
   identical(area, before)
-    or (identical(area.finished, before.finished)
+    or (identical(area.finished(), before.finished())
       and area.has_peaked_on_this_pass()
       and area.clear_since() == before.clear_since()
       and not area.has_left()
@@ -350,7 +351,7 @@ spec fn may_have_peaked(area: Area, before: Area) -> Bool {
 }
 
 spec fn is_new(area: Area) -> Bool {
-  area.finished.is_empty()
+  area.finished().is_empty()
     and not area.has_left()
     and area.crew_word is :nothing
     and area.has_peaked_on_this_pass()
@@ -375,6 +376,7 @@ fn Evidence.add_peak(edit self, peak: Peak) {
 // Finds other areas for the peaks that one has narrowed away from. Those may narrow in their turn.
 // That has an end, since an area narrows only as its best cell gains a vote, and that never falls.
 fn move_peaks(edit areas: List<Area>, narrowed: Int, track: Track) {
+  proved require 0 <= narrowed < areas.size and areas[narrowed].has_peaked_on_this_pass()
   claim may_have_moved_peaks(areas, old areas)
 
   var leaving = Deque.of(areas[narrowed].give_up_peaks())

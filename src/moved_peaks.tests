@@ -211,7 +211,9 @@ test "no peak is lost or kept twice, wherever the van turns" (ends: Ends, seed: 
   check_peaks_are_kept(evidence)
   for area in evidence.areas {
     expect area.peak_passes() <= ends.size + 1
-    expect area.finished.all(pass => (pass.outcome is :peak) == (pass.peaks.size > 0))
-    expect area.finished.flat_map(pass => [pass.start, pass.end]).is_sorted()
+    expect area.finished().all(pass => (pass.outcome() == :peak) == (pass.peaks.size > 0))
+    expect area.finished()
+      .flat_map(pass => [pass.start, pass.end else panic("it's over")])
+      .is_sorted()
   }
 }

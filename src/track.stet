@@ -1,16 +1,9 @@
 // Where the van has driven, and when. Each area counts its own passes, so it takes the track to say
 // whether a pass of one area was also a pass of another.
-import ./area { clear_distance }
+import ./area { Pass, clear_distance }
 import ./footprint { Footprint }
 import ./geometry { Point }
 import ./tube { Sample }
-
-// The time that a pass took. It has no end while it's under way.
-pub data Period { start: Moment, end: Moment? }
-
-pub fn Period.time_to(self, time: Moment) -> Duration {
-  if @end is some(end) and end < time { time - end } else { max(@start - time, 0s) }
-}
 
 data Waypoint { time: Moment, position: Point }
 
@@ -30,15 +23,15 @@ pub fn Track.add(edit self, sample: Sample) {
   }
 }
 
-// Returns when the van first drove clear of some ground, once a period was over.
-pub fn Track.time_clear(self, ground: Footprint, period: Period) -> Moment? {
-  end = try period.end
+// Returns when the van first drove clear of some ground, once a pass was over.
+pub fn Track.time_clear(self, ground: Footprint, pass: Pass) -> Moment? {
+  end = try pass.end
   since = @waypoints[@waypoints.partition_point(waypoint => waypoint.time < end)..]
   since.first_where(waypoint => not ground.is_within(clear_distance, waypoint.position))?.time
 }
 
-// Says whether two periods were separate passes of some ground, with the van clear of it between.
-pub fn Track.separates(self, ground: Footprint, one: Period, other: Period) -> Bool {
+// Says whether the van was clear of some ground between two passes, which may be of any areas.
+pub fn Track.separates(self, ground: Footprint, one: Pass, other: Pass) -> Bool {
   (first, second) = if one.start <= other.start { (one, other) } else { (other, one) }
   @time_clear(ground, first) is some(time) and time <= second.start
 }

@@ -74,7 +74,7 @@ test "a plume whose peak goes elsewhere changes neither an area's passes nor whe
       if has_plume { plume.air(leg, east, 10 * turn + 10) } else { 2000 }
     }))
 
-    app.area(1).finished.map(pass => (pass.outcome is :peak, pass.end))
+    app.area(1).finished().map(pass => (pass.outcome() == :peak, pass.end))
   }) else panic("there are two")
 
   expect with_plume == without
