@@ -43,12 +43,9 @@ pub fn Area.new(number: Int, peak: Peak) -> Area {
   claim result.crew_word is :nothing
   claim every cell: Cell { not result.has_swept(cell) }
 
-  Area {
-    number,
-    footprint: Footprint.new(peak.wedge.cells()),
-    strongest: peak.excess,
-    passes: [Pass { start: peak.time, peaks: [peak] }],
-  }
+  var pass = Pass { start: peak.time }
+  footprint = Footprint.new(pass.add_peak(peak))
+  Area { number, footprint, strongest: peak.excess, passes: [pass] }
 }
 
 fn Area.under_way(self) -> edit Pass? {
@@ -167,17 +164,11 @@ pub fn Area.add_peak(edit self, peak: Peak) {
 
   if @under_way() is none { @passes.push(Pass { start: peak.time }) }
   edit pass = @passes[@passes.size - 1]
-  @footprint.add(new_votes(peak, pass.peaks))
-  pass.peaks.push(peak)
+  @footprint.add(pass.add_peak(peak))
 
   // The plume was this area's own, so the pass has gone on through it.
   pass.left_at = none
   @set_strongest(max(@strongest, peak.excess))
-}
-
-// A pass votes once for each cell, so this leaves out those that its other peaks have voted for.
-fn new_votes(peak: Peak, others: [Peak]) -> List<Cell> {
-  peak.wedge.cells().filter(cell => not others.any(other => other.wedge.covers(cell.center())))
 }
 
 // Notes what a sample says about the area, if the van is passing it.

@@ -17,29 +17,18 @@ pub type Footprint {
   // Any pass would sweep three quarters of no ground at all.
   claim not @likely.is_empty()
 
+// A cell has a vote for each time that it's listed.
 pub fn Footprint.new(cells: [Cell]) -> Footprint {
   require not cells.is_empty()
 
-  from_votes(Map.of(cells, cell => (cell, 1)))
-}
-
-// Takes the cells that each pass voted for.
-pub fn Footprint.of_passes(passes: [Set<Cell>]) -> Footprint {
-  var votes = Map<Cell, Int>()
-  for cells in passes {
-    for cell in cells { votes.increment(cell) }
-  }
-
-  from_votes(votes)
+  with_votes(Map(), cells)
 }
 
 // Gives each of these cells one more vote.
-pub fn Footprint.add(edit self, cells: [Cell]) {
-  for cell in cells { @votes.increment(cell) }
-  self = from_votes(@votes)
-}
+pub fn Footprint.add(edit self, cells: [Cell]) { self = with_votes(@votes, cells) }
 
-fn from_votes(take votes: Map<Cell, Int>) -> Footprint {
+fn with_votes(take votes: Map<Cell, Int>, cells: [Cell]) -> Footprint {
+  for cell in cells { votes.increment(cell) }
   most = votes.values().max() else panic("a footprint has cells")
   likely = votes.keys().filter(cell => votes[cell] > most / 2)
 

@@ -64,6 +64,9 @@ fn Pass.keep_peaks_on(edit self, ground: Footprint) {
 
   @peaks.retain(peak => ground.meets(peak.wedge))
   if not @has_peak() { @is_spoiled = true }
+
+  @voted = Set()
+  for peak in @peaks { _ = vote(edit @voted, peak) }
 }
 
 fn Pass.doubts(self, wedge: Wedge) -> Bool {
@@ -76,7 +79,7 @@ pub fn Area.for_moving_peak(number: Int, moving: MovingPeak, track: Track) -> Ar
 
   footprint = Footprint.new(moving.peak.wedge.cells())
   var pass = moving.pass_of(footprint, track)
-  pass.take_in(moving.peak)
+  _ = pass.take_in(moving.peak)
 
   var area = Area { number, footprint, strongest: moving.peak.excess, passes: [pass] }
   area.spoil_pass_under_way(moving, track.now)
@@ -88,8 +91,7 @@ pub fn Area.take_in(edit self, moving: MovingPeak, track: Track) {
   claim @is_no_weaker_than(old self)
 
   index = @find_pass(moving, track) else @insert_pass(moving.pass_of(@footprint, track))
-  @footprint.add(new_votes(moving.peak, @passes[index].peaks))
-  @passes[index].take_in(moving.peak)
+  @footprint.add(@passes[index].take_in(moving.peak))
   @set_strongest(max(@strongest, moving.peak.excess))
   @spoil_pass_under_way(moving, track.now)
   if @peak_passes() < 2 { @review_clean_passes() }
@@ -126,10 +128,11 @@ fn Area.insert_pass(edit self, take pass: Pass) -> Int {
   index
 }
 
-fn Pass.take_in(edit self, peak: Peak) {
+// Stretches the pass to when the peak was met, and returns the cells that gain a vote.
+fn Pass.take_in(edit self, peak: Peak) -> List<Cell> {
   @start = min(@start, peak.time)
   if @end is some(end) { @end = max(end, peak.time) }
-  @peaks.push(peak)
+  @add_peak(peak)
 }
 
 // A pass that's under way hasn't been watching the ground that a moving peak brings. If that ground
@@ -150,8 +153,6 @@ fn Area.review_clean_passes(edit self) {
 
 // Works out the ground and the ppm afresh, from the peaks that the area has now.
 fn Area.recount(edit self) {
-  @footprint = Footprint.of_passes(
-    @passes.map(pass => Set.of(pass.peaks.flat_map(peak => peak.wedge.cells())))
-  )
+  @footprint = Footprint.new(@passes.flat_map(pass => pass.voted.keys()))
   @set_strongest(@peaks().map(peak => peak.excess).max() else panic("likely ground has a peak"))
 }

@@ -22,6 +22,8 @@ pub type Pass {
   // This is none while the pass is under way.
   pub readonly end: Moment? = none,
   pub readonly peaks: List<Peak> = [],
+  // The cells that its peaks have voted for.
+  voted: Set<Cell> = Set(),
   // The cells that the van has been downwind of in clean air, and in air that wasn't clean.
   swept: Set<Cell> = Set(),
   fouled: Set<Cell> = Set(),
@@ -48,6 +50,19 @@ pub fn Pass.outcome(self) -> Outcome? {
   if @is_unclear() { return :unclear }
   if not @has_swept_enough { return :not_downwind }
   if @is_sparse { :sparse } else { :clean }
+}
+
+// Returns the cells that gain a vote by the peak.
+fn Pass.add_peak(edit self, peak: Peak) -> List<Cell> {
+  @peaks.push(peak)
+  vote(edit @voted, peak)
+}
+
+// A pass votes once for each cell in its peaks' wedges. Returns those that it hadn't voted for.
+fn vote(edit voted: Set<Cell>, peak: Peak) -> List<Cell> {
+  cells = peak.wedge.cells().filter(cell => not voted.has(cell))
+  voted.extend(cells)
+  cells
 }
 
 fn Pass.is_clear_of(self, ground: Footprint, sample: Sample) -> Bool {
