@@ -52,8 +52,10 @@ fn Area.under_way(self) -> edit Pass? {
   if @passes.last() is some(last) and last.end is none { @passes[@passes.size - 1] } else { none }
 }
 
+pub fn Area.is_being_passed(self) -> Bool { @under_way() is not none }
+
 pub fn Area.finished(self) -> [Pass] {
-  if @under_way() is none { @passes[..] } else { @passes[..@passes.size - 1] }
+  if @is_being_passed() { @passes[..@passes.size - 1] } else { @passes[..] }
 }
 
 pub fn Area.has_peaked_on_this_pass(self) -> Bool { @under_way() is some(pass) and pass.has_peak() }
@@ -130,8 +132,6 @@ pub fn Area.status(self) -> Status {
   if @is_marked() { :vehicle } else { status_after(@peak_passes(), @clean_passes()) }
 }
 
-pub spec fn Area.is_being_passed(self) -> Bool { @under_way() is not none }
-
 pub spec fn Area.has_swept(self, cell: Cell) -> Bool {
   @under_way() is some(pass) and pass.swept.has(cell)
 }
@@ -162,7 +162,7 @@ pub fn Area.add_peak(edit self, peak: Peak) {
   claim every cell: Cell { @has_swept(cell) == (old self).has_swept(cell) }
   claim @clear_since() == (old self).clear_since() and @keeps_word_of(old self)
 
-  if @under_way() is none { @passes.push(Pass { start: peak.time }) }
+  if not @is_being_passed() { @passes.push(Pass { start: peak.time }) }
   edit pass = @passes[@passes.size - 1]
   @footprint.add(pass.add_peak(peak))
 
@@ -185,20 +185,19 @@ pub fn Area.observe(edit self, sample: Sample, air: Air) {
 
   // Air that was missed, or that came from the area and wasn't clean, spoils the pass for good.
   claim if (old self).is_unclear() { @is_unclear() }
-  claim if @under_way() is not none
+  claim if @is_being_passed()
       and (sample.progress is :resumed | :relocated or sample.is_after_hole) {
     @is_unclear()
   }
 
-  claim if @under_way() is not none
+  claim if @is_being_passed()
       and air is not :clean
       and @footprint.likely.any(cell => sample.wind.carries(cell.center(), sample.position)) {
     @is_unclear()
   }
 
   // So does a leap downwind of it.
-  claim @is_sparse()
-    == ((old self).is_sparse() or (@under_way() is not none and @is_leaped_by(sample)))
+  claim @is_sparse() == ((old self).is_sparse() or (@is_being_passed() and @is_leaped_by(sample)))
 
   // Time that's spent near the area, or in a break, doesn't count toward staying clear of it.
   claim if @clear_since() is some(since) {
@@ -210,12 +209,12 @@ pub fn Area.observe(edit self, sample: Sample, air: Air) {
   claim identical(@footprint, old @footprint)
 
   // A pass can't end at the sample that it begins with.
-  claim if (old self).under_way() is none and @under_way() is not none {
+  claim if not (old self).is_being_passed() and @is_being_passed() {
     @footprint.is_within(80.0, sample.position)
   }
 
   is_near = @footprint.is_within(clear_distance, sample.position)
-  if is_near and @under_way() is none and @footprint.is_within(reach, sample.position) {
+  if is_near and not @is_being_passed() and @footprint.is_within(reach, sample.position) {
     @passes.push(Pass { start: sample.time })
   }
 
@@ -264,7 +263,7 @@ pub fn Area.note_leaving(edit self, sample: Sample) {
 pub fn Area.end_pass_if_left(edit self, sample: Sample) {
   claim if (old self).has_left() and sample.progress is :moved_on {
     @finished().size == (old self).finished().size + 1
-      and (@under_way() is none
+      and (not @is_being_passed()
         or identical(@under_way(), Pass { start: sample.time, is_spoiled: true }))
   } else {
     identical(self, old self)

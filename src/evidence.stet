@@ -258,8 +258,13 @@ pub fn Evidence.add(edit self, sample: Sample) {
 // Ends the passes that the van has left. If it's in a plume, the area that the peak would go to has
 // to wait, or that peak would count as another pass.
 fn Evidence.end_passes(edit self, sample: Sample) {
+  // Most samples and most areas have nothing to do here.
+  if sample.progress is not :moved_on { return }
+
   waiting = if @detector.wedge_so_far() is some(wedge) { best_match(@areas, wedge) } else { none }
   for index, edit area in @areas {
+    if not area.is_being_passed() { continue }
+
     area.note_leaving(sample)
     if index != waiting { area.end_pass_if_left(sample) }
   }

@@ -138,7 +138,7 @@ fn Pass.take_in(edit self, peak: Peak) -> List<Cell> {
 // A pass that's under way hasn't been watching the ground that a moving peak brings. If that ground
 // is in doubt, the doubt comes too, as a pass that's spoiled from its start.
 fn Area.spoil_pass_under_way(edit self, moving: MovingPeak, now: Moment) {
-  if @under_way() is none and moving.is_in_doubt { @passes.push(Pass { start: now }) }
+  if not @is_being_passed() and moving.is_in_doubt { @passes.push(Pass { start: now }) }
   if edit @under_way() is some(pass) { pass.is_spoiled = true }
 }
 

@@ -110,16 +110,23 @@ pub data Wedge { apex: Point, wind: Wind }
 
 fn Breeze.opening(self) -> F64 { min_opening + @swing }
 
+// Returns how far a wedge goes to each side, this many meters into the wind.
+fn Breeze.half_width(self, along: F64) -> F64 {
+  edge_margin + along * @opening().to_radians().tan()
+}
+
 pub fn Wedge.covers(self, point: Point) -> Bool {
   offset = point.minus(@apex)
   distance = offset.length()
   match @wind {
     :calm => distance <= calm_radius
     :blowing(breeze) => {
+      if distance <= near_radius { return true }
+
       along = offset.dot(breeze.upwind)
-      half_width = edge_margin + along * breeze.opening().to_radians().tan()
-      distance <= near_radius
-        or (along > 0.0 and distance <= reach and offset.cross(breeze.upwind).abs() <= half_width)
+      along > 0.0
+        and distance <= reach
+        and offset.cross(breeze.upwind).abs() <= breeze.half_width(along)
     }
   }
 }
