@@ -6,15 +6,16 @@ import ./coverage { Coverage }
 import ./geometry { Bounds, Point }
 import ./logfile { Row }
 import ./playback { Playback }
-import ./reading { Fault, Reading }
+import ./reading { Reading }
 import ./sides { Sides, State }
 import ./sieve { Sieve }
+import ./skipped { Fault, SkippedRow }
 import ./streets { Street, StreetMap, nearest_name }
 import ./survey { Survey }
 import ./tube { Delay }
 
 // How many rows of the log couldn't be used, and what was wrong with the last of them.
-pub data Skipped { count: Int, line: Int, fault: Fault }
+pub data SkipTally { count: Int, line: Int, fault: Fault }
 
 // What the navigator can do only in the demo.
 pub data DemoControls {
@@ -39,7 +40,7 @@ pub data App {
   shows_sides: Bool = false,
   // The number of the area that the navigator has chosen.
   selected: Int? = none,
-  skipped: Skipped? = none,
+  skipped: SkipTally? = none,
   // The first line that had a header which couldn't be read.
   bad_header_line: Int? = none,
   // Why the survey is behind its log just now.
@@ -96,7 +97,7 @@ spec fn App.rows_skipped(self) -> Int { @skipped?.count else 0 }
 
 pub fn App.add_row(edit self, row: Row) {
   // A damaged or repeated row adds no evidence, and is counted for the crew.
-  claim if row.content is :damaged(_)
+  claim if row.content is :skipped(_)
       or (row.content is :reading(reading) and not (old @sieve).is_new(reading)) {
     identical(@survey.evidence, old @survey.evidence)
       and identical(@sides, old @sides)
@@ -104,11 +105,12 @@ pub fn App.add_row(edit self, row: Row) {
   }
 
   // Nor is gas passed over in silence because its row has no wind or no position.
-  claim if row.content is :damaged(:no_fix | :bad_wind)
-      and row.scrap is some(scrap)
-      and scrap.time is some(time)
+  claim if row.content is :skipped(damaged)
+      and damaged.fault is :no_fix | :bad_wind
+      and damaged.time is some(time)
       and (old @sieve).is_later(time)
-      and scrap.methane >= 3300 {
+      and damaged.methane is some(methane)
+      and methane >= 3300 {
     @survey.unplaced_gas is not none or @survey.evidence.is_high()
   }
 
@@ -116,18 +118,18 @@ pub fn App.add_row(edit self, row: Row) {
 }
 
 fn App.add_settled(edit self, row: Row) {
-  claim if row.content is :damaged(fault) {
+  claim if row.content is :skipped(damaged) {
     identical(@survey.evidence, old @survey.evidence)
       and identical(@sides, old @sides)
       and @rows_skipped() == (old self).rows_skipped() + 1
       and @skipped is some(last)
       and last.line == row.line
-      and last.fault == fault
+      and last.fault == damaged.fault
   }
 
   match row.content {
-    :reading(reading) => @add_reading(reading) catch fault { @skip(row, fault) }
-    :damaged(fault) => @skip(row, fault)
+    :reading(reading) => @add_reading(reading) catch fault { @skip(row.line, SkippedRow { fault }) }
+    :skipped(damaged) => @skip(row.line, damaged)
   }
 }
 
@@ -138,18 +140,10 @@ pub fn App.finish(edit self) {
   @apply_findings()
 }
 
-fn App.skip(edit self, row: Row, fault: Fault) {
-  if fault is :no_fix | :bad_wind
-      and row.scrap is some(scrap)
-      and scrap.time is some(time)
-      and @sieve.is_later(time) {
-    @survey.note_unplaceable_row(time, scrap.methane)
-  } else {
-    @survey.note_skipped_row(row.scrap?.methane)
-  }
-
-  if fault is :bad_header and @bad_header_line is none { @bad_header_line = row.line }
-  @skipped = Skipped { count: (@skipped?.count else 0) + 1, line: row.line, fault }
+fn App.skip(edit self, line: Int, row: SkippedRow) {
+  @survey.note_skipped_row(row, @sieve.last_time())
+  if row.fault is :bad_header and @bad_header_line is none { @bad_header_line = line }
+  @skipped = SkipTally { count: (@skipped?.count else 0) + 1, line, fault: row.fault }
 }
 
 // These search the streets, so this is done once for a batch of readings.

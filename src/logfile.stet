@@ -1,16 +1,14 @@
 // Reads the van's log a piece at a time, while the logger may still be writing it.
 import io
-import ./reading { Columns, Fault, Reading, Scrap, is_header }
+import ./reading { Columns, Content, is_header }
+import ./skipped { SkippedRow }
 
 const chunk_bytes = 64 << 10
 
 // A log is known by this many of the bytes last read from it, which take in a row's time.
 const known_bytes = 4 << 10
 
-pub type Content = reading(Reading) | damaged(Fault)
-
-// Only a damaged row has a `scrap`.
-pub data Row { line: Int, content: Content, scrap: Scrap? = none }
+pub data Row { line: Int, content: Content }
 
 // The columns are `unknown` after a later header that can't be read, until there's one that can.
 type Layout = awaited | known(Columns) | unknown
@@ -75,31 +73,24 @@ fn LogFile.add_line(edit self, line: [u8]) {
 
   if @rival is some(wider) and wider.fits(line) { (@layout, @rival) = (:known(wider), none) }
 
-  var row = match @layout {
+  var content = match @layout {
     :awaited => {
       @layout = :known(Columns.from_header(line))
       return
     }
-    :known(columns) => read_row(columns, line, @lines_read)
-    :unknown => Row { line: @lines_read, content: :damaged(:no_header) }
+    :known(columns) => columns.read(line)
+    :unknown => Content.skipped(SkippedRow { fault: :no_header })
   }
 
-  if row.content is :reading(_) {
-    @rival = none
-  } else if is_header(line) {
-    @follow_header(line)
-    if @layout is :unknown { row.content = :damaged(:bad_header) }
+  match edit content {
+    :reading(_) => @rival = none
+    :skipped(row) => if is_header(line) {
+      @follow_header(line)
+      if @layout is :unknown { row.fault = :bad_header }
+    }
   }
 
-  @rows.push_back(row)
-}
-
-fn read_row(columns: Columns, line: [u8], number: Int) -> Row {
-  reading = columns.parse(line) catch fault {
-    return Row { line: number, content: :damaged(fault), scrap: columns.salvage(line) }
-  }
-
-  Row { line: number, content: :reading(reading) }
+  @rows.push_back(Row { line: @lines_read, content })
 }
 
 // Takes the header of another log, whose columns needn't be the same.

@@ -1,6 +1,7 @@
 import random
 import system { FakeDisk }
-import ./reading { MissingColumn, header }
+import ./reading { MissingColumn, Reading, header }
+import ./skipped { Fault }
 
 with Fs, Disk = FakeDisk.new()
 
@@ -121,6 +122,10 @@ const values: Map<Text, Text> = Map.of_pairs([
   ("van", "north"),
 ])
 
+fn fault_of(row: Row) -> Fault? {
+  if row.content is :skipped(skipped) { skipped.fault } else { none }
+}
+
 fn row_under(names: [Text]) -> Text { names.map(name => values[name]).join(",") }
 
 fn names_of(seed: u32) -> List<Text> {
@@ -151,19 +156,17 @@ test "a row is read by its own header's columns or not at all, however logs are 
     expect if is_read { content == right and wrong is none } else { not must_be_read }
 
     // The line to mend is always named.
-    if wrong is not none {
-      expect log.rows[log.rows.size - 2].content == :damaged(:bad_header)
-    }
+    if wrong is not none { expect fault_of(log.rows[log.rows.size - 2]) == :bad_header }
   }
 
   expect log.rows.size == 2 * parts.size
 }
 
-// Returns what's made of a line that follows the usual header, and of a row of 2 ppm after that.
-fn after_line(line: Str, next: Str = row(1, "2")) -> List<Content> {
+// Returns any fault of a line that follows the usual header, and of a row of 2 ppm after that.
+fn after_line(line: Str, next: Str = row(1, "2")) -> List<Fault?> {
   var log = LogFile.new()
   log.add_bytes("{header}\n{line}\n{next}\n")
-  log.rows.map(each => each.content)
+  log.rows.map(each => fault_of(each))
 }
 
 test "the header in use costs only its line, wherever a row is torn and however they're written" {
@@ -175,34 +178,33 @@ test "the header in use costs only its line, wherever a row is torn and however 
   )
   again =
     each(header, header.upper_ascii(), "\u{feff}{header}", "\"{header.replace(",", "\",\"")}\"")
-  expect after_line(whole.first_bytes(each(0..45)) + again) is [:damaged(fault), :reading(_)]
+  expect after_line(whole.first_bytes(each(0..45)) + again) is [some(fault), none]
     and fault != :bad_header
 }
 
 test "so it does if a torn row had run into its first column's name too" {
-  expect after_line("4id,{header}", "7,2027-id,{header}\n7,{row(1, "2")}") is [_, _, :reading(_)]
+  expect after_line("4id,{header}", "7,2027-id,{header}\n7,{row(1, "2")}") is [_, _, none]
 }
 
 test "so it does after a cell with a word for a value" {
-  expect after_line("2027-01-08T09:30:00Z,51,1,ERR,{header}") is [:damaged(:not_csv), :reading(_)]
+  expect after_line("2027-01-08T09:30:00Z,51,1,ERR,{header}") is [some(:not_csv), none]
 }
 
 test "a header that only ends like the one in use is another header" {
   expect after_line(each("gps_", "id,gps_", "{row(0, "2")}id,") + header)
-    == [:damaged(:bad_header), :damaged(:no_header)]
+    is [some(:bad_header), some(:no_header)]
 
   first = each("id", "", "t", "co2")
-  expect after_line("{first},{header}", "7,20\n7,{row(1, "2")}") is [_, :damaged(_), :reading(_)]
+  expect after_line("{first},{header}", "7,20\n7,{row(1, "2")}") is [_, some(_), none]
 }
 
 test "a header that begins with a row can't be read, even if it has every column" {
   swapped = "time,latitude,longitude,wind_from,methane,wind_speed"
-  expect after_line("2027-01-08T09:30:00Z,{swapped}")
-    == [:damaged(:bad_header), :damaged(:no_header)]
+  expect after_line("2027-01-08T09:30:00Z,{swapped}") is [some(:bad_header), some(:no_header)]
 }
 
 test "it takes two of the columns' names, as cells, to make a header" {
   line = each("time", "time,time", "time,lat,lon", row(0, `2,"time,methane,latitude"`))
-  expect after_line(line) is [:damaged(:not_csv), :reading(_)]
-  expect after_line("Methane, TIME") == [:damaged(:bad_header), :damaged(:no_header)]
+  expect after_line(line) is [some(:not_csv), none]
+  expect after_line("Methane, TIME") is [some(:bad_header), some(:no_header)]
 }

@@ -2,6 +2,7 @@
 import csv
 import time
 import ./geometry { Place }
+import ./skipped { Fault, SkippedRow }
 
 // Methane in parts per billion. Outdoor air has nearly 2 ppm, so under 1 ppm is a faulty analyzer,
 // which mustn't pass for clean air. The top is pure methane.
@@ -11,23 +12,10 @@ pub type Methane = Int where 1000 <= it <= 1_000_000_000
 // the tube. `wind_from` is a bearing in degrees, and `wind_speed` is in m/s.
 pub data Reading { time: Moment, place: Place, wind_from: F64, wind_speed: F64, methane: Methane }
 
-// What can still be read of a row that's skipped.
-pub data Scrap { time: Moment?, methane: Methane }
+pub type Content = reading(Reading) | skipped(SkippedRow)
 
 // No wind on record is faster, in m/s. Loggers write values such as 999 for "unknown".
 const max_wind_speed = 120.0
-
-pub table Fault | message: Str {
-  not_csv       | "it isn't a row of CSV with a cell for each column"
-  bad_time      | "the time isn't like 2027-01-08T09:30:00Z"
-  no_fix        | "it has no valid position"
-  bad_wind      | "it has no valid wind"
-  bad_methane   | "the methane isn't from 1 to 1,000,000 ppm"
-  out_of_order  | "its time isn't after the rows before it"
-  wild          | "its time or place is far from the rows around it"
-  bad_header    | "it's a header that can't be read"
-  no_header     | "the header before it can't be read"
-}
 
 const column_names = ["time", "latitude", "longitude", "wind_from", "wind_speed", "methane"]
 
@@ -104,9 +92,14 @@ pub fn Columns.parse(self, line: [u8]) -> Reading {
   Reading { time: moment, place, wind_from, wind_speed, methane }
 }
 
-pub fn Columns.salvage(self, line: [u8]) -> Scrap? {
-  cells = try @cells(line)
-  Scrap { time: @moment(cells), methane: try @methane(cells) }
+pub fn Columns.read(self, line: [u8]) -> Content {
+  reading = @parse(line) catch fault { return :skipped(@salvage(line, fault)) }
+  :reading(reading)
+}
+
+fn Columns.salvage(self, line: [u8], fault: Fault) -> SkippedRow {
+  cells = @cells(line) else return SkippedRow { fault }
+  SkippedRow { fault, time: @moment(cells), methane: @methane(cells) }
 }
 
 fn Columns.cells(self, line: [u8]) -> List<Text>? {

@@ -1,7 +1,7 @@
 // Puts the results into words, for the screen and for the table that's printed at the end.
 import time
 import unicode
-import ./app { App, Skipped }
+import ./app { App, SkipTally }
 import ./area { Area, Outcome }
 import ./coverage { Tally, by_street, whole_meters }
 import ./geometry { Place, cell_size }
@@ -36,7 +36,7 @@ pub fn place_of(app: App, area: Area) -> Place {
 // Returns the meters that the likely ground goes from the area's center, to the edge of its cells.
 pub fn spread(area: Area) -> Text { (area.footprint.radius() + cell_size / 2.0).to_fixed(0) }
 
-fn skipped_rows(skipped: Skipped) -> Text {
+fn skipped_rows(skipped: SkipTally) -> Text {
   "Skipped {skipped.count.with_noun("row", "rows")}. Line {skipped.line}: {skipped.fault.message}."
 }
 

@@ -1,7 +1,8 @@
 // Catches rows that are well formed but can't be right: repeats, and those with a wild time or
 // place.
 import ./logfile { Row }
-import ./reading { Fault, Reading, Scrap }
+import ./reading { Reading }
+import ./skipped { Fault, SkippedRow }
 import ./tube { is_unbroken }
 
 // A longer gap between rows is a jump of the clock, if a later row's time is inside it.
@@ -28,6 +29,8 @@ pub fn Sieve.new() -> Sieve { Sieve {} }
 // Returns the first line at which the clock is known to have jumped ahead.
 pub fn Sieve.jump_line(self) -> Int? { @first_jump?.line }
 
+pub fn Sieve.last_time(self) -> Moment? { @last_passed?.time }
+
 pub spec fn Sieve.is_new(self, reading: Reading) -> Bool {
   not (@last_passed is some(last) and reading.time <= last.time)
 }
@@ -41,14 +44,14 @@ spec fn Sieve.rows_waiting(self) -> Int {
   if @waiting is none { 0 } else { 1 }
 }
 
-// Returns the rows that are now settled. Those that didn't pass come out as damaged.
+// Returns the rows that are now settled. Those that didn't pass come out as skipped.
 pub fn Sieve.add(edit self, row: Row) -> List<Row> {
-  // No row vanishes, and a damaged one comes out as it went in.
+  // No row vanishes, and one that's already skipped comes out as it went in.
   claim result.size + @rows_waiting() == 1 + (old self).rows_waiting()
-  claim if row.content is :damaged(_) { identical(result, [row]) and identical(self, old self) }
+  claim if row.content is :skipped(_) { identical(result, [row]) and identical(self, old self) }
 
   claim if row.content is :reading(repeat) and not (old self).is_new(repeat) {
-    result is [only] and only.content is :damaged(_)
+    result is [only] and only.content is :skipped(_)
   }
 
   // Each reading that passes is later than all that passed before it, so none passes twice.
@@ -112,8 +115,7 @@ pub fn Sieve.finish(edit self) -> List<Row> {
 fn refused(line: Int, reading: Reading, fault: Fault) -> Row {
   Row {
     line,
-    content: :damaged(fault),
-    scrap: Scrap { time: reading.time, methane: reading.methane },
+    content: :skipped(SkippedRow { fault, time: reading.time, methane: reading.methane }),
   }
 }
 

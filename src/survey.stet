@@ -6,6 +6,7 @@ import ./geometry { Place, Point }
 import ./motion { Motion }
 import ./reading { Methane, Reading }
 import ./sides { Finding, finding_of }
+import ./skipped { SkippedRow }
 import ./stretches { BackgroundLevel, Stretches, high_level }
 import ./tube { Delay, Fix, Sample, Tube }
 
@@ -95,15 +96,11 @@ fn Survey.start_afresh(edit self) {
   }
 }
 
-// Takes the row's methane, if that can be read.
-pub fn Survey.note_skipped_row(edit self, methane: Methane?) {
-  @tube.note_skipped_row(if methane is some(known) and @is_gas(known) { :gas } else { :row })
-}
-
-// Takes what's left of a new reading that has no wind or no position.
-pub fn Survey.note_unplaceable_row(edit self, time: Moment, methane: Methane) {
-  @tube.note_skipped_row(if @is_gas(methane) { :new_gas } else { :row })
-  @note_unplaced(time, methane)
+// `last_used` is the time of the last row that wasn't skipped.
+pub fn Survey.note_skipped_row(edit self, row: SkippedRow, last_used: Moment?) {
+  air = row.air(last_used, methane => @is_gas(methane))
+  @tube.note_skipped_row(air)
+  if air is :counted_gas(time, methane) { @note_unplaced(time, methane) }
 }
 
 pub fn Survey.toggle_mark(edit self, number: Int) { @evidence.toggle_mark(number) }

@@ -1,6 +1,7 @@
 // Shifts each methane reading back to where and when its air entered the sampling tube.
 import ./geometry { Point }
-import ./reading { Fault, Methane, Reading }
+import ./reading { Methane, Reading }
+import ./skipped { Fault, Hole, SkippedAir }
 import ./wind { Vane, Wind }
 
 // How long air takes from the inlet to the analyzer.
@@ -40,7 +41,7 @@ pub data Sample {
   progress: Progress,
   // The track has swerved so lately that this may be a fix that was thrown.
   is_shaky: Bool = false,
-  // A row was lost since the last sample, with gas in it or over ground that could hide a plume.
+  // The rows that were skipped since the last sample may have hidden a plume.
   is_after_hole: Bool = false,
   // The leap that led here, as the log has it. It stays so if the sample's position is corrected.
   leap: Leap? = none,
@@ -58,10 +59,6 @@ spec fn Fix.is_at(self, sample: Sample) -> Bool {
 // Where two successive readings were taken in, if that was too far apart.
 pub data Leap { from: Fix, to: Fix }
 
-// What a skipped row may have held, from least to most. It may be a repeat or a logger's stutter,
-// unless it's known to be `new_gas`.
-pub type Loss = nothing | row | gas | new_gas
-
 pub type Tube {
   pub readonly delay: Delay,
   vane: Vane = Vane.new(),
@@ -70,8 +67,8 @@ pub type Tube {
   last_stride: Point? = none,
   // Whether the log has been silent since the last sample.
   has_gap: Bool = true,
-  // The most that a row has held which was skipped since then.
-  loss: Loss = :nothing,
+  // The rows that have been skipped since then.
+  hole: Hole = Hole.new(),
   last_inlet: Fix? = none,
   shortest_interval: Duration = max_gap,
 }
@@ -81,9 +78,7 @@ pub fn Tube.new(delay: Delay) -> Tube { Tube { delay } }
 // Returns where the van is now, which is ahead of the last sample.
 pub fn Tube.van(self) -> Fix? { @path.last() }
 
-pub fn Tube.note_skipped_row(edit self, loss: Loss) {
-  if Int(loss) > Int(@loss) { @loss = loss }
-}
+pub fn Tube.note_skipped_row(edit self, air: SkippedAir) { @hole.add(air) }
 
 // Takes a reading that was logged at `position`. Returns none if its air went in while the van's
 // path is unknown.
@@ -117,7 +112,7 @@ pub fn Tube.add(edit self, reading: Reading, position: Point) -> Sample? {
     wind: inlet.wind,
     methane: reading.methane,
     progress,
-    is_after_hole: @track_holes(inlet, progress),
+    is_after_hole: @close_hole(inlet, progress),
     leap,
   }
 }
@@ -178,22 +173,15 @@ fn Tube.leap_to(self, inlet: Fix) -> Leap? {
   }
 }
 
-// A skipped row took a reading's place if the next one is late. A repeated row doesn't.
-fn Tube.track_holes(edit self, inlet: Fix, progress: Progress) -> Bool {
-  loss = @loss
-
-  // The first row after a break waits in the sieve, so gas that's skipped just after it overtakes
-  // it.
-  if not (loss is :new_gas and progress.is_after_break) { @loss = :nothing }
+// Moves on to the next inlet, and returns whether the rows that were skipped on the way spoil a
+// pass. A reading is late if it took over half as long again as the quickest one did.
+fn Tube.close_hole(edit self, inlet: Fix, progress: Progress) -> Bool {
+  hole = @hole
+  @hole.restart(progress.is_after_break)
 
   last = replace(edit @last_inlet, inlet) else return false
   interval = inlet.time - last.time
   @shortest_interval = min(@shortest_interval, interval)
   is_late = interval * 2 > @shortest_interval * 3
-  match loss {
-    :nothing => false
-    :row => is_late and inlet.position.distance_to(last.position) > stride
-    :gas => is_late
-    :new_gas => true
-  }
+  hole.spoils_passes(is_late, inlet.position.distance_to(last.position))
 }

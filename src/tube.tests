@@ -79,7 +79,7 @@ test "a skipped row leaves a hole only if the van drove over ten meters without 
   (second, east, is_hole) = each((3, 22, true), (3, 20, false), (2, 22, false))
   var tube = Tube.new(0s)
   for early in 0..2 { _ = tube.log(early, 11 * early) }
-  tube.note_skipped_row(:row)
+  tube.note_skipped_row(:no_gas_seen)
   expect tube.log(second, east)?.is_after_hole == is_hole
   expect tube.log(second + 2, east + 22)?.is_after_hole == false
 }

@@ -7,6 +7,7 @@ import ./playback { Playback }
 import ./queues { Route, leak_a, leak_b }
 import ./reading { Methane, Reading }
 import ./report { summary }
+import ./skipped { Fault, SkippedRow }
 import ./streets { Street, StreetMap }
 import ./helpers/high_street {
   clean_passes, pass_in_a_calm, pass_with_a_gap, passes_after_a_puff, passes_in_both_winds,
@@ -26,6 +27,10 @@ fn app_for(van: Van) -> App {
   var app = App { ..App.new(map, 0s), survey: van.survey }
   app.update_advice_and_coverage()
   app
+}
+
+fn skipped_row(line: Int, fault: Fault) -> Row {
+  Row { line, content: :skipped(SkippedRow { fault }) }
 }
 
 // Returns the text on the screen after these keys are typed.
@@ -67,7 +72,7 @@ test "a long list turns to the page with the selection" {
 
 test "a damaged row and a silent log are pointed out" {
   var app = app_for(van_with_two_areas())
-  app.add_row(Row { line: 7, content: :damaged(:no_fix) })
+  app.add_row(skipped_row(7, :no_fix))
   expect screen_after(edit app, "").contains("Skipped 1 row. Line 7: it has no valid position.")
   app.silence = 6s
   expect screen_after(edit app, "").contains("No new readings for 6 s.")
@@ -140,7 +145,7 @@ test "any keys work on a screen of any size" (choices: List<u8>, columns: Side, 
 
 test "rows that are being skipped are pointed out, though they leave the log silent" {
   var app = app_for(van_with_two_areas())
-  app.add_row(Row { line: 7, content: :damaged(:bad_wind) })
+  app.add_row(skipped_row(7, :bad_wind))
   app.silence = 6s
   expect screen_after(edit app, "").contains("Skipped 1 row. Line 7: it has no valid wind.")
 }
@@ -151,7 +156,7 @@ test "no warning hides the skipped rows" (has_trouble: Bool, is_silent: Bool, is
   van.breathe(2000)
 
   var app = app_for(van)
-  app.add_row(Row { line: 7, content: :damaged(:out_of_order) })
+  app.add_row(skipped_row(7, :out_of_order))
   if has_trouble { app.trouble = "Stalled" }
   if is_silent { app.silence = 6s }
   screen = screen_after(edit app, "")
@@ -162,7 +167,7 @@ test "no warning hides the skipped rows" (has_trouble: Bool, is_silent: Bool, is
 
 test "a van that's parked in gas is told so, beside the other warnings" {
   var app = app_after(parked_log(each(2, 600), 40_000))
-  app.add_row(Row { line: 7, content: :damaged(:no_fix) })
+  app.add_row(skipped_row(7, :no_fix))
   app.silence = 6s
   screen = screen_after(edit app, "")
   expect screen.contains(
@@ -210,7 +215,7 @@ fn app_with_every_warning() -> App {
   var log = sparse_passes((pass, east) => if pass == 1 and east == 660 { 6000 } else { 4000 })
   for elapsed in [24h, 24h + 2s, 1h] { log.push(reading_at(elapsed, 1320, 4000)) }
   var app = app_after(log, 2s, two_streets())
-  app.add_row(Row { line: 186, content: :damaged(:bad_header) })
+  app.add_row(skipped_row(186, :bad_header))
   app.silence = 6s
   app
 }
