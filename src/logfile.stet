@@ -1,7 +1,7 @@
 // Reads the van's log a piece at a time, while the logger may still be writing it.
 import io
-import ./reading { Columns, Content, is_header }
-import ./skipped { SkippedRow }
+import ./headers { Layout }
+import ./reading { Content }
 
 const chunk_bytes = 64 << 10
 
@@ -10,18 +10,12 @@ const known_bytes = 4 << 10
 
 pub data Row { line: Int, content: Content }
 
-// The columns are `unknown` after a later header that can't be read, until there's one that can.
-type Layout = awaited | known(Columns) | unknown
-
 pub type LogFile {
   offset: Int = 0,
   // The bytes just before the offset.
   last_read: List<u8> = [],
   lines_read: Int = 0,
   layout: Layout = :awaited,
-  // A line was a torn row and the header in use, or else a header with these columns, which has
-  // more in front. The width of the next row says which.
-  rival: Columns? = none,
   // The logger may be partway through a row, whose last number would then be cut short.
   unfinished: List<u8> = [],
   pub rows: Deque<Row> = Deque(),
@@ -71,35 +65,6 @@ fn LogFile.add_line(edit self, line: [u8]) {
   @lines_read += 1
   if line.is_empty() { return }
 
-  if @rival is some(wider) and wider.fits(line) { (@layout, @rival) = (:known(wider), none) }
-
-  var content = match @layout {
-    :awaited => {
-      @layout = :known(Columns.from_header(line))
-      return
-    }
-    :known(columns) => columns.read(line)
-    :unknown => Content.skipped(SkippedRow { fault: :no_header })
-  }
-
-  match edit content {
-    :reading(_) => @rival = none
-    :skipped(row) => if is_header(line) {
-      @follow_header(line)
-      if @layout is :unknown { row.fault = :bad_header }
-    }
-  }
-
+  content = @layout.read(line) else return
   @rows.push_back(Row { line: @lines_read, content })
-}
-
-// Takes the header of another log, whose columns needn't be the same.
-fn LogFile.follow_header(edit self, line: [u8]) {
-  @rival = none
-  found = Columns.from_later_header(line)
-  if @layout is :known(in_use) and in_use.is_repeated_in(line) {
-    if found is some(columns) and columns.width() > in_use.width() { @rival = columns }
-  } else {
-    @layout = if found is some(columns) { :known(columns) } else { :unknown }
-  }
 }

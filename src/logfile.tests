@@ -1,5 +1,6 @@
 import random
 import system { FakeDisk }
+import ./headers { columns_of }
 import ./reading { MissingColumn, Reading, header }
 import ./skipped { Fault }
 
@@ -86,7 +87,7 @@ test "logs that are joined give the same readings, whatever each one's columns" 
   var text = "", expected = List<Reading>()
   for second, seed in seeds {
     line = row(second, "2.5")
-    expected.push(Columns.from_header(header).parse(line))
+    expected.push(columns_of(header).parse(line))
 
     var rng = random.new(seed)
     names = header.split(',').list()
@@ -140,7 +141,7 @@ test "a row is read by its own header's columns or not at all, however logs are 
   parts: Parts,
 ) {
   var names = names_of(first), is_read = true, log = LogFile.new()
-  right = Content.reading(Columns.from_header(names.join(",")).parse(row_under(names)))
+  right = Content.reading(columns_of(names.join(",")).parse(row_under(names)))
   log.add_bytes("{names.join(",")}\n")
   for part in parts {
     before = copy names

@@ -17,66 +17,22 @@ pub type Content = reading(Reading) | skipped(SkippedRow)
 // No wind on record is faster, in m/s. Loggers write values such as 999 for "unknown".
 const max_wind_speed = 120.0
 
-const column_names = ["time", "latitude", "longitude", "wind_from", "wind_speed", "methane"]
-
-// The letters that a time or a number can have, as in 1e3 and nan.
-const value_letters = ascii_set("tzena")
+pub const column_names = ["time", "latitude", "longitude", "wind_from", "wind_speed", "methane"]
 
 pub const header = column_names.join(",")
 
-// The names in a log's first line. They may come in any order, among others.
-pub type Columns { names: List<Text> }
+// The names in a log's header. They may come in any order, among others.
+pub type Columns { pub readonly names: List<Text> }
 
 pub data MissingColumn { name: Text }
 
-pub fn Columns.from_header(line: [u8]) -> Columns {
-  cells = split_cells(line) else fail MissingColumn { name: column_names[0] }
-  names = cells.map(cell => cell.trim().lower_ascii())
+pub fn Columns.new(take names: List<Text>) -> Columns {
   for name in column_names {
     if not names.has(name) { fail MissingColumn { name } }
   }
 
   Columns { names }
 }
-
-// Says whether a line that isn't a sound row is a header, though it may be a damaged one.
-pub fn is_header(line: [u8]) -> Bool {
-  cells = split_cells(line).map(cells => cells.map(cell => plain(cell))) else rough_cells(line)
-  column_names.count(name => cells.any(cell => cell == name)) >= 2
-}
-
-// Returns the columns of a header in the middle of a log, unless it lacks one or begins with a row.
-pub fn Columns.from_later_header(line: [u8]) -> Columns? {
-  columns = Columns.from_header(line) catch _ { return none }
-  first = columns.names.find_where(name => is_column_name(name)) else panic("it has every column")
-  has_row = columns.names[..first].any(
-    cell => time.parse(cell.upper_ascii()) is not none or cell.to_float() is not none
-  )
-  if has_row { none } else { columns }
-}
-
-// Says whether a line is these columns' header, after any part of one of their rows.
-pub fn Columns.is_repeated_in(self, line: [u8]) -> Bool {
-  own = rough_cells(@names.join(",")).join(",")
-  text = rough_cells(line).join(",")
-
-  // An unused first column goes by any name, since it may have had a torn row run into it too.
-  if not is_column_name(@names[0]) { return text.ends_with(own[own.find_or_end(',')..]) }
-
-  row = text.strip_suffix(own) else return false
-  cells = row.trim_suffix(",").split(',').list()
-  last = cells[cells.size - 1]
-
-  // A word that runs into the header, or on from a number, is part of another, as in gps_time or
-  // 2id.
-  is_free_text = not (@names.get(cells.size - 1) is some(name) and is_column_name(name))
-  is_whole_word = row.ends_with(",") and last.get(0)?.is_letter() == true
-  is_free_text
-    or is_whole_word
-    or last.bytes.all(byte => not byte.is_letter() or value_letters.has(byte))
-}
-
-pub fn Columns.width(self) -> Int { @names.size }
 
 pub fn Columns.fits(self, line: [u8]) -> Bool { @cells(line) is not none }
 
@@ -131,17 +87,7 @@ fn Columns.position(self, name: Str) -> Int {
 }
 
 // Bytes that aren't UTF-8 can only spoil the cell that they're in, which may be an unused one.
-fn split_cells(line: [u8]) -> List<Text>? {
+pub fn split_cells(line: [u8]) -> List<Text>? {
   rows = csv.rows(line.utf8_lossy(), ',') catch _ { return none }
   if rows is [cells] { cells } else { none }
 }
-
-// Splits a line at every comma, since a torn row may have left a quote open.
-fn rough_cells(line: [u8]) -> List<Text> { line.utf8_lossy().split(',').map(cell => plain(cell)) }
-
-// A log that's joined to another brings its byte-order mark with it.
-fn plain(cell: Str) -> Text {
-  cell.replace("\"", "").replace("\u{feff}", "").trim().lower_ascii()
-}
-
-fn is_column_name(name: Str) -> Bool { column_names.any(each => each == name) }

@@ -1,4 +1,6 @@
-fn parse_row(row: [u8]) -> Reading { Columns.from_header(header).parse(row) }
+import ./headers { columns_of }
+
+fn parse_row(row: [u8]) -> Reading { columns_of(header).parse(row) }
 
 test "a row is read, with its methane in ppb" {
   expect parse_row("1970-01-01T00:00:01.5Z,51.5,-0.125,270,3.5,2.0456") == Reading {
@@ -11,18 +13,15 @@ test "a row is read, with its methane in ppb" {
 }
 
 test "columns may come in any order, among others" {
-  columns =
-    Columns.from_header("\u{feff}Methane, note,wind_speed,wind_from,longitude,latitude,TIME")
+  columns = columns_of("\u{feff}Methane, note,wind_speed,wind_from,longitude,latitude,TIME")
   expect columns.parse(`2.5,"left, then right", 1,2,3,4,2027-01-08T09:30:00+01:00`)
     == parse_row("2027-01-08T08:30:00Z,4,3,2,1,2.5")
 }
 
 test "a header says which column it lacks" {
-  expect Columns.from_header("time,latitude,longitude,methane") fails MissingColumn {
-    name: "wind_from",
-  }
+  expect columns_of("time,latitude,longitude,methane") fails MissingColumn { name: "wind_from" }
 
-  expect Columns.from_header(`"time`) fails MissingColumn { name: "time" }
+  expect columns_of(`"time`) fails MissingColumn { name: "time" }
 }
 
 test "a damaged row is refused, with the reason" {
@@ -39,6 +38,6 @@ test "a damaged row is refused, with the reason" {
 }
 
 test "no bytes make the reader panic" (first: List<u8>, row: List<u8>) {
-  _ = Columns.from_header(first) catch _ {}
+  _ = columns_of(first) catch _ {}
   _ = parse_row(row) catch _ {}
 }
