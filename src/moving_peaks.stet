@@ -60,6 +60,10 @@ pub fn Area.give_up_peaks(edit self) -> List<MovingPeak> {
 
 // A pass that's left with no peak still had gas, so it isn't clean.
 fn Pass.keep_peaks_on(edit self, ground: Footprint) {
+  claim identical(self, Pass { ..old self, peaks: @peaks, voted: @voted, is_spoiled: @is_spoiled })
+  claim @is_spoiled == (old @is_spoiled or ((old self).has_peak() and not @has_peak()))
+  claim (old self).has_peak() or not @has_peak()
+
   if @peaks.all(peak => ground.meets(peak.wedge)) { return }
 
   @peaks.retain(peak => ground.meets(peak.wedge))
