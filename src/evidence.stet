@@ -25,12 +25,12 @@ pub fn Evidence.new() -> Evidence { Evidence {} }
 
 // evidence_rules.stet spells out each claim. The rules' numbers are those in NOTES.md.
 pub fn Evidence.add(edit self, sample: Sample) {
-  // Standing in a plume is one observation (rule 2), and doesn't lift the background (6).
+  // Standing in a plume is one observation (rule 2), and doesn't lift the background (5).
   claim standing_adds_no_peak(self, old self, sample)
   claim only_moving_leaves_a_plume(self, old self, sample)
   claim standing_keeps_the_background(self, old self, sample)
 
-  // Each plume is a peak (8), and strong gas is never an all-clear (10).
+  // Each plume is a peak (6), and strong gas is never an all-clear (7).
   claim gas_is_in_a_plume(self, sample)
   claim a_plume_that_ends_is_a_peak(self, old self, sample)
   claim a_plume_left_behind_is_a_peak(self, old self, sample)
@@ -40,7 +40,7 @@ pub fn Evidence.add(edit self, sample: Sample) {
   claim @areas.size >= old @areas.size and only_a_peak_adds(self, old self)
   claim every area in @areas[old @areas.size..] { starts_afresh(area, sample, @background) }
 
-  // Only a clean pass downwind weakens an area (3, 11, 19), and no mark covers stronger gas (18).
+  // Only a clean pass downwind weakens an area (3, 8), and no mark covers stronger gas (12).
   claim every index, before in old @areas {
     only_a_clean_pass_weakens(@areas[index], before, sample, @background)
       and only_clean_air_sweeps(@areas[index], before, sample, @background)

@@ -376,8 +376,9 @@ test "rows count again after a sound header, and only the first unreadable one i
 
 const example_log: [u8] = embed "../examples/van.csv"
 const example_map: [u8] = embed "../examples/streets.geojson"
+const readme: [u8] = embed "../README.md"
 
-test "the example has a leak, a suspect and a vehicle" {
+test "the example has a leak, a suspect and a vehicle, as README.md shows" {
   run_as_written()
   Fs.files["van.csv"] = copy example_log
   Fs.files["streets.geojson"] = copy example_map
@@ -389,6 +390,7 @@ test "the example has a leak, a suspect and a vehicle" {
     == ["2 confirmed 2 0 +2.02", "3 suspect 1 0 +0.81", "1 vehicle 1 2 +0.90"]
   expect report.lines[1].ends_with("High Street") and report.lines[2].ends_with("Back Lane")
   expect report.lines.last() == "Clear: 32% of 3160 m."
+  expect Report.read(readme.utf8_lossy()).lines.join("\n").contains(report.lines.join("\n"))
 }
 
 // README.md gives these two as limits.
