@@ -26,7 +26,9 @@ pub table outcome_glyph(outcome: Outcome) -> Str {
 
 // Returns a glyph for each pass, oldest first.
 pub fn pass_glyphs(area: Area) -> List<Text> {
-  area.passes.filter_map(pass => pass.outcome()).map(outcome => "{outcome_glyph(outcome)}")
+  var glyphs = area.outcomes().map(outcome => "{outcome_glyph(outcome)}")
+  if area.has_peaked_on_this_pass() { glyphs.push(outcome_glyph(:peak)) }
+  glyphs
 }
 
 pub fn place_of(app: App, area: Area) -> Place {
